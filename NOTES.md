@@ -1,0 +1,42 @@
+# Notes
+
+## Open questions
+The brief leaves these open. Each says what the app does for now.
+
+1. **Do hours that are booked, but not yet worked, count against a match?** Yes. The app recommends the *next* employer, so it assumes that each accepted week gives what was posted, until the coordinator records what it really gave. Only recorded hours count as done.
+2. **Is a placement ranked by its total of useful hours, or by how much of its everyday work is useful?** The brief says both. The total comes first, and an apprentice can switch to the share.
+3. **For how long does applying show an apprentice's hours to an employer?** Until the application is withdrawn, declined or canceled. An employer who has had the apprentice goes on seeing their totals.
+4. **May two part-time placements share a week?** No. Any shared week is an overlap.
+5. **Are whole hours enough, and is 60 a fair limit for a week?** Both are assumed, for what's posted and for what's recorded.
+
+## Rules that always hold
+### Who may see and do what
+- **A newcomer** has joined and is waiting for a role. They see nothing but their own account.
+- **An apprentice** is in one program. They see their own hours and applications, and their program's open placements. They apply, withdraw, and cancel or shorten their own placements.
+- **An employer** sees the programs. They post, edit and close their own placements, answer the applications to those, and cancel or shorten what they've accepted.
+- **A coordinator** sets up programs, gives out roles and records hours. They see everything, and can close any posting and cancel or shorten any placement. They can't apply or accept for anyone.
+
+### Hours
+- Hours beyond what a kind of work requires never count as useful.
+- Extra hours of one kind never make up for another. An apprentice has finished only when every kind is complete.
+- Only a coordinator records or corrects hours.
+- A week is recorded only once it's over, and only if the apprentice held a placement in it.
+- No week is counted twice, and a recorded week is never cut out of its placement.
+- An employer sees the hours of only those apprentices who have applied to them. No apprentice sees another's.
+
+### Placements
+- An apprentice never holds two placements in the same week.
+- Nobody is placed unless they applied and the placement's own employer accepted.
+- An application is for weeks that its placement offers, in the apprentice's own program. Its weeks can be cut short, but never moved or stretched.
+- The weeks and hours that an apprentice has applied for don't change under them.
+- Only its employer changes what a posting says.
+
+### Programs
+- Only a coordinator changes a program, or who is in it.
+- A kind of work isn't removed from a program that has apprentices or placements.
+- An apprentice who has hours or a standing application stays in their program.
+
+## Other rules that a user would notice
+- A week runs from Monday to Sunday, and turns at midnight UTC.
+- An apprentice applies for a run of whole weeks inside a placement, starting next Monday at the earliest. The employer can accept until the first of those weeks is over.
+- A match is worked out over one unbroken run of the apprentice's free weeks: the earliest of those that give the most useful hours.
