@@ -1,0 +1,25 @@
+// Sends each person to the screen that they use most. A newcomer waits here for a role.
+import icons { Icon }
+import router
+import ../../src/account
+import ./layout { Shell }
+
+view Home() at "/" in Shell {
+  live me = await Server.account.me()
+
+  task go_to_first_screen {
+    restart on @me.role
+
+    if @me.role is :coordinator { router.replace("/programs") }
+  }
+
+  if @me.role is :newcomer {
+    <div class="empty">
+      <Icon name={icons.hourglass}/>
+      <h1>"You're on the list"</h1>
+      <p>
+        "The school's coordinator will set you up as an apprentice or an employer. This page will move on as soon as they have."
+      </p>
+    </div>
+  }
+}
