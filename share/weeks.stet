@@ -1,0 +1,71 @@
+// Placements and their hours go by whole weeks, each from a Monday to a Sunday.
+import time
+
+// Weeks are numbered from the first Monday of 1970, which was January 5.
+pub type Week = Int where 0 <= it <= 400_000
+
+const first_monday = 4
+
+pub fn containing(day: time.Date) -> Week? {
+  Week.of((Int(day.day_number()) - first_monday).floor_div(7))
+}
+
+pub fn current(now: Moment) -> Week {
+  containing(time.date(now)) else panic("the clock is set to an impossible date")
+}
+
+pub fn monday(week: Week) -> time.Date { time.Date.from_day_number(first_monday + week * 7) }
+pub fn sunday(week: Week) -> time.Date { time.Date.from_day_number(first_monday + week * 7 + 6) }
+
+// An unbroken run of weeks, which includes both its first and its last.
+pub data Span { first: Week, last: Week }
+  where first <= last, "The last week can't be before the first."
+
+pub fn Span.length(self) -> Size { @last - @first + 1 }
+
+pub fn Span.has(self, week: Int) -> Bool { @first <= week <= @last }
+
+pub fn Span.contains(self, other: Span) -> Bool {
+  claim result == (@has(other.first) and @has(other.last))
+
+  @first <= other.first and other.last <= @last
+}
+
+pub fn Span.overlaps(self, other: Span) -> Bool {
+  claim if result { @has(other.first) or other.has(@first) }
+  claim every week: Week {
+    if @has(week) and other.has(week) { result }
+  }
+
+  @first <= other.last and other.first <= @last
+}
+
+// Returns the part that comes after `week`, if there is any.
+pub fn Span.after(self, week: Week) -> Span? {
+  if week < @last { Span { first: max(@first, week + 1), last: @last } } else { none }
+}
+
+fn Span.before(self, week: Week) -> Span? {
+  if @first < week { Span { first: @first, last: min(@last, week - 1) } } else { none }
+}
+
+// Returns the runs of weeks that are left once `taken` has been cut out, in order.
+pub fn Span.without(self, taken: [Span]) -> List<Span> {
+  claim every run in result {
+    @contains(run) and (every gap in taken { not run.overlaps(gap) })
+  }
+
+  var runs: List<Span> = [self]
+  for gap in taken { runs = cut_out(runs, gap) }
+  runs
+}
+
+fn cut_out(runs: [Span], gap: Span) -> List<Span> {
+  var pieces = List<Span>()
+  for run in runs {
+    if run.before(gap.first) is some(piece) { pieces.push(piece) }
+    if run.after(gap.last) is some(piece) { pieces.push(piece) }
+  }
+
+  pieces
+}
