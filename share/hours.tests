@@ -10,3 +10,8 @@ test "extra hours of one kind don't make up for another" {
 
 expect percent(999, 1000) == 99
 expect percent(0, 0) == 100
+
+// Gives the first number to the kind whose id is 1, the second to kind 2, and so on.
+pub fn mix(amounts: [Int]) -> Mix {
+  List.filled_by(amounts.size, i => KindHours { kind_id: i + 1, hours: amounts[i] })
+}

@@ -1,0 +1,98 @@
+// How much a placement would help an apprentice. The server ranks placements with these functions,
+// and the page draws its forecasts with them.
+import ./hours { hours_of, Mix, Tally }
+import ./program { Hours }
+import ./weeks { Span }
+
+// A number of weeks, which no Span is longer than.
+pub type Length = Int where 0 <= it <= 400_001
+
+// What would count toward one kind of work, after `length` weeks with these hours in each.
+pub fn useful_of_kind(tally: Tally, weekly: Mix, length: Length) -> Hours {
+  // Hours beyond a requirement never count, and nor do any that wouldn't be worked.
+  claim result == 0 or tally.recorded + tally.booked + result <= tally.required
+  claim result <= hours_of(weekly, tally.kind_id) * length
+
+  // All the others do.
+  claim result == hours_of(weekly, tally.kind_id) * length
+    or tally.recorded + tally.booked + result >= tally.required
+
+  min(tally.to_find(), hours_of(weekly, tally.kind_id) * length)
+}
+
+pub fn useful_hours(tallies: [Tally], weekly: Mix, length: Length) -> Int {
+  claim 0 <= result <= hours.to_find(tallies)
+
+  tallies.sum(tally => Int(useful_of_kind(tally, weekly, length)))
+}
+
+// How many weeks it would take to fill one kind. It's 0 if that isn't needed, or isn't offered.
+pub fn weeks_to_fill(tally: Tally, weekly: Mix) -> Length {
+  each_week = hours_of(weekly, tally.kind_id)
+  if each_week == 0 { 0 } else { tally.to_find().ceil_div(each_week) }
+}
+
+// How many weeks a placement would go on helping, if it never ended.
+pub fn helpful_weeks(tallies: [Tally], weekly: Mix) -> Length {
+  tallies.map(tally => weeks_to_fill(tally, weekly)).max() else 0
+}
+
+// Each week up to the one where a placement "stops helping" adds useful hours, and none after it.
+pub proof fn stops_helping_when_it_says(tallies: [Tally], weekly: Mix, week: Length) {
+  require week >= 1
+  claim (useful_hours(tallies, weekly, week) > useful_hours(tallies, weekly, week - 1))
+    == (week <= helpful_weeks(tallies, weekly))
+
+  // No kind ever loses hours, and each gains some in just the weeks that it takes to fill.
+  prove every tally in tallies {
+    useful_of_kind(tally, weekly, week) >= useful_of_kind(tally, weekly, week - 1)
+  }
+
+  prove every tally in tallies {
+    (useful_of_kind(tally, weekly, week) > useful_of_kind(tally, weekly, week - 1))
+      == (week <= weeks_to_fill(tally, weekly))
+  }
+
+  if week > helpful_weeks(tallies, weekly) {
+    sum_same(
+      tallies,
+      tally => Int(useful_of_kind(tally, weekly, week)),
+      tally => Int(useful_of_kind(tally, weekly, week - 1)),
+    )
+  }
+}
+
+// What one placement can do for one apprentice, in a run of weeks when they're `free`.
+// `useful_at_first` is how many of the first week's hours would count.
+pub data Fit { free: Span, helpful_weeks: Length, useful_hours: Int, useful_at_first: Int }
+  where helpful_weeks <= free.length()
+
+pub fn fit_in(free: Span, tallies: [Tally], weekly: Mix) -> Fit {
+  Fit {
+    free,
+    helpful_weeks: min(helpful_weeks(tallies, weekly), free.length()),
+    useful_hours: useful_hours(tallies, weekly, free.length()),
+    useful_at_first: useful_hours(tallies, weekly, 1),
+  }
+}
+
+// The weeks that are worth applying for, if any are.
+pub fn Fit.helpful_span(self) -> Span? {
+  if @helpful_weeks == 0 { return none }
+  Span { first: @free.first, last: @free.first + @helpful_weeks - 1 }
+}
+
+// Returns the earliest of the free runs that give the most useful hours, or none if every week
+// that's `offered` is `taken`.
+pub fn best_fit(offered: Span, taken: [Span], tallies: [Tally], weekly: Mix) -> Fit? {
+  claim if result is some(fit) {
+    offered.contains(fit.free) and (every other in taken { not fit.free.overlaps(other) })
+  }
+
+  claim if result is some(fit) {
+    fit.useful_hours == useful_hours(tallies, weekly, fit.free.length())
+  }
+
+  free = try offered.without(taken).min_by(run => -useful_hours(tallies, weekly, run.length()))
+  fit_in(free, tallies, weekly)
+}
