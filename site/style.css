@@ -5,6 +5,7 @@
 :root { --radius: 0.5rem }
 
 .short-form { max-width: 40rem }
+.under { display: block; color: var(--muted-foreground); font-weight: 400 }
 .brand svg { color: var(--primary-text) }
 
 /* Signing in */

@@ -3,7 +3,7 @@ import server/scenarios { anonymous }
 import server/two_worlds
 import ./account { joined, signed_in }
 import ./main { play }
-import ./people { invited }
+import ./people { invited, Position }
 
 // This fails if a user can see or change what's another's, or use what's only for coordinators. It
 // finds each export by itself.
@@ -25,8 +25,12 @@ test "only a coordinator can tell what a member's email address is" with scenari
     _ = worlds.secretly_either(
       owner: admin,
       outsiders: [bo, anonymous()],
-      () => admin.post_call(Server.people.invite("Ann", "ann@example.com", :employer)),
-      () => admin.post_call(Server.people.invite("Ann", "amy@example.com", :employer)),
+      () => admin.post_call(Server.people.invite("Ann", "ann@example.com", Position {
+        role: :employer,
+      })),
+      () => admin.post_call(Server.people.invite("Ann", "amy@example.com", Position {
+        role: :employer,
+      })),
     )
   })
 }

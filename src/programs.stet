@@ -28,7 +28,14 @@ export mutation update(_: Staff, edit db: State, id: Text, change: Edit<Outline>
   saved = db.programs.get(id) else fail calls.not_found()
   outline = change.over(Outline(saved))
   check_names(db, id, outline)
-  db.programs.put(id, Program { name: outline.name, kinds: outline.kinds })
+  edited = Program { name: outline.name, kinds: outline.kinds }
+  if db.is_program_in_use(id) and not edited.keeps_kinds_of(saved) {
+    fail calls.invalid(
+      "This program is in use, so a kind of work can't be removed. Set its hours to 0 instead."
+    )
+  }
+
+  db.programs.put(id, edited)
   outline
 }
 

@@ -2,6 +2,7 @@ import test_tabs { css, open_tab }
 import server/scenarios
 import ./account { joined, signed_in }
 import ./main { play }
+import ./people { invited }
 import ./school { electrician }
 
 test "a coordinator adds a program, and then changes its hours" with scenarios, test_tabs {
@@ -43,5 +44,16 @@ test "two programs can't share a name, and a newcomer sees neither" with scenari
     })) fails e and e.message == "There's already a program called Electrician."
 
     expect joined("mal").send(Server.programs.list()) fails e and e.kind is :forbidden
+  })
+}
+
+test "a kind of work can't be removed once the program has an apprentice" with scenarios {
+  play(() => {
+    coordinator = signed_in("admin")
+    id = coordinator.send(Server.programs.add(electrician()))
+    _ = invited("ann", :apprentice, id)
+    shorter = Outline { ..electrician(), kinds: electrician().kinds.filter(kind => kind.id != 2) }
+    expect coordinator.send(Server.programs.update(id, Edit.of(electrician(), shorter))) fails e
+      and e.message.contains("Set its hours to 0 instead.")
   })
 }

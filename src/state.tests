@@ -9,6 +9,10 @@ fn electrician() -> Program {
 fn sample() -> State {
   var db = State {}
   db.programs.insert("electrician", electrician())
+  for id in ["ann", "bo"] {
+    db.enrollments.insert(id, Enrollment { program_id: "electrician" })
+  }
+
   db
 }
 
@@ -34,8 +38,16 @@ test "only a coordinator sets someone else's name" {
     == "only a coordinator sets someone else's name"
 }
 
-test "only a coordinator changes a program" {
+test "only a coordinator changes a program, or who is in it" {
+  rule = "only a coordinator changes a program, or who is in it"
   expect broken_by("carol", db => db.programs.put("new", electrician())) == ""
-  expect broken_by(each("ann", "volt"), db => db.programs.put("new", electrician()))
-    == "only a coordinator changes a program"
+  expect broken_by(each("ann", "volt"), db => db.programs.put("new", electrician())) == rule
+  expect broken_by("cy", db => db.enrollments.put("cy", Enrollment { program_id: "electrician" }))
+    == rule
+}
+
+test "a program that's in use keeps its kinds of work" {
+  shorter = Program { ..electrician(), kinds: electrician().kinds.filter(kind => kind.id != 2) }
+  expect broken_by("carol", db => db.programs.put("electrician", shorter))
+    == "a program that's in use keeps its kinds of work"
 }
