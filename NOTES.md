@@ -40,3 +40,4 @@ The brief leaves these open. Each says what the app does for now.
 - A week runs from Monday to Sunday, and turns at midnight UTC.
 - An apprentice applies for a run of whole weeks inside a placement, starting next Monday at the earliest. The employer can accept until the first of those weeks is over.
 - A match is worked out over one unbroken run of the apprentice's free weeks: the earliest of those that give the most useful hours.
+- A posting starts within two years and runs for up to four. It's closed if its employer is disabled or given another role.

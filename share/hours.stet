@@ -8,6 +8,8 @@ pub type Mix = List<KindHours> where it.size <= max_kinds
 
 pub const max_weekly_hours = 60
 
+pub type WeeklyMix = Mix where total(it) <= max_weekly_hours
+
 pub fn hours_of(mix: Mix, kind_id: Int) -> Hours {
   claim if mix.any(part => part.kind_id == kind_id) {
     mix.has(KindHours { kind_id, hours: result })

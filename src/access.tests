@@ -4,6 +4,8 @@ import server/two_worlds
 import ./account { joined, signed_in }
 import ./main { play }
 import ./people { invited, Position }
+import ./programs { Outline }
+import ./school { details, electrician, employer, School }
 
 // This fails if a user can see or change what's another's, or use what's only for coordinators. It
 // finds each export by itself.
@@ -13,6 +15,7 @@ test "each route keeps users apart" with scenarios {
     :shared("/_calls/account/join"),
     :shared("/_calls/reset/*"),
     :shared("/_calls/programs/list"),
+    :shared_input("/_calls/placements/*", "program_id"),
   ])
 }
 
@@ -40,10 +43,13 @@ test "only a coordinator can tell what a member's email address is" with scenari
 fn set_up_users(name: Str) -> Customer {
   (admin, signed_out) = (signed_in("admin"), joined("old-{name}"))
   expect signed_out.post("/_calls/sign_out", "").status() == 204
-  (employer, _) = invited("boss-{name}", :employer)
+  program_id = admin.send(Server.programs.add(Outline { ..electrician(), name: "Trade {name[0]}" }))
+  school = School { coordinator: admin, program_id }
+  boss = employer("boss-{name}")
+  _ = school.post(boss, details("Houses of {name}", [30, 10, 0]))
   (leaver, leaver_id) = invited("left-{name}", :coordinator)
   Customer {
-    people: [employer],
+    people: [boss],
     staff: [copy admin],
     staff_only: ["/_calls/people/*", "/_calls/programs/add", "/_calls/programs/update"],
     refused: [(signed_out, "/_calls/account/me"), (joined("new-{name}"), all_but_accounts)],

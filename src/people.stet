@@ -11,9 +11,11 @@ import server/password_reset
 import ../share/program { Name }
 import ./account
 import ./account_mail
+import ./placements
 import ./roles
 import ./roles { Role }
-import ./state { database, Enrollment, State }
+import ./rows { Enrollment }
+import ./state { database, State }
 
 // If the role went to whoever joined first, a stranger could take over a new server. If no
 // coordinator can sign in, a new ADMIN_EMAIL adds another, who can then disable the old ones.
@@ -107,6 +109,7 @@ export mutation set_position(
 
 fn assign(staff: Staff, edit db: State, edit tx: Tx, id: Str, position: Position) {
   members.set_role(edit tx, id, position.role.rank(), members.as_staff(staff), database)
+  if position.role is not :employer { placements.close_all_of(edit db, id) }
   if position.role is :apprentice {
     enroll(edit db, id, position.program_id else "")
   } else {
@@ -126,13 +129,14 @@ fn leave_program(edit db: State, id: Str) { db.enrollments.remove(id) }
 // For someone who has left. They're signed out and can't sign in, and their rows stay.
 export mutation set_disabled(
   staff: Staff,
-  edit _db: State,
+  edit db: State,
   edit tx: Tx,
   id: Text,
   is_disabled: Bool,
 ) {
   if is_disabled {
     members.disable(edit tx, id, members.as_staff(staff), database)
+    placements.close_all_of(edit db, id)
   } else {
     members.enable(edit tx, id, members.as_staff(staff), database)
   }

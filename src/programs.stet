@@ -4,7 +4,8 @@ import unicode
 import server/backend { Staff, Tx, User }
 import ../share/program { Kinds, Name }
 import ./access
-import ./state { Program, State }
+import ./rows { Program }
+import ./state { State }
 
 pub data Outline { name: Name, kinds: Kinds }
 pub data ListedProgram { key id: Text, outline: Outline }

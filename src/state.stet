@@ -3,27 +3,15 @@
 import server/members
 import server/saved_state
 import server/store
-import ../share/program { Kinds, Name }
+import ../share/program { Name }
 import ./roles { Role }
-
-pub data Program { name: Name, kinds: Kinds }
-
-pub fn Program.has_kind(self, kind_id: Int) -> Bool { @kinds.any(kind => kind.id == kind_id) }
-
-pub fn Program.keeps_kinds_of(self, earlier: Program) -> Bool {
-  earlier.kinds.all(kind => @has_kind(kind.id))
-}
-
-pub data Enrollment { program_id: Text }
-pub data EnrollmentIndexes { program: store.Index<Text> }
-
-pub EnrollmentIndexes is store.Indexes<Text, Enrollment> {
-  fn add_keys(edit self, _id: Text, enrollment: Enrollment) { @program.add(enrollment.program_id) }
-}
+import ./rows { Enrollment, EnrollmentIndexes, Placement, PlacementIndexes, Program }
+import ./state_rules
 
 pub type State {
   pub names: store.Table<Text, Name> = store.Table(),  // by user id
   pub programs: store.Table<Text, Program> = store.Table(),
+  pub placements: store.Table<Text, Placement, store.InMemory, PlacementIndexes> = store.Table(),
 
   // By the apprentice's id.
   pub enrollments: store.Table<Text, Enrollment, store.InMemory, EnrollmentIndexes> = store.Table(),
@@ -31,8 +19,13 @@ pub type State {
 
 pub State is store.Tables
 
+// This is for an id from a saved row.
+pub fn State.program(self, id: Str) -> Program {
+  @programs.get(id) else panic("programs are never removed")
+}
+
 pub fn State.is_program_in_use(self, id: Str) -> Bool {
-  @enrollments.count_by(it => it.program, id) > 0
+  @enrollments.count_by(it => it.program, id) > 0 or @placements.count_by(it => it.program, id) > 0
 }
 
 pub const database = saved_state.Database<State>.new()
@@ -55,7 +48,7 @@ pub State is saved_state.Stored {
   // nothing is saved. Each `proved require` has `stet prove` show that no change can break one.
   fn rules(before: State, after: State, edit tx: saved_state.Tx) {
     // A new table won't compile until it's listed here.
-    State { names, programs, enrollments } = after
+    State { names, programs, enrollments, placements } = after
     is_coordinator = tx.role >= Role.coordinator.rank()
 
     only_own_name = names.all_changes(before.names, (member_id, _, _) => member_id == tx.user_id)
@@ -69,13 +62,18 @@ pub State is saved_state.Stored {
     )
     proved require kept_programs
 
-    kinds_stay = programs.all_changes(before.programs, (id, old_program, new_program) => {
-      earlier = old_program else return true
-      new_program is some(edited)
-        and (edited.keeps_kinds_of(earlier) or not before.is_program_in_use(id))
+    kinds_stay = programs.all_changes(before.programs, (id, earlier, edited) => {
+      state_rules.keeps_kinds(before, id, earlier, edited)
     })
 
     kept_kinds = tx.keeps_rule("a program that's in use keeps its kinds of work", kinds_stay)
     proved require kept_kinds
+
+    by_employer = placements.all_changes(before.placements, (_, earlier, edited) => {
+      state_rules.may_change_placement(tx.user_id, tx.role, earlier, edited)
+    })
+
+    kept_postings = tx.keeps_rule("only its employer changes what a posting says", by_employer)
+    proved require kept_postings
   }
 }

@@ -1,14 +1,28 @@
 // These tests break each rule on purpose. The mutations never do, so nothing else would notice if
 // a rule were weakened or removed.
+import ../share/hours { mix }
+import ../share/posting { Description, Terms }
+import ../share/weeks { span }
 import ./school
 
 fn electrician() -> Program {
   Program { name: "Electrician", kinds: school.electrician().kinds }
 }
 
+fn volts_placement() -> Placement {
+  Placement {
+    employer_id: "volt",
+    program_id: "electrician",
+    description: Description { title: "Houses", company: "Volt" },
+    terms: Terms { weeks: span(5, 30), weekly: mix([30, 10]) },
+    is_open: true,
+  }
+}
+
 fn sample() -> State {
   var db = State {}
   db.programs.insert("electrician", electrician())
+  db.placements.insert("houses", volts_placement())
   for id in ["ann", "bo"] {
     db.enrollments.insert(id, Enrollment { program_id: "electrician" })
   }
@@ -50,4 +64,29 @@ test "a program that's in use keeps its kinds of work" {
   shorter = Program { ..electrician(), kinds: electrician().kinds.filter(kind => kind.id != 2) }
   expect broken_by("carol", db => db.programs.put("electrician", shorter))
     == "a program that's in use keeps its kinds of work"
+}
+
+test "only its employer changes what a posting says" {
+  rule = "only its employer changes what a posting says"
+  renamed = Placement {
+    ..volts_placement(),
+    description: Description { title: "Flats", company: "Volt" },
+  }
+
+  expect broken_by("volt", db => db.placements.put(each("houses", "new"), renamed)) == ""
+  expect broken_by(each("watt", "carol"), db => db.placements.put(each("houses", "new"), renamed))
+    == rule
+  expect broken_by("watt", db => db.placements.put("houses", Placement {
+    ..renamed,
+    employer_id: "watt",
+  })) == rule
+
+  expect broken_by("ann", db => db.placements.put("new", Placement {
+    ..renamed,
+    employer_id: "ann",
+  })) == rule
+
+  closed = Placement { ..volts_placement(), is_open: false }
+  expect broken_by("carol", db => db.placements.put("houses", closed)) == ""
+  expect broken_by("watt", db => db.placements.put("houses", closed)) == rule
 }

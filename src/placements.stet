@@ -1,0 +1,173 @@
+// The placements that employers post.
+import calls { Edit }
+import fields
+import time
+import server/backend { Now, Tx, User }
+import ../share/hours { Mix }
+import ../share/posting { Description, Terms }
+import ../share/program { Kinds, Name }
+import ../share/weeks { Span, Week }
+import ./access
+import ./account
+import ./mixes
+import ./rows { Placement, Program }
+import ./state { State }
+
+pub type WeekCount = Int where 1 <= it <= 208, "Enter from 1 to 208 weeks."
+
+const max_weeks_ahead = 104
+
+// What an employer fills in. `starts` may be any day of the first week.
+pub data Details { description: Description, starts: time.Date, length: WeekCount, weekly: Mix }
+
+fn Details.new(trade: Program, saved: Placement) -> Details {
+  Details {
+    description: saved.description,
+    starts: weeks.monday(saved.terms.weeks.first),
+    length: saved.terms.weeks.length(),
+    weekly: mixes.for_form(trade, saved.terms.weekly),
+  }
+}
+
+// A posting has expired once none of its weeks is left to apply for.
+pub type Availability = open | closed | expired
+
+// A placement as it's shown.
+pub data Posting {
+  key id: Text,
+  description: Description,
+  terms: Terms,
+  employer: Text,
+  program: Text,
+  kinds: Kinds,
+  availability: Availability,
+}
+
+pub Posting is fields.Fields
+
+pub fn Posting.new(db: State, this_week: Week, id: Str, saved: Placement) -> Posting {
+  trade = db.program(saved.program_id)
+  has_expired = saved.terms.weeks.last <= this_week
+  Posting {
+    id,
+    description: saved.description,
+    terms: saved.terms,
+    employer: account.name_of(db, saved.employer_id),
+    program: trade.name,
+    kinds: trade.kinds,
+    availability: if has_expired { :expired } else if saved.is_open { :open } else { :closed },
+  }
+}
+
+export query list(user: User, now: Now, db: State) -> List<Posting> {
+  access.managed_placements(db, user)
+    .map(((id, saved)) => Posting(db, weeks.current(now), id, saved))
+}
+
+export query one(user: User, now: Now, db: State, id: Text) -> Posting {
+  Posting(db, weeks.current(now), id, access.managed_placement(db, user, id))
+}
+
+pub data PostingForm { program: Text, kinds: Kinds, details: Details }
+
+// A new posting starts with the company and the place of the employer's latest.
+export query new_form(user: User, now: Now, db: State, program_id: Text) -> PostingForm {
+  trade = access.program_to_post_in(db, user, program_id)
+  latest = access.managed_placements(db, user).last().map(((_, saved)) => saved.description)
+  description = Description {
+    title: Name.of("{trade.name} apprentice") else trade.name,
+    company: latest?.company else account.name_of(db, user.id),
+    location: latest?.location else "",
+  }
+
+  starts = weeks.monday(weeks.current(now) + 1)
+  details = Details { description, starts, length: 12, weekly: mixes.for_form(trade, []) }
+  PostingForm { program: trade.name, kinds: trade.kinds, details }
+}
+
+export query edit_form(user: User, db: State, id: Text) -> PostingForm {
+  saved = access.own_placement(db, user, id)
+  trade = db.program(saved.program_id)
+  PostingForm { program: trade.name, kinds: trade.kinds, details: Details(trade, saved) }
+}
+
+export mutation post(
+  user: User,
+  edit db: State,
+  edit tx: Tx,
+  program_id: Text,
+  details: Details,
+) -> Text {
+  terms = terms_from(access.program_to_post_in(db, user, program_id), details)
+  check_dates(terms.weeks, weeks.current(tx.now))
+  id = tx.new_id()
+  db.placements.insert(id, Placement {
+    employer_id: user.id,
+    program_id,
+    description: details.description,
+    terms,
+    is_open: true,
+  })
+
+  id
+}
+
+export mutation update(
+  user: User,
+  edit db: State,
+  edit tx: Tx,
+  id: Text,
+  change: Edit<Details>,
+) -> Details {
+  saved = access.own_placement(db, user, id)
+  trade = db.program(saved.program_id)
+  details = change.over(Details(trade, saved))
+  edited = Placement {
+    ..saved,
+    description: details.description,
+    terms: terms_from(trade, details),
+  }
+
+  if edited.terms != saved.terms { check_dates(edited.terms.weeks, weeks.current(tx.now)) }
+
+  db.placements.put(id, edited)
+  Details(trade, edited)
+}
+
+// Closing stops new applications. Those that have been made can still be answered.
+export mutation close(user: User, edit db: State, id: Text) {
+  db.placements.put(id, Placement { ..access.managed_placement(db, user, id), is_open: false })
+}
+
+export mutation reopen(user: User, edit db: State, id: Text) {
+  db.placements.put(id, Placement { ..access.own_placement(db, user, id), is_open: true })
+}
+
+// Keeps apprentices from applying to someone who can no longer answer.
+pub fn close_all_of(edit db: State, employer_id: Str) {
+  for id in db.placements.all_with_key(it => it.employer, employer_id).keys() {
+    _ = db.placements.update(id, placement => { placement.is_open = false })
+  }
+}
+
+fn terms_from(trade: Program, details: Details) -> Terms {
+  weekly = mixes.week_to_save(trade, details.weekly)
+  if weekly.is_empty() {
+    fail calls.invalid("Enter the weekly hours of at least one kind of work.")
+  }
+
+  first = weeks.containing(details.starts) else fail bad_start()
+  last = Week.of(first + details.length - 1) else fail bad_start()
+  Terms { weeks: Span { first, last }, weekly }
+}
+
+// A job may be under way already, as long as some of it is left to apply for.
+fn check_dates(offered: Span, this_week: Week) {
+  if offered.last <= this_week {
+    fail calls.invalid("Those weeks have passed. A placement has to run until next week at least.")
+  }
+
+  if offered.first > this_week + max_weeks_ahead { fail bad_start() }
+}
+
+fn bad_start() -> calls.CallError { calls.invalid("Choose a start within the next two years.") }

@@ -1,0 +1,73 @@
+import server/scenarios
+import ../share/hours { KindHours, mix }
+import ../share/weeks { span }
+import ./main { play }
+import ./people
+import ./school { details, employer, School, user_id, week }
+
+test "a posting starts on the Monday of the day that's chosen" with scenarios {
+  play(() => {
+    (school, volt) = (School(), employer("volt"))
+    id = school.post(volt, Details {
+      ..details("Houses", [30, 10, 0]),
+      starts: weeks.sunday(week(2)),
+    })
+
+    expect volt.send(Server.placements.one(id)).terms
+      == Terms { weeks: span(week(2), week(11)), weekly: mix([30, 10]) }
+  })
+}
+
+test "a posting with impossible hours or dates is refused, and says why" with scenarios {
+  play(() => {
+    (school, volt) = (School(), employer("volt"))
+    twice: Mix = List.filled(2, KindHours { kind_id: 1, hours: 20 })
+    for (posted, reason) in [
+      (details("Idle", [0, 0, 0]), "at least one kind of work"),
+      (details("Long", [40, 21]), "That's 61 hours, and a week can have at most 60."),
+      (details("Odd", [1, 1, 1, 1]), "aren't this program's kinds of work"),
+      (Details { ..details("Twice", []), weekly: twice }, "aren't this program's kinds of work"),
+      (details("Past", [40], first: -9), "Those weeks have passed."),
+      (details("Far", [40], first: 105), "within the next two years"),
+      (
+        Details {
+          ..details("Farther", [40]),
+          starts: time.Date { year: 9999, month: 12, day: 31 },
+        },
+        "within the next two years",
+      ),
+    ] {
+      expect school.post(volt, posted) fails e and e.message.contains(reason)
+    }
+  })
+}
+
+test "only its employer edits a posting, though the coordinator can close it" with scenarios {
+  play(() => {
+    (school, volt, watt) = (School(), employer("volt"), employer("watt"))
+    (ann, houses) = (school.apprentice("ann"), details("Houses", [30, 10, 0]))
+    id = school.post(volt, houses)
+    renaming = Server.placements.update(id, Edit.of(houses, details("Flats", [30, 10, 0])))
+    for outsider in [copy watt, copy ann] {
+      expect outsider.send(renaming) fails e and e.kind is :not_found
+      expect outsider.send(Server.placements.close(id)) fails e and e.kind is :not_found
+    }
+
+    expect watt.send(Server.placements.list()).is_empty()
+    expect school.post(ann, houses) fails e and e.kind is :forbidden
+    expect school.coordinator.send(renaming) fails e and e.kind is :forbidden
+    school.coordinator.send(Server.placements.close(id))
+    expect school.coordinator.send(Server.placements.reopen(id)) fails e and e.kind is :forbidden
+    expect volt.send(renaming).description.title == "Flats"
+    expect volt.send(Server.placements.one(id)).availability is :closed
+  })
+}
+
+test "disabling an employer closes their postings" with scenarios {
+  play(() => {
+    (school, volt) = (School(), employer("volt"))
+    id = school.post(volt, details("Houses", [40]))
+    school.coordinator.send(Server.people.set_disabled(user_id(volt), true))
+    expect school.coordinator.send(Server.placements.one(id)).availability is :closed
+  })
+}
