@@ -5,6 +5,7 @@
 :root { --radius: 0.5rem }
 
 .short-form { max-width: 40rem }
+.pair { display: grid; grid-template-columns: repeat(auto-fit, minmax(9rem, 1fr)); gap: 1rem }
 .under { display: block; color: var(--muted-foreground); font-weight: 400 }
 .brand svg { color: var(--primary-text) }
 
@@ -20,3 +21,20 @@
 .sign-in-again > .row { order: -1 }
 .sign-in-again::backdrop { background: var(--background) }
 fieldset[name=code] { display: contents }
+
+/* Kinds of work */
+.kind-1 { --kind: var(--chart-1) }
+.kind-2 { --kind: var(--chart-2) }
+.kind-3 { --kind: var(--chart-3) }
+.kind-4 { --kind: var(--chart-4) }
+.kind-5 { --kind: var(--chart-5) }
+.kind-6 { --kind: var(--chart-6) }
+.kind-7 { --kind: var(--chart-7) }
+.kind-8 { --kind: var(--chart-8) }
+.kind-name::before { content: ""; display: inline-block; width: 0.65em; height: 0.65em; margin-inline-end: 0.45em; border-radius: 2px; background: var(--kind) }
+.bar { display: flex; gap: 1px; min-width: 6rem; height: 0.625rem; overflow: hidden; border-radius: 3px; background: var(--accent); print-color-adjust: exact }
+.bar > span { background: var(--kind, var(--chart-1)) }
+.legend { display: flex; flex-wrap: wrap; gap: 0.25rem 1rem; margin: 0; padding: 0; list-style: none; font-size: 0.8125rem; color: var(--muted-foreground) }
+.legend li { margin: 0 }
+.legend b { color: var(--foreground); font-weight: 600; white-space: nowrap }
+.about { white-space: pre-line; overflow-wrap: anywhere }

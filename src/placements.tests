@@ -1,3 +1,4 @@
+import test_tabs { css }
 import server/scenarios
 import ../share/hours { KindHours, mix }
 import ../share/weeks { span }
@@ -69,5 +70,34 @@ test "disabling an employer closes their postings" with scenarios {
     id = school.post(volt, details("Houses", [40]))
     school.coordinator.send(Server.people.set_disabled(user_id(volt), true))
     expect school.coordinator.send(Server.placements.one(id)).availability is :closed
+  })
+}
+
+test "an employer posts a placement, corrects it and closes it" with scenarios, test_tabs {
+  play(() => {
+    _ = School()
+    tab = employer("volt").open_tab("/placements")
+    expect tab.is_visible("No placements have been posted yet.")
+    tab.click("Post a placement")
+    tab.type("Title", "Houses")
+    tab.type("Starts in the week of", "2027-03-17")
+    tab.type("Wiring", "45")
+    tab.type("Motors", "30")
+    expect tab.texts(css("output")) == ["75 h"]
+    tab.click("Post")
+    expect tab.is_visible("That's 75 hours, and a week can have at most 60.")
+
+    tab.type("Wiring", "10")
+    tab.click("Post")
+    expect tab.is_visible("40 hours a week") and tab.is_visible("Mar 15 – Jun 6, 2027 · 12 weeks")
+    expect tab.texts(css(".legend li")) == ["Wiring 10 h", "Motors 30 h"]
+
+    tab.click("Edit")
+    tab.type("Conduit", "5")
+    tab.click("Save")
+    expect tab.texts(css(".legend li")) == ["Wiring 10 h", "Conduit 5 h", "Motors 30 h"]
+    tab.click("Close to applications")
+    tab.visit("/placements")
+    expect tab.texts(css("tbody .badge")) == ["Closed"] and tab.has_text(css("tbody"), "45 h")
   })
 }

@@ -10,6 +10,7 @@ view Home() at "/" in Shell {
   task go_to_first_screen {
     restart on @me.role
 
+    if @me.role is :employer { router.replace("/placements") }
     if @me.role is :coordinator { router.replace("/programs") }
   }
 

@@ -57,6 +57,9 @@ pub view Shell(children: view()) in Layout {
 }
 
 view Links(role: Role) {
+  if role is :employer | :coordinator {
+    <NavLink to="placements" icon={icons.briefcase} label="Placements"/>
+  }
   if role is :coordinator {
     <NavLink to="programs" icon={icons.graduation_cap} label="Programs"/>
     <NavLink to="people" icon={icons.users} label="People"/>
