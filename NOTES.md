@@ -41,3 +41,4 @@ The brief leaves these open. Each says what the app does for now.
 - An apprentice applies for a run of whole weeks inside a placement, starting next Monday at the earliest. The employer can accept until the first of those weeks is over.
 - A match is worked out over one unbroken run of the apprentice's free weeks: the earliest of those that give the most useful hours.
 - A posting starts within two years and runs for up to four. It's closed if its employer is disabled or given another role.
+- A coordinator can credit an apprentice with hours from before or outside the app. They count like any others.

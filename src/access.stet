@@ -2,6 +2,8 @@
 // test the user themselves.
 import calls
 import server/backend { User }
+import server/private_rows
+import ../share/hours { Mix }
 import ./roles { Role }
 import ./rows { Placement, Program }
 import ./state { State }
@@ -59,4 +61,37 @@ pub fn own_placement(db: State, user: User, id: Str) -> Placement {
   }
 
   saved
+}
+
+// ## Hours
+// These rows are private, and main.stet claims that only the two functions here can open them.
+
+pub data Records { credit: Mix }
+
+// All that has been recorded is for the apprentice themselves, and for coordinators.
+pub fn records(db: State, user: User, apprentice_id: Str) -> Records {
+  claim succeeds == (user.id == apprentice_id or user.role == Role.coordinator.rank())
+
+  if not is_self_or_coordinator(user, apprentice_id) { fail calls.not_found() }
+  read_records(db, private_rows.read_as(apprentice_id))
+}
+
+// The bare hours, without when or where they were worked.
+pub fn recorded_hours(db: State, user: User, apprentice_id: Str) -> List<Mix> {
+  if not is_self_or_coordinator(user, apprentice_id) { fail calls.not_found() }
+  found = read_records(db, private_rows.read_as(apprentice_id))
+  [found.credit]
+}
+
+fn is_self_or_coordinator(user: User, apprentice_id: Str) -> Bool {
+  user.id == apprentice_id or has_role(user, :coordinator)
+}
+
+fn read_records(db: State, reader: private_rows.Reader) -> Records {
+  var found = Records { credit: [] }
+  if db.credits.get(reader.owner) is some(stored) and stored.read(reader) is some(credit) {
+    found.credit = credit.hours
+  }
+
+  found
 }

@@ -47,11 +47,16 @@ fn set_up_users(name: Str) -> Customer {
   school = School { coordinator: admin, program_id }
   boss = employer("boss-{name}")
   _ = school.post(boss, details("Houses of {name}", [30, 10, 0]))
+  apprentice = school.apprentice(name)
+  school.credit(apprentice, [20, 30, 40])
   (leaver, leaver_id) = invited("left-{name}", :coordinator)
   Customer {
-    people: [boss],
+    people: [boss, apprentice],
     staff: [copy admin],
-    staff_only: ["/_calls/people/*", "/_calls/programs/add", "/_calls/programs/update"],
+    staff_only: [
+      "/_calls/people/*", "/_calls/programs/add", "/_calls/programs/update",
+      "/_calls/progress/roster", "/_calls/logbook/set_credit",
+    ],
     refused: [(signed_out, "/_calls/account/me"), (joined("new-{name}"), all_but_accounts)],
     leavers: [(leaver, admin.new_call(Server.people.set_disabled(leaver_id, true)))],
   }

@@ -124,7 +124,15 @@ fn enroll(edit db: State, id: Str, program_id: Str) {
   db.enrollments.put(id, Enrollment { program_id })
 }
 
-fn leave_program(edit db: State, id: Str) { db.enrollments.remove(id) }
+fn leave_program(edit db: State, id: Str) {
+  if db.is_tied_to_program(id) {
+    fail calls.invalid(
+      "They have hours or applications in their program, so they have to stay in it. If they've left the school, disable their account."
+    )
+  }
+
+  db.enrollments.remove(id)
+}
 
 // For someone who has left. They're signed out and can't sign in, and their rows stay.
 export mutation set_disabled(

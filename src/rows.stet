@@ -1,5 +1,6 @@
 // The rows that the server saves, and the indexes that find them.
 import server/store
+import ../share/hours { Mix }
 import ../share/posting { Description, Terms }
 import ../share/program { Kinds, Name }
 
@@ -17,6 +18,9 @@ pub data EnrollmentIndexes { program: store.Index<Text> }
 pub EnrollmentIndexes is store.Indexes<Text, Enrollment> {
   fn add_keys(edit self, _id: Text, enrollment: Enrollment) { @program.add(enrollment.program_id) }
 }
+
+// The hours that an apprentice worked outside this app's placements.
+pub data Credit { hours: Mix }
 
 // Apprentices are shown a placement, and can apply for it, while it `is_open`.
 pub data Placement {

@@ -1,10 +1,12 @@
 // The school that most scenes are played in.
+import calls { Edit }
 import server/scenarios { TestClient }
 import ../share/hours { mix }
 import ../share/posting { Description }
 import ../share/program { Kind }
 import ../share/weeks { Week }
 import ./account { signed_in }
+import ./logbook
 import ./people { invited }
 import ./placements { Details }
 import ./programs { Outline }
@@ -53,4 +55,11 @@ pub fn details(title: Str, weekly: [Int], first: Int = 1, length: Int = 10) -> D
 // Returns the new placement's id.
 pub fn School.post(self, by_employer: TestClient, posted: Details) -> Text {
   by_employer.send(Server.placements.post(@program_id, posted))
+}
+
+pub fn School.credit(self, apprentice: TestClient, amounts: [Int]) {
+  saved = apprentice.send(Server.logbook.of(none)).credit
+  _ = @coordinator.send(
+    Server.logbook.set_credit(user_id(apprentice), Edit.of(saved, mix(amounts)))
+  )
 }

@@ -23,7 +23,8 @@ fn sample() -> State {
   var db = State {}
   db.programs.insert("electrician", electrician())
   db.placements.insert("houses", volts_placement())
-  for id in ["ann", "bo"] {
+  db.credits.insert("bo", Private("bo", Credit { hours: mix([5]) }))
+  for id in ["ann", "bo", "cy"] {
     db.enrollments.insert(id, Enrollment { program_id: "electrician" })
   }
 
@@ -56,7 +57,7 @@ test "only a coordinator changes a program, or who is in it" {
   rule = "only a coordinator changes a program, or who is in it"
   expect broken_by("carol", db => db.programs.put("new", electrician())) == ""
   expect broken_by(each("ann", "volt"), db => db.programs.put("new", electrician())) == rule
-  expect broken_by("cy", db => db.enrollments.put("cy", Enrollment { program_id: "electrician" }))
+  expect broken_by("di", db => db.enrollments.put("di", Enrollment { program_id: "electrician" }))
     == rule
 }
 
@@ -89,4 +90,21 @@ test "only its employer changes what a posting says" {
   closed = Placement { ..volts_placement(), is_open: false }
   expect broken_by("carol", db => db.placements.put("houses", closed)) == ""
   expect broken_by("watt", db => db.placements.put("houses", closed)) == rule
+}
+
+test "an apprentice who has begun stays in their program" {
+  expect broken_by("carol", db => db.enrollments.remove("cy")) == ""
+  expect broken_by("carol", db => db.enrollments.remove("bo"))
+    == "an apprentice who has begun stays in their program"
+}
+
+test "only a coordinator records hours" {
+  rule = "only a coordinator records hours"
+  expect broken_by("carol", db => db.credits.put("ann", Private("ann", Credit {
+    hours: mix([90]),
+  }))) == ""
+
+  expect broken_by(each("ann", "volt"), db => db.credits.put("ann", Private("ann", Credit {
+    hours: mix([90]),
+  }))) == rule
 }

@@ -3,13 +3,16 @@ import calls { CallError }
 import icons { Icon }
 import ./layout { Layout }
 import ./account_screen
+import ./apprentice_screen
 import ./home_screen
+import ./hours_screen
 import ./people_screen
 import ./placement_screen
 import ./placements_screen
 import ./posting_forms
 import ./programs_screen
 import ./reset_screens
+import ./roster_screen
 import ./sign_in { SignInForm }
 
 // This takes a screen's place if there's no such address, or if a query that the screen awaits is

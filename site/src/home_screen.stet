@@ -10,8 +10,12 @@ view Home() at "/" in Shell {
   task go_to_first_screen {
     restart on @me.role
 
-    if @me.role is :employer { router.replace("/placements") }
-    if @me.role is :coordinator { router.replace("/programs") }
+    match @me.role {
+      :newcomer => {}
+      :apprentice => router.replace("/hours")
+      :employer => router.replace("/placements")
+      :coordinator => router.replace("/apprentices")
+    }
   }
 
   if @me.role is :newcomer {

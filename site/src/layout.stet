@@ -57,12 +57,20 @@ pub view Shell(children: view()) in Layout {
 }
 
 view Links(role: Role) {
-  if role is :employer | :coordinator {
-    <NavLink to="placements" icon={icons.briefcase} label="Placements"/>
-  }
-  if role is :coordinator {
-    <NavLink to="programs" icon={icons.graduation_cap} label="Programs"/>
-    <NavLink to="people" icon={icons.users} label="People"/>
+  match role {
+    :newcomer => {}
+    :apprentice => {
+      <NavLink to="hours" icon={icons.gauge} label="My hours"/>
+    }
+    :employer => {
+      <NavLink to="placements" icon={icons.briefcase} label="Placements"/>
+    }
+    :coordinator => {
+      <NavLink to="apprentices" icon={icons.gauge} label="Apprentices"/>
+      <NavLink to="placements" icon={icons.briefcase} label="Placements"/>
+      <NavLink to="programs" icon={icons.graduation_cap} label="Programs"/>
+      <NavLink to="people" icon={icons.users} label="People"/>
+    }
   }
 }
 

@@ -1,0 +1,53 @@
+// One apprentice, as the coordinator sees them.
+import editing { Draft }
+import widgets/dialog
+import ../../src/logbook { Logbook }
+import ../../src/progress
+import ./layout { Shell }
+import ./mix_views { MixFields }
+import ./progress_views { TallyBars, Totals }
+
+view ApprenticeScreen(id: Text) at "/apprentices/{id}" in Shell {
+  live theirs = await Server.progress.of(id)
+  live book = await Server.logbook.of(id)
+  var is_crediting = false
+
+  <title>{@theirs.name}</title>
+  <header>
+    <hgroup><h1>{@theirs.name}</h1><p>"{@theirs.program} program"</p></hgroup>
+    <button on.click={@is_crediting = true}>"Credit earlier hours"</button>
+  </header>
+  <Totals tallies={@theirs.tallies}/>
+  <div class="columns">
+    <section class="wide stack">
+      <h2>"By kind of work"</h2><TallyBars tallies={@theirs.tallies}/>
+    </section>
+  </div>
+  if @is_crediting {
+    <CreditDialog apprentice_id={id} book={@book} on.close={@is_crediting = false}/>
+  }
+}
+
+view CreditDialog(apprentice_id: Text, book: Logbook, on.close) {
+  var draft = Draft.of(book.credit)
+
+  <dialog.Dialog aria-label="Earlier hours" on.close={on.close()}>
+    <hgroup>
+      <h2>"Earlier hours"</h2><p>"All that they've worked outside the placements in this app."</p>
+    </hgroup>
+    <form
+      edits={edit @draft}
+      key={apprentice_id}
+      on.submit={
+        await Server.logbook.set_credit(apprentice_id, form)
+        on.close()
+      }
+    >
+      <MixFields kinds={book.kinds} draft={edit @draft}/>
+      <footer>
+        <button type="button" on.click={on.close()}>"Cancel"</button>
+        <button class="primary">"Save"</button>
+      </footer>
+    </form>
+  </dialog.Dialog>
+}

@@ -1,0 +1,31 @@
+// An apprentice's first screen: what they still need, and where to get it.
+import ../../share/hours
+import ../../src/progress
+import ./layout { Shell }
+import ./progress_views { TallyBars, Totals }
+
+view HoursScreen() at "/hours" in Shell {
+  live mine = await Server.progress.of(none)
+  live missing = hours.missing(@mine.tallies)
+
+  <title>"My hours"</title>
+  <header>
+    <hgroup>
+      <h1 class="headline">
+        if @missing == 0 {
+          "You have every hour that you need"
+        } else {
+          "You still need "
+          <em>"{@missing.with_commas()} {if @missing == 1 { "hour" } else { "hours" }}"</em>
+        }
+      </h1>
+      <p>"{@mine.program} program"</p>
+    </hgroup>
+  </header>
+  <Totals tallies={@mine.tallies}/>
+  <div class="columns">
+    <section class="wide stack">
+      <h2>"By kind of work"</h2><TallyBars tallies={@mine.tallies}/>
+    </section>
+  </div>
+}

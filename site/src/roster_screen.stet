@@ -1,0 +1,46 @@
+// The coordinator's list of apprentices.
+import extra/data_table { DataTable }
+import ../../src/progress
+import ./layout { Shell }
+import ./wording { hours_text }
+
+view RosterScreen() at "/apprentices" in Shell {
+  live roster = await Server.progress.roster()
+  live columns = [
+    data_table.column("name", "Apprentice"),
+    data_table.column("program", "Program", filter: true),
+    data_table.column("percent", "Done"),
+    data_table.column("missing", "Still needs"),
+    data_table.column("biggest_gap", "Most to find", filter: true),
+  ]
+  live table = data_table.table(@roster, row => row.id, @columns, default_sort: "name")
+
+  <title>"Apprentices"</title>
+  <header>
+    <hgroup>
+      <h1>"Apprentices"</h1>
+      <p>"Only the hours that count toward a requirement are shown as done."</p>
+    </hgroup>
+  </header>
+  <DataTable
+    table={@table}
+    label="Apprentices"
+    empty="There are no apprentices yet. Add a program, and then invite them under People."
+  >
+    view cell(row, field) {
+      match field {
+        "name" => <a class="row-link" href="/apprentices/{row.id}">{row.name}</a>
+        "percent" => <div>
+          "{row.percent}%"
+          <div class="bar" aria-hidden="true"><span style.width="{row.percent}%"></span></div>
+        </div>
+        "missing" => if row.missing == 0 {
+          <span class="badge success">"Finished"</span>
+        } else {
+          {hours_text(row.missing)}
+        }
+        else => "{@table.cell_text(row, field)}"
+      }
+    }
+  </DataTable>
+}

@@ -1,0 +1,56 @@
+// How far each apprentice has got.
+import fields
+import server/backend { Staff, User }
+import ../share/hours { hours_of, Tally }
+import ./access
+import ./account
+import ./state { State }
+
+// Fails unless `user` may see this apprentice's hours.
+pub fn tallies(db: State, user: User, apprentice_id: Str) -> List<Tally> {
+  recorded = access.recorded_hours(db, user, apprentice_id)
+  db.program_of(apprentice_id).kinds.map(kind => Tally {
+    kind_id: kind.id,
+    name: kind.name,
+    required: kind.required,
+    recorded: recorded.sum(mix => Int(hours_of(mix, kind.id))),
+  })
+}
+
+pub data Progress { name: Text, program: Text, tallies: List<Tally> }
+
+// With no `apprentice_id`, this is the user's own.
+export query of(user: User, db: State, apprentice_id: Text?) -> Progress {
+  id = apprentice_id else user.id
+  Progress {
+    tallies: tallies(db, user, id),
+    name: account.name_of(db, id),
+    program: db.program_of(id).name,
+  }
+}
+
+// `biggest_gap` is the kind of work with the most hours still to find, if there are any.
+pub data RosterRow {
+  key id: Text,
+  name: Text,
+  program: Text,
+  percent: Int,
+  missing: Int,
+  biggest_gap: Text,
+}
+
+pub RosterRow is fields.Fields
+
+export query roster(staff: Staff, db: State) -> List<RosterRow> {
+  db.enrollments.all().keys().map(id => {
+    theirs = tallies(db, User.of_staff(staff), id)
+    RosterRow {
+      id,
+      name: account.name_of(db, id),
+      program: db.program_of(id).name,
+      percent: hours.percent(hours.done(theirs), hours.required(theirs)),
+      missing: hours.missing(theirs),
+      biggest_gap: theirs.filter(it => it.to_find() > 0).max_by(it => it.to_find())?.name else "",
+    }
+  })
+}

@@ -1,0 +1,48 @@
+import calls { Edit }
+import test_tabs { css }
+import server/scenarios { becomes_true }
+import ./main { play }
+import ./people { Position }
+import ./school { School, user_id }
+
+test "credited hours count up to each requirement, on every screen" with scenarios, test_tabs {
+  play(() => {
+    school = School()
+    (ann, bo) = (school.apprentice("ann").open_tab("/"), school.apprentice("bo"))
+    school.credit(bo, [200, 100, 50])
+    expect ann.is_visible("You still need 350 hours")
+
+    office = school.coordinator.open_tab("/apprentices")
+    office.click("ann")
+    office.click("Credit earlier hours")
+    office.type("Wiring", "400")
+    office.type("Conduit", "30")
+    office.click("Save")
+
+    expect becomes_true(5s, () => ann.is_visible("You still need 120 hours"))
+    expect ann.texts(css(".tallies b")) == ["Complete", "70 h to go", "50 h to go"]
+    expect ann.texts(css(".tallies small"))
+      == ["200 of 200 h · 200 h extra, which don't count", "30 of 100 h", "0 of 50 h"]
+    expect ann.texts(css(".stats dd"))
+      == ["230 h", "65% of 350 h", "0 h", "in accepted placements", "120 h", "in 2 kinds of work"]
+    expect bo.open_tab("/").is_visible("You have every hour that you need")
+
+    office.visit("/apprentices")
+    expect office.texts(css("tbody tr"))
+      == ["ann Electrician 65% 120 h Conduit", "bo Electrician 100% Finished"]
+  })
+}
+
+test "an apprentice who has hours can't be taken out of their program" with scenarios {
+  play(() => {
+    school = School()
+    ann = school.apprentice("ann")
+    enrolled = Position { role: :apprentice, program_id: school.program_id }
+    moving =
+      Server.people.set_position(user_id(ann), Edit.of(enrolled, Position { role: :employer }))
+    school.credit(ann, [1])
+    expect school.coordinator.send(moving) fails e and e.message.contains("have to stay in it")
+    school.credit(ann, [0])
+    expect school.coordinator.send(moving).role is :employer
+  })
+}
