@@ -5,7 +5,7 @@ import server/backend { User }
 import server/private_rows
 import ../share/hours { Mix }
 import ./roles { Role }
-import ./rows { Placement, Program }
+import ./rows { Application, Placement, Program }
 import ./state { State }
 
 fn has_role(user: User, role: Role) -> Bool { user.role == role.rank() }
@@ -63,6 +63,40 @@ pub fn own_placement(db: State, user: User, id: Str) -> Placement {
   saved
 }
 
+// An apprentice only sees the placements of their own program.
+pub fn placement_to_apply_for(db: State, user: User, id: Str) -> Placement {
+  enrollment = db.enrollments.get(user.id) else fail calls.forbidden("This is for apprentices.")
+  saved = db.placements.get(id) else fail calls.not_found()
+  if saved.program_id != enrollment.program_id { fail calls.not_found() }
+  saved
+}
+
+// ## Applications
+
+pub type Step = answer | withdraw
+
+type Party = apprentice | employer | coordinator | outsider
+
+fn party(user: User, saved: Application) -> Party {
+  if user.id == saved.apprentice_id { return :apprentice }
+  if has_role(user, :employer) and user.id == saved.employer_id { return :employer }
+  if has_role(user, :coordinator) { :coordinator } else { :outsider }
+}
+
+table refusal(step: Step, party: Party) -> Str? {
+  :answer   | :employer   => none
+  :answer   | _           => "Only the employer can answer an application."
+  :withdraw | :apprentice => none
+  :withdraw | _           => "Only the apprentice can withdraw an application."
+}
+
+pub fn application(db: State, user: User, id: Str, step: Step) -> Application {
+  saved = db.applications.get(id) else fail calls.not_found()
+  if party(user, saved) is :outsider { fail calls.not_found() }
+  if refusal(step, party(user, saved)) is some(reason) { fail calls.forbidden(reason) }
+  saved
+}
+
 // ## Hours
 // These rows are private, and main.stet claims that only the two functions here can open them.
 
@@ -76,9 +110,28 @@ pub fn records(db: State, user: User, apprentice_id: Str) -> Records {
   read_records(db, private_rows.read_as(apprentice_id))
 }
 
-// The bare hours, without when or where they were worked.
+// The bare hours, without when or where they were worked. An employer gets these too, for
+// those who have applied to them.
 pub fn recorded_hours(db: State, user: User, apprentice_id: Str) -> List<Mix> {
-  if not is_self_or_coordinator(user, apprentice_id) { fail calls.not_found() }
+  spec has_applied = any id: Text {
+    db.applications.row(id) is some(made)
+      and made.apprentice_id == apprentice_id
+      and made.employer_id == user.id
+      and made.status is :pending | :accepted
+  }
+
+  claim succeeds
+    == (user.id == apprentice_id
+      or user.role == Role.coordinator.rank()
+      or (user.role == Role.employer.rank() and has_applied))
+
+  is_their_employer = has_role(user, :employer)
+    and db.applications_of(apprentice_id)
+      .any(made => made.employer_id == user.id and made.is_standing())
+  if not (is_self_or_coordinator(user, apprentice_id) or is_their_employer) {
+    fail calls.not_found()
+  }
+
   found = read_records(db, private_rows.read_as(apprentice_id))
   [found.credit]
 }

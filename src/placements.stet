@@ -128,7 +128,15 @@ export mutation update(
     terms: terms_from(trade, details),
   }
 
-  if edited.terms != saved.terms { check_dates(edited.terms.weeks, weeks.current(tx.now)) }
+  if edited.terms != saved.terms {
+    if db.has_applicants(id) {
+      fail calls.invalid(
+        "Someone has applied for these weeks and hours, so they can't be changed. Close this posting and post a new one."
+      )
+    }
+
+    check_dates(edited.terms.weeks, weeks.current(tx.now))
+  }
 
   db.placements.put(id, edited)
   Details(trade, edited)

@@ -9,13 +9,12 @@ import ./school { details, employer, School, user_id, week }
 test "a posting starts on the Monday of the day that's chosen" with scenarios {
   play(() => {
     (school, volt) = (School(), employer("volt"))
-    id = school.post(volt, Details {
+    job = school.post(volt, Details {
       ..details("Houses", [30, 10, 0]),
       starts: weeks.sunday(week(2)),
     })
 
-    expect volt.send(Server.placements.one(id)).terms
-      == Terms { weeks: span(week(2), week(11)), weekly: mix([30, 10]) }
+    expect job.terms == Terms { weeks: span(week(2), week(11)), weekly: mix([30, 10]) }
   })
 }
 
@@ -47,7 +46,7 @@ test "only its employer edits a posting, though the coordinator can close it" wi
   play(() => {
     (school, volt, watt) = (School(), employer("volt"), employer("watt"))
     (ann, houses) = (school.apprentice("ann"), details("Houses", [30, 10, 0]))
-    id = school.post(volt, houses)
+    id = school.post(volt, houses).id
     renaming = Server.placements.update(id, Edit.of(houses, details("Flats", [30, 10, 0])))
     for outsider in [copy watt, copy ann] {
       expect outsider.send(renaming) fails e and e.kind is :not_found
@@ -67,7 +66,7 @@ test "only its employer edits a posting, though the coordinator can close it" wi
 test "disabling an employer closes their postings" with scenarios {
   play(() => {
     (school, volt) = (School(), employer("volt"))
-    id = school.post(volt, details("Houses", [40]))
+    id = school.post(volt, details("Houses", [40])).id
     school.coordinator.send(Server.people.set_disabled(user_id(volt), true))
     expect school.coordinator.send(Server.placements.one(id)).availability is :closed
   })

@@ -9,11 +9,14 @@ import ./state { State }
 // Fails unless `user` may see this apprentice's hours.
 pub fn tallies(db: State, user: User, apprentice_id: Str) -> List<Tally> {
   recorded = access.recorded_hours(db, user, apprentice_id)
+  booked = db.held_by(apprentice_id)
+    .map(held => (db.placement(held.placement_id).terms.weekly, held.weeks.length()))
   db.program_of(apprentice_id).kinds.map(kind => Tally {
     kind_id: kind.id,
     name: kind.name,
     required: kind.required,
     recorded: recorded.sum(mix => Int(hours_of(mix, kind.id))),
+    booked: booked.sum(((weekly, length)) => hours_of(weekly, kind.id) * length),
   })
 }
 

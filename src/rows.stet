@@ -1,8 +1,9 @@
 // The rows that the server saves, and the indexes that find them.
 import server/store
 import ../share/hours { Mix }
-import ../share/posting { Description, Terms }
+import ../share/posting { Description, Note, Terms }
 import ../share/program { Kinds, Name }
+import ../share/weeks { Span }
 
 pub data Program { name: Name, kinds: Kinds }
 
@@ -37,5 +38,35 @@ pub PlacementIndexes is store.Indexes<Text, Placement> {
   fn add_keys(edit self, _id: Text, placement: Placement) {
     @employer.add(placement.employer_id)
     @program.add(placement.program_id)
+  }
+}
+
+pub type Status = pending | accepted | declined | withdrawn
+
+// An apprentice holds a placement for the `weeks` of an application that has been accepted. `note`
+// is from them, and `reply` is from the employer.
+pub data Application {
+  apprentice_id: Text,
+  placement_id: Text,
+  employer_id: Text,
+  weeks: Span,
+  status: Status = :pending,
+  note: Note = "",
+  reply: Note = "",
+}
+
+pub fn Application.is_standing(self) -> Bool { @status is :pending | :accepted }
+
+pub data ApplicationIndexes {
+  apprentice: store.Index<Text>,
+  employer: store.Index<Text>,
+  placement: store.Index<Text>,
+}
+
+pub ApplicationIndexes is store.Indexes<Text, Application> {
+  fn add_keys(edit self, _id: Text, application: Application) {
+    @apprentice.add(application.apprentice_id)
+    @employer.add(application.employer_id)
+    @placement.add(application.placement_id)
   }
 }

@@ -1,14 +1,15 @@
 // The school that most scenes are played in.
-import calls { Edit }
+import calls { Edit, ExportCall, Seen }
 import server/scenarios { TestClient }
 import ../share/hours { mix }
 import ../share/posting { Description }
 import ../share/program { Kind }
-import ../share/weeks { Week }
+import ../share/weeks { span, Week }
 import ./account { signed_in }
+import ./applications { Agreement }
 import ./logbook
 import ./people { invited }
-import ./placements { Details }
+import ./placements { Details, Posting }
 import ./programs { Outline }
 
 pub fn electrician() -> Outline {
@@ -52,9 +53,9 @@ pub fn details(title: Str, weekly: [Int], first: Int = 1, length: Int = 10) -> D
   }
 }
 
-// Returns the new placement's id.
-pub fn School.post(self, by_employer: TestClient, posted: Details) -> Text {
-  by_employer.send(Server.placements.post(@program_id, posted))
+pub fn School.post(self, by_employer: TestClient, posted: Details) -> Posting {
+  id = by_employer.send(Server.placements.post(@program_id, posted))
+  by_employer.send(Server.placements.one(id))
 }
 
 pub fn School.credit(self, apprentice: TestClient, amounts: [Int]) {
@@ -62,4 +63,27 @@ pub fn School.credit(self, apprentice: TestClient, amounts: [Int]) {
   _ = @coordinator.send(
     Server.logbook.set_credit(user_id(apprentice), Edit.of(saved, mix(amounts)))
   )
+}
+
+pub fn apply_for(apprentice: TestClient, job: Posting, first: Int, last: Int) -> Agreement {
+  wanted = span(week(first), week(last))
+  id = apprentice.send(Server.applications.apply(job.id, Seen.of(job.terms), wanted, ""))
+  Agreement { id, weeks: wanted, status: :pending }
+}
+
+pub fn accepting(made: Agreement) -> ExportCall<()> {
+  Server.applications.accept(Seen.of(made), "")
+}
+
+// Has the apprentice apply, and the employer accept.
+pub fn place(
+  apprentice: TestClient,
+  boss: TestClient,
+  job: Posting,
+  first: Int,
+  last: Int,
+) -> Agreement {
+  made = apply_for(apprentice, job, first, last)
+  boss.send(accepting(made))
+  Agreement { ..made, status: :accepted }
 }

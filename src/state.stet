@@ -6,14 +6,20 @@ import server/private_rows { Private }
 import server/saved_state
 import server/store
 import ../share/program { Name }
+import ../share/weeks { Span }
 import ./roles { Role }
-import ./rows { Credit, Enrollment, EnrollmentIndexes, Placement, PlacementIndexes, Program }
+import ./rows {
+  Application, ApplicationIndexes, Credit, Enrollment, EnrollmentIndexes, Placement,
+  PlacementIndexes, Program,
+}
 import ./state_rules
 
 pub type State {
   pub names: store.Table<Text, Name> = store.Table(),  // by user id
   pub programs: store.Table<Text, Program> = store.Table(),
   pub placements: store.Table<Text, Placement, store.InMemory, PlacementIndexes> = store.Table(),
+  pub applications: store.Table<Text, Application, store.InMemory, ApplicationIndexes> =
+    store.Table(),
 
   // By the apprentice's id.
   pub enrollments: store.Table<Text, Enrollment, store.InMemory, EnrollmentIndexes> = store.Table(),
@@ -32,8 +38,33 @@ pub fn State.program_of(self, apprentice_id: Str) -> Program {
   @program(enrollment.program_id)
 }
 
+pub fn State.placement(self, id: Str) -> Placement {
+  @placements.get(id) else panic("placements are never removed")
+}
+
+pub fn State.applications_of(self, apprentice_id: Str) -> List<Application> {
+  @applications.all_with_key(it => it.apprentice, apprentice_id).values()
+}
+
+pub fn State.held_by(self, apprentice_id: Str) -> List<Application> {
+  @applications_of(apprentice_id).filter(made => made.status is :accepted)
+}
+
+pub fn State.is_free(self, apprentice_id: Str, wanted: Span) -> Bool {
+  @held_by(apprentice_id).all(held => not held.weeks.overlaps(wanted))
+}
+
+pub fn State.has_applicants(self, placement_id: Str) -> Bool {
+  @applications
+    .all_with_key(it => it.placement, placement_id)
+    .values()
+    .any(made => made.is_standing())
+}
+
 // Whether they have anything that would make no sense in another program.
-pub fn State.is_tied_to_program(self, apprentice_id: Str) -> Bool { @credits.has(apprentice_id) }
+pub fn State.is_tied_to_program(self, apprentice_id: Str) -> Bool {
+  @credits.has(apprentice_id) or @applications_of(apprentice_id).any(made => made.is_standing())
+}
 
 pub fn State.is_program_in_use(self, id: Str) -> Bool {
   @enrollments.count_by(it => it.program, id) > 0 or @placements.count_by(it => it.program, id) > 0
@@ -59,7 +90,7 @@ pub State is saved_state.Stored {
   // nothing is saved. Each `proved require` has `stet prove` show that no change can break one.
   fn rules(before: State, after: State, edit tx: saved_state.Tx) {
     // A new table won't compile until it's listed here.
-    State { names, programs, enrollments, credits, placements } = after
+    State { names, programs, enrollments, credits, placements, applications } = after
     is_coordinator = tx.role >= Role.coordinator.rank()
 
     only_own_name = names.all_changes(before.names, (member_id, _, _) => member_id == tx.user_id)
@@ -98,5 +129,33 @@ pub State is saved_state.Stored {
 
     kept_postings = tx.keeps_rule("only its employer changes what a posting says", by_employer)
     proved require kept_postings
+
+    terms_stay = placements.all_changes(before.placements, (id, earlier, edited) => {
+      earlier is none or earlier?.terms == edited?.terms or not before.has_applicants(id)
+    })
+
+    kept_terms = tx.keeps_rule("what was applied for doesn't change", terms_stay)
+    proved require kept_terms
+
+    in_order = applications.all_changes(before.applications, (_, earlier, edited) => {
+      made = edited else return false
+      was = earlier else return state_rules.may_apply(before, tx.user_id, made)
+      state_rules.may_change_application(tx.user_id, was, made)
+    })
+
+    kept_order = tx.keeps_rule("the apprentice applies, and the employer answers", in_order)
+    proved require kept_order
+  }
+
+  // These run after every change too, and a new release tests them on the rows that it starts with.
+  fn invariants(before: State, after: State, edit checks: saved_state.Checks) {
+    no_overlap = after.applications.all_changes(before.applications, (id, _, edited) => {
+      made = edited else return true
+      state_rules.overlaps_nothing_held(after, id, made)
+    })
+
+    kept_apart =
+      checks.keeps_rule("an apprentice never holds two placements in one week", no_overlap)
+    proved require kept_apart
   }
 }

@@ -19,10 +19,24 @@ fn volts_placement() -> Placement {
   }
 }
 
+fn anns(first: Int, last: Int, status: rows.Status) -> Application {
+  Application {
+    apprentice_id: "ann",
+    placement_id: "houses",
+    employer_id: "volt",
+    weeks: span(first, last),
+    status,
+  }
+}
+
+// Ann holds weeks 5 to 12 of Volt's placement, and has applied for two more runs of it.
 fn sample() -> State {
   var db = State {}
   db.programs.insert("electrician", electrician())
   db.placements.insert("houses", volts_placement())
+  db.applications.insert("held", anns(5, 12, :accepted))
+  db.applications.insert("clashing", anns(12, 14, :pending))
+  db.applications.insert("next", anns(13, 20, :pending))
   db.credits.insert("bo", Private("bo", Credit { hours: mix([5]) }))
   for id in ["ann", "bo", "cy"] {
     db.enrollments.insert(id, Enrollment { program_id: "electrician" })
@@ -107,4 +121,39 @@ test "only a coordinator records hours" {
   expect broken_by(each("ann", "volt"), db => db.credits.put("ann", Private("ann", Credit {
     hours: mix([90]),
   }))) == rule
+}
+
+test "what was applied for doesn't change" {
+  thinner = Placement {
+    ..volts_placement(),
+    terms: Terms { weeks: span(5, 30), weekly: mix([30]) },
+  }
+
+  expect broken_by("volt", db => db.placements.put("houses", thinner))
+    == "what was applied for doesn't change"
+}
+
+test "the apprentice applies, and the employer answers" {
+  expect broken_by("ann", db => db.applications.put("new", anns(21, 30, :pending))) == ""
+  expect broken_by("volt", db => db.applications.put("next", anns(13, 20, :accepted))) == ""
+  for (user_id, id, made) in [
+    ("volt", "new", anns(21, 30, :pending)),
+    ("ann", "new", anns(21, 30, :accepted)),
+    ("ann", "new", anns(21, 31, :pending)),
+    ("ann", "new", Application { ..anns(21, 30, :pending), employer_id: "watt" }),
+    ("di", "new", Application { ..anns(21, 30, :pending), apprentice_id: "di" }),
+    ("ann", "next", anns(13, 20, :accepted)),
+    ("watt", "next", anns(13, 20, :accepted)),
+    ("carol", "next", anns(13, 20, :accepted)),
+    ("volt", "next", anns(13, 21, :accepted)),
+    ("volt", "next", anns(13, 20, :withdrawn)),
+  ] {
+    expect broken_by(user_id, db => db.applications.put(id, made))
+      == "the apprentice applies, and the employer answers"
+  }
+}
+
+test "an apprentice never holds two placements in one week" {
+  expect broken_by("volt", db => db.applications.put("clashing", anns(12, 14, :accepted)))
+    == "an apprentice never holds two placements in one week"
 }

@@ -8,7 +8,7 @@ import ./mix_views { MixFields }
 
 view NewPosting(program_id: Text) at "/placements/new/{program_id}" in Shell {
   live start = await Server.placements.new_form(program_id)
-  var draft = Draft.of(@start.details)
+  var draft = Draft<Details>.blank().preset((edit new) => new.set(@start.details))
 
   <title>"Post a placement"</title>
   <header>

@@ -1,0 +1,120 @@
+// Applying for a placement, and answering an application.
+import calls { Seen }
+import server/backend { Tx, User }
+import ../share/posting { Note, Terms }
+import ../share/weeks { Span, Week }
+import ./access
+import ./rows { Application, Status }
+import ./state { State }
+
+// An application as someone saw it when they decided on it. Their screen may be out of date, so
+// the page passes this back in place of an id.
+pub data Agreement { key id: Text, weeks: Span, status: Status }
+
+pub fn Agreement.new(id: Str, saved: Application) -> Agreement {
+  Agreement { id, weeks: saved.weeks, status: saved.status }
+}
+
+export mutation apply(
+  user: User,
+  edit db: State,
+  edit tx: Tx,
+  placement_id: Text,
+  seen: Seen<Terms>,
+  wanted: Span,
+  note: Note,
+) -> Text {
+  placement = access.placement_to_apply_for(db, user, placement_id)
+  if not placement.is_open {
+    fail calls.invalid("This placement is no longer taking applications.")
+  }
+
+  seen.check_unchanged(
+    placement.terms,
+    "The employer has changed this placement's weeks or hours. Look it over, and apply again if it still suits you.",
+  )
+
+  this_week = weeks.current(tx.now)
+  if not placement.terms.weeks.contains(wanted) {
+    fail calls.invalid("This placement doesn't run in all of those weeks.")
+  }
+
+  if wanted.first <= this_week {
+    fail calls.invalid("That week has already begun. Choose a start from next Monday on.")
+  }
+
+  if not db.is_free(user.id, wanted) {
+    fail calls.invalid("You already have a placement in some of those weeks.")
+  }
+
+  if is_waiting_on(db, user.id, placement_id, this_week) {
+    fail calls.invalid(
+      "You've already applied for this. Withdraw that application to ask for other weeks."
+    )
+  }
+
+  id = tx.new_id()
+  db.applications.insert(id, Application {
+    apprentice_id: user.id,
+    placement_id,
+    employer_id: placement.employer_id,
+    weeks: wanted,
+    note,
+  })
+
+  id
+}
+
+// Whether they've applied for this placement, and the employer still has time to accept.
+pub fn is_waiting_on(db: State, apprentice_id: Str, placement_id: Str, this_week: Week) -> Bool {
+  db.applications_of(apprentice_id).any(made => {
+    made.placement_id == placement_id and made.status is :pending and made.weeks.first >= this_week
+  })
+}
+
+export mutation accept(
+  user: User,
+  edit db: State,
+  edit tx: Tx,
+  seen: Seen<Agreement>,
+  reply: Note,
+) {
+  id = seen.value.id
+  saved = access.application(db, user, id, :answer)
+  check_pending(seen, saved)
+  if saved.weeks.first < weeks.current(tx.now) {
+    fail calls.invalid("The first week that they asked for is over, so they'd have to apply again.")
+  }
+
+  if not db.is_free(saved.apprentice_id, saved.weeks) {
+    fail calls.invalid("They've taken another placement in some of those weeks.")
+  }
+
+  db.applications.put(id, Application { ..saved, status: :accepted, reply })
+}
+
+export mutation decline(user: User, edit db: State, seen: Seen<Agreement>, reply: Note) {
+  id = seen.value.id
+  saved = access.application(db, user, id, :answer)
+  check_pending(seen, saved)
+  db.applications.put(id, Application { ..saved, status: :declined, reply })
+}
+
+export mutation withdraw(user: User, edit db: State, seen: Seen<Agreement>) {
+  id = seen.value.id
+  saved = access.application(db, user, id, :withdraw)
+  check_pending(seen, saved)
+  db.applications.put(id, Application { ..saved, status: :withdrawn })
+}
+
+fn check_pending(seen: Seen<Agreement>, saved: Application) {
+  if saved.status is not :pending { fail calls.invalid(what_happened(saved.status)) }
+  seen.check_unchanged(Agreement(seen.value.id, saved))
+}
+
+pub table what_happened(status: Status) -> Str {
+  :pending   => "That application hasn't been answered yet."
+  :accepted  => "That application has already been accepted."
+  :declined  => "That application has already been declined."
+  :withdrawn => "That application has been withdrawn."
+}
