@@ -63,6 +63,13 @@ pub fn own_placement(db: State, user: User, id: Str) -> Placement {
   saved
 }
 
+// A ranking shows when an apprentice is booked, so their employers don't get it.
+pub fn placements_open_to(db: State, user: User, apprentice_id: Str) -> List<(Text, Placement)> {
+  if not is_self_or_coordinator(user, apprentice_id) { fail calls.not_found() }
+  enrollment = db.enrollments.get(apprentice_id) else fail calls.not_found()
+  db.placements.all_with_key(it => it.program, enrollment.program_id).to_list().filter(((_, saved)) => saved.is_open)
+}
+
 // An apprentice only sees the placements of their own program.
 pub fn placement_to_apply_for(db: State, user: User, id: Str) -> Placement {
   enrollment = db.enrollments.get(user.id) else fail calls.forbidden("This is for apprentices.")

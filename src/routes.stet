@@ -5,6 +5,7 @@ import ./account
 import ./account_mail
 import ./applications
 import ./logbook
+import ./matches
 import ./people
 import ./placements
 import ./programs
@@ -24,6 +25,7 @@ pub fn add(edit router: backend.Router) {
   account.add_routes(edit router)
   applications.add_routes(edit router)
   logbook.add_routes(edit router)
+  matches.add_routes(edit router)
   people.add_routes(edit router)
   placements.add_routes(edit router)
   programs.add_routes(edit router)

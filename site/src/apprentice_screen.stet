@@ -2,13 +2,16 @@
 import editing { Draft }
 import widgets/dialog
 import ../../src/logbook { Logbook }
+import ../../src/matches
 import ../../src/progress
 import ./layout { Shell }
+import ./match_views { BestMatches }
 import ./mix_views { MixFields }
 import ./progress_views { TallyBars, Totals }
 
 view ApprenticeScreen(id: Text) at "/apprentices/{id}" in Shell {
   live theirs = await Server.progress.of(id)
+  live ranking = await Server.matches.ranked(id, :total)
   live book = await Server.logbook.of(id)
   var is_crediting = false
 
@@ -21,6 +24,10 @@ view ApprenticeScreen(id: Text) at "/apprentices/{id}" in Shell {
   <div class="columns">
     <section class="wide stack">
       <h2>"By kind of work"</h2><TallyBars tallies={@theirs.tallies}/>
+    </section>
+    <section class="stack">
+      <h2>"Best next placements"</h2>
+      <BestMatches ranked={@ranking.matches} path="placements"/>
     </section>
   </div>
   if @is_crediting {

@@ -1,11 +1,14 @@
 // An apprentice's first screen: what they still need, and where to get it.
 import ../../share/hours
+import ../../src/matches
 import ../../src/progress
 import ./layout { Shell }
+import ./match_views { BestMatches }
 import ./progress_views { TallyBars, Totals }
 
 view HoursScreen() at "/hours" in Shell {
   live mine = await Server.progress.of(none)
+  live ranking = await Server.matches.ranked(none, :total)
   live missing = hours.missing(@mine.tallies)
 
   <title>"My hours"</title>
@@ -26,6 +29,11 @@ view HoursScreen() at "/hours" in Shell {
   <div class="columns">
     <section class="wide stack">
       <h2>"By kind of work"</h2><TallyBars tallies={@mine.tallies}/>
+    </section>
+    <section class="stack">
+      <h2>"Best next placements"</h2>
+      <BestMatches ranked={@ranking.matches} path="matches"/>
+      <a href="/matches">"See all of your matches"</a>
     </section>
   </div>
 }

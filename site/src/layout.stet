@@ -61,6 +61,7 @@ view Links(role: Role) {
     :newcomer => {}
     :apprentice => {
       <NavLink to="hours" icon={icons.gauge} label="My hours"/>
+      <NavLink to="matches" icon={icons.compass} label="Matches"/>
     }
     :employer => {
       <NavLink to="placements" icon={icons.briefcase} label="Placements"/>

@@ -1,0 +1,84 @@
+// Ranks the open placements for an apprentice.
+import server/backend { Now, User }
+import ../share/hours { Tally }
+import ../share/matching { Fit }
+import ../share/weeks { Span, Week }
+import ./access
+import ./applications
+import ./placements { Posting }
+import ./progress
+import ./state { State }
+
+// `free` has the weeks that the apprentice could apply for, and `fit` is none if there aren't any.
+pub data Match { posting: Posting, free: List<Span>, fit: Fit?, has_applied: Bool }
+
+fn Match.new(
+  db: State,
+  this_week: Week,
+  apprentice_id: Str,
+  tallies: [Tally],
+  posting: Posting,
+) -> Match {
+  has_applied = applications.is_waiting_on(db, apprentice_id, posting.id, this_week)
+  ahead = posting.terms.weeks.after(this_week)
+    else return Match { posting, free: [], fit: none, has_applied }
+  taken = db.held_by(apprentice_id).map(held => held.weeks)
+  Match {
+    posting,
+    free: ahead.without(taken),
+    fit: matching.best_fit(ahead, taken, tallies, posting.terms.weekly),
+    has_applied,
+  }
+}
+
+fn Match.useful_hours(self) -> Int { @fit?.useful_hours else 0 }
+
+// The part of the first week's work that would count, in millionths.
+fn Match.useful_share(self) -> Int {
+  (@fit?.useful_at_first else 0) * 1_000_000 / hours.total(@posting.terms.weekly)
+}
+
+// The week by which all of its useful hours would have been worked.
+fn Match.done_by(self) -> Int {
+  if @fit is some(fit) { Int(fit.free.first) + fit.helpful_weeks } else { Int.max_value() }
+}
+
+pub type Order = total | share
+
+fn by_total(found: [Match]) -> List<Match> {
+  claim is_permutation(result, found)
+  claim every i in 1..result.size { result[i - 1].useful_hours() >= result[i].useful_hours() }
+
+  found.sorted_by(it => (-it.useful_hours(), it.done_by()))
+}
+
+fn by_share(found: [Match]) -> List<Match> { by_total(found).sorted_by(it => -it.useful_share()) }
+
+pub data Ranking { tallies: List<Tally>, matches: List<Match> }
+
+// With no `apprentice_id`, this is the user's own.
+export query ranked(
+  user: User,
+  now: Now,
+  db: State,
+  apprentice_id: Text?,
+  order: Order,
+) -> Ranking {
+  (for_id, this_week) = (apprentice_id else user.id, weeks.current(now))
+  tallies = progress.tallies(db, user, for_id)
+  found = access.placements_open_to(db, user, for_id)
+    .map(((id, saved)) => Posting(db, this_week, id, saved))
+    .filter(posting => posting.availability is :open)
+    .map(posting => Match(db, this_week, for_id, tallies, posting))
+
+  Ranking { tallies, matches: if order is :total { by_total(found) } else { by_share(found) } }
+}
+
+pub data Prospect { tallies: List<Tally>, found: Match }
+
+export query one(user: User, now: Now, db: State, id: Text) -> Prospect {
+  this_week = weeks.current(now)
+  posting = Posting(db, this_week, id, access.placement_to_apply_for(db, user, id))
+  tallies = progress.tallies(db, user, user.id)
+  Prospect { tallies, found: Match(db, this_week, user.id, tallies, posting) }
+}

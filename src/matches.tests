@@ -1,0 +1,101 @@
+import test_tabs { BrowserTab, css }
+import server/scenarios { TestClient, wait }
+import ./main { play }
+import ./programs { Outline }
+import ./school { apply_for, details, electrician, employer, place, School, user_id }
+
+// Ann has too much wiring, and needs 70 hours of conduit and 50 of motors.
+fn school_with_ann() -> (School, TestClient, TestClient) {
+  (school, volt) = (School(), employer("volt"))
+  ann = school.apprentice("ann")
+  school.credit(ann, [260, 30])
+  (school, volt, ann)
+}
+
+fn figures(tab: BrowserTab) -> List<Text> {
+  tab.texts(css(".match dd")).chunks(6).map(six => six.join("; "))
+}
+
+test "placements are ranked by useful hours, with the week when each stops helping"
+    with scenarios, test_tabs {
+  play(() => {
+    (school, volt, ann) = school_with_ann()
+    for posted in [
+      details("Houses", [60]),
+      details("Slow", [35, 0, 5], length: 6),
+      details("Pipes", [0, 40]),
+      details("Plant", [10, 20, 10], first: 2),
+    ] {
+      _ = school.post(volt, posted)
+    }
+
+    tab = ann.open_tab("/matches")
+    expect tab.texts(css(".legend li")) == ["Conduit 70 h", "Motors 50 h", "Wouldn't count"]
+    expect tab.texts(css(".match h2")) == ["Plant", "Pipes", "Slow"]
+    expect figures(tab) == [
+      "120 h; in 5 weeks; 75%; 30 of 40 h in week 1; Apr 18, 2027; week 5 of 10",
+      "70 h; in 2 weeks; 100%; 40 of 40 h in week 1; Mar 21, 2027; week 2 of 10",
+      "30 h; in 6 weeks; 12%; 5 of 40 h in week 1; Apr 18, 2027; the last week you can take",
+    ]
+    expect tab.texts(css(".list a")) == ["Houses"] and tab.is_visible("Nothing that you need")
+
+    tab.click("Best everyday fit")
+    expect tab.texts(css(".match h2")) == ["Pipes", "Plant", "Slow"]
+    tab.visit("/hours")
+    expect tab.texts(css(".best b")) == ["120 h", "70 h", "30 h"]
+    expect tab.is_visible("Pipes Ltd · helps until Mar 21, 2027")
+  })
+}
+
+test "the chart shows each kind of work until it's full" with scenarios, test_tabs {
+  play(() => {
+    (school, volt, ann) = school_with_ann()
+    _ = school.post(volt, details("Plant", [10, 20, 10]))
+    tab = ann.open_tab("/matches")
+    expect tab.count(css(".phase")) == 3 and tab.count(css(".phase span")) == 5
+    for (part, size) in [
+      (css(".phase:nth-child(1)"), "width: 30"),
+      (css(".phase:nth-child(1) .kind-2"), "height: 50"),
+      (css(".phase:nth-child(2)"), "width: 10"),
+      (css(".phase:nth-child(2) .kind-2"), "height: 25"),
+      (css(".phase:nth-child(3) .kind-3"), "height: 25"),
+    ] {
+      expect tab.attribute(part, "style") == "{size}%;"
+    }
+  })
+}
+
+test "a booked placement takes its weeks and its hours out of the other matches"
+    with scenarios, test_tabs {
+  play(() => {
+    (school, volt, ann) = school_with_ann()
+    _ = place(ann, volt, school.post(volt, details("Pipes", [0, 20], length: 3)), 1, 3)
+    _ = school.post(volt, details("Plant", [10, 20, 10]))
+    tab = ann.open_tab("/matches")
+    expect figures(tab) == ["60 h; in 5 weeks; 50%; 20 of 40 h in week 1; May 2, 2027; week 5 of 7"]
+    expect tab.texts(css(".list a")) == ["Pipes"] and tab.is_visible("You're booked then")
+  })
+}
+
+test "a tie goes to the sooner, and closed, past or other trades' placements are left out"
+    with scenarios {
+  play(() => {
+    (school, volt, ann) = school_with_ann()
+    later = school.post(volt, details("Later", [0, 40], first: 6))
+    _ = (
+      school.post(volt, details("Sooner", [0, 35])),
+      school.post(volt, details("Past", [0, 40], length: 2)),
+    )
+    volt.send(Server.placements.close(school.post(volt, details("Closed", [0, 40])).id))
+    plumbing =
+      school.coordinator.send(Server.programs.add(Outline { ..electrician(), name: "Plumber" }))
+    _ = volt.send(Server.placements.post(plumbing, details("Drains", [0, 40])))
+
+    wait(168h * 2)
+    ranking = Server.matches.ranked(user_id(ann), :total)
+    expect ann.send(ranking).matches.map(found => Text(found.posting.description.title))
+      == ["Sooner", "Later"]
+    _ = apply_for(ann, later, 6, 7)
+    expect volt.send(ranking) fails e and e.kind is :not_found
+  })
+}
