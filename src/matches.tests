@@ -1,8 +1,9 @@
+import calls { Edit }
 import test_tabs { BrowserTab, css }
 import server/scenarios { TestClient, wait }
 import ./main { play }
 import ./programs { Outline }
-import ./school { apply_for, details, electrician, employer, place, School, user_id }
+import ./school { apply_for, details, electrician, employer, place, School, user_id, week }
 
 // Ann has too much wiring, and needs 70 hours of conduit and 50 of motors.
 fn school_with_ann() -> (School, TestClient, TestClient) {
@@ -97,5 +98,51 @@ test "a tie goes to the sooner, and closed, past or other trades' placements are
       == ["Sooner", "Later"]
     _ = apply_for(ann, later, 6, 7)
     expect volt.send(ranking) fails e and e.kind is :not_found
+  })
+}
+
+test "an apprentice is offered the weeks that help, and may choose others"
+    with scenarios, test_tabs {
+  play(() => {
+    (school, volt, ann) = school_with_ann()
+    _ = school.post(volt, details("Plant", [10, 20, 10]))
+    tab = ann.open_tab("/matches")
+    tab.click("Plant")
+    expect tab.texts(css(".kinds b")) == ["0 h", "70 h", "50 h"]
+    expect tab.texts(css(".kinds small")) == [
+      "You have all of these, so more won't count",
+      "You'd have all that you need by Apr 4, 2027",
+      "You'd have all that you need by Apr 11, 2027",
+    ]
+    expect tab.is_visible("In 5 weeks you'd work 200 h, and 120 h would count.")
+
+    tab.type("To Sunday", "{week(8)}")
+    expect tab.is_visible(
+      "In 8 weeks you'd work 320 h, and 120 h would count. Nothing would count in the last 3 weeks."
+    )
+    tab.type("From Monday", "{week(8)}")
+    expect tab.is_visible("In 3 weeks you'd work 120 h, and 90 h would count.")
+
+    tab.set_network(each(:ok, :lost_request(1), :lost_reply(1)))
+    tab.click("Send application")
+    wait(45s)
+    expect tab.is_visible("You've applied. volt hasn't answered yet.")
+    expect not tab.has_text(css("body"), "already applied")
+  })
+}
+
+test "an apprentice whose screen is behind is told that the terms have changed"
+    with scenarios, test_tabs {
+  play(() => {
+    (school, volt, ann) = school_with_ann()
+    posted = details("Plant", [10, 20, 10])
+    id = school.post(volt, posted).id
+    tab = ann.open_tab("/matches/{id}")
+    tab.set_network(:late_request(2s))
+    tab.click("Send application")
+    _ = volt.send(Server.placements.update(id, Edit.of(posted, details("Plant", [38, 0, 2]))))
+    wait(10s)
+    expect tab.has_text(css("body"), "The employer has changed this placement's weeks or hours.")
+    expect tab.is_visible("You'd still have 30 h to find")
   })
 }

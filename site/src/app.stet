@@ -6,6 +6,7 @@ import ./account_screen
 import ./apprentice_screen
 import ./home_screen
 import ./hours_screen
+import ./match_screen
 import ./matches_screen
 import ./people_screen
 import ./placement_screen
