@@ -97,11 +97,28 @@ table refusal(step: Step, party: Party) -> Str? {
   :withdraw | _           => "Only the apprentice can withdraw an application."
 }
 
+pub fn may(user: User, saved: Application, step: Step) -> Bool { refusal(step, party(user, saved)) is none }
+
 pub fn application(db: State, user: User, id: Str, step: Step) -> Application {
   saved = db.applications.get(id) else fail calls.not_found()
   if party(user, saved) is :outsider { fail calls.not_found() }
   if refusal(step, party(user, saved)) is some(reason) { fail calls.forbidden(reason) }
   saved
+}
+
+pub fn applications_sent(db: State, user: User, apprentice_id: Str) -> List<(Text, Application)> {
+  if not is_self_or_coordinator(user, apprentice_id) { fail calls.not_found() }
+  db.applications.all_with_key(it => it.apprentice, apprentice_id).to_list()
+}
+
+pub fn applications_received(db: State, user: User, placement_id: Text?) -> List<(Text, Application)> {
+  if placement_id is some(id) {
+    _ = managed_placement(db, user, id)
+    return db.applications.all_with_key(it => it.placement, id).to_list()
+  }
+
+  if not has_role(user, :employer) { fail calls.forbidden("This is for employers.") }
+  db.applications.all_with_key(it => it.employer, user.id).to_list()
 }
 
 // ## Hours

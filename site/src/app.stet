@@ -3,6 +3,7 @@ import calls { CallError }
 import icons { Icon }
 import ./layout { Layout }
 import ./account_screen
+import ./application_screens
 import ./apprentice_screen
 import ./home_screen
 import ./hours_screen

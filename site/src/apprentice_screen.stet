@@ -1,9 +1,11 @@
 // One apprentice, as the coordinator sees them.
 import editing { Draft }
 import widgets/dialog
+import ../../src/inbox
 import ../../src/logbook { Logbook }
 import ../../src/matches
 import ../../src/progress
+import ./application_list { ApplicationList }
 import ./layout { Shell }
 import ./match_views { BestMatches }
 import ./mix_views { MixFields }
@@ -13,6 +15,7 @@ view ApprenticeScreen(id: Text) at "/apprentices/{id}" in Shell {
   live theirs = await Server.progress.of(id)
   live ranking = await Server.matches.ranked(id, :total)
   live book = await Server.logbook.of(id)
+  live sent = await Server.inbox.sent(id)
   var is_crediting = false
 
   <title>{@theirs.name}</title>
@@ -30,6 +33,7 @@ view ApprenticeScreen(id: Text) at "/apprentices/{id}" in Shell {
       <BestMatches ranked={@ranking.matches} path="placements"/>
     </section>
   </div>
+  <ApplicationList cards={@sent.cards} subject={:placement}/>
   if @is_crediting {
     <CreditDialog apprentice_id={id} book={@book} on.close={@is_crediting = false}/>
   }

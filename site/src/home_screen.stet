@@ -13,7 +13,7 @@ view Home() at "/" in Shell {
     match @me.role {
       :newcomer => {}
       :apprentice => router.replace("/hours")
-      :employer => router.replace("/placements")
+      :employer => router.replace("/applicants")
       :coordinator => router.replace("/apprentices")
     }
   }

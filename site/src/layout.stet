@@ -62,8 +62,10 @@ view Links(role: Role) {
     :apprentice => {
       <NavLink to="hours" icon={icons.gauge} label="My hours"/>
       <NavLink to="matches" icon={icons.compass} label="Matches"/>
+      <NavLink to="applications" icon={icons.send} label="Applications"/>
     }
     :employer => {
+      <NavLink to="applicants" icon={icons.inbox} label="Applicants"/>
       <NavLink to="placements" icon={icons.briefcase} label="Placements"/>
     }
     :coordinator => {

@@ -1,7 +1,9 @@
 // One posting, as its employer or a coordinator sees it.
 import ../../share/hours
 import ../../src/account
+import ../../src/inbox
 import ../../src/placements { Availability, Posting }
+import ./application_list { ApplicationList }
 import ./layout { Shell }
 import ./mix_views { MixBar, MixLegend }
 import ./wording { dates, week_count }
@@ -9,6 +11,7 @@ import ./wording { dates, week_count }
 view PlacementScreen(id: Text) at "/placements/{id}" in Shell {
   live me = await Server.account.me()
   live posting = await Server.placements.one(id)
+  live received = await Server.inbox.received(id)
 
   <title>{@posting.description.title}</title>
   <header>
@@ -25,6 +28,8 @@ view PlacementScreen(id: Text) at "/placements/{id}" in Shell {
     }
   </header>
   <PostingCard posting={@posting}/>
+  if @received.cards.is_empty() { <p class="empty">"Nobody has applied for this yet."</p> }
+  <ApplicationList cards={@received.cards} subject={:apprentice}/>
 }
 
 pub view PostingHeading(posting: Posting) {

@@ -1,0 +1,100 @@
+// Applications, grouped by what's to be done about them.
+import ../../share/hours { hours_of }
+import ../../share/matching
+import ../../src/inbox { Card, Stage }
+import ./application_actions { Actions }
+import ./mix_views { KindName }
+import ./wording { dates, hours_text, week_count }
+
+// What tells a list's cards apart. One apprentice's go by placement, and an employer's by apprentice.
+pub type Subject = placement | apprentice
+
+pub fn title_of(card: Card, subject: Subject) -> Text {
+  if subject is :placement { card.posting.description.title } else { card.apprentice }
+}
+
+pub table Group | heading: Str {
+  unanswered | "Waiting for an answer"
+  placed | "Current and coming placements"
+  past | "Past"
+}
+
+pub table group_of(stage: Stage) -> Group {
+  :waiting or :clashing or :lapsed => :unanswered
+  :upcoming or :under_way => :placed
+  else => :past
+}
+
+pub view ApplicationList(cards: [Card], subject: Subject) {
+  for group in Group.all {
+    in_group = cards.filter(card => group_of(card.stage) == group)
+    if not in_group.is_empty() {
+      <section class="stack group-{group.name}">
+        <h2>{group.heading}</h2>
+        for card in if group is :past { in_group.reversed() } else { in_group } key card.agreement.id {
+          <ApplicationCard card={card} subject={subject}/>
+        }
+      </section>
+    }
+  }
+}
+
+view ApplicationCard(card: Card, subject: Subject) {
+  live description = card.posting.description
+  live span = card.agreement.weeks
+
+  <article class="card stack application">
+    <div class="row">
+      <hgroup>
+        <h3>{title_of(card, subject)}</h3>
+        <p>"{if subject is :placement { @description.company } else { @description.title }} · {dates(@span)} · {week_count(@span.length())}"</p>
+      </hgroup>
+      <div class="row end">
+        <StageBadge stage={card.stage}/>
+        <Actions card={card} title={title_of(card, subject)}/>
+      </div>
+    </div>
+    if card.stage is :waiting { <Needs card={card}/> }
+    <Message author={card.apprentice} text={card.note}/>
+    <Message author={card.posting.employer} text={card.reply}/>
+  </article>
+}
+
+view StageBadge(stage: Stage) {
+  match stage {
+    :waiting => <span class="badge">"Waiting"</span>
+    :clashing => <span class="badge warning">"Placed elsewhere in those weeks"</span>
+    :lapsed => <span class="badge warning">"Too late to accept"</span>
+    :upcoming => <span class="badge primary">"Accepted"</span>
+    :under_way => <span class="badge success">"Under way"</span>
+    :finished => <span class="badge">"Finished"</span>
+    :declined => <span class="badge">"Declined"</span>
+    :withdrawn => <span class="badge">"Withdrawn"</span>
+  }
+}
+
+// What these weeks would do for the apprentice, in each kind of work that the placement offers.
+view Needs(card: Card) {
+  live weekly = card.posting.terms.weekly
+  live length = card.agreement.weeks.length()
+
+  <div class="needs">
+    <p>
+      <b>{hours_text(matching.useful_hours(card.tallies, @weekly, @length))}</b>
+      " of these {hours_text(hours.total(@weekly) * @length)} would count"
+    </p>
+    <ul class="legend">
+      for i, tally in card.tallies if hours_of(@weekly, tally.kind_id) > 0 {
+        <li>
+          <KindName position={i} name={tally.name}/>
+          ": {tally.done().with_commas()} of {hours_text(tally.required)} done "
+          <b>"+{hours_text(matching.useful_of_kind(tally, @weekly, @length))}"</b>
+        </li>
+      }
+    </ul>
+  </div>
+}
+
+view Message(author: Str, text: Str) {
+  if not text.is_blank() { <p class="about message"><b>"{author}: "</b>{text}</p> }
+}

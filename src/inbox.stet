@@ -1,0 +1,82 @@
+// Applications as they're shown to the apprentice, the employer and the coordinator.
+import server/backend { Now, User }
+import ../share/hours { Tally }
+import ../share/weeks { Week }
+import ./access { Step }
+import ./account
+import ./applications { Agreement }
+import ./placements { Posting }
+import ./progress
+import ./rows { Application }
+import ./state { State }
+
+// Where an application stands this week. One that's pending is `clashing` if the apprentice has
+// since been placed in some of its weeks, and has `lapsed` once its first week is over.
+pub type Stage =
+  | waiting
+  | clashing
+  | lapsed
+  | upcoming
+  | under_way
+  | finished
+  | declined
+  | withdrawn
+
+fn stage_of(db: State, this_week: Week, saved: Application) -> Stage {
+  match saved.status {
+    :pending if saved.weeks.first < this_week => :lapsed
+    :pending if not db.is_free(saved.apprentice_id, saved.weeks) => :clashing
+    :pending => :waiting
+    :accepted if this_week < saved.weeks.first => :upcoming
+    :accepted if this_week <= saved.weeks.last => :under_way
+    :accepted => :finished
+    :declined => :declined
+    :withdrawn => :withdrawn
+  }
+}
+
+// `steps` is what this user may do next. `tallies` is only there to help with a decision, so it's
+// empty unless the application is waiting for one.
+pub data Card {
+  agreement: Agreement,
+  stage: Stage,
+  apprentice: Text,
+  posting: Posting,
+  note: Text,
+  reply: Text,
+  steps: List<Step>,
+  tallies: List<Tally>,
+}
+
+fn Card.new(db: State, user: User, this_week: Week, id: Str, saved: Application) -> Card {
+  stage = stage_of(db, this_week, saved)
+  Card {
+    agreement: Agreement(id, saved),
+    stage,
+    apprentice: account.name_of(db, saved.apprentice_id),
+    posting: Posting(db, this_week, saved.placement_id, db.placement(saved.placement_id)),
+    note: saved.note,
+    reply: saved.reply,
+    steps: Step.all.filter(step => saved.status is :pending and access.may(user, saved, step)),
+    tallies: if stage is :waiting { progress.tallies(db, user, saved.apprentice_id) } else { [] },
+  }
+}
+
+// The cards are in the order of their first weeks.
+pub data Inbox { this_week: Week, cards: List<Card> }
+
+fn Inbox.new(db: State, user: User, now: Moment, found: [(Text, Application)]) -> Inbox {
+  this_week = weeks.current(now)
+  cards = found.map(((id, saved)) => Card(db, user, this_week, id, saved))
+  Inbox { this_week, cards: cards.sorted_by(card => card.agreement.weeks.first) }
+}
+
+// With no `apprentice_id`, these are the user's own.
+export query sent(user: User, now: Now, db: State, apprentice_id: Text?) -> Inbox {
+  Inbox(db, user, now, access.applications_sent(db, user, apprentice_id else user.id))
+}
+
+// With no `placement_id`, these are for all of the user's placements.
+export query received(user: User, now: Now, db: State, placement_id: Text?) -> Inbox {
+  Inbox(db, user, now, access.applications_received(db, user, placement_id))
+}

@@ -1,0 +1,82 @@
+import test_tabs { css }
+import server/scenarios { becomes_true, wait }
+import ./main { play }
+import ./school { accepting, apply_for, details, employer, place, School }
+
+test "an employer sees what an applicant needs, and the apprentice sees the answer"
+    with scenarios, test_tabs {
+  play(() => {
+    (school, volt) = (School(), employer("volt"))
+    ann = school.apprentice("ann")
+    school.credit(ann, [260, 30])
+    plant = school.post(volt, details("Plant", [10, 20, 10]))
+    (anns, volts) = (ann.open_tab("/matches/{plant.id}"), volt.open_tab("/"))
+    expect volts.is_visible("Go to your placements")
+    anns.type("A note to the employer", "I have my own tools.")
+    anns.click("Send application")
+    anns.click("Applications")
+
+    expect becomes_true(5s, () => volts.is_visible("ann: I have my own tools."))
+    expect volts.is_visible("Plant · Mar 8 – Apr 11, 2027 · 5 weeks")
+    expect volts.is_visible("120 h of these 200 h would count")
+    expect volts.texts(css(".needs li")) == [
+      "Wiring: 200 of 200 h done +0 h",
+      "Conduit: 30 of 100 h done +70 h",
+      "Motors: 0 of 50 h done +50 h",
+    ]
+    expect not anns.is_visible("Accept Plant") and not volts.is_visible("Withdraw from ann")
+
+    wait(1s)
+    volts.click("Accept ann")
+    volts.type("A message for them", "Come at seven.")
+    volts.click("Accept")
+    expect becomes_true(5s, () => anns.is_visible("volt: Come at seven."))
+    expect anns.texts(css(".group-placed .badge")) == ["Accepted"]
+    anns.click("My hours")
+    expect anns.texts(css(".stats dt + dd")) == ["230 h", "120 h", "0 h"]
+    expect anns.is_visible("You still need 120 hours")
+      and anns.is_visible("30 of 100 h · 70 h booked")
+  })
+}
+
+test "an employer who accepts a moment after another is told so" with scenarios, test_tabs {
+  play(() => {
+    (school, volt, watt) = (School(), employer("volt"), employer("watt"))
+    ann = school.apprentice("ann")
+    _ = apply_for(ann, school.post(volt, details("Houses", [40])), 1, 4)
+    to_watt = apply_for(ann, school.post(watt, details("Flats", [40])), 4, 6)
+    tab = volt.open_tab("/applicants")
+    tab.click("Accept ann")
+    tab.set_network(:late_request(2s))
+    tab.click("Accept")
+    watt.send(accepting(to_watt))
+    wait(10s)
+    expect tab.has_text(css("body"), "They've taken another placement in some of those weeks.")
+    tab.click("Not yet")
+    expect tab.is_visible("Placed elsewhere in those weeks") and not tab.is_visible("Accept ann")
+  })
+}
+
+test "an application is withdrawn, declined, or moved on by the calendar"
+    with scenarios, test_tabs {
+  play(() => {
+    (school, volt) = (School(), employer("volt"))
+    ann = school.apprentice("ann")
+    jobs = ["A", "B", "C", "D"].map(title => school.post(volt, details(title, [40])))
+    _ = (apply_for(ann, jobs[0], 1, 9), apply_for(ann, jobs[1], 5, 9))
+    _ = (place(ann, volt, jobs[2], 1, 1), place(ann, volt, jobs[3], 2, 2))
+    wait(168h * 2)
+    tab = ann.open_tab("/applications")
+    expect tab.texts(css(".application h3")) == ["A", "B", "D", "C"]
+    expect tab.texts(css(".application .badge"))
+      == ["Too late to accept", "Waiting", "Under way", "Finished"]
+    tab.click("Withdraw from B")
+    tab.click(css("dialog button", text: "Withdraw"))
+
+    office = volt.open_tab("/placements/{jobs[0].id}")
+    office.click("Decline ann")
+    office.click("Decline")
+    office.click("Applicants")
+    expect office.texts(css(".group-past .badge")) == ["Withdrawn", "Finished", "Declined"]
+  })
+}
