@@ -45,7 +45,7 @@ pub fn Span.after(self, week: Week) -> Span? {
   if week < @last { Span { first: max(@first, week + 1), last: @last } } else { none }
 }
 
-fn Span.before(self, week: Week) -> Span? {
+pub fn Span.before(self, week: Week) -> Span? {
   if @first < week { Span { first: @first, last: min(@last, week - 1) } } else { none }
 }
 

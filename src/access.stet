@@ -4,8 +4,9 @@ import calls
 import server/backend { User }
 import server/private_rows
 import ../share/hours { Mix }
+import ../share/weeks { Week }
 import ./roles { Role }
-import ./rows { Application, Placement, Program }
+import ./rows { Application, Placement, Program, Timesheet }
 import ./state { State }
 
 fn has_role(user: User, role: Role) -> Bool { user.role == role.rank() }
@@ -67,7 +68,10 @@ pub fn own_placement(db: State, user: User, id: Str) -> Placement {
 pub fn placements_open_to(db: State, user: User, apprentice_id: Str) -> List<(Text, Placement)> {
   if not is_self_or_coordinator(user, apprentice_id) { fail calls.not_found() }
   enrollment = db.enrollments.get(apprentice_id) else fail calls.not_found()
-  db.placements.all_with_key(it => it.program, enrollment.program_id).to_list().filter(((_, saved)) => saved.is_open)
+  db.placements
+    .all_with_key(it => it.program, enrollment.program_id)
+    .to_list()
+    .filter(((_, saved)) => saved.is_open)
 }
 
 // An apprentice only sees the placements of their own program.
@@ -97,7 +101,9 @@ table refusal(step: Step, party: Party) -> Str? {
   :withdraw | _           => "Only the apprentice can withdraw an application."
 }
 
-pub fn may(user: User, saved: Application, step: Step) -> Bool { refusal(step, party(user, saved)) is none }
+pub fn may(user: User, saved: Application, step: Step) -> Bool {
+  refusal(step, party(user, saved)) is none
+}
 
 pub fn application(db: State, user: User, id: Str, step: Step) -> Application {
   saved = db.applications.get(id) else fail calls.not_found()
@@ -111,7 +117,11 @@ pub fn applications_sent(db: State, user: User, apprentice_id: Str) -> List<(Tex
   db.applications.all_with_key(it => it.apprentice, apprentice_id).to_list()
 }
 
-pub fn applications_received(db: State, user: User, placement_id: Text?) -> List<(Text, Application)> {
+pub fn applications_received(
+  db: State,
+  user: User,
+  placement_id: Text?,
+) -> List<(Text, Application)> {
   if placement_id is some(id) {
     _ = managed_placement(db, user, id)
     return db.applications.all_with_key(it => it.placement, id).to_list()
@@ -124,7 +134,7 @@ pub fn applications_received(db: State, user: User, placement_id: Text?) -> List
 // ## Hours
 // These rows are private, and main.stet claims that only the two functions here can open them.
 
-pub data Records { credit: Mix }
+pub data Records { credit: Mix, timesheets: Map<Week, Timesheet> }
 
 // All that has been recorded is for the apprentice themselves, and for coordinators.
 pub fn records(db: State, user: User, apprentice_id: Str) -> Records {
@@ -157,7 +167,9 @@ pub fn recorded_hours(db: State, user: User, apprentice_id: Str) -> List<Mix> {
   }
 
   found = read_records(db, private_rows.read_as(apprentice_id))
-  [found.credit]
+  var amounts: List<Mix> = [found.credit]
+  for _, timesheet in found.timesheets { amounts.push(timesheet.hours) }
+  amounts
 }
 
 fn is_self_or_coordinator(user: User, apprentice_id: Str) -> Bool {
@@ -165,9 +177,13 @@ fn is_self_or_coordinator(user: User, apprentice_id: Str) -> Bool {
 }
 
 fn read_records(db: State, reader: private_rows.Reader) -> Records {
-  var found = Records { credit: [] }
+  var found = Records { credit: [], timesheets: Map() }
   if db.credits.get(reader.owner) is some(stored) and stored.read(reader) is some(credit) {
     found.credit = credit.hours
+  }
+
+  for row in db.timesheets.all().under(reader.owner) {
+    if row.value().read(reader) is some(timesheet) { found.timesheets[row.key().1] = timesheet }
   }
 
   found

@@ -55,7 +55,8 @@ fn set_up_users(name: Str) -> Customer {
     staff: [copy admin],
     staff_only: [
       "/_calls/people/*", "/_calls/programs/add", "/_calls/programs/update",
-      "/_calls/progress/roster", "/_calls/logbook/set_credit",
+      "/_calls/progress/roster", "/_calls/logbook/set_credit", "/_calls/logbook/due",
+      "/_calls/timesheets/*",
     ],
     refused: [(signed_out, "/_calls/account/me"), (joined("new-{name}"), all_but_accounts)],
     leavers: [(leaver, admin.new_call(Server.people.set_disabled(leaver_id, true)))],

@@ -1,22 +1,79 @@
-// The hours that a coordinator records.
+// What has been recorded for each apprentice, and what's waiting to be.
 import calls { Edit }
-import server/backend { Staff, User }
+import fields
+import server/backend { Now, Staff, User }
 import server/private_rows { Private }
 import ../share/hours { Mix }
 import ../share/program { Kinds }
+import ../share/weeks { Week }
 import ./access
+import ./account
 import ./mixes
-import ./rows { Credit }
+import ./rows { Application, Credit }
 import ./state { State }
+import ./timesheets { Sheet, Slot }
 
-pub data Logbook { kinds: Kinds, credit: Mix }
+// A past week of a placement. Its `sheet` is none until it has been recorded.
+pub data Entry {
+  slot: Slot,
+  apprentice: Text,
+  placement: Text,
+  company: Text,
+  kinds: Kinds,
+  planned: Mix,
+  sheet: Sheet? = none,
+  recorded_by: Text = "",
+}
+
+pub Entry is fields.Fields
+
+fn Entry.new(db: State, held: Application, week: Week) -> Entry {
+  (placement, trade) = (db.placement(held.placement_id), db.program_of(held.apprentice_id))
+  Entry {
+    slot: Slot { apprentice_id: held.apprentice_id, week },
+    apprentice: account.name_of(db, held.apprentice_id),
+    placement: placement.description.title,
+    company: placement.description.company,
+    kinds: trade.kinds,
+    planned: mixes.for_form(trade, placement.terms.weekly),
+  }
+}
+
+fn past_weeks(held: Application, now: Moment) -> List<Week> {
+  past = held.weeks.before(weeks.current(now)) else return []
+  List.filled_by(past.length(), i => past.first + i)
+}
+
+pub data Logbook { kinds: Kinds, credit: Mix, entries: List<Entry> = [] }
 
 // With no `apprentice_id`, this is the user's own.
-export query of(user: User, db: State, apprentice_id: Text?) -> Logbook {
+export query of(user: User, now: Now, db: State, apprentice_id: Text?) -> Logbook {
   id = apprentice_id else user.id
   records = access.records(db, user, id)
   trade = db.program_of(id)
-  Logbook { kinds: trade.kinds, credit: mixes.for_form(trade, records.credit) }
+  var book = Logbook { kinds: trade.kinds, credit: mixes.for_form(trade, records.credit) }
+  for held in db.held_by(id) {
+    for week in past_weeks(held, now) {
+      var entry = Entry(db, held, week)
+      if records.timesheets.get(week) is some(saved) {
+        entry.sheet = Sheet(trade, saved)
+        entry.recorded_by = account.name_of(db, saved.coordinator_id)
+      }
+
+      book.entries.push(entry)
+    }
+  }
+
+  book
+}
+
+// Everyone's past weeks that haven't been recorded.
+export query due(_: Staff, now: Now, db: State) -> List<Entry> {
+  db.enrollments.all().keys().flat_map(id => db.held_by(id)).flat_map(held => {
+    past_weeks(held, now)
+      .filter(week => not db.timesheets.has((held.apprentice_id, week)))
+      .map(week => Entry(db, held, week))
+  })
 }
 
 export mutation set_credit(

@@ -1,7 +1,7 @@
 // How far each apprentice has got.
 import fields
 import server/backend { Staff, User }
-import ../share/hours { hours_of, Tally }
+import ../share/hours { hours_of, Tally, WeeklyMix }
 import ./access
 import ./account
 import ./state { State }
@@ -9,14 +9,22 @@ import ./state { State }
 // Fails unless `user` may see this apprentice's hours.
 pub fn tallies(db: State, user: User, apprentice_id: Str) -> List<Tally> {
   recorded = access.recorded_hours(db, user, apprentice_id)
-  booked = db.held_by(apprentice_id)
-    .map(held => (db.placement(held.placement_id).terms.weekly, held.weeks.length()))
+  booked = booked_weeks(db, apprentice_id)
   db.program_of(apprentice_id).kinds.map(kind => Tally {
     kind_id: kind.id,
     name: kind.name,
     required: kind.required,
     recorded: recorded.sum(mix => Int(hours_of(mix, kind.id))),
     booked: booked.sum(((weekly, length)) => hours_of(weekly, kind.id) * length),
+  })
+}
+
+// The weekly hours of each placement that they hold, and how many of its weeks aren't recorded.
+fn booked_weeks(db: State, apprentice_id: Str) -> List<(WeeklyMix, Int)> {
+  recorded = db.recorded_weeks(apprentice_id)
+  db.held_by(apprentice_id).map(held => {
+    weeks_left: Int = held.weeks.length() - recorded.count(week => held.weeks.has(week))
+    (db.placement(held.placement_id).terms.weekly, weeks_left)
   })
 }
 

@@ -1,6 +1,6 @@
 // The rows that the server saves, and the indexes that find them.
 import server/store
-import ../share/hours { Mix }
+import ../share/hours { Mix, WeeklyMix }
 import ../share/posting { Description, Note, Terms }
 import ../share/program { Kinds, Name }
 import ../share/weeks { Span }
@@ -22,6 +22,9 @@ pub EnrollmentIndexes is store.Indexes<Text, Enrollment> {
 
 // The hours that an apprentice worked outside this app's placements.
 pub data Credit { hours: Mix }
+
+// The hours that an apprentice worked in one week, and who last wrote them down.
+pub data Timesheet { hours: WeeklyMix, note: Note, coordinator_id: Text }
 
 // Apprentices are shown a placement, and can apply for it, while it `is_open`.
 pub data Placement {

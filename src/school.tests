@@ -11,6 +11,7 @@ import ./logbook
 import ./people { invited }
 import ./placements { Details, Posting }
 import ./programs { Outline }
+import ./timesheets { Sheet, Slot }
 
 pub fn electrician() -> Outline {
   Outline {
@@ -86,4 +87,12 @@ pub fn place(
   made = apply_for(apprentice, job, first, last)
   boss.send(accepting(made))
   Agreement { ..made, status: :accepted }
+}
+
+pub fn slot(apprentice: TestClient, number: Int) -> Slot {
+  Slot { apprentice_id: user_id(apprentice), week: week(number) }
+}
+
+pub fn recording(apprentice: TestClient, number: Int, amounts: [Int]) -> ExportCall<()> {
+  Server.timesheets.record(slot(apprentice, number), Sheet { hours: mix(amounts) })
 }

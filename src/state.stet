@@ -6,11 +6,11 @@ import server/private_rows { Private }
 import server/saved_state
 import server/store
 import ../share/program { Name }
-import ../share/weeks { Span }
+import ../share/weeks { Span, Week }
 import ./roles { Role }
 import ./rows {
   Application, ApplicationIndexes, Credit, Enrollment, EnrollmentIndexes, Placement,
-  PlacementIndexes, Program,
+  PlacementIndexes, Program, Timesheet,
 }
 import ./state_rules
 
@@ -24,6 +24,9 @@ pub type State {
   // By the apprentice's id.
   pub enrollments: store.Table<Text, Enrollment, store.InMemory, EnrollmentIndexes> = store.Table(),
   pub credits: store.Table<Text, Private<Credit>> = store.Table(),
+
+  // An apprentice's week is the key, so it can't be counted twice.
+  pub timesheets: store.Table<(Text, Week), Private<Timesheet>> = store.Table(),
 }
 
 pub State is store.Tables
@@ -48,6 +51,14 @@ pub fn State.applications_of(self, apprentice_id: Str) -> List<Application> {
 
 pub fn State.held_by(self, apprentice_id: Str) -> List<Application> {
   @applications_of(apprentice_id).filter(made => made.status is :accepted)
+}
+
+pub fn State.held_in(self, apprentice_id: Str, week: Week) -> Application? {
+  @held_by(apprentice_id).first_where(held => held.weeks.has(week))
+}
+
+pub fn State.recorded_weeks(self, apprentice_id: Str) -> List<Week> {
+  @timesheets.all().under(apprentice_id).keys().map(key => key.1)
 }
 
 pub fn State.is_free(self, apprentice_id: Str, wanted: Span) -> Bool {
@@ -90,7 +101,7 @@ pub State is saved_state.Stored {
   // nothing is saved. Each `proved require` has `stet prove` show that no change can break one.
   fn rules(before: State, after: State, edit tx: saved_state.Tx) {
     // A new table won't compile until it's listed here.
-    State { names, programs, enrollments, credits, placements, applications } = after
+    State { names, programs, enrollments, credits, timesheets, placements, applications } = after
     is_coordinator = tx.role >= Role.coordinator.rank()
 
     only_own_name = names.all_changes(before.names, (member_id, _, _) => member_id == tx.user_id)
@@ -120,8 +131,18 @@ pub State is saved_state.Stored {
     proved require kept_enrolled
 
     same_hours = credits.all_changes(before.credits, (_, _, _) => false)
+      and timesheets.all_changes(before.timesheets, (_, _, _) => false)
     kept_hours = tx.keeps_rule("only a coordinator records hours", is_coordinator or same_hours)
     proved require kept_hours
+
+    were_worked = timesheets.all_changes(before.timesheets, (key, earlier, _) => {
+      (apprentice_id, week) = key
+      earlier is not none
+        or (week < weeks.current(tx.now) and after.held_in(apprentice_id, week) is not none)
+    })
+
+    kept_worked = tx.keeps_rule("only a placement's past weeks are recorded", were_worked)
+    proved require kept_worked
 
     by_employer = placements.all_changes(before.placements, (_, earlier, edited) => {
       state_rules.may_change_placement(tx.user_id, tx.role, earlier, edited)

@@ -29,7 +29,16 @@ fn anns(first: Int, last: Int, status: rows.Status) -> Application {
   }
 }
 
-// Ann holds weeks 5 to 12 of Volt's placement, and has applied for two more runs of it.
+fn put_timesheet(edit db: State, week: Week) {
+  db.timesheets.put(("ann", week), Private("ann", Timesheet {
+    hours: mix([30]),
+    note: "",
+    coordinator_id: "carol",
+  }))
+}
+
+// It's week 10. Ann holds weeks 5 to 12 of Volt's placement, of which week 7 has been recorded, and
+// she has applied for two more runs of it.
 fn sample() -> State {
   var db = State {}
   db.programs.insert("electrician", electrician())
@@ -37,6 +46,7 @@ fn sample() -> State {
   db.applications.insert("held", anns(5, 12, :accepted))
   db.applications.insert("clashing", anns(12, 14, :pending))
   db.applications.insert("next", anns(13, 20, :pending))
+  put_timesheet(edit db, 7)
   db.credits.insert("bo", Private("bo", Credit { hours: mix([5]) }))
   for id in ["ann", "bo", "cy"] {
     db.enrollments.insert(id, Enrollment { program_id: "electrician" })
@@ -55,7 +65,7 @@ table role_of(user_id: Str) -> Role {
 fn broken_by(user_id: Str, make_edit: fn(edit State)) -> Text {
   before = sample()
   var after = copy before
-  var tx = saved_state.fake_tx(user_id, Moment.epoch(), role_of(user_id).rank())
+  var tx = saved_state.fake_tx(user_id, weeks.monday(10).start_of_day(), role_of(user_id).rank())
   make_edit(edit after)
   saved_state.run_rules(before, after, edit tx)
   if tx.broken_rule is some(rule) { "{rule.text()}" } else { "" }
@@ -114,6 +124,8 @@ test "an apprentice who has begun stays in their program" {
 
 test "only a coordinator records hours" {
   rule = "only a coordinator records hours"
+  expect broken_by(each("ann", "volt"), db => put_timesheet(edit db, 6)) == rule
+  expect broken_by("volt", db => db.timesheets.remove(("ann", 7))) == rule
   expect broken_by("carol", db => db.credits.put("ann", Private("ann", Credit {
     hours: mix([90]),
   }))) == ""
@@ -156,4 +168,10 @@ test "the apprentice applies, and the employer answers" {
 test "an apprentice never holds two placements in one week" {
   expect broken_by("volt", db => db.applications.put("clashing", anns(12, 14, :accepted)))
     == "an apprentice never holds two placements in one week"
+}
+
+test "only a placement's past weeks are recorded" {
+  expect broken_by("carol", db => put_timesheet(edit db, each(5, 9))) == ""
+  expect broken_by("carol", db => put_timesheet(edit db, each(4, 10)))
+    == "only a placement's past weeks are recorded"
 }

@@ -8,8 +8,8 @@ import ../../src/inbox { Card }
 import ./wording { dates }
 
 table Answer | label: Str | hint: Str {
-  accept | "Accept" | "Where and when to come on the first day"
-  decline | "Decline" | "Why, or which weeks would suit you better"
+  accept     | "Accept"   | "Where and when to come on the first day"
+  decline    | "Decline"  | "Why, or which weeks would suit you better"
 }
 
 pub view Actions(card: Card, title: Str) {
@@ -27,7 +27,12 @@ pub view Actions(card: Card, title: Str) {
   }
 
   fn withdraw() {
-    if await dialog.confirm("Withdraw your application for {title}?", accept: "Withdraw", decline: "Keep it", is_destructive: true) {
+    if await dialog.confirm(
+      "Withdraw your application for {title}?",
+      accept: "Withdraw",
+      decline: "Keep it",
+      is_destructive: true,
+    ) {
       await Server.applications.withdraw(@decision.seen)
     }
   }
@@ -35,12 +40,21 @@ pub view Actions(card: Card, title: Str) {
   if card.steps.has(:answer) {
     <button aria-label="Decline {title}" on.click={@answering = :decline}>"Decline"</button>
     if card.stage is :waiting {
-      <button class="primary" aria-label="Accept {title}" on.click={@answering = :accept}>"Accept"</button>
+      <button class="primary" aria-label="Accept {title}" on.click={@answering = :accept}>
+        "Accept"
+      </button>
     }
   }
-  if card.steps.has(:withdraw) { <button aria-label="Withdraw from {title}" on.click={await withdraw()}>"Withdraw"</button> }
+  if card.steps.has(:withdraw) {
+    <button aria-label="Withdraw from {title}" on.click={await withdraw()}>"Withdraw"</button>
+  }
   if @answering is some(given) {
-    <AnswerDialog card={card} answer={given} on.send={await answer(given, value)} on.close={@answering = none}/>
+    <AnswerDialog
+      card={card}
+      answer={given}
+      on.send={await answer(given, value)}
+      on.close={@answering = none}
+    />
   }
 }
 
@@ -53,7 +67,9 @@ view AnswerDialog(card: Card, answer: Answer, on.send: Note, on.close) {
       <p>"{card.posting.description.title} · {dates(card.agreement.weeks)}"</p>
     </hgroup>
     <form on.submit={await send(form)}>
-      <label>"A message for them" <textarea name="reply" rows="3" placeholder={answer.hint}></textarea></label>
+      <label>
+        "A message for them" <textarea name="reply" rows="3" placeholder={answer.hint}></textarea>
+      </label>
       <footer>
         <button type="button" on.click={on.close()}>"Not yet"</button>
         <button class="primary">{answer.label}</button>

@@ -6,7 +6,8 @@ import ./application_actions { Actions }
 import ./mix_views { KindName }
 import ./wording { dates, hours_text, week_count }
 
-// What tells a list's cards apart. One apprentice's go by placement, and an employer's by apprentice.
+// What tells a list's cards apart. One apprentice's go by placement, and an employer's by
+// apprentice.
 pub type Subject = placement | apprentice
 
 pub fn title_of(card: Card, subject: Subject) -> Text {
@@ -14,15 +15,15 @@ pub fn title_of(card: Card, subject: Subject) -> Text {
 }
 
 pub table Group | heading: Str {
-  unanswered | "Waiting for an answer"
-  placed | "Current and coming placements"
-  past | "Past"
+  unanswered    | "Waiting for an answer"
+  placed        | "Current and coming placements"
+  past          | "Past"
 }
 
 pub table group_of(stage: Stage) -> Group {
   :waiting or :clashing or :lapsed => :unanswered
-  :upcoming or :under_way => :placed
-  else => :past
+  :upcoming or :under_way          => :placed
+  else                             => :past
 }
 
 pub view ApplicationList(cards: [Card], subject: Subject) {
@@ -31,7 +32,8 @@ pub view ApplicationList(cards: [Card], subject: Subject) {
     if not in_group.is_empty() {
       <section class="stack group-{group.name}">
         <h2>{group.heading}</h2>
-        for card in if group is :past { in_group.reversed() } else { in_group } key card.agreement.id {
+        for card in if group is :past { in_group.reversed() } else { in_group }
+            key card.agreement.id {
           <ApplicationCard card={card} subject={subject}/>
         }
       </section>
@@ -47,7 +49,9 @@ view ApplicationCard(card: Card, subject: Subject) {
     <div class="row">
       <hgroup>
         <h3>{title_of(card, subject)}</h3>
-        <p>"{if subject is :placement { @description.company } else { @description.title }} · {dates(@span)} · {week_count(@span.length())}"</p>
+        <p>
+          "{if subject is :placement { @description.company } else { @description.title }} · {dates(@span)} · {week_count(@span.length())}"
+        </p>
       </hgroup>
       <div class="row end">
         <StageBadge stage={card.stage}/>

@@ -7,9 +7,17 @@ view ApplicationsScreen() at "/applications" in Shell {
   live sent = await Server.inbox.sent(none)
 
   <title>"Applications"</title>
-  <header><hgroup><h1>"Applications"</h1><p>"You can ask several employers for the same weeks. The first to accept gets them."</p></hgroup></header>
+  <header>
+    <hgroup>
+      <h1>"Applications"</h1>
+      <p>"You can ask several employers for the same weeks. The first to accept gets them."</p>
+    </hgroup>
+  </header>
   if @sent.cards.is_empty() {
-    <div class="empty"><p>"You haven't applied anywhere yet."</p><a class="button primary" href="/matches">"See your matches"</a></div>
+    <div class="empty">
+      <p>"You haven't applied anywhere yet."</p>
+      <a class="button primary" href="/matches">"See your matches"</a>
+    </div>
   }
   <ApplicationList cards={@sent.cards} subject={:placement}/>
 }
@@ -18,9 +26,16 @@ view ApplicantsScreen() at "/applicants" in Shell {
   live received = await Server.inbox.received(none)
 
   <title>"Applicants"</title>
-  <header><hgroup><h1>"Applicants"</h1><p>"You see an apprentice's hours only once they've applied to you."</p></hgroup></header>
+  <header>
+    <hgroup>
+      <h1>"Applicants"</h1><p>"You see an apprentice's hours only once they've applied to you."</p>
+    </hgroup>
+  </header>
   if @received.cards.is_empty() {
-    <div class="empty"><p>"Nobody has applied yet. Apprentices find you through the placements that you post."</p><a class="button primary" href="/placements">"Go to your placements"</a></div>
+    <div class="empty">
+      <p>"Nobody has applied yet. Apprentices find you through the placements that you post."</p>
+      <a class="button primary" href="/placements">"Go to your placements"</a>
+    </div>
   }
   <ApplicationList cards={@received.cards} subject={:apprentice}/>
 }

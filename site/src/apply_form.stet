@@ -14,7 +14,11 @@ pub view ApplyForm(found: Match, best: Fit, tallies: [Tally], on.apply: Request)
   live weekly = found.posting.terms.weekly
   live run = free_from(found.free, @chosen_first) else best.free
   live suggested = matching.fit_in(@run, tallies, @weekly).helpful_span() else @run
-  live wanted = if @chosen_last is some(last) and @run.has(last) { Span { first: @run.first, last } } else { @suggested }
+  live wanted = if @chosen_last is some(last) and @run.has(last) {
+    Span { first: @run.first, last }
+  } else {
+    @suggested
+  }
 
   fn send(note: Note) { await on.apply(Request { weeks: @wanted, note }) }
 
@@ -23,7 +27,13 @@ pub view ApplyForm(found: Match, best: Fit, tallies: [Tally], on.apply: Request)
     <div class="pair">
       <label>
         "From Monday"
-        <select value={@wanted.first} on.change={@chosen_first = value; @chosen_last = none}>
+        <select
+          value={@wanted.first}
+          on.change={
+            @chosen_first = value
+            @chosen_last = none
+          }
+        >
           for free in found.free key free.first {
             for week in free.first..=free.last { <option value="{week}">{start_of(week)}</option> }
           }
@@ -37,7 +47,9 @@ pub view ApplyForm(found: Match, best: Fit, tallies: [Tally], on.apply: Request)
       </label>
     </div>
     <Estimate fit={matching.fit_in(@wanted, tallies, @weekly)} each_week={hours.total(@weekly)}/>
-    <label>"A note to the employer" <textarea name="note" rows="3" placeholder="Optional"></textarea></label>
+    <label>
+      "A note to the employer" <textarea name="note" rows="3" placeholder="Optional"></textarea>
+    </label>
     <button class="primary">"Send application"</button>
     <small class="muted">"Applying lets {found.posting.employer} see your hours."</small>
   </form>

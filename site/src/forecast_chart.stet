@@ -11,8 +11,14 @@ data Phase { length: Int, useful: List<Int> }
 fn phases(fit: Fit, tallies: [Tally], weekly: Mix) -> List<Phase> {
   var found = List<Phase>()
   for week in 1..=fit.helpful_weeks {
-    useful = tallies.map(tally => Int(useful_of_kind(tally, weekly, week)) - useful_of_kind(tally, weekly, week - 1))
-    if found.last()?.useful == useful { found[found.size - 1].length += 1 } else { found.push(Phase { length: 1, useful }) }
+    useful = tallies.map(
+      tally => Int(useful_of_kind(tally, weekly, week)) - useful_of_kind(tally, weekly, week - 1)
+    )
+    if found.last()?.useful == useful {
+      found[found.size - 1].length += 1
+    } else {
+      found.push(Phase { length: 1, useful })
+    }
   }
 
   found
@@ -22,19 +28,32 @@ pub view ForecastChart(fit: Fit, tallies: [Tally], weekly: Mix, is_tall: Bool = 
   live length = fit.free.length()
 
   <figure class="forecast" class.tall={is_tall}>
-    <div class="plot" role="img" aria-label="Helps for {fit.helpful_weeks} of {week_count(@length)}">
+    <div
+      class="plot"
+      role="img"
+      aria-label="Helps for {fit.helpful_weeks} of {week_count(@length)}"
+    >
       for at, phase in phases(fit, tallies, weekly) key at {
         <div class="phase" style.width="{percent_width(phase.length, @length)}%">
           for i, amount in phase.useful key i {
-            if amount > 0 { <span class="kind-{color_number(i)}" style.height="{percent_width(amount, hours.total(weekly))}%"></span> }
+            if amount > 0 {
+              <span
+                class="kind-{color_number(i)}"
+                style.height="{percent_width(amount, hours.total(weekly))}%"
+              ></span>
+            }
           }
         </div>
       }
-      if @length <= 60 { <div class="week-lines" style.background-size="{percent_width(1, @length)}% 100%"></div> }
+      if @length <= 60 {
+        <div class="week-lines" style.background-size="{percent_width(1, @length)}% 100%"></div>
+      }
       if 0 < fit.helpful_weeks < @length {
         <div class="stop"><span>"Stops helping"</span></div>
       }
     </div>
-    <figcaption><span>{start_of(fit.free.first)}</span><span>{end_of(fit.free.last)}</span></figcaption>
+    <figcaption>
+      <span>{start_of(fit.free.first)}</span><span>{end_of(fit.free.last)}</span>
+    </figcaption>
   </figure>
 }

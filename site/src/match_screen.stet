@@ -22,12 +22,16 @@ view MatchScreen(id: Text) at "/matches/{id}" in Shell {
   <header><PostingHeading posting={@posting}/></header>
   <div class="columns">
     <div class="wide stack">
-      if @found.fit is some(fit) { <Forecast fit={fit} tallies={@prospect.tallies} weekly={@posting.terms.weekly}/> }
+      if @found.fit is some(fit) {
+        <Forecast fit={fit} tallies={@prospect.tallies} weekly={@posting.terms.weekly}/>
+      }
       <PostingCard posting={@posting}/>
     </div>
     <div class="stack">
       if @found.has_applied {
-        <p class="alert success" role="status">"You've applied. {@posting.employer} hasn't answered yet."</p>
+        <p class="alert success" role="status">
+          "You've applied. {@posting.employer} hasn't answered yet."
+        </p>
       } else if @posting.availability is not :open {
         <p class="alert">"This placement isn't taking applications."</p>
       } else if @found.fit is some(fit) {
@@ -35,7 +39,9 @@ view MatchScreen(id: Text) at "/matches/{id}" in Shell {
           found={@found}
           best={fit}
           tallies={@prospect.tallies}
-          on.apply={_ = await Server.applications.apply(id, @decision.seen, value.weeks, value.note)}
+          on.apply={
+            _ = await Server.applications.apply(id, @decision.seen, value.weeks, value.note)
+          }
         />
       } else {
         <p class="alert">"You already have a placement in every week that's left of this one."</p>
@@ -52,8 +58,12 @@ view Forecast(fit: Fit, tallies: [Tally], weekly: Mix) {
     <ul class="list kinds">
       for i, tally in tallies if hours_of(weekly, tally.kind_id) > 0 {
         <li>
-          <div><KindName position={i} name={tally.name}/><small>{outlook(fit, tally, weekly)}</small></div>
-          <b class="number">{hours_text(matching.useful_of_kind(tally, weekly, fit.free.length()))}</b>
+          <div>
+            <KindName position={i} name={tally.name}/><small>{outlook(fit, tally, weekly)}</small>
+          </div>
+          <b class="number">
+            {hours_text(matching.useful_of_kind(tally, weekly, fit.free.length()))}
+          </b>
         </li>
       }
     </ul>

@@ -24,7 +24,13 @@ pub view FitFigures(fit: Fit, weekly: Mix) {
       <div>
         <dt>"Stops helping after"</dt>
         <dd>{end_of(helpful.last)}</dd>
-        <dd>if helpful == fit.free { "the last week you can take" } else { "week {fit.helpful_weeks} of {fit.free.length()}" }</dd>
+        <dd>
+          if helpful == fit.free {
+            "the last week you can take"
+          } else {
+            "week {fit.helpful_weeks} of {fit.free.length()}"
+          }
+        </dd>
       </div>
     }
   </dl>
@@ -34,7 +40,9 @@ pub view FitFigures(fit: Fit, weekly: Mix) {
 pub view BestMatches(ranked: [Match], path: Literal) {
   live helpful = ranked.filter(helps)
 
-  if @helpful.is_empty() { <p class="muted">"No open placement has useful hours to add."</p> }
+  if @helpful.is_empty() {
+    <p class="muted">"No open placement has useful hours to add."</p>
+  }
   <ul class="list best">
     for i, found in @helpful if i < 3 key found.posting.id {
       fit = found.fit else continue
@@ -42,7 +50,9 @@ pub view BestMatches(ranked: [Match], path: Literal) {
       <li>
         <div>
           <a href="/{path}/{found.posting.id}">{found.posting.description.title}</a>
-          <small>"{found.posting.description.company} · helps until {end_of(helpful_weeks.last)}"</small>
+          <small>
+            "{found.posting.description.company} · helps until {end_of(helpful_weeks.last)}"
+          </small>
         </div>
         <b>{hours_text(fit.useful_hours)}</b>
       </li>

@@ -15,10 +15,19 @@ view MatchesScreen(edit order: Order = :total) at "/matches" in Shell {
 
   <title>"Matches"</title>
   <header>
-    <hgroup><h1>"Matches"</h1><p>"Ranked by the hours that you still need, after the placements that you've already booked."</p></hgroup>
+    <hgroup>
+      <h1>"Matches"</h1>
+      <p>
+        "Ranked by the hours that you still need, after the placements that you've already booked."
+      </p>
+    </hgroup>
     <div class="segmented" role="group" aria-label="Rank by">
-      <button aria-pressed={@order is :total} on.click={@order = :total}>"Most useful hours"</button>
-      <button aria-pressed={@order is :share} on.click={@order = :share}>"Best everyday fit"</button>
+      <button aria-pressed={@order is :total} on.click={@order = :total}>
+        "Most useful hours"
+      </button>
+      <button aria-pressed={@order is :share} on.click={@order = :share}>
+        "Best everyday fit"
+      </button>
     </div>
   </header>
   <ul class="legend" aria-label="Hours still to find">
@@ -29,16 +38,24 @@ view MatchesScreen(edit order: Order = :total) at "/matches" in Shell {
   </ul>
   if @helpful.is_empty() {
     <p class="empty">
-      if hours.to_find(@ranking.tallies) == 0 { "Every hour that you need is done or booked." } else { "No open placement has the hours that you need in weeks when you're free. New ones will show here." }
+      if hours.to_find(@ranking.tallies) == 0 {
+        "Every hour that you need is done or booked."
+      } else {
+        "No open placement has the hours that you need in weeks when you're free. New ones will show here."
+      }
     </p>
   }
   <div class="stack">
-    for i, found in @helpful key found.posting.id { <MatchCard rank={i + 1} found={found} tallies={@ranking.tallies}/> }
+    for i, found in @helpful key found.posting.id {
+      <MatchCard rank={i + 1} found={found} tallies={@ranking.tallies}/>
+    }
   </div>
   if not @others.is_empty() {
     <section>
       <h2>"These wouldn't help now"</h2>
-      <ul class="list">for found in @others key found.posting.id { <UnhelpfulRow found={found}/> }</ul>
+      <ul class="list">
+        for found in @others key found.posting.id { <UnhelpfulRow found={found}/> }
+      </ul>
     </section>
   }
 }
@@ -47,6 +64,7 @@ view MatchCard(rank: Int, found: Match, tallies: [Tally]) {
   live posting = found.posting
 
   fit = found.fit else return
+
   <article class="card match" class.top={rank == 1}>
     <span class="rank">"{rank}"</span>
     <div class="stack">
@@ -59,7 +77,9 @@ view MatchCard(rank: Int, found: Match, tallies: [Tally]) {
       </div>
       <FitFigures fit={fit} weekly={@posting.terms.weekly}/>
     </div>
-    <div class="chart"><ForecastChart fit={fit} tallies={tallies} weekly={@posting.terms.weekly}/></div>
+    <div class="chart">
+      <ForecastChart fit={fit} tallies={tallies} weekly={@posting.terms.weekly}/>
+    </div>
   </article>
 }
 
@@ -69,6 +89,8 @@ view UnhelpfulRow(found: Match) {
       <a href="/matches/{found.posting.id}">{found.posting.description.title}</a>
       <small>"{workplace(found.posting)} · {dates(found.posting.terms.weeks)}"</small>
     </div>
-    <span class="badge">if found.fit is none { "You're booked then" } else { "Nothing that you need" }</span>
+    <span class="badge">
+      if found.fit is none { "You're booked then" } else { "Nothing that you need" }
+    </span>
   </li>
 }

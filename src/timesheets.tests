@@ -1,0 +1,94 @@
+import tasks
+import server/scenarios { TestClient, wait }
+import ../share/hours { mix }
+import ./logbook
+import ./main { play }
+import ./people { invited }
+import ./progress
+import ./school { apply_for, details, employer, place, recording, School, slot }
+
+// It's week 3, and Ann has weeks 1 to 4 with Volt, for 20 hours of conduit and 10 of motors in
+// each.
+pub fn ann_at_work() -> (School, TestClient, TestClient) {
+  (school, volt) = (School(), employer("volt"))
+  ann = school.apprentice("ann")
+  _ = place(ann, volt, school.post(volt, details("Plant", [0, 20, 10])), 1, 4)
+  wait(168h * 3)
+  (school, volt, ann)
+}
+
+// The recorded and the booked hours of each kind.
+pub fn standing(apprentice: TestClient) -> Text {
+  apprentice.send(Server.progress.of(none)).tallies
+    .map(tally => "{tally.recorded}+{tally.booked}")
+    .join(" ")
+}
+
+test "what was really worked takes the place of what was booked" with scenarios {
+  play(() => {
+    (school, _, ann) = ann_at_work()
+    coordinator = school.coordinator
+    expect standing(ann) == "0+0 0+80 0+40"
+    coordinator.send(recording(ann, 1, [25, 5, 0]))
+    coordinator.send(Server.timesheets.record_as_planned([slot(ann, 2)]))
+    school.credit(ann, [100])
+    expect standing(ann) == "125+0 25+40 10+20"
+
+    (first, second) =
+      (Sheet { hours: mix([25, 5, 0]) }, Sheet { hours: mix([0, 0, 0]), note: "Ill" })
+    _ = coordinator.send(Server.timesheets.correct(slot(ann, 1), Edit.of(first, second)))
+    expect standing(ann) == "100+0 20+40 10+20"
+    expect coordinator.send(Server.timesheets.erase(slot(ann, 1), Seen.of(first))) fails e
+      and e.code == "changed_elsewhere"
+    coordinator.send(Server.timesheets.erase(slot(ann, 1), Seen.of(second)))
+    expect standing(ann) == "100+0 20+60 10+30"
+    expect coordinator.send(Server.timesheets.correct(slot(ann, 1), Edit.of(second, first))) fails e
+      and e.message.contains("has been erased")
+  })
+}
+
+test "only a coordinator records a week, and only one that was held and is over" with scenarios {
+  play(() => {
+    (school, volt, ann) = ann_at_work()
+    coordinator = school.coordinator
+    expect ann.send(recording(ann, 1, [40])) fails e and e.kind is :forbidden
+    expect volt.send(recording(ann, 1, [40])) fails e and e.kind is :forbidden
+    expect volt.send(Server.logbook.of(slot(ann, 1).apprentice_id)) fails e and e.kind is :not_found
+    expect coordinator.send(recording(ann, 0, [40])) fails e
+      and e.message == "ann had no placement in that week."
+    expect coordinator.send(recording(ann, 3, [40])) fails e
+      and e.message == "That week isn't over yet."
+    expect coordinator.send(recording(ann, 1, [40, 21])) fails e
+      and e.message.contains("at most 60")
+    expect coordinator.send(Server.timesheets.record_as_planned([
+      slot(ann, 1),
+      slot(ann, 1),
+    ])) fails e and e.message.contains("already been recorded")
+    expect standing(ann) == "0+0 0+80 0+40"
+  })
+}
+
+test "a week that two coordinators record at once counts once" with scenarios {
+  play(() => {
+    (school, _, ann) = ann_at_work()
+    (coordinators, call) =
+      ([school.coordinator, invited("carol", :coordinator).0], recording(ann, 1, [7]))
+    simulate(only: [], () => {
+      replies = tasks.map_index(2, i => coordinators[i].post_call(call))
+      expect replies.count(reply => reply.status() == 200) == 1
+    })
+
+    expect standing(ann) == "7+0 0+60 0+30"
+  })
+}
+
+test "a week counts once, even if the server crashes or its disk fails" with scenarios {
+  play(() => {
+    (school, _, ann) = ann_at_work()
+    (same_call, call) =
+      (school.coordinator.with_header("idempotency-key", "k1"), recording(ann, 1, [7]))
+    _ = simulate(() => same_call.post_call(call))
+    same_call.send(call)
+    expect standing(ann) == "7+0 0+60 0+30"
+  })
+}
