@@ -114,6 +114,7 @@ pub fn application(db: State, user: User, id: Str, step: Step) -> Application {
 
 pub fn applications_sent(db: State, user: User, apprentice_id: Str) -> List<(Text, Application)> {
   if not is_self_or_coordinator(user, apprentice_id) { fail calls.not_found() }
+  if not db.enrollments.has(apprentice_id) { fail calls.not_found() }
   db.applications.all_with_key(it => it.apprentice, apprentice_id).to_list()
 }
 
