@@ -1,6 +1,7 @@
 // What has been recorded for each apprentice, and what's waiting to be.
 import calls { Edit }
 import fields
+import time
 import server/backend { Now, Staff, User }
 import server/private_rows { Private }
 import ../share/hours { Mix }
@@ -16,6 +17,7 @@ import ./timesheets { Sheet, Slot }
 // A past week of a placement. Its `sheet` is none until it has been recorded.
 pub data Entry {
   slot: Slot,
+  monday: time.Date,
   apprentice: Text,
   placement: Text,
   company: Text,
@@ -31,6 +33,7 @@ fn Entry.new(db: State, held: Application, week: Week) -> Entry {
   (placement, trade) = (db.placement(held.placement_id), db.program_of(held.apprentice_id))
   Entry {
     slot: Slot { apprentice_id: held.apprentice_id, week },
+    monday: weeks.monday(week),
     apprentice: account.name_of(db, held.apprentice_id),
     placement: placement.description.title,
     company: placement.description.company,

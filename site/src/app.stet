@@ -7,6 +7,7 @@ import ./application_screens
 import ./apprentice_screen
 import ./home_screen
 import ./hours_screen
+import ./logbook_screen
 import ./match_screen
 import ./matches_screen
 import ./people_screen
@@ -14,6 +15,7 @@ import ./placement_screen
 import ./placements_screen
 import ./posting_forms
 import ./programs_screen
+import ./record_screen
 import ./reset_screens
 import ./roster_screen
 import ./sign_in { SignInForm }

@@ -7,6 +7,7 @@ import ../../src/matches
 import ../../src/progress
 import ./application_list { ApplicationList }
 import ./layout { Shell }
+import ./logbook_screen { LogbookTable }
 import ./match_views { BestMatches }
 import ./mix_views { MixFields }
 import ./progress_views { TallyBars, Totals }
@@ -34,6 +35,7 @@ view ApprenticeScreen(id: Text) at "/apprentices/{id}" in Shell {
     </section>
   </div>
   <ApplicationList cards={@sent.cards} subject={:placement}/>
+  <section class="stack"><h2>"Logbook"</h2><LogbookTable book={@book} is_editable={true}/></section>
   if @is_crediting {
     <CreditDialog apprentice_id={id} book={@book} on.close={@is_crediting = false}/>
   }

@@ -63,6 +63,7 @@ view Links(role: Role) {
       <NavLink to="hours" icon={icons.gauge} label="My hours"/>
       <NavLink to="matches" icon={icons.compass} label="Matches"/>
       <NavLink to="applications" icon={icons.send} label="Applications"/>
+      <NavLink to="logbook" icon={icons.notebook_text} label="Logbook"/>
     }
     :employer => {
       <NavLink to="applicants" icon={icons.inbox} label="Applicants"/>
@@ -70,6 +71,7 @@ view Links(role: Role) {
     }
     :coordinator => {
       <NavLink to="apprentices" icon={icons.gauge} label="Apprentices"/>
+      <NavLink to="record" icon={icons.clipboard_check} label="Record"/>
       <NavLink to="placements" icon={icons.briefcase} label="Placements"/>
       <NavLink to="programs" icon={icons.graduation_cap} label="Programs"/>
       <NavLink to="people" icon={icons.users} label="People"/>

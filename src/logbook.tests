@@ -1,0 +1,66 @@
+import test_tabs { css }
+import server/scenarios { wait }
+import ./main { play }
+import ./school { recording, user_id }
+import ./timesheets { ann_at_work, standing }
+
+test "a coordinator records the past weeks, and the apprentice's screens follow"
+    with scenarios, test_tabs {
+  play(() => {
+    (school, _, ann) = ann_at_work()
+    office = school.coordinator.open_tab("/record")
+    expect office.texts(css("tbody td:nth-child(3)"))
+      == ["Mar 8 – Mar 14, 2027", "Mar 15 – Mar 21, 2027"]
+    office.click("Record ann's week of Mar 8, 2027")
+    expect (office.value("Wiring"), office.value("Conduit"), office.value("Motors"))
+      == ("0", "20", "10")
+    office.type("Conduit", "4")
+    office.type("Note", "Rained off")
+    office.click("Save")
+
+    tab = ann.open_tab("/logbook")
+    expect tab.texts(css("tbody tr")) == [
+      "Mar 15 – Mar 21, 2027 Plant Ltd Plant Not recorded yet",
+      "Mar 8 – Mar 14, 2027 Plant Ltd Plant Conduit 4 h Motors 10 h Coordinator: Rained off 14 h",
+    ]
+
+    office.click(css("tbody input"))
+    office.set_network(:lost_reply(1))
+    office.click("Record as planned")
+    wait(45s)
+    expect office.has_text(css("main"), "Nothing is waiting.")
+    tab.click("My hours")
+    expect tab.is_visible("You still need 306 hours")
+    expect tab.texts(css(".stats dt + dd")) == ["44 h", "60 h", "246 h"]
+  })
+}
+
+test "a coordinator corrects a week, and then erases it" with scenarios, test_tabs {
+  play(() => {
+    (school, _, ann) = ann_at_work()
+    school.coordinator.send(recording(ann, 1, [0, 20, 10]))
+    office = school.coordinator.open_tab("/apprentices/{user_id(ann)}")
+    office.click("Correct the week of Mar 8, 2027")
+    office.type("Wiring", "8")
+    office.click("Save")
+    expect standing(ann) == "8+0 20+60 10+30"
+    office.click("Correct the week of Mar 8, 2027")
+    office.click("Erase")
+    office.click("Erase them")
+    expect standing(ann) == "0+0 0+80 0+40" and office.count(css("dialog")) == 0
+    expect office.count(css("tbody .badge")) == 2
+  })
+}
+
+test "a coordinator doesn't overwrite a week that was recorded while their form was open"
+    with scenarios, test_tabs {
+  play(() => {
+    (school, _, ann) = ann_at_work()
+    office = school.coordinator.open_tab("/record")
+    office.click("Record ann's week of Mar 8, 2027")
+    school.coordinator.send(recording(ann, 1, [3]))
+    office.click("Save")
+    expect office.has_text(css("dialog"), "That week has already been recorded for ann.")
+    expect standing(ann) == "3+0 0+60 0+30"
+  })
+}
