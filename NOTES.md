@@ -45,3 +45,4 @@ The brief leaves these open. Each says what the app does for now.
 - An apprentice may apply to several employers for the same weeks, and the first to accept has them. They can have only one application waiting for each placement.
 - Of two matches with the same useful hours, the one that gives them sooner ranks higher. "Everyday fit" is the share of the first week's hours that would count.
 - A recorded week may have any of the program's kinds of work, whatever was posted, or no hours at all. A coordinator can correct or erase it later.
+- The apprentice or the employer can cut only the weeks that haven't begun. A coordinator can also cut past weeks, back to the last one that's recorded.

@@ -84,7 +84,7 @@ pub fn placement_to_apply_for(db: State, user: User, id: Str) -> Placement {
 
 // ## Applications
 
-pub type Step = answer | withdraw
+pub type Step = answer | withdraw | end
 
 type Party = apprentice | employer | coordinator | outsider
 
@@ -99,7 +99,12 @@ table refusal(step: Step, party: Party) -> Str? {
   :answer   | _           => "Only the employer can answer an application."
   :withdraw | :apprentice => none
   :withdraw | _           => "Only the apprentice can withdraw an application."
+  :end      | :outsider   => "That isn't your placement."
+  :end      | _           => none
 }
+
+// A coordinator may have to set the past straight, as when an apprentice never turned up.
+pub fn may_backdate(user: User) -> Bool { has_role(user, :coordinator) }
 
 pub fn may(user: User, saved: Application, step: Step) -> Bool {
   refusal(step, party(user, saved)) is none

@@ -117,4 +117,5 @@ pub table what_happened(status: Status) -> Str {
   :accepted  => "That application has already been accepted."
   :declined  => "That application has already been declined."
   :withdrawn => "That application has been withdrawn."
+  :canceled  => "That placement has been canceled."
 }

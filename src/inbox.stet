@@ -1,10 +1,11 @@
 // Applications as they're shown to the apprentice, the employer and the coordinator.
 import server/backend { Now, User }
 import ../share/hours { Tally }
-import ../share/weeks { Week }
-import ./access { Step }
+import ../share/weeks { Span, Week }
+import ./access
 import ./account
 import ./applications { Agreement }
+import ./endings
 import ./placements { Posting }
 import ./progress
 import ./rows { Application }
@@ -21,6 +22,7 @@ pub type Stage =
   | finished
   | declined
   | withdrawn
+  | canceled
 
 fn stage_of(db: State, this_week: Week, saved: Application) -> Stage {
   match saved.status {
@@ -32,11 +34,12 @@ fn stage_of(db: State, this_week: Week, saved: Application) -> Stage {
     :accepted => :finished
     :declined => :declined
     :withdrawn => :withdrawn
+    :canceled => :canceled
   }
 }
 
-// `steps` is what this user may do next. `tallies` is only there to help with a decision, so it's
-// empty unless the application is waiting for one.
+// `cuttable` has the weeks that this user may cut from a placement. `tallies` is only there to help
+// with a decision, so it's empty unless the application is waiting for one.
 pub data Card {
   agreement: Agreement,
   stage: Stage,
@@ -44,7 +47,9 @@ pub data Card {
   posting: Posting,
   note: Text,
   reply: Text,
-  steps: List<Step>,
+  may_answer: Bool,
+  may_withdraw: Bool,
+  cuttable: Span?,
   tallies: List<Tally>,
 }
 
@@ -57,7 +62,13 @@ fn Card.new(db: State, user: User, this_week: Week, id: Str, saved: Application)
     posting: Posting(db, this_week, saved.placement_id, db.placement(saved.placement_id)),
     note: saved.note,
     reply: saved.reply,
-    steps: Step.all.filter(step => saved.status is :pending and access.may(user, saved, step)),
+    may_answer: saved.status is :pending and access.may(user, saved, :answer),
+    may_withdraw: saved.status is :pending and access.may(user, saved, :withdraw),
+    cuttable: if saved.status is :accepted {
+      endings.cuttable(db, user, this_week, saved)
+    } else {
+      none
+    },
     tallies: if stage is :waiting { progress.tallies(db, user, saved.apprentice_id) } else { [] },
   }
 }

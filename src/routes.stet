@@ -4,6 +4,7 @@ import server/http
 import ./account
 import ./account_mail
 import ./applications
+import ./endings
 import ./inbox
 import ./logbook
 import ./matches
@@ -26,6 +27,7 @@ pub fn config() -> http.Config {
 pub fn add(edit router: backend.Router) {
   account.add_routes(edit router)
   applications.add_routes(edit router)
+  endings.add_routes(edit router)
   inbox.add_routes(edit router)
   logbook.add_routes(edit router)
   matches.add_routes(edit router)

@@ -44,7 +44,7 @@ pub PlacementIndexes is store.Indexes<Text, Placement> {
   }
 }
 
-pub type Status = pending | accepted | declined | withdrawn
+pub type Status = pending | accepted | declined | withdrawn | canceled
 
 // An apprentice holds a placement for the `weeks` of an application that has been accepted. `note`
 // is from them, and `reply` is from the employer.

@@ -161,18 +161,27 @@ pub State is saved_state.Stored {
     in_order = applications.all_changes(before.applications, (_, earlier, edited) => {
       made = edited else return false
       was = earlier else return state_rules.may_apply(before, tx.user_id, made)
-      state_rules.may_change_application(tx.user_id, was, made)
+      state_rules.may_change_application(tx.user_id, tx.role, was, made)
     })
 
     kept_order = tx.keeps_rule("the apprentice applies, and the employer answers", in_order)
     proved require kept_order
+
+    records_stay = applications.all_changes(before.applications, (_, earlier, edited) => {
+      was = earlier else return true
+      edited is some(made) and state_rules.keeps_recorded_weeks(after, was, made)
+    })
+
+    kept_records = tx.keeps_rule("a recorded week stays in its placement", records_stay)
+    proved require kept_records
   }
 
   // These run after every change too, and a new release tests them on the rows that it starts with.
   fn invariants(before: State, after: State, edit checks: saved_state.Checks) {
-    no_overlap = after.applications.all_changes(before.applications, (id, _, edited) => {
+    no_overlap = after.applications.all_changes(before.applications, (id, earlier, edited) => {
       made = edited else return true
-      state_rules.overlaps_nothing_held(after, id, made)
+      state_rules.was_held_already(earlier, made)
+        or state_rules.overlaps_nothing_held(after, id, made)
     })
 
     kept_apart =

@@ -159,6 +159,10 @@ test "the apprentice applies, and the employer answers" {
     ("carol", "next", anns(13, 20, :accepted)),
     ("volt", "next", anns(13, 21, :accepted)),
     ("volt", "next", anns(13, 20, :withdrawn)),
+    ("watt", "held", anns(5, 11, :accepted)),
+    ("bo", "held", anns(5, 12, :canceled)),
+    ("volt", "held", anns(5, 13, :accepted)),
+    ("volt", "held", anns(6, 12, :accepted)),
   ] {
     expect broken_by(user_id, db => db.applications.put(id, made))
       == "the apprentice applies, and the employer answers"
@@ -174,4 +178,11 @@ test "only a placement's past weeks are recorded" {
   expect broken_by("carol", db => put_timesheet(edit db, each(5, 9))) == ""
   expect broken_by("carol", db => put_timesheet(edit db, each(4, 10)))
     == "only a placement's past weeks are recorded"
+}
+
+test "a recorded week stays in its placement" {
+  expect broken_by("carol", db => db.applications.put("held", anns(5, 7, :accepted))) == ""
+  cut = each(anns(5, 6, :accepted), anns(5, 12, :canceled))
+  expect broken_by("carol", db => db.applications.put("held", cut))
+    == "a recorded week stays in its placement"
 }

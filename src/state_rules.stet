@@ -32,17 +32,58 @@ pub fn may_apply(before: State, user_id: Str, made: Application) -> Bool {
     and before.enrollments.get(user_id)?.program_id == placement.program_id
 }
 
-pub fn may_change_application(user_id: Str, was: Application, made: Application) -> Bool {
+pub fn may_change_application(
+  user_id: Str,
+  rank: Int,
+  was: Application,
+  made: Application,
+) -> Bool {
+  may_end =
+    user_id == was.apprentice_id or user_id == was.employer_id or rank >= Role.coordinator.rank()
   match (was.status, made.status) {
     (:pending, :accepted) | (:pending, :declined) => user_id == was.employer_id
       and made == Application { ..was, status: made.status, reply: made.reply }
     (:pending, :withdrawn) => user_id == was.apprentice_id
       and made == Application { ..was, status: :withdrawn }
+    (:accepted, :canceled) => may_end and made == Application { ..was, status: :canceled }
+    (:accepted, :accepted) => may_end and is_cut_short(was, made)
     else => false
   }
 }
 
+fn is_cut_short(was: Application, made: Application) -> Bool {
+  made == Application { ..was, weeks: made.weeks }
+    and made.weeks.first == was.weeks.first
+    and made.weeks.last <= was.weeks.last
+}
+
+pub fn keeps_recorded_weeks(after: State, was: Application, made: Application) -> Bool {
+  was.status is not :accepted or after.recorded_weeks(was.apprentice_id).all(week => {
+    not was.weeks.has(week) or (made.status is :accepted and made.weeks.has(week))
+  })
+}
+
+// Cutting a placement short can't make an overlap.
+pub fn was_held_already(earlier: Application?, made: Application) -> Bool {
+  was = earlier else return false
+  was.status is :accepted
+    and was.apprentice_id == made.apprentice_id
+    and was.weeks.contains(made.weeks)
+}
+
 pub fn overlaps_nothing_held(after: State, id: Str, made: Application) -> Bool {
+  // The mutations use the same index and the same test, so this says it without either.
+  claim if result and made.status is :accepted {
+    every other_id: Text {
+      if other_id != id
+          and after.applications.row(other_id) is some(other)
+          and other.apprentice_id == made.apprentice_id
+          and other.status is :accepted {
+        other.weeks.last < made.weeks.first or made.weeks.last < other.weeks.first
+      }
+    }
+  }
+
   if made.status is not :accepted { return true }
   theirs = after.applications.all_with_key(it => it.apprentice, made.apprentice_id).to_list()
   theirs.all(((other_id, other)) => {

@@ -37,7 +37,7 @@ pub view Actions(card: Card, title: Str) {
     }
   }
 
-  if card.steps.has(:answer) {
+  if card.may_answer {
     <button aria-label="Decline {title}" on.click={@answering = :decline}>"Decline"</button>
     if card.stage is :waiting {
       <button class="primary" aria-label="Accept {title}" on.click={@answering = :accept}>
@@ -45,7 +45,7 @@ pub view Actions(card: Card, title: Str) {
       </button>
     }
   }
-  if card.steps.has(:withdraw) {
+  if card.may_withdraw {
     <button aria-label="Withdraw from {title}" on.click={await withdraw()}>"Withdraw"</button>
   }
   if @answering is some(given) {

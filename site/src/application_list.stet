@@ -3,6 +3,7 @@ import ../../share/hours { hours_of }
 import ../../share/matching
 import ../../src/inbox { Card, Stage }
 import ./application_actions { Actions }
+import ./ending_actions { EndingActions }
 import ./mix_views { KindName }
 import ./wording { dates, hours_text, week_count }
 
@@ -56,6 +57,7 @@ view ApplicationCard(card: Card, subject: Subject) {
       <div class="row end">
         <StageBadge stage={card.stage}/>
         <Actions card={card} title={title_of(card, subject)}/>
+        <EndingActions card={card} title={title_of(card, subject)}/>
       </div>
     </div>
     if card.stage is :waiting { <Needs card={card}/> }
@@ -74,6 +76,7 @@ view StageBadge(stage: Stage) {
     :finished => <span class="badge">"Finished"</span>
     :declined => <span class="badge">"Declined"</span>
     :withdrawn => <span class="badge">"Withdrawn"</span>
+    :canceled => <span class="badge">"Canceled"</span>
   }
 }
 

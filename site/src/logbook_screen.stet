@@ -64,9 +64,9 @@ pub view LogbookTable(book: Logbook, is_editable: Bool = false) {
   if book.entries.size > 10 { <data_table.Footer table={@table}/> }
   if @opened is some(opened) {
     // The form follows the saved hours, so that it can show another coordinator's correction.
-    latest = book.entries.first_where(entry => entry.slot == opened.slot)?.sheet
+    latest: read Entry? = book.entries.first_where(entry => entry.slot == opened.slot)
     if opened.sheet is some(sheet) {
-      <CorrectDialog entry={opened} sheet={latest else sheet} on.close={@opened = none}/>
+      <CorrectDialog entry={opened} sheet={latest?.sheet else sheet} on.close={@opened = none}/>
     } else {
       <RecordDialog entry={opened} on.close={@opened = none}/>
     }
