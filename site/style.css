@@ -7,7 +7,10 @@
 .short-form { max-width: 40rem }
 .pair { display: grid; grid-template-columns: repeat(auto-fit, minmax(9rem, 1fr)); gap: 1rem }
 .under { display: block; color: var(--muted-foreground); font-weight: 400 }
-.brand svg { color: var(--primary-text) }
+.full-width { max-width: none }
+.list small { white-space: normal }
+.with-side { display: grid; grid-template-columns: minmax(0, 1fr); gap: 1.5rem; align-items: start }
+@media (width >= 56rem) { .with-side { grid-template-columns: minmax(0, 1fr) 23rem } }
 
 /* Signing in */
 .welcome { display: grid; grid-template-columns: repeat(auto-fit, minmax(min(20rem, 100%), 1fr)); gap: 3rem; align-items: center; align-content: center; max-width: 62rem; min-height: 100dvh; margin-inline: auto; padding: 2rem 1.25rem }
@@ -23,17 +26,17 @@
 fieldset[name=code] { display: contents }
 
 /* Kinds of work */
-.kind-1 { --kind: var(--chart-1) }
-.kind-2 { --kind: var(--chart-2) }
-.kind-3 { --kind: var(--chart-3) }
-.kind-4 { --kind: var(--chart-4) }
-.kind-5 { --kind: var(--chart-5) }
-.kind-6 { --kind: var(--chart-6) }
-.kind-7 { --kind: var(--chart-7) }
-.kind-8 { --kind: var(--chart-8) }
+.kind-1 { --kind: light-dark(#2f6fb0, #5d9be0) }
+.kind-2 { --kind: light-dark(#e07b24, #f0954a) }
+.kind-3 { --kind: light-dark(#1a9c8c, #3cc0ae) }
+.kind-4 { --kind: light-dark(#8257c4, #a888e0) }
+.kind-5 { --kind: light-dark(#cf4458, #ec7484) }
+.kind-6 { --kind: light-dark(#d1a512, #e3c04a) }
+.kind-7 { --kind: light-dark(#5c9a35, #88c261) }
+.kind-8 { --kind: light-dark(#4fb0d6, #8bd3ee) }
 .kind-name::before { content: ""; display: inline-block; width: 0.65em; height: 0.65em; margin-inline-end: 0.45em; border-radius: 2px; background: var(--kind) }
 .bar { display: flex; gap: 1px; min-width: 6rem; height: 0.625rem; overflow: hidden; border-radius: 3px; background: var(--accent); print-color-adjust: exact }
-.bar > span { background: var(--kind, var(--chart-1)) }
+.bar > span { background: var(--kind, var(--primary)) }
 .legend { display: flex; flex-wrap: wrap; gap: 0.25rem 1rem; margin: 0; padding: 0; list-style: none; font-size: 0.8125rem; color: var(--muted-foreground) }
 .legend li { margin: 0 }
 .legend b { color: var(--foreground); font-weight: 600; white-space: nowrap }

@@ -31,7 +31,8 @@ test "placements are ranked by useful hours, with the week when each stops helpi
     }
 
     tab = ann.open_tab("/matches")
-    expect tab.texts(css(".legend li")) == ["Conduit 70 h", "Motors 50 h", "Wouldn't count"]
+    expect tab.texts(css(".legend li"))
+      == ["Still to find:", "Conduit 70 h", "Motors 50 h", "Wouldn't count"]
     expect tab.texts(css(".match h2")) == ["Plant", "Pipes", "Slow"]
     expect figures(tab) == [
       "120 h; in 5 weeks; 75%; 30 of 40 h in week 1; Apr 18, 2027; week 5 of 10",
@@ -111,8 +112,8 @@ test "an apprentice is offered the weeks that help, and may choose others"
     expect tab.texts(css(".kinds b")) == ["0 h", "70 h", "50 h"]
     expect tab.texts(css(".kinds small")) == [
       "You have all of these, so more won't count",
-      "You'd have all that you need by Apr 4, 2027",
-      "You'd have all that you need by Apr 11, 2027",
+      "This would cover the rest by Apr 4, 2027",
+      "This would cover the rest by Apr 11, 2027",
     ]
     expect tab.is_visible("In 5 weeks you'd work 200 h, and 120 h would count.")
 

@@ -68,7 +68,7 @@ export query one(user: User, now: Now, db: State, id: Text) -> Posting {
   Posting(db, weeks.current(now), id, access.managed_placement(db, user, id))
 }
 
-pub data PostingForm { program: Text, kinds: Kinds, details: Details }
+pub data PostingForm { program: Text, kinds: Kinds, details: Details, has_applicants: Bool = false }
 
 // A new posting starts with the company and the place of the employer's latest.
 export query new_form(user: User, now: Now, db: State, program_id: Text) -> PostingForm {
@@ -88,7 +88,12 @@ export query new_form(user: User, now: Now, db: State, program_id: Text) -> Post
 export query edit_form(user: User, db: State, id: Text) -> PostingForm {
   saved = access.own_placement(db, user, id)
   trade = db.program(saved.program_id)
-  PostingForm { program: trade.name, kinds: trade.kinds, details: Details(trade, saved) }
+  PostingForm {
+    program: trade.name,
+    kinds: trade.kinds,
+    details: Details(trade, saved),
+    has_applicants: db.has_applicants(id),
+  }
 }
 
 export mutation post(

@@ -48,14 +48,13 @@ view ApplicationCard(card: Card, subject: Subject) {
 
   <article class="card stack application">
     <div class="row">
-      <hgroup>
-        <h3>{title_of(card, subject)}</h3>
-        <p>
+      <div class="heading">
+        <div class="row"><h3>{title_of(card, subject)}</h3><StageBadge stage={card.stage}/></div>
+        <p class="muted">
           "{if subject is :placement { @description.company } else { @description.title }} · {dates(@span)} · {week_count(@span.length())}"
         </p>
-      </hgroup>
+      </div>
       <div class="row end">
-        <StageBadge stage={card.stage}/>
         <Actions card={card} title={title_of(card, subject)}/>
         <EndingActions card={card} title={title_of(card, subject)}/>
       </div>

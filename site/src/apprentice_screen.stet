@@ -25,8 +25,8 @@ view ApprenticeScreen(id: Text) at "/apprentices/{id}" in Shell {
     <button on.click={@is_crediting = true}>"Credit earlier hours"</button>
   </header>
   <Totals tallies={@theirs.tallies}/>
-  <div class="columns">
-    <section class="wide stack">
+  <div class="with-side">
+    <section class="stack">
       <h2>"By kind of work"</h2><TallyBars tallies={@theirs.tallies}/>
     </section>
     <section class="stack">

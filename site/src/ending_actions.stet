@@ -25,12 +25,10 @@ pub view EndingActions(card: Card, title: Str) {
   cuttable = card.cuttable else return
 
   if @held.length() > 1 {
-    <button class="ghost" aria-label="End {title} early" on.click={@is_choosing = true}>
-      "End early…"
-    </button>
+    <button aria-label="End {title} early" on.click={@is_choosing = true}>"End early…"</button>
   }
   if cuttable == @held {
-    <button class="ghost" aria-label="Cancel {title}" on.click={await cancel()}>"Cancel…"</button>
+    <button aria-label="Cancel {title}" on.click={await cancel()}>"Cancel…"</button>
   }
   if @is_choosing {
     <dialog.Dialog aria-label="Choose the last week" on.close={@is_choosing = false}>

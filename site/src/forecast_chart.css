@@ -1,5 +1,5 @@
 .forecast { margin: 0 }
-.plot { position: relative; display: flex; height: 3.5rem; overflow: hidden; border-radius: 4px; background: var(--accent); print-color-adjust: exact }
+.plot { position: relative; display: flex; height: 5.5rem; overflow: hidden; border-radius: 4px; background: var(--accent); print-color-adjust: exact }
 .tall .plot { height: 10rem }
 .phase { display: flex; flex: none; flex-direction: column-reverse }
 .phase span { background: var(--kind) }

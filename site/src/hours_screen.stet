@@ -26,8 +26,8 @@ view HoursScreen() at "/hours" in Shell {
     </hgroup>
   </header>
   <Totals tallies={@mine.tallies}/>
-  <div class="columns">
-    <section class="wide stack">
+  <div class="with-side">
+    <section class="stack">
       <h2>"By kind of work"</h2><TallyBars tallies={@mine.tallies}/>
     </section>
     <section class="stack">

@@ -20,8 +20,8 @@ view MatchScreen(id: Text) at "/matches/{id}" in Shell {
 
   <title>{@posting.description.title}</title>
   <header><PostingHeading posting={@posting}/></header>
-  <div class="columns">
-    <div class="wide stack">
+  <div class="with-side">
+    <div class="stack">
       if @found.fit is some(fit) {
         <Forecast fit={fit} tallies={@prospect.tallies} weekly={@posting.terms.weekly}/>
       }
@@ -75,5 +75,5 @@ fn outlook(fit: Fit, tally: Tally, weekly: Mix) -> Text {
   if tally.to_find() == 0 { return "You've booked the rest of these already" }
   left = tally.to_find() - matching.useful_of_kind(tally, weekly, fit.free.length())
   if left > 0 { return "You'd still have {hours_text(left)} to find" }
-  "You'd have all that you need by {end_of(fit.free.first + matching.weeks_to_fill(tally, weekly) - 1)}"
+  "This would cover the rest by {end_of(fit.free.first + matching.weeks_to_fill(tally, weekly) - 1)}"
 }

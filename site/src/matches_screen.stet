@@ -30,7 +30,8 @@ view MatchesScreen(edit order: Order = :total) at "/matches" in Shell {
       </button>
     </div>
   </header>
-  <ul class="legend" aria-label="Hours still to find">
+  <ul class="legend to-find">
+    <li>"Still to find:"</li>
     for i, tally in @ranking.tallies if tally.to_find() > 0 {
       <li><KindName position={i} name={tally.name}/>" "<b>{hours_text(tally.to_find())}</b></li>
     }

@@ -17,6 +17,7 @@ view NewPosting(program_id: Text) at "/placements/new/{program_id}" in Shell {
     </hgroup>
   </header>
   <form
+    class="full-width"
     edits={edit @draft}
     key={program_id}
     on.submit={
@@ -43,6 +44,7 @@ view EditPosting(id: Text) at "/placements/edit/{id}" in Shell {
     </hgroup>
   </header>
   <form
+    class="full-width"
     edits={edit @draft}
     key={id}
     on.submit={
@@ -50,6 +52,11 @@ view EditPosting(id: Text) at "/placements/edit/{id}" in Shell {
       router.push("/placements/{id}")
     }
   >
+    if @saved.has_applicants {
+      <p class="alert">
+        "Someone has applied, so the weeks and hours have to stay as they are. You can still change the description."
+      </p>
+    }
     <PostingFields kinds={@saved.kinds} draft={edit @draft}/>
     <footer>
       <button type="button" on.click={router.push("/placements/{id}")}>"Cancel"</button>
