@@ -80,3 +80,29 @@ test "an application is withdrawn, declined, or moved on by the calendar"
     expect office.texts(css(".group-past .badge")) == ["Withdrawn", "Finished", "Declined"]
   })
 }
+
+test "the weeks ahead show what's held and asked for, and the roster shows the next gap"
+    with scenarios, test_tabs {
+  play(() => {
+    (school, volt) = (School(), employer("volt"))
+    ann = school.apprentice("ann")
+    jobs = ["A", "B", "C"].map(title => school.post(volt, details(title, [10], length: 30)))
+    _ = (
+      place(ann, volt, jobs[1], 7, 8),
+      place(ann, volt, jobs[0], 1, 6),
+      apply_for(ann, jobs[2], 12, 21),
+    )
+    wait(168h * 2)
+    tab = ann.open_tab("/hours")
+    expect tab.texts(css(".timeline li")) == [
+      "A Mar 8 – Apr 18, 2027",
+      "B Apr 19 – May 2, 2027",
+      "C May 24 – Aug 1, 2027 · waiting",
+      "This week Aug 1, 2027",
+    ]
+    expect tab.attribute(css("li:nth-child(1) .lane span"), "style") == "left: 0%; width: 25%;"
+    expect tab.attribute(css(".lane .waiting"), "style") == "left: 50%; width: 50%;"
+    expect school.coordinator.open_tab("/apprentices").texts(css("tbody tr"))
+      == ["ann Electrician 0% 350 h Wiring A Ltd Free from May 3, 2027"]
+  })
+}

@@ -1,7 +1,9 @@
 // How far each apprentice has got.
 import fields
-import server/backend { Staff, User }
+import time
+import server/backend { Now, Staff, User }
 import ../share/hours { hours_of, Tally, WeeklyMix }
+import ../share/weeks { Week }
 import ./access
 import ./account
 import ./state { State }
@@ -48,11 +50,14 @@ pub data RosterRow {
   percent: Int,
   missing: Int,
   biggest_gap: Text,
+  workplace: Text,
+  free_from: time.Date,
 }
 
 pub RosterRow is fields.Fields
 
-export query roster(staff: Staff, db: State) -> List<RosterRow> {
+export query roster(staff: Staff, now: Now, db: State) -> List<RosterRow> {
+  this_week = weeks.current(now)
   db.enrollments.all().keys().map(id => {
     theirs = tallies(db, User.of_staff(staff), id)
     RosterRow {
@@ -62,6 +67,16 @@ export query roster(staff: Staff, db: State) -> List<RosterRow> {
       percent: hours.percent(hours.done(theirs), hours.required(theirs)),
       missing: hours.missing(theirs),
       biggest_gap: theirs.filter(it => it.to_find() > 0).max_by(it => it.to_find())?.name else "",
+      workplace: db.held_in(id, this_week)
+          .map(held => db.placement(held.placement_id).description.company)
+        else "",
+      free_from: weeks.monday(first_free_week(db, id, this_week)),
     }
   })
+}
+
+fn first_free_week(db: State, apprentice_id: Str, this_week: Week) -> Week {
+  var week = this_week
+  while db.held_in(apprentice_id, week) is some(held) { week = held.weeks.last + 1 }
+  week
 }

@@ -29,7 +29,7 @@ test "credited hours count up to each requirement, on every screen" with scenari
 
     office.visit("/apprentices")
     expect office.texts(css("tbody tr"))
-      == ["ann Electrician 65% 120 h Conduit", "bo Electrician 100% Finished"]
+      == ["ann Electrician 65% 120 h Conduit No placement", "bo Electrician 100% Finished"]
   })
 }
 

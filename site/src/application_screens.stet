@@ -2,6 +2,7 @@
 import ../../src/inbox
 import ./application_list { ApplicationList }
 import ./layout { Shell }
+import ./timeline { Timeline }
 
 view ApplicationsScreen() at "/applications" in Shell {
   live sent = await Server.inbox.sent(none)
@@ -19,6 +20,7 @@ view ApplicationsScreen() at "/applications" in Shell {
       <a class="button primary" href="/matches">"See your matches"</a>
     </div>
   }
+  <Timeline plans={@sent} subject={:placement}/>
   <ApplicationList cards={@sent.cards} subject={:placement}/>
 }
 
@@ -37,5 +39,6 @@ view ApplicantsScreen() at "/applicants" in Shell {
       <a class="button primary" href="/placements">"Go to your placements"</a>
     </div>
   }
+  <Timeline plans={@received} subject={:apprentice}/>
   <ApplicationList cards={@received.cards} subject={:apprentice}/>
 }

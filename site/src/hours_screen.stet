@@ -1,14 +1,17 @@
 // An apprentice's first screen: what they still need, and where to get it.
 import ../../share/hours
+import ../../src/inbox
 import ../../src/matches
 import ../../src/progress
 import ./layout { Shell }
 import ./match_views { BestMatches }
 import ./progress_views { TallyBars, Totals }
+import ./timeline { Timeline }
 
 view HoursScreen() at "/hours" in Shell {
   live mine = await Server.progress.of(none)
   live ranking = await Server.matches.ranked(none, :total)
+  live sent = await Server.inbox.sent(none)
   live missing = hours.missing(@mine.tallies)
 
   <title>"My hours"</title>
@@ -36,4 +39,5 @@ view HoursScreen() at "/hours" in Shell {
       <a href="/matches">"See all of your matches"</a>
     </section>
   </div>
+  <Timeline plans={@sent} subject={:placement}/>
 }

@@ -1,4 +1,5 @@
 // The coordinator's list of apprentices.
+import locale
 import extra/data_table { DataTable }
 import ../../src/progress
 import ./layout { Shell }
@@ -12,6 +13,7 @@ view RosterScreen() at "/apprentices" in Shell {
     data_table.column("percent", "Done"),
     data_table.column("missing", "Still needs"),
     data_table.column("biggest_gap", "Most to find", filter: true),
+    data_table.column("free_from", "This week", also_shows: ["workplace"]),
   ]
   live table = data_table.table(@roster, row => row.id, @columns, default_sort: "name")
 
@@ -38,6 +40,11 @@ view RosterScreen() at "/apprentices" in Shell {
           <span class="badge success">"Finished"</span>
         } else {
           {hours_text(row.missing)}
+        }
+        "free_from" => if not row.workplace.is_empty() {
+          <div>{row.workplace}<small class="under">"Free from {locale.date(row.free_from)}"</small></div>
+        } else if row.missing > 0 {
+          <span class="badge warning">"No placement"</span>
         }
         else => "{@table.cell_text(row, field)}"
       }
