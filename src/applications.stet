@@ -4,6 +4,7 @@ import server/backend { Tx, User }
 import ../share/posting { Note, Terms }
 import ../share/weeks { Span, Week }
 import ./access
+import ./news
 import ./rows { Application, Status }
 import ./state { State }
 
@@ -54,14 +55,16 @@ export mutation apply(
   }
 
   id = tx.new_id()
-  db.applications.insert(id, Application {
+  made = Application {
     apprentice_id: user.id,
     placement_id,
     employer_id: placement.employer_id,
     weeks: wanted,
     note,
-  })
+  }
 
+  db.applications.insert(id, made)
+  news.tell(edit tx, id, made, :applied)
   id
 }
 
@@ -91,13 +94,21 @@ export mutation accept(
   }
 
   db.applications.put(id, Application { ..saved, status: :accepted, reply })
+  news.tell(edit tx, id, saved, :accepted)
 }
 
-export mutation decline(user: User, edit db: State, seen: Seen<Agreement>, reply: Note) {
+export mutation decline(
+  user: User,
+  edit db: State,
+  edit tx: Tx,
+  seen: Seen<Agreement>,
+  reply: Note,
+) {
   id = seen.value.id
   saved = access.application(db, user, id, :answer)
   check_pending(seen, saved)
   db.applications.put(id, Application { ..saved, status: :declined, reply })
+  news.tell(edit tx, id, saved, :declined)
 }
 
 export mutation withdraw(user: User, edit db: State, seen: Seen<Agreement>) {

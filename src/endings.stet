@@ -4,6 +4,7 @@ import server/backend { Tx, User }
 import ../share/weeks { Span, Week }
 import ./access
 import ./applications { Agreement }
+import ./news
 import ./rows { Application }
 import ./state { State }
 
@@ -22,6 +23,7 @@ export mutation cancel(user: User, edit db: State, edit tx: Tx, seen: Seen<Agree
   held = held_as_seen(db, user, seen)
   check_can_cut(db, user, weeks.current(tx.now), held, held.weeks)
   db.applications.put(seen.value.id, Application { ..held, status: :canceled })
+  news.tell(edit tx, seen.value.id, held, :canceled)
 }
 
 export mutation end_early(
@@ -45,6 +47,8 @@ export mutation end_early(
     ..held,
     weeks: Span { first: held.weeks.first, last },
   })
+
+  news.tell(edit tx, seen.value.id, held, :shortened)
 }
 
 fn held_as_seen(db: State, user: User, seen: Seen<Agreement>) -> Application {

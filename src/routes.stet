@@ -8,6 +8,7 @@ import ./endings
 import ./inbox
 import ./logbook
 import ./matches
+import ./news
 import ./people
 import ./placements
 import ./programs
@@ -40,6 +41,7 @@ pub fn add(edit router: backend.Router) {
   backend.add_sign_out(edit router, database)
   router.background(() => account_mail.send_codes(database))
   router.background(() => account_mail.send_links(database))
+  router.background(() => news.send_letters())
 }
 
 // Says who sent each request.

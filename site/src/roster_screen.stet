@@ -42,7 +42,9 @@ view RosterScreen() at "/apprentices" in Shell {
           {hours_text(row.missing)}
         }
         "free_from" => if not row.workplace.is_empty() {
-          <div>{row.workplace}<small class="under">"Free from {locale.date(row.free_from)}"</small></div>
+          <div>
+            {row.workplace}<small class="under">"Free from {locale.date(row.free_from)}"</small>
+          </div>
         } else if row.missing > 0 {
           <span class="badge warning">"No placement"</span>
         }

@@ -17,9 +17,17 @@ pub view Timeline(plans: Inbox, subject: Subject) {
     <h2>"The weeks ahead"</h2>
     <ul class="timeline">
       for card in @shown key card.agreement.id {
-        <Lane card={card} title={title_of(card, subject)} first={plans.this_week} length={@last - plans.this_week + 1}/>
+        <Lane
+          card={card}
+          title={title_of(card, subject)}
+          first={plans.this_week}
+          length={@last - plans.this_week + 1}
+        />
       }
-      <li aria-hidden="true"><span></span><small class="axis"><span>"This week"</span><span>{end_of(@last)}</span></small></li>
+      <li aria-hidden="true">
+        <span></span>
+        <small class="axis"><span>"This week"</span><span>{end_of(@last)}</span></small>
+      </li>
     </ul>
   </section>
 }
@@ -31,7 +39,10 @@ view Lane(card: Card, title: Str, first: Week, length: Int) {
   live is_waiting = card.stage is :waiting
 
   <li>
-    <div>{title}<small class="under">"{dates(@span)}{if @is_waiting { " · waiting" } else { "" }}"</small></div>
+    <div>
+      {title}
+      <small class="under">"{dates(@span)}{if @is_waiting { " · waiting" } else { "" }}"</small>
+    </div>
     <div class="lane">
       <span
         class.waiting={@is_waiting}

@@ -1,0 +1,84 @@
+// The mail that tells an apprentice or an employer what has happened to an application. It never
+// has anyone's hours in it.
+import error
+import json { Json }
+import smtp
+import server/backend { Tx }
+import server/jobs
+import server/mail
+import ../share/weeks
+import ./account
+import ./mail_settings
+import ./rows { Application }
+import ./state { database, State }
+
+pub table Event | subject: Str {
+  applied       | "You have a new applicant"
+  accepted      | "Your application was accepted"
+  declined      | "Your application was declined"
+  shortened     | "A placement is ending early"
+  canceled      | "A placement was canceled"
+}
+
+data Letter { reader_id: Text, application_id: Text, event: Event }
+
+Letter is Json { is_saved = true }
+
+data Letters {}
+
+Letters is jobs.Queue {
+  name = "news"
+  Value = Letter
+}
+
+// Writes to each side of the application, apart from whoever made the change.
+pub fn tell(edit tx: Tx, application_id: Str, made: Application, event: Event) {
+  for reader_id in [made.apprentice_id, made.employer_id] {
+    if reader_id != tx.user_id {
+      Letters {}.add(edit tx, reader_id, Letter { reader_id, application_id, event })
+    }
+  }
+}
+
+// Sends the letters until the server stops.
+pub fn send_letters() {
+  Letters {}.run_calls(database, :one_peer, job => send(job.value))
+}
+
+// If this fails, it's called again later. A site with no mail settings drops its letters.
+fn send(letter: Letter) {
+  (mailer, site_url) = (mail_settings.mailer(), mail_settings.site_url()) catch _ { return }
+  reader = database.members().get(letter.reader_id) else return
+  if reader.disabled { return }
+
+  address =
+    smtp.Address.parse_international(reader.name) else fail jobs.give_up(error.other("bad address"))
+  message = smtp.Mail {
+    sender: smtp.Mailbox { name: "", address: mailer.sender },
+    to: [smtp.Mailbox { name: "", address }],
+    subject: letter.event.subject,
+    text: text_of(database.state(), letter, site_url),
+  }
+
+  with mail.Transport = mailer.relay { jobs.require_sent(mail.try_send("", message)) }
+}
+
+fn text_of(db: State, letter: Letter, site_url: Href) -> Text {
+  made = db.applications.get(letter.application_id) else panic("applications are never removed")
+  job = db.placement(made.placement_id).description
+  link: Href = if letter.reader_id == made.employer_id {
+    "{site_url}/applicants"
+  } else {
+    "{site_url}/applications"
+  }
+
+  """
+    {letter.event.subject}.
+
+    Apprentice: {account.name_of(db, made.apprentice_id)}
+    Placement: {job.title}, at {job.company}
+    Dates: {weeks.monday(made.weeks.first)} to {weeks.sunday(made.weeks.last)}
+
+    {link}
+    """
+}
