@@ -91,3 +91,8 @@ export query sent(user: User, now: Now, db: State, apprentice_id: Text?) -> Inbo
 export query received(user: User, now: Now, db: State, placement_id: Text?) -> Inbox {
   Inbox(db, user, now, access.applications_received(db, user, placement_id))
 }
+
+export query waiting_count(user: User, now: Now, db: State) -> Int {
+  access.applications_received(db, user, none)
+    .count(((_, saved)) => stage_of(db, weeks.current(now), saved) is :waiting)
+}

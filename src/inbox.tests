@@ -18,6 +18,7 @@ test "an employer sees what an applicant needs, and the apprentice sees the answ
 
     expect becomes_true(5s, () => volts.is_visible("ann: I have my own tools."))
     expect volts.is_visible("Plant · Mar 8 – Apr 11, 2027 · 5 weeks")
+    expect volts.texts(css("nav .count")) == ["1"]
     expect volts.is_visible("120 h of these 200 h would count")
     expect volts.texts(css(".needs li")) == [
       "Wiring: 200 of 200 h done +0 h",
@@ -32,6 +33,7 @@ test "an employer sees what an applicant needs, and the apprentice sees the answ
     volts.click("Accept")
     expect becomes_true(5s, () => anns.is_visible("volt: Come at seven."))
     expect anns.texts(css(".group-placed .badge")) == ["Accepted"]
+    expect volts.count(css("nav .count")) == 0
     anns.click("My hours")
     expect anns.texts(css(".stats dt + dd")) == ["230 h", "120 h", "0 h"]
     expect anns.is_visible("You still need 120 hours")

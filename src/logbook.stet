@@ -70,13 +70,21 @@ export query of(user: User, now: Now, db: State, apprentice_id: Text?) -> Logboo
   book
 }
 
+fn all_held(db: State) -> List<Application> {
+  db.applications.all().values().filter(made => made.status is :accepted)
+}
+
+fn weeks_due(db: State, held: Application, now: Moment) -> List<Week> {
+  past_weeks(held, now).filter(week => not db.timesheets.has((held.apprentice_id, week)))
+}
+
 // Everyone's past weeks that haven't been recorded.
 export query due(_: Staff, now: Now, db: State) -> List<Entry> {
-  db.enrollments.all().keys().flat_map(id => db.held_by(id)).flat_map(held => {
-    past_weeks(held, now)
-      .filter(week => not db.timesheets.has((held.apprentice_id, week)))
-      .map(week => Entry(db, held, week))
-  })
+  all_held(db).flat_map(held => weeks_due(db, held, now).map(week => Entry(db, held, week)))
+}
+
+export query due_count(_: Staff, now: Now, db: State) -> Int {
+  all_held(db).sum(held => Int(weeks_due(db, held, now).size))
 }
 
 export mutation set_credit(

@@ -17,6 +17,7 @@ test "a coordinator records the past weeks, and the apprentice's screens follow"
     office.type("Conduit", "4")
     office.type("Note", "Rained off")
     office.click("Save")
+    expect office.texts(css("nav .count")) == ["1"]
 
     tab = ann.open_tab("/logbook")
     expect tab.texts(css("tbody tr")) == [

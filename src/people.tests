@@ -60,6 +60,7 @@ test "someone who joins waits until the coordinator enrolls them" with scenarios
     program_id = coordinator.send(Server.programs.add(electrician()))
 
     office = coordinator.open_tab("/people")
+    expect office.texts(css("nav .count")) == ["1"]
     office.click("Change the role of ann@example.com")
     office.type("Their role", "apprentice")
     office.click("Save")

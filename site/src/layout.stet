@@ -1,11 +1,10 @@
 // The frames that go around the screens.
 import avatar { Avatar }
 import icons { Icon }
-import router
 import widgets/dialog
 import widgets/toasts
 import ../../src/account
-import ../../src/roles { Role }
+import ./navigation { Links }
 import ./sign_in { SignInAgain }
 
 // Goes around every screen.
@@ -54,36 +53,6 @@ pub view Shell(children: view()) in Layout {
     </header>
     <main class="flow">children()</main>
   </div>
-}
-
-view Links(role: Role) {
-  match role {
-    :newcomer => {}
-    :apprentice => {
-      <NavLink to="hours" icon={icons.gauge} label="My hours"/>
-      <NavLink to="matches" icon={icons.compass} label="Matches"/>
-      <NavLink to="applications" icon={icons.send} label="Applications"/>
-      <NavLink to="logbook" icon={icons.notebook_text} label="Logbook"/>
-    }
-    :employer => {
-      <NavLink to="applicants" icon={icons.inbox} label="Applicants"/>
-      <NavLink to="placements" icon={icons.briefcase} label="Placements"/>
-    }
-    :coordinator => {
-      <NavLink to="apprentices" icon={icons.gauge} label="Apprentices"/>
-      <NavLink to="record" icon={icons.clipboard_check} label="Record"/>
-      <NavLink to="placements" icon={icons.briefcase} label="Placements"/>
-      <NavLink to="programs" icon={icons.graduation_cap} label="Programs"/>
-      <NavLink to="people" icon={icons.users} label="People"/>
-    }
-  }
-}
-
-view NavLink(to: Literal, icon: icons.Drawing, label: Str) {
-  <a href="/{to}" aria-current={if router.segments().first() == to { "page" }}>
-    <Icon name={icon}/>
-    {label}
-  </a>
 }
 
 // An input and its label. If what's typed is refused, Stet puts the reason after the label, inside
