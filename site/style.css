@@ -4,7 +4,6 @@
 
 :root { --radius: 0.5rem }
 
-.short-form { max-width: 40rem }
 .pair { display: grid; grid-template-columns: repeat(auto-fit, minmax(9rem, 1fr)); gap: 1rem }
 .under { display: block; color: var(--muted-foreground); font-weight: 400 }
 .full-width { max-width: none }
