@@ -1,16 +1,25 @@
+import calls { Edit, Seen }
 import server/access_test { Customer }
-import server/scenarios { anonymous }
+import server/scenarios { Reply, TestClient, anonymous, wait }
 import server/two_worlds
+import ../share/hours { mix }
 import ./account { joined, signed_in }
+import ./applications
+import ./endings
+import ./logbook
 import ./main { play }
 import ./people { invited, Position }
 import ./programs { Outline }
-import ./school { details, electrician, employer, School }
+import ./school {
+  apply_for, details, electrician, employer, place, recording, School, slot, user_id, week,
+}
+import ./timesheets
+import ./inbox
 
 // This fails if a user can see or change what's another's, or use what's only for coordinators. It
 // finds each export by itself.
 test "each route keeps users apart" with scenarios {
-  set_time_limit(5m)
+  set_time_limit(10m)
   access_test.run(play, set_up_users, [
     :shared("/_calls/account/join"),
     :shared("/_calls/reset/*"),
@@ -19,48 +28,96 @@ test "each route keeps users apart" with scenarios {
   ])
 }
 
-// The test above lets a `:shared` route send anything. This one plays a scene twice, changing only
-// a secret, and fails if any route then sends an outsider something different.
-test "only a coordinator can tell what a member's email address is" with scenarios {
-  set_time_limit(5m)
+// The tests below play a scene twice, changing only a secret, and fail if any route then sends an
+// outsider something different.
+test "an apprentice's hours make no difference to an employer they haven't applied to"
+    with scenarios {
+  set_time_limit(10m)
   two_worlds.run(play, worlds => {
-    (admin, (bo, _)) = (signed_in("admin"), invited("bo", :employer))
+    (school, volt, watt) = (School(), employer("volt"), employer("watt"))
+    (ann, bo) = (school.apprentice("ann"), school.apprentice("bo"))
+    _ = place(ann, volt, school.post(volt, details("Houses", [40])), 1, 2)
+
+    // Ann did apply to Watt once, who has another applicant.
+    flats = school.post(watt, details("Flats", [20, 20]))
+    ann.send(Server.applications.withdraw(Seen.of(apply_for(ann, flats, 5, 9))))
+    _ = apply_for(bo, flats, 5, 9)
+    wait(168h * 2)
     _ = worlds.secretly_either(
-      owner: admin,
-      outsiders: [bo, anonymous()],
-      () => admin.post_call(Server.people.invite("Ann", "ann@example.com", Position {
-        role: :employer,
-      })),
-      () => admin.post_call(Server.people.invite("Ann", "amy@example.com", Position {
-        role: :employer,
-      })),
+      owner: school.coordinator,
+      outsiders: [watt, bo],
+      () => give_hours(school, ann, credit: [190, 90], worked: [37]),
+      () => give_hours(school, ann, credit: [15, 0, 50], worked: [4, 11]),
     )
   })
 }
 
-// This is called for each of two users, on one server. If the test can't make an export work, it
-// prints a line to add here, and a release waits for that.
+fn give_hours(school: School, apprentice: TestClient, credit: [Int], worked: [Int]) -> Reply {
+  school.credit(apprentice, credit)
+  school.coordinator.post_call(recording(apprentice, 1, worked))
+}
+
+test "only a coordinator can tell what a member's email address is" with scenarios {
+  set_time_limit(10m)
+  two_worlds.run(play, worlds => {
+    (admin, bo, position) = (signed_in("admin"), employer("bo"), Position { role: :employer })
+    _ = worlds.secretly_either(
+      owner: admin,
+      outsiders: [bo, anonymous()],
+      () => admin.post_call(Server.people.invite("Ann", "ann@example.com", position)),
+      () => admin.post_call(Server.people.invite("Ann", "amy@example.com", position)),
+    )
+  })
+}
+
+// Each of the two customers is an apprentice and their employer, in a program of their own.
 fn set_up_users(name: Str) -> Customer {
-  (admin, signed_out) = (signed_in("admin"), joined("old-{name}"))
+  (admin, signed_out, newcomer) = (signed_in("admin"), joined("old-{name}"), joined("new-{name}"))
   expect signed_out.post("/_calls/sign_out", "").status() == 204
   program_id = admin.send(Server.programs.add(Outline { ..electrician(), name: "Trade {name[0]}" }))
   school = School { coordinator: admin, program_id }
-  boss = employer("boss-{name}")
-  _ = school.post(boss, details("Houses of {name}", [30, 10, 0]))
-  apprentice = school.apprentice(name)
-  school.credit(apprentice, [20, 30, 40])
+  (boss, apprentice) = (employer("boss-{name}"), school.apprentice(name))
   (leaver, leaver_id) = invited("left-{name}", :coordinator)
+  work_together(school, name, apprentice, boss)
   Customer {
     people: [boss, apprentice],
     staff: [copy admin],
     staff_only: [
-      "/_calls/people/*", "/_calls/programs/add", "/_calls/programs/update",
-      "/_calls/progress/roster", "/_calls/logbook/set_credit", "/_calls/logbook/due",
+      "/_calls/people/*",
+      "/_calls/programs/add",
+      "/_calls/programs/update",
+      "/_calls/progress/roster",
+      "/_calls/logbook/set_credit",
+      "/_calls/logbook/due",
+      "/_calls/logbook/due_count",
       "/_calls/timesheets/*",
     ],
-    refused: [(signed_out, "/_calls/account/me"), (joined("new-{name}"), all_but_accounts)],
+    refused: [(signed_out, "/_calls/account/me"), (newcomer, all_but_accounts)],
     leavers: [(leaver, admin.new_call(Server.people.set_disabled(leaver_id, true)))],
   }
+}
+
+// Takes an application down each path, so that the test has a working request for every route.
+fn work_together(school: School, name: Str, apprentice: TestClient, boss: TestClient) {
+  now: Int = Int(apprentice.send(Server.inbox.sent(none)).this_week) - week(0)
+  job = school.post(boss, details("Houses of {name}", [30, 10, 0], length: 40))
+  _ = place(apprentice, boss, job, now + 1, now + 2)
+  boss.send(Server.endings.cancel(Seen.of(place(apprentice, boss, job, 10, 14))))
+  apprentice.send(Server.endings.end_early(Seen.of(place(apprentice, boss, job, 20, 24)), week(23)))
+  boss.send(Server.applications.decline(Seen.of(apply_for(apprentice, job, 30, 31)), "No, {name}."))
+  apprentice.send(Server.applications.withdraw(Seen.of(apply_for(apprentice, job, 30, 32))))
+  _ = apply_for(apprentice, job, 30, 34)
+
+  // Both set-ups have to fit in the 30 days that a session lasts.
+  wait(168h * 2)
+  school.credit(apprentice, [20, 30, 40])
+  worked = slot(apprentice, now + 1)
+  school.coordinator.send(Server.timesheets.record_as_planned([worked]))
+  school.coordinator.send(Server.timesheets.erase(worked, Seen.of(timesheets.Sheet {
+    hours: mix([30, 10, 0]),
+  })))
+
+  school.coordinator.send(recording(apprentice, now + 1, [33]))
 }
 
 const all_but_accounts =
