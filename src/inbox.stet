@@ -43,6 +43,7 @@ fn stage_of(db: State, this_week: Week, saved: Application) -> Stage {
 pub data Card {
   agreement: Agreement,
   stage: Stage,
+  apprentice_id: Text,
   apprentice: Text,
   posting: Posting,
   note: Text,
@@ -58,6 +59,7 @@ fn Card.new(db: State, user: User, this_week: Week, id: Str, saved: Application)
   Card {
     agreement: Agreement(id, saved),
     stage,
+    apprentice_id: saved.apprentice_id,
     apprentice: account.name_of(db, saved.apprentice_id),
     posting: Posting(db, this_week, saved.placement_id, db.placement(saved.placement_id)),
     note: saved.note,

@@ -1,3 +1,4 @@
+import calls { Seen }
 import test_tabs { css }
 import server/scenarios { becomes_true, wait }
 import ./main { play }
@@ -106,5 +107,21 @@ test "the weeks ahead show what's held and asked for, and the roster shows the n
     expect tab.attribute(css(".lane .waiting"), "style") == "left: 50%; width: 50%;"
     expect school.coordinator.open_tab("/apprentices").texts(css("tbody tr"))
       == ["ann Electrician 0% 350 h Wiring A Ltd Free from May 3, 2027"]
+  })
+}
+
+test "an applicant's hours leave the employer's screen when they withdraw"
+    with scenarios, test_tabs {
+  play(() => {
+    (school, volt) = (School(), employer("volt"))
+    ann = school.apprentice("ann")
+    school.credit(ann, [260, 30])
+    made = apply_for(ann, school.post(volt, details("Houses", [40])), 1, 4)
+    tab = volt.open_tab("/applicants")
+    tab.click("See the hours of ann")
+    expect tab.texts(css(".tallies b")) == ["Complete", "70 h to go", "50 h to go"]
+    expect tab.attribute(css(".kind-2 .done"), "style") == "width: 30%;"
+    ann.send(Server.applications.withdraw(Seen.of(made)))
+    expect becomes_true(10s, () => tab.count(css(".tallies")) == 0)
   })
 }

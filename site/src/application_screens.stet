@@ -1,7 +1,9 @@
 // An apprentice's applications, and an employer's applicants.
 import ../../src/inbox
+import ../../src/progress
 import ./application_list { ApplicationList }
 import ./layout { Shell }
+import ./progress_views { TallyBars, Totals }
 import ./timeline { Timeline }
 
 view ApplicationsScreen() at "/applications" in Shell {
@@ -41,4 +43,13 @@ view ApplicantsScreen() at "/applicants" in Shell {
   }
   <Timeline plans={@received} subject={:apprentice}/>
   <ApplicationList cards={@received.cards} subject={:apprentice}/>
+}
+
+view ApplicantScreen(id: Text) at "/applicants/{id}" in Shell {
+  live theirs = await Server.progress.of(id)
+
+  <title>{@theirs.name}</title>
+  <header><hgroup><h1>{@theirs.name}</h1><p>"{@theirs.program} program"</p></hgroup></header>
+  <Totals tallies={@theirs.tallies}/>
+  <section class="stack"><h2>"By kind of work"</h2><TallyBars tallies={@theirs.tallies}/></section>
 }
