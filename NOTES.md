@@ -47,3 +47,4 @@ The brief leaves these open. Each says what the app does for now.
 - A recorded week may have any of the program's kinds of work, whatever was posted, or no hours at all. A coordinator can correct or erase it later.
 - The apprentice or the employer can cut only the weeks that haven't begun. A coordinator can also cut past weeks, back to the last one that's recorded.
 - The employer is mailed about a new application, and the apprentice about the answer. Both are mailed if someone else cancels or shortens their placement.
+- An apprentice whose account is disabled has left. Their hours and placements stay, and nobody can accept them.

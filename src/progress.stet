@@ -6,7 +6,7 @@ import ../share/hours { hours_of, Tally, WeeklyMix }
 import ../share/weeks { Week }
 import ./access
 import ./account
-import ./state { State }
+import ./state { database, State }
 
 // Fails unless `user` may see this apprentice's hours.
 pub fn tallies(db: State, user: User, apprentice_id: Str) -> List<Tally> {
@@ -52,27 +52,42 @@ pub data RosterRow {
   biggest_gap: Text,
   workplace: Text,
   free_from: time.Date,
+  has_left: Bool,
 }
 
 pub RosterRow is fields.Fields
 
-export query roster(staff: Staff, now: Now, db: State) -> List<RosterRow> {
-  this_week = weeks.current(now)
+export query roster(staff: Staff, now: Now) -> List<RosterRow> {
+  (db, accounts) = (database.state(), database.members())
   db.enrollments.all().keys().map(id => {
-    theirs = tallies(db, User.of_staff(staff), id)
-    RosterRow {
+    RosterRow(
+      db,
+      User.of_staff(staff),
+      weeks.current(now),
       id,
-      name: account.name_of(db, id),
-      program: db.program_of(id).name,
-      percent: hours.percent(hours.done(theirs), hours.required(theirs)),
-      missing: hours.missing(theirs),
-      biggest_gap: theirs.filter(it => it.to_find() > 0).max_by(it => it.to_find())?.name else "",
-      workplace: db.held_in(id, this_week)
-          .map(held => db.placement(held.placement_id).description.company)
-        else "",
-      free_from: weeks.monday(first_free_week(db, id, this_week)),
-    }
+      has_left: accounts.get(id)?.disabled == true,
+    )
   })
+}
+
+fn RosterRow.new(db: State, user: User, this_week: Week, id: Str, has_left: Bool) -> RosterRow {
+  theirs = tallies(db, user, id)
+  RosterRow {
+    id,
+    name: account.name_of(db, id),
+    program: db.program_of(id).name,
+    percent: hours.percent(hours.done(theirs), hours.required(theirs)),
+    missing: hours.missing(theirs),
+    biggest_gap: theirs.filter(it => it.to_find() > 0).max_by(it => it.to_find())?.name else "",
+    workplace: workplace(db, id, this_week),
+    free_from: weeks.monday(first_free_week(db, id, this_week)),
+    has_left,
+  }
+}
+
+fn workplace(db: State, apprentice_id: Str, week: Week) -> Text {
+  held = db.held_in(apprentice_id, week) else return ""
+  db.placement(held.placement_id).description.company
 }
 
 fn first_free_week(db: State, apprentice_id: Str, this_week: Week) -> Week {

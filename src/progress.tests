@@ -3,7 +3,7 @@ import test_tabs { css }
 import server/scenarios { becomes_true }
 import ./main { play }
 import ./people { Position }
-import ./school { School, user_id }
+import ./school { accepting, apply_for, details, employer, School, user_id }
 
 test "credited hours count up to each requirement, on every screen" with scenarios, test_tabs {
   play(() => {
@@ -44,5 +44,16 @@ test "an apprentice who has hours can't be taken out of their program" with scen
     expect school.coordinator.send(moving) fails e and e.message.contains("have to stay in it")
     school.credit(ann, [0])
     expect school.coordinator.send(moving).role is :employer
+  })
+}
+
+test "an apprentice who has left is marked so, and can't be accepted" with scenarios, test_tabs {
+  play(() => {
+    (school, volt) = (School(), employer("volt"))
+    ann = school.apprentice("ann")
+    made = apply_for(ann, school.post(volt, details("Houses", [40])), 1, 4)
+    school.coordinator.send(Server.people.set_disabled(user_id(ann), true))
+    expect volt.send(accepting(made)) fails e and e.message == "They're no longer at the school."
+    expect school.coordinator.open_tab("/apprentices").texts(css("tbody .badge")) == ["Has left"]
   })
 }

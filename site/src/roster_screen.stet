@@ -41,7 +41,9 @@ view RosterScreen() at "/apprentices" in Shell {
         } else {
           {hours_text(row.missing)}
         }
-        "free_from" => if not row.workplace.is_empty() {
+        "free_from" => if row.has_left {
+          <span class="badge">"Has left"</span>
+        } else if not row.workplace.is_empty() {
           <div>
             {row.workplace}<small class="under">"Free from {locale.date(row.free_from)}"</small>
           </div>
