@@ -9,6 +9,7 @@
 .full-width { max-width: none }
 .list small { white-space: normal }
 .with-side { display: grid; grid-template-columns: minmax(0, 1fr); gap: 1.5rem; align-items: start }
+.stats + .with-side { margin-top: 2rem }
 @media (width >= 56rem) { .with-side { grid-template-columns: minmax(0, 1fr) 23rem } }
 
 /* Signing in */

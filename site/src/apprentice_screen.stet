@@ -26,10 +26,10 @@ view ApprenticeScreen(id: Text) at "/apprentices/{id}" in Shell {
   </header>
   <Totals tallies={@theirs.tallies}/>
   <div class="with-side">
-    <section class="stack">
+    <section class="card stack">
       <h2>"By kind of work"</h2><TallyBars tallies={@theirs.tallies}/>
     </section>
-    <section class="stack">
+    <section class="card stack">
       <h2>"Best next placements"</h2>
       <BestMatches ranked={@ranking.matches} path="placements"/>
     </section>

@@ -30,10 +30,10 @@ view HoursScreen() at "/hours" in Shell {
   </header>
   <Totals tallies={@mine.tallies}/>
   <div class="with-side">
-    <section class="stack">
+    <section class="card stack">
       <h2>"By kind of work"</h2><TallyBars tallies={@mine.tallies}/>
     </section>
-    <section class="stack">
+    <section class="card stack">
       <h2>"Best next placements"</h2>
       <BestMatches ranked={@ranking.matches} path="matches"/>
       <a href="/matches">"See all of your matches"</a>
