@@ -35,7 +35,7 @@ pub fn program_to_post_in(db: State, user: User, id: Str) -> Program {
 
 // ## Placements
 
-pub fn is_employer_of(user: User, placement: Placement) -> Bool {
+fn is_employer_of(user: User, placement: Placement) -> Bool {
   has_role(user, :employer) and placement.employer_id == user.id
 }
 

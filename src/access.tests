@@ -6,7 +6,6 @@ import ../share/hours { mix }
 import ./account { joined, signed_in }
 import ./applications
 import ./endings
-import ./logbook
 import ./main { play }
 import ./people { invited, Position }
 import ./programs { Outline }

@@ -85,7 +85,9 @@ export mutation accept(
   id = seen.value.id
   saved = access.application(db, user, id, :answer)
   check_pending(seen, saved)
-  if tx.members.get(saved.apprentice_id)?.disabled == true { fail calls.invalid("They're no longer at the school.") }
+  if tx.members.get(saved.apprentice_id)?.disabled == true {
+    fail calls.invalid("They're no longer at the school.")
+  }
 
   if saved.weeks.first < weeks.current(tx.now) {
     fail calls.invalid("The first week that they asked for is over, so they'd have to apply again.")

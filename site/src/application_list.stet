@@ -56,7 +56,13 @@ view ApplicationCard(card: Card, subject: Subject) {
       </div>
       <div class="row end">
         if subject is :apprentice and card.agreement.status is :pending | :accepted {
-          <a class="button ghost" href="/applicants/{card.apprentice_id}" aria-label="See the hours of {card.apprentice}">"See hours"</a>
+          <a
+            class="button ghost"
+            href="/applicants/{card.apprentice_id}"
+            aria-label="See the hours of {card.apprentice}"
+          >
+            "See hours"
+          </a>
         }
         <Actions card={card} title={title_of(card, subject)}/>
         <EndingActions card={card} title={title_of(card, subject)}/>
