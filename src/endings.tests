@@ -2,7 +2,7 @@ import test_tabs { css }
 import server/scenarios { TestClient }
 import ./inbox
 import ./main { play }
-import ./school { details, employer, place, recording, week }
+import ./school { details, employer, place, recording, user_id, week }
 import ./timesheets { ann_at_work, standing }
 
 fn first_held(apprentice: TestClient) -> Seen<Agreement> {
@@ -54,5 +54,20 @@ test "only a coordinator cuts weeks that have begun, and never recorded ones" wi
     expect standing(ann) == "9+0 0+20 0+10"
     expect volt.send(Server.endings.end_early(seen, week(3))) fails e
       and e.code == "changed_elsewhere"
+  })
+}
+
+test "a coordinator is offered each last day from the latest recorded week on"
+    with scenarios, test_tabs {
+  play(() => {
+    (school, _, ann) = ann_at_work()
+    office = school.coordinator.open_tab("/apprentices/{user_id(ann)}")
+    expect office.is_visible("Cancel Plant")
+    school.coordinator.send(recording(ann, 2, [9]))
+    office.reload()
+    expect not office.is_visible("Cancel Plant")
+    office.click("End Plant early")
+    expect office.count(css("dialog option")) == 3
+    expect office.attribute(css("dialog option:nth-child(2)"), "value") == "{week(2)}"
   })
 }

@@ -1,7 +1,7 @@
 import test_tabs { css }
 import server/scenarios { wait }
 import ./main { play }
-import ./school { recording, user_id }
+import ./school { details, place, recording, user_id }
 import ./timesheets { ann_at_work, standing }
 
 test "a coordinator records the past weeks, and the apprentice's screens follow"
@@ -63,5 +63,23 @@ test "a coordinator doesn't overwrite a week that was recorded while their form 
     office.click("Save")
     expect office.has_text(css("dialog"), "That week has already been recorded for ann.")
     expect standing(ann) == "3+0 0+60 0+30"
+  })
+}
+
+test "credit, recorded weeks and a second placement add up, and no bar overflows"
+    with scenarios, test_tabs {
+  play(() => {
+    (school, volt, ann) = ann_at_work()
+    school.credit(ann, [12, 0, 25])
+    school.coordinator.send(recording(ann, 1, [0, 20, 10]))
+    _ = place(ann, volt, school.post(volt, details("Houses", [40])), 5, 6)
+    expect standing(ann) == "12+80 20+60 35+30"
+
+    tab = ann.open_tab("/logbook")
+    expect tab.is_visible("37 h credited from earlier work")
+    expect tab.texts(css(".credit li")) == ["Wiring 12 h", "Motors 25 h"]
+    tab.click("My hours")
+    expect tab.is_visible("35 of 50 h · 15 h booked")
+    expect tab.attribute(css(".kind-3 .booked"), "style") == "width: 30%;"
   })
 }

@@ -147,3 +147,19 @@ test "an apprentice whose screen is behind is told that the terms have changed"
     expect tab.is_visible("You'd still have 30 h to find")
   })
 }
+
+test "after an application lapses, the apprentice can apply from next Monday on"
+    with scenarios, test_tabs {
+  play(() => {
+    (school, volt, ann) = school_with_ann()
+    slow = school.post(volt, details("Slow", [35, 0, 5], length: 6))
+    _ = apply_for(ann, slow, 1, 6)
+    wait(168h * 2)
+    tab = ann.open_tab("/matches/{slow.id}")
+    expect tab.texts(css("figcaption span")) == ["Mar 22, 2027", "Apr 18, 2027"]
+    expect tab.is_visible("In 4 weeks you'd work 160 h, and 20 h would count.")
+    tab.click("Send application")
+    tab.click("Matches")
+    expect tab.texts(css(".match .badge")) == ["Applied"]
+  })
+}
