@@ -24,6 +24,7 @@ test "each route keeps users apart" with scenarios {
     :shared("/_calls/reset/*"),
     :shared("/_calls/programs/list"),
     :shared_input("/_calls/placements/*", "program_id"),
+    :untested("/_calls/account/change_password"),  // A scene in account.tests covers it.
   ])
 }
 
