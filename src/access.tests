@@ -7,13 +7,14 @@ import ./account { joined, signed_in }
 import ./applications
 import ./endings
 import ./main { play }
-import ./people { invited, Position }
+import ./people { id_of, invited, Position }
 import ./programs { Outline }
 import ./school {
   apply_for, details, electrician, employer, place, recording, School, slot, user_id, week,
 }
-import ./timesheets
+import ./timesheets { Sheet }
 import ./inbox
+import ./logbook
 
 // This fails if a user can see or change what's another's, or use what's only for coordinators. It
 // finds each export by itself.
@@ -24,7 +25,6 @@ test "each route keeps users apart" with scenarios {
     :shared("/_calls/reset/*"),
     :shared("/_calls/programs/list"),
     :shared_input("/_calls/placements/*", "program_id"),
-    :untested("/_calls/account/change_password"),  // A scene in account.tests covers it.
   ])
 }
 
@@ -76,8 +76,9 @@ fn set_up_users(name: Str) -> Customer {
   expect signed_out.post("/_calls/sign_out", "").status() == 204
   program_id = admin.send(Server.programs.add(Outline { ..electrician(), name: "Trade {name[0]}" }))
   school = School { coordinator: admin, program_id }
-  (boss, apprentice) = (employer("boss-{name}"), school.apprentice(name))
+  (boss, apprentice) = (employer("boss-{name}"), with_password_changed(school.apprentice(name)))
   (leaver, leaver_id) = invited("left-{name}", :coordinator)
+  leave_invited(school, name)
   work_together(school, name, apprentice, boss)
   Customer {
     people: [boss, apprentice],
@@ -97,6 +98,25 @@ fn set_up_users(name: Str) -> Customer {
   }
 }
 
+// The new password is the same as the old, so that the test can send this request again.
+fn with_password_changed(person: TestClient) -> TestClient {
+  person.with_login(person.post_call(Server.account.change_password("a-password", "a-password")))
+}
+
+// This gives the test a request that sets each role, and invitations that it can withdraw.
+fn leave_invited(school: School, name: Str) {
+  admin = school.coordinator
+  for position in [
+    Position { role: :apprentice, program_id: school.program_id },
+    Position { role: :employer },
+    Position { role: :coordinator },
+  ] {
+    guest: Text = "{position.role.name}-{name}"
+    admin.send(Server.people.invite(guest, "{guest}@example.com", position))
+    _ = admin.send(Server.people.set_position(id_of(admin, guest), Edit.of(position, position)))
+  }
+}
+
 // Takes an application down each path, so that the test has a working request for every route.
 fn work_together(school: School, name: Str, apprentice: TestClient, boss: TestClient) {
   now: Int = Int(apprentice.send(Server.inbox.sent(none)).this_week) - week(0)
@@ -110,14 +130,15 @@ fn work_together(school: School, name: Str, apprentice: TestClient, boss: TestCl
 
   // Both set-ups have to fit in the 30 days that a session lasts.
   wait(168h * 2)
-  school.credit(apprentice, [20, 30, 40])
-  worked = slot(apprentice, now + 1)
-  school.coordinator.send(Server.timesheets.record_as_planned([worked]))
-  school.coordinator.send(Server.timesheets.erase(worked, Seen.of(timesheets.Sheet {
-    hours: mix([30, 10, 0]),
-  })))
 
-  school.coordinator.send(recording(apprentice, now + 1, [33]))
+  // These only work once. The test has the others try them first, if they've no more to send.
+  (admin, worked) = (school.coordinator, slot(apprentice, now + 1))
+  _ = admin.send(
+    Server.logbook.set_credit(worked.apprentice_id, Edit.of(mix([0, 0, 0]), mix([20, 30, 40])))
+  )
+  admin.send(Server.timesheets.record_as_planned([worked]))
+  admin.send(Server.timesheets.erase(worked, Seen.of(Sheet { hours: mix([30, 10, 0]) })))
+  admin.send(Server.timesheets.record(worked, Sheet { hours: mix([33]) }))
 }
 
 const all_but_accounts =
