@@ -4,7 +4,7 @@ import server/scenarios { Reply, TestClient, anonymous, wait }
 import server/two_worlds
 import ../share/hours { mix }
 import ./account { joined, signed_in }
-import ./applications
+import ./applications { Agreement }
 import ./endings
 import ./main { play }
 import ./people { id_of, invited, Position }
@@ -12,9 +12,10 @@ import ./programs { Outline }
 import ./school {
   apply_for, details, electrician, employer, place, recording, School, slot, user_id, week,
 }
-import ./timesheets { Sheet }
+import ./timesheets { Sheet, Slot }
 import ./inbox
 import ./logbook
+import ./placements
 
 // This fails if a user can see or change what's another's, or use what's only for coordinators. It
 // finds each export by itself.
@@ -36,7 +37,7 @@ test "an apprentice's hours make no difference to an employer they haven't appli
   two_worlds.run(play, worlds => {
     (school, volt, watt) = (School(), employer("volt"), employer("watt"))
     (ann, bo) = (school.apprentice("ann"), school.apprentice("bo"))
-    _ = place(ann, volt, school.post(volt, details("Houses", [40])), 1, 2)
+    held = place(ann, volt, school.post(volt, details("Houses", [40])), 1, 2)
 
     // Ann did apply to Watt once, who has another applicant.
     flats = school.post(watt, details("Flats", [20, 20]))
@@ -49,7 +50,26 @@ test "an apprentice's hours make no difference to an employer they haven't appli
       () => give_hours(school, ann, credit: [190, 90], worked: [37]),
       () => give_hours(school, ann, credit: [15, 0, 50], worked: [4, 11]),
     )
+
+    for outsider in [watt, bo] {
+      try_to_end(outsider, held)
+      guess_at_hours(outsider, slot(ann, 1), [37, 0, 0])
+    }
   })
+}
+
+// two_worlds can't make up the arguments of these routes. It compares the replies to these calls.
+fn try_to_end(outsider: TestClient, held: Agreement) {
+  _ = outsider.post_call(Server.endings.cancel(Seen.of(held)))
+  _ = outsider.post_call(Server.endings.end_early(Seen.of(held), held.weeks.first))
+}
+
+fn guess_at_hours(outsider: TestClient, worked: Slot, amounts: [Int]) {
+  guess = Sheet { hours: mix(amounts) }
+  _ = outsider.post_call(Server.timesheets.record(worked, guess))
+  _ = outsider.post_call(Server.timesheets.record_as_planned([worked]))
+  _ = outsider.post_call(Server.timesheets.correct(worked, Edit.of(guess, guess)))
+  _ = outsider.post_call(Server.timesheets.erase(worked, Seen.of(guess)))
 }
 
 fn give_hours(school: School, apprentice: TestClient, credit: [Int], worked: [Int]) -> Reply {
@@ -60,13 +80,21 @@ fn give_hours(school: School, apprentice: TestClient, credit: [Int], worked: [In
 test "only a coordinator can tell what a member's email address is" with scenarios {
   set_time_limit(10m)
   two_worlds.run(play, worlds => {
-    (admin, bo, position) = (signed_in("admin"), employer("bo"), Position { role: :employer })
+    (school, bo, position) = (School(), employer("bo"), Position { role: :employer })
+    admin = school.coordinator
     _ = worlds.secretly_either(
       owner: admin,
       outsiders: [bo, anonymous()],
       () => admin.post_call(Server.people.invite("Ann", "ann@example.com", position)),
       () => admin.post_call(Server.people.invite("Ann", "amy@example.com", position)),
     )
+
+    anns_week = Slot { apprentice_id: id_of(admin, "Ann"), week: week(0) }
+    for outsider in [bo, anonymous()] {
+      guess_at_hours(outsider, anns_week, [40])
+      _ = outsider.post_call(Server.placements.post(school.program_id, details("Houses", [40])))
+      _ = outsider.post_call(Server.account.change_password("a-wrong-one", "ann@example.com"))
+    }
   })
 }
 
