@@ -3,11 +3,13 @@ import server/access_test { Customer }
 import server/scenarios { Reply, TestClient, anonymous, wait }
 import server/two_worlds
 import ../share/hours { mix }
+import ../share/weeks { span }
 import ./account { joined, signed_in }
 import ./applications { Agreement }
 import ./endings
 import ./main { play }
 import ./people { id_of, invited, Position }
+import ./placements { Posting }
 import ./programs { Outline }
 import ./school {
   apply_for, details, electrician, employer, place, recording, School, slot, user_id, week,
@@ -15,7 +17,8 @@ import ./school {
 import ./timesheets { Sheet, Slot }
 import ./inbox
 import ./logbook
-import ./placements
+import ./progress
+import ./matches
 
 // This fails if a user can see or change what's another's, or use what's only for coordinators. It
 // finds each export by itself.
@@ -75,6 +78,65 @@ fn guess_at_hours(outsider: TestClient, worked: Slot, amounts: [Int]) {
 fn give_hours(school: School, apprentice: TestClient, credit: [Int], worked: [Int]) -> Reply {
   school.credit(apprentice, credit)
   school.coordinator.post_call(recording(apprentice, 1, worked))
+}
+
+test "an employer who has been applied to learns an apprentice's totals, and nothing more"
+    with scenarios {
+  set_time_limit(10m)
+  two_worlds.run(play, worlds => {
+    (school, volt, watt, rival) = (School(), employer("volt"), employer("watt"), employer("ohm"))
+    ann = school.apprentice("ann")
+
+    // Ann works for Volt, and is waiting for two answers from Watt.
+    held = place(ann, volt, school.post(volt, details("Houses", [40])), 1, 4)
+    _ = apply_for(ann, school.post(watt, details("Flats", [20, 20])), 9, 10)
+    spare = apply_for(ann, school.post(watt, details("Shops", [20, 20])), 9, 10)
+    plant = school.post(rival, details("Plant", [0, 20, 10]))
+    wait(168h * 3)
+
+    // Her totals are the same in both worlds. What differs is when and how she came by them, and
+    // what she and the rival have agreed and written.
+    _ = worlds.secretly_either(
+      owner: school.coordinator,
+      outsiders: [volt, watt],
+      () => {
+        agree(ann, rival, plant, 5, note: "You're my first choice.", reply: "Come at seven.")
+        school.credit(ann, [100, 20])
+        school.coordinator.post_call(recording(ann, 1, [30, 10]))
+      },
+      () => {
+        agree(ann, rival, plant, 7, note: "I have my own tools.", reply: "Bring boots.")
+        school.credit(ann, [110, 30])
+        school.coordinator.post_call(recording(ann, 2, [20]))
+      },
+    )
+
+    for outsider in [volt, watt] {
+      totals = outsider.send(Server.progress.of(user_id(ann))).tallies
+      expect totals.map(it => "{it.recorded}+{it.booked}") == ["130+120", "30+40", "0+20"]
+      try_to_end(outsider, held)
+      guess_at_hours(outsider, slot(ann, 1), [30, 10, 0])
+      _ = outsider.post_call(Server.matches.ranked(user_id(ann), :total))
+      _ = outsider.post_call(Server.matches.ranked(user_id(ann), :share))
+      _ = outsider.post_call(Server.applications.decline(Seen.of(spare), ""))
+    }
+  })
+}
+
+// Places the apprentice for two weeks, with a message each way.
+fn agree(
+  apprentice: TestClient,
+  boss: TestClient,
+  job: Posting,
+  first: Int,
+  note: Str,
+  reply: Str,
+) {
+  wanted = span(week(first), week(first + 1))
+  id = apprentice.send(Server.applications.apply(job.id, Seen.of(job.terms), wanted, note))
+  boss.send(
+    Server.applications.accept(Seen.of(Agreement { id, weeks: wanted, status: :pending }), reply)
+  )
 }
 
 test "only a coordinator can tell what a member's email address is" with scenarios {
