@@ -2,7 +2,7 @@
 // and the page draws its forecasts with them.
 import ./hours { hours_of, Mix, Tally }
 import ./program { Hours }
-import ./weeks { Span }
+import ./weeks { Span, Week }
 
 // A number of weeks, which no Span is longer than.
 pub type Length = Int where 0 <= it <= 400_001
@@ -22,6 +22,10 @@ pub fn useful_of_kind(tally: Tally, weekly: Mix, length: Length) -> Hours {
 
 pub fn useful_hours(tallies: [Tally], weekly: Mix, length: Length) -> Int {
   claim 0 <= result <= hours.to_find(tallies)
+  claim result == tallies.sum(tally => {
+    lacking = max(0, tally.required - tally.recorded - tally.booked)
+    min(lacking, hours_of(weekly, tally.kind_id) * length)
+  })
 
   tallies.sum(tally => Int(useful_of_kind(tally, weekly, length)))
 }
@@ -67,7 +71,29 @@ pub proof fn stops_helping_when_it_says(tallies: [Tally], weekly: Mix, week: Len
 pub data Fit { free: Span, helpful_weeks: Length, useful_hours: Int, useful_at_first: Int }
   where helpful_weeks <= free.length()
 
+// Whether the placement's `nth` week, counting from 1, would add any useful hours.
+spec fn helps_in(tallies: [Tally], weekly: Mix, nth: Length) -> Bool {
+  nth >= 1 and useful_hours(tallies, weekly, nth) > useful_hours(tallies, weekly, nth - 1)
+}
+
+// Whether its figures are the true ones for its free weeks.
+pub spec fn Fit.is_right_for(self, tallies: [Tally], weekly: Mix) -> Bool {
+  @useful_hours == useful_hours(tallies, weekly, @free.length())
+    and @useful_at_first == useful_hours(tallies, weekly, 1)
+    and (every nth in 1..=@free.length() {
+      helps_in(tallies, weekly, nth) == (nth <= @helpful_weeks)
+    })
+}
+
 pub fn fit_in(free: Span, tallies: [Tally], weekly: Mix) -> Fit {
+  claim result.free == free and result.is_right_for(tallies, weekly)
+
+  prove every nth in 1..=free.length() {
+    helps_in(tallies, weekly, nth) == (nth <= helpful_weeks(tallies, weekly))
+  } by {
+    stops_helping_when_it_says(tallies, weekly, nth)
+  }
+
   Fit {
     free,
     helpful_weeks: min(helpful_weeks(tallies, weekly), free.length()),
@@ -82,17 +108,43 @@ pub fn Fit.helpful_span(self) -> Span? {
   Span { first: @free.first, last: @free.first + @helpful_weeks - 1 }
 }
 
+// The page shows the last week of `helpful_span` as "Stops helping after". That span has just the
+// free weeks that add useful hours.
+pub proof fn shows_the_weeks_that_help(fit: Fit, tallies: [Tally], weekly: Mix, week: Week) {
+  require fit.is_right_for(tallies, weekly)
+  claim (fit.helpful_span()?.has(week) == true)
+    == (fit.free.has(week) and helps_in(tallies, weekly, week - fit.free.first + 1))
+}
+
+// Whether `run` gives more useful hours than `other`, or gives as many and starts no later.
+spec fn is_as_good(run: Span, other: Span, tallies: [Tally], weekly: Mix) -> Bool {
+  gain = useful_hours(tallies, weekly, run.length()) - useful_hours(tallies, weekly, other.length())
+  gain > 0 or (gain == 0 and run.first <= other.first)
+}
+
 // Returns the earliest of the free runs that give the most useful hours, or none if every week
 // that's `offered` is `taken`.
 pub fn best_fit(offered: Span, taken: [Span], tallies: [Tally], weekly: Mix) -> Fit? {
   claim if result is some(fit) {
-    offered.contains(fit.free) and (every other in taken { not fit.free.overlaps(other) })
+    offered.has_room_for(fit.free, taken) and fit.is_right_for(tallies, weekly)
   }
 
-  claim if result is some(fit) {
-    fit.useful_hours == useful_hours(tallies, weekly, fit.free.length())
+  // No weeks that could be applied for would give more, or give as much and start sooner.
+  claim every wanted: Span {
+    if offered.has_room_for(wanted, taken) {
+      result is some(fit) and is_as_good(fit.free, wanted, tallies, weekly)
+    }
   }
 
-  free = try offered.without(taken).min_by(run => -useful_hours(tallies, weekly, run.length()))
+  runs = offered.without(taken)
+  free = try runs.min_by(run => -useful_hours(tallies, weekly, run.length()))
+
+  // Any weeks that could be applied for are part of a run, and no part gives more than the whole.
+  prove every run in runs {
+    every wanted: Span {
+      if run.contains(wanted) { is_as_good(free, wanted, tallies, weekly) }
+    }
+  }
+
   fit_in(free, tallies, weekly)
 }

@@ -7,10 +7,14 @@ pub type Week = Int where 0 <= it <= 400_000
 const first_monday = 4
 
 pub fn containing(day: time.Date) -> Week? {
+  claim every week: Week { (result == week) == (monday(week) <= day <= sunday(week)) }
+
   Week.of((Int(day.day_number()) - first_monday).floor_div(7))
 }
 
 pub fn current(now: Moment) -> Week {
+  claim monday(result) <= time.date(now) <= sunday(result)
+
   containing(time.date(now)) else panic("the clock is set to an impossible date")
 }
 
@@ -42,25 +46,58 @@ pub fn Span.overlaps(self, other: Span) -> Bool {
 
 // Returns the part that comes after `week`, if there is any.
 pub fn Span.after(self, week: Week) -> Span? {
+  claim every other: Week {
+    (result?.has(other) == true) == (@has(other) and other > week)
+  }
+
   if week < @last { Span { first: max(@first, week + 1), last: @last } } else { none }
 }
 
 pub fn Span.before(self, week: Week) -> Span? {
+  claim every other: Week {
+    (result?.has(other) == true) == (@has(other) and other < week)
+  }
+
   if @first < week { Span { first: @first, last: min(@last, week - 1) } } else { none }
+}
+
+// Whether all of `wanted` is inside this span, and none of it is `taken`.
+pub spec fn Span.has_room_for(self, wanted: Span, taken: [Span]) -> Bool {
+  @contains(wanted) and (every gap in taken { not wanted.overlaps(gap) })
+}
+
+spec fn are_in_order(runs: [Span]) -> Bool {
+  every j in 0..runs.size {
+    every i in 0..j { runs[i].last < runs[j].first }
+  }
 }
 
 // Returns the runs of weeks that are left once `taken` has been cut out, in order.
 pub fn Span.without(self, taken: [Span]) -> List<Span> {
-  claim every run in result {
-    @contains(run) and (every gap in taken { not run.overlaps(gap) })
+  claim every run in result { @has_room_for(run, taken) }
+
+  // No free week is lost, and no free stretch is split between two runs.
+  claim every wanted: Span {
+    if @has_room_for(wanted, taken) {
+      any run in result { run.contains(wanted) }
+    }
   }
+
+  claim are_in_order(result)
 
   var runs: List<Span> = [self]
   for gap in taken { runs = cut_out(runs, gap) }
+
   runs
 }
 
 fn cut_out(runs: [Span], gap: Span) -> List<Span> {
+  claim every wanted: Span {
+    if not wanted.overlaps(gap) and (any run in runs { run.contains(wanted) }) {
+      any piece in result { piece.contains(wanted) }
+    }
+  }
+
   var pieces = List<Span>()
   for run in runs {
     if run.before(gap.first) is some(piece) { pieces.push(piece) }
