@@ -10,6 +10,7 @@ import server/compression
 import server/config
 import server/earlier_pages
 import server/http
+import server/members
 import server/private_rows
 import server/saved_state
 import ./access
@@ -19,6 +20,10 @@ import ./state { database }
 
 // Nothing else can look at an apprentice's saved hours. This doesn't cover what those two return.
 claim never uses private_rows.read_as except [access.records, access.recorded_hours]
+
+// Nothing else can take a role or an account away, and these two close the person's postings.
+claim never uses members.set_role except [people.assign]
+claim never uses members.disable except [people.set_disabled]
 
 fn main() {
   system.private_file_modes()  // so that this machine's other users can't read what it saves

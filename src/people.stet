@@ -114,6 +114,10 @@ export mutation set_position(
 }
 
 fn assign(staff: Staff, edit db: State, edit tx: Tx, id: Str, position: Position) {
+  claim if succeeds and position.role is not :employer { placements.are_all_closed(db, id) }
+  claim if position.role is :employer { identical(db.placements, (old db).placements) }
+  claim if succeeds { db.enrollments.has(id) == (position.role is :apprentice) }
+
   members.set_role(edit tx, id, position.role.rank(), members.as_staff(staff), database)
   if position.role is not :employer { placements.close_all_of(edit db, id) }
   if position.role is :apprentice {
@@ -148,6 +152,8 @@ export mutation set_disabled(
   id: Text,
   is_disabled: Bool,
 ) {
+  claim if succeeds and is_disabled { placements.are_all_closed(db, id) }
+
   if is_disabled {
     members.disable(edit tx, id, members.as_staff(staff), database)
     placements.close_all_of(edit db, id)

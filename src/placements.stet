@@ -156,8 +156,22 @@ export mutation reopen(user: User, edit db: State, id: Text) {
   db.placements.put(id, Placement { ..access.own_placement(db, user, id), is_open: true })
 }
 
+pub spec fn are_all_closed(db: State, employer_id: Str) -> Bool {
+  every id: Text {
+    if db.placements.row(id) is some(saved) and saved.employer_id == employer_id {
+      not saved.is_open
+    }
+  }
+}
+
 // Keeps apprentices from applying to someone who can no longer answer.
 pub fn close_all_of(edit db: State, employer_id: Str) {
+  claim are_all_closed(db, employer_id)
+  claim every id: Text {
+    (old db).placements.row(id)?.employer_id == employer_id
+      or db.placements.row(id) == (old db).placements.row(id)
+  }
+
   for id in db.placements.all_with_key(it => it.employer, employer_id).keys() {
     _ = db.placements.update(id, placement => { placement.is_open = false })
   }

@@ -3,7 +3,8 @@ import server/scenarios
 import ../share/hours { KindHours, mix }
 import ../share/weeks { span }
 import ./main { play }
-import ./people
+import ./people { Position }
+import ./roles { Role }
 import ./school { details, employer, School, user_id, week }
 
 test "a posting starts on the Monday of the day that's chosen" with scenarios {
@@ -69,6 +70,20 @@ test "disabling an employer closes their postings" with scenarios {
     id = school.post(volt, details("Houses", [40])).id
     school.coordinator.send(Server.people.set_disabled(user_id(volt), true))
     expect school.coordinator.send(Server.placements.one(id)).availability is :closed
+  })
+}
+
+test "giving an employer any other role closes their postings, and nobody else's" with scenarios {
+  play(() => {
+    (school, volt, watt) = (School(), employer("volt"), employer("watt"))
+    for boss in [copy volt, watt, copy volt] { _ = school.post(boss, details("Houses", [40])) }
+
+    role = each(Role.newcomer, Role.apprentice, Role.employer, Role.coordinator)
+    change = Edit.of(Position { role: :employer }, Position { role, program_id: school.program_id })
+    _ = school.coordinator.send(Server.people.set_position(user_id(volt), change))
+    volts: Availability = if role is :employer { :open } else { :closed }
+    expect school.coordinator.send(Server.placements.list()).map(it => it.availability)
+      == [volts, :open, volts]
   })
 }
 
