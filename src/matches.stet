@@ -45,14 +45,73 @@ fn Match.done_by(self) -> Int {
 
 pub type Order = total | share
 
+// This is above 0 if `a` has the better everyday fit, with no rounding.
+spec fn lead_in_share(a: Match, b: Match) -> Int {
+  (a.fit?.useful_at_first else 0) * hours.total(b.posting.terms.weekly)
+    - (b.fit?.useful_at_first else 0) * hours.total(a.posting.terms.weekly)
+}
+
+// Whether `a` may be listed above `b`. This uses none of the keys that they're sorted by.
+spec fn may_precede(a: Match, b: Match, order: Order) -> Bool {
+  lead = lead_in_share(a, b)
+  if order is :share and lead != 0 { return lead > 0 }
+
+  gain = (a.fit?.useful_hours else 0) - (b.fit?.useful_hours else 0)
+  if gain != 0 { return gain > 0 }
+
+  later = b.fit else return true
+  sooner = a.fit else return false
+  sooner.free.first + sooner.helpful_weeks <= later.free.first + later.helpful_weeks
+}
+
+spec fn are_ranked(found: [Match], order: Order) -> Bool {
+  every j in 0..found.size {
+    every i in 0..j { may_precede(found[i], found[j], order) }
+  }
+}
+
 fn by_total(found: [Match]) -> List<Match> {
-  claim is_permutation(result, found)
-  claim every i in 1..result.size { result[i - 1].useful_hours() >= result[i].useful_hours() }
+  claim is_permutation(result, found) and are_ranked(result, :total)
 
   found.sorted_by(it => (-it.useful_hours(), it.done_by()))
 }
 
-fn by_share(found: [Match]) -> List<Match> { by_total(found).sorted_by(it => -it.useful_share()) }
+fn by_share(found: [Match]) -> List<Match> {
+  claim is_permutation(result, found) and are_ranked(result, :share)
+
+  sorted = by_total(found).sorted_by(it => -it.useful_share())
+  prove every j in 0..sorted.size {
+    every i in 0..j { sorted[i].useful_share() >= sorted[j].useful_share() }
+  }
+
+  prove every j in 0..sorted.size {
+    every i in 0..j {
+      sorted[i].useful_share() > sorted[j].useful_share()
+        or may_precede(sorted[i], sorted[j], :total)
+    }
+  }
+
+  prove every a in sorted {
+    every b in sorted {
+      (a.useful_share() > b.useful_share()) == (lead_in_share(a, b) > 0)
+    }
+  } by {
+    millionths_are_exact(
+      a.fit?.useful_at_first else 0,
+      hours.total(a.posting.terms.weekly),
+      b.fit?.useful_at_first else 0,
+      hours.total(b.posting.terms.weekly),
+    )
+  }
+
+  sorted
+}
+
+// Rounding to millionths never makes two shares of a week tie, or parts two that do.
+proof fn millionths_are_exact(a: Int, of_a: Int, b: Int, of_b: Int) {
+  require 1 <= of_a <= 60 and 1 <= of_b <= 60
+  claim (a * 1_000_000 / of_a > b * 1_000_000 / of_b) == (a * of_b > b * of_a)
+}
 
 pub data Ranking { tallies: List<Tally>, matches: List<Match> }
 

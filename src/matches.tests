@@ -102,6 +102,27 @@ test "a tie goes to the sooner, and closed, past or other trades' placements are
   })
 }
 
+test "matches with the same everyday fit are in order of useful hours, and then the sooner"
+    with scenarios {
+  play(() => {
+    (school, volt, ann) = school_with_ann()
+    for posted in [
+      details("Half, 50 h", [5, 0, 5]),
+      details("Half, 120 h", [30, 20, 10]),
+      details("All, 50 h", [0, 0, 25]),
+      details("All, 70 h, later", [0, 10]),
+      details("All, 70 h", [0, 35], first: 3),
+      details("All, 120 h", [0, 10, 10]),
+    ] {
+      _ = school.post(volt, posted)
+    }
+
+    found = ann.send(Server.matches.ranked(none, :share)).matches
+    expect found.map(it => Text(it.posting.description.title))
+      == ["All, 120 h", "All, 70 h", "All, 70 h, later", "All, 50 h", "Half, 120 h", "Half, 50 h"]
+  })
+}
+
 test "an apprentice is offered the weeks that help, and may choose others"
     with scenarios, test_tabs {
   play(() => {
