@@ -45,27 +45,69 @@ pub fn State.placement(self, id: Str) -> Placement {
   @placements.get(id) else panic("placements are never removed")
 }
 
+// The rules and the mutations share the lookups below, so each claims what it finds in terms of the
+// rows themselves.
+
+// Whether the application under `id` is this apprentice's, and has been accepted.
+pub spec fn State.holds(self, apprentice_id: Str, id: Text) -> Bool {
+  @applications.row(id) is some(made)
+    and made.apprentice_id == apprentice_id
+    and made.status is :accepted
+}
+
 pub fn State.applications_of(self, apprentice_id: Str) -> List<Application> {
   @applications.all_with_key(it => it.apprentice, apprentice_id).values()
 }
 
 pub fn State.held_by(self, apprentice_id: Str) -> List<Application> {
+  claim every held in result {
+    any id: Text { @holds(apprentice_id, id) and @applications.row(id) == held }
+  }
+
+  claim every id: Text {
+    if @holds(apprentice_id, id) {
+      any held in result { @applications.row(id) == held }
+    }
+  }
+
   @applications_of(apprentice_id).filter(made => made.status is :accepted)
 }
 
 pub fn State.held_in(self, apprentice_id: Str, week: Week) -> Application? {
+  claim if result is some(held) {
+    held.weeks.has(week)
+      and (any id: Text { @holds(apprentice_id, id) and @applications.row(id) == held })
+  } else {
+    every id: Text {
+      if @holds(apprentice_id, id) { @applications.row(id)?.weeks.has(week) == false }
+    }
+  }
+
   @held_by(apprentice_id).first_where(held => held.weeks.has(week))
 }
 
 pub fn State.recorded_weeks(self, apprentice_id: Str) -> List<Week> {
+  claim every week: Week { result.has(week) == @timesheets.has((apprentice_id, week)) }
+  claim result.all_distinct(week => week)
+
   @timesheets.all().under(apprentice_id).keys().map(key => key.1)
 }
 
 pub fn State.is_free(self, apprentice_id: Str, wanted: Span) -> Bool {
+  claim result == every id: Text {
+    if @holds(apprentice_id, id) { @applications.row(id)?.weeks.overlaps(wanted) == false }
+  }
+
   @held_by(apprentice_id).all(held => not held.weeks.overlaps(wanted))
 }
 
 pub fn State.has_applicants(self, placement_id: Str) -> Bool {
+  claim result == any id: Text {
+    @applications.row(id) is some(made)
+      and made.placement_id == placement_id
+      and made.status is :pending | :accepted
+  }
+
   @applications
     .all_with_key(it => it.placement, placement_id)
     .values()
@@ -74,10 +116,22 @@ pub fn State.has_applicants(self, placement_id: Str) -> Bool {
 
 // Whether they have anything that would make no sense in another program.
 pub fn State.is_tied_to_program(self, apprentice_id: Str) -> Bool {
+  spec has_applied = any id: Text {
+    @applications.row(id) is some(made)
+      and made.apprentice_id == apprentice_id
+      and made.status is :pending | :accepted
+  }
+
+  claim result == (has_applied or @credits.has(apprentice_id))
+
   @credits.has(apprentice_id) or @applications_of(apprentice_id).any(made => made.is_standing())
 }
 
 pub fn State.is_program_in_use(self, id: Str) -> Bool {
+  claim result == any key: Text {
+    @enrollments.row(key)?.program_id == id or @placements.row(key)?.program_id == id
+  }
+
   @enrollments.count_by(it => it.program, id) > 0 or @placements.count_by(it => it.program, id) > 0
 }
 
