@@ -135,6 +135,23 @@ pub fn State.is_program_in_use(self, id: Str) -> Bool {
   @enrollments.count_by(it => it.program, id) > 0 or @placements.count_by(it => it.program, id) > 0
 }
 
+pub spec fn State.has_no_overlap(self) -> Bool {
+  every id: Text {
+    every other_id: Text {
+      if id != other_id
+          and @applications.row(id) is some(one)
+          and @applications.row(other_id) is some(other)
+          and one.apprentice_id == other.apprentice_id
+          and one.status is :accepted
+          and other.status is :accepted {
+        one.weeks.last < other.weeks.first or other.weeks.last < one.weeks.first
+      }
+    }
+  }
+}
+
+pub proof fn new_state_has_no_overlap() { claim State {}.has_no_overlap() }
+
 pub const database = saved_state.Database<State>.new()
 
 // Users sign in with an email address that they've shown is theirs. Their session is in a cookie.
@@ -241,5 +258,12 @@ pub State is saved_state.Stored {
     kept_apart =
       checks.keeps_rule("an apprentice never holds two placements in one week", no_overlap)
     proved require kept_apart
+
+    // A start's `before` is empty. Its proof can't follow the rule above, but can follow this walk.
+    starts_apart = before.applications.size() > 0 or state_rules.finds_no_overlap(after)
+    checks.guard_rule("no two saved placements overlap", starts_apart)
+
+    // So it's true of the whole table, after each change and after a start on any saved rows.
+    proved require if before.has_no_overlap() and checks.have_passed() { after.has_no_overlap() }
   }
 }

@@ -174,6 +174,14 @@ test "an apprentice never holds two placements in one week" {
     == "an apprentice never holds two placements in one week"
 }
 
+test "an overlap among the saved rows is found, but two apprentices may share a week" {
+  var db = sample()
+  db.applications.put("bos", Application { ..anns(5, 12, :accepted), apprentice_id: "bo" })
+  expect state_rules.finds_no_overlap(db)
+  db.applications.put("clashing", anns(12, 14, :accepted))
+  expect not state_rules.finds_no_overlap(db)
+}
+
 test "only a placement's past weeks are recorded" {
   expect broken_by("carol", db => put_timesheet(edit db, each(5, 9))) == ""
   expect broken_by("carol", db => put_timesheet(edit db, each(4, 10)))

@@ -85,8 +85,23 @@ pub fn overlaps_nothing_held(after: State, id: Str, made: Application) -> Bool {
   }
 
   if made.status is not :accepted { return true }
-  theirs = after.applications.all_with_key(it => it.apprentice, made.apprentice_id).to_list()
-  theirs.all(((other_id, other)) => {
-    other_id == id or other.status is not :accepted or not other.weeks.overlaps(made.weeks)
-  })
+  for row in after.applications.all_with_key(it => it.apprentice, made.apprentice_id) {
+    other = row.value()
+    if row.key() != id and other.status is :accepted and other.weeks.overlaps(made.weeks) {
+      return false
+    }
+  }
+
+  true
+}
+
+// A start's proof has to know that this returns, so neither it nor what it calls may build a list.
+pub fn finds_no_overlap(db: State) -> Bool {
+  claim result == db.has_no_overlap()
+
+  for row in db.applications.all() {
+    if not overlaps_nothing_held(db, row.key(), row.value()) { return false }
+  }
+
+  true
 }
