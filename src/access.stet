@@ -3,8 +3,9 @@
 import calls
 import server/backend { User }
 import server/private_rows
-import ../share/hours { Mix }
+import ../share/hours { hours_of, Mix }
 import ../share/weeks { Week }
+import ./counting
 import ./roles { Role }
 import ./rows { Application, Placement, Program, Timesheet }
 import ./state { State }
@@ -165,6 +166,13 @@ pub fn recorded_hours(db: State, user: User, apprentice_id: Str) -> List<Mix> {
       or user.role == Role.coordinator.rank()
       or (user.role == Role.employer.rank() and has_applied))
 
+  claim if succeeds {
+    every kind_id: Int {
+      result.sum(mix => Int(hours_of(mix, kind_id)))
+        == counting.recorded(db, apprentice_id, kind_id)
+    }
+  }
+
   is_their_employer = has_role(user, :employer)
     and db.applications_of(apprentice_id)
       .any(made => made.employer_id == user.id and made.is_standing())
@@ -173,8 +181,32 @@ pub fn recorded_hours(db: State, user: User, apprentice_id: Str) -> List<Mix> {
   }
 
   found = read_records(db, private_rows.read_as(apprentice_id))
+  spec listed = found.timesheets.keys()
   var amounts: List<Mix> = [found.credit]
   for _, timesheet in found.timesheets { amounts.push(timesheet.hours) }
+
+  prove amounts.size == listed.size + 1
+  prove every i in 0..listed.size {
+    counting.timesheet(db, apprentice_id, listed[i])?.hours == amounts[i + 1]
+  }
+
+  prove every kind_id: Int {
+    amounts.sum(mix => Int(hours_of(mix, kind_id)))
+      == hours_of(amounts[0], kind_id)
+        + listed.sum(week => counting.worked_in(db, apprentice_id, week, kind_id))
+  }
+
+  prove every kind_id: Int {
+    amounts.sum(mix => Int(hours_of(mix, kind_id))) == counting.recorded(db, apprentice_id, kind_id)
+  } by {
+    counting.sum_of_listed(
+      listed,
+      0,
+      400_001,
+      week => counting.worked_in(db, apprentice_id, week, kind_id),
+    )
+  }
+
   amounts
 }
 
@@ -183,12 +215,25 @@ fn is_self_or_coordinator(user: User, apprentice_id: Str) -> Bool {
 }
 
 fn read_records(db: State, reader: private_rows.Reader) -> Records {
+  claim result.credit == (counting.credit(db, reader.owner)?.hours else [])
+  claim every week: Week {
+    result.timesheets.get(week) == counting.timesheet(db, reader.owner, week)
+  }
+
   var found = Records { credit: [], timesheets: Map() }
   if db.credits.get(reader.owner) is some(stored) and stored.read(reader) is some(credit) {
     found.credit = credit.hours
   }
 
   for row in db.timesheets.all().under(reader.owner) {
+    invariant every week: Week {
+      if _rest.rows_left().has((reader.owner, week)) {
+        not found.timesheets.has(week)
+      } else {
+        found.timesheets.get(week) == counting.timesheet(db, reader.owner, week)
+      }
+    }
+
     if row.value().read(reader) is some(timesheet) { found.timesheets[row.key().1] = timesheet }
   }
 

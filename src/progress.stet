@@ -6,10 +6,13 @@ import ../share/hours { hours_of, Tally, WeeklyMix }
 import ../share/weeks { Week }
 import ./access
 import ./account
+import ./counting
 import ./state { database, State }
 
 // Fails unless `user` may see this apprentice's hours.
 pub fn tallies(db: State, user: User, apprentice_id: Str) -> List<Tally> {
+  claim if succeeds { counting.are_tallies_of(db, apprentice_id, result) }
+
   recorded = access.recorded_hours(db, user, apprentice_id)
   booked = booked_weeks(db, apprentice_id)
   db.program_of(apprentice_id).kinds.map(kind => Tally {
@@ -23,11 +26,36 @@ pub fn tallies(db: State, user: User, apprentice_id: Str) -> List<Tally> {
 
 // The weekly hours of each placement that they hold, and how many of its weeks aren't recorded.
 fn booked_weeks(db: State, apprentice_id: Str) -> List<(WeeklyMix, Int)> {
+  claim every kind_id: Int {
+    result.sum(((weekly, length)) => hours_of(weekly, kind_id) * length)
+      == counting.booked(db, apprentice_id, kind_id)
+  }
+
   recorded = db.recorded_weeks(apprentice_id)
-  db.held_by(apprentice_id).map(held => {
+  theirs = db.held_by(apprentice_id)
+  prove every held in theirs {
+    held.weeks.length() - recorded.count(week => held.weeks.has(week))
+      == counting.unrecorded_weeks(db, held)
+  } by {
+    counting.counts_the_rest(db, held, recorded)
+  }
+
+  booked = theirs.map(held => {
     weeks_left: Int = held.weeks.length() - recorded.count(week => held.weeks.has(week))
     (db.placement(held.placement_id).terms.weekly, weeks_left)
   })
+
+  prove every i, held in theirs {
+    db.placements.row(held.placement_id)?.terms.weekly == booked[i].0
+      and booked[i].1 == counting.unrecorded_weeks(db, held)
+  }
+
+  prove every kind_id: Int {
+    booked.map(((weekly, length)) => hours_of(weekly, kind_id) * length)
+      == theirs.map(held => counting.booked_at(db, held, kind_id))
+  }
+
+  booked
 }
 
 pub data Progress { name: Text, program: Text, tallies: List<Tally> }

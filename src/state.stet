@@ -56,10 +56,26 @@ pub spec fn State.holds(self, apprentice_id: Str, id: Text) -> Bool {
 }
 
 pub fn State.applications_of(self, apprentice_id: Str) -> List<Application> {
-  @applications.all_with_key(it => it.apprentice, apprentice_id).values()
+  spec theirs = @applications.entries().filter(entry => entry.1.apprentice_id == apprentice_id)
+  claim result == theirs.map(entry => entry.1)
+
+  // It takes the ids to prove that no row comes twice, so this doesn't use `values`.
+  found = @applications.all_with_key(it => it.apprentice, apprentice_id).to_list()
+  proof same_members_sorted(found, theirs, (a, b) => a.0 < b.0)
+  var values = List<Application>()
+  for (_, made) in take found { values.push(made) }
+  values
+}
+
+pub spec fn State.accepted_rows(self, apprentice_id: Str) -> [Application] {
+  @applications.entries()
+    .filter(entry => entry.1.apprentice_id == apprentice_id)
+    .map(entry => entry.1)
+    .filter(made => made.status is :accepted)
 }
 
 pub fn State.held_by(self, apprentice_id: Str) -> List<Application> {
+  claim result == @accepted_rows(apprentice_id)
   claim every held in result {
     any id: Text { @holds(apprentice_id, id) and @applications.row(id) == held }
   }
