@@ -117,7 +117,7 @@ pub proof fn shows_the_weeks_that_help(fit: Fit, tallies: [Tally], weekly: Mix, 
 }
 
 // Whether `run` gives more useful hours than `other`, or gives as many and starts no later.
-spec fn is_as_good(run: Span, other: Span, tallies: [Tally], weekly: Mix) -> Bool {
+pub spec fn is_as_good(run: Span, other: Span, tallies: [Tally], weekly: Mix) -> Bool {
   gain = useful_hours(tallies, weekly, run.length()) - useful_hours(tallies, weekly, other.length())
   gain > 0 or (gain == 0 and run.first <= other.first)
 }

@@ -67,6 +67,20 @@ pub fn own_placement(db: State, user: User, id: Str) -> Placement {
 
 // A ranking shows when an apprentice is booked, so their employers don't get it.
 pub fn placements_open_to(db: State, user: User, apprentice_id: Str) -> List<(Text, Placement)> {
+  claim if succeeds { result.all_distinct(row => row.0) }
+  claim if succeeds {
+    every (id, saved) in result { db.placements.row(id) == saved }
+  }
+
+  claim if succeeds {
+    every id: Text {
+      (any row in result { row.0 == id })
+        == (db.placements.row(id) is some(saved)
+          and saved.is_open
+          and db.enrollments.row(apprentice_id)?.program_id == saved.program_id)
+    }
+  }
+
   if not is_self_or_coordinator(user, apprentice_id) { fail calls.not_found() }
   enrollment = db.enrollments.get(apprentice_id) else fail calls.not_found()
   db.placements

@@ -5,12 +5,50 @@ import ../share/matching { Fit }
 import ../share/weeks { Span, Week }
 import ./access
 import ./applications
+import ./counting
 import ./placements { Posting }
 import ./progress
+import ./roles { Role }
 import ./state { State }
 
 // `free` has the weeks that the apprentice could apply for, and `fit` is none if there aren't any.
 pub data Match { posting: Posting, free: List<Span>, fit: Fit?, has_applied: Bool }
+
+// Whether the posting runs in these weeks, they haven't begun, and the apprentice is free in them.
+spec fn could_take(
+  db: State,
+  this_week: Week,
+  apprentice_id: Str,
+  posting: Posting,
+  wanted: Span,
+) -> Bool {
+  posting.terms.weeks.contains(wanted)
+    and wanted.first > this_week
+    and (every held in db.accepted_rows(apprentice_id) { not wanted.overlaps(held.weeks) })
+}
+
+// Whether its figures are the true ones, for the best weeks that the apprentice could take.
+spec fn Match.is_right(
+  self,
+  db: State,
+  this_week: Week,
+  apprentice_id: Str,
+  tallies: [Tally],
+) -> Bool {
+  opaque
+  weekly = @posting.terms.weekly
+  fit = @fit else return every wanted: Span {
+    not could_take(db, this_week, apprentice_id, @posting, wanted)
+  }
+
+  could_take(db, this_week, apprentice_id, @posting, fit.free)
+    and fit.is_right_for(tallies, weekly)
+    and (every wanted: Span {
+      if could_take(db, this_week, apprentice_id, @posting, wanted) {
+        matching.is_as_good(fit.free, wanted, tallies, weekly)
+      }
+    })
+}
 
 fn Match.new(
   db: State,
@@ -19,6 +57,12 @@ fn Match.new(
   tallies: [Tally],
   posting: Posting,
 ) -> Match {
+  claim result.posting == posting and result.is_right(db, this_week, apprentice_id, tallies)
+  claim every wanted: Span {
+    could_take(db, this_week, apprentice_id, posting, wanted)
+      == (any run in result.free { run.contains(wanted) })
+  }
+
   has_applied = applications.is_waiting_on(db, apprentice_id, posting.id, this_week)
   ahead = posting.terms.weeks.after(this_week)
     else return Match { posting, free: [], fit: none, has_applied }
@@ -115,6 +159,14 @@ proof fn millionths_are_exact(a: Int, of_a: Int, b: Int, of_b: Int) {
 
 pub data Ranking { tallies: List<Tally>, matches: List<Match> }
 
+// Whether it's an open placement of the apprentice's program, with a week that hasn't begun.
+spec fn is_on_offer(db: State, this_week: Week, apprentice_id: Str, id: Text) -> Bool {
+  db.placements.row(id) is some(saved)
+    and db.enrollments.row(apprentice_id)?.program_id == saved.program_id
+    and saved.is_open
+    and saved.terms.weeks.last > this_week
+}
+
 // With no `apprentice_id`, this is the user's own.
 export query ranked(
   user: User,
@@ -123,6 +175,28 @@ export query ranked(
   apprentice_id: Text?,
   order: Order,
 ) -> Ranking {
+  spec whose = apprentice_id else user.id
+  claim succeeds
+    == (db.enrollments.has(whose) and (user.id == whose or user.role == Role.coordinator.rank()))
+  claim if succeeds { counting.are_tallies_of(db, whose, result.tallies) }
+  claim if succeeds { are_ranked(result.matches, order) }
+
+  // Each placement that's on offer is listed once, and no other is.
+  claim if succeeds { result.matches.all_distinct(it => it.posting.id) }
+  claim if succeeds {
+    every id: Text {
+      is_on_offer(db, weeks.current(now), whose, id)
+        == (any it in result.matches { it.posting.id == id })
+    }
+  }
+
+  claim if succeeds {
+    every it in result.matches {
+      db.placements.row(it.posting.id)?.terms == it.posting.terms
+        and it.is_right(db, weeks.current(now), whose, result.tallies)
+    }
+  }
+
   (for_id, this_week) = (apprentice_id else user.id, weeks.current(now))
   tallies = progress.tallies(db, user, for_id)
   found = access.placements_open_to(db, user, for_id)
@@ -136,6 +210,12 @@ export query ranked(
 pub data Prospect { tallies: List<Tally>, found: Match }
 
 export query one(user: User, now: Now, db: State, id: Text) -> Prospect {
+  claim if succeeds {
+    counting.are_tallies_of(db, user.id, result.tallies)
+      and db.placements.row(id)?.terms == result.found.posting.terms
+      and result.found.is_right(db, weeks.current(now), user.id, result.tallies)
+  }
+
   this_week = weeks.current(now)
   posting = Posting(db, this_week, id, access.placement_to_apply_for(db, user, id))
   tallies = progress.tallies(db, user, user.id)
