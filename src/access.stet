@@ -22,6 +22,8 @@ fn check_has_a_role(user: User) {
 }
 
 pub fn programs(db: State, user: User) -> List<(Text, Program)> {
+  claim succeeds == (user.role != Role.newcomer.rank())
+
   check_has_a_role(user)
   db.programs.all().to_list()
 }
@@ -41,7 +43,16 @@ fn is_employer_of(user: User, placement: Placement) -> Bool {
 }
 
 // An employer manages their own placements, and a coordinator everyone's.
+spec fn manages(user: User, employer_id: Str) -> Bool {
+  user.role == Role.coordinator.rank()
+    or (user.role == Role.employer.rank() and user.id == employer_id)
+}
+
 pub fn managed_placements(db: State, user: User) -> List<(Text, Placement)> {
+  claim if succeeds {
+    every (_, saved) in result { manages(user, saved.employer_id) }
+  }
+
   if has_role(user, :coordinator) { return db.placements.all().to_list() }
   if not has_role(user, :employer) {
     fail calls.forbidden("This is for employers and coordinators.")
@@ -51,6 +62,8 @@ pub fn managed_placements(db: State, user: User) -> List<(Text, Placement)> {
 }
 
 pub fn managed_placement(db: State, user: User, id: Str) -> Placement {
+  claim succeeds == (db.placements.row(id) is some(posted) and manages(user, posted.employer_id))
+
   saved = db.placements.get(id) else fail calls.not_found()
   if not (is_employer_of(user, saved) or has_role(user, :coordinator)) { fail calls.not_found() }
   saved
@@ -91,6 +104,10 @@ pub fn placements_open_to(db: State, user: User, apprentice_id: Str) -> List<(Te
 
 // An apprentice only sees the placements of their own program.
 pub fn placement_to_apply_for(db: State, user: User, id: Str) -> Placement {
+  claim succeeds
+    == (db.placements.row(id) is some(posted)
+      and db.enrollments.row(user.id)?.program_id == posted.program_id)
+
   enrollment = db.enrollments.get(user.id) else fail calls.forbidden("This is for apprentices.")
   saved = db.placements.get(id) else fail calls.not_found()
   if saved.program_id != enrollment.program_id { fail calls.not_found() }
@@ -126,6 +143,15 @@ pub fn may(user: User, saved: Application, step: Step) -> Bool {
 }
 
 pub fn application(db: State, user: User, id: Str, step: Step) -> Application {
+  claim succeeds
+    == (db.applications.row(id) is some(made) and match step {
+      :answer => user.role == Role.employer.rank()
+        and user.id == made.employer_id
+        and user.id != made.apprentice_id
+      :withdraw => user.id == made.apprentice_id
+      :end => user.id == made.apprentice_id or manages(user, made.employer_id)
+    })
+
   saved = db.applications.get(id) else fail calls.not_found()
   if party(user, saved) is :outsider { fail calls.not_found() }
   if refusal(step, party(user, saved)) is some(reason) { fail calls.forbidden(reason) }
@@ -133,6 +159,14 @@ pub fn application(db: State, user: User, id: Str, step: Step) -> Application {
 }
 
 pub fn applications_sent(db: State, user: User, apprentice_id: Str) -> List<(Text, Application)> {
+  // Even an employer who has been applied to is refused, since these include their rivals'.
+  claim succeeds
+    == (db.enrollments.has(apprentice_id)
+      and (user.id == apprentice_id or user.role == Role.coordinator.rank()))
+  claim if succeeds {
+    every (_, made) in result { made.apprentice_id == apprentice_id }
+  }
+
   if not is_self_or_coordinator(user, apprentice_id) { fail calls.not_found() }
   if not db.enrollments.has(apprentice_id) { fail calls.not_found() }
   db.applications.all_with_key(it => it.apprentice, apprentice_id).to_list()
@@ -143,6 +177,14 @@ pub fn applications_received(
   user: User,
   placement_id: Text?,
 ) -> List<(Text, Application)> {
+  claim if succeeds {
+    every (_, made) in result {
+      manages(user, made.employer_id)
+        or (db.placements.row(made.placement_id) is some(posted)
+          and manages(user, posted.employer_id))
+    }
+  }
+
   if placement_id is some(id) {
     _ = managed_placement(db, user, id)
     return db.applications.all_with_key(it => it.placement, id).to_list()
