@@ -9,6 +9,10 @@ pub fn for_form(program: Program, saved: Mix) -> Mix {
 }
 
 pub fn to_save(program: Program, sent: Mix) -> Mix {
+  claim if succeeds {
+    every kind_id: Int { hours_of(result, kind_id) == hours_of(sent, kind_id) }
+  }
+
   for part in sent {
     if not program.has_kind(part.kind_id)
         or sent.count(other => other.kind_id == part.kind_id) > 1 {
@@ -18,7 +22,15 @@ pub fn to_save(program: Program, sent: Mix) -> Mix {
     }
   }
 
-  sent.filter(part => part.hours > 0).sorted_by(part => part.kind_id)
+  prove every part in sent { sent.count(other => other.kind_id == part.kind_id) <= 1 }
+  prove every one in sent {
+    every other in sent { one.kind_id != other.kind_id or one == other }
+  }
+
+  kept = sent.filter(part => part.hours > 0).sorted_by(part => part.kind_id)
+  prove every part in kept { sent.has(part) }
+  prove every part in sent { part.hours == 0 or kept.has(part) }
+  kept
 }
 
 pub fn week_to_save(program: Program, sent: Mix) -> WeeklyMix {

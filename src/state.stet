@@ -265,6 +265,18 @@ pub State is saved_state.Stored {
 
   // These run after every change too, and a new release tests them on the rows that it starts with.
   fn invariants(before: State, after: State, edit checks: saved_state.Checks) {
+    // A row with another owner couldn't be opened, so its hours would silently go uncounted.
+    are_theirs = after.credits.all_changes(
+      before.credits,
+      (id, _, edited) => edited is none or edited?.owner == id,
+    )
+      and after.timesheets.all_changes(
+        before.timesheets,
+        (key, _, edited) => edited is none or edited?.owner == key.0,
+      )
+    kept_owners = checks.keeps_rule("saved hours belong to their apprentice", are_theirs)
+    proved require kept_owners
+
     no_overlap = after.applications.all_changes(before.applications, (id, earlier, edited) => {
       made = edited else return true
       state_rules.was_held_already(earlier, made)

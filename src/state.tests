@@ -135,6 +135,14 @@ test "only a coordinator records hours" {
   }))) == rule
 }
 
+test "saved hours belong to their apprentice" {
+  rule = "saved hours belong to their apprentice"
+  (credit, sheet) =
+    (Credit { hours: mix([9]) }, Timesheet { hours: mix([9]), note: "", coordinator_id: "carol" })
+  expect broken_by("carol", db => db.credits.put("ann", Private("carol", credit))) == rule
+  expect broken_by("carol", db => db.timesheets.put(("ann", 6), Private("carol", sheet))) == rule
+}
+
 test "what was applied for doesn't change" {
   thinner = Placement {
     ..volts_placement(),

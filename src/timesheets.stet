@@ -2,11 +2,12 @@
 import calls { Edit, Seen }
 import server/backend { Staff, Tx, User }
 import server/private_rows { Private }
-import ../share/hours { Mix }
+import ../share/hours { hours_of, Mix }
 import ../share/posting { Note }
 import ../share/weeks { Week }
 import ./access
 import ./account
+import ./counting
 import ./mixes
 import ./rows { Application, Program, Timesheet }
 import ./state { State }
@@ -37,6 +38,11 @@ export mutation record_as_planned(staff: Staff, edit db: State, edit tx: Tx, slo
       if db.timesheets.row(key) is not none and start.timesheets.row(key) is none {
         key.1 < this_week and start.held_in(key.0, key.1) is not none
       }
+    }
+
+    invariant every key: (Text, Week) {
+      identical(db.timesheets.row(key), start.timesheets.row(key))
+        or db.timesheets.row(key)?.owner == key.0
     }
 
     held = placement_to_record(db, slot, this_week)
@@ -80,6 +86,16 @@ fn saved_sheet(db: State, staff: Staff, slot: Slot) -> Sheet {
 }
 
 fn save(edit db: State, staff: Staff, slot: Slot, sheet: Sheet) {
+  // What will be counted for this week is what was sent, and no other week changes.
+  claim if succeeds {
+    every kind_id: Int {
+      counting.worked_in(db, slot.apprentice_id, slot.week, kind_id)
+        == hours_of(sheet.hours, kind_id)
+    }
+  }
+
+  claim db.timesheets.differs_only_at((old db).timesheets, (slot.apprentice_id, slot.week))
+
   worked = mixes.week_to_save(db.program_of(slot.apprentice_id), sheet.hours)
   timesheet = Timesheet { hours: worked, note: sheet.note, coordinator_id: staff.id }
   db.timesheets.put((slot.apprentice_id, slot.week), Private(slot.apprentice_id, timesheet))
