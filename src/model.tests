@@ -1,0 +1,258 @@
+// Runs generated steps on the server and on a plain model of NOTES.md. A server that refused
+// everything would keep the proved rules, so this also checks that each valid step is accepted.
+import calls { ExportCall, Seen }
+import server/scenarios { TestClient, kill, start, wait }
+import ../share/hours { mix }
+import ../share/weeks { span }
+import ./account { signed_in }
+import ./applications { Agreement }
+import ./endings
+import ./inbox
+import ./main { play }
+import ./placements { Posting }
+import ./progress
+import ./rows { Status }
+import ./school { apply_for, details, employer, School, user_id, week }
+import ./timesheets { Sheet, Slot }
+
+type Apprentice = ann | bo
+
+// Each employer has one posting, which runs in all the weeks that a step can name.
+table Boss | wiring: Int | conduit: Int {
+  volt     | 31          | 0
+  watt     | 7           | 23
+}
+
+type Party = apprentice | employer | coordinator
+type Few = Int where 0 <= it <= 3
+type Decision = accept | decline | withdraw | cancel | cut(weeks: Few)
+
+// `ahead` and `ago` count weeks from this one, and `back` counts applications from the latest.
+type Step =
+  | apply(who: Apprentice, boss: Boss, ahead: Few, extra: Few)
+  | place(who: Apprentice, boss: Boss, ahead: Few, extra: Few)
+  | decide(back: Few, party: Party, decision: Decision)
+  | record(who: Apprentice, ago: Few, conduit: Few)
+  | erase(back: Few)
+  | next_week
+  | restart
+
+type Steps = List<Step> where it.size <= 24
+
+data Request {
+  id: Text,
+  who: Apprentice,
+  boss: Boss,
+  first: Int,
+  last: Int,
+  status: Status = :pending,
+}
+
+data Worked { who: Apprentice, number: Int, conduit: Int }
+
+type Model {
+  clients: Map<Text, TestClient>,
+  jobs: List<Posting>,
+  now: Int = 0,
+  requests: List<Request> = [],
+  worked: List<Worked> = [],
+}
+
+// Every run begins with these, so that there's a past to record and cut.
+const opening: List<Step> = [
+  :place(:bo, :watt, 1, 1),
+  :place(:ann, :volt, 1, 3),
+  :next_week,
+  :next_week,
+  :record(:ann, 1, 2),
+  :apply(:ann, :watt, 3, 1),
+  :apply(:bo, :volt, 1, 2),
+]
+
+test "the server agrees with a plain model of a school" (steps: Steps) with scenarios {
+  set_time_limit(5m)
+  play(() => {
+    var model = Model()
+    for step in opening + steps {
+      model.run(step)
+      for who in Apprentice.all { model.compare(who) }
+    }
+  })
+}
+
+fn Model.new() -> Model {
+  school = School()
+  var model = Model { clients: Map(), jobs: [] }
+  model.clients["admin"] = school.coordinator
+  for who in Apprentice.all { model.clients[who.name] = school.apprentice(who.name) }
+  for boss in Boss.all {
+    model.clients[boss.name] = employer(boss.name)
+    posted = details(boss.name, [boss.wiring, boss.conduit], first: 0, length: 40)
+    model.jobs.push(school.post(model.clients[boss.name], posted))
+  }
+
+  model
+}
+
+fn Model.run(edit self, step: Step) {
+  match step {
+    :apply(who, boss, ahead, extra) => _ = @apply(who, boss, @now + ahead, @now + ahead + extra)
+    :place(who, boss, ahead, extra) => if @apply(who, boss, @now + ahead, @now + ahead + extra) {
+      @decide(0, :employer, :accept)
+    }
+    :decide(back, party, decision) => @decide(back, party, decision)
+    :record(who, ago, conduit) => @record(Worked { who, number: @now - ago, conduit })
+    :erase(back) => if back < @worked.size {
+      erased = @worked.remove(@worked.size - 1 - back)
+      @check("admin", Server.timesheets.erase(@slot(erased), Seen.of(erased.sheet())), true)
+    }
+    :next_week => {
+      wait(168h)
+      @now += 1
+
+      // A session only lasts 30 days.
+      for name in @clients.keys() { @clients[name] = signed_in(name) }
+    }
+    :restart => {
+      kill()
+      start([])
+    }
+  }
+}
+
+fn Model.holds_any(self, who: Apprentice, first: Int, last: Int) -> Bool {
+  @requests.any(
+    it => it.who == who and it.status is :accepted and max(first, it.first) <= min(last, it.last)
+  )
+}
+
+fn Model.has_recorded_any(self, who: Apprentice, first: Int, last: Int) -> Bool {
+  @worked.any(it => it.who == who and first <= it.number <= last)
+}
+
+fn Model.apply(edit self, who: Apprentice, boss: Boss, first: Int, last: Int) -> Bool {
+  (client, job) = (@clients[who.name], @jobs[Int(boss)])
+  is_repeat = @requests.any(
+    it => it.who == who and it.boss == boss and it.status is :pending and it.first >= @now
+  )
+  if first <= @now or is_repeat or @holds_any(who, first, last) {
+    expect apply_for(client, job, first, last) fails e and e.kind is :invalid
+    return false
+  }
+
+  @requests.push(Request { id: apply_for(client, job, first, last).id, who, boss, first, last })
+  true
+}
+
+fn Model.decide(edit self, back: Few, party: Party, decision: Decision) {
+  at = @requests.size - 1 - back % @requests.size
+  made = copy @requests[at]
+  is_allowed = match decision {
+    :accept => made.status is :pending
+      and party is :employer
+      and made.first >= @now
+      and not @holds_any(made.who, made.first, made.last)
+    :decline => made.status is :pending and party is :employer
+    :withdraw => made.status is :pending and party is :apprentice
+    :cancel => @may_cut(made, party, made.first)
+    :cut(count) =>
+      0 < count <= made.last - made.first and @may_cut(made, party, made.last - count + 1)
+  }
+
+  sender = match party {
+    :apprentice => made.who.name
+    :employer => made.boss.name
+    :coordinator => "admin"
+  }
+
+  @check(sender, made.call(decision), is_allowed)
+  if not is_allowed { return }
+  match decision {
+    :accept => @requests[at].status = :accepted
+    :decline => @requests[at].status = :declined
+    :withdraw => @requests[at].status = :withdrawn
+    :cancel => @requests[at].status = :canceled
+    :cut(count) => @requests[at].last -= count
+  }
+}
+
+fn Model.may_cut(self, made: Request, party: Party, from: Int) -> Bool {
+  made.status is :accepted
+    and (from > @now or party is :coordinator)
+    and not @has_recorded_any(made.who, from, made.last)
+}
+
+fn Request.call(self, decision: Decision) -> ExportCall<()> {
+  seen = Seen.of(Agreement { id: @id, weeks: span(week(@first), week(@last)), status: @status })
+
+  match decision {
+    :accept => Server.applications.accept(seen, "")
+    :decline => Server.applications.decline(seen, "")
+    :withdraw => Server.applications.withdraw(seen)
+    :cancel => Server.endings.cancel(seen)
+    :cut(count) => Server.endings.end_early(seen, week(@last - count))
+  }
+}
+
+fn Model.record(edit self, new: Worked) {
+  is_allowed = new.number < @now
+    and @holds_any(new.who, new.number, new.number)
+    and not @has_recorded_any(new.who, new.number, new.number)
+  @check("admin", Server.timesheets.record(@slot(new), new.sheet()), is_allowed)
+  if is_allowed { @worked.push(new) }
+}
+
+fn Model.slot(self, worked: Worked) -> Slot {
+  Slot { apprentice_id: user_id(@clients[worked.who.name]), week: week(worked.number) }
+}
+
+// Every recorded week has 10 hours of wiring.
+fn Worked.sheet(self) -> Sheet { Sheet { hours: mix([10, @conduit, 0]) } }
+
+// A call that breaks a rule of the store fails too, but not with either of these kinds.
+fn Model.check(self, sender: Str, call: ExportCall<()>, is_allowed: Bool) {
+  if is_allowed {
+    expect @clients[sender].send(call) succeeds
+  } else {
+    expect @clients[sender].send(call) fails e and e.kind is :invalid | :forbidden
+  }
+}
+
+// Returns the recorded and the booked hours of each kind.
+fn Model.totals(self, who: Apprentice) -> List<(Int, Int)> {
+  var wiring = (0, 0), conduit = (0, 0)
+  for it in @worked.filter(it => it.who == who) {
+    wiring.0 += 10
+    conduit.0 += it.conduit
+  }
+
+  for held in @requests.filter(it => it.who == who and it.status is :accepted) {
+    for number in held.first..=held.last {
+      if @has_recorded_any(who, number, number) { continue }
+      wiring.1 += held.boss.wiring
+      conduit.1 += held.boss.conduit
+    }
+  }
+
+  [wiring, conduit, (0, 0)]
+}
+
+// Has everyone ask for this apprentice's hours and applications.
+fn Model.compare(self, who: Apprentice) {
+  (id, theirs) = (user_id(@clients[who.name]), @requests.filter(it => it.who == who))
+  for name, client in @clients {
+    sees_all = name == who.name or name == "admin"
+    if sees_all or theirs.any(it => it.boss.name == name and it.status is :pending | :accepted) {
+      tallies = client.send(Server.progress.of(id)).tallies
+      expect tallies.map(it => (Int(it.recorded), Int(it.booked))) == @totals(who)
+    } else {
+      expect client.send(Server.progress.of(id)) fails e and e.kind is :not_found
+    }
+
+    if sees_all {
+      expect client.send(Server.inbox.sent(id)).cards.size == theirs.size
+    } else {
+      expect client.send(Server.inbox.sent(id)) fails e and e.kind is :not_found
+    }
+  }
+}
