@@ -1,7 +1,7 @@
 // Who may see and do what. Queries and mutations get their rows from these functions, and don't
 // test the user themselves.
 import calls
-import server/backend { User }
+import server/backend { Tx, User }
 import server/private_rows
 import ../share/hours { hours_of, Mix }
 import ../share/weeks { Week }
@@ -76,6 +76,14 @@ pub fn own_placement(db: State, user: User, id: Str) -> Placement {
   }
 
   saved
+}
+
+// `user.role` is from when the request arrived. The store refuses a change if that role has since
+// been lowered, but not if it has been raised, and either one closes an employer's postings.
+pub fn check_is_still_an_employer(tx: Tx, user: User) {
+  if tx.members.get(user.id)?.role != Role.employer.rank() {
+    fail calls.forbidden("You're no longer an employer.")
+  }
 }
 
 // A ranking shows when an apprentice is booked, so their employers don't get it.

@@ -105,6 +105,7 @@ export mutation post(
 ) -> Text {
   terms = terms_from(access.program_to_post_in(db, user, program_id), details)
   check_dates(terms.weeks, weeks.current(tx.now))
+  access.check_is_still_an_employer(tx, user)
   id = tx.new_id()
   db.placements.insert(id, Placement {
     employer_id: user.id,
@@ -152,8 +153,10 @@ export mutation close(user: User, edit db: State, id: Text) {
   db.placements.put(id, Placement { ..access.managed_placement(db, user, id), is_open: false })
 }
 
-export mutation reopen(user: User, edit db: State, id: Text) {
-  db.placements.put(id, Placement { ..access.own_placement(db, user, id), is_open: true })
+export mutation reopen(user: User, edit db: State, edit tx: Tx, id: Text) {
+  saved = access.own_placement(db, user, id)
+  access.check_is_still_an_employer(tx, user)
+  db.placements.put(id, Placement { ..saved, is_open: true })
 }
 
 pub spec fn are_all_closed(db: State, employer_id: Str) -> Bool {

@@ -1,3 +1,4 @@
+import tasks
 import test_tabs { css }
 import server/scenarios
 import ../share/hours { KindHours, mix }
@@ -84,6 +85,30 @@ test "giving an employer any other role closes their postings, and nobody else's
     volts: Availability = if role is :employer { :open } else { :closed }
     expect school.coordinator.send(Server.placements.list()).map(it => it.availability)
       == [volts, :open, volts]
+  })
+}
+
+test "a posting that's sent or reopened just as its employer loses the role isn't left open"
+    with scenarios {
+  play(() => {
+    (school, volt) = (School(), employer("volt"))
+    (id, houses, was) =
+      (user_id(volt), school.post(volt, details("Houses", [40])), Position { role: :employer })
+    role: Role? = each(none, Role.newcomer, Role.coordinator)
+    simulate(only: [], () => {
+      replies = tasks.map_index(3, i => match (i, role) {
+        (0, none) => school.coordinator.post_call(Server.people.set_disabled(id, true))
+        (0, some(new)) => school.coordinator.post_call(
+          Server.people.set_position(id, Edit.of(was, Position { role: new }))
+        )
+        (1, _) => volt.post_call(Server.placements.post(school.program_id, details("Flats", [40])))
+        else => volt.post_call(Server.placements.reopen(houses.id))
+      })
+
+      expect replies[0].status() == 200 and replies.all(reply => reply.status() < 500)
+    })
+
+    expect school.coordinator.send(Server.placements.list()).all(it => it.availability is :closed)
   })
 }
 
