@@ -63,7 +63,10 @@ table role_of(user_id: Str) -> Role {
 
 // Returns the rule that `user_id` would break by making this edit to the sample, or "" if none.
 fn broken_by(user_id: Str, make_edit: fn(edit State)) -> Text {
-  before = sample()
+  broken_from(sample(), user_id, make_edit)
+}
+
+fn broken_from(before: State, user_id: Str, make_edit: fn(edit State)) -> Text {
   var after = copy before
   var tx = saved_state.fake_tx(user_id, weeks.monday(10).start_of_day(), role_of(user_id).rank())
   make_edit(edit after)
@@ -87,8 +90,9 @@ test "only a coordinator changes a program, or who is in it" {
 
 test "a program that's in use keeps its kinds of work" {
   shorter = Program { ..electrician(), kinds: electrician().kinds.filter(kind => kind.id != 2) }
-  expect broken_by("carol", db => db.programs.put("electrician", shorter))
-    == "a program that's in use keeps its kinds of work"
+  rule = "a program that's in use keeps its kinds of work"
+  expect broken_by("carol", db => db.programs.put("electrician", shorter)) == rule
+  expect broken_by("carol", db => db.programs.remove("electrician")) == rule
 }
 
 test "only its employer changes what a posting says" {
@@ -114,11 +118,15 @@ test "only its employer changes what a posting says" {
   closed = Placement { ..volts_placement(), is_open: false }
   expect broken_by("carol", db => db.placements.put("houses", closed)) == ""
   expect broken_by("watt", db => db.placements.put("houses", closed)) == rule
+
+  moved = Placement { ..volts_placement(), program_id: "plumber" }
+  expect broken_by("volt", db => db.placements.put("houses", moved)) == rule
+  expect broken_by(each("volt", "carol"), db => db.placements.remove("houses")) == rule
 }
 
 test "an apprentice who has begun stays in their program" {
   expect broken_by("carol", db => db.enrollments.remove("cy")) == ""
-  expect broken_by("carol", db => db.enrollments.remove("bo"))
+  expect broken_by("carol", db => db.enrollments.remove(each("ann", "bo")))
     == "an apprentice who has begun stays in their program"
 }
 
@@ -175,6 +183,29 @@ test "the apprentice applies, and the employer answers" {
     expect broken_by(user_id, db => db.applications.put(id, made))
       == "the apprentice applies, and the employer answers"
   }
+}
+
+test "nobody applies for a closed placement, or for another program's" {
+  var before = sample()
+  before.placements.put(
+    "houses",
+    each(
+      Placement { ..volts_placement(), is_open: false },
+      Placement { ..volts_placement(), program_id: "plumber" },
+    ),
+  )
+  expect broken_from(before, "ann", db => db.applications.put("new", anns(21, 30, :pending)))
+    == "the apprentice applies, and the employer answers"
+}
+
+test "an application that has ended is never revived or removed" {
+  (rule, user_id) =
+    ("the apprentice applies, and the employer answers", each("ann", "volt", "carol"))
+  var before = sample()
+  before.applications.put("next", anns(13, 20, each(:declined, :withdrawn, :canceled)))
+  revived = anns(13, 20, each(:pending, :accepted))
+  expect broken_from(before, user_id, db => db.applications.put("next", revived)) == rule
+  expect broken_from(before, user_id, db => db.applications.remove("next")) == rule
 }
 
 test "an apprentice never holds two placements in one week" {
