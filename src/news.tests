@@ -2,7 +2,9 @@ import calls { Seen }
 import server/scenarios { Checkpoint, checkpoint, last_as_reply, wait }
 import ./endings
 import ./main { play }
-import ./school { details, employer, place, School, week }
+import ./school { apply_for, details, employer, place, School, user_id, week }
+import ./applications
+import ./people
 
 // Returns the one mail that they've been sent, or "" if there's none.
 fn mail_to(name: Str, since: Checkpoint) -> Text {
@@ -33,5 +35,32 @@ test "each side is mailed what the other, or the coordinator, has done" with sce
     for name in ["ann", "volt"] {
       expect mail_to(name, later).contains("2027-03-08 to 2027-03-14")
     }
+  })
+}
+
+test "a refusal and a cancellation are mailed, but not to whoever made them or has left"
+    with scenarios {
+  play(() => {
+    (school, volt) = (School(), employer("volt"))
+    (ann, houses) = (school.apprentice("ann"), school.post(volt, details("Houses", [40])))
+    (early, late) = (place(ann, volt, houses, 1, 2), place(ann, volt, houses, 3, 4))
+    made = apply_for(ann, houses, 5, 6)
+    wait(1m)
+
+    var since = checkpoint()
+    volt.send(Server.applications.decline(Seen.of(made), ""))
+    expect mail_to("ann", since).starts_with("Your application was declined.")
+    expect mail_to("ann", since).contains("https://app.example/applications")
+    expect mail_to("volt", since) == ""
+
+    since = checkpoint()
+    ann.send(Server.endings.cancel(Seen.of(early)))
+    expect mail_to("volt", since).starts_with("A placement was canceled.")
+    expect mail_to("ann", since) == ""
+
+    since = checkpoint()
+    school.coordinator.send(Server.people.set_disabled(user_id(ann), true))
+    volt.send(Server.endings.cancel(Seen.of(late)))
+    expect mail_to("ann", since) == ""
   })
 }

@@ -44,6 +44,19 @@ test "a posting with impossible hours or dates is refused, and says why" with sc
   })
 }
 
+test "a posting may start in just two years, and an edit can't move it past either limit"
+    with scenarios {
+  play(() => {
+    (school, volt) = (School(), employer("volt"))
+    farthest = details("Houses", [60, 0, 0], first: 104, length: 208)
+    id = school.post(volt, farthest).id
+    for (first, reason) in [(105, "within the next two years"), (-9, "Those weeks have passed.")] {
+      moving = Edit.of(farthest, details("Houses", [60, 0, 0], first: first))
+      expect volt.send(Server.placements.update(id, moving)) fails e and e.message.contains(reason)
+    }
+  })
+}
+
 test "only its employer edits a posting, though the coordinator can close it" with scenarios {
   play(() => {
     (school, volt, watt) = (School(), employer("volt"), employer("watt"))

@@ -1,9 +1,12 @@
 import calls { Edit }
 import test_tabs { css }
 import server/scenarios { becomes_true }
+import ../share/program { Kind }
 import ./main { play }
 import ./people { Position }
-import ./school { accepting, apply_for, details, employer, School, user_id }
+import ./programs { Outline }
+import ./school { accepting, apply_for, details, electrician, employer, School, user_id }
+import ./timesheets { ann_at_work }
 
 test "credited hours count up to each requirement, on every screen" with scenarios, test_tabs {
   play(() => {
@@ -44,6 +47,30 @@ test "an apprentice who has hours can't be taken out of their program" with scen
     expect school.coordinator.send(moving) fails e and e.message.contains("have to stay in it")
     school.credit(ann, [0])
     expect school.coordinator.send(moving).role is :employer
+  })
+}
+
+test "hours stay with their kind when a program's kinds are renamed, reordered or added to"
+    with scenarios {
+  play(() => {
+    (school, _, ann) = ann_at_work()
+    school.credit(ann, [150, 30, 5])
+    edited = Outline {
+      ..electrician(),
+      kinds: [
+        Kind { id: 4, name: "Solar", required: 10 },
+        Kind { id: 3, name: "Drives", required: 50 },
+        Kind { id: 1, name: "Wiring", required: 0 },
+        Kind { id: 2, name: "Conduit", required: 500 },
+      ],
+    }
+
+    _ = school.coordinator.send(
+      Server.programs.update(school.program_id, Edit.of(electrician(), edited))
+    )
+    tallies = ann.send(Server.progress.of(none)).tallies
+    expect tallies.map(it => "{it.name}: {it.recorded}+{it.booked} of {it.required}")
+      == ["Solar: 0+0 of 10", "Drives: 5+40 of 50", "Wiring: 150+0 of 0", "Conduit: 30+80 of 500"]
   })
 }
 
