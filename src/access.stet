@@ -249,6 +249,7 @@ pub fn recorded_hours(db: State, user: User, apprentice_id: Str) -> List<Mix> {
   var amounts: List<Mix> = [found.credit]
   for _, timesheet in found.timesheets { amounts.push(timesheet.hours) }
 
+  // After the credit comes one amount for each recorded week, and the other weeks add nothing.
   prove amounts.size == listed.size + 1
   prove every i in 0..listed.size {
     counting.timesheet(db, apprentice_id, listed[i])?.hours == amounts[i + 1]

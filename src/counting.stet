@@ -76,18 +76,12 @@ pub proof fn counts_the_rest(db: State, held: Application, listed: [Week]) {
   claim unrecorded_weeks(db, held)
     == held.weeks.length() - listed.count(week => held.weeks.has(week))
 
-  all = range_list(held.weeks.first, held.weeks.last + 1)
   sum_of_listed(
     listed,
     held.weeks.first,
     held.weeks.last + 1,
     week => Int(is_recorded(db, held.apprentice_id, week)),
   )
-  prove all.sum(week => Int(is_recorded(db, held.apprentice_id, week)))
-    == listed.count(week => held.weeks.has(week))
-  prove all.sum(week => Int(is_recorded(db, held.apprentice_id, week)))
-      + all.count(week => not is_recorded(db, held.apprentice_id, week))
-    == all.size
 }
 
 // A sum over a range of weeks only needs those that are `listed`, if the others add nothing.

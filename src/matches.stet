@@ -124,6 +124,8 @@ fn by_share(found: [Match]) -> List<Match> {
   claim is_permutation(result, found) and are_ranked(result, :share)
 
   sorted = by_total(found).sorted_by(it => -it.useful_share())
+
+  // The sort is stable, so matches with the same share stay in the order of their totals.
   prove every j in 0..sorted.size {
     every i in 0..j { sorted[i].useful_share() >= sorted[j].useful_share() }
   }

@@ -22,6 +22,7 @@ pub fn to_save(program: Program, sent: Mix) -> Mix {
     }
   }
 
+  // No kind comes twice, so sorting can't change which part `hours_of` finds.
   prove every part in sent { sent.count(other => other.kind_id == part.kind_id) <= 1 }
   prove every one in sent {
     every other in sent { one.kind_id != other.kind_id or one == other }
@@ -29,7 +30,6 @@ pub fn to_save(program: Program, sent: Mix) -> Mix {
 
   kept = sent.filter(part => part.hours > 0).sorted_by(part => part.kind_id)
   prove every part in kept { sent.has(part) }
-  prove every part in sent { part.hours == 0 or kept.has(part) }
   kept
 }
 

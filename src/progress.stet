@@ -45,6 +45,7 @@ fn booked_weeks(db: State, apprentice_id: Str) -> List<(WeeklyMix, Int)> {
     (db.placement(held.placement_id).terms.weekly, weeks_left)
   })
 
+  // The two sums have the same terms.
   prove every i, held in theirs {
     db.placements.row(held.placement_id)?.terms.weekly == booked[i].0
       and booked[i].1 == counting.unrecorded_weeks(db, held)

@@ -67,6 +67,7 @@ pub fn State.applications_of(self, apprentice_id: Str) -> List<Application> {
   values
 }
 
+// What `held_by` finds, with no help from the index.
 pub spec fn State.accepted_rows(self, apprentice_id: Str) -> [Application] {
   @applications.entries()
     .filter(entry => entry.1.apprentice_id == apprentice_id)

@@ -40,6 +40,7 @@ export mutation record_as_planned(staff: Staff, edit db: State, edit tx: Tx, slo
       }
     }
 
+    // Each belongs to its apprentice, too.
     invariant every key: (Text, Week) {
       identical(db.timesheets.row(key), start.timesheets.row(key))
         or db.timesheets.row(key)?.owner == key.0
