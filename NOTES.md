@@ -8,6 +8,8 @@ The brief leaves these open. Each says what the app does for now.
 3. **For how long does applying show an apprentice's hours to an employer?** Until the application is withdrawn, declined or canceled. An employer who has had the apprentice goes on seeing their totals.
 4. **May two part-time placements share a week?** No. Any shared week is an overlap.
 5. **Are whole hours enough, and is 60 a fair limit for a week?** Both are assumed, for what's posted and for what's recorded.
+6. **May an applicant's employer see the hours that they've booked elsewhere?** Yes, as a total for each kind of work, and whether the weeks that they asked for have been taken. An employer who keeps watching those totals can tell what each change added.
+7. **Should someone who is no longer an employer be mailed when a placement that they accepted is cut?** They are, unless their account is disabled.
 
 ## Rules that always hold
 ### Who may see and do what
@@ -23,6 +25,7 @@ The brief leaves these open. Each says what the app does for now.
 - A week is recorded only once it's over, and only if the apprentice held a placement in it.
 - No week is counted twice, and a recorded week is never cut out of its placement.
 - An employer sees the hours of only those apprentices who have applied to them. No apprentice sees another's.
+- Even then, an employer sees only the totals. They never see the logbook, or an application to another employer.
 
 ### Placements
 - An apprentice never holds two placements in the same week.

@@ -18,31 +18,51 @@ Open http://127.0.0.1:8081 and sign in with those, as the coordinator. Add a pro
 
 ## What's proved, and what's only tested
 
-Proved of the sums, for any requirements and any recorded and booked hours:
+The proofs take the word of Stet's libraries for storing rows and for who is signed in. They say nothing about a call that panics.
+
+### Hours and matches
+Proved, from any saved rows to the reply that the page is sent:
+- An apprentice's recorded hours are their credit and each recorded week, counted once. Their booked hours are what was posted for each accepted week that hasn't been recorded.
 - No hour beyond a kind's requirement counts as useful, and every other hour that would be worked in that kind does.
-- An apprentice has no hours missing just when every kind is complete, whatever extra they have of others.
-- The number of weeks that a placement can go on helping is exact. Each of them adds useful hours, and no later one does.
-- A match only uses weeks that are offered and aren't taken. Sorting by useful hours puts the most first, and loses no match.
+- A ranking lists each open placement of the apprentice's program that has a week still to begin, once, and no others. It's given to that apprentice and to coordinators, and refused to anyone else.
+- A match uses weeks that are offered, haven't begun and aren't taken, whenever there are any. No other such weeks give more useful hours, or give as many and start sooner.
+- Each week up to the one named in "Stops helping after" adds useful hours, and no later week of that run does.
+- The most useful hours come first, and of two equal matches, the one that gives them sooner. By everyday fit, the best share comes first, and ties keep that same order.
 
-Adding up the saved hours for those sums, finding the open placements and the taken weeks, choosing the best free run, the order by everyday fit, and turning weeks into dates are only tested.
+It's also proved that no hours are missing just when every kind is complete, whatever extra there is of others, and that a week's hours are saved as the coordinator sent them.
 
+Which dates a week's number stands for, a posting's total of weekly hours, saving a credit or a posting as it was sent, the logbook, the roster, and drawing any of this on the page are only tested.
+
+### Changes
 Proved of every change that the server can make, and also checked as each is saved:
-- No change gives an apprentice a week that they already hold in another placement.
+- No apprentice holds two placements in the same week. That's proved of the whole table, and a new release checks the rows that it finds before it starts.
 - Only the apprentice applies, for weeks of an open placement in their own program, and only its employer accepts. Accepted weeks can only be cut short or canceled.
-- Only a coordinator records hours, and only for past weeks that the apprentice held. A recorded week is never cut from its placement.
+- Only a coordinator records hours, and only for past weeks that the apprentice held. They're saved as that apprentice's own. A recorded week is never cut from its placement.
 - Only its employer changes what a posting says, and its weeks and hours stay fixed while an application stands.
-- Only a coordinator changes programs and who is in them. A program in use keeps its kinds of work, and an apprentice who has begun stays in theirs.
+- Only a coordinator changes programs and who is in them. A program in use keeps its kinds of work, and an apprentice who has credit or a standing application stays in theirs.
 
-The last three share small lookups with the code that they check, such as which week it is, which placement covers a week, and whether anyone has applied. Those lookups are only tested.
+That only a coordinator sets someone else's name is checked as each change is saved, and isn't proved.
 
-Only two functions can open an apprentice's saved hours. It's proved that they answer just that apprentice, a coordinator or, for the amounts alone, an employer who has a waiting or accepted application from them. That no reply gives the hours away by another road is only tested, by comparing what outsiders are sent in two schools that differ in one apprentice's hours.
+It's proved that disabling someone, or giving them any role but employer, closes all their postings. That none is posted or reopened afterward is only tested.
 
-Everything else is only tested, including the screens, the mail, who may see postings and applications, and the deadlines for applying, accepting and canceling.
+A server that refused everything would keep those rules too. That valid requests are accepted is only tested, and so are the deadlines for applying, accepting and canceling. src/model.tests compares both with a plain model, on generated steps.
+
+### Who sees what
+Only two functions can open an apprentice's saved hours. It's proved that they answer just that apprentice, a coordinator or, for the amounts alone, an employer who has a waiting or accepted application from them.
+
+It's proved of the functions in src/access.stet that an apprentice's list of applications goes only to them or a coordinator, and that an employer manages only their own postings and the applications to those.
+
+That each route gets its rows from those functions, and that no reply gives a secret away by another road, is only tested. One test has strangers try every route. Others compare what's sent in two schools that differ in one secret:
+- An apprentice's hours, as seen by another apprentice, and by an employer who has no standing application from them.
+- When they worked those hours, and what they've agreed with a rival, as seen by employers who do have one.
+- A member's email address, as seen by an employer and by a visitor.
+
+Everything else is only tested, including the screens and the mail.
 
 ## Reading the code
 
 - share/ has the sums, which both the server and the page use. Start with hours.stet and matching.stet.
-- src/ is the server. rows.stet and state.stet have the data and its rules, and access.stet says who may see and do what. The files that routes.stet lists export what the screens call.
+- src/ is the server. rows.stet and state.stet have the data and its rules, and access.stet says who may see and do what. counting.stet says, for the proofs, what an apprentice's rows add up to. The files that routes.stet lists export what the screens call.
 - site/src/ is the page, which starts in app.stet.
 
 The page uses Stet's look, data tables, dialogs, menus, toasts, avatars and icons. Stet has no part for charts, so those are drawn here. Three parts that might have fitted were left. The switch between the two rankings reorders one list, so it isn't tabs. A week is picked from dates in order, where a plain select suits better than a combobox. And the charts have their figures beside them, where a phone can show them, and not in tooltips.
