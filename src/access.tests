@@ -151,7 +151,8 @@ test "only a coordinator can tell what a member's email address is" with scenari
       () => admin.post_call(Server.people.invite("Ann", "amy@example.com", position)),
     )
 
-    anns_week = Slot { apprentice_id: id_of(admin, "Ann"), week: week(0) }
+    ann = admin.send(Server.people.list()).first_where(it => it.name == "Ann") else never
+    anns_week = Slot { apprentice_id: ann.id, week: week(0) }
     for outsider in [bo, anonymous()] {
       guess_at_hours(outsider, anns_week, [40])
       _ = outsider.post_call(Server.placements.post(school.program_id, details("Houses", [40])))

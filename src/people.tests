@@ -18,7 +18,7 @@ pub fn invited(name: Str, role: Role = :newcomer, program_id: Text? = none) -> (
 
 pub fn id_of(staff: TestClient, name: Str) -> Text {
   everyone = staff.send(Server.people.list())
-  copy (everyone.first_where(it => it.name == name) else panic("not listed")).id
+  copy (everyone.first_where(it => it.email == "{name}@example.com") else panic("not listed")).id
 }
 
 test "a coordinator invites another, demotes them, and disables them" with scenarios, test_tabs {
