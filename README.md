@@ -21,7 +21,7 @@ Open http://127.0.0.1:8081 and sign in with those, as the coordinator. Add a pro
 The proofs take the word of Stet's libraries for storing rows and for who is signed in. They say nothing about a call that panics.
 
 ### Hours and matches
-Proved, from any saved rows to the reply that the page is sent:
+Proved, from any saved rows to the replies that give an apprentice's progress and matches:
 - An apprentice's recorded hours are their credit and each recorded week, counted once. Their booked hours are what was posted for each accepted week that hasn't been recorded.
 - No hour beyond a kind's requirement counts as useful, and every other hour that would be worked in that kind does.
 - A ranking lists each open placement of the apprentice's program that has a week still to begin, once, and no others. It's given to that apprentice and to coordinators, and refused to anyone else.
@@ -29,13 +29,13 @@ Proved, from any saved rows to the reply that the page is sent:
 - Each week up to the one named in "Stops helping after" adds useful hours, and no later week of that run does.
 - The most useful hours come first, and of two equal matches, the one that gives them sooner. By everyday fit, the best share comes first, and ties keep that same order.
 
-It's also proved that no hours are missing just when every kind is complete, whatever extra there is of others, and that a week's hours are saved as the coordinator sent them.
+It's also proved that no hours are missing just when every kind is complete, whatever extra there is of others, and that the function which saves a week keeps just the hours that it's given.
 
-Which dates a week's number stands for, a posting's total of weekly hours, saving a credit or a posting as it was sent, the logbook, the roster, and drawing any of this on the page are only tested.
+Which dates a week's number stands for, a posting's total of weekly hours, passing a coordinator's hours to that function, saving a credit or a posting as it was sent, the logbook, the roster, and drawing any of this on the page are only tested.
 
 ### Changes
 Proved of every change that the server can make, and also checked as each is saved:
-- No apprentice holds two placements in the same week. That's proved of the whole table, and a new release checks the rows that it finds before it starts.
+- No apprentice holds two placements in the same week. That's proved of the whole table, and rows that a release without this rule saved are checked before the server starts.
 - Only the apprentice applies, for weeks of an open placement in their own program, and only its employer accepts. Accepted weeks can only be cut short or canceled.
 - Only a coordinator records hours, and only for past weeks that the apprentice held. They're saved as that apprentice's own. A recorded week is never cut from its placement.
 - Only its employer changes what a posting says, and its weeks and hours stay fixed while an application stands.

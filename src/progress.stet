@@ -63,6 +63,10 @@ pub data Progress { name: Text, program: Text, tallies: List<Tally> }
 
 // With no `apprentice_id`, this is the user's own.
 export query of(user: User, db: State, apprentice_id: Text?) -> Progress {
+  claim if succeeds {
+    counting.are_tallies_of(db, apprentice_id else user.id, result.tallies)
+  }
+
   id = apprentice_id else user.id
   Progress {
     tallies: tallies(db, user, id),
