@@ -1,7 +1,7 @@
 // Scenes get their users from `joined`, `signed_in` and `join_by_form`, and from people.tests.
 import test_tabs { BrowserTab, css, open_tab }
 import server/scenarios {
-  Checkpoint, Reply, TestClient, anonymous, as_user, becomes_true, checkpoint, last_as_reply,
+  Checkpoint, Reply, TestClient, anonymous, as_user, becomes_true, checkpoint, last_as_reply, wait,
 }
 import ./main { play }
 import ./people { invited }
@@ -87,5 +87,19 @@ test "the first coordinator gives themselves a name" with scenarios, test_tabs {
     tab.type("Name", "Carol Reyes")
     tab.click("Change name")
     expect tab.has_text(css(".shell > header"), "Carol Reyes")
+  })
+}
+
+// The reply to each save is kept in memory for a day, in case the save is sent again.
+test "one account can make 5,000 saves in a day, and no more" with scenarios {
+  set_time_limit(5m)
+  play(() => {
+    (ann, renaming) = (joined("ann"), Server.account.rename(Edit.of("ann", "ann")))
+    for _ in 0..5_000 { _ = ann.send(renaming) }
+
+    expect ann.post_call(renaming).status() == 429
+    _ = joined("bo").send(Server.account.rename(Edit.of("bo", "Bo")))
+    wait(25h)
+    _ = ann.send(renaming)
   })
 }

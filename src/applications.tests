@@ -1,7 +1,7 @@
 // These scenes call the server directly, as anyone could.
 import calls { Edit }
 import tasks
-import server/scenarios { kill, start, wait }
+import server/scenarios { checkpoint, kill, start, wait }
 import ./main { play }
 import ./people { invited }
 import ./placements
@@ -118,5 +118,28 @@ test "an acceptance is kept, and can be sent again, after the server is killed" 
     start([])
     same_call.send(accepting(made))
     expect ann.send(Server.progress.of(none)).tallies[0].booked == 80
+  })
+}
+
+test "an apprentice can't bury an employer in applications, by withdrawing each" with scenarios {
+  set_time_limit(2m)
+  play(() => {
+    (school, volt) = (School(), employer("volt"))
+    (ann, bo) = (school.apprentice("ann"), school.apprentice("bo"))
+    (houses, since) = (school.post(volt, details("Houses", [40])), checkpoint())
+    for i in 0..200 {
+      made = apply_for(ann, houses, if i == 0 { 1 } else { 2 }, 2)
+      ann.send(Server.applications.withdraw(Seen.of(made)))
+    }
+
+    expect apply_for(ann, houses, 3, 4) fails e and e.message.contains("200 applications")
+    wait(10m)
+    expect since.outgoing_calls("MAIL volt@example.com").size == 200
+    _ = apply_for(bo, houses, 3, 4)
+
+    // Just one of them was for week 1, which makes room as it begins.
+    wait(168h)
+    ann.send(Server.applications.withdraw(Seen.of(apply_for(ann, houses, 3, 4))))
+    expect apply_for(ann, houses, 3, 4) fails e and e.message.contains("200 applications")
   })
 }

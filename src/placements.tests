@@ -1,6 +1,6 @@
 import tasks
 import test_tabs { css }
-import server/scenarios
+import server/scenarios { wait }
 import ../share/hours { KindHours, mix }
 import ../share/weeks { span }
 import ./main { play }
@@ -54,6 +54,40 @@ test "a posting may start in just two years, and an edit can't move it past eith
       moving = Edit.of(farthest, details("Houses", [60, 0, 0], first: first))
       expect volt.send(Server.placements.update(id, moving)) fails e and e.message.contains(reason)
     }
+  })
+}
+
+test "an employer can't bury the school in postings, by closing or by reviving them"
+    with scenarios {
+  set_time_limit(2m)
+  play(() => {
+    (school, volt) = (School(), employer("volt"))
+    (brief, later) =
+      (details("Brief", [40, 0, 0], length: 1), details("Later", [40, 0, 0], first: 3))
+    brief_id = school.post(volt, brief).id
+    for _ in 1..200 {
+      volt.send(Server.placements.close(school.post(volt, later).id))
+    }
+
+    expect school.post(volt, later) fails e and e.message.contains("200 postings")
+    _ = school.post(employer("watt"), later)
+
+    // The brief one makes room as it expires.
+    wait(168h)
+    newest = school.post(volt, later)
+    expect volt.send(Server.placements.update(brief_id, Edit.of(brief, later))) fails e
+      and e.message.contains("200 postings")
+
+    // An edit that adds nothing to the count is still saved.
+    _ = volt.send(Server.placements.update(newest.id, Edit.of(later, Details {
+      ..later,
+      length: 5,
+    })))
+
+    _ = volt.send(Server.placements.update(brief_id, Edit.of(brief, Details {
+      ..brief,
+      description: later.description,
+    })))
   })
 }
 
