@@ -31,6 +31,12 @@ pub type State {
 
 pub State is store.Tables
 
+// Applications and postings are never removed, and other people's screens list them. So one person
+// may only have this many for the weeks ahead, whatever has become of them. That's also the most
+// that they can add in a week.
+pub const max_applications_ahead = 200
+pub const max_postings_ahead = 200
+
 // This is for an id from a saved row.
 pub fn State.program(self, id: Str) -> Program {
   @programs.get(id) else panic("programs are never removed")
@@ -129,6 +135,25 @@ pub fn State.has_applicants(self, placement_id: Str) -> Bool {
     .all_with_key(it => it.placement, placement_id)
     .values()
     .any(made => made.is_standing())
+}
+
+pub fn State.applications_ahead(self, apprentice_id: Str, this_week: Week) -> Int {
+  claim result == @applications.entries()
+    .count(entry => entry.1.apprentice_id == apprentice_id and entry.1.weeks.first > this_week)
+
+  @applications_of(apprentice_id).count(made => made.weeks.first > this_week)
+}
+
+pub fn State.postings_ahead(self, employer_id: Str, this_week: Week) -> Int {
+  claim result == @placements.entries()
+    .count(entry => entry.1.employer_id == employer_id and entry.1.terms.weeks.last > this_week)
+
+  spec theirs = @placements.entries().filter(entry => entry.1.employer_id == employer_id)
+  found = @placements.all_with_key(it => it.employer, employer_id).to_list()
+  prove every entry in theirs { @placements.row(entry.0) == entry.1 }
+  prove every entry in theirs { found.has(entry) }
+  proof same_members_sorted(found, theirs, (a, b) => a.0 < b.0)
+  found.count(entry => entry.1.terms.weeks.last > this_week)
 }
 
 // Whether they have anything that would make no sense in another program.
@@ -262,6 +287,16 @@ pub State is saved_state.Stored {
 
     kept_records = tx.keeps_rule("a recorded week stays in its placement", records_stay)
     proved require kept_records
+
+    has_room = applications.all_changes(before.applications, (_, earlier, edited) => {
+      state_rules.has_room_for_application(before, weeks.current(tx.now), earlier, edited)
+    })
+      and placements.all_changes(before.placements, (_, earlier, edited) => {
+        state_rules.has_room_for_posting(before, weeks.current(tx.now), earlier, edited)
+      })
+
+    kept_room = tx.keeps_rule("nobody goes on adding rows without limit", has_room)
+    proved require kept_room
   }
 
   // These run after every change too, and a new release tests them on the rows that it starts with.

@@ -233,3 +233,36 @@ test "a recorded week stays in its placement" {
   expect broken_by("carol", db => db.applications.put("held", cut))
     == "a recorded week stays in its placement"
 }
+
+test "nobody goes on adding applications without limit" {
+  rule = "nobody goes on adding rows without limit"
+  var before = sample()  // which has two that haven't begun
+  ended = anns(11, 11, each(:withdrawn, :declined, :canceled))
+  for i in 3..max_applications_ahead { before.applications.put("{i}", ended) }
+
+  expect broken_from(before, "ann", db => db.applications.put("new", anns(21, 30, :pending))) == ""
+  expect broken_from(before, "ann", db => db.applications.put("new", anns(10, 30, :pending)))
+    == rule
+  before.applications.put("last", anns(11, 11, :withdrawn))
+  expect broken_from(before, "ann", db => db.applications.put("new", anns(21, 30, :pending)))
+    == rule
+  expect broken_from(before, "ann", db => db.applications.put("next", anns(13, 20, :withdrawn)))
+    == ""
+}
+
+test "nobody goes on adding postings without limit" {
+  (rule, coming) = ("nobody goes on adding rows without limit", volts_placement())
+  expired = Placement { ..coming, terms: Terms { ..coming.terms, weeks: span(5, 10) } }
+  var before = sample()
+  before.placements.put("expired", expired)
+  for i in 2..max_postings_ahead {
+    before.placements.put("{i}", Placement { ..coming, is_open: false })
+  }
+
+  id = each("new", "expired")
+  expect broken_from(before, "volt", db => db.placements.put(id, coming)) == ""
+  expect broken_from(before, "volt", db => db.placements.put(each("new", "2"), expired)) == rule
+  before.placements.put("last", coming)
+  expect broken_from(before, "volt", db => db.placements.put(id, coming)) == rule
+  expect broken_from(before, "volt", db => db.placements.put("2", coming)) == ""
+}

@@ -1,8 +1,9 @@
 // What each of the rules in state.stet asks of one changed row. `earlier` is none for a row that's
 // being added, and `edited` is none for one that's being removed.
+import ../share/weeks { Week }
 import ./roles { Role }
 import ./rows { Application, Placement, Program }
-import ./state { State }
+import ./state { max_applications_ahead, max_postings_ahead, State }
 
 pub fn keeps_kinds(before: State, id: Str, earlier: Program?, edited: Program?) -> Bool {
   was = earlier else return true
@@ -61,6 +62,33 @@ pub fn keeps_recorded_weeks(after: State, was: Application, made: Application) -
   was.status is not :accepted or after.recorded_weeks(was.apprentice_id).all(week => {
     not was.weeks.has(week) or (made.status is :accepted and made.weeks.has(week))
   })
+}
+
+// A new row has to be for the weeks ahead, or it wouldn't count toward the limit.
+pub fn has_room_for_application(
+  before: State,
+  this_week: Week,
+  earlier: Application?,
+  edited: Application?,
+) -> Bool {
+  if earlier is not none { return true }
+  made = edited else return true
+  made.weeks.first > this_week
+    and before.applications_ahead(made.apprentice_id, this_week) < max_applications_ahead
+}
+
+// An expired posting that's given new weeks needs room too, and none is moved into the past.
+pub fn has_room_for_posting(
+  before: State,
+  this_week: Week,
+  earlier: Placement?,
+  edited: Placement?,
+) -> Bool {
+  posted = edited else return true
+  if earlier?.terms == posted.terms { return true }
+  was_ahead = earlier is some(was) and was.terms.weeks.last > this_week
+  posted.terms.weeks.last > this_week
+    and (was_ahead or before.postings_ahead(posted.employer_id, this_week) < max_postings_ahead)
 }
 
 // Cutting a placement short can't make an overlap.
