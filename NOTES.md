@@ -50,4 +50,5 @@ The brief leaves these open. Each says what the app does for now.
 - A recorded week may have any of the program's kinds of work, whatever was posted, or no hours at all. A coordinator can correct or erase it later.
 - The apprentice or the employer can cut only the weeks that haven't begun. A coordinator can also cut past weeks, back to the last one that's recorded.
 - The employer is mailed about a new application, and the apprentice about the answer. Both are mailed if someone else cancels or shortens their placement.
+- An apprentice can have 200 applications for weeks that haven't begun, whatever became of them. An employer can have 200 postings that haven't expired, open or closed. One account can make 5,000 saves in a day.
 - An apprentice whose account is disabled has left. Their hours and placements stay, and nobody can accept them.

@@ -6,7 +6,7 @@ import ../share/weeks { Span, Week }
 import ./access
 import ./news
 import ./rows { Application, Status }
-import ./state { State }
+import ./state { max_applications_ahead, State }
 
 // An application as someone saw it when they decided on it. Their screen may be out of date, so
 // the page passes this back in place of an id.
@@ -51,6 +51,12 @@ export mutation apply(
   if is_waiting_on(db, user.id, placement_id, this_week) {
     fail calls.invalid(
       "You've already applied for this. Withdraw that application to ask for other weeks."
+    )
+  }
+
+  if db.applications_ahead(user.id, this_week) >= max_applications_ahead {
+    fail calls.invalid(
+      "You've made {max_applications_ahead} applications for weeks that haven't begun. You can make more as those begin."
     )
   }
 

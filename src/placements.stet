@@ -11,7 +11,7 @@ import ./access
 import ./account
 import ./mixes
 import ./rows { Placement, Program }
-import ./state { State }
+import ./state { max_postings_ahead, State }
 
 pub type WeekCount = Int where 1 <= it <= 208, "Enter from 1 to 208 weeks."
 
@@ -104,7 +104,9 @@ export mutation post(
   details: Details,
 ) -> Text {
   terms = terms_from(access.program_to_post_in(db, user, program_id), details)
-  check_dates(terms.weeks, weeks.current(tx.now))
+  this_week = weeks.current(tx.now)
+  check_dates(terms.weeks, this_week)
+  check_has_room(db, user.id, this_week)
   access.check_is_still_an_employer(tx, user)
   id = tx.new_id()
   db.placements.insert(id, Placement {
@@ -141,7 +143,9 @@ export mutation update(
       )
     }
 
-    check_dates(edited.terms.weeks, weeks.current(tx.now))
+    this_week = weeks.current(tx.now)
+    check_dates(edited.terms.weeks, this_week)
+    if saved.terms.weeks.last <= this_week { check_has_room(db, user.id, this_week) }
   }
 
   db.placements.put(id, edited)
@@ -198,6 +202,14 @@ fn check_dates(offered: Span, this_week: Week) {
   }
 
   if offered.first > this_week + max_weeks_ahead { fail bad_start() }
+}
+
+fn check_has_room(db: State, employer_id: Str, this_week: Week) {
+  if db.postings_ahead(employer_id, this_week) >= max_postings_ahead {
+    fail calls.invalid(
+      "You have {max_postings_ahead} postings that haven't expired, counting the closed ones. Edit one of those, or wait for one to expire."
+    )
+  }
 }
 
 fn bad_start() -> calls.CallError { calls.invalid("Choose a start within the next two years.") }

@@ -203,6 +203,9 @@ pub const store_options: saved_state.Options = saved_state.Options {
     names: :confirmed_emails,
     top_role: Role.coordinator.rank(),  // so that one who leaves can be removed by another
   },
+
+  // The reply to each save is kept in memory for a day, so this limits what one account can cost.
+  max_idempotency_keys_per_caller: 5_000,
 }
 
 pub State is saved_state.Stored {
