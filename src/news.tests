@@ -1,10 +1,10 @@
-import calls { Seen }
+import calls { Edit, Seen }
 import server/scenarios { Checkpoint, checkpoint, last_as_reply, wait }
 import ./endings
 import ./main { play }
 import ./school { apply_for, details, employer, place, School, user_id, week }
 import ./applications
-import ./people
+import ./people { Position }
 
 // Returns the one mail that they've been sent, or "" if there's none.
 fn mail_to(name: Str, since: Checkpoint) -> Text {
@@ -62,5 +62,21 @@ test "a refusal and a cancellation are mailed, but not to whoever made them or h
     school.coordinator.send(Server.people.set_disabled(user_id(ann), true))
     volt.send(Server.endings.cancel(Seen.of(late)))
     expect mail_to("ann", since) == ""
+  })
+}
+
+test "an employer who has been made a newcomer isn't told an apprentice's new dates"
+    with scenarios {
+  play(() => {
+    (school, volt) = (School(), employer("volt"))
+    ann = school.apprentice("ann")
+    held = place(ann, volt, school.post(volt, details("Houses", [40])), 1, 4)
+    wait(1m)
+    demoting = Edit.of(Position { role: :employer }, Position { role: :newcomer })
+    _ = school.coordinator.send(Server.people.set_position(user_id(volt), demoting))
+
+    since = checkpoint()
+    ann.send(Server.endings.end_early(Seen.of(held), week(2)))
+    expect mail_to("volt", since) == ""
   })
 }
