@@ -1,10 +1,13 @@
 import calls { Edit, Seen }
-import server/scenarios { Checkpoint, checkpoint, last_as_reply, wait }
+import test_tabs { css }
+import server/scenarios { Checkpoint, checkpoint, last_as_reply, set_peer, wait }
 import ./endings
 import ./main { play }
 import ./school { apply_for, details, employer, place, School, user_id, week }
 import ./applications
+import ./inbox
 import ./people { Position }
+import ./roles { Role }
 
 // Returns the one mail that they've been sent, or "" if there's none.
 fn mail_to(name: Str, since: Checkpoint) -> Text {
@@ -78,5 +81,58 @@ test "an employer who has been made a newcomer isn't told an apprentice's new da
     since = checkpoint()
     ann.send(Server.endings.end_early(Seen.of(held), week(2)))
     expect mail_to("volt", since) == ""
+  })
+}
+
+test "someone is mailed just if a screen would still show them the application, and it links there"
+    with scenarios, test_tabs {
+  set_time_limit(2m)
+  play(() => {
+    (school, volt) = (School(), employer("volt"))
+    (ann, admin) = (school.apprentice("ann"), school.coordinator)
+    houses = school.post(volt, details("Houses", [40]))
+    (name, event) = each(
+      ("volt", Event.applied),
+      ("volt", Event.shortened),
+      ("volt", Event.canceled),
+      ("ann", Event.declined),
+      ("ann", Event.canceled),
+    )
+
+    // The mail about the event waits for the relay, and its reader's role changes meanwhile.
+    made = match event {
+      :applied => none
+      :declined => some(apply_for(ann, houses, 1, 4))
+      else => some(place(ann, volt, houses, 1, 4))
+    }
+
+    wait(1m)
+    set_peer("smtp", :down)
+    match (event, made) {
+      (_, none) => _ = apply_for(ann, houses, 1, 4)
+      (:declined, some(it)) => volt.send(Server.applications.decline(Seen.of(it), ""))
+      (:shortened, some(it)) => admin.send(Server.endings.end_early(Seen.of(it), week(2)))
+      (_, some(it)) => admin.send(Server.endings.cancel(Seen.of(it)))
+    }
+
+    reader = if name == "ann" { ann } else { volt }
+    id = user_id(reader)
+    was = (admin.send(Server.people.list()).first_where(it => it.id == id) else never).position
+    role = each(Role.newcomer, Role.apprentice, Role.employer, Role.coordinator)
+    change = Edit.of(was, Position { role, program_id: school.program_id })
+    _ = admin.send(Server.people.set_position(id, change))
+    wait(1m)
+    since = checkpoint()
+    set_peer("smtp", :ok)
+    wait(15m)
+
+    screens = ["/applications", "/applicants", "/placements/{houses.id}"]
+    showing = screens.filter(path => reader.open_tab(path).count(css(".application")) == 1)
+    link = mail_to(name, since).lines().last() else ""
+    expect if showing.is_empty() {
+      link == ""
+    } else {
+      showing.any(path => link == "https://app.example{path}")
+    }
   })
 }
