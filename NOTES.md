@@ -9,7 +9,6 @@ The brief leaves these open. Each says what the app does for now.
 4. **May two part-time placements share a week?** No. Any shared week is an overlap.
 5. **Are whole hours enough, and is 60 a fair limit for a week?** Both are assumed, for what's posted and for what's recorded.
 6. **May an applicant's employer see the hours that they've booked elsewhere?** Yes, as a total for each kind of work, and whether the weeks that they asked for have been taken. An employer who keeps watching those totals can tell what each change added.
-7. **Should someone who is no longer an employer be mailed when a placement that they accepted is cut?** They are, unless their account is disabled.
 
 ## Rules that always hold
 ### Who may see and do what
@@ -17,6 +16,7 @@ The brief leaves these open. Each says what the app does for now.
 - **An apprentice** is in one program. They see their own hours and applications, and their program's open placements. They apply, withdraw, and cancel or shorten their own placements.
 - **An employer** sees the programs. They post, edit and close their own placements, answer the applications to those, and cancel or shorten what they've accepted.
 - **A coordinator** sets up programs, gives out roles and records hours. They see everything, and can close any posting and cancel or shorten any placement. They can't apply or accept for anyone.
+- Nobody is mailed about an application that they can no longer see.
 
 ### Hours
 - Hours beyond what a kind of work requires never count as useful.

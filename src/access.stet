@@ -2,6 +2,7 @@
 // test the user themselves.
 import calls
 import server/backend { Tx, User }
+import server/members { Member }
 import server/private_rows
 import ../share/hours { hours_of, Mix }
 import ../share/weeks { Week }
@@ -200,6 +201,19 @@ pub fn applications_received(
 
   if not has_role(user, :employer) { fail calls.forbidden("This is for employers.") }
   db.applications.all_with_key(it => it.employer, user.id).to_list()
+}
+
+// The role in which someone may be mailed about an application, or none if they can't see it now.
+pub fn role_to_mail(reader: Member, saved: Application) -> Role? {
+  role = roles.with_rank(reader.role)
+  may_see = match role {
+    :newcomer => false
+    :apprentice => reader.id == saved.apprentice_id
+    :employer => reader.id == saved.employer_id
+    :coordinator => true
+  }
+
+  if may_see and not reader.disabled { role } else { none }
 }
 
 // ## Hours

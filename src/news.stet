@@ -7,8 +7,10 @@ import server/backend { Tx }
 import server/jobs
 import server/mail
 import ../share/weeks
+import ./access
 import ./account
 import ./mail_settings
+import ./roles { Role }
 import ./rows { Application }
 import ./state { database, State }
 
@@ -49,7 +51,9 @@ pub fn send_letters() {
 fn send(letter: Letter) {
   (mailer, site_url) = (mail_settings.mailer(), mail_settings.site_url()) catch _ { return }
   reader = database.members().get(letter.reader_id) else return
-  if reader.disabled { return }
+  db = database.state()
+  made = db.applications.get(letter.application_id) else panic("applications are never removed")
+  role = access.role_to_mail(reader, made) else return
 
   address =
     smtp.Address.parse_international(reader.name) else fail jobs.give_up(error.other("bad address"))
@@ -57,23 +61,25 @@ fn send(letter: Letter) {
     sender: smtp.Mailbox { name: "", address: mailer.sender },
     to: [smtp.Mailbox { name: "", address }],
     subject: letter.event.subject,
-    text: text_of(database.state(), letter, site_url),
+    text: text_of(db, letter.event, made, link_to(made, role, site_url)),
   }
 
   with mail.Transport = mailer.relay { jobs.require_sent(mail.try_send("", message)) }
 }
 
-fn text_of(db: State, letter: Letter, site_url: Href) -> Text {
-  made = db.applications.get(letter.application_id) else panic("applications are never removed")
-  job = db.placement(made.placement_id).description
-  link: Href = if letter.reader_id == made.employer_id {
-    "{site_url}/applicants"
-  } else {
-    "{site_url}/applications"
+fn link_to(made: Application, role: Role, site_url: Href) -> Href {
+  match role {
+    :employer => "{site_url}/applicants"
+    :coordinator => "{site_url}/placements/{made.placement_id}"
+    else => "{site_url}/applications"
   }
+}
+
+fn text_of(db: State, event: Event, made: Application, link: Href) -> Text {
+  job = db.placement(made.placement_id).description
 
   """
-    {letter.event.subject}.
+    {event.subject}.
 
     Apprentice: {account.name_of(db, made.apprentice_id)}
     Placement: {job.title}, at {job.company}
