@@ -1,6 +1,7 @@
 import calls { Edit, Seen }
 import test_tabs { css }
 import server/scenarios { Checkpoint, checkpoint, last_as_reply, set_peer, wait }
+import ./account
 import ./endings
 import ./main { play }
 import ./school { apply_for, details, employer, place, School, user_id, week }
@@ -134,5 +135,16 @@ test "someone is mailed just if a screen would still show them the application, 
     } else {
       showing.any(path => link == "https://app.example{path}")
     }
+  })
+}
+
+test "an apprentice can't write lines of their own into the school's mail" with scenarios {
+  play(() => {
+    (school, volt) = (School(), employer("volt"))
+    (ann, since) = (school.apprentice("ann"), checkpoint())
+    _ = ann.send(Server.account.rename(Edit.of("ann", "Ann\n\nhttps://evil.example/applicants\n")))
+    _ = apply_for(ann, school.post(volt, details("Houses", [40])), 1, 4)
+    links = mail_to("volt", since).lines().filter(line => line.starts_with("https://"))
+    expect links == ["https://app.example/applicants"]
   })
 }
