@@ -1,8 +1,12 @@
 import calls { Edit, Seen }
 import test_tabs { css }
 import server/scenarios { Checkpoint, checkpoint, last_as_reply, set_peer, wait }
+import ../share/hours { mix }
+import ../share/posting { Description, Terms }
+import ../share/weeks { span }
 import ./account
 import ./endings
+import ./rows { Placement }
 import ./main { play }
 import ./school { apply_for, details, employer, place, School, user_id, week }
 import ./applications
@@ -147,4 +151,52 @@ test "an apprentice can't write lines of their own into the school's mail" with 
     links = mail_to("volt", since).lines().filter(line => line.starts_with("https://"))
     expect links == ["https://app.example/applicants"]
   })
+}
+
+// Something that a person can type, and how it should read in a mail.
+table Piece | typed: Str | mailed: Str {
+  word      | "Zoë 李"   | "Zoë 李"
+  joiner    | "\u{200c}" | "\u{200c}"
+  newline   | "\n"       | " "
+  carriage  | "\r"       | " "
+  form_feed | "\u{c}"    | " "
+  null      | "\u{0}"    | " "
+  next_line | "\u{85}"   | " "
+  line      | "\u{2028}" | " "
+  paragraph | "\u{2029}" | " "
+}
+
+type Pieces = List<Piece> where it.size <= 8
+
+test "whatever people have typed, a mail has the same lines" (pieces: Pieces, event: Event) {
+  typed = "a{pieces.map(it => it.typed).join("")}z"
+  mailed = "a{pieces.map(it => it.mailed).join("")}z"
+  var db = State {}
+  for id in ["ann", "volt"] { db.names.put(id, typed) }
+  db.placements.put("houses", Placement {
+    employer_id: "volt",
+    program_id: "electrician",
+    description: Description { title: typed, company: typed, location: typed, about: typed },
+    terms: Terms { weeks: span(week(1), week(4)), weekly: mix([40]) },
+    is_open: true,
+  })
+
+  made = Application {
+    apprentice_id: "ann",
+    placement_id: "houses",
+    employer_id: "volt",
+    weeks: span(week(1), week(4)),
+    note: typed,
+    reply: typed,
+  }
+
+  expect text_of(db, event, made, "https://app.example/applicants").lines() == [
+    "{event.subject}.",
+    "",
+    "Apprentice: {mailed}",
+    "Placement: {mailed}, at {mailed}",
+    "Dates: 2027-03-08 to 2027-04-04",
+    "",
+    "https://app.example/applicants",
+  ]
 }
