@@ -3,6 +3,7 @@
 import error
 import json { Json }
 import smtp
+import unicode
 import server/backend { Tx }
 import server/jobs
 import server/mail
@@ -81,10 +82,21 @@ fn text_of(db: State, event: Event, made: Application, link: Href) -> Text {
   """
     {event.subject}.
 
-    Apprentice: {account.name_of(db, made.apprentice_id)}
-    Placement: {job.title}, at {job.company}
+    Apprentice: {one_line(account.name_of(db, made.apprentice_id))}
+    Placement: {one_line(job.title)}, at {one_line(job.company)}
     Dates: {weeks.monday(made.weeks.first)} to {weeks.sunday(made.weeks.last)}
 
     {link}
     """
+}
+
+// A name may have line breaks in it, and what followed one would look like the school's own words.
+fn one_line(typed: Str) -> Text {
+  var line = ""
+  for c in typed.chars {
+    is_break = unicode.category(c) is :control | :line_separator | :paragraph_separator
+    line.push_char(if is_break { ' ' } else { c })
+  }
+
+  line
 }
