@@ -2,7 +2,8 @@ import calls { Seen }
 import test_tabs { css }
 import server/scenarios { becomes_true, wait }
 import ./main { play }
-import ./school { accepting, apply_for, details, employer, place, School }
+import ./people
+import ./school { accepting, apply_for, details, employer, place, School, user_id }
 
 test "an employer sees what an applicant needs, and the apprentice sees the answer"
     with scenarios, test_tabs {
@@ -123,5 +124,26 @@ test "an applicant's hours leave the employer's screen when they withdraw"
     expect tab.attribute(css(".kind-2 .done"), "style") == "width: 30%;"
     ann.send(Server.applications.withdraw(Seen.of(made)))
     expect becomes_true(10s, () => tab.count(css(".tallies")) == 0)
+  })
+}
+
+test "nobody is left waiting on someone who has left the school" with scenarios, test_tabs {
+  play(() => {
+    (school, volt, watt) = (School(), employer("volt"), employer("watt"))
+    (ann, bo) = (school.apprentice("ann"), school.apprentice("bo"))
+    _ = apply_for(ann, school.post(volt, details("Houses", [40])), 1, 4)
+    _ = apply_for(bo, school.post(watt, details("Flats", [40])), 1, 4)
+    for leaver in [volt, bo] {
+      school.coordinator.send(Server.people.set_disabled(user_id(leaver), true))
+    }
+
+    anns = ann.open_tab("/applications")
+    expect anns.texts(css(".application .badge")) == ["The employer has left"]
+    expect anns.count(css(".timeline")) == 0 and anns.is_visible("Withdraw from Houses")
+
+    watts = watt.open_tab("/applicants")
+    expect watts.texts(css(".application .badge")) == ["No longer at the school"]
+    expect watts.count(css("nav .count")) == 0
+    expect not watts.is_visible("Accept bo") and watts.is_visible("Decline bo")
   })
 }
