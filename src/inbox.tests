@@ -1,8 +1,11 @@
-import calls { Seen }
+import calls { Edit, Seen }
 import test_tabs { css }
 import server/scenarios { becomes_true, wait }
+import ./account { signed_in }
 import ./main { play }
-import ./people
+import ./people { Position }
+import ./placements
+import ./roles { Role }
 import ./school { accepting, apply_for, details, employer, place, School, user_id }
 
 test "an employer sees what an applicant needs, and the apprentice sees the answer"
@@ -145,5 +148,52 @@ test "nobody is left waiting on someone who has left the school" with scenarios,
     expect watts.texts(css(".application .badge")) == ["No longer at the school"]
     expect watts.count(css("nav .count")) == 0
     expect not watts.is_visible("Accept bo") and watts.is_visible("Decline bo")
+  })
+}
+
+// What can happen between an application and its answer.
+type Happening =
+  | set_apprentice_disabled(Bool)
+  | set_employer_disabled(Bool)
+  | set_employer_role(Role)
+  | close_posting
+  | accept_rival
+  | next_week
+
+type Happenings = List<Happening> where it.size <= 4
+
+test "an application is shown as waiting just when it can be accepted" (happenings: Happenings)
+    with scenarios {
+  set_time_limit(5m)
+  play(() => {
+    (school, volt, watt) = (School(), employer("volt"), employer("watt"))
+    (ann, admin) = (school.apprentice("ann"), school.coordinator)
+    (ann_id, volt_id) = (user_id(ann), user_id(volt))
+    houses = school.post(volt, details("Houses", [40]))
+    made = apply_for(ann, houses, 1, 4)
+    rival = apply_for(ann, school.post(watt, details("Flats", [40])), 4, 5)
+    var position = Position { role: :employer }, is_volt_disabled = false
+    for happening in happenings {
+      match happening {
+        :set_apprentice_disabled(is_on) => admin.send(Server.people.set_disabled(ann_id, is_on))
+        :set_employer_disabled(is_on) => {
+          admin.send(Server.people.set_disabled(volt_id, is_on))
+          is_volt_disabled = is_on
+        }
+        :set_employer_role(role) => {
+          change = Edit.of(position, Position { role, program_id: school.program_id })
+          position = admin.send(Server.people.set_position(volt_id, change))
+        }
+        :close_posting => admin.send(Server.placements.close(houses.id))
+        :accept_rival => _ = watt.post_call(accepting(rival))
+        :next_week => wait(168h)
+      }
+    }
+
+    is_waiting = admin.send(Server.inbox.sent(ann_id)).cards[0].stage is :waiting
+    boss = if is_volt_disabled { volt } else { signed_in("volt") }
+    counted = boss.send(Server.inbox.waiting_count()) catch _ { 0 }
+    is_accepted = boss.post_call(accepting(made)).status() == 200
+    expect (is_waiting, counted) == (is_accepted, Int(is_accepted))
   })
 }
