@@ -52,3 +52,4 @@ The brief leaves these open. Each says what the app does for now.
 - The employer is mailed about a new application, and the apprentice about the answer. Both are mailed if someone else cancels or shortens their placement.
 - An apprentice can have 200 applications for weeks that haven't begun, whatever became of them. An employer can have 200 postings that haven't expired, open or closed. One account can make 5,000 saves in a day.
 - An apprentice whose account is disabled has left. Their hours and placements stay, and nobody can accept them.
+- An application that's waiting says so if its apprentice or its employer has left. It's waiting again if they come back in time.

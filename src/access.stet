@@ -2,7 +2,7 @@
 // test the user themselves.
 import calls
 import server/backend { Tx, User }
-import server/members { Member }
+import server/members { Member, Members }
 import server/private_rows
 import ../share/hours { hours_of, Mix }
 import ../share/weeks { Week }
@@ -12,6 +12,11 @@ import ./rows { Application, Placement, Program, Timesheet }
 import ./state { State }
 
 fn has_role(user: User, role: Role) -> Bool { user.role == role.rank() }
+
+// Whether they have this role, and their account hasn't been disabled.
+pub fn is_active(accounts: Members, id: Str, role: Role) -> Bool {
+  accounts.get(id) is some(member) and member.role == role.rank() and not member.disabled
+}
 
 // ## Programs
 // Everyone who has been given a role may read them.

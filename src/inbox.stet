@@ -1,5 +1,6 @@
 // Applications as they're shown to the apprentice, the employer and the coordinator.
 import server/backend { Now, User }
+import server/members { Members }
 import ../share/hours { Tally }
 import ../share/weeks { Span, Week }
 import ./access
@@ -9,14 +10,17 @@ import ./endings
 import ./placements { Posting }
 import ./progress
 import ./rows { Application }
-import ./state { State }
+import ./state { database, State }
 
 // Where an application stands this week. One that's pending is `clashing` if the apprentice has
-// since been placed in some of its weeks, and has `lapsed` once its first week is over.
+// since been placed in some of its weeks, and has `lapsed` once its first week is over. It's only
+// `waiting` if it could be accepted now.
 pub type Stage =
   | waiting
   | clashing
   | lapsed
+  | apprentice_left
+  | employer_left
   | upcoming
   | under_way
   | finished
@@ -24,9 +28,11 @@ pub type Stage =
   | withdrawn
   | canceled
 
-fn stage_of(db: State, this_week: Week, saved: Application) -> Stage {
+fn stage_of(db: State, accounts: Members, this_week: Week, saved: Application) -> Stage {
   match saved.status {
     :pending if saved.weeks.first < this_week => :lapsed
+    :pending if not access.is_active(accounts, saved.apprentice_id, :apprentice) => :apprentice_left
+    :pending if not access.is_active(accounts, saved.employer_id, :employer) => :employer_left
     :pending if not db.is_free(saved.apprentice_id, saved.weeks) => :clashing
     :pending => :waiting
     :accepted if this_week < saved.weeks.first => :upcoming
@@ -54,8 +60,15 @@ pub data Card {
   tallies: List<Tally>,
 }
 
-fn Card.new(db: State, user: User, this_week: Week, id: Str, saved: Application) -> Card {
-  stage = stage_of(db, this_week, saved)
+fn Card.new(
+  db: State,
+  accounts: Members,
+  user: User,
+  this_week: Week,
+  id: Str,
+  saved: Application,
+) -> Card {
+  stage = stage_of(db, accounts, this_week, saved)
   Card {
     agreement: Agreement(id, saved),
     stage,
@@ -79,22 +92,25 @@ fn Card.new(db: State, user: User, this_week: Week, id: Str, saved: Application)
 pub data Inbox { this_week: Week, cards: List<Card> }
 
 fn Inbox.new(db: State, user: User, now: Moment, found: [(Text, Application)]) -> Inbox {
-  this_week = weeks.current(now)
-  cards = found.map(((id, saved)) => Card(db, user, this_week, id, saved))
+  (accounts, this_week) = (database.members(), weeks.current(now))
+  cards = found.map(((id, saved)) => Card(db, accounts, user, this_week, id, saved))
   Inbox { this_week, cards: cards.sorted_by(card => card.agreement.weeks.first) }
 }
 
 // With no `apprentice_id`, these are the user's own.
-export query sent(user: User, now: Now, db: State, apprentice_id: Text?) -> Inbox {
+export query sent(user: User, now: Now, apprentice_id: Text?) -> Inbox {
+  db = database.state()
   Inbox(db, user, now, access.applications_sent(db, user, apprentice_id else user.id))
 }
 
 // With no `placement_id`, these are for all of the user's placements.
-export query received(user: User, now: Now, db: State, placement_id: Text?) -> Inbox {
+export query received(user: User, now: Now, placement_id: Text?) -> Inbox {
+  db = database.state()
   Inbox(db, user, now, access.applications_received(db, user, placement_id))
 }
 
-export query waiting_count(user: User, now: Now, db: State) -> Int {
+export query waiting_count(user: User, now: Now) -> Int {
+  (db, accounts) = (database.state(), database.members())
   access.applications_received(db, user, none)
-    .count(((_, saved)) => stage_of(db, weeks.current(now), saved) is :waiting)
+    .count(((_, saved)) => stage_of(db, accounts, weeks.current(now), saved) is :waiting)
 }

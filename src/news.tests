@@ -10,7 +10,6 @@ import ./rows { Placement }
 import ./main { play }
 import ./school { apply_for, details, employer, place, School, user_id, week }
 import ./applications
-import ./inbox
 import ./people { Position }
 import ./roles { Role }
 

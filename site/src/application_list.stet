@@ -22,9 +22,10 @@ pub table Group | heading: Str {
 }
 
 pub table group_of(stage: Stage) -> Group {
-  :waiting or :clashing or :lapsed => :unanswered
-  :upcoming or :under_way          => :placed
-  else                             => :past
+  :waiting or :clashing or :lapsed   => :unanswered
+  :apprentice_left or :employer_left => :unanswered
+  :upcoming or :under_way            => :placed
+  else                               => :past
 }
 
 pub view ApplicationList(cards: [Card], subject: Subject) {
@@ -79,6 +80,8 @@ view StageBadge(stage: Stage) {
     :waiting => <span class="badge">"Waiting"</span>
     :clashing => <span class="badge warning">"Placed elsewhere in those weeks"</span>
     :lapsed => <span class="badge warning">"Too late to accept"</span>
+    :apprentice_left => <span class="badge warning">"No longer at the school"</span>
+    :employer_left => <span class="badge warning">"The employer has left"</span>
     :upcoming => <span class="badge primary">"Accepted"</span>
     :under_way => <span class="badge success">"Under way"</span>
     :finished => <span class="badge">"Finished"</span>
