@@ -79,6 +79,17 @@ test "a booked placement takes its weeks and its hours out of the other matches"
   })
 }
 
+test "a match that a booking interrupts doesn't say that it's over" with scenarios, test_tabs {
+  play(() => {
+    (school, volt, ann) = school_with_ann()
+    _ = place(ann, volt, school.post(volt, details("Houses", [40])), 6, 6)
+    _ = school.post(volt, details("Slow", [35, 0, 5]))
+    expect figures(ann.open_tab("/matches")) == [
+      "25 h; in 5 weeks; 12%; 5 of 40 h in week 1; Apr 11, 2027; you're booked until Apr 18, 2027, and could come back",
+    ]
+  })
+}
+
 test "a tie goes to the sooner, and closed, past or other trades' placements are left out"
     with scenarios {
   play(() => {
