@@ -90,6 +90,31 @@ test "a match that a booking interrupts doesn't say that it's over" with scenari
   })
 }
 
+test "a match says just when its weeks are the last, and just when coming back would help"
+    with scenarios, test_tabs {
+  set_time_limit(2m)
+  play(() => {
+    (school, volt, ann) = school_with_ann()
+    (first, length, motors) = (each(1..=6), each(1, 2), each(5, 25))
+    _ = place(ann, volt, school.post(volt, details("Houses", [40])), first, first + length - 1)
+    plant = school.post(volt, details("Plant", [0, 0, motors], length: 6))
+    tab = ann.open_tab("/matches/{plant.id}")
+    (from, to) = (chosen(tab, "From Monday"), chosen(tab, "To Sunday"))
+    has_later = any number in to + 1..=6 { not (first <= number < first + length) }
+    is_interrupted = has_later and motors * (to - from + 1) < 50
+    for path in ["/matches/{plant.id}", "/matches"] {
+      tab.visit(path)
+      expect tab.is_visible("the last week you can take") == not has_later
+      expect tab.has_text(css(".figures"), "could come back") == is_interrupted
+    }
+  })
+}
+
+// The number of the week that's in one of the form's selects.
+fn chosen(tab: BrowserTab, label: Str) -> Int {
+  (tab.value(label).to_int() else panic("not a week")) - week(0)
+}
+
 test "a tie goes to the sooner, and closed, past or other trades' placements are left out"
     with scenarios {
   play(() => {
