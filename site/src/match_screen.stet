@@ -3,7 +3,7 @@ import calls
 import ../../share/hours { hours_of, Mix, Tally }
 import ../../share/matching { Fit }
 import ../../src/applications
-import ../../src/matches
+import ../../src/matches { Match }
 import ./apply_form { ApplyForm }
 import ./forecast_chart { ForecastChart }
 import ./layout { Shell }
@@ -23,7 +23,7 @@ view MatchScreen(id: Text) at "/matches/{id}" in Shell {
   <div class="with-side">
     <div class="stack">
       if @found.fit is some(fit) {
-        <Forecast fit={fit} tallies={@prospect.tallies} weekly={@posting.terms.weekly}/>
+        <Forecast found={@found} fit={fit} tallies={@prospect.tallies}/>
       }
       <PostingCard posting={@posting}/>
     </div>
@@ -50,10 +50,12 @@ view MatchScreen(id: Text) at "/matches/{id}" in Shell {
   </div>
 }
 
-view Forecast(fit: Fit, tallies: [Tally], weekly: Mix) {
+view Forecast(found: Match, fit: Fit, tallies: [Tally]) {
+  weekly = found.posting.terms.weekly
+
   <div class="card stack">
     <h2>"What it would do for you"</h2>
-    <FitFigures fit={fit} weekly={weekly}/>
+    <FitFigures found={found} fit={fit} tallies={tallies}/>
     <ForecastChart fit={fit} tallies={tallies} weekly={weekly} is_tall={true}/>
     <ul class="list kinds">
       for i, tally in tallies if hours_of(weekly, tally.kind_id) > 0 {

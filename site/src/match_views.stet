@@ -1,13 +1,13 @@
 // What a match would do for an apprentice, at length and in brief.
-import ../../share/hours { Mix }
+import ../../share/hours { Tally }
 import ../../share/matching { Fit }
 import ../../src/matches { Match }
 import ./wording { end_of, hours_text, week_count }
 
 pub fn helps(found: Match) -> Bool { (found.fit?.useful_hours else 0) > 0 }
 
-pub view FitFigures(fit: Fit, weekly: Mix) {
-  live each_week = hours.total(weekly)
+pub view FitFigures(found: Match, fit: Fit, tallies: [Tally]) {
+  live each_week = hours.total(found.posting.terms.weekly)
 
   <dl class="figures">
     <div>
@@ -24,16 +24,20 @@ pub view FitFigures(fit: Fit, weekly: Mix) {
       <div>
         <dt>"Stops helping after"</dt>
         <dd>{end_of(helpful.last)}</dd>
-        <dd>
-          if helpful == fit.free {
-            "the last week you can take"
-          } else {
-            "week {fit.helpful_weeks} of {fit.free.length()}"
-          }
-        </dd>
+        <dd>{why_it_stops(found, fit, tallies)}</dd>
       </div>
     }
   </dl>
+}
+
+// A fit is for one run of free weeks, and the placement may go on after the booking that ends it.
+fn why_it_stops(found: Match, fit: Fit, tallies: [Tally]) -> Text {
+  is_cut_off = matching.helpful_weeks(tallies, found.posting.terms.weekly) > fit.helpful_weeks
+  match found.free.first_where(run => run.first > fit.free.last) {
+    some(next) if is_cut_off => "you're booked until {end_of(next.first - 1)}, and could come back"
+    none if fit.helpful_weeks == fit.free.length() => "the last week you can take"
+    else => "week {fit.helpful_weeks} of {fit.free.length()}"
+  }
 }
 
 // The three best matches. Each links to its screen under `path`.

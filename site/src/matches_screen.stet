@@ -76,7 +76,7 @@ view MatchCard(rank: Int, found: Match, tallies: [Tally]) {
         </hgroup>
         if found.has_applied { <span class="badge primary">"Applied"</span> }
       </div>
-      <FitFigures fit={fit} weekly={@posting.terms.weekly}/>
+      <FitFigures found={found} fit={fit} tallies={tallies}/>
     </div>
     <div class="chart">
       <ForecastChart fit={fit} tallies={tallies} weekly={@posting.terms.weekly}/>
