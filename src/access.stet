@@ -69,6 +69,7 @@ pub fn managed_placements(db: State, user: User) -> List<(Text, Placement)> {
 
 pub fn managed_placement(db: State, user: User, id: Str) -> Placement {
   claim succeeds == (db.placements.row(id) is some(posted) and manages(user, posted.employer_id))
+  claim if succeeds { db.placements.row(id) == result }
 
   saved = db.placements.get(id) else fail calls.not_found()
   if not (is_employer_of(user, saved) or has_role(user, :coordinator)) { fail calls.not_found() }
@@ -76,6 +77,10 @@ pub fn managed_placement(db: State, user: User, id: Str) -> Placement {
 }
 
 pub fn own_placement(db: State, user: User, id: Str) -> Placement {
+  claim succeeds
+    == (user.role == Role.employer.rank() and db.placements.row(id)?.employer_id == user.id)
+  claim if succeeds { db.placements.row(id) == result }
+
   saved = managed_placement(db, user, id)
   if not is_employer_of(user, saved) {
     fail calls.forbidden("Only its employer can edit or reopen a posting.")
@@ -121,6 +126,7 @@ pub fn placement_to_apply_for(db: State, user: User, id: Str) -> Placement {
   claim succeeds
     == (db.placements.row(id) is some(posted)
       and db.enrollments.row(user.id)?.program_id == posted.program_id)
+  claim if succeeds { db.placements.row(id) == result }
 
   enrollment = db.enrollments.get(user.id) else fail calls.forbidden("This is for apprentices.")
   saved = db.placements.get(id) else fail calls.not_found()
@@ -165,6 +171,8 @@ pub fn application(db: State, user: User, id: Str, step: Step) -> Application {
       :withdraw => user.id == made.apprentice_id
       :end => user.id == made.apprentice_id or manages(user, made.employer_id)
     })
+
+  claim if succeeds { db.applications.row(id) == result }
 
   saved = db.applications.get(id) else fail calls.not_found()
   if party(user, saved) is :outsider { fail calls.not_found() }
@@ -229,6 +237,12 @@ pub data Records { credit: Mix, timesheets: Map<Week, Timesheet> }
 // All that has been recorded is for the apprentice themselves, and for coordinators.
 pub fn records(db: State, user: User, apprentice_id: Str) -> Records {
   claim succeeds == (user.id == apprentice_id or user.role == Role.coordinator.rank())
+  claim if succeeds {
+    result.credit == (counting.credit(db, apprentice_id)?.hours else [])
+      and (every week: Week {
+        result.timesheets.get(week) == counting.timesheet(db, apprentice_id, week)
+      })
+  }
 
   if not is_self_or_coordinator(user, apprentice_id) { fail calls.not_found() }
   read_records(db, private_rows.read_as(apprentice_id))
