@@ -37,6 +37,7 @@ Which dates a week's number stands for, a posting's total of weekly hours, passi
 Proved of every change that the server can make, and also checked as each is saved:
 - No apprentice holds two placements in the same week. That's proved of the whole table, and rows that a release without this rule saved are checked before the server starts.
 - Only the apprentice applies, for weeks of an open placement in their own program, and only its employer accepts. Accepted weeks can only be cut short or canceled.
+- Nobody applies for a week that has begun, or is accepted for one that's over. Only a coordinator cuts a week that has begun.
 - Only a coordinator records hours, and only for past weeks that the apprentice held. They're saved as that apprentice's own. A recorded week is never cut from its placement.
 - Only its employer changes what a posting says, and its weeks and hours stay fixed while an application stands.
 - Only a coordinator changes programs and who is in them. A program in use keeps its kinds of work, and an apprentice who has credit or a standing application stays in theirs.
@@ -46,7 +47,7 @@ That only a coordinator sets someone else's name is checked as each change is sa
 
 It's proved that disabling someone, or giving them any role but employer, closes all their postings. That none is posted or reopened afterward is only tested.
 
-A server that refused everything would keep those rules too. That valid requests are accepted is only tested, and so are the deadlines for applying, accepting and canceling. src/model.tests compares both with a plain model, on generated steps.
+A server that refused everything would keep those rules too. That valid requests are accepted is only tested. src/model.tests compares the server with a plain model, on generated steps.
 
 ### Who sees what
 Only two functions can open an apprentice's saved hours. It's proved that they answer just that apprentice, a coordinator or, for the amounts alone, an employer who has a waiting or accepted application from them.

@@ -291,6 +291,13 @@ pub State is saved_state.Stored {
     kept_records = tx.keeps_rule("a recorded week stays in its placement", records_stay)
     proved require kept_records
 
+    past_stays = applications.all_changes(before.applications, (_, earlier, edited) => {
+      state_rules.keeps_the_past(weeks.current(tx.now), tx.role, earlier, edited)
+    })
+
+    kept_past = tx.keeps_rule("it's too late to accept or cut those weeks", past_stays)
+    proved require kept_past
+
     has_room = applications.all_changes(before.applications, (_, earlier, edited) => {
       state_rules.has_room_for_application(before, weeks.current(tx.now), earlier, edited)
     })

@@ -234,6 +234,30 @@ test "a recorded week stays in its placement" {
     == "a recorded week stays in its placement"
 }
 
+test "nobody is placed in a week that's over, and only a coordinator cuts one that has begun" {
+  (rule, party) = ("it's too late to accept or cut those weeks", each("ann", "volt"))
+  expect broken_by(party, db => db.applications.put("held", anns(5, 10, :accepted))) == ""
+  expect broken_by(party, db => db.applications.put("held", anns(5, 9, :accepted))) == rule
+
+  for (first, if_late) in [(9, rule), (10, "")] {
+    var before = sample()
+    before.applications.put("held", anns(first, 12, :pending))
+    expect broken_from(
+      before,
+      "volt",
+      db => db.applications.put("held", anns(first, 12, :accepted)),
+    ) == if_late
+  }
+
+  for (first, if_begun) in [(10, rule), (11, "")] {
+    var before = sample()
+    before.applications.put("held", anns(first, 12, :accepted))
+    canceled = anns(first, 12, :canceled)
+    expect broken_from(before, party, db => db.applications.put("held", canceled)) == if_begun
+    expect broken_from(before, "carol", db => db.applications.put("held", canceled)) == ""
+  }
+}
+
 test "nobody goes on adding applications without limit" {
   rule = "nobody goes on adding rows without limit"
   var before = sample()  // which has two that haven't begun

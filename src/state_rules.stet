@@ -64,6 +64,21 @@ pub fn keeps_recorded_weeks(after: State, was: Application, made: Application) -
   })
 }
 
+// Nobody is placed in a week that's over. And a week that has begun may have been worked, so only
+// a coordinator can take it away, after which it could never be recorded.
+pub fn keeps_the_past(
+  this_week: Week,
+  rank: Int,
+  earlier: Application?,
+  edited: Application?,
+) -> Bool {
+  was = earlier else return true
+  made = edited else return false
+  if was.status is not :accepted { return made.status is not :accepted or made.weeks.first >= this_week }
+  if rank >= Role.coordinator.rank() or was.weeks.first > this_week { return true }
+  made.status is :accepted and made.weeks.last >= min(was.weeks.last, this_week)
+}
+
 // A new row has to be for the weeks ahead, or it wouldn't count toward the limit.
 pub fn has_room_for_application(
   before: State,
