@@ -1,3 +1,4 @@
+import tasks
 import test_tabs { css, open_tab }
 import server/scenarios { TestClient, anonymous, becomes_true, checkpoint }
 import ./account { joined, mailed_code, signed_in }
@@ -50,6 +51,26 @@ test "a coordinator can disable another, even the first, but not themselves" wit
     ann.send(Server.people.set_disabled(id_of(ann, "admin"), true))
     expect first.send(Server.people.list()) fails e and e.kind is :signed_out
     expect ann.send(Server.people.set_disabled(ann_id, true)) fails e and e.kind is :forbidden
+  })
+}
+
+test "of two coordinators who remove each other at once, one is left" with scenarios {
+  play(() => {
+    ((ann, ann_id), admin) = (invited("ann", :coordinator), signed_in("admin"))
+    (senders, targets) = ([ann, copy admin], [id_of(admin, "admin"), ann_id])
+    demoting = Edit.of(Position { role: :coordinator }, Position { role: :employer })
+    is_disabling = each(true, false)
+    simulate(only: [], () => {
+      replies = tasks.map_index(2, i => if is_disabling {
+        senders[i].post_call(Server.people.set_disabled(targets[i], true))
+      } else {
+        senders[i].post_call(Server.people.set_position(targets[i], demoting))
+      })
+
+      expect replies.count(reply => reply.status() == 200) == 1
+    })
+
+    expect senders.count(it => it.post_call(Server.people.list()).status() == 200) == 1
   })
 }
 
