@@ -5,15 +5,19 @@ The brief leaves these open. Each says what the app does for now.
 
 1. **Do hours that are booked, but not yet worked, count against a match?** Yes. The app recommends the *next* employer, so it assumes that each accepted week gives what was posted, until the coordinator records what it really gave. Only recorded hours count as done.
 2. **Is a placement ranked by its total of useful hours, or by how much of its everyday work is useful?** The brief says both. The total comes first, and an apprentice can switch to the share.
-3. **For how long does applying show an apprentice's hours to an employer?** Until the application is withdrawn, declined or canceled. An employer who has had the apprentice goes on seeing their totals.
+3. **For how long does applying show an apprentice's hours to an employer?** Until the application is withdrawn, declined or canceled. So one that's never answered goes on showing them, even after it's too late to accept or the apprentice has left. An employer who has had the apprentice goes on seeing their totals.
 4. **May two part-time placements share a week?** No. Any shared week is an overlap.
 5. **Are whole hours enough, and is 60 a fair limit for a week?** Both are assumed, for what's posted and for what's recorded.
-6. **May an applicant's employer see the hours that they've booked elsewhere?** Yes, as a total for each kind of work, and whether the weeks that they asked for have been taken. An employer who keeps watching those totals can tell what each change added.
+6. **May an applicant's employer see the hours that they've booked elsewhere?** Yes, as a total for each kind of work, and whether the weeks that they asked for have been taken. An employer who keeps watching those totals can tell what each change added, such as a rival's placement or one week's record. They could be shown only the hours that are still to find, which would tell them less.
+7. **Should a placement that another booking interrupts be ranked by all of its free weeks?** It's ranked by its best unbroken run, since that's what one application can ask for. So a one-week booking in the middle can halve its useful hours. The match says when the apprentice could come back.
+8. **Should a coordinator be able to take a posting down for good?** Not for now. Its employer can reopen it, unless they're disabled or given another role. And an apprentice of its program who has its address can still read it while it's closed.
+9. **May an employer rewrite a posting that someone has applied for?** Yes, all but its weeks and hours. That includes the pay, and the title and company that the logbook shows for past weeks. Nobody is told, and the old words aren't kept.
+10. **Are 200 applications, 200 postings and 5,000 saves a day enough for one person?** They're assumed to be. Without such limits, one account could make other people's screens fail. Anyone may join, and nothing limits the number of accounts.
 
 ## Rules that always hold
 ### Who may see and do what
 - **A newcomer** has joined and is waiting for a role. They see nothing but their own account.
-- **An apprentice** is in one program. They see their own hours and applications, and their program's open placements. They apply, withdraw, and cancel or shorten their own placements.
+- **An apprentice** is in one program. They see their own hours and applications, and their program's placements, of which only the open ones are listed. They apply, withdraw, and cancel or shorten their own placements.
 - **An employer** sees the programs. They post, edit and close their own placements, answer the applications to those, and cancel or shorten what they've accepted.
 - **A coordinator** sets up programs, gives out roles and records hours. They see everything, and can close any posting and cancel or shorten any placement. They can't apply or accept for anyone.
 - Nobody is mailed about an application that they can no longer see.

@@ -59,6 +59,8 @@ That each route gets its rows from those functions, and that no reply gives a se
 - When they worked those hours, and what they've agreed with a rival, as seen by employers who do have one.
 - A member's email address, as seen by an employer and by a visitor.
 
+Another checks that someone whose role has changed is mailed only what their screens would still show them.
+
 Everything else is only tested, including the screens and the mail.
 
 ## Reading the code
