@@ -74,7 +74,10 @@ pub fn keeps_the_past(
 ) -> Bool {
   was = earlier else return true
   made = edited else return false
-  if was.status is not :accepted { return made.status is not :accepted or made.weeks.first >= this_week }
+  if was.status is not :accepted {
+    return made.status is not :accepted or made.weeks.first >= this_week
+  }
+
   if rank >= Role.coordinator.rank() or was.weeks.first > this_week { return true }
   made.status is :accepted and made.weeks.last >= min(was.weeks.last, this_week)
 }
