@@ -1,25 +1,18 @@
 # Notes
 
 ## Open questions
-The brief leaves these open. Each says what the app does for now.
+Each says what the app does for now.
 
-1. **Do hours that are booked, but not yet worked, count against a match?** Yes. The app recommends the *next* employer, so it assumes that each accepted week gives what was posted, until the coordinator records what it really gave. Only recorded hours count as done.
-2. **Is a placement ranked by its total of useful hours, or by how much of its everyday work is useful?** The brief says both. The total comes first, and an apprentice can switch to the share.
-3. **For how long does applying show an apprentice's hours to an employer?** Until the application is withdrawn, declined or canceled. So one that's never answered goes on showing them, even after it's too late to accept or the apprentice has left. An employer who has had the apprentice goes on seeing their totals.
-4. **May two part-time placements share a week?** No. Any shared week is an overlap.
-5. **Are whole hours enough, and is 60 a fair limit for a week?** Both are assumed, for what's posted and for what's recorded.
-6. **May an applicant's employer see the hours that they've booked elsewhere?** Yes, as a total for each kind of work, and whether the weeks that they asked for have been taken. An employer who keeps watching those totals can tell what each change added, such as a rival's placement or one week's record. They could be shown only the hours that are still to find, which would tell them less.
-7. **Should a placement that another booking interrupts be ranked by all of its free weeks?** It's ranked by its best unbroken run, since that's what one application can ask for. So a one-week booking in the middle can halve its useful hours. The match says when the apprentice could come back.
-8. **Should a coordinator be able to take a posting down for good?** Not for now. Its employer can reopen it, unless they're disabled or given another role. And an apprentice of its program who has its address can still read it while it's closed.
-9. **May an employer rewrite a posting that someone has applied for?** Yes, all but its weeks and hours. That includes the pay, and the title and company that the logbook shows for past weeks. Nobody is told, and the old words aren't kept.
-10. **Are 200 applications, 200 postings and 5,000 saves a day enough for one person?** They're assumed to be. Without such limits, one account could make other people's screens fail. Anyone may join, and nothing limits the number of accounts.
+1. **May an apprentice read a posting that's taken down, if their application was withdrawn, declined, canceled or lapsed?** Yes. They "have applied for it", and their list of applications names it anyway.
+2. **Should taking a posting down keep its employer from posting the same job again?** It doesn't. The new posting is open until a coordinator takes that down too, or disables the employer.
+3. **Are the names around a posting part of what it says?** No. Its employer can still change their own name, and a coordinator can still rename its program or a kind of work, while an application stands.
 
 ## Rules that always hold
 ### Who may see and do what
 - **A newcomer** has joined and is waiting for a role. They see nothing but their own account.
 - **An apprentice** is in one program. They see their own hours and applications, and their program's placements, of which only the open ones are listed. They apply, withdraw, and cancel or shorten their own placements.
 - **An employer** sees the programs. They post, edit and close their own placements, answer the applications to those, and cancel or shorten what they've accepted.
-- **A coordinator** sets up programs, gives out roles and records hours. They see everything, and can close any posting and cancel or shorten any placement. They can't apply or accept for anyone.
+- **A coordinator** sets up programs, gives out roles and records hours. They see everything, and can close, take down or release any posting, and cancel or shorten any placement. They can't apply or accept for anyone.
 - Nobody is mailed about an application that they can no longer see.
 
 ### Hours
@@ -28,15 +21,23 @@ The brief leaves these open. Each says what the app does for now.
 - Only a coordinator records or corrects hours.
 - A week is recorded only once it's over, and only if the apprentice held a placement in it.
 - No week is counted twice, and a recorded week is never cut out of its placement.
-- An employer sees the hours of only those apprentices who have applied to them. No apprentice sees another's.
-- Even then, an employer sees only the totals. They never see the logbook, or an application to another employer.
+- An employer sees an apprentice's hours only through an application to them that stands. No apprentice sees another's.
+- Even then, an employer sees only the totals for each kind of work, recorded and booked anywhere, and whether the weeks that were asked for have been taken. They never see the logbook, or an application to another employer.
 
 ### Placements
-- An apprentice never holds two placements in the same week.
+- An apprentice never holds two placements in the same week, even part-time ones.
 - Nobody is placed unless they applied and the placement's own employer accepted.
 - An application is for weeks that its placement offers, in the apprentice's own program. Its weeks can be cut short, but never moved or stretched.
-- The weeks and hours that an apprentice has applied for don't change under them.
-- Only its employer changes what a posting says.
+- An application **stands** if it was accepted and hasn't been canceled, even once it's finished, or if it's unanswered and hasn't lapsed.
+- An unanswered application **lapses** as its first week ends. It then counts as a withdrawn one does, and can't be accepted, declined or withdrawn.
+
+### Postings
+- Only its employer changes what a posting says: its title, company, place, "About the work", weeks and hours.
+- Nothing that a posting says changes while an application for it stands.
+- Applying is refused if any of that has changed since the apprentice's screen showed it.
+- Only a coordinator takes a posting down, or releases it. No edit lifts it, and nor does any change to its employer's account or role.
+- A posting that's taken down is in no ranking, and nobody can apply for it, be accepted for it or reopen it.
+- Only its employer, coordinators and apprentices who have applied for it can read a posting that's taken down.
 
 ### Programs
 - Only a coordinator changes a program, or who is in it.
@@ -46,14 +47,24 @@ The brief leaves these open. Each says what the app does for now.
 ## Other rules that a user would notice
 - A week runs from Monday to Sunday, and turns at midnight UTC.
 - An apprentice applies for a run of whole weeks inside a placement, starting next Monday at the earliest. The employer can accept until the first of those weeks is over.
-- A match is worked out over one unbroken run of the apprentice's free weeks: the earliest of those that give the most useful hours.
+- Hours are whole numbers, and a week has at most 60, whether they're posted or recorded.
+- Booked hours count against a match. Each accepted week is taken to give what was posted, until the coordinator records what it really gave. Only recorded hours count as done.
+- A match is worked out over one unbroken run of the apprentice's free weeks: the earliest of those that give the most useful hours. If a booking interrupts it, it says when they could come back.
+- Matches are ranked by their total of useful hours, and an apprentice can switch to their everyday fit.
 - A posting starts within two years and runs for up to four. It's closed if its employer is disabled or given another role.
+- An employer can reopen a closed posting, even one that a coordinator closed. An apprentice of its program can still read it by its address.
+- The edit screen says when a posting is fixed, and to close it and post a new one. It can still be closed, reopened, or saved with nothing changed.
+- Any posting can be taken down, even one that's closed or expired. Those who can read it see that the school took it down, as does each application for it.
+- While a posting is down, its unanswered applications are on hold. They still stand and can be declined or withdrawn, but aren't counted as waiting. Its accepted placements go on, and its employer can edit it under the usual rules.
+- Releasing a posting leaves it closed, and its unanswered applications are waiting again if there's still time. Neither taking down nor releasing sends mail.
+- A lapsed application is listed under "Past", as "Too late to accept".
 - A coordinator can credit an apprentice with hours from before or outside the app. They count like any others.
 - An apprentice may apply to several employers for the same weeks, and the first to accept has them. They can have only one application waiting for each placement.
 - Of two matches with the same useful hours, the one that gives them sooner ranks higher. "Everyday fit" is the share of the first week's hours that would count.
 - A recorded week may have any of the program's kinds of work, whatever was posted, or no hours at all. A coordinator can correct or erase it later.
 - The apprentice or the employer can cut only the weeks that haven't begun. A coordinator can also cut past weeks, back to the last one that's recorded.
 - The employer is mailed about a new application, and the apprentice about the answer. Both are mailed if someone else cancels or shortens their placement.
-- An apprentice can have 200 applications for weeks that haven't begun, whatever became of them. An employer can have 200 postings that haven't expired, open or closed. One account can make 5,000 saves in a day.
+- An apprentice can have 200 applications for weeks that haven't begun, whatever became of them. An employer can have 200 postings that haven't expired, open or closed. One account can make 5,000 saves in a day. Anyone may join, and nothing limits the number of accounts.
 - An apprentice whose account is disabled has left. Their hours and placements stay, and nobody can accept them.
 - An application that's waiting says so if its apprentice or its employer has left. It's waiting again if they come back in time.
+- For an apprentice who has no placement this week, the roster gives the company and the starting Monday of their next one, if there is one. That includes those who have finished or left.
