@@ -1,9 +1,13 @@
-import calls { Edit }
+import calls { Edit, Seen }
 import test_tabs { BrowserTab, css }
 import server/scenarios { TestClient, wait }
+import ./inbox
 import ./main { play }
 import ./programs { Outline }
-import ./school { apply_for, details, electrician, employer, place, School, user_id, week }
+import ./school {
+  apply_for, details, electrician, employer, place, rewriting, School, user_id, week,
+  wireman_paying, wireman_posted,
+}
 
 // Ann has too much wiring, and needs 70 hours of conduit and 50 of motors.
 fn school_with_ann() -> (School, TestClient, TestClient) {
@@ -202,6 +206,27 @@ test "an apprentice whose screen is behind is told that the terms have changed"
     wait(10s)
     expect tab.has_text(css("body"), "The employer has changed this placement's weeks or hours.")
     expect tab.is_visible("You'd still have 30 h to find")
+  })
+}
+
+test "an apprentice whose screen shows the old pay is told, and can apply for the new"
+    with scenarios, test_tabs {
+  play(() => {
+    (school, volt, job) = wireman_posted()
+    (ann, bob) = (school.apprentice("ann"), school.apprentice("bob"))
+    ann.send(Server.applications.withdraw(Seen.of(apply_for(ann, job, 1, 10))))
+    tab = bob.open_tab("/matches/{job.id}")
+    tab.set_network(:late_request(2s))
+    tab.click("Send application")
+    _ = volt.send(rewriting(job, wireman_paying("$15 an hour")))
+    wait(10s)
+    expect bob.send(Server.inbox.sent(none)).cards.is_empty()
+    expect tab.has_text(css("body"), "The employer has changed this posting.")
+    expect tab.is_visible("$15 an hour")
+
+    tab.set_network(:ok)
+    tab.click("Send application")
+    expect bob.send(Server.inbox.sent(none)).cards.map(it => it.stage) == [:waiting]
   })
 }
 

@@ -1,12 +1,17 @@
 import tasks
 import test_tabs { css }
-import server/scenarios { wait }
+import server/scenarios { TestClient, wait }
 import ../share/hours { KindHours, mix }
 import ../share/weeks { span }
+import ./account { signed_in }
+import ./logbook
 import ./main { play }
 import ./people { Position }
 import ./roles { Role }
-import ./school { details, employer, School, user_id, week }
+import ./school {
+  accepting, apply_for, details, employer, rewriting, School, user_id, week, wireman,
+  wireman_paying, wireman_posted,
+}
 
 test "a posting starts on the Monday of the day that's chosen" with scenarios {
   play(() => {
@@ -109,6 +114,54 @@ test "only its employer edits a posting, though the coordinator can close it" wi
     expect school.coordinator.send(Server.placements.reopen(id)) fails e and e.kind is :forbidden
     expect volt.send(renaming).description.title == "Flats"
     expect volt.send(Server.placements.one(id)).availability is :closed
+  })
+}
+
+test "a posting's words are fixed by an application, even once its placement has finished"
+    with scenarios {
+  play(() => {
+    (school, volt, job) = wireman_posted()
+    made = apply_for(school.apprentice("ann"), job, 1, 10)
+    expect_fixed(volt, job)
+    volt.send(Server.placements.close(job.id))
+    volt.send(Server.placements.reopen(job.id))
+    volt.send(accepting(made))
+
+    wait(168h * 20)
+    expect_fixed(signed_in("volt"), job)
+    expect signed_in("ann")
+        .send(Server.logbook.of(none)).entries
+        .map(it => "{it.placement} at {it.company}")
+      == List.filled(10, Text("Wireman at Volt"))
+  })
+}
+
+fn expect_fixed(volt: TestClient, job: Posting) {
+  for description in [
+    Description { ..job.description, about: "$15 an hour" },
+    Description { ..job.description, title: "Helper" },
+    Description { ..job.description, company: "Ohm" },
+    Description { ..job.description, location: "200 miles north" },
+  ] {
+    expect volt.send(rewriting(job, Details { ..wireman(), description })) fails e
+      and e.message.contains("Someone has applied")
+  }
+
+  expect volt.send(rewriting(job, wireman())) == wireman()
+}
+
+test "the edit screen says that a posting is fixed before anyone types" with scenarios, test_tabs {
+  play(() => {
+    (school, volt, job) = wireman_posted()
+    tab = volt.open_tab("/placements/edit/{job.id}")
+    expect tab.count(css(".alert")) == 0
+    _ = apply_for(school.apprentice("ann"), job, 1, 10)
+    tab.reload()
+    expect tab.texts(css(".alert")) == [
+      "Someone has applied, so nothing in this posting can be changed. To offer something else, close it and post a new one.",
+    ]
+    tab.click("Save")
+    expect tab.address() == "/placements/{job.id}"
   })
 }
 

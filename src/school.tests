@@ -59,6 +59,39 @@ pub fn School.post(self, by_employer: TestClient, posted: Details) -> Posting {
   by_employer.send(Server.placements.one(id))
 }
 
+pub fn wireman() -> Details {
+  Details {
+    ..details("Wireman", [40], length: 12),
+    description: Description {
+      title: "Wireman",
+      company: "Volt",
+      location: "Downtown",
+      about: "$24 an hour",
+    },
+  }
+}
+
+// Returns a school whose program only requires 1,000 hours of wiring, Volt, and Volt's posting.
+pub fn wireman_posted() -> (School, TestClient, Posting) {
+  coordinator = signed_in("admin")
+  wiring = Outline { name: "Wireman", kinds: [Kind { id: 1, name: "Wiring", required: 1_000 }] }
+  school = School { program_id: coordinator.send(Server.programs.add(wiring)), coordinator }
+  volt = employer("volt")
+  job = school.post(volt, wireman())
+  (school, volt, job)
+}
+
+// The call that changes the posting from `wireman()`.
+pub fn rewriting(job: Posting, edited: Details) -> ExportCall<Details> {
+  Server.placements.update(job.id, Edit.of(wireman(), edited))
+}
+
+pub fn wireman_paying(pay: Str) -> Details {
+  var edited = wireman()
+  edited.description.about = pay
+  edited
+}
+
 pub fn School.credit(self, apprentice: TestClient, amounts: [Int]) {
   saved = apprentice.send(Server.logbook.of(none)).credit
   _ = @coordinator.send(
