@@ -230,6 +230,43 @@ test "an apprentice whose screen shows the old pay is told, and can apply for th
   })
 }
 
+test "nobody applies for anything but what their screen showed, whichever field is edited"
+    with scenarios, test_tabs {
+  set_time_limit(2m)
+  play(() => {
+    (school, volt, job) = wireman_posted()
+    bob = school.apprentice("bob")
+    (bobs, volts) = (bob.open_tab("/matches/{job.id}"), volt.open_tab("/placements/edit/{job.id}"))
+    edits = [
+      ("Title", "Helper"),
+      ("Company", "Ohm"),
+      ("Where", "200 miles north"),
+      ("About the work", "$15 an hour"),
+      ("Starts in the week of", "2027-03-01"),
+      ("Number of weeks", "13"),
+      ("Wiring", "39"),
+    ]
+    expect volts.count(css("main input, main textarea")) == edits.size
+    (label, typed) = edits[each(0..edits.size)]
+    volts.type(label, typed)
+
+    // The edit either overtakes his application, or reaches his screen just before he presses.
+    if each(true, false) {
+      bobs.set_network(:late_request(2s))
+      bobs.click("Send application")
+      volts.click("Save")
+    } else {
+      volts.click("Save")
+      wait(5s)
+      bobs.click("Send application")
+    }
+
+    wait(10s)
+    expect volts.address() == "/placements/{job.id}"
+    expect bob.send(Server.inbox.sent(none)).cards.is_empty()
+  })
+}
+
 test "after an application lapses, the apprentice can apply from next Monday on"
     with scenarios, test_tabs {
   play(() => {

@@ -267,12 +267,12 @@ pub State is saved_state.Stored {
     kept_postings = tx.keeps_rule("only its employer changes what a posting says", by_employer)
     proved require kept_postings
 
-    terms_stay = placements.all_changes(before.placements, (id, earlier, edited) => {
-      earlier is none or earlier?.terms == edited?.terms or not before.has_applicants(id)
+    offers_stay = placements.all_changes(before.placements, (id, earlier, edited) => {
+      state_rules.says_the_same(earlier, edited) or not before.has_applicants(id)
     })
 
-    kept_terms = tx.keeps_rule("what was applied for doesn't change", terms_stay)
-    proved require kept_terms
+    kept_offers = tx.keeps_rule("what was applied for doesn't change", offers_stay)
+    proved require kept_offers
 
     in_order = applications.all_changes(before.applications, (_, earlier, edited) => {
       made = edited else return false

@@ -55,6 +55,15 @@ fn sample() -> State {
   db
 }
 
+// The sample with one application, whose id is "only", and no hours of Ann's.
+fn sample_with_only(made: Application) -> State {
+  var db = sample()
+  for id in db.applications.all().keys() { db.applications.remove(id) }
+  db.timesheets.remove(("ann", 7))
+  db.applications.insert("only", made)
+  db
+}
+
 table role_of(user_id: Str) -> Role {
   "carol"          => :coordinator
   "volt" or "watt" => :employer
@@ -102,7 +111,9 @@ test "only its employer changes what a posting says" {
     description: Description { title: "Flats", company: "Volt" },
   }
 
-  expect broken_by("volt", db => db.placements.put(each("houses", "new"), renamed)) == ""
+  unclaimed = sample_with_only(anns(13, 20, :withdrawn))
+  expect broken_from(unclaimed, "volt", db => db.placements.put(each("houses", "new"), renamed))
+    == ""
   expect broken_by(each("watt", "carol"), db => db.placements.put(each("houses", "new"), renamed))
     == rule
   expect broken_by("watt", db => db.placements.put("houses", Placement {
@@ -152,13 +163,30 @@ test "saved hours belong to their apprentice" {
 }
 
 test "what was applied for doesn't change" {
-  thinner = Placement {
-    ..volts_placement(),
-    terms: Terms { weeks: span(5, 30), weekly: mix([30]) },
+  was = volts_placement()
+  edited = each(
+    Placement { ..was, terms: Terms { ..was.terms, weekly: mix([30]) } },
+    Placement { ..was, terms: Terms { ..was.terms, weeks: span(5, 31) } },
+    Placement { ..was, description: Description { ..was.description, title: "Flats" } },
+    Placement { ..was, description: Description { ..was.description, company: "Watt" } },
+    Placement { ..was, description: Description { ..was.description, location: "North" } },
+    Placement { ..was, description: Description { ..was.description, about: "Unpaid" } },
+  )
+
+  rule = "what was applied for doesn't change"
+  for (made, broken) in [
+    (anns(5, 8, :accepted), rule),
+    (anns(10, 12, :pending), rule),
+    (anns(10, 12, :declined), ""),
+    (anns(10, 12, :withdrawn), ""),
+    (anns(10, 12, :canceled), ""),
+  ] {
+    expect broken_from(sample_with_only(made), "volt", db => db.placements.put("houses", edited))
+      == broken
   }
 
-  expect broken_by("volt", db => db.placements.put("houses", thinner))
-    == "what was applied for doesn't change"
+  expect broken_by("volt", db => db.placements.put("houses", Placement { ..was, is_open: false }))
+    == ""
 }
 
 test "the apprentice applies, and the employer answers" {

@@ -23,6 +23,12 @@ pub fn may_change_placement(
   is_theirs and was.employer_id == user_id and was.program_id == placement.program_id
 }
 
+// This names what may differ, so a field that's added to a posting later is fixed too.
+pub fn says_the_same(earlier: Placement?, edited: Placement?) -> Bool {
+  was = earlier else return true
+  edited is some(posted) and posted == Placement { ..was, is_open: posted.is_open }
+}
+
 pub fn may_apply(before: State, user_id: Str, made: Application) -> Bool {
   placement = before.placements.get(made.placement_id) else return false
   made.apprentice_id == user_id
