@@ -39,9 +39,11 @@ Proved of every change that the server can make, and also checked as each is sav
 - Only the apprentice applies, for weeks of an open placement in their own program, and only its employer accepts. Accepted weeks can only be cut short or canceled.
 - Nobody applies for a week that has begun, or is accepted for one that's over. Only a coordinator cuts a week that has begun.
 - Only a coordinator records hours, and only for past weeks that the apprentice held. They're saved as that apprentice's own. A recorded week is never cut from its placement.
-- Only its employer changes what a posting says, and its weeks and hours stay fixed while an application stands.
+- Only its employer changes what a posting says, and none of it changes while an application stands.
 - Only a coordinator changes programs and who is in them. A program in use keeps its kinds of work, and an apprentice who has credit or a standing application stays in theirs.
 - No application or posting is added for someone who already has 200 for the weeks ahead.
+
+It's proved that applying is refused unless the posting's words, weeks and hours are the ones that the page sent. That the page sends what it showed is only tested.
 
 That only a coordinator sets someone else's name is checked as each change is saved, and isn't proved.
 

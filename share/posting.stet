@@ -10,3 +10,6 @@ pub data Description { title: Name, company: Name, location: Place = "", about: 
 
 // The part that an apprentice plans by: when it runs, and the hours of each kind in every week.
 pub data Terms { weeks: Span, weekly: WeeklyMix }
+
+// All that a posting says, which is what an apprentice applies for.
+pub data Offer { description: Description, terms: Terms }

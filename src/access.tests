@@ -12,7 +12,7 @@ import ./people { id_of, invited, Position }
 import ./placements { Posting }
 import ./programs { Outline }
 import ./school {
-  apply_for, details, electrician, employer, place, recording, School, slot, user_id, week,
+  apply_for, as_seen, details, electrician, employer, place, recording, School, slot, user_id, week,
 }
 import ./timesheets { Sheet, Slot }
 import ./inbox
@@ -133,7 +133,7 @@ fn agree(
   reply: Str,
 ) {
   wanted = span(week(first), week(first + 1))
-  id = apprentice.send(Server.applications.apply(job.id, Seen.of(job.terms), wanted, note))
+  id = apprentice.send(Server.applications.apply(job.id, as_seen(job), wanted, note))
   boss.send(
     Server.applications.accept(Seen.of(Agreement { id, weeks: wanted, status: :pending }), reply)
   )

@@ -1,7 +1,7 @@
 // Applying for a placement, and answering an application.
 import calls { Seen }
 import server/backend { Tx, User }
-import ../share/posting { Note, Terms }
+import ../share/posting { Note, Offer }
 import ../share/weeks { Span, Week }
 import ./access
 import ./news
@@ -21,18 +21,24 @@ export mutation apply(
   edit db: State,
   edit tx: Tx,
   placement_id: Text,
-  seen: Seen<Terms>,
+  seen: Seen<Offer>,
   wanted: Span,
   note: Note,
 ) -> Text {
+  claim if succeeds {
+    (old db).placements.row(placement_id) is some(posted)
+      and posted.description == seen.value.description
+      and posted.terms == seen.value.terms
+  }
+
   placement = access.placement_to_apply_for(db, user, placement_id)
   if not placement.is_open {
     fail calls.invalid("This placement is no longer taking applications.")
   }
 
   seen.check_unchanged(
-    placement.terms,
-    "The employer has changed this placement's weeks or hours. Look it over, and apply again if it still suits you.",
+    placement.offer(),
+    "The employer has changed this posting. Look it over, and apply again if it still suits you.",
   )
 
   this_week = weeks.current(tx.now)

@@ -204,7 +204,7 @@ test "an apprentice whose screen is behind is told that the terms have changed"
     tab.click("Send application")
     _ = volt.send(Server.placements.update(id, Edit.of(posted, details("Plant", [38, 0, 2]))))
     wait(10s)
-    expect tab.has_text(css("body"), "The employer has changed this placement's weeks or hours.")
+    expect tab.has_text(css("body"), "The employer has changed this posting.")
     expect tab.is_visible("You'd still have 30 h to find")
   })
 }

@@ -136,13 +136,13 @@ export mutation update(
     terms: terms_from(trade, details),
   }
 
-  if edited.terms != saved.terms {
-    if db.has_applicants(id) {
-      fail calls.invalid(
-        "Someone has applied for these weeks and hours, so they can't be changed. Close this posting and post a new one."
-      )
-    }
+  if edited != saved and db.has_applicants(id) {
+    fail calls.invalid(
+      "Someone has applied for this posting, so it can't be changed. Close it and post a new one."
+    )
+  }
 
+  if edited.terms != saved.terms {
     this_week = weeks.current(tx.now)
     check_dates(edited.terms.weeks, this_week)
     if saved.terms.weeks.last <= this_week { check_has_room(db, user.id, this_week) }

@@ -1,7 +1,7 @@
 // The rows that the server saves, and the indexes that find them.
 import server/store
 import ../share/hours { Mix, WeeklyMix }
-import ../share/posting { Description, Note, Terms }
+import ../share/posting { Description, Note, Offer, Terms }
 import ../share/program { Kinds, Name }
 import ../share/weeks { Span }
 
@@ -34,6 +34,8 @@ pub data Placement {
   terms: Terms,
   is_open: Bool,
 }
+
+pub fn Placement.offer(self) -> Offer { Offer { description: @description, terms: @terms } }
 
 pub data PlacementIndexes { employer: store.Index<Text>, program: store.Index<Text> }
 

@@ -2,7 +2,7 @@
 import calls { Edit, ExportCall, Seen }
 import server/scenarios { TestClient }
 import ../share/hours { mix }
-import ../share/posting { Description }
+import ../share/posting { Description, Offer }
 import ../share/program { Kind }
 import ../share/weeks { span, Week }
 import ./account { signed_in }
@@ -99,9 +99,13 @@ pub fn School.credit(self, apprentice: TestClient, amounts: [Int]) {
   )
 }
 
+pub fn as_seen(job: Posting) -> Seen<Offer> {
+  Seen.of(Offer { description: job.description, terms: job.terms })
+}
+
 pub fn apply_for(apprentice: TestClient, job: Posting, first: Int, last: Int) -> Agreement {
   wanted = span(week(first), week(last))
-  id = apprentice.send(Server.applications.apply(job.id, Seen.of(job.terms), wanted, ""))
+  id = apprentice.send(Server.applications.apply(job.id, as_seen(job), wanted, ""))
   Agreement { id, weeks: wanted, status: :pending }
 }
 

@@ -2,6 +2,7 @@
 import calls
 import ../../share/hours { hours_of, Mix, Tally }
 import ../../share/matching { Fit }
+import ../../share/posting { Offer }
 import ../../src/applications
 import ../../src/matches { Match }
 import ./apply_form { ApplyForm }
@@ -16,7 +17,7 @@ view MatchScreen(id: Text) at "/matches/{id}" in Shell {
   live prospect = await Server.matches.one(id)
   live found = @prospect.found
   live posting = @found.posting
-  live decision = calls.deciding_on(@posting.terms)
+  live decision = calls.deciding_on(Offer { description: @posting.description, terms: @posting.terms })
 
   <title>{@posting.description.title}</title>
   <header><PostingHeading posting={@posting}/></header>

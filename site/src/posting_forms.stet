@@ -54,7 +54,7 @@ view EditPosting(id: Text) at "/placements/edit/{id}" in Shell {
   >
     if @saved.has_applicants {
       <p class="alert">
-        "Someone has applied, so the weeks and hours have to stay as they are. You can still change the description."
+        "Someone has applied, so nothing in this posting can be changed. To offer something else, close it and post a new one."
       </p>
     }
     <PostingFields kinds={@saved.kinds} draft={edit @draft}/>
