@@ -1,12 +1,19 @@
 import calls { Edit, Seen }
 import test_tabs { css }
 import server/scenarios { becomes_true, wait }
+import ../share/hours { mix }
+import ../share/weeks
 import ./account { signed_in }
 import ./main { play }
 import ./people { Position }
-import ./placements
+import ./placements { Details }
+import ./programs
+import ./progress
 import ./roles { Role }
-import ./school { accepting, apply_for, details, employer, place, School, user_id }
+import ./school {
+  accepting, apply_for, details, electrician, employer, place, rewriting, School, user_id, week,
+  wireman_paying, wireman_posted,
+}
 
 test "an employer sees what an applicant needs, and the apprentice sees the answer"
     with scenarios, test_tabs {
@@ -127,6 +134,64 @@ test "an applicant's hours leave the employer's screen when they withdraw"
     expect tab.attribute(css(".kind-2 .done"), "style") == "width: 30%;"
     ann.send(Server.applications.withdraw(Seen.of(made)))
     expect becomes_true(10s, () => tab.count(css(".tallies")) == 0)
+  })
+}
+
+test "an application that nobody answers lapses as its first week ends" with scenarios, test_tabs {
+  play(() => {
+    (school, volt, job) = wireman_posted()
+    (ann, admin) = (school.apprentice("ann"), school.coordinator)
+    made = apply_for(ann, job, 2, 5)
+    looking = Server.progress.of(user_id(ann))
+    editing = rewriting(job, Details { ..wireman_paying("$15 an hour"), weekly: mix([30]) })
+    moving = Server.people.set_position(
+      user_id(ann),
+      Edit.of(
+        Position { role: :apprentice, program_id: school.program_id },
+        Position { role: :apprentice, program_id: admin.send(Server.programs.add(electrician())) },
+      ),
+    )
+
+    // It's 23:59 on the Sunday of week 2.
+    wait(weeks.monday(week(3)).start_of_day() - 1m - Clock.now())
+    expect volt.send(looking) succeeds
+    expect volt.send(editing) fails e and e.message.contains("Someone has applied")
+    expect admin.send(moving) fails e and e.message.contains("have to stay in it")
+    left_open = volt.open_tab("/applicants/{user_id(ann)}")
+    expect left_open.count(css(".tallies")) == 1
+
+    wait(1m)
+    expect volt.send(looking) fails e and e.kind is :not_found
+    expect becomes_true(5s, () => left_open.count(css(".tallies")) == 0)
+    for tab in [volt.open_tab("/applicants"), ann.open_tab("/applications")] {
+      expect tab.texts(css("main h2")) == ["Past"]
+      expect tab.texts(css(".application .badge")) == ["Too late to accept"]
+      expect tab.count(css(".application a, .application button, nav .count")) == 0
+    }
+
+    expect volt.send(accepting(made)) fails e and e.message.contains("lapsed")
+    expect volt.send(Server.applications.decline(Seen.of(made), "")) fails e
+      and e.message.contains("lapsed")
+    expect ann.send(Server.applications.withdraw(Seen.of(made))) fails e
+      and e.message.contains("lapsed")
+    expect not volt.send(Server.placements.edit_form(job.id)).has_applicants
+    expect volt.send(editing).weekly == mix([30])
+    expect admin.send(moving) succeeds
+    expect ann.send(Server.progress.of(none)).program == "Electrician"
+    expect volt.send(Server.inbox.received(none)).cards.map(it => it.stage) == [:lapsed]
+  })
+}
+
+test "a finished placement still stands when another application has lapsed" with scenarios {
+  play(() => {
+    (school, volt, job) = wireman_posted()
+    ann = school.apprentice("ann")
+    (ann_id, _, _) = (user_id(ann), place(ann, volt, job, 1, 1), apply_for(ann, job, 3, 5))
+    wait(168h * 6)
+    boss = signed_in("volt")
+    expect boss.send(Server.progress.of(ann_id)).tallies[0].booked == 40
+    expect boss.send(rewriting(job, wireman_paying("$15 an hour"))) fails e
+      and e.message.contains("Someone has applied")
   })
 }
 
