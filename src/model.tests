@@ -1,6 +1,6 @@
 // Runs generated steps on the server and on a plain model of NOTES.md. A server that refused
 // everything would keep the proved rules, so this also checks that each valid step is accepted.
-import calls { ExportCall, Seen }
+import calls { Edit, ExportCall, Seen }
 import server/scenarios { TestClient, kill, start, wait }
 import ../share/hours { mix }
 import ../share/weeks { span }
@@ -34,6 +34,7 @@ type Step =
   | decide(back: Few, party: Party, decision: Decision)
   | record(who: Apprentice, ago: Few, conduit: Few)
   | erase(back: Few)
+  | rewrite(boss: Boss)
   | next_week
   | restart
 
@@ -58,9 +59,10 @@ type Model {
   worked: List<Worked> = [],
 }
 
-// Every run begins with these, so that there's a past to record and cut.
+// Every run begins with these, so that there's a past to record and cut, and a lapsed application.
 const opening: List<Step> = [
   :place(:bo, :watt, 1, 1),
+  :apply(:ann, :watt, 1, 0),
   :place(:ann, :volt, 1, 3),
   :next_week,
   :next_week,
@@ -106,6 +108,7 @@ fn Model.run(edit self, step: Step) {
       erased = @worked.remove(@worked.size - 1 - back)
       @check("admin", Server.timesheets.erase(@slot(erased), Seen.of(erased.sheet())), true)
     }
+    :rewrite(boss) => @rewrite(boss)
     :next_week => {
       wait(168h)
       @now += 1
@@ -120,6 +123,12 @@ fn Model.run(edit self, step: Step) {
   }
 }
 
+fn Model.is_unanswered(self, made: Request) -> Bool {
+  made.status is :pending and made.first >= @now
+}
+
+fn Model.stands(self, made: Request) -> Bool { made.status is :accepted or @is_unanswered(made) }
+
 fn Model.holds_any(self, who: Apprentice, first: Int, last: Int) -> Bool {
   @requests.any(
     it => it.who == who and it.status is :accepted and max(first, it.first) <= min(last, it.last)
@@ -132,9 +141,7 @@ fn Model.has_recorded_any(self, who: Apprentice, first: Int, last: Int) -> Bool 
 
 fn Model.apply(edit self, who: Apprentice, boss: Boss, first: Int, last: Int) -> Bool {
   (client, job) = (@clients[who.name], @jobs[Int(boss)])
-  is_repeat = @requests.any(
-    it => it.who == who and it.boss == boss and it.status is :pending and it.first >= @now
-  )
+  is_repeat = @requests.any(it => it.who == who and it.boss == boss and @is_unanswered(it))
   if first <= @now or is_repeat or @holds_any(who, first, last) {
     expect apply_for(client, job, first, last) fails e and e.kind is :invalid
     return false
@@ -148,12 +155,11 @@ fn Model.decide(edit self, back: Few, party: Party, decision: Decision) {
   at = @requests.size - 1 - back % @requests.size
   made = copy @requests[at]
   is_allowed = match decision {
-    :accept => made.status is :pending
+    :accept => @is_unanswered(made)
       and party is :employer
-      and made.first >= @now
       and not @holds_any(made.who, made.first, made.last)
-    :decline => made.status is :pending and party is :employer
-    :withdraw => made.status is :pending and party is :apprentice
+    :decline => @is_unanswered(made) and party is :employer
+    :withdraw => @is_unanswered(made) and party is :apprentice
     :cancel => @may_cut(made, party, made.first)
     :cut(count) =>
       0 < count <= made.last - made.first and @may_cut(made, party, made.last - count + 1)
@@ -194,6 +200,16 @@ fn Request.call(self, decision: Decision) -> ExportCall<()> {
   }
 }
 
+fn Model.rewrite(edit self, boss: Boss) {
+  (client, id) = (@clients[boss.name], copy @jobs[Int(boss)].id)
+  saved = client.send(Server.placements.edit_form(id)).details
+  var edited = copy saved
+  edited.description.about += "!"
+  is_allowed = not @requests.any(it => it.boss == boss and @stands(it))
+  @check(boss.name, Server.placements.update(id, Edit.of(saved, edited)), is_allowed)
+  if is_allowed { @jobs[Int(boss)].description = edited.description }
+}
+
 fn Model.record(edit self, new: Worked) {
   is_allowed = new.number < @now
     and @holds_any(new.who, new.number, new.number)
@@ -210,7 +226,7 @@ fn Model.slot(self, worked: Worked) -> Slot {
 fn Worked.sheet(self) -> Sheet { Sheet { hours: mix([10, @conduit, 0]) } }
 
 // A call that breaks a rule of the store fails too, but not with either of these kinds.
-fn Model.check(self, sender: Str, call: ExportCall<()>, is_allowed: Bool) {
+fn Model.check<T: Owned>(self, sender: Str, call: ExportCall<T>, is_allowed: Bool) {
   if is_allowed {
     expect @clients[sender].send(call) succeeds
   } else {
@@ -242,7 +258,7 @@ fn Model.compare(self, who: Apprentice) {
   (id, theirs) = (user_id(@clients[who.name]), @requests.filter(it => it.who == who))
   for name, client in @clients {
     sees_all = name == who.name or name == "admin"
-    if sees_all or theirs.any(it => it.boss.name == name and it.status is :pending | :accepted) {
+    if sees_all or theirs.any(it => it.boss.name == name and @stands(it)) {
       tallies = client.send(Server.progress.of(id)).tallies
       expect tallies.map(it => (Int(it.recorded), Int(it.booked))) == @totals(who)
     } else {

@@ -7,6 +7,7 @@ import ../share/weeks { Week }
 import ./access
 import ./account
 import ./counting
+import ./roles { Role }
 import ./state { database, State }
 
 // Fails unless `user` may see this apprentice's hours.
@@ -62,9 +63,21 @@ fn booked_weeks(db: State, apprentice_id: Str) -> List<(WeeklyMix, Int)> {
 pub data Progress { name: Text, program: Text, tallies: List<Tally> }
 
 // With no `apprentice_id`, this is the user's own.
-export query of(user: User, db: State, apprentice_id: Text?) -> Progress {
+export query of(user: User, now: Now, db: State, apprentice_id: Text?) -> Progress {
+  // This goes by the calendar, and shares no test of what stands with the code.
+  spec whose = apprentice_id else user.id
+  claim if succeeds and user.id != whose and user.role != Role.coordinator.rank() {
+    any key: Text {
+      db.applications.row(key) is some(made)
+        and made.apprentice_id == whose
+        and made.employer_id == user.id
+        and (made.status is :accepted
+          or (made.status is :pending and time.date(now) <= weeks.sunday(made.weeks.first)))
+    }
+  }
+
   claim if succeeds {
-    counting.are_tallies_of(db, apprentice_id else user.id, result.tallies)
+    counting.are_tallies_of(db, whose, result.tallies)
   }
 
   id = apprentice_id else user.id

@@ -298,6 +298,14 @@ pub State is saved_state.Stored {
     kept_past = tx.keeps_rule("it's too late to accept or cut those weeks", past_stays)
     proved require kept_past
 
+    lapsed_stay = applications.all_changes(before.applications, (_, earlier, _) => {
+      was = earlier else return true
+      was.status is not :pending or was.weeks.first >= weeks.current(tx.now)
+    })
+
+    kept_lapsed = tx.keeps_rule("a lapsed application isn't answered or withdrawn", lapsed_stay)
+    proved require kept_lapsed
+
     has_room = applications.all_changes(before.applications, (_, earlier, edited) => {
       state_rules.has_room_for_application(before, weeks.current(tx.now), earlier, edited)
     })

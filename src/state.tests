@@ -286,6 +286,15 @@ test "nobody is placed in a week that's over, and only a coordinator cuts one th
   }
 }
 
+test "a lapsed application isn't answered or withdrawn" {
+  (user_id, status) = each(("volt", rows.Status.declined), ("ann", rows.Status.withdrawn))
+  for (first, broken) in [(9, "a lapsed application isn't answered or withdrawn"), (10, "")] {
+    before = sample_with_only(anns(first, 12, :pending))
+    expect broken_from(before, user_id, db => db.applications.put("only", anns(first, 12, status)))
+      == broken
+  }
+}
+
 test "nobody goes on adding applications without limit" {
   rule = "nobody goes on adding rows without limit"
   var before = sample()  // which has two that haven't begun
