@@ -37,7 +37,7 @@ Which dates a week's number stands for, a posting's total of weekly hours, passi
 Proved of every change that the server can make, and also checked as each is saved:
 - No apprentice holds two placements in the same week. That's proved of the whole table, and rows that a release without this rule saved are checked before the server starts.
 - Only the apprentice applies, for weeks of an open placement in their own program, and only its employer accepts. Accepted weeks can only be cut short or canceled.
-- Nobody applies for a week that has begun, or is accepted for one that's over. Only a coordinator cuts a week that has begun.
+- Nobody applies for a week that has begun, or is accepted for one that's over. Only a coordinator cuts a week that has begun. A lapsed application is never accepted, declined or withdrawn.
 - Only a coordinator records hours, and only for past weeks that the apprentice held. They're saved as that apprentice's own. A recorded week is never cut from its placement.
 - Only its employer changes what a posting says, and none of it changes while an application stands.
 - Only a coordinator changes programs and who is in them. A program in use keeps its kinds of work, and an apprentice who has credit or a standing application stays in theirs.
@@ -52,12 +52,12 @@ It's proved that disabling someone, or giving them any role but employer, closes
 A server that refused everything would keep those rules too. That valid requests are accepted is only tested. src/model.tests compares the server with a plain model, on generated steps.
 
 ### Who sees what
-Only two functions can open an apprentice's saved hours. It's proved that they answer just that apprentice, a coordinator or, for the amounts alone, an employer who has a waiting or accepted application from them.
+Only two functions can open an apprentice's saved hours. It's proved that they answer just that apprentice, a coordinator or, for the amounts alone, an employer who has an application from them that was accepted and not canceled, or that's unanswered and hasn't lapsed. For the reply that gives an apprentice's progress, that's also proved by the calendar: an unanswered application shows nothing after its first Sunday.
 
 It's proved of the functions in src/access.stet that an apprentice's list of applications goes only to them or a coordinator, and that an employer manages only their own postings and the applications to those.
 
 That each route gets its rows from those functions, and that no reply gives a secret away by another road, is only tested. One test has strangers try every route. Others compare what's sent in two schools that differ in one secret:
-- An apprentice's hours, as seen by another apprentice, and by an employer who has no standing application from them.
+- An apprentice's hours, as seen by another apprentice, and by an employer whose applications from them were withdrawn or have lapsed.
 - When they worked those hours, and what they've agreed with a rival, as seen by employers who do have one.
 - A member's email address, as seen by an employer and by a visitor.
 

@@ -249,13 +249,13 @@ pub fn records(db: State, user: User, apprentice_id: Str) -> Records {
 }
 
 // The bare hours, without when or where they were worked. An employer gets these too, for
-// those who have applied to them.
-pub fn recorded_hours(db: State, user: User, apprentice_id: Str) -> List<Mix> {
+// as long as an application to them stands.
+pub fn recorded_hours(db: State, user: User, this_week: Week, apprentice_id: Str) -> List<Mix> {
   spec has_applied = any id: Text {
     db.applications.row(id) is some(made)
       and made.apprentice_id == apprentice_id
       and made.employer_id == user.id
-      and made.status is :pending | :accepted
+      and (made.status is :accepted or (made.status is :pending and made.weeks.first >= this_week))
   }
 
   claim succeeds
@@ -272,7 +272,7 @@ pub fn recorded_hours(db: State, user: User, apprentice_id: Str) -> List<Mix> {
 
   is_their_employer = has_role(user, :employer)
     and db.applications_of(apprentice_id)
-      .any(made => made.employer_id == user.id and made.is_standing())
+      .any(made => made.employer_id == user.id and made.is_standing(this_week))
   if not (is_self_or_coordinator(user, apprentice_id) or is_their_employer) {
     fail calls.not_found()
   }

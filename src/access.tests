@@ -40,12 +40,15 @@ test "an apprentice's hours make no difference to an employer they haven't appli
   two_worlds.run(play, worlds => {
     (school, volt, watt) = (School(), employer("volt"), employer("watt"))
     (ann, bo) = (school.apprentice("ann"), school.apprentice("bo"))
-    held = place(ann, volt, school.post(volt, details("Houses", [40])), 1, 2)
 
-    // Ann did apply to Watt once, who has another applicant.
+    // Ann withdrew one application to Watt, and another will lapse. Watt has a second applicant.
     flats = school.post(watt, details("Flats", [20, 20]))
     ann.send(Server.applications.withdraw(Seen.of(apply_for(ann, flats, 5, 9))))
-    _ = apply_for(bo, flats, 5, 9)
+    _ = (
+      apply_for(ann, school.post(watt, details("Shops", [20, 20])), 1, 2),
+      apply_for(bo, flats, 5, 9),
+    )
+    held = place(ann, volt, school.post(volt, details("Houses", [40])), 1, 2)
     wait(168h * 2)
     _ = worlds.secretly_either(
       owner: school.coordinator,
@@ -57,6 +60,8 @@ test "an apprentice's hours make no difference to an employer they haven't appli
     for outsider in [watt, bo] {
       try_to_end(outsider, held)
       guess_at_hours(outsider, slot(ann, 1), [37, 0, 0])
+      _ = outsider.post_call(Server.matches.ranked(user_id(ann), :total))
+      _ = outsider.post_call(Server.matches.ranked(user_id(ann), :share))
     }
   })
 }

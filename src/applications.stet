@@ -82,9 +82,8 @@ export mutation apply(
 
 // Whether they've applied for this placement, and the employer still has time to accept.
 pub fn is_waiting_on(db: State, apprentice_id: Str, placement_id: Str, this_week: Week) -> Bool {
-  db.applications_of(apprentice_id).any(made => {
-    made.placement_id == placement_id and made.status is :pending and made.weeks.first >= this_week
-  })
+  db.applications_of(apprentice_id)
+    .any(made => made.placement_id == placement_id and made.is_unanswered(this_week))
 }
 
 export mutation accept(
@@ -96,13 +95,9 @@ export mutation accept(
 ) {
   id = seen.value.id
   saved = access.application(db, user, id, :answer)
-  check_pending(seen, saved)
+  check_unanswered(seen, saved, weeks.current(tx.now))
   if tx.members.get(saved.apprentice_id)?.disabled == true {
     fail calls.invalid("They're no longer at the school.")
-  }
-
-  if saved.weeks.first < weeks.current(tx.now) {
-    fail calls.invalid("The first week that they asked for is over, so they'd have to apply again.")
   }
 
   if not db.is_free(saved.apprentice_id, saved.weeks) {
@@ -122,20 +117,24 @@ export mutation decline(
 ) {
   id = seen.value.id
   saved = access.application(db, user, id, :answer)
-  check_pending(seen, saved)
+  check_unanswered(seen, saved, weeks.current(tx.now))
   db.applications.put(id, Application { ..saved, status: :declined, reply })
   news.tell(edit tx, id, saved, :declined)
 }
 
-export mutation withdraw(user: User, edit db: State, seen: Seen<Agreement>) {
+export mutation withdraw(user: User, edit db: State, edit tx: Tx, seen: Seen<Agreement>) {
   id = seen.value.id
   saved = access.application(db, user, id, :withdraw)
-  check_pending(seen, saved)
+  check_unanswered(seen, saved, weeks.current(tx.now))
   db.applications.put(id, Application { ..saved, status: :withdrawn })
 }
 
-fn check_pending(seen: Seen<Agreement>, saved: Application) {
+fn check_unanswered(seen: Seen<Agreement>, saved: Application, this_week: Week) {
   if saved.status is not :pending { fail calls.invalid(what_happened(saved.status)) }
+  if not saved.is_unanswered(this_week) {
+    fail calls.invalid("That application has lapsed, because its first week is over.")
+  }
+
   seen.check_unchanged(Agreement(seen.value.id, saved))
 }
 

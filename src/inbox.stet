@@ -30,7 +30,7 @@ pub type Stage =
 
 fn stage_of(db: State, accounts: Members, this_week: Week, saved: Application) -> Stage {
   match saved.status {
-    :pending if saved.weeks.first < this_week => :lapsed
+    :pending if not saved.is_unanswered(this_week) => :lapsed
     :pending if not access.is_active(accounts, saved.apprentice_id, :apprentice) => :apprentice_left
     :pending if not access.is_active(accounts, saved.employer_id, :employer) => :employer_left
     :pending if not db.is_free(saved.apprentice_id, saved.weeks) => :clashing
@@ -49,6 +49,7 @@ fn stage_of(db: State, accounts: Members, this_week: Week, saved: Application) -
 pub data Card {
   agreement: Agreement,
   stage: Stage,
+  is_standing: Bool,
   apprentice_id: Text,
   apprentice: Text,
   posting: Posting,
@@ -72,19 +73,24 @@ fn Card.new(
   Card {
     agreement: Agreement(id, saved),
     stage,
+    is_standing: saved.is_standing(this_week),
     apprentice_id: saved.apprentice_id,
     apprentice: account.name_of(db, saved.apprentice_id),
     posting: Posting(db, this_week, saved.placement_id, db.placement(saved.placement_id)),
     note: saved.note,
     reply: saved.reply,
-    may_answer: saved.status is :pending and access.may(user, saved, :answer),
-    may_withdraw: saved.status is :pending and access.may(user, saved, :withdraw),
+    may_answer: saved.is_unanswered(this_week) and access.may(user, saved, :answer),
+    may_withdraw: saved.is_unanswered(this_week) and access.may(user, saved, :withdraw),
     cuttable: if saved.status is :accepted {
       endings.cuttable(db, user, this_week, saved)
     } else {
       none
     },
-    tallies: if stage is :waiting { progress.tallies(db, user, saved.apprentice_id) } else { [] },
+    tallies: if stage is :waiting {
+      progress.tallies(db, user, this_week, saved.apprentice_id)
+    } else {
+      []
+    },
   }
 }
 

@@ -76,22 +76,27 @@ test "an application is withdrawn, declined, or moved on by the calendar"
   play(() => {
     (school, volt) = (School(), employer("volt"))
     ann = school.apprentice("ann")
-    jobs = ["A", "B", "C", "D"].map(title => school.post(volt, details(title, [40])))
-    _ = (apply_for(ann, jobs[0], 1, 9), apply_for(ann, jobs[1], 5, 9))
+    jobs = ["A", "B", "C", "D", "E"].map(title => school.post(volt, details(title, [40])))
+    _ = (
+      apply_for(ann, jobs[0], 1, 9),
+      apply_for(ann, jobs[1], 5, 9),
+      apply_for(ann, jobs[4], 6, 9),
+    )
     _ = (place(ann, volt, jobs[2], 1, 1), place(ann, volt, jobs[3], 2, 2))
     wait(168h * 2)
     tab = ann.open_tab("/applications")
-    expect tab.texts(css(".application h3")) == ["A", "B", "D", "C"]
+    expect tab.texts(css(".application h3")) == ["B", "E", "D", "C", "A"]
     expect tab.texts(css(".application .badge"))
-      == ["Too late to accept", "Waiting", "Under way", "Finished"]
+      == ["Waiting", "Waiting", "Under way", "Finished", "Too late to accept"]
     tab.click("Withdraw from B")
     tab.click(css("dialog button", text: "Withdraw"))
 
-    office = volt.open_tab("/placements/{jobs[0].id}")
+    office = volt.open_tab("/placements/{jobs[4].id}")
     office.click("Decline ann")
     office.click("Decline")
     office.click("Applicants")
-    expect office.texts(css(".group-past .badge")) == ["Withdrawn", "Finished", "Declined"]
+    expect office.texts(css(".group-past .badge"))
+      == ["Declined", "Withdrawn", "Finished", "Too late to accept"]
   })
 }
 

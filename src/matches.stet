@@ -200,7 +200,7 @@ export query ranked(
   }
 
   (for_id, this_week) = (apprentice_id else user.id, weeks.current(now))
-  tallies = progress.tallies(db, user, for_id)
+  tallies = progress.tallies(db, user, this_week, for_id)
   found = access.placements_open_to(db, user, for_id)
     .map(((id, saved)) => Posting(db, this_week, id, saved))
     .filter(posting => posting.availability is :open)
@@ -220,6 +220,6 @@ export query one(user: User, now: Now, db: State, id: Text) -> Prospect {
 
   this_week = weeks.current(now)
   posting = Posting(db, this_week, id, access.placement_to_apply_for(db, user, id))
-  tallies = progress.tallies(db, user, user.id)
+  tallies = progress.tallies(db, user, this_week, user.id)
   Prospect { tallies, found: Match(db, this_week, user.id, tallies, posting) }
 }

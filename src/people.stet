@@ -9,6 +9,7 @@ import server/backend { After, Staff, Tx }
 import server/members
 import server/password_reset
 import ../share/program { Name }
+import ../share/weeks { Week }
 import ./account
 import ./account_mail
 import ./placements
@@ -96,7 +97,7 @@ Invitation is backend.Change {
 // Removes someone who hasn't accepted, which ends their link and frees their address.
 export mutation withdraw(staff: Staff, edit db: State, edit tx: Tx, id: Text) {
   members.withdraw_invitation(edit tx, id, members.as_staff(staff), database)
-  leave_program(edit db, id)
+  leave_program(edit db, id, weeks.current(tx.now))
   db.names.remove(id)
 }
 
@@ -121,21 +122,21 @@ fn assign(staff: Staff, edit db: State, edit tx: Tx, id: Str, position: Position
   members.set_role(edit tx, id, position.role.rank(), members.as_staff(staff), database)
   if position.role is not :employer { placements.close_all_of(edit db, id) }
   if position.role is :apprentice {
-    enroll(edit db, id, position.program_id else "")
+    enroll(edit db, id, position.program_id else "", weeks.current(tx.now))
   } else {
-    leave_program(edit db, id)
+    leave_program(edit db, id, weeks.current(tx.now))
   }
 }
 
-fn enroll(edit db: State, id: Str, program_id: Str) {
+fn enroll(edit db: State, id: Str, program_id: Str, this_week: Week) {
   if not db.programs.has(program_id) { fail calls.invalid("Choose the apprentice's program.") }
   if db.enrollments.get(id)?.program_id == program_id { return }
-  leave_program(edit db, id)
+  leave_program(edit db, id, this_week)
   db.enrollments.put(id, Enrollment { program_id })
 }
 
-fn leave_program(edit db: State, id: Str) {
-  if db.is_tied_to_program(id) {
+fn leave_program(edit db: State, id: Str, this_week: Week) {
+  if db.is_tied_to_program(id, this_week) {
     fail calls.invalid(
       "They have hours or applications in their program, so they have to stay in it. If they've left the school, disable their account."
     )

@@ -85,14 +85,14 @@ export query new_form(user: User, now: Now, db: State, program_id: Text) -> Post
   PostingForm { program: trade.name, kinds: trade.kinds, details }
 }
 
-export query edit_form(user: User, db: State, id: Text) -> PostingForm {
+export query edit_form(user: User, now: Now, db: State, id: Text) -> PostingForm {
   saved = access.own_placement(db, user, id)
   trade = db.program(saved.program_id)
   PostingForm {
     program: trade.name,
     kinds: trade.kinds,
     details: Details(trade, saved),
-    has_applicants: db.has_applicants(id),
+    has_applicants: db.has_applicants(id, weeks.current(now)),
   }
 }
 
@@ -136,14 +136,14 @@ export mutation update(
     terms: terms_from(trade, details),
   }
 
-  if edited != saved and db.has_applicants(id) {
+  this_week = weeks.current(tx.now)
+  if edited != saved and db.has_applicants(id, this_week) {
     fail calls.invalid(
       "Someone has applied for this posting, so it can't be changed. Close it and post a new one."
     )
   }
 
   if edited.terms != saved.terms {
-    this_week = weeks.current(tx.now)
     check_dates(edited.terms.weeks, this_week)
     if saved.terms.weeks.last <= this_week { check_has_room(db, user.id, this_week) }
   }

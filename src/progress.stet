@@ -11,10 +11,10 @@ import ./roles { Role }
 import ./state { database, State }
 
 // Fails unless `user` may see this apprentice's hours.
-pub fn tallies(db: State, user: User, apprentice_id: Str) -> List<Tally> {
+pub fn tallies(db: State, user: User, this_week: Week, apprentice_id: Str) -> List<Tally> {
   claim if succeeds { counting.are_tallies_of(db, apprentice_id, result) }
 
-  recorded = access.recorded_hours(db, user, apprentice_id)
+  recorded = access.recorded_hours(db, user, this_week, apprentice_id)
   booked = booked_weeks(db, apprentice_id)
   db.program_of(apprentice_id).kinds.map(kind => Tally {
     kind_id: kind.id,
@@ -82,7 +82,7 @@ export query of(user: User, now: Now, db: State, apprentice_id: Text?) -> Progre
 
   id = apprentice_id else user.id
   Progress {
-    tallies: tallies(db, user, id),
+    tallies: tallies(db, user, weeks.current(now), id),
     name: account.name_of(db, id),
     program: db.program_of(id).name,
   }
@@ -117,7 +117,7 @@ export query roster(staff: Staff, now: Now) -> List<RosterRow> {
 }
 
 fn RosterRow.new(db: State, user: User, this_week: Week, id: Str, has_left: Bool) -> RosterRow {
-  theirs = tallies(db, user, id)
+  theirs = tallies(db, user, this_week, id)
   RosterRow {
     id,
     name: account.name_of(db, id),

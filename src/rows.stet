@@ -3,7 +3,7 @@ import server/store
 import ../share/hours { Mix, WeeklyMix }
 import ../share/posting { Description, Note, Offer, Terms }
 import ../share/program { Kinds, Name }
-import ../share/weeks { Span }
+import ../share/weeks { Span, Week }
 
 pub data Program { name: Name, kinds: Kinds }
 
@@ -60,7 +60,14 @@ pub data Application {
   reply: Note = "",
 }
 
-pub fn Application.is_standing(self) -> Bool { @status is :pending | :accepted }
+// A `pending` application lapses as its first week ends. That's never saved, so its status stays.
+pub fn Application.is_unanswered(self, this_week: Week) -> Bool {
+  @status is :pending and @weeks.first >= this_week
+}
+
+pub fn Application.is_standing(self, this_week: Week) -> Bool {
+  @status is :accepted or @is_unanswered(this_week)
+}
 
 pub data ApplicationIndexes {
   apprentice: store.Index<Text>,

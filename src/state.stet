@@ -124,17 +124,17 @@ pub fn State.is_free(self, apprentice_id: Str, wanted: Span) -> Bool {
   @held_by(apprentice_id).all(held => not held.weeks.overlaps(wanted))
 }
 
-pub fn State.has_applicants(self, placement_id: Str) -> Bool {
+pub fn State.has_applicants(self, placement_id: Str, this_week: Week) -> Bool {
   claim result == any id: Text {
     @applications.row(id) is some(made)
       and made.placement_id == placement_id
-      and made.status is :pending | :accepted
+      and (made.status is :accepted or (made.status is :pending and made.weeks.first >= this_week))
   }
 
   @applications
     .all_with_key(it => it.placement, placement_id)
     .values()
-    .any(made => made.is_standing())
+    .any(made => made.is_standing(this_week))
 }
 
 pub fn State.applications_ahead(self, apprentice_id: Str, this_week: Week) -> Int {
@@ -157,16 +157,17 @@ pub fn State.postings_ahead(self, employer_id: Str, this_week: Week) -> Int {
 }
 
 // Whether they have anything that would make no sense in another program.
-pub fn State.is_tied_to_program(self, apprentice_id: Str) -> Bool {
+pub fn State.is_tied_to_program(self, apprentice_id: Str, this_week: Week) -> Bool {
   spec has_applied = any id: Text {
     @applications.row(id) is some(made)
       and made.apprentice_id == apprentice_id
-      and made.status is :pending | :accepted
+      and (made.status is :accepted or (made.status is :pending and made.weeks.first >= this_week))
   }
 
   claim result == (has_applied or @credits.has(apprentice_id))
 
-  @credits.has(apprentice_id) or @applications_of(apprentice_id).any(made => made.is_standing())
+  @credits.has(apprentice_id)
+    or @applications_of(apprentice_id).any(made => made.is_standing(this_week))
 }
 
 pub fn State.is_program_in_use(self, id: Str) -> Bool {
@@ -239,7 +240,7 @@ pub State is saved_state.Stored {
     proved require kept_kinds
 
     stays_enrolled = enrollments.all_changes(before.enrollments, (id, earlier, _) => {
-      earlier is none or not before.is_tied_to_program(id)
+      earlier is none or not before.is_tied_to_program(id, weeks.current(tx.now))
     })
 
     kept_enrolled =
@@ -268,7 +269,8 @@ pub State is saved_state.Stored {
     proved require kept_postings
 
     offers_stay = placements.all_changes(before.placements, (id, earlier, edited) => {
-      state_rules.says_the_same(earlier, edited) or not before.has_applicants(id)
+      state_rules.says_the_same(earlier, edited)
+        or not before.has_applicants(id, weeks.current(tx.now))
     })
 
     kept_offers = tx.keeps_rule("what was applied for doesn't change", offers_stay)

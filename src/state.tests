@@ -139,6 +139,11 @@ test "an apprentice who has begun stays in their program" {
   expect broken_by("carol", db => db.enrollments.remove("cy")) == ""
   expect broken_by("carol", db => db.enrollments.remove(each("ann", "bo")))
     == "an apprentice who has begun stays in their program"
+
+  for (first, broken) in [(9, ""), (10, "an apprentice who has begun stays in their program")] {
+    before = sample_with_only(anns(first, 12, :pending))
+    expect broken_from(before, "carol", db => db.enrollments.remove("ann")) == broken
+  }
 }
 
 test "only a coordinator records hours" {
@@ -177,6 +182,7 @@ test "what was applied for doesn't change" {
   for (made, broken) in [
     (anns(5, 8, :accepted), rule),
     (anns(10, 12, :pending), rule),
+    (anns(9, 12, :pending), ""),
     (anns(10, 12, :declined), ""),
     (anns(10, 12, :withdrawn), ""),
     (anns(10, 12, :canceled), ""),

@@ -22,7 +22,7 @@ pub table Group | heading: Str {
 }
 
 pub table group_of(stage: Stage) -> Group {
-  :waiting or :clashing or :lapsed   => :unanswered
+  :waiting or :clashing => :unanswered
   :apprentice_left or :employer_left => :unanswered
   :upcoming or :under_way            => :placed
   else                               => :past
@@ -56,7 +56,7 @@ view ApplicationCard(card: Card, subject: Subject) {
         </p>
       </div>
       <div class="row end">
-        if subject is :apprentice and card.agreement.status is :pending | :accepted {
+        if subject is :apprentice and card.is_standing {
           <a
             class="button ghost"
             href="/applicants/{card.apprentice_id}"
