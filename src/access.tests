@@ -181,6 +181,8 @@ fn set_up_users(name: Str) -> Customer {
     staff: [copy admin],
     staff_only: [
       "/_calls/people/*",
+      "/_calls/placements/take_down",
+      "/_calls/placements/release",
       "/_calls/programs/add",
       "/_calls/programs/update",
       "/_calls/progress/roster",
@@ -217,6 +219,9 @@ fn leave_invited(school: School, name: Str) {
 fn work_together(school: School, name: Str, apprentice: TestClient, boss: TestClient) {
   now: Int = Int(apprentice.send(Server.inbox.sent(none)).this_week) - week(0)
   job = school.post(boss, details("Houses of {name}", [30, 10, 0], length: 40))
+  school.coordinator.send(Server.placements.take_down(job.id))
+  school.coordinator.send(Server.placements.release(job.id))
+  boss.send(Server.placements.reopen(job.id))
   _ = place(apprentice, boss, job, now + 1, now + 2)
   boss.send(Server.endings.cancel(Seen.of(place(apprentice, boss, job, 10, 14))))
   apprentice.send(Server.endings.end_early(Seen.of(place(apprentice, boss, job, 20, 24)), week(23)))

@@ -5,6 +5,7 @@ import ../share/posting { Note, Offer }
 import ../share/weeks { Span, Week }
 import ./access
 import ./news
+import ./placements
 import ./rows { Application, Status }
 import ./state { max_applications_ahead, State }
 
@@ -32,6 +33,7 @@ export mutation apply(
   }
 
   placement = access.placement_to_apply_for(db, user, placement_id)
+  placements.check_not_taken_down(placement)
   if not placement.is_open {
     fail calls.invalid("This placement is no longer taking applications.")
   }

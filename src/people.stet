@@ -116,6 +116,7 @@ export mutation set_position(
 
 fn assign(staff: Staff, edit db: State, edit tx: Tx, id: Str, position: Position) {
   claim if succeeds and position.role is not :employer { placements.are_all_closed(db, id) }
+  claim placements.has_same_takedowns(db, old db)
   claim if position.role is :employer { identical(db.placements, (old db).placements) }
   claim if succeeds { db.enrollments.has(id) == (position.role is :apprentice) }
 
@@ -154,6 +155,7 @@ export mutation set_disabled(
   is_disabled: Bool,
 ) {
   claim if succeeds and is_disabled { placements.are_all_closed(db, id) }
+  claim placements.has_same_takedowns(db, old db)
 
   if is_disabled {
     members.disable(edit tx, id, members.as_staff(staff), database)

@@ -2,7 +2,7 @@
 import calls { Edit }
 import fields
 import time
-import server/backend { Now, Tx, User }
+import server/backend { Now, Staff, Tx, User }
 import ../share/hours { Mix }
 import ../share/posting { Description, Terms }
 import ../share/program { Kinds, Name }
@@ -29,8 +29,15 @@ fn Details.new(trade: Program, saved: Placement) -> Details {
   }
 }
 
-// A posting has expired once none of its weeks is left to apply for.
-pub type Availability = open | closed | expired
+// A posting has expired once none of its weeks is left to apply for. One that's taken down says
+// so, even if it has expired too.
+pub type Availability = open | closed | taken_down | expired
+
+fn availability_of(saved: Placement, this_week: Week) -> Availability {
+  if saved.is_taken_down { return :taken_down }
+  if saved.terms.weeks.last <= this_week { return :expired }
+  if saved.is_open { :open } else { :closed }
+}
 
 // A placement as it's shown.
 pub data Posting {
@@ -47,7 +54,6 @@ pub Posting is fields.Fields
 
 pub fn Posting.new(db: State, this_week: Week, id: Str, saved: Placement) -> Posting {
   trade = db.program(saved.program_id)
-  has_expired = saved.terms.weeks.last <= this_week
   Posting {
     id,
     description: saved.description,
@@ -55,7 +61,7 @@ pub fn Posting.new(db: State, this_week: Week, id: Str, saved: Placement) -> Pos
     employer: account.name_of(db, saved.employer_id),
     program: trade.name,
     kinds: trade.kinds,
-    availability: if has_expired { :expired } else if saved.is_open { :open } else { :closed },
+    availability: availability_of(saved, this_week),
   }
 }
 
@@ -160,7 +166,37 @@ export mutation close(user: User, edit db: State, id: Text) {
 export mutation reopen(user: User, edit db: State, edit tx: Tx, id: Text) {
   saved = access.own_placement(db, user, id)
   access.check_is_still_an_employer(tx, user)
+  check_not_taken_down(saved)
   db.placements.put(id, Placement { ..saved, is_open: true })
+}
+
+export mutation take_down(staff: Staff, edit db: State, id: Text) {
+  claim if succeeds { db.placements.row(id)?.is_taken_down == true }
+
+  saved = access.managed_placement(db, User.of_staff(staff), id)
+  db.placements.put(id, Placement { ..saved, is_open: false, is_taken_down: true })
+}
+
+// This leaves it closed. If another coordinator got there first, it may have been reopened since.
+export mutation release(staff: Staff, edit db: State, id: Text) {
+  saved = access.managed_placement(db, User.of_staff(staff), id)
+  if saved.is_taken_down {
+    db.placements.put(id, Placement { ..saved, is_taken_down: false })
+  }
+}
+
+pub fn check_not_taken_down(saved: Placement) {
+  if saved.is_taken_down {
+    fail calls.invalid("The school has taken this posting down.")
+  }
+}
+
+// The store's rules let a coordinator release a posting, so they can't tell if one does it by
+// accident.
+pub spec fn has_same_takedowns(db: State, before: State) -> Bool {
+  every id: Text {
+    db.placements.row(id)?.is_taken_down == before.placements.row(id)?.is_taken_down
+  }
 }
 
 pub spec fn are_all_closed(db: State, employer_id: Str) -> Bool {
@@ -173,7 +209,7 @@ pub spec fn are_all_closed(db: State, employer_id: Str) -> Bool {
 
 // Keeps apprentices from applying to someone who can no longer answer.
 pub fn close_all_of(edit db: State, employer_id: Str) {
-  claim are_all_closed(db, employer_id)
+  claim are_all_closed(db, employer_id) and has_same_takedowns(db, old db)
   claim every id: Text {
     (old db).placements.row(id)?.employer_id == employer_id
       or db.placements.row(id) == (old db).placements.row(id)

@@ -1,11 +1,12 @@
 import tasks
 import test_tabs { css }
-import server/scenarios { TestClient, wait }
+import server/scenarios { TestClient, checkpoint, kill, start, wait }
 import ../share/hours { KindHours, mix }
 import ../share/weeks { span }
 import ./account { signed_in }
 import ./logbook
 import ./main { play }
+import ./matches
 import ./people { Position }
 import ./roles { Role }
 import ./school {
@@ -238,5 +239,84 @@ test "an employer posts a placement, corrects it and closes it" with scenarios, 
     tab.click("Close to applications")
     tab.visit("/placements")
     expect tab.texts(css("tbody .badge")) == ["Closed"] and tab.has_text(css("tbody"), "45 h")
+  })
+}
+
+test "a coordinator takes a posting down and releases it, for its employer to reopen"
+    with scenarios, test_tabs {
+  play(() => {
+    (school, volt, job) = wireman_posted()
+    (ann, path) = (school.apprentice("ann"), "/placements/{job.id}")
+    _ = apply_for(ann, job, 1, 4)
+    wait(1m)
+    (office, volts, since) = (school.coordinator.open_tab(path), volt.open_tab(path), checkpoint())
+    buttons = css("main > header :is(button, a)")
+    expect office.texts(buttons) == ["Close to applications", "Take down"]
+    expect volts.texts(buttons) == ["Close to applications", "Edit"]
+
+    office.click("Take down")
+    wait(5s)
+    expect (office.texts(buttons), volts.texts(buttons)) == (["Release"], ["Edit"])
+    for tab in [office, volts, ann.open_tab("/matches/{job.id}")] {
+      expect tab.has_text(css(".alert"), "The school took this posting down")
+    }
+
+    expect volt.open_tab("/placements").texts(css("tbody .badge")) == ["Taken down"]
+    expect ann.send(Server.matches.ranked(none, :total)).matches.is_empty()
+
+    office.click("Release")
+    wait(5s)
+    expect volts.texts(css("main > header .badge")) == ["Closed"]
+    volts.click("Reopen")
+
+    // A second coordinator's release may come late.
+    school.coordinator.send(Server.placements.release(job.id))
+    expect ann.send(Server.matches.ranked(none, :total)).matches.size == 1
+    wait(1m)
+    for name in ["ann", "volt"] {
+      expect since.outgoing_calls("MAIL {name}@example.com").is_empty()
+    }
+  })
+}
+
+test "a closed posting stays down through an edit, a restart and changes to its employer's account"
+    with scenarios {
+  play(() => {
+    (school, volt, job) = wireman_posted()
+    (admin, volt_id) = (school.coordinator, user_id(volt))
+    volt.send(Server.placements.close(job.id))
+    expect volt.send(Server.placements.take_down(job.id)) fails e and e.kind is :forbidden
+    admin.send(Server.placements.take_down(job.id))
+    _ = volt.send(rewriting(job, Details { ..wireman_paying("$30 an hour"), length: 20 }))
+    volt.send(Server.placements.close(job.id))
+
+    var position = Position { role: :employer }
+    for role in [Role.newcomer, Role.apprentice, Role.coordinator, Role.employer] {
+      change = Edit.of(position, Position { role, program_id: school.program_id })
+      position = admin.send(Server.people.set_position(volt_id, change))
+    }
+
+    kill()
+    start([])
+    boss = signed_in("volt")
+    expect boss.send(Server.placements.reopen(job.id)) fails e
+      and e.message.contains("taken this posting down")
+    shown = boss.send(Server.placements.one(job.id))
+    expect (shown.availability, shown.description.about) == (:taken_down, "$30 an hour")
+  })
+}
+
+test "an expired posting can be taken down, and giving it new weeks doesn't bring it back"
+    with scenarios {
+  play(() => {
+    (school, volt) = (School(), employer("volt"))
+    (brief, later) =
+      (details("Brief", [40, 0, 0], length: 1), details("Later", [40, 0, 0], first: 3))
+    id = school.post(volt, brief).id
+    wait(168h)
+    school.coordinator.send(Server.placements.take_down(id))
+    expect volt.send(Server.placements.one(id)).availability is :taken_down
+    _ = volt.send(Server.placements.update(id, Edit.of(brief, later)))
+    expect volt.send(Server.placements.one(id)).availability is :taken_down
   })
 }

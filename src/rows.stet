@@ -26,14 +26,17 @@ pub data Credit { hours: Mix }
 // The hours that an apprentice worked in one week, and who last wrote them down.
 pub data Timesheet { hours: WeeklyMix, note: Note, coordinator_id: Text }
 
-// Apprentices are shown a placement, and can apply for it, while it `is_open`.
+// Apprentices are shown a placement, and can apply for it, while it `is_open`. One that a
+// coordinator has taken down can't be opened until they release it.
 pub data Placement {
   employer_id: Text,
   program_id: Text,
   description: Description,
   terms: Terms,
   is_open: Bool,
+  is_taken_down: Bool = false,
 }
+  where not (is_open and is_taken_down)
 
 pub fn Placement.offer(self) -> Offer { Offer { description: @description, terms: @terms } }
 

@@ -268,6 +268,16 @@ pub State is saved_state.Stored {
     kept_postings = tx.keeps_rule("only its employer changes what a posting says", by_employer)
     proved require kept_postings
 
+    same_takedowns = placements.all_changes(before.placements, (_, earlier, edited) => {
+      (earlier?.is_taken_down else false) == (edited?.is_taken_down else false)
+    })
+
+    kept_takedowns = tx.keeps_rule(
+      "only a coordinator takes a posting down, or releases it",
+      is_coordinator or same_takedowns,
+    )
+    proved require kept_takedowns
+
     offers_stay = placements.all_changes(before.placements, (id, earlier, edited) => {
       state_rules.says_the_same(earlier, edited)
         or not before.has_applicants(id, weeks.current(tx.now))

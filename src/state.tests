@@ -135,6 +135,28 @@ test "only its employer changes what a posting says" {
   expect broken_by(each("volt", "carol"), db => db.placements.remove("houses")) == rule
 }
 
+fn taken_down() -> Placement {
+  Placement { ..volts_placement(), is_open: false, is_taken_down: true }
+}
+
+test "only a coordinator takes a posting down, or releases it" {
+  rule = "only a coordinator takes a posting down, or releases it"
+  expect broken_by("carol", db => db.placements.put("houses", taken_down())) == ""
+  expect broken_by("volt", db => db.placements.put(each("houses", "new"), taken_down())) == rule
+
+  var before = sample()
+  before.placements.put("houses", taken_down())
+  closed = Placement { ..volts_placement(), is_open: false }
+  expect broken_from(before, "carol", db => db.placements.put("houses", closed)) == ""
+  expect broken_from(
+    before,
+    "volt",
+    db => db.placements.put("houses", each(closed, volts_placement())),
+  ) == rule
+  expect broken_from(before, "carol", db => db.placements.put("houses", volts_placement()))
+    == "only its employer changes what a posting says"
+}
+
 test "an apprentice who has begun stays in their program" {
   expect broken_by("carol", db => db.enrollments.remove("cy")) == ""
   expect broken_by("carol", db => db.enrollments.remove(each("ann", "bo")))

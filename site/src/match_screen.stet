@@ -29,7 +29,11 @@ view MatchScreen(id: Text) at "/matches/{id}" in Shell {
       <PostingCard posting={@posting}/>
     </div>
     <div class="stack">
-      if @found.has_applied {
+      if @posting.availability is :taken_down {
+        <p class="alert warning">
+          "The school took this posting down, so nobody can apply or be accepted for it. Placements that were already accepted go on."
+        </p>
+      } else if @found.has_applied {
         <p class="alert success" role="status">
           "You've applied. {@posting.employer} hasn't answered yet."
         </p>

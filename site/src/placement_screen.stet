@@ -25,8 +25,17 @@ view PlacementScreen(id: Text) at "/placements/{id}" in Shell {
         <button on.click={await Server.placements.reopen(id)}>"Reopen"</button>
       }
       <a class="button" href="/placements/edit/{id}">"Edit"</a>
+    } else if @posting.availability is :taken_down {
+      <button on.click={await Server.placements.release(id)}>"Release"</button>
+    } else {
+      <button on.click={await Server.placements.take_down(id)}>"Take down"</button>
     }
   </header>
+  if @posting.availability is :taken_down {
+    <p class="alert warning">
+      "The school took this posting down. Nobody can apply or be accepted for it, and it can't be reopened until a coordinator releases it. Placements that were already accepted go on."
+    </p>
+  }
   <PostingCard posting={@posting}/>
   if @received.cards.is_empty() { <p class="empty">"Nobody has applied for this yet."</p> }
   <ApplicationList cards={@received.cards} subject={:apprentice}/>
@@ -60,6 +69,7 @@ pub view AvailabilityBadge(availability: Availability) {
   match availability {
     :open => <span class="badge success">"Open"</span>
     :closed => <span class="badge">"Closed"</span>
+    :taken_down => <span class="badge danger">"Taken down"</span>
     :expired => <span class="badge">"Expired"</span>
   }
 }
