@@ -121,16 +121,28 @@ pub fn placements_open_to(db: State, user: User, apprentice_id: Str) -> List<(Te
     .filter(((_, saved)) => saved.is_open)
 }
 
-// An apprentice only sees the placements of their own program.
+// An apprentice only sees the placements of their own program, and one that's taken down only if
+// they've applied for it, whatever came of that.
 pub fn placement_to_apply_for(db: State, user: User, id: Str) -> Placement {
+  spec has_applied = any key: Text {
+    db.applications.row(key) is some(made)
+      and made.apprentice_id == user.id
+      and made.placement_id == id
+  }
+
   claim succeeds
     == (db.placements.row(id) is some(posted)
-      and db.enrollments.row(user.id)?.program_id == posted.program_id)
+      and db.enrollments.row(user.id)?.program_id == posted.program_id
+      and (not posted.is_taken_down or has_applied))
   claim if succeeds { db.placements.row(id) == result }
 
   enrollment = db.enrollments.get(user.id) else fail calls.forbidden("This is for apprentices.")
   saved = db.placements.get(id) else fail calls.not_found()
   if saved.program_id != enrollment.program_id { fail calls.not_found() }
+  if saved.is_taken_down and not db.applications_of(user.id).any(made => made.placement_id == id) {
+    fail calls.not_found()
+  }
+
   saved
 }
 

@@ -12,7 +12,8 @@ import ./people { id_of, invited, Position }
 import ./placements { Posting }
 import ./programs { Outline }
 import ./school {
-  apply_for, as_seen, details, electrician, employer, place, recording, School, slot, user_id, week,
+  apply_for, as_seen, details, electrician, employer, place, recording, rewriting, School, slot,
+  user_id, wireman, wireman_paying, wireman_posted, week,
 }
 import ./timesheets { Sheet, Slot }
 import ./inbox
@@ -142,6 +143,34 @@ fn agree(
   boss.send(
     Server.applications.accept(Seen.of(Agreement { id, weeks: wanted, status: :pending }), reply)
   )
+}
+
+test "what a posting says once it's taken down makes no difference to those who haven't applied"
+    with scenarios {
+  set_time_limit(10m)
+  two_worlds.run(play, worlds => {
+    (school, volt, job) = wireman_posted()
+    (ann, bob, watt) = (school.apprentice("ann"), school.apprentice("bob"), employer("watt"))
+    ann.send(Server.applications.withdraw(Seen.of(apply_for(ann, job, 1, 4))))
+
+    // Bob has applied to Volt, but for something else.
+    other = apply_for(bob, school.post(volt, details("Houses", [40])), 1, 4)
+    school.coordinator.send(Server.placements.take_down(job.id))
+    _ = worlds.secretly_either(
+      owner: volt,
+      outsiders: [bob, watt],
+      () => volt.post_call(rewriting(job, wireman())),
+      () => volt.post_call(rewriting(job, wireman_paying("$15 an hour"))),
+    )
+
+    expect ann.send(Server.matches.one(job.id)).found.posting.availability is :taken_down
+    for outsider in [bob, watt] {
+      _ = outsider.post_call(Server.matches.one(job.id))
+      _ = outsider.post_call(Server.applications.apply(job.id, as_seen(job), other.weeks, ""))
+      _ = outsider.post_call(rewriting(job, wireman()))
+      _ = outsider.post_call(Server.account.change_password("a-wrong-one", "$15 an hour"))
+    }
+  })
 }
 
 test "only a coordinator can tell what a member's email address is" with scenarios {
