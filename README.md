@@ -4,7 +4,7 @@ A web app that matches a school's apprentices with employers, by the hours that 
 
 - **Employers** post placements, with the weekly hours of each kind of work, and answer their applicants.
 - **Apprentices** see those ranked by useful hours, with a chart of the week when each would stop helping. They apply for just the weeks that they want.
-- **The coordinator** sets each trade's required hours, gives people their roles, and records what was really worked each week.
+- **The coordinator** sets each trade's required hours, gives people their roles, records what was really worked each week, and can take a posting down.
 
 NOTES.md has the rules, and the questions that the brief left open.
 
@@ -40,6 +40,7 @@ Proved of every change that the server can make, and also checked as each is sav
 - Nobody applies for a week that has begun, or is accepted for one that's over. Only a coordinator cuts a week that has begun. A lapsed application is never accepted, declined or withdrawn.
 - Only a coordinator records hours, and only for past weeks that the apprentice held. They're saved as that apprentice's own. A recorded week is never cut from its placement.
 - Only its employer changes what a posting says, and none of it changes while an application stands.
+- Only a coordinator takes a posting down or releases it, and releasing leaves it closed. While it's down it's never open, so it's in no ranking, and nobody applies or is accepted for it.
 - Only a coordinator changes programs and who is in them. A program in use keeps its kinds of work, and an apprentice who has credit or a standing application stays in theirs.
 - No application or posting is added for someone who already has 200 for the weeks ahead.
 
@@ -47,18 +48,19 @@ It's proved that applying is refused unless the posting's words, weeks and hours
 
 That only a coordinator sets someone else's name is checked as each change is saved, and isn't proved.
 
-It's proved that disabling someone, or giving them any role but employer, closes all their postings. That none is posted or reopened afterward is only tested.
+It's proved that disabling someone, or giving them any role but employer, closes all their postings, and that neither those changes nor enabling them releases one. That none is posted or reopened afterward is only tested.
 
 A server that refused everything would keep those rules too. That valid requests are accepted is only tested. src/model.tests compares the server with a plain model, on generated steps.
 
 ### Who sees what
 Only two functions can open an apprentice's saved hours. It's proved that they answer just that apprentice, a coordinator or, for the amounts alone, an employer who has an application from them that was accepted and not canceled, or that's unanswered and hasn't lapsed. For the reply that gives an apprentice's progress, that's also proved by the calendar: an unanswered application shows nothing after its first Sunday.
 
-It's proved of the functions in src/access.stet that an apprentice's list of applications goes only to them or a coordinator, and that an employer manages only their own postings and the applications to those.
+It's proved of the functions in src/access.stet that an apprentice's list of applications goes only to them or a coordinator, that an employer manages only their own postings and the applications to those, and that an apprentice gets a posting that's taken down only if they've applied for it.
 
 That each route gets its rows from those functions, and that no reply gives a secret away by another road, is only tested. One test has strangers try every route. Others compare what's sent in two schools that differ in one secret:
 - An apprentice's hours, as seen by another apprentice, and by an employer whose applications from them were withdrawn or have lapsed.
 - When they worked those hours, and what they've agreed with a rival, as seen by employers who do have one.
+- What a posting says once it's taken down, as seen by another employer, and by an apprentice who hasn't applied for it.
 - A member's email address, as seen by an employer and by a visitor.
 
 Another checks that someone whose role has changed is mailed only what their screens would still show them.

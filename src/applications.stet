@@ -98,6 +98,7 @@ export mutation accept(
   id = seen.value.id
   saved = access.application(db, user, id, :answer)
   check_unanswered(seen, saved, weeks.current(tx.now))
+  placements.check_not_taken_down(db.placement(saved.placement_id))
   if tx.members.get(saved.apprentice_id)?.disabled == true {
     fail calls.invalid("They're no longer at the school.")
   }

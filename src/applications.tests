@@ -2,12 +2,15 @@
 import calls { Edit }
 import tasks
 import server/scenarios { checkpoint, kill, start, wait }
+import ./inbox
 import ./main { play }
 import ./people { invited }
-import ./placements
 import ./programs { Outline }
 import ./progress
-import ./school { accepting, apply_for, details, electrician, employer, place, School, user_id }
+import ./school {
+  accepting, apply_for, as_seen, details, electrician, employer, place, School, user_id,
+  wireman_posted,
+}
 
 test "placements may follow one another, but can't share a week" with scenarios {
   play(() => {
@@ -37,6 +40,31 @@ test "of three employers who accept at once for the same week, one gets the appr
       expect replies.count(reply => reply.status() == 200) == 1
       expect replies.count(reply => reply.contains("taken another placement")) == 2
     })
+  })
+}
+
+test "a takedown holds, whatever is accepted, applied for or reopened at the same moment"
+    with scenarios {
+  play(() => {
+    (school, volt, job) = wireman_posted()
+    (ann, bob) = (school.apprentice("ann"), school.apprentice("bob"))
+    made = apply_for(ann, job, 1, 4)
+    simulate(only: [], () => {
+      replies = tasks.map_index(4, i => match i {
+        0 => school.coordinator.post_call(Server.placements.take_down(job.id))
+        1 => volt.post_call(accepting(made))
+        2 => bob.post_call(Server.applications.apply(job.id, as_seen(job), made.weeks, ""))
+        else => volt.post_call(Server.placements.reopen(job.id))
+      })
+
+      expect replies[0].status() == 200 and replies.all(reply => reply.status() < 500)
+      cards = volt.send(Server.inbox.received(none)).cards
+      expect cards.count(it => it.stage is :upcoming) == Int(replies[1].status() == 200)
+      expect cards.size == 1 + Int(replies[2].status() == 200)
+      expect cards.all(it => it.stage is :upcoming | :on_hold)
+    })
+
+    expect volt.send(Server.placements.one(job.id)).availability is :taken_down
   })
 }
 

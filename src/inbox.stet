@@ -13,11 +13,12 @@ import ./rows { Application }
 import ./state { database, State }
 
 // Where an application stands this week. One that's pending is `clashing` if the apprentice has
-// since been placed in some of its weeks, and has `lapsed` once its first week is over. It's only
-// `waiting` if it could be accepted now.
+// since been placed in some of its weeks, and has `lapsed` once its first week is over. It's
+// `on_hold` while its posting is taken down, and only `waiting` if it could be accepted now.
 pub type Stage =
   | waiting
   | clashing
+  | on_hold
   | lapsed
   | apprentice_left
   | employer_left
@@ -34,6 +35,7 @@ fn stage_of(db: State, accounts: Members, this_week: Week, saved: Application) -
     :pending if not access.is_active(accounts, saved.apprentice_id, :apprentice) => :apprentice_left
     :pending if not access.is_active(accounts, saved.employer_id, :employer) => :employer_left
     :pending if not db.is_free(saved.apprentice_id, saved.weeks) => :clashing
+    :pending if db.placement(saved.placement_id).is_taken_down => :on_hold
     :pending => :waiting
     :accepted if this_week < saved.weeks.first => :upcoming
     :accepted if this_week <= saved.weeks.last => :under_way

@@ -1,12 +1,14 @@
 import calls { Edit, Seen }
 import test_tabs { css }
-import server/scenarios { becomes_true, wait }
+import server/scenarios { TestClient, becomes_true, wait }
 import ../share/hours { mix }
-import ../share/weeks
+import ../share/weeks { span }
 import ./account { signed_in }
+import ./applications { Agreement }
 import ./main { play }
+import ./matches
 import ./people { Position }
-import ./placements { Details }
+import ./placements { Details, Posting }
 import ./programs
 import ./progress
 import ./roles { Role }
@@ -221,12 +223,77 @@ test "nobody is left waiting on someone who has left the school" with scenarios,
   })
 }
 
+test "an application is on hold while its posting is down, and waiting once that's released"
+    with scenarios, test_tabs {
+  play(() => {
+    (school, volt, job) = wireman_posted()
+    (ann, bob, admin) = (school.apprentice("ann"), school.apprentice("bob"), school.coordinator)
+    (_, made) = (place(ann, volt, job, 1, 4), apply_for(ann, job, 6, 9))
+    (ranking, reading) = (Server.matches.ranked(none, :total), Server.matches.one(job.id))
+
+    admin.send(Server.placements.take_down(job.id))
+    expect ann.send(ranking).matches.is_empty() and bob.send(ranking).matches.is_empty()
+    expect bob.send(reading) fails e and e.kind is :not_found
+    expect apply_for(bob, job, 1, 4) fails e and e.kind is :not_found
+    expect apply_for(ann, job, 11, 12) fails e and e.message.contains("taken this posting down")
+    expect ann.open_tab("/matches/{job.id}").is_visible("$24 an hour")
+    expect ann.send(Server.progress.of(none)).tallies[0].booked == 160
+
+    (anns, volts) = (ann.open_tab("/applications"), volt.open_tab("/applicants"))
+    for tab in [anns, volts] {
+      expect tab.texts(css(".group-unanswered .badge"))
+        == ["On hold", "The school took the posting down"]
+      expect tab.texts(css(".group-placed .badge"))
+        == ["Accepted", "The school took the posting down"]
+    }
+
+    expect anns.texts(css(".group-unanswered button")) == ["Withdraw"]
+    expect volts.texts(css(".group-unanswered :is(a, button)")) == ["See hours", "Decline"]
+    expect volts.count(css("nav .count")) == 0
+    anns.close()
+    volts.close()
+
+    expect_held_down(volt, job, made)
+    volt_id = user_id(volt)
+    for is_disabled in [true, false] {
+      admin.send(Server.people.set_disabled(volt_id, is_disabled))
+    }
+
+    boss = signed_in("volt")
+    expect_held_down(boss, job, made)
+
+    wait(168h * 2)
+    admin.send(Server.placements.release(job.id))
+    expect boss.send(Server.placements.one(job.id)).availability is :closed
+    expect ann.send(ranking).matches.is_empty() and bob.send(ranking).matches.is_empty()
+    expect boss.send(Server.inbox.waiting_count()) == 1
+    boss.send(accepting(made))
+    expect ann.send(Server.progress.of(none)).tallies[0].booked == 320
+
+    boss.send(Server.placements.reopen(job.id))
+    best = bob.send(ranking).matches[0]
+    expect best.posting.id == job.id
+    expect best.fit?.useful_hours == 400 and best.fit?.free == span(week(3), week(12))
+  })
+}
+
+fn expect_held_down(volt: TestClient, job: Posting, made: Agreement) {
+  expect volt.send(Server.inbox.waiting_count()) == 0
+  for call in [accepting(made), Server.placements.reopen(job.id)] {
+    expect volt.send(call) fails e and e.message == "The school has taken this posting down."
+  }
+
+  expect volt.send(Server.placements.release(job.id)) fails e and e.kind is :forbidden
+}
+
 // What can happen between an application and its answer.
 type Happening =
   | set_apprentice_disabled(Bool)
   | set_employer_disabled(Bool)
   | set_employer_role(Role)
   | close_posting
+  | take_down
+  | release
   | accept_rival
   | next_week
 
@@ -255,6 +322,8 @@ test "an application is shown as waiting just when it can be accepted" (happenin
           position = admin.send(Server.people.set_position(volt_id, change))
         }
         :close_posting => admin.send(Server.placements.close(houses.id))
+        :take_down => admin.send(Server.placements.take_down(houses.id))
+        :release => admin.send(Server.placements.release(houses.id))
         :accept_rival => _ = watt.post_call(accepting(rival))
         :next_week => wait(168h)
       }

@@ -9,6 +9,7 @@ import ./applications { Agreement }
 import ./endings
 import ./inbox
 import ./main { play }
+import ./matches
 import ./placements { Posting }
 import ./progress
 import ./rows { Status }
@@ -26,6 +27,8 @@ table Boss | wiring: Int | conduit: Int {
 type Party = apprentice | employer | coordinator
 type Few = Int where 0 <= it <= 3
 type Decision = accept | decline | withdraw | cancel | cut(weeks: Few)
+type Switch = close | reopen | take_down | release
+type Listing = open | closed | down
 
 // `ahead` and `ago` count weeks from this one, and `back` counts applications from the latest.
 type Step =
@@ -35,6 +38,7 @@ type Step =
   | record(who: Apprentice, ago: Few, conduit: Few)
   | erase(back: Few)
   | rewrite(boss: Boss)
+  | manage(boss: Boss, party: Party, switch: Switch)
   | next_week
   | restart
 
@@ -54,6 +58,7 @@ data Worked { who: Apprentice, number: Int, conduit: Int }
 type Model {
   clients: Map<Text, TestClient>,
   jobs: List<Posting>,
+  listings: List<Listing> = [:open, :open],
   now: Int = 0,
   requests: List<Request> = [],
   worked: List<Worked> = [],
@@ -109,6 +114,7 @@ fn Model.run(edit self, step: Step) {
       @check("admin", Server.timesheets.erase(@slot(erased), Seen.of(erased.sheet())), true)
     }
     :rewrite(boss) => @rewrite(boss)
+    :manage(boss, party, switch) => @manage(boss, party, switch)
     :next_week => {
       wait(168h)
       @now += 1
@@ -142,7 +148,13 @@ fn Model.has_recorded_any(self, who: Apprentice, first: Int, last: Int) -> Bool 
 fn Model.apply(edit self, who: Apprentice, boss: Boss, first: Int, last: Int) -> Bool {
   (client, job) = (@clients[who.name], @jobs[Int(boss)])
   is_repeat = @requests.any(it => it.who == who and it.boss == boss and @is_unanswered(it))
-  if first <= @now or is_repeat or @holds_any(who, first, last) {
+  listing = @listings[Int(boss)]
+  if listing is :down and not @requests.any(it => it.who == who and it.boss == boss) {
+    expect apply_for(client, job, first, last) fails e and e.kind is :not_found
+    return false
+  }
+
+  if listing is not :open or first <= @now or is_repeat or @holds_any(who, first, last) {
     expect apply_for(client, job, first, last) fails e and e.kind is :invalid
     return false
   }
@@ -157,6 +169,7 @@ fn Model.decide(edit self, back: Few, party: Party, decision: Decision) {
   is_allowed = match decision {
     :accept => @is_unanswered(made)
       and party is :employer
+      and @listings[Int(made.boss)] is not :down
       and not @holds_any(made.who, made.first, made.last)
     :decline => @is_unanswered(made) and party is :employer
     :withdraw => @is_unanswered(made) and party is :apprentice
@@ -210,6 +223,28 @@ fn Model.rewrite(edit self, boss: Boss) {
   if is_allowed { @jobs[Int(boss)].description = edited.description }
 }
 
+fn Model.manage(edit self, boss: Boss, party: Party, switch: Switch) {
+  (id, was) = (copy @jobs[Int(boss)].id, @listings[Int(boss)])
+  (call, is_allowed, next) = match switch {
+    :close => (Server.placements.close(id), true, if was is :open { Listing.closed } else { was })
+    :reopen => (Server.placements.reopen(id), party is :employer and was is not :down, Listing.open)
+    :take_down => (Server.placements.take_down(id), party is :coordinator, Listing.down)
+    :release => (
+      Server.placements.release(id),
+      party is :coordinator,
+      if was is :down { Listing.closed } else { was },
+    )
+  }
+
+  if party is :apprentice {
+    expect @clients["ann"].send(call) fails e and e.kind is :not_found | :forbidden
+    return
+  }
+
+  @check(if party is :employer { boss.name } else { "admin" }, call, is_allowed)
+  if is_allowed { @listings[Int(boss)] = next }
+}
+
 fn Model.record(edit self, new: Worked) {
   is_allowed = new.number < @now
     and @holds_any(new.who, new.number, new.number)
@@ -253,9 +288,15 @@ fn Model.totals(self, who: Apprentice) -> List<(Int, Int)> {
   [wiring, conduit, (0, 0)]
 }
 
-// Has everyone ask for this apprentice's hours and applications.
+// Checks which postings are ranked for this apprentice, and has everyone ask for their hours and
+// applications.
 fn Model.compare(self, who: Apprentice) {
   (id, theirs) = (user_id(@clients[who.name]), @requests.filter(it => it.who == who))
+  ranked = @clients[who.name].send(Server.matches.ranked(none, :total)).matches
+  for i, job in @jobs {
+    expect ranked.any(it => it.posting.id == job.id) == (@listings[i] is :open)
+  }
+
   for name, client in @clients {
     sees_all = name == who.name or name == "admin"
     if sees_all or theirs.any(it => it.boss.name == name and @stands(it)) {

@@ -295,6 +295,14 @@ pub State is saved_state.Stored {
     kept_order = tx.keeps_rule("the apprentice applies, and the employer answers", in_order)
     proved require kept_order
 
+    none_join = applications.all_changes(before.applications, (_, earlier, edited) => {
+      not state_rules.joins_a_takedown(before, earlier, edited)
+    })
+
+    kept_down =
+      tx.keeps_rule("nobody applies or is accepted for a posting that's taken down", none_join)
+    proved require kept_down
+
     records_stay = applications.all_changes(before.applications, (_, earlier, edited) => {
       was = earlier else return true
       edited is some(made) and state_rules.keeps_recorded_weeks(after, was, made)

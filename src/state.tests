@@ -157,6 +157,25 @@ test "only a coordinator takes a posting down, or releases it" {
     == "only its employer changes what a posting says"
 }
 
+test "nobody applies or is accepted for a posting that's taken down" {
+  var before = sample()
+  before.placements.put("houses", taken_down())
+  for (user_id, id, made, broken) in [
+    ("ann", "new", anns(21, 30, :pending), "the apprentice applies, and the employer answers"),
+    (
+      "volt",
+      "next",
+      anns(13, 20, :accepted),
+      "nobody applies or is accepted for a posting that's taken down",
+    ),
+    ("volt", "next", anns(13, 20, :declined), ""),
+    ("ann", "next", anns(13, 20, :withdrawn), ""),
+    ("volt", "held", anns(5, 11, :accepted), ""),
+  ] {
+    expect broken_from(before, user_id, db => db.applications.put(id, made)) == broken
+  }
+}
+
 test "an apprentice who has begun stays in their program" {
   expect broken_by("carol", db => db.enrollments.remove("cy")) == ""
   expect broken_by("carol", db => db.enrollments.remove(each("ann", "bo")))

@@ -39,6 +39,13 @@ pub fn may_apply(before: State, user_id: Str, made: Application) -> Bool {
     and before.enrollments.get(user_id)?.program_id == placement.program_id
 }
 
+// Whether the change is a new application, or an acceptance, for a posting that's taken down.
+pub fn joins_a_takedown(db: State, earlier: Application?, edited: Application?) -> Bool {
+  made = edited else return false
+  is_joining = earlier is none or (made.status is :accepted and earlier?.status != :accepted)
+  is_joining and db.placements.get(made.placement_id)?.is_taken_down == true
+}
+
 pub fn may_change_application(
   user_id: Str,
   rank: Int,

@@ -22,7 +22,7 @@ pub table Group | heading: Str {
 }
 
 pub table group_of(stage: Stage) -> Group {
-  :waiting or :clashing => :unanswered
+  :waiting or :clashing or :on_hold => :unanswered
   :apprentice_left or :employer_left => :unanswered
   :upcoming or :under_way            => :placed
   else                               => :past
@@ -50,7 +50,13 @@ view ApplicationCard(card: Card, subject: Subject) {
   <article class="card stack application">
     <div class="row">
       <div class="heading">
-        <div class="row"><h3>{title_of(card, subject)}</h3><StageBadge stage={card.stage}/></div>
+        <div class="row">
+          <h3>{title_of(card, subject)}</h3>
+          <StageBadge stage={card.stage}/>
+          if card.posting.availability is :taken_down {
+            <span class="badge danger">"The school took the posting down"</span>
+          }
+        </div>
         <p class="muted">
           "{if subject is :placement { @description.company } else { @description.title }} · {dates(@span)} · {week_count(@span.length())}"
         </p>
@@ -79,6 +85,7 @@ view StageBadge(stage: Stage) {
   match stage {
     :waiting => <span class="badge">"Waiting"</span>
     :clashing => <span class="badge warning">"Placed elsewhere in those weeks"</span>
+    :on_hold => <span class="badge warning">"On hold"</span>
     :lapsed => <span class="badge warning">"Too late to accept"</span>
     :apprentice_left => <span class="badge warning">"No longer at the school"</span>
     :employer_left => <span class="badge warning">"The employer has left"</span>
