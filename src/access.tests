@@ -150,7 +150,8 @@ test "what a posting says once it's taken down makes no difference to those who 
   set_time_limit(10m)
   two_worlds.run(play, worlds => {
     (school, volt, job) = wireman_posted()
-    (ann, bob, watt) = (school.apprentice("ann"), school.apprentice("bob"), employer("watt"))
+    (ann, watt) = (school.apprentice("ann"), employer("watt"))
+    bob = with_password_changed(school.apprentice("bob"))
     ann.send(Server.applications.withdraw(Seen.of(apply_for(ann, job, 1, 4))))
 
     // Bob has applied to Volt, but for something else.
@@ -168,7 +169,6 @@ test "what a posting says once it's taken down makes no difference to those who 
       _ = outsider.post_call(Server.matches.one(job.id))
       _ = outsider.post_call(Server.applications.apply(job.id, as_seen(job), other.weeks, ""))
       _ = outsider.post_call(rewriting(job, wireman()))
-      _ = outsider.post_call(Server.account.change_password("a-wrong-one", "$15 an hour"))
     }
   })
 }
