@@ -1,7 +1,7 @@
 import test_tabs { css }
 import server/scenarios { wait }
 import ./main { play }
-import ./school { details, place, recording, user_id }
+import ./school { apply_for, details, place, recording, user_id }
 import ./timesheets { ann_at_work, standing }
 
 test "a coordinator records the past weeks, and the apprentice's screens follow"
@@ -33,6 +33,21 @@ test "a coordinator records the past weeks, and the apprentice's screens follow"
     tab.click("My hours")
     expect tab.is_visible("You still need 306 hours")
     expect tab.texts(css(".stats dt + dd")) == ["44 h", "60 h", "246 h"]
+  })
+}
+
+test "the counts leave all of Applicants and Record to be read" with scenarios, test_tabs {
+  play(() => {
+    (school, volt, ann) = ann_at_work()
+    _ = apply_for(ann, school.post(volt, details("Houses", [40], first: 10)), 10, 11)
+    for (person, link) in [
+      (volt, "a[href='/applicants']"),
+      (school.coordinator, "a[href='/record']"),
+    ] {
+      tab = person.open_tab("/")
+      count = tab.bounding_box(css("nav {link} .count"))
+      expect not count.overlaps(tab.bounding_box(css("nav {link} .label")))
+    }
   })
 }
 
