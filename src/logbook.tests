@@ -1,7 +1,8 @@
 import test_tabs { css }
 import server/scenarios { wait }
+import ./account { joined, signed_in }
 import ./main { play }
-import ./school { apply_for, details, place, recording, user_id }
+import ./school { apply_for, details, employer, place, recording, School, user_id }
 import ./timesheets { ann_at_work, standing }
 
 test "a coordinator records the past weeks, and the apprentice's screens follow"
@@ -47,6 +48,31 @@ test "the counts leave all of Applicants and Record to be read" with scenarios, 
       tab = person.open_tab("/")
       count = tab.bounding_box(css("nav {link} .count"))
       expect not count.overlaps(tab.bounding_box(css("nav {link} .label")))
+    }
+  })
+}
+
+test "no count covers a word or leaves the window, whatever its digits and the window's width"
+    with scenarios, test_tabs {
+  set_time_limit(3m)
+  play(() => {
+    (school, volt, _) = (School(), employer("volt"), joined("cy"))
+    (ann, houses) =
+      (school.apprentice("ann"), school.post(volt, details("Houses", [40], length: 208)))
+    due = each(1, 100)
+    _ = (place(ann, volt, houses, 1, due), apply_for(ann, houses, 200, 201))
+    wait(168h * (due + 1))
+    for (name, counts) in [("volt", "1"), ("admin", "{due} 1")] {
+      tab = signed_in(name).open_tab("/account")
+      expect tab.texts(css("nav .count")).join(" ") == counts
+      for width in [320, 390, 767, 768, 900, 1280] {
+        tab.resize(width, 800)
+        words = tab.bounding_boxes(css("nav .label, .brand, .shell > header > .row"))
+        for count in tab.bounding_boxes(css("nav .count")) {
+          expect not words.any(word => count.overlaps(word))
+          expect count.x >= 0 and count.x + count.width <= F64(width)
+        }
+      }
     }
   })
 }
