@@ -14,7 +14,7 @@ NOTES.md has the rules, and the questions that the brief left open.
 
 Open http://127.0.0.1:8081 and sign in with those, as the coordinator. Add a program under Programs, and then invite an employer and an apprentice under People. `stet run` prints the mail that it would send them. Anyone can also join by themselves, and then waits for a role. Any coordinator can demote or disable another.
 
-`stet prove` checks the proofs, and `stet test --scripts` runs the tests. The tests and `--watch` need Node 22.15 or later.
+`stet prove` checks the proofs, and `stet test --scripts` runs the tests. The tests and `--watch` need Node 22.15 or later, and the two that measure the navigation need Chromium.
 
 ## What's proved, and what's only tested
 

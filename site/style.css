@@ -12,6 +12,12 @@
 .stats + .with-side { margin-top: 2rem }
 @media (width >= 56rem) { .with-side { grid-template-columns: minmax(0, 1fr) 23rem } }
 
+/* A coordinator's links and counts need nearly all of a tablet's header. */
+@media (48rem < width < 56rem) {
+  .shell > header { padding-inline: 1rem }
+  .shell > header .wide-only { display: none }
+}
+
 /* Signing in */
 .welcome { display: grid; grid-template-columns: repeat(auto-fit, minmax(min(20rem, 100%), 1fr)); gap: 3rem; align-items: center; align-content: center; max-width: 62rem; min-height: 100dvh; margin-inline: auto; padding: 2rem 1.25rem }
 .welcome h1 { font-size: clamp(2rem, 5vw, 3rem); line-height: 1.1 }

@@ -65,12 +65,14 @@ test "no count covers a word or leaves the window, whatever its digits and the w
     for (name, counts) in [("volt", "1"), ("admin", "{due} 1")] {
       tab = signed_in(name).open_tab("/account")
       expect tab.texts(css("nav .count")).join(" ") == counts
-      for width in [320, 390, 767, 768, 900, 1280] {
+      for width in [320, 390, 768, 769, 900, 1088, 1280] {
         tab.resize(width, 800)
         words = tab.bounding_boxes(css("nav .label, .brand, .shell > header > .row"))
+        expect words.all(word => word.y >= 0 and word.x + word.width <= F64(width))
         for count in tab.bounding_boxes(css("nav .count")) {
           expect not words.any(word => count.overlaps(word))
           expect count.x >= 0 and count.x + count.width <= F64(width)
+          expect count.y >= 0 and count.y + count.height <= 800
         }
       }
     }

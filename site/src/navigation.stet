@@ -42,7 +42,7 @@ view CoordinatorLinks() {
 
 view NavLink(to: Literal, icon: icons.Drawing, label: Str, count: Int = 0) {
   <a href="/{to}" aria-current={if router.segments().first() == to { "page" }}>
-    <Icon name={icon}/>
+    <Icon name={icon} class="link-icon"/>
     <span class="label">{label}</span>
     if count > 0 { <span class="count">"{count}"</span> }
   </a>
