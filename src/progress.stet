@@ -8,6 +8,7 @@ import ./access
 import ./account
 import ./counting
 import ./roles { Role }
+import ./rows { Application }
 import ./state { database, State }
 
 // Fails unless `user` may see this apprentice's hours.
@@ -76,9 +77,7 @@ export query of(user: User, now: Now, db: State, apprentice_id: Text?) -> Progre
     }
   }
 
-  claim if succeeds {
-    counting.are_tallies_of(db, whose, result.tallies)
-  }
+  claim if succeeds { counting.are_tallies_of(db, whose, result.tallies) }
 
   id = apprentice_id else user.id
   Progress {
@@ -88,7 +87,8 @@ export query of(user: User, now: Now, db: State, apprentice_id: Text?) -> Progre
   }
 }
 
-// `biggest_gap` is the kind of work with the most hours still to find, if there are any.
+// `biggest_gap` is the kind of work with the most hours still to find, if there are any. The two
+// `next_` fields are only filled in for someone who has no placement this week.
 pub data RosterRow {
   key id: Text,
   name: Text,
@@ -98,6 +98,8 @@ pub data RosterRow {
   biggest_gap: Text,
   workplace: Text,
   free_from: time.Date,
+  next_workplace: Text,
+  next_start: time.Date?,
   has_left: Bool,
 }
 
@@ -118,6 +120,8 @@ export query roster(staff: Staff, now: Now) -> List<RosterRow> {
 
 fn RosterRow.new(db: State, user: User, this_week: Week, id: Str, has_left: Bool) -> RosterRow {
   theirs = tallies(db, user, this_week, id)
+  current = db.held_in(id, this_week)
+  next = if current is none { next_held(db, id, this_week) } else { none }
   RosterRow {
     id,
     name: account.name_of(db, id),
@@ -125,14 +129,22 @@ fn RosterRow.new(db: State, user: User, this_week: Week, id: Str, has_left: Bool
     percent: hours.percent(hours.done(theirs), hours.required(theirs)),
     missing: hours.missing(theirs),
     biggest_gap: theirs.filter(it => it.to_find() > 0).max_by(it => it.to_find())?.name else "",
-    workplace: workplace(db, id, this_week),
+    workplace: workplace(db, current),
     free_from: weeks.monday(first_free_week(db, id, this_week)),
+    next_workplace: workplace(db, next),
+    next_start: next.map(held => weeks.monday(held.weeks.first)),
     has_left,
   }
 }
 
-fn workplace(db: State, apprentice_id: Str, week: Week) -> Text {
-  held = db.held_in(apprentice_id, week) else return ""
+fn next_held(db: State, apprentice_id: Str, this_week: Week) -> Application? {
+  db.held_by(apprentice_id)
+    .filter(held => held.weeks.first > this_week)
+    .min_by(held => held.weeks.first)
+}
+
+fn workplace(db: State, found: Application?) -> Text {
+  held = found else return ""
   db.placement(held.placement_id).description.company
 }
 

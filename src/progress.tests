@@ -1,11 +1,15 @@
-import calls { Edit }
+import calls { Edit, Seen }
 import test_tabs { css }
-import server/scenarios { becomes_true }
+import server/scenarios { becomes_true, wait }
 import ../share/program { Kind }
+import ./account { signed_in }
+import ./endings
 import ./main { play }
 import ./people { Position }
 import ./programs { Outline }
-import ./school { accepting, apply_for, details, electrician, employer, School, user_id }
+import ./school {
+  accepting, apply_for, details, electrician, employer, place, School, user_id, wireman_posted,
+}
 import ./timesheets { ann_at_work }
 
 test "credited hours count up to each requirement, on every screen" with scenarios, test_tabs {
@@ -82,5 +86,44 @@ test "an apprentice who has left is marked so, and can't be accepted" with scena
     school.coordinator.send(Server.people.set_disabled(user_id(ann), true))
     expect volt.send(accepting(made)) fails e and e.message == "They're no longer at the school."
     expect school.coordinator.open_tab("/apprentices").texts(css("tbody .badge")) == ["Has left"]
+  })
+}
+
+test "the roster gives the next placement of someone who has none this week"
+    with scenarios, test_tabs {
+  play(() => {
+    (school, volt, job) = wireman_posted()
+    ann = school.apprentice("ann")
+    _ = (place(ann, volt, job, 3, 5), place(ann, volt, job, 8, 9))
+    for (weeks_later, shown) in [
+      (0, "Next: Volt Starts Mar 22, 2027"),
+      (3, "Volt Free from Apr 12, 2027"),
+      (3, "Next: Volt Starts Apr 26, 2027"),
+      (4, "No placement"),
+    ] {
+      wait(168h * weeks_later)
+      tab = signed_in("admin").open_tab("/apprentices")
+      expect tab.texts(css("tbody td:last-child")) == [shown]
+      tab.close()
+    }
+  })
+}
+
+test "the next placement is the soonest that's held, even for someone who has finished or left"
+    with scenarios, test_tabs {
+  play(() => {
+    (school, volt) = (School(), employer("volt"))
+    (ann, bo) = (school.apprentice("ann"), school.apprentice("bo"))
+    jobs = ["A", "B", "C"].map(title => school.post(volt, details(title, [10])))
+    for person in [copy ann, copy bo] {
+      _ = (place(person, volt, jobs[0], 8, 9), place(person, volt, jobs[1], 4, 5))
+      person.send(Server.endings.cancel(Seen.of(place(person, volt, jobs[2], 2, 2))))
+      _ = apply_for(person, jobs[2], 1, 1)
+    }
+
+    school.credit(ann, [200, 100, 50])
+    school.coordinator.send(Server.people.set_disabled(user_id(bo), true))
+    expect school.coordinator.open_tab("/apprentices").texts(css("tbody td:last-child"))
+      == ["Next: B Ltd Starts Mar 29, 2027", "Has left Next: B Ltd Starts Mar 29, 2027"]
   })
 }

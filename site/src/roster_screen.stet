@@ -1,7 +1,7 @@
 // The coordinator's list of apprentices.
 import locale
 import extra/data_table { DataTable }
-import ../../src/progress
+import ../../src/progress { RosterRow }
 import ./layout { Shell }
 import ./wording { hours_text }
 
@@ -13,7 +13,7 @@ view RosterScreen() at "/apprentices" in Shell {
     data_table.column("percent", "Done"),
     data_table.column("missing", "Still needs"),
     data_table.column("biggest_gap", "Most to find", filter: true),
-    data_table.column("free_from", "This week", also_shows: ["workplace"]),
+    data_table.column("free_from", "This week", also_shows: ["workplace", "next_workplace"]),
   ]
   live table = data_table.table(@roster, row => row.id, @columns, default_sort: "name")
 
@@ -41,17 +41,22 @@ view RosterScreen() at "/apprentices" in Shell {
         } else {
           {hours_text(row.missing)}
         }
-        "free_from" => if row.has_left {
-          <span class="badge">"Has left"</span>
-        } else if not row.workplace.is_empty() {
-          <div>
-            {row.workplace}<small class="under">"Free from {locale.date(row.free_from)}"</small>
-          </div>
-        } else if row.missing > 0 {
-          <span class="badge warning">"No placement"</span>
-        }
+        "free_from" => <ThisWeek row={row}/>
         else => "{@table.cell_text(row, field)}"
       }
     }
   </DataTable>
+}
+
+view ThisWeek(row: RosterRow) {
+  if row.has_left {
+    <span class="badge">"Has left"</span>
+  } else if not row.workplace.is_empty() {
+    <div>{row.workplace}<small class="under">"Free from {locale.date(row.free_from)}"</small></div>
+  } else if row.missing > 0 and row.next_start is none {
+    <span class="badge warning">"No placement"</span>
+  }
+  if row.next_start is some(monday) {
+    <div>"Next: {row.next_workplace}"<small class="under">"Starts {locale.date(monday)}"</small></div>
+  }
 }
