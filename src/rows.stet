@@ -35,8 +35,7 @@ pub data Placement {
   terms: Terms,
   is_open: Bool,
   is_taken_down: Bool = false,
-}
-  where not (is_open and is_taken_down)
+} where not (is_open and is_taken_down)
 
 pub fn Placement.offer(self) -> Offer { Offer { description: @description, terms: @terms } }
 

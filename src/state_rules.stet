@@ -19,14 +19,18 @@ pub fn may_change_placement(
   placement = edited else return false
   is_theirs = rank == Role.employer.rank() and placement.employer_id == user_id
   was = earlier else return is_theirs
-  if rank >= Role.coordinator.rank() { return says_the_same(was, placement) and not placement.is_open }
+  if rank >= Role.coordinator.rank() {
+    return says_the_same(was, placement) and not placement.is_open
+  }
+
   is_theirs and was.employer_id == user_id and was.program_id == placement.program_id
 }
 
 // This names what may differ, so a field that's added to a posting later is fixed too.
 pub fn says_the_same(earlier: Placement?, edited: Placement?) -> Bool {
   was = earlier else return true
-  edited is some(posted) and posted == Placement { ..was, is_open: posted.is_open, is_taken_down: posted.is_taken_down }
+  edited is some(posted)
+    and posted == Placement { ..was, is_open: posted.is_open, is_taken_down: posted.is_taken_down }
 }
 
 pub fn may_apply(before: State, user_id: Str, made: Application) -> Bool {

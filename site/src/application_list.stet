@@ -22,7 +22,7 @@ pub table Group | heading: Str {
 }
 
 pub table group_of(stage: Stage) -> Group {
-  :waiting or :clashing or :on_hold => :unanswered
+  :waiting or :clashing or :on_hold  => :unanswered
   :apprentice_left or :employer_left => :unanswered
   :upcoming or :under_way            => :placed
   else                               => :past

@@ -17,7 +17,8 @@ view MatchScreen(id: Text) at "/matches/{id}" in Shell {
   live prospect = await Server.matches.one(id)
   live found = @prospect.found
   live posting = @found.posting
-  live decision = calls.deciding_on(Offer { description: @posting.description, terms: @posting.terms })
+  live decision =
+    calls.deciding_on(Offer { description: @posting.description, terms: @posting.terms })
 
   <title>{@posting.description.title}</title>
   <header><PostingHeading posting={@posting}/></header>

@@ -57,6 +57,8 @@ view ThisWeek(row: RosterRow) {
     <span class="badge warning">"No placement"</span>
   }
   if row.next_start is some(monday) {
-    <div>"Next: {row.next_workplace}"<small class="under">"Starts {locale.date(monday)}"</small></div>
+    <div>
+      "Next: {row.next_workplace}"<small class="under">"Starts {locale.date(monday)}"</small>
+    </div>
   }
 }
