@@ -53,7 +53,7 @@ It's proved that disabling someone, or giving them any role but employer, closes
 A server that refused everything would keep those rules too. That valid requests are accepted is only tested. src/model.tests compares the server with a plain model, on generated steps.
 
 ### Who sees what
-Only two functions can open an apprentice's saved hours. It's proved that they answer just that apprentice, a coordinator or, for the amounts alone, an employer who has an application from them that was accepted and not canceled, or that's unanswered and hasn't lapsed. For the reply that gives an apprentice's progress, that's also proved by the calendar: an unanswered application shows nothing after its first Sunday.
+Only two functions can open an apprentice's saved hours. It's proved that they answer just that apprentice, a coordinator or, for the amounts alone, an employer who has an application from them that was accepted and not canceled, or that's unanswered and hasn't lapsed. For the reply that gives an apprentice's progress, that's also proved by the calendar: an unanswered application shows nothing after its first Sunday. For the figures on an application's card, that's only tested.
 
 It's proved of the functions in src/access.stet that an apprentice's list of applications goes only to them or a coordinator, that an employer manages only their own postings and the applications to those, and that an apprentice gets a posting that's taken down only if they've applied for it.
 
