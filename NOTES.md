@@ -3,9 +3,7 @@
 ## Open questions
 Each says what the app does for now.
 
-1. **May an apprentice read a posting that's taken down, if their application was withdrawn, declined, canceled or lapsed?** Yes. They "have applied for it", and their list of applications names it anyway.
-2. **Should taking a posting down keep its employer from posting the same job again?** It doesn't. The new posting is open until a coordinator takes that down too, or disables the employer.
-3. **Are the names around a posting part of what it says?** No. Its employer can still change their own name, and a coordinator can still rename its program or a kind of work, while an application stands.
+1. **What is the finish, if booked weeks that are over would complete the program once they're recorded?** The Sunday that the ticket's count gives, though it has passed. The screen says that those weeks have yet to be recorded. Recorded hours count first, so if a later week was recorded before an earlier one, that Sunday can come before some of the hours that it counts.
 
 ## Rules that always hold
 ### Who may see and do what
@@ -14,6 +12,7 @@ Each says what the app does for now.
 - **An employer** sees the programs. They post, edit and close their own placements, answer the applications to those, and cancel or shorten what they've accepted.
 - **A coordinator** sets up programs, gives out roles and records hours. They see everything, and can close, take down or release any posting, and cancel or shorten any placement. They can't apply or accept for anyone.
 - Nobody is mailed about an application that they can no longer see.
+- Only an apprentice changes their shortest stay, or what they've left out. Only they and coordinators can read those, or their plan. An employer can't, even after accepting them.
 
 ### Hours
 - Hours beyond what a kind of work requires never count as useful.
@@ -34,10 +33,18 @@ Each says what the app does for now.
 ### Postings
 - Only its employer changes what a posting says: its title, company, place, "About the work", weeks and hours.
 - Nothing that a posting says changes while an application for it stands.
+- The names around a posting aren't part of what it says. Its employer can change their own name, and a coordinator can rename its program or a kind of work, while an application stands.
 - Applying is refused if any of that has changed since the apprentice's screen showed it.
 - Only a coordinator takes a posting down, or releases it. No edit lifts it, and nor does any change to its employer's account or role.
 - A posting that's taken down is in no ranking, and nobody can apply for it, be accepted for it or reopen it.
-- Only its employer, coordinators and apprentices who have applied for it can read a posting that's taken down.
+- Only its employer, coordinators and apprentices who have applied for it can read a posting that's taken down. That includes one whose application was withdrawn, declined, canceled or lapsed.
+- Taking a posting down doesn't keep its employer from posting the same job again. The new posting is open like any other.
+
+### Plans
+- Every planned week is offered by an open posting, hasn't begun, is free, is in one step only, and adds a useful hour.
+- A finish is shown only if every kind would be complete by then.
+- Steps that are applied for together are all made, or none is, and then no mail goes. Each is an ordinary application, so two can't be at one posting, and they can't take an apprentice past their limit.
+- An apprentice's choices for their plan make no difference to Matches.
 
 ### Programs
 - Only a coordinator changes a program, or who is in it.
@@ -68,3 +75,19 @@ Each says what the app does for now.
 - An apprentice whose account is disabled has left. Their hours and placements stay, and nobody can accept them.
 - An application that's waiting says so if its apprentice or its employer has left. It's waiting again if they come back in time.
 - For an apprentice who has no placement this week, the roster gives the company and the starting Monday of their next one, if there is one. That includes those who have finished or left.
+
+### How a plan is worked out
+- It uses the postings in the apprentice's ranking, except those that they've left out. Booked hours count first, wherever they fall, and then each planned week's. Unanswered applications count for nothing.
+- A draft goes week by week from next Monday, skipping weeks that they hold or when nothing gives a useful hour. A step starts at the posting that gives the most useful hours that week. Ties go to the one that ends sooner, then the one posted first.
+- A step ends with its posting, or before a week that they hold, or one when it would give no useful hour. Once it has lasted their shortest stay, it also ends before a week when another posting gives strictly more.
+- There's another draft for each kind of work, in the program's order. It compares postings by that kind's useful hours that week, and only then by all kinds', both to start a step and to end one.
+- The plan is the draft that leaves the fewest hours to find, then whose last step ends soonest, then with the fewest steps, then the first made.
+- The finish is the Sunday of the first week by whose end every kind is complete. It counts recorded hours, then all the hours of each unrecorded booked week and each planned week, in calendar order. With no such week, the screen lists what each kind would lack. If recorded hours are enough, it says that they've finished.
+
+### The Plan screen
+- The booked weeks that it shows are those from next Monday on, so a placement that's under way shows only what's left of it.
+- The shortest stay is 1 to 52 whole weeks, and 8 until they change it.
+- They can leave out any posting in their ranking. One that drops out of the ranking isn't named, and is left out again if it comes back.
+- A step whose posting has their unanswered application gives that application's weeks, and can't be ticked.
+- A refusal names each step that was refused, and why. If there's room for only some of the steps, the later ones are named.
+- If a step that they've ticked drops out of the plan by someone else's doing, their next press applies for nothing, and says which step has gone.
