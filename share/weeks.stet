@@ -27,6 +27,9 @@ pub data Span { first: Week, last: Week }
 
 pub fn Span.length(self) -> Size { @last - @first + 1 }
 
+// How many of its weeks are over by the end of `week`.
+pub fn Span.length_through(self, week: Week) -> Int { max(0, min(@last, week) - @first + 1) }
+
 pub fn Span.has(self, week: Int) -> Bool { @first <= week <= @last }
 
 pub fn Span.contains(self, other: Span) -> Bool {
