@@ -11,6 +11,7 @@ import ./matches
 import ./news
 import ./people
 import ./placements
+import ./plans
 import ./programs
 import ./progress
 import ./reset
@@ -34,6 +35,7 @@ pub fn add(edit router: backend.Router) {
   matches.add_routes(edit router)
   people.add_routes(edit router)
   placements.add_routes(edit router)
+  plans.add_routes(edit router)
   programs.add_routes(edit router)
   progress.add_routes(edit router)
   reset.add_routes(edit router)

@@ -1,0 +1,168 @@
+import calls { Seen }
+import server/scenarios { TestClient, wait }
+import ../share/hours { mix }
+import ../share/posting { Description }
+import ../share/program { Kind }
+import ../share/weeks { span }
+import ./account { joined, signed_in }
+import ./applications
+import ./main { play }
+import ./matches
+import ./placements { Details, Posting }
+import ./programs { Outline }
+import ./school { accepting, apply_for, details, employer, place, recording, School, user_id, week }
+
+// Ann's program requires 400 hours of wiring, 300 of conduit and 200 of motors.
+pub fn school_and_ann() -> (School, TestClient) {
+  coordinator = signed_in("admin")
+  trade = Outline {
+    name: "Electrician",
+    kinds: [
+      Kind { id: 1, name: "Wiring", required: 400 },
+      Kind { id: 2, name: "Conduit", required: 300 },
+      Kind { id: 3, name: "Motors", required: 200 },
+    ],
+  }
+
+  school = School { program_id: coordinator.send(Server.programs.add(trade)), coordinator }
+  (school, school.apprentice("ann"))
+}
+
+pub fn work(title: Str, company: Str, first: Int, last: Int, weekly: [Int]) -> Details {
+  Details {
+    ..details(title, weekly, first: first, length: last - first + 1),
+    description: Description { title, company },
+  }
+}
+
+// Where most scenes about a plan begin.
+pub data Town {
+  school: School,
+  ann: TestClient,
+  volt: TestClient,
+  watt: TestClient,
+  ohm: TestClient,
+  houses: Posting,
+  hospital: Posting,
+  plant: Posting,
+}
+
+pub fn Town.new() -> Town {
+  (school, ann) = school_and_ann()
+  (volt, watt, ohm) = (employer("volt"), employer("watt"), employer("ohm"))
+  houses = school.post(volt, work("Houses", "Volt", 1, 100, [36, 0, 4]))
+  hospital = school.post(watt, work("Hospital", "Watt", 1, 30, [10, 30, 0]))
+  plant = school.post(ohm, work("Plant", "Ohm", 12, 15, [0, 0, 40]))
+  Town { school, ann, volt, watt, ohm, houses, hospital, plant }
+}
+
+pub fn plan_of(apprentice: TestClient) -> Plan { apprentice.send(Server.plans.of(none)) }
+
+// Each step's posting, weeks and useful hours.
+pub fn outline(shown: Plan) -> Text {
+  shown.proposals
+    .map(it => {
+      (first, last) = (it.step.terms.weeks.first - week(0), it.step.terms.weeks.last - week(0))
+      "{it.offer.description.title} {first}-{last} {hours.total(it.step.useful)}"
+    })
+    .join(", ")
+}
+
+pub const first_plan = "Houses 1-11 440, Plant 12-15 156, Hospital 16-25 304"
+
+test "the plan fits in scarce work, whatever order Matches has" with scenarios {
+  play(() => {
+    ann = Town().ann
+    expect outline(plan_of(ann)) == first_plan and plan_of(ann).finish == :in_week(week(25))
+    ranked = ann.send(Server.matches.ranked(none, :total)).matches
+    expect ranked.map(it => it.posting.description.title) == ["Hospital", "Houses", "Plant"]
+  })
+}
+
+test "an application changes the plan only once it's accepted" with scenarios {
+  play(() => {
+    Town { ann, ohm, plant, .. } = Town()
+    made = apply_for(ann, plant, 12, 15)
+    expect outline(plan_of(ann)) == first_plan and plan_of(ann).booked.is_empty()
+    expect plan_of(ann).proposals.map(it => it.applied) == [none, some(made.weeks), none]
+
+    ohm.send(accepting(made))
+    shown = plan_of(ann)
+    expect outline(shown) == "Hospital 1-10 400, Houses 11-11 40, Houses 16-24 300"
+    expect shown.booked.map(it => (it.title, it.weeks)) == [("Plant", made.weeks)]
+    expect shown.finish == :in_week(week(24))
+  })
+}
+
+test "an application that's withdrawn or has lapsed isn't shown on a step" with scenarios {
+  play(() => {
+    Town { ann, houses, plant, .. } = Town()
+    _ = apply_for(ann, houses, 1, 2)
+    ann.send(Server.applications.withdraw(Seen.of(apply_for(ann, plant, 12, 15))))
+    wait(168h)
+    expect plan_of(ann).proposals.filter_map(it => it.applied) == [span(week(1), week(2))]
+    wait(168h)
+    expect plan_of(ann).proposals.all(it => it.applied is none)
+  })
+}
+
+test "of two postings that are alike, the plan has the first" with scenarios {
+  play(() => {
+    (school, ann) = school_and_ann()
+    school.credit(ann, [0, 300, 200])
+    (volt, watt) = (employer("volt"), employer("watt"))
+    _ = school.post(volt, work("Slow", "Volt", 1, 50, [10]))
+    _ = school.post(volt, work("B", "Volt", 3, 20, [40]))
+    _ = school.post(watt, work("C", "Watt", 3, 18, [40]))
+    _ = school.post(volt, work("D", "Volt", 3, 18, [40]))
+    expect outline(plan_of(ann)) == "Slow 1-8 80, C 9-16 320"
+  })
+}
+
+test "booked hours count first for the steps, and in their own weeks for the finish"
+    with scenarios {
+  play(() => {
+    Town { school, ann, watt, hospital, .. } = Town()
+    school.credit(ann, [310, 300, 200])
+    _ = place(ann, watt, hospital, 20, 27)
+    watt.send(Server.placements.close(hospital.id))
+    expect outline(plan_of(ann)) == "Houses 1-1 10" and plan_of(ann).finish == :in_week(week(25))
+    school.credit(ann, [900, 300, 200])
+    expect outline(plan_of(ann)) == "" and plan_of(ann).finish == :reached
+    school.credit(ann, [900, 300, 199])
+    expect outline(plan_of(ann)) == "Houses 1-1 1" and plan_of(ann).finish == :in_week(week(1))
+  })
+}
+
+test "a past week counts as posted until it's recorded, and then as it was worked" with scenarios {
+  play(() => {
+    Town { school, ann, volt, houses, hospital, watt, .. } = Town()
+    school.credit(ann, [330, 300, 200])
+    _ = place(ann, volt, houses, 1, 4)
+    watt.send(Server.placements.close(hospital.id))
+    wait(168h * 3)
+    expect plan_of(ann).finish == :in_week(week(2))
+    expect plan_of(ann).booked.map(it => it.weeks) == [span(week(4), week(4))]
+
+    school.coordinator.send(recording(ann, 1, [0]))
+    expect outline(plan_of(ann)) == "" and plan_of(ann).finish == :in_week(week(3))
+    school.coordinator.send(recording(ann, 2, [1]))
+    expect outline(plan_of(ann)) == "" and plan_of(ann).finish == :in_week(week(4))
+    school.credit(ann, [320, 300, 200])
+    expect outline(plan_of(ann)) == "Houses 5-5 7" and plan_of(ann).finish == :in_week(week(5))
+  })
+}
+
+test "only the apprentice and coordinators get a plan" with scenarios {
+  play(() => {
+    Town { school, ann, volt, houses, .. } = Town()
+    reading = Server.plans.of(user_id(ann))
+    expect school.coordinator.send(reading) == plan_of(ann)
+    for outsider in [volt, school.apprentice("bo"), joined("cy")] {
+      expect outsider.send(reading) fails e and e.kind is :not_found
+    }
+
+    _ = place(ann, volt, houses, 1, 11)
+    expect volt.send(reading) fails e and e.kind is :not_found
+  })
+}
