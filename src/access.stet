@@ -8,7 +8,7 @@ import ../share/hours { hours_of, Mix }
 import ../share/weeks { Week }
 import ./counting
 import ./roles { Role }
-import ./rows { Application, Placement, Program, Timesheet }
+import ./rows { Application, Choices, Placement, Program, Timesheet }
 import ./state { State }
 
 fn has_role(user: User, role: Role) -> Bool { user.role == role.rank() }
@@ -144,6 +144,26 @@ pub fn placement_to_apply_for(db: State, user: User, id: Str) -> Placement {
   }
 
   saved
+}
+
+// ## Plans
+
+pub fn choices(db: State, user: User, apprentice_id: Str) -> Choices {
+  claim succeeds
+    == (db.enrollments.has(apprentice_id)
+      and (user.id == apprentice_id or user.role == Role.coordinator.rank()))
+  claim if succeeds { result == (db.choices.row(apprentice_id) else Choices {}) }
+
+  if not is_self_or_coordinator(user, apprentice_id) { fail calls.not_found() }
+  if not db.enrollments.has(apprentice_id) { fail calls.not_found() }
+  db.choices.get(apprentice_id) else Choices {}
+}
+
+pub fn choices_to_change(db: State, user: User) -> Choices {
+  claim succeeds == db.enrollments.has(user.id)
+
+  if not db.enrollments.has(user.id) { fail calls.forbidden("This is for apprentices.") }
+  choices(db, user, user.id)
 }
 
 // ## Applications

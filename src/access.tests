@@ -10,6 +10,7 @@ import ./endings
 import ./main { play }
 import ./people { id_of, invited, Position }
 import ./placements { Posting }
+import ./plans { staying }
 import ./programs { Outline }
 import ./school {
   apply_for, as_seen, details, electrician, employer, place, recording, rewriting, School, slot,
@@ -173,6 +174,28 @@ test "what a posting says once it's taken down makes no difference to those who 
   })
 }
 
+test "an apprentice's choices make no difference to another, or to an employer who has accepted them"
+    with scenarios {
+  set_time_limit(10m)
+  two_worlds.run(play, worlds => {
+    (school, volt, job) = wireman_posted()
+    (ann, bo) = (school.apprentice("ann"), with_password_changed(school.apprentice("bo")))
+    (held, spare) = (place(ann, volt, job, 1, 4), apply_for(ann, job, 9, 10))
+    _ = worlds.secretly_either(
+      owner: ann,
+      outsiders: [volt, bo],
+      () => ann.post_call(staying(3)),
+      () => ann.post_call(Server.plans.leave_out(job.id)),
+    )
+
+    for outsider in [volt, bo] {
+      _ = outsider.post_call(Server.plans.of(user_id(ann)))
+      _ = outsider.post_call(Server.applications.decline(Seen.of(spare), ""))
+      _ = outsider.post_call(Server.endings.end_early(Seen.of(held), week(2)))
+    }
+  })
+}
+
 test "only a coordinator can tell what a member's email address is" with scenarios {
   set_time_limit(10m)
   two_worlds.run(play, worlds => {
@@ -251,6 +274,9 @@ fn work_together(school: School, name: Str, apprentice: TestClient, boss: TestCl
   school.coordinator.send(Server.placements.take_down(job.id))
   school.coordinator.send(Server.placements.release(job.id))
   boss.send(Server.placements.reopen(job.id))
+  apprentice.send(Server.plans.leave_out(job.id))
+  apprentice.send(Server.plans.put_back(job.id))
+  _ = apprentice.send(staying(5))
   _ = place(apprentice, boss, job, now + 1, now + 2)
   boss.send(Server.endings.cancel(Seen.of(place(apprentice, boss, job, 10, 14))))
   apprentice.send(Server.endings.end_early(Seen.of(place(apprentice, boss, job, 20, 24)), week(23)))

@@ -1,5 +1,6 @@
-import calls { Seen }
-import server/scenarios { TestClient, wait }
+import calls { Edit, ExportCall, Seen }
+import tasks
+import server/scenarios { TestClient, kill, start, wait }
 import ../share/hours { mix }
 import ../share/posting { Description }
 import ../share/program { Kind }
@@ -68,6 +69,11 @@ pub fn outline(shown: Plan) -> Text {
     .join(", ")
 }
 
+// The call that changes a shortest stay from the one that everyone starts with.
+pub fn staying(length: Stay) -> ExportCall<Stay> {
+  Server.plans.set_shortest_stay(Edit.of(8, length))
+}
+
 pub const first_plan = "Houses 1-11 440, Plant 12-15 156, Hospital 16-25 304"
 
 test "the plan fits in scarce work, whatever order Matches has" with scenarios {
@@ -116,6 +122,8 @@ test "of two postings that are alike, the plan has the first" with scenarios {
     _ = school.post(watt, work("C", "Watt", 3, 18, [40]))
     _ = school.post(volt, work("D", "Volt", 3, 18, [40]))
     expect outline(plan_of(ann)) == "Slow 1-8 80, C 9-16 320"
+    _ = ann.send(staying(1))
+    expect outline(plan_of(ann)) == "Slow 1-2 20, C 3-12 380"
   })
 }
 
@@ -164,5 +172,93 @@ test "only the apprentice and coordinators get a plan" with scenarios {
 
     _ = place(ann, volt, houses, 1, 11)
     expect volt.send(reading) fails e and e.kind is :not_found
+  })
+}
+
+test "a shortest stay is saved, and only its apprentice changes it" with scenarios {
+  play(() => {
+    Town { school, ann, volt, houses, .. } = Town()
+    (bo, ranking) = (school.apprentice("bo"), ann.send(Server.matches.ranked(none, :total)))
+    _ = ann.send(staying(12))
+    expect ann.send(staying(3)) fails _  // from a screen that still shows 8
+    kill()
+    start([])
+    for other in [school.coordinator, volt] {
+      expect other.send(staying(3)) fails e and e.kind is :forbidden
+      expect other.send(Server.plans.leave_out(houses.id)) fails e and e.kind is :forbidden
+      expect other.send(Server.plans.put_back(houses.id)) fails e and e.kind is :forbidden
+    }
+
+    shown = school.coordinator.send(Server.plans.of(user_id(ann)))
+    expect shown == plan_of(ann) and shown.shortest_stay == 12
+    expect outline(shown) == "Houses 1-12 448, Plant 13-15 120, Hospital 16-25 300, Houses 26-33 32"
+    expect shown.finish == :in_week(week(33))
+    expect outline(plan_of(bo)) == first_plan
+    expect ann.send(Server.matches.ranked(none, :total)) == ranking
+  })
+}
+
+test "the server refuses a stay of 0 or 53 weeks" with scenarios {
+  play(() => {
+    (_, ann) = school_and_ann()
+    (length, status) = each((0, 400), (1, 200), (52, 200), (53, 400))
+    reply =
+      ann.post("/_calls/plans/set_shortest_stay", "\{\"change\":\{\"was\":8,\"now\":{length}}}")
+    expect reply.status() == status
+    expect plan_of(ann).shortest_stay == if status == 200 { length } else { 8 }
+  })
+}
+
+test "a posting that's left out is named only while it's in the ranking" with scenarios {
+  play(() => {
+    Town { school, ann, volt, houses, .. } = Town()
+    ranking = ann.send(Server.matches.ranked(none, :total))
+    for _ in 0..2 { ann.send(Server.plans.leave_out(houses.id)) }
+    shown = plan_of(ann)
+    expect outline(shown) == "Hospital 1-11 410, Plant 12-15 160, Hospital 16-30 150"
+    expect shown.finish == :short(mix([140, 0, 40]))
+    expect shown.left_out.map(it => it.title) == ["Houses"]
+    expect shown.included.map(it => it.title) == ["Hospital", "Plant"]
+    expect ann.send(Server.matches.ranked(none, :total)) == ranking
+
+    school.coordinator.send(Server.placements.take_down(houses.id))
+    reply = ann.post_call(Server.plans.of(none))
+    expect reply.contains("Hospital")
+      and not reply.contains("Houses")
+      and not reply.contains(houses.id)
+    expect ann.send(Server.plans.leave_out(houses.id)) fails e and e.kind is :not_found
+    school.coordinator.send(Server.placements.release(houses.id))
+    expect plan_of(ann).left_out.is_empty()
+    volt.send(Server.placements.reopen(houses.id))
+    expect plan_of(ann) == shown
+
+    ann.send(Server.plans.put_back(houses.id))
+    expect outline(plan_of(ann)) == first_plan and plan_of(ann).left_out.is_empty()
+  })
+}
+
+test "a posting that has expired is no longer listed, or left out" with scenarios {
+  play(() => {
+    (school, ann) = school_and_ann()
+    brief = school.post(employer("volt"), work("Brief", "Volt", 1, 1, [40]))
+    ann.send(Server.plans.leave_out(brief.id))
+    wait(168h)
+    expect plan_of(ann).left_out.is_empty()
+    expect ann.send(Server.plans.leave_out(brief.id)) fails e and e.kind is :not_found
+  })
+}
+
+test "choices that are made at the same moment are all kept" with scenarios {
+  play(() => {
+    Town { ann, houses, plant, .. } = Town()
+    simulate(only: [], () => {
+      _ = tasks.map_index(3, i => match i {
+        0 => ann.post_call(Server.plans.leave_out(houses.id))
+        1 => ann.post_call(Server.plans.leave_out(plant.id))
+        else => ann.post_call(staying(2))
+      })
+    })
+
+    expect plan_of(ann).left_out.size == 2 and plan_of(ann).shortest_stay == 2
   })
 }

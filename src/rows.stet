@@ -1,6 +1,7 @@
 // The rows that the server saves, and the indexes that find them.
 import server/store
 import ../share/hours { Mix, WeeklyMix }
+import ../share/planning { Stay }
 import ../share/posting { Description, Note, Offer, Terms }
 import ../share/program { Kinds, Name }
 import ../share/weeks { Span, Week }
@@ -25,6 +26,10 @@ pub data Credit { hours: Mix }
 
 // The hours that an apprentice worked in one week, and who last wrote them down.
 pub data Timesheet { hours: WeeklyMix, note: Note, coordinator_id: Text }
+
+// What an apprentice has chosen for their plan. `left_out` has the ids of placements, and keeps one
+// that drops out of their ranking, in case it comes back.
+pub data Choices { shortest_stay: Stay = 8, left_out: List<Text> = [] }
 
 // Apprentices are shown a placement, and can apply for it, while it `is_open`. One that a
 // coordinator has taken down can't be opened until they release it.

@@ -9,7 +9,7 @@ import ../share/program { Name }
 import ../share/weeks { Span, Week }
 import ./roles { Role }
 import ./rows {
-  Application, ApplicationIndexes, Credit, Enrollment, EnrollmentIndexes, Placement,
+  Application, ApplicationIndexes, Choices, Credit, Enrollment, EnrollmentIndexes, Placement,
   PlacementIndexes, Program, Timesheet,
 }
 import ./state_rules
@@ -24,6 +24,7 @@ pub type State {
   // By the apprentice's id.
   pub enrollments: store.Table<Text, Enrollment, store.InMemory, EnrollmentIndexes> = store.Table(),
   pub credits: store.Table<Text, Private<Credit>> = store.Table(),
+  pub choices: store.Table<Text, Choices> = store.Table(),
 
   // An apprentice's week is the key, so it can't be counted twice.
   pub timesheets: store.Table<(Text, Week), Private<Timesheet>> = store.Table(),
@@ -218,7 +219,8 @@ pub State is saved_state.Stored {
   // nothing is saved. Each `proved require` has `stet prove` show that no change can break one.
   fn rules(before: State, after: State, edit tx: saved_state.Tx) {
     // A new table won't compile until it's listed here.
-    State { names, programs, enrollments, credits, timesheets, placements, applications } = after
+    State { names, programs, enrollments, credits, choices, timesheets, placements, applications } =
+      after
     is_coordinator = tx.role >= Role.coordinator.rank()
 
     only_own_name = names.all_changes(before.names, (member_id, _, _) => member_id == tx.user_id)
@@ -260,6 +262,11 @@ pub State is saved_state.Stored {
 
     kept_worked = tx.keeps_rule("only a placement's past weeks are recorded", were_worked)
     proved require kept_worked
+
+    only_own_choices = choices.all_changes(before.choices, (id, _, _) => id == tx.user_id)
+    kept_choices =
+      tx.keeps_rule("only the apprentice changes their plan's choices", only_own_choices)
+    proved require kept_choices
 
     by_employer = placements.all_changes(before.placements, (_, earlier, edited) => {
       state_rules.may_change_placement(tx.user_id, tx.role, earlier, edited)

@@ -89,6 +89,12 @@ test "only a coordinator sets someone else's name" {
     == "only a coordinator sets someone else's name"
 }
 
+test "only the apprentice changes their plan's choices" {
+  expect broken_by("ann", db => db.choices.put("ann", Choices { shortest_stay: 3 })) == ""
+  expect broken_by(each("bo", "volt", "carol"), db => db.choices.put("ann", Choices {}))
+    == "only the apprentice changes their plan's choices"
+}
+
 test "only a coordinator changes a program, or who is in it" {
   rule = "only a coordinator changes a program, or who is in it"
   expect broken_by("carol", db => db.programs.put("new", electrician())) == ""
