@@ -13,6 +13,7 @@ import ./matches_screen
 import ./people_screen
 import ./placement_screen
 import ./placements_screen
+import ./plan_screens
 import ./posting_forms
 import ./programs_screen
 import ./record_screen

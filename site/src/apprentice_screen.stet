@@ -22,6 +22,7 @@ view ApprenticeScreen(id: Text) at "/apprentices/{id}" in Shell {
   <title>{@theirs.name}</title>
   <header>
     <hgroup><h1>{@theirs.name}</h1><p>"{@theirs.program} program"</p></hgroup>
+    <a class="button" href="/apprentices/{id}/plan">"Their plan"</a>
     <button on.click={@is_crediting = true}>"Credit earlier hours"</button>
   </header>
   <Totals tallies={@theirs.tallies}/>

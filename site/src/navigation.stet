@@ -18,6 +18,7 @@ pub view Links(role: Role) {
 view ApprenticeLinks() {
   <NavLink to="hours" icon={icons.gauge} label="My hours"/>
   <NavLink to="matches" icon={icons.compass} label="Matches"/>
+  <NavLink to="plan" icon={icons.route} label="Plan"/>
   <NavLink to="applications" icon={icons.send} label="Applications"/>
   <NavLink to="logbook" icon={icons.notebook_text} label="Logbook"/>
 }

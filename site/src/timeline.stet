@@ -1,6 +1,6 @@
 // The weeks ahead, with a bar for each placement and for each application that's waiting.
-import ../../share/weeks { Week }
-import ../../src/inbox { Card, Inbox }
+import ../../share/weeks { Span, Week }
+import ../../src/inbox { Inbox }
 import ./application_list { Subject, title_of }
 import ./mix_views { percent_width }
 import ./wording { dates, end_of }
@@ -8,22 +8,31 @@ import ./wording { dates, end_of }
 const least_weeks_shown = 12
 
 pub view Timeline(plans: Inbox, subject: Subject) {
-  live shown = plans.cards.filter(card => card.stage is :waiting | :upcoming | :under_way)
-  live latest = @shown.map(card => card.agreement.weeks.last).max() else 0
-  live last = max(@latest, plans.this_week + least_weeks_shown - 1)
+  live bars = plans.cards
+    .filter(card => card.stage is :waiting | :upcoming | :under_way)
+    .map(card => Bar {
+      id: card.agreement.id,
+      title: title_of(card, subject),
+      weeks: card.agreement.weeks,
+      is_booked: card.stage is not :waiting,
+      remark: if card.stage is :waiting { " · waiting" } else { "" },
+    })
 
-  if @shown.is_empty() { return }
+  <Lanes bars={@bars} this_week={plans.this_week}/>
+}
+
+// `remark` follows its dates.
+pub data Bar { key id: Text, title: Text, weeks: Span, is_booked: Bool, remark: Text }
+
+pub view Lanes(bars: [Bar], this_week: Week) {
+  live latest = bars.map(bar => bar.weeks.last).max() else 0
+  live last = max(@latest, this_week + least_weeks_shown - 1)
+
+  if bars.is_empty() { return }
   <section class="stack">
     <h2>"The weeks ahead"</h2>
     <ul class="timeline">
-      for card in @shown key card.agreement.id {
-        <Lane
-          card={card}
-          title={title_of(card, subject)}
-          first={plans.this_week}
-          length={@last - plans.this_week + 1}
-        />
-      }
+      for bar in bars { <Lane bar={bar} first={this_week} length={@last - this_week + 1}/> }
       <li aria-hidden="true">
         <span></span>
         <small class="axis"><span>"This week"</span><span>{end_of(@last)}</span></small>
@@ -33,21 +42,19 @@ pub view Timeline(plans: Inbox, subject: Subject) {
 }
 
 // The lane shows `length` weeks, from `first` on.
-view Lane(card: Card, title: Str, first: Week, length: Int) {
-  live span = card.agreement.weeks
-  live start = max(@span.first, first)
-  live is_waiting = card.stage is :waiting
+view Lane(bar: Bar, first: Week, length: Int) {
+  live start = max(bar.weeks.first, first)
 
   <li>
     <div>
-      {title}
-      <small class="under">"{dates(@span)}{if @is_waiting { " · waiting" } else { "" }}"</small>
+      {bar.title}
+      <small class="under">"{dates(bar.weeks)}{bar.remark}"</small>
     </div>
     <div class="lane">
       <span
-        class.waiting={@is_waiting}
+        class.waiting={not bar.is_booked}
         style.left="{percent_width(@start - first, length)}%"
-        style.width="{percent_width(@span.last - @start + 1, length)}%"
+        style.width="{percent_width(bar.weeks.last - @start + 1, length)}%"
       ></span>
     </div>
   </li>

@@ -1,0 +1,120 @@
+// A plan, as both its apprentice and a coordinator see it.
+import ../../share/hours
+import ../../share/program { Kind }
+import ../../share/weeks { Span }
+import ../../src/plans { Mention, Plan, Proposal }
+import ./mix_views { MixLegend }
+import ./timeline { Bar, Lanes }
+import ./wording { dates, end_of, hours_text, week_count }
+
+// `name` is the apprentice's, or none if they're the reader.
+pub view FinishHeading(plan: Plan, name: Text?) {
+  live who = name else "You"
+
+  <hgroup>
+    <h1>
+      match plan.finish {
+        :reached => "{@who} {if name is none { "have" } else { "has" }} finished"
+        :in_week(week) => "{@who} would finish on {end_of(week)}"
+        :short(_) => "{@who} wouldn't finish on this plan"
+      }
+    </h1>
+    <p>
+      match plan.finish {
+        :reached => "The recorded hours complete every kind of work."
+        :in_week(week) if week < plan.this_week =>
+          "That's if the past weeks that have yet to be recorded went as posted."
+        :in_week(_) => "That's if every week goes as posted. A faster plan may exist."
+        :short(_) => "It's the best that was found, and a fuller or faster plan may exist."
+      }
+    </p>
+  </hgroup>
+}
+
+pub view Shortfall(plan: Plan) {
+  if plan.finish is :short(lacking) {
+    <div class="card stack shortfall">
+      <h2>"Still lacking after this plan"</h2><MixLegend kinds={plan.kinds} mix={lacking}/>
+    </div>
+  }
+}
+
+type Entry = step(Proposal) | booking(Mention)
+
+fn Entry.weeks(self) -> Span {
+  match self {
+    :step(proposal) => proposal.step.terms.weeks
+    :booking(booked) => booked.weeks
+  }
+}
+
+fn in_order(plan: Plan) -> List<Entry> {
+  entries = plan.proposals.map(it => Entry.step(it)) + plan.booked.map(it => Entry.booking(it))
+  entries.sorted_by(entry => entry.weeks().first)
+}
+
+pub view PlanTimeline(plan: Plan) {
+  live bars = in_order(plan).map(entry => Bar {
+    id: "{entry.weeks().first}",
+    title: match entry {
+      :step(proposal) => proposal.offer.description.title
+      :booking(booked) => booked.title
+    },
+    weeks: entry.weeks(),
+    is_booked: entry is :booking(_),
+    remark: if entry is :booking(_) { " · booked" } else { "" },
+  })
+
+  <Lanes bars={@bars} this_week={plan.this_week}/>
+}
+
+// Each posting links to its screen under `path`.
+pub view StepList(plan: Plan, path: Literal) {
+  <div class="stack">
+    if plan.proposals.is_empty() {
+      <p class="empty">
+        if plan.finish is :short(_) {
+          "There are no steps, because no posting that's included has useful hours in a free week."
+        } else {
+          "There are no steps, because every hour is done or booked."
+        }
+      </p>
+    }
+    <ol class="steps">
+      for entry in in_order(plan) key entry.weeks().first {
+        <li class="card stack">
+          match entry {
+            :step(proposal) => <StepFigures proposal={proposal} kinds={plan.kinds} path={path}/>
+            :booking(booked) => <div class="row">
+              <EntryHeading posting={booked} path={path}/>
+              <span class="badge success end">"Booked"</span>
+            </div>
+          }
+        </li>
+      }
+    </ol>
+  </div>
+}
+
+view EntryHeading(posting: Mention, path: Literal) {
+  <hgroup>
+    <h2><a href="/{path}/{posting.id}">{posting.title}</a></h2>
+    <p>"{posting.company} · {dates(posting.weeks)} · {week_count(posting.weeks.length())}"</p>
+  </hgroup>
+}
+
+view StepFigures(proposal: Proposal, kinds: [Kind], path: Literal) {
+  live step = proposal.step
+  live job = proposal.offer.description
+  live worked = hours.total(@step.terms.weekly) * @step.terms.weeks.length()
+
+  <EntryHeading
+    posting={Mention { id: @step.job_id, title: @job.title, company: @job.company, weeks: @step.terms.weeks }}
+    path={path}
+  />
+  <p class="worked"><b>"{hours_text(hours.total(@step.useful))} useful"</b>", of {hours_text(@worked)} worked"</p>
+  <MixLegend kinds={kinds} mix={@step.useful}/>
+  if proposal.applied is some(asked) {
+    <p class="applied"><span class="badge primary">"Applied"</span>" for {dates(asked)}, with no answer yet"</p>
+  }
+}
