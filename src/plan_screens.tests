@@ -3,7 +3,7 @@ import test_tabs { BrowserTab, css }
 import server/scenarios { wait }
 import ./account { joined, signed_in }
 import ./main { play }
-import ./plans { Town }
+import ./plans { Town, work }
 import ./school { accepting, apply_for, place, user_id }
 import ./placements
 
@@ -108,6 +108,63 @@ test "a coordinator reads an apprentice's plan, and nobody else can" with scenar
       tab = outsider.open_tab("/apprentices/{user_id(ann)}/plan")
       expect tab.is_visible("Back to the start") and steps(tab).is_empty()
     }
+  })
+}
+
+test "an apprentice sets their shortest stay, and the coordinator sees it"
+    with scenarios, test_tabs {
+  play(() => {
+    Town { school, ann, .. } = Town()
+    tab = ann.open_tab("/plan")
+    expect tab.value("Shortest stay, in weeks") == "8"
+    for refused in ["0", "53"] {
+      tab.type("Shortest stay, in weeks", refused)
+      tab.click("Save")
+      expect tab.is_visible("Enter from 1 to 52 whole weeks.") and steps(tab).size == 3
+    }
+
+    tab.type("Shortest stay, in weeks", "12")
+    tab.click("Save")
+    expect steps(tab) == ["Houses", "Plant", "Hospital", "Houses"]
+    expect tab.is_visible("You would finish on Oct 24, 2027")
+    office = school.coordinator.open_tab("/apprentices/{user_id(ann)}/plan")
+    expect office.is_visible("Shortest stay: 12 weeks")
+    expect office.texts(css(".steps hgroup")) == tab.texts(css(".steps hgroup"))
+  })
+}
+
+test "a posting is left out and put back, and isn't named while it's taken down"
+    with scenarios, test_tabs {
+  play(() => {
+    Town { school, ann, volt, houses, .. } = Town()
+    tab = ann.open_tab("/plan")
+    tab.click("Leave out Houses")
+    expect steps(tab) == ["Hospital", "Plant", "Hospital"]
+    expect tab.texts(css(".left-out a")) == ["Houses"]
+    office = school.coordinator.open_tab("/apprentices/{user_id(ann)}/plan")
+    expect office.texts(css(".left-out li")) == ["Houses Volt · Mar 8, 2027 – Feb 4, 2029"]
+
+    school.coordinator.send(Server.placements.take_down(houses.id))
+    wait(5s)
+    expect tab.is_visible("Nothing is left out.") and not tab.screen().contains("Houses")
+    school.coordinator.send(Server.placements.release(houses.id))
+    volt.send(Server.placements.reopen(houses.id))
+    wait(5s)
+    tab.click("Put back Houses")
+    expect steps(tab) == ["Houses", "Plant", "Hospital"]
+  })
+}
+
+test "a posting that's in no step can be left out too" with scenarios, test_tabs {
+  play(() => {
+    Town { school, ann, volt, .. } = Town()
+    _ = school.post(volt, work("Sheds", "Volt", 90, 91, [1]))
+    tab = ann.open_tab("/plan")
+    tab.click("Leave out a posting")
+    expect tab.count(css("[role=option]")) == 4
+    tab.type("Leave out a posting", "shed")
+    tab.click(css("[role=option]"))
+    expect tab.texts(css(".left-out a")) == ["Sheds"] and steps(tab).size == 3
   })
 }
 

@@ -2,6 +2,7 @@
 import ../../src/plans
 import ../../src/progress
 import ./layout { Shell }
+import ./plan_choices { ChoiceForms, ChoiceSummary }
 import ./plan_views { FinishHeading, PlanTimeline, Shortfall, StepList }
 
 view PlanScreen() at "/plan" in Shell {
@@ -11,7 +12,22 @@ view PlanScreen() at "/plan" in Shell {
   <header><FinishHeading plan={@plan} name={none}/></header>
   <Shortfall plan={@plan}/>
   <PlanTimeline plan={@plan}/>
-  <StepList plan={@plan} path="matches"/>
+  <div class="with-side">
+    <StepList plan={@plan} path="matches">
+      view controls(proposal) {
+        <div class="row">
+          <button
+            class="ghost small end"
+            aria-label="Leave out {proposal.offer.description.title}"
+            on.click={await Server.plans.leave_out(proposal.step.job_id)}
+          >
+            "Leave out"
+          </button>
+        </div>
+      }
+    </StepList>
+    <ChoiceForms plan={@plan}/>
+  </div>
 }
 
 view ApprenticePlanScreen(id: Text) at "/apprentices/{id}/plan" in Shell {
@@ -25,5 +41,8 @@ view ApprenticePlanScreen(id: Text) at "/apprentices/{id}/plan" in Shell {
   </header>
   <Shortfall plan={@plan}/>
   <PlanTimeline plan={@plan}/>
-  <StepList plan={@plan} path="placements"/>
+  <div class="with-side">
+    <StepList plan={@plan} path="placements">view controls(_) {}</StepList>
+    <ChoiceSummary plan={@plan}/>
+  </div>
 }

@@ -68,8 +68,8 @@ pub view PlanTimeline(plan: Plan) {
   <Lanes bars={@bars} this_week={plan.this_week}/>
 }
 
-// Each posting links to its screen under `path`.
-pub view StepList(plan: Plan, path: Literal) {
+// Each posting links to its screen under `path`, and each step ends with its `controls`.
+pub view StepList(plan: Plan, path: Literal, controls: view(Proposal)) {
   <div class="stack">
     if plan.proposals.is_empty() {
       <p class="empty">
@@ -84,7 +84,10 @@ pub view StepList(plan: Plan, path: Literal) {
       for entry in in_order(plan) key entry.weeks().first {
         <li class="card stack">
           match entry {
-            :step(proposal) => <StepFigures proposal={proposal} kinds={plan.kinds} path={path}/>
+            :step(proposal) => {
+              <StepFigures proposal={proposal} kinds={plan.kinds} path={path}/>
+              controls(proposal)
+            }
             :booking(booked) => <div class="row">
               <EntryHeading posting={booked} path={path}/>
               <span class="badge success end">"Booked"</span>
