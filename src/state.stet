@@ -334,7 +334,7 @@ pub State is saved_state.Stored {
     proved require kept_lapsed
 
     has_room = applications.all_changes(before.applications, (_, earlier, edited) => {
-      state_rules.has_room_for_application(before, weeks.current(tx.now), earlier, edited)
+      state_rules.has_room_for_application(after, weeks.current(tx.now), earlier, edited)
     })
       and placements.all_changes(before.placements, (_, earlier, edited) => {
         state_rules.has_room_for_posting(before, weeks.current(tx.now), earlier, edited)

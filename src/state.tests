@@ -357,6 +357,11 @@ test "nobody goes on adding applications without limit" {
   expect broken_from(before, "ann", db => db.applications.put("new", anns(21, 30, :pending))) == ""
   expect broken_from(before, "ann", db => db.applications.put("new", anns(10, 30, :pending)))
     == rule
+  two_at_once = broken_from(before, "ann", db => {
+    for id in ["new", "newer"] { db.applications.put(id, anns(21, 30, :pending)) }
+  })
+
+  expect two_at_once == rule
   before.applications.put("last", anns(11, 11, :withdrawn))
   expect broken_from(before, "ann", db => db.applications.put("new", anns(21, 30, :pending)))
     == rule

@@ -99,9 +99,10 @@ pub fn keeps_the_past(
   made.status is :accepted and made.weeks.last >= min(was.weeks.last, this_week)
 }
 
-// A new row has to be for the weeks ahead, or it wouldn't count toward the limit.
+// A new row has to be for the weeks ahead, or it wouldn't count toward the limit. One change may
+// add several, so they're counted after it.
 pub fn has_room_for_application(
-  before: State,
+  after: State,
   this_week: Week,
   earlier: Application?,
   edited: Application?,
@@ -109,7 +110,7 @@ pub fn has_room_for_application(
   if earlier is not none { return true }
   made = edited else return true
   made.weeks.first > this_week
-    and before.applications_ahead(made.apprentice_id, this_week) < max_applications_ahead
+    and after.applications_ahead(made.apprentice_id, this_week) <= max_applications_ahead
 }
 
 // An expired posting that's given new weeks needs room too, and none is moved into the past.
