@@ -162,8 +162,12 @@ pub fn choices(db: State, user: User, apprentice_id: Str) -> Choices {
 pub fn choices_to_change(db: State, user: User) -> Choices {
   claim succeeds == db.enrollments.has(user.id)
 
-  if not db.enrollments.has(user.id) { fail calls.forbidden("This is for apprentices.") }
+  check_is_an_apprentice(db, user)
   choices(db, user, user.id)
+}
+
+pub fn check_is_an_apprentice(db: State, user: User) {
+  if not db.enrollments.has(user.id) { fail calls.forbidden("This is for apprentices.") }
 }
 
 // ## Applications

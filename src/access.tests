@@ -1,11 +1,11 @@
-import calls { Edit, Seen }
+import calls { Edit, ExportCall, Seen }
 import server/access_test { Customer }
 import server/scenarios { Reply, TestClient, anonymous, wait }
 import server/two_worlds
 import ../share/hours { mix }
 import ../share/weeks { span }
 import ./account { joined, signed_in }
-import ./applications { Agreement }
+import ./applications { Agreement, Request }
 import ./endings
 import ./main { play }
 import ./people { id_of, invited, Position }
@@ -50,6 +50,7 @@ test "an apprentice's hours make no difference to an employer they haven't appli
       apply_for(ann, school.post(watt, details("Shops", [20, 20])), 1, 2),
       apply_for(bo, flats, 5, 9),
     )
+    bo.send(applying_as_a_step(school.post(watt, details("Sheds", [20])), 5, 9))
     held = place(ann, volt, school.post(volt, details("Houses", [40])), 1, 2)
     wait(168h * 2)
     _ = worlds.secretly_either(
@@ -64,6 +65,7 @@ test "an apprentice's hours make no difference to an employer they haven't appli
       guess_at_hours(outsider, slot(ann, 1), [37, 0, 0])
       _ = outsider.post_call(Server.matches.ranked(user_id(ann), :total))
       _ = outsider.post_call(Server.matches.ranked(user_id(ann), :share))
+      _ = outsider.post_call(Server.plans.of(user_id(ann)))
     }
   })
 }
@@ -72,6 +74,12 @@ test "an apprentice's hours make no difference to an employer they haven't appli
 fn try_to_end(outsider: TestClient, held: Agreement) {
   _ = outsider.post_call(Server.endings.cancel(Seen.of(held)))
   _ = outsider.post_call(Server.endings.end_early(Seen.of(held), held.weeks.first))
+}
+
+fn applying_as_a_step(job: Posting, first: Int, last: Int) -> ExportCall<()> {
+  wanted = span(week(first), week(last))
+  step = Request { placement_id: job.id, offer: as_seen(job).value, wanted }
+  Server.applications.apply_together(Seen.of([step]), "")
 }
 
 fn guess_at_hours(outsider: TestClient, worked: Slot, amounts: [Int]) {
@@ -96,7 +104,7 @@ test "an employer who has been applied to learns an apprentice's totals, and not
 
     // Ann works for Volt, and is waiting for two answers from Watt.
     held = place(ann, volt, school.post(volt, details("Houses", [40])), 1, 4)
-    _ = apply_for(ann, school.post(watt, details("Flats", [20, 20])), 9, 10)
+    ann.send(applying_as_a_step(school.post(watt, details("Flats", [20, 20])), 9, 10))
     spare = apply_for(ann, school.post(watt, details("Shops", [20, 20])), 9, 10)
     plant = school.post(rival, details("Plant", [0, 20, 10]))
     wait(168h * 3)
@@ -125,6 +133,7 @@ test "an employer who has been applied to learns an apprentice's totals, and not
       guess_at_hours(outsider, slot(ann, 1), [30, 10, 0])
       _ = outsider.post_call(Server.matches.ranked(user_id(ann), :total))
       _ = outsider.post_call(Server.matches.ranked(user_id(ann), :share))
+      _ = outsider.post_call(Server.plans.of(user_id(ann)))
       _ = outsider.post_call(Server.applications.decline(Seen.of(spare), ""))
     }
   })
@@ -157,6 +166,7 @@ test "what a posting says once it's taken down makes no difference to those who 
 
     // Bob has applied to Volt, but for something else.
     other = apply_for(bob, school.post(volt, details("Houses", [40])), 1, 4)
+    bob.send(applying_as_a_step(school.post(volt, details("Flats", [40])), 1, 4))
     school.coordinator.send(Server.placements.take_down(job.id))
     _ = worlds.secretly_either(
       owner: volt,
@@ -169,6 +179,7 @@ test "what a posting says once it's taken down makes no difference to those who 
     for outsider in [bob, watt] {
       _ = outsider.post_call(Server.matches.one(job.id))
       _ = outsider.post_call(Server.applications.apply(job.id, as_seen(job), other.weeks, ""))
+      _ = outsider.post_call(applying_as_a_step(job, 1, 4))
       _ = outsider.post_call(rewriting(job, wireman()))
     }
   })
@@ -181,6 +192,7 @@ test "an apprentice's choices make no difference to another, or to an employer w
     (school, volt, job) = wireman_posted()
     (ann, bo) = (school.apprentice("ann"), with_password_changed(school.apprentice("bo")))
     (held, spare) = (place(ann, volt, job, 1, 4), apply_for(ann, job, 9, 10))
+    bo.send(applying_as_a_step(job, 1, 4))
     _ = worlds.secretly_either(
       owner: ann,
       outsiders: [volt, bo],
@@ -283,6 +295,13 @@ fn work_together(school: School, name: Str, apprentice: TestClient, boss: TestCl
   boss.send(Server.applications.decline(Seen.of(apply_for(apprentice, job, 30, 31)), "No, {name}."))
   apprentice.send(Server.applications.withdraw(Seen.of(apply_for(apprentice, job, 30, 32))))
   _ = apply_for(apprentice, job, 30, 34)
+  flats = school.post(boss, details("Flats of {name}", [30, 10, 0], length: 40))
+  apprentice.send(applying_as_a_step(flats, 35, 36))
+  _ = (
+    apprentice.send(Server.logbook.of(none)),
+    apprentice.send(Server.matches.ranked(none, :total)),
+    apprentice.send(Server.plans.of(none)),
+  )
 
   // Both set-ups have to fit in the 30 days that a session lasts.
   wait(168h * 2)

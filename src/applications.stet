@@ -32,18 +32,92 @@ export mutation apply(
       and posted.terms == seen.value.terms
   }
 
-  placement = access.placement_to_apply_for(db, user, placement_id)
-  placements.check_not_taken_down(placement)
-  if not placement.is_open {
-    fail calls.invalid("This placement is no longer taking applications.")
+  request = Request { placement_id, offer: seen.value, wanted }
+  this_week = weeks.current(tx.now)
+  check_request(db, user, this_week, request)
+  if db.applications_ahead(user.id, this_week) >= max_applications_ahead {
+    fail calls.invalid(
+      "You've made {max_applications_ahead} applications for weeks that haven't begun. You can make more as those begin."
+    )
   }
 
-  seen.check_unchanged(
+  add(edit db, edit tx, user.id, request, note)
+}
+
+// The weeks that an apprentice wants of a posting, and that posting as they saw it.
+pub data Request { placement_id: Text, offer: Offer, wanted: Span }
+
+// Applies for several steps of a plan. If any is refused, the message says why for each that is.
+export mutation apply_together(
+  user: User,
+  edit db: State,
+  edit tx: Tx,
+  seen: Seen<List<Request>>,
+  note: Note,
+) {
+  access.check_is_an_apprentice(db, user)
+  requests = seen.value
+  if requests.is_empty() {
+    fail calls.invalid("Tick the steps that you want to apply for.")
+  }
+
+  this_week = weeks.current(tx.now)
+  room = max_applications_ahead - db.applications_ahead(user.id, this_week)
+  var refusals = List<Text>()
+  for i, request in requests {
+    check_step(db, user, this_week, requests, i, room) catch e {
+      refusals.push("{request.label()}: {reason(e)}")
+    }
+  }
+
+  if not refusals.is_empty() {
+    fail calls.invalid("No application was made.\n{refusals.join("\n")}")
+  }
+
+  for request in requests { _ = add(edit db, edit tx, user.id, request, note) }
+}
+
+// `room` is how many more applications they may make.
+fn check_step(db: State, user: User, this_week: Week, requests: [Request], at: Size, room: Int) {
+  // However many are sent, only as many as could ever fit cost a look at the rows.
+  if at < max_applications_ahead {
+    check_request(db, user, this_week, requests[at])
+    if requests[..at].any(other => other.placement_id == requests[at].placement_id) {
+      fail calls.invalid("An earlier step is at the same posting, and the two can't go together.")
+    }
+  }
+
+  if at >= room {
+    fail calls.invalid(
+      "This would take you past {max_applications_ahead} applications for weeks that haven't begun."
+    )
+  }
+}
+
+// These are the words that the page sent, since the saved ones may be hidden from them by now.
+fn Request.label(self) -> Text {
+  job = @offer.description
+  "{job.title}, at {job.company}, from {weeks.monday(@wanted.first)}"
+}
+
+fn reason(refusal: calls.CallError) -> Text {
+  if refusal.kind is :not_found { no_longer_open } else { refusal.message }
+}
+
+const no_longer_open = "This placement is no longer taking applications."
+
+// Every rule about applying, apart from the limit.
+fn check_request(db: State, user: User, this_week: Week, request: Request) {
+  Request { placement_id, offer, wanted } = request
+  placement = access.placement_to_apply_for(db, user, placement_id)
+  placements.check_not_taken_down(placement)
+  if not placement.is_open { fail calls.invalid(no_longer_open) }
+
+  Seen.of(offer).check_unchanged(
     placement.offer(),
     "The employer has changed this posting. Look it over, and apply again if it still suits you.",
   )
 
-  this_week = weeks.current(tx.now)
   if not placement.terms.weeks.contains(wanted) {
     fail calls.invalid("This placement doesn't run in all of those weeks.")
   }
@@ -61,19 +135,15 @@ export mutation apply(
       "You've already applied for this. Withdraw that application to ask for other weeks."
     )
   }
+}
 
-  if db.applications_ahead(user.id, this_week) >= max_applications_ahead {
-    fail calls.invalid(
-      "You've made {max_applications_ahead} applications for weeks that haven't begun. You can make more as those begin."
-    )
-  }
-
+fn add(edit db: State, edit tx: Tx, apprentice_id: Str, request: Request, note: Note) -> Text {
   id = tx.new_id()
   made = Application {
-    apprentice_id: user.id,
-    placement_id,
-    employer_id: placement.employer_id,
-    weeks: wanted,
+    apprentice_id,
+    placement_id: request.placement_id,
+    employer_id: db.placement(request.placement_id).employer_id,
+    weeks: request.wanted,
     note,
   }
 
