@@ -90,4 +90,4 @@ Each says what the app does for now.
 - They can leave out any posting in their ranking. One that drops out of the ranking isn't named, and is left out again if it comes back.
 - A step whose posting has their unanswered application gives that application's weeks, and can't be ticked.
 - A refusal names each step that was refused, and why. If there's room for only some of the steps, the later ones are named.
-- If a step that they've ticked drops out of the plan by someone else's doing, their next press applies for nothing, and says which step has gone.
+- Changing a choice clears their ticks. If a ticked step drops out of the plan for any other reason, their next press applies for nothing, and says which step has gone.

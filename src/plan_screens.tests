@@ -1,13 +1,19 @@
 // The Plan screen. plans.tests has the set-up, and tries the server by itself.
 import test_tabs { BrowserTab, css }
-import server/scenarios { wait }
+import server/scenarios { checkpoint, wait }
 import ./account { joined, signed_in }
+import ./applying_together { application_count, mail_counts, rewrite_hospital }
+import ./inbox
 import ./main { play }
 import ./plans { Town, work }
 import ./school { accepting, apply_for, place, user_id }
 import ./placements
 
 fn steps(tab: BrowserTab) -> List<Text> { tab.texts(css(".steps h2")) }
+
+fn tick(nth: Int) -> Text { css(".steps > li:nth-child({nth}) input") }
+
+const apply = "Apply for the ticked steps"
 
 test "the plan shows its finish, and each step's dates and hours" with scenarios, test_tabs {
   play(() => {
@@ -47,6 +53,7 @@ test "a step says when it has been applied for, and is shown in its place once i
     expect tab.texts(css(".steps > li:nth-child(2) .applied"))
       == ["Applied for May 24 – Jun 20, 2027, with no answer yet"]
     expect tab.count(css(".applied")) == 1
+    expect tab.is_disabled(tick(2)) and not tab.is_disabled(tick(1))
 
     ohm.send(accepting(made))
     wait(5s)
@@ -165,6 +172,101 @@ test "a posting that's in no step can be left out too" with scenarios, test_tabs
     tab.type("Leave out a posting", "shed")
     tab.click(css("[role=option]"))
     expect tab.texts(css(".left-out a")) == ["Sheds"] and steps(tab).size == 3
+  })
+}
+
+test "ticked steps are applied for together, but not while a change to one is unread"
+    with scenarios, test_tabs {
+  play(() => {
+    town = Town()
+    (tab, since) = (town.ann.open_tab("/plan"), checkpoint())
+    expect tab.is_disabled(apply)
+    tab.click(tick(3))
+    expect tab.is_visible("Applying lets watt see your hours.")
+    for nth in [1, 2] { tab.click(tick(nth)) }
+    expect tab.is_visible("Applying lets volt, ohm and watt see your hours.")
+    tab.type("A note to each employer", "I have my own tools.")
+
+    // She's told whether or not the change has reached her screen.
+    rewrite_hospital(town)
+    wait(each(0s, 5s))
+    tab.click(apply)
+    expect tab.has_text(
+      css(".together"),
+      "Hospital, at Watt, from 2027-06-21: The employer has changed",
+    )
+    expect application_count(town.ann) == 0 and mail_counts(since) == [0, 0, 0]
+
+    tab.click("About the work")
+    expect tab.is_visible("Nights only")
+    tab.click(apply)
+    expect tab.is_visible("Sent 3 applications.") and tab.count(css(".applied")) == 3
+    expect tab.is_disabled(apply) and tab.value("A note to each employer") == ""
+    expect mail_counts(since) == [1, 1, 1]
+    expect town.ohm.send(Server.inbox.received(none)).cards.map(it => it.note)
+      == ["I have my own tools."]
+  })
+}
+
+test "a posting that changes between being shown and being ticked is refused too"
+    with scenarios, test_tabs {
+  play(() => {
+    town = Town()
+    tab = town.ann.open_tab("/plan")
+    rewrite_hospital(town)
+    wait(5s)
+    tab.click(tick(3))
+    tab.click(apply)
+    expect tab.has_text(css(".together"), "has changed") and application_count(town.ann) == 0
+  })
+}
+
+test "if a ticked step drops out of the plan, the others aren't sent without it unnoticed"
+    with scenarios, test_tabs {
+  play(() => {
+    Town { ann, ohm, plant, .. } = Town()
+    tab = ann.open_tab("/plan")
+    for nth in 1..=3 { tab.click(tick(nth)) }
+    ohm.send(Server.placements.close(plant.id))
+    wait(5s)
+    tab.click(apply)
+    for reason in [
+      "Plant, May 24 – Jun 20, 2027: This placement is no longer taking applications.",
+      "Hospital, Jun 21 – Aug 29, 2027: Your plan has changed",
+    ] {
+      expect tab.has_text(css(".together"), reason)
+    }
+
+    expect application_count(ann) == 0
+  })
+}
+
+test "two steps at one posting are refused, and one of them isn't" with scenarios, test_tabs {
+  play(() => {
+    Town { ann, ohm, plant, .. } = Town()
+    _ = place(ann, ohm, plant, 12, 15)
+    tab = ann.open_tab("/plan")
+    for nth in [1, 2, 4] { tab.click(tick(nth)) }
+    expect tab.is_visible("Applying lets watt and volt see your hours.")
+    tab.click(apply)
+    expect tab.has_text(css(".together"), "the two can't go together")
+      and application_count(ann) == 1
+    tab.click(tick(4))
+    tab.click(apply)
+    expect application_count(ann) == 3 and tab.is_disabled(tick(4))
+    expect tab.texts(css(".steps > li:nth-child(4) .applied"))
+      == ["Applied for May 17 – May 23, 2027, with no answer yet"]
+  })
+}
+
+test "changing a choice clears the ticks" with scenarios, test_tabs {
+  play(() => {
+    tab = Town().ann.open_tab("/plan")
+    tab.click(tick(2))
+    tab.type("Shortest stay, in weeks", "7")
+    expect tab.is_checked(tick(2))
+    tab.click(each("Save", "Leave out Hospital"))
+    expect tab.is_disabled(apply) and tab.count(css(".steps input:checked")) == 0
   })
 }
 

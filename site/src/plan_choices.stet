@@ -7,17 +7,17 @@ import ../../src/plans { Mention, Plan }
 import ./layout { Field }
 import ./wording { dates, week_count }
 
-pub view ChoiceForms(plan: Plan) {
+pub view ChoiceForms(plan: Plan, on.change) {
   <section class="card stack choices">
     <h2>"Your choices"</h2>
-    <StayForm saved={plan.shortest_stay}/>
-    <PostingPicker included={plan.included} on.pick={await Server.plans.leave_out(value)}/>
+    <StayForm saved={plan.shortest_stay} on.change={on.change()}/>
+    <PostingPicker included={plan.included} on.pick={await Server.plans.leave_out(value); await on.change()}/>
     <LeftOutList postings={plan.left_out} path="matches">
       view button(posting) {
         <button
           class="small"
           aria-label="Put back {posting.title}"
-          on.click={await Server.plans.put_back(posting.id)}
+          on.click={await Server.plans.put_back(posting.id); await on.change()}
         >
           "Put back"
         </button>
@@ -34,10 +34,10 @@ pub view ChoiceSummary(plan: Plan) {
   </section>
 }
 
-view StayForm(saved: Stay) {
+view StayForm(saved: Stay, on.change) {
   var draft = Draft.of(saved)
 
-  <form edits={edit @draft} key="stay" on.submit={await Server.plans.set_shortest_stay(form)}>
+  <form edits={edit @draft} key="stay" on.submit={await Server.plans.set_shortest_stay(form); await on.change()}>
     <Field label="Shortest stay, in weeks" inputmode="numeric" value={edit @draft} required/>
     <small class="muted">"The plan won't move you to a better posting any sooner than this."</small>
     <footer><button>"Save"</button></footer>

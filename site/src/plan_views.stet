@@ -117,6 +117,9 @@ view StepFigures(proposal: Proposal, kinds: [Kind], path: Literal) {
   />
   <p class="worked"><b>"{hours_text(hours.total(@step.useful))} useful"</b>", of {hours_text(@worked)} worked"</p>
   <MixLegend kinds={kinds} mix={@step.useful}/>
+  if not @job.about.is_blank() {
+    <details><summary>"About the work"</summary><p class="about">{@job.about}</p></details>
+  }
   if proposal.applied is some(asked) {
     <p class="applied"><span class="badge primary">"Applied"</span>" for {dates(asked)}, with no answer yet"</p>
   }
