@@ -36,7 +36,9 @@ pub view StepTick(proposal: Proposal, edit ticked: List<Proposal>) {
 // `calls.deciding_on` would stop the next press, but couldn't say which step that was.
 pub view ApplyTogether(plan: Plan, edit ticked: List<Proposal>) {
   var first_shown = Map<Text, Offer>()
-  live chosen = plan.proposals.filter(it => it.applied is none and @ticked.any(other => is_same_step(it, other)))
+  live chosen = plan.proposals.filter(
+    it => it.applied is none and @ticked.any(other => is_same_step(it, other))
+  )
 
   task remember_postings {
     restart on plan.proposals
@@ -60,6 +62,7 @@ pub view ApplyTogether(plan: Plan, edit ticked: List<Proposal>) {
       wanted: it.step.terms.weeks,
     })
 
+    // allow(unchecked-edit): each posting is sent as it was first shown, whatever has come since.
     await Server.applications.apply_together(Seen.of(requests), note) catch e {
       // They've now been told of any change to these postings, so the next press may go through.
       if e.kind is :invalid {

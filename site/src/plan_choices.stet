@@ -11,13 +11,22 @@ pub view ChoiceForms(plan: Plan, on.change) {
   <section class="card stack choices">
     <h2>"Your choices"</h2>
     <StayForm saved={plan.shortest_stay} on.change={on.change()}/>
-    <PostingPicker included={plan.included} on.pick={await Server.plans.leave_out(value); await on.change()}/>
+    <PostingPicker
+      included={plan.included}
+      on.pick={
+        await Server.plans.leave_out(value)
+        await on.change()
+      }
+    />
     <LeftOutList postings={plan.left_out} path="matches">
       view button(posting) {
         <button
           class="small"
           aria-label="Put back {posting.title}"
-          on.click={await Server.plans.put_back(posting.id); await on.change()}
+          on.click={
+            await Server.plans.put_back(posting.id)
+            await on.change()
+          }
         >
           "Put back"
         </button>
@@ -30,17 +39,27 @@ pub view ChoiceSummary(plan: Plan) {
   <section class="card stack choices">
     <h2>"Their choices"</h2>
     <p>"Shortest stay: {week_count(plan.shortest_stay)}"</p>
-    <LeftOutList postings={plan.left_out} path="placements">view button(_) {}</LeftOutList>
+    <LeftOutList postings={plan.left_out} path="placements">
+      view button(_) {}
+    </LeftOutList>
   </section>
 }
 
 view StayForm(saved: Stay, on.change) {
   var draft = Draft.of(saved)
 
-  <form edits={edit @draft} key="stay" on.submit={await Server.plans.set_shortest_stay(form); await on.change()}>
+  <form
+    class="stay"
+    edits={edit @draft}
+    key="stay"
+    on.submit={
+      await Server.plans.set_shortest_stay(form)
+      await on.change()
+    }
+  >
     <Field label="Shortest stay, in weeks" inputmode="numeric" value={edit @draft} required/>
+    <button>"Save"</button>
     <small class="muted">"The plan won't move you to a better posting any sooner than this."</small>
-    <footer><button>"Save"</button></footer>
   </form>
 }
 
@@ -62,18 +81,25 @@ view PostingPicker(included: [Mention], on.pick: Text) {
         await on.pick(value.id)
       }
     >
-      view row(posting) { <div>{posting.title}<Whereabouts posting={posting}/></div> }
+      view row(posting) {
+        <div>{posting.title}<Whereabouts posting={posting}/></div>
+      }
     </combobox.Combobox>
   </label>
 }
 
 view LeftOutList(postings: [Mention], path: Literal, button: view(Mention)) {
   <h3>"Left out"</h3>
-  if postings.is_empty() { <p class="muted">"Nothing is left out."</p> }
+  if postings.is_empty() {
+    <p class="muted">"Nothing is left out."</p>
+    return
+  }
   <ul class="list left-out">
     for posting in postings key posting.id {
       <li>
-        <div><a href="/{path}/{posting.id}">{posting.title}</a><Whereabouts posting={posting}/></div>
+        <div>
+          <a href="/{path}/{posting.id}">{posting.title}</a><Whereabouts posting={posting}/>
+        </div>
         button(posting)
       </li>
     }

@@ -51,7 +51,9 @@ view ApprenticePlanScreen(id: Text) at "/apprentices/{id}/plan" in Shell {
   <Shortfall plan={@plan}/>
   <PlanTimeline plan={@plan}/>
   <div class="with-side">
-    <StepList plan={@plan} path="placements">view controls(_) {}</StepList>
+    <StepList plan={@plan} path="placements">
+      view controls(_) {}
+    </StepList>
     <ChoiceSummary plan={@plan}/>
   </div>
 }

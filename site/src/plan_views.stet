@@ -22,8 +22,9 @@ pub view FinishHeading(plan: Plan, name: Text?) {
     <p>
       match plan.finish {
         :reached => "The recorded hours complete every kind of work."
-        :in_week(week) if week < plan.this_week =>
-          "That's if the past weeks that have yet to be recorded went as posted."
+        :in_week(week)
+          if week
+            < plan.this_week => "That's if the past weeks that have yet to be recorded went as posted."
         :in_week(_) => "That's if every week goes as posted. A faster plan may exist."
         :short(_) => "It's the best that was found, and a fuller or faster plan may exist."
       }
@@ -112,15 +113,24 @@ view StepFigures(proposal: Proposal, kinds: [Kind], path: Literal) {
   live worked = hours.total(@step.terms.weekly) * @step.terms.weeks.length()
 
   <EntryHeading
-    posting={Mention { id: @step.job_id, title: @job.title, company: @job.company, weeks: @step.terms.weeks }}
+    posting={Mention {
+      id: @step.job_id,
+      title: @job.title,
+      company: @job.company,
+      weeks: @step.terms.weeks,
+    }}
     path={path}
   />
-  <p class="worked"><b>"{hours_text(hours.total(@step.useful))} useful"</b>", of {hours_text(@worked)} worked"</p>
+  <p class="worked">
+    <b>"{hours_text(hours.total(@step.useful))} useful"</b>", of {hours_text(@worked)} worked"
+  </p>
   <MixLegend kinds={kinds} mix={@step.useful}/>
   if not @job.about.is_blank() {
     <details><summary>"About the work"</summary><p class="about">{@job.about}</p></details>
   }
   if proposal.applied is some(asked) {
-    <p class="applied"><span class="badge primary">"Applied"</span>" for {dates(asked)}, with no answer yet"</p>
+    <p class="applied">
+      <span class="badge primary">"Applied"</span>" for {dates(asked)}, with no answer yet"
+    </p>
   }
 }

@@ -32,7 +32,9 @@ pub view Lanes(bars: [Bar], this_week: Week) {
   <section class="stack">
     <h2>"The weeks ahead"</h2>
     <ul class="timeline">
-      for bar in bars { <Lane bar={bar} first={this_week} length={@last - this_week + 1}/> }
+      for bar in bars {
+        <Lane bar={bar} first={this_week} length={@last - this_week + 1}/>
+      }
       <li aria-hidden="true">
         <span></span>
         <small class="axis"><span>"This week"</span><span>{end_of(@last)}</span></small>
