@@ -28,7 +28,9 @@ pub fn config() -> http.Config {
 // A file's add_routes serves its queries and mutations.
 pub fn add(edit router: backend.Router) {
   account.add_routes(edit router)
-  applications.add_routes(edit router)
+
+  // 200 steps that are applied for together can come to 3 MB, since each carries its posting.
+  router.with(http.Options { max_body: 4 << 20 }, group => applications.add_routes(edit group))
   endings.add_routes(edit router)
   inbox.add_routes(edit router)
   logbook.add_routes(edit router)
