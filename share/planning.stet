@@ -15,6 +15,67 @@ pub data Job { id: Text, terms: Terms }
 // `terms` has the step's own weeks, and its posting's hours.
 pub data Step { job_id: Text, terms: Terms, useful: Mix }
 
+// ## What's true of every plan
+
+// The hours of one kind that would be worked in these steps, whether or not they'd count.
+pub spec fn worked(steps: [Step], kind_id: Int) -> Int {
+  steps.sum(step => hours_of(step.terms.weekly, kind_id) * step.terms.weeks.length())
+}
+
+// The hours of one kind that would still be to find after these steps.
+spec fn left_after(steps: [Step], tally: Tally) -> Int {
+  max(0, tally.required - tally.recorded - tally.booked - worked(steps, tally.kind_id))
+}
+
+// Whether, coming after `earlier`, it calls useful just the hours that fit under each requirement,
+// and has some of those in every week. It's enough that it has in its last.
+spec fn Step.helps_after(self, earlier: [Step], tallies: [Tally]) -> Bool {
+  length = @terms.weeks.length()
+  @useful.size == tallies.size
+    and (every i, tally in tallies {
+      @useful[i].kind_id == tally.kind_id
+        and @useful[i].hours
+          == min(left_after(earlier, tally), hours_of(@terms.weekly, tally.kind_id) * length)
+    })
+    and (any tally in tallies {
+      each_week = hours_of(@terms.weekly, tally.kind_id)
+      each_week > 0 and each_week * (length - 1) < left_after(earlier, tally)
+    })
+}
+
+pub spec fn all_help(steps: [Step], tallies: [Tally]) -> Bool {
+  every i in 0..steps.size { steps[i].helps_after(steps[..i], tallies) }
+}
+
+// However the steps share them out, no hour beyond a requirement is called useful.
+pub proof fn never_pass_a_requirement(steps: [Step], tallies: [Tally], at: Size) {
+  require all_help(steps, tallies) and at < tallies.size
+  claim steps.sum(step => Int(step.useful[at].hours))
+    == left_after([], tallies[at]) - left_after(steps, tallies[at])
+
+  if steps.size > 0 {
+    earlier = steps[..steps.size - 1]
+    prove every i in 0..earlier.size { earlier[..i] == steps[..i] }
+    never_pass_a_requirement(earlier, tallies, at)
+    prove steps[steps.size - 1].helps_after(earlier, tallies)
+  }
+}
+
+// Whether they're in order, with no week in two of them.
+pub spec fn follow_one_another(steps: [Step]) -> Bool {
+  every j in 0..steps.size {
+    every i in 0..j { steps[i].terms.weeks.last < steps[j].terms.weeks.first }
+  }
+}
+
+pub spec fn Job.offers(self, step: Step) -> Bool {
+  step.job_id == @id
+    and step.terms.weekly == @terms.weekly
+    and @terms.weeks.contains(step.terms.weeks)
+}
+
+// ## Drafts
+
 // `jobs` are in the order that they were posted.
 pub fn plan(
   tallies: [Tally],
@@ -23,6 +84,13 @@ pub fn plan(
   this_week: Week,
   stay: Stay,
 ) -> List<Step> {
+  claim follow_one_another(result) and all_help(result, tallies)
+  claim every step in result {
+    (any job in jobs { job.offers(step) })
+      and step.terms.weeks.first > this_week
+      and (every taken in held { not step.terms.weeks.overlaps(taken) })
+  }
+
   options = jobs.map(job => Option(job, tallies))
   latest = jobs.map(job => job.terms.weeks.last).max() else 0
   ahead = Span { first: 0, last: latest }.after(this_week) else return []
@@ -48,15 +116,37 @@ fn Draft.cost(self) -> (Int, Int, Int) {
 }
 
 fn draft(tallies: [Tally], options: [Option], free: [Span], strategy: Strategy) -> Draft {
+  proved require weeks.are_in_order(free) and are_listed_by(options, tallies)
+  claim follow_one_another(result.steps) and all_help(result.steps, tallies)
+  claim every step in result.steps {
+    (any option in options { option.job.offers(step) })
+      and (any run in free { run.contains(step.terms.weeks) })
+  }
+
   var made = Draft { steps: [], tallies }
-  for run in free {
+  for at, run in free {
+    invariant made.adds_up_from(tallies) and follow_one_another(made.steps)
+    invariant every step in made.steps {
+      (any option in options { option.job.offers(step) })
+        and (any i in 0..at { free[i].contains(step.terms.weeks) })
+    }
+
     var week: Int = run.first
     while week <= run.last {
+      invariant made.adds_up_from(tallies) and follow_one_another(made.steps)
+      invariant week >= run.first
+      invariant every step in made.steps {
+        step.terms.weeks.last < week
+          and (any option in options { option.job.offers(step) })
+          and (any i in 0..at + 1 { free[i].contains(step.terms.weeks) })
+      }
+
       rest = Span { first: week, last: run.last }
       if next_step(made.tallies, options, rest, strategy) is some(step) {
         week = step.terms.weeks.last
-        made.tallies = with_booked(made.tallies, step.terms)
-        made.steps.push(step)
+        spec before = made
+        made.add(step)
+        proof still_adds_up(before, made, step, tallies)
       }
 
       week += 1
@@ -66,15 +156,54 @@ fn draft(tallies: [Tally], options: [Option], free: [Span], strategy: Strategy) 
   made
 }
 
-fn with_booked(tallies: [Tally], terms: Terms) -> List<Tally> {
-  tallies.map(tally => Tally {
-    ..tally,
-    booked: tally.booked + hours_of(terms.weekly, tally.kind_id) * terms.weeks.length(),
-  })
+fn Draft.add(edit self, step: Step) {
+  claim @extends(old self, step)
+
+  for edit tally in @tallies {
+    tally.booked += hours_of(step.terms.weekly, tally.kind_id) * step.terms.weeks.length()
+  }
+
+  @steps.push(step)
+}
+
+spec fn Draft.extends(self, before: Draft, step: Step) -> Bool {
+  @steps == before.steps + [step]
+    and @tallies.size == before.tallies.size
+    and (every i, was in before.tallies {
+      @tallies[i].kind_id == was.kind_id and left_after([], @tallies[i]) == left_after([step], was)
+    })
+}
+
+// Whether every step helps someone who began with `start`, and `tallies` has what they leave.
+spec fn Draft.adds_up_from(self, start: [Tally]) -> Bool {
+  all_help(@steps, start)
+    and @tallies.size == start.size
+    and (every i, tally in start {
+      @tallies[i].kind_id == tally.kind_id
+        and left_after([], @tallies[i]) == left_after(@steps, tally)
+    })
+}
+
+proof fn still_adds_up(before: Draft, after: Draft, step: Step, start: [Tally]) {
+  require before.adds_up_from(start) and after.extends(before, step)
+  require step.helps_after([], before.tallies)
+  claim after.adds_up_from(start)
+
+  prove step.helps_after(before.steps, start)
+  prove every i in 0..after.steps.size { after.steps[..i] == before.steps[..i] }
+  prove all_help(after.steps, start)
 }
 
 // The step that starts in the first of the `free` weeks, if any posting would help in that.
 fn next_step(tallies: [Tally], options: [Option], free: Span, strategy: Strategy) -> Step? {
+  proved require are_listed_by(options, tallies)
+  claim if result is some(step) {
+    step.terms.weeks.first == free.first
+      and free.contains(step.terms.weeks)
+      and (any option in options { option.job.offers(step) })
+      and step.helps_after([], tallies)
+  }
+
   var needs = tallies.map(tally => tally.to_find())
   chosen = options[try best_in(free.first, options, needs, strategy.focus)]
   weekly = chosen.job.terms.weekly
@@ -110,12 +239,25 @@ fn next_step(tallies: [Tally], options: [Option], free: Span, strategy: Strategy
 
 data Option { job: Job, weekly: List<Hours> }
 
+spec fn are_listed_by(options: [Option], tallies: [Tally]) -> Bool {
+  every option in options {
+    option.weekly.size == tallies.size
+      and (every i, tally in tallies {
+        option.weekly[i] == hours_of(option.job.terms.weekly, tally.kind_id)
+      })
+  }
+}
+
 fn Option.new(job: Job, tallies: [Tally]) -> Option {
   Option { job, weekly: tallies.map(tally => hours_of(job.terms.weekly, tally.kind_id)) }
 }
 
 // The useful hours of one week: those of the kind in focus, and then those of all kinds.
 fn Option.gain(self, needs: [Hours], focus: Size?) -> (Int, Int) {
+  claim if result.1 > 0 {
+    any i in 0..needs.size { needs[i] > 0 and @weekly[i] > 0 }
+  }
+
   var total = 0
   for i, need in needs { total += min(need, @weekly[i]) }
   (if focus is some(i) { min(needs[i], @weekly[i]) } else { 0 }, total)
@@ -123,6 +265,12 @@ fn Option.gain(self, needs: [Hours], focus: Size?) -> (Int, Int) {
 
 // The position of the posting that gives the most in `week`, if any gives a useful hour.
 fn best_in(week: Week, options: [Option], needs: [Hours], focus: Size?) -> Size? {
+  claim if result is some(at) {
+    at < options.size
+      and options[at].job.terms.weeks.has(week)
+      and (any i in 0..needs.size { needs[i] > 0 and options[at].weekly[i] > 0 })
+  }
+
   var best: Size? = none, best_score = ((0, 0), 0)
   for i, option in options {
     if not option.job.terms.weeks.has(week) { continue }

@@ -28,7 +28,11 @@ pub data Span { first: Week, last: Week }
 pub fn Span.length(self) -> Size { @last - @first + 1 }
 
 // How many of its weeks are over by the end of `week`.
-pub fn Span.length_through(self, week: Week) -> Int { max(0, min(@last, week) - @first + 1) }
+pub fn Span.length_through(self, week: Week) -> Int {
+  claim result == range_list(@first, min(@last, week) + 1).size
+
+  max(0, min(@last, week) - @first + 1)
+}
 
 pub fn Span.has(self, week: Int) -> Bool { @first <= week <= @last }
 
@@ -69,7 +73,7 @@ pub spec fn Span.has_room_for(self, wanted: Span, taken: [Span]) -> Bool {
   @contains(wanted) and (every gap in taken { not wanted.overlaps(gap) })
 }
 
-spec fn are_in_order(runs: [Span]) -> Bool {
+pub spec fn are_in_order(runs: [Span]) -> Bool {
   every j in 0..runs.size {
     every i in 0..j { runs[i].last < runs[j].first }
   }

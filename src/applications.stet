@@ -55,6 +55,18 @@ export mutation apply_together(
   seen: Seen<List<Request>>,
   note: Note,
 ) {
+  // It adds none and mails nobody, or else it adds just one application for each step.
+  claim if fails { identical(db, old db) and news.tell never called }
+  claim if succeeds { has_added(db, old db, user.id, seen.value, note) }
+  claim if succeeds {
+    db.rows_ahead(user.id, weeks.current(tx.now)) <= max_applications_ahead
+  }
+
+  claim if succeeds {
+    seen.value.all_distinct(it => it.placement_id)
+      and (every it in seen.value { is_on_offer(old db, user.id, weeks.current(tx.now), it) })
+  }
+
   access.check_is_an_apprentice(db, user)
   requests = seen.value
   if requests.is_empty() {
@@ -65,6 +77,14 @@ export mutation apply_together(
   room = max_applications_ahead - db.applications_ahead(user.id, this_week)
   var refusals = List<Text>()
   for i, request in requests {
+    invariant if refusals.is_empty() {
+      i <= max(0, room)
+        and (every j in 0..i {
+          is_on_offer(db, user.id, this_week, requests[j])
+            and (every k in 0..j { requests[k].placement_id != requests[j].placement_id })
+        })
+    }
+
     check_step(db, user, this_week, requests, i, room) catch e {
       refusals.push("{request.label()}: {reason(e)}")
     }
@@ -74,11 +94,68 @@ export mutation apply_together(
     fail calls.invalid("No application was made.\n{refusals.join("\n")}")
   }
 
-  for request in requests { _ = add(edit db, edit tx, user.id, request, note) }
+  add_all(edit db, edit tx, user.id, requests, note)
+}
+
+fn add_all(edit db: State, edit tx: Tx, apprentice_id: Str, requests: [Request], note: Note) {
+  claim has_added(db, old db, apprentice_id, requests, note)
+
+  spec start = db
+  for at, request in requests {
+    invariant has_added(db, start, apprentice_id, requests[..at], note)
+
+    _ = add(edit db, edit tx, apprentice_id, request, note)
+  }
+}
+
+// Whether all that has changed is that there's one new application for each request.
+spec fn has_added(
+  db: State,
+  before: State,
+  apprentice_id: Str,
+  requests: [Request],
+  note: Str,
+) -> Bool {
+  identical(db, State { ..before, applications: db.applications })
+    and db.applications.entries().size == before.applications.entries().size + requests.size
+    and (every it in requests {
+      any id: Text { is_new_for(db, before, id, apprentice_id, it, note) }
+    })
+    and (every id: Text {
+      identical(db.applications.row(id), before.applications.row(id))
+        or (any it in requests { is_new_for(db, before, id, apprentice_id, it, note) })
+    })
+    and (every week: Week {
+      db.rows_ahead(apprentice_id, week) <= before.rows_ahead(apprentice_id, week) + requests.size
+    })
+}
+
+spec fn is_new_for(
+  db: State,
+  before: State,
+  id: Text,
+  apprentice_id: Str,
+  request: Request,
+  note: Str,
+) -> Bool {
+  before.applications.row(id) is none
+    and db.applications.row(id) is some(made)
+    and made.apprentice_id == apprentice_id
+    and made.placement_id == request.placement_id
+    and before.placements.row(request.placement_id)?.employer_id == made.employer_id
+    and made.weeks == request.wanted
+    and made.note == note
+    and made.status is :pending
 }
 
 // `room` is how many more applications they may make.
 fn check_step(db: State, user: User, this_week: Week, requests: [Request], at: Size, room: Int) {
+  claim if succeeds { at < room }
+  claim if succeeds and at < max_applications_ahead {
+    is_on_offer(db, user.id, this_week, requests[at])
+      and (every i in 0..at { requests[i].placement_id != requests[at].placement_id })
+  }
+
   // However many are sent, only as many as could ever fit cost a look at the rows.
   if at < max_applications_ahead {
     check_request(db, user, this_week, requests[at])
@@ -106,8 +183,20 @@ fn reason(refusal: calls.CallError) -> Text {
 
 const no_longer_open = "This placement is no longer taking applications."
 
+// Whether an open posting of their program says what they saw, and has those weeks still to begin.
+spec fn is_on_offer(db: State, apprentice_id: Str, this_week: Week, request: Request) -> Bool {
+  db.placements.row(request.placement_id) is some(posted)
+    and posted.is_open
+    and db.enrollments.row(apprentice_id)?.program_id == posted.program_id
+    and posted.offer() == request.offer
+    and posted.terms.weeks.contains(request.wanted)
+    and request.wanted.first > this_week
+}
+
 // Every rule about applying, apart from the limit.
 fn check_request(db: State, user: User, this_week: Week, request: Request) {
+  claim if succeeds { is_on_offer(db, user.id, this_week, request) }
+
   Request { placement_id, offer, wanted } = request
   placement = access.placement_to_apply_for(db, user, placement_id)
   placements.check_not_taken_down(placement)
@@ -138,6 +227,14 @@ fn check_request(db: State, user: User, this_week: Week, request: Request) {
 }
 
 fn add(edit db: State, edit tx: Tx, apprentice_id: Str, request: Request, note: Note) -> Text {
+  claim is_new_for(db, old db, result, apprentice_id, request, note)
+  claim db.applications.differs_only_at((old db).applications, result)
+  claim identical(db, State { ..old db, applications: db.applications })
+  claim db.applications.entries().size == (old db).applications.entries().size + 1
+  claim every week: Week {
+    db.rows_ahead(apprentice_id, week) <= (old db).rows_ahead(apprentice_id, week) + 1
+  }
+
   id = tx.new_id()
   made = Application {
     apprentice_id,

@@ -52,6 +52,21 @@ pub spec fn booked(db: State, apprentice_id: Str, kind_id: Int) -> Int {
   db.accepted_rows(apprentice_id).sum(held => booked_at(db, held, kind_id))
 }
 
+// The same, but only for the weeks that are over by the end of `last`.
+pub spec fn booked_by(db: State, apprentice_id: Str, last: Week, kind_id: Int) -> Int {
+  db.accepted_rows(apprentice_id).sum(held => booked_at_by(db, held, last, kind_id))
+}
+
+pub spec fn booked_at_by(db: State, held: Application, last: Week, kind_id: Int) -> Int {
+  posted = db.placements.row(held.placement_id) else return 0
+  hours_of(posted.terms.weekly, kind_id) * unrecorded_weeks_by(db, held, last)
+}
+
+pub spec fn unrecorded_weeks_by(db: State, held: Application, last: Week) -> Int {
+  range_list(held.weeks.first, min(held.weeks.last, last) + 1)
+    .count(week => not is_recorded(db, held.apprentice_id, week))
+}
+
 pub spec fn are_tallies_of(db: State, apprentice_id: Str, tallies: [Tally]) -> Bool {
   enrollment = db.enrollments.row(apprentice_id) else return false
   trade = db.programs.row(enrollment.program_id) else return false
@@ -80,6 +95,23 @@ pub proof fn counts_the_rest(db: State, held: Application, listed: [Week]) {
     listed,
     held.weeks.first,
     held.weeks.last + 1,
+    week => Int(is_recorded(db, held.apprentice_id, week)),
+  )
+}
+
+pub proof fn counts_the_rest_by(db: State, held: Application, listed: [Week], last: Week) {
+  require listed.all_distinct(week => week)
+  require every week: Week {
+    listed.has(week) == db.timesheets.has((held.apprentice_id, week))
+  }
+
+  claim unrecorded_weeks_by(db, held, last)
+    == held.weeks.length_through(last) - listed.count(week => held.weeks.has(week) and week <= last)
+
+  sum_of_listed(
+    listed,
+    held.weeks.first,
+    min(held.weeks.last, last) + 1,
     week => Int(is_recorded(db, held.apprentice_id, week)),
   )
 }

@@ -162,7 +162,7 @@ proof fn millionths_are_exact(a: Int, of_a: Int, b: Int, of_b: Int) {
 pub data Ranking { tallies: List<Tally>, matches: List<Match> }
 
 // Whether it's an open placement of the apprentice's program, with a week that hasn't begun.
-spec fn is_on_offer(db: State, this_week: Week, apprentice_id: Str, id: Text) -> Bool {
+pub spec fn is_on_offer(db: State, this_week: Week, apprentice_id: Str, id: Text) -> Bool {
   db.placements.row(id) is some(saved)
     and db.enrollments.row(apprentice_id)?.program_id == saved.program_id
     and saved.is_open

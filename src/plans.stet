@@ -2,14 +2,17 @@
 import calls { Edit }
 import server/backend { Now, Tx, User }
 import ../share/finishing { Finish, Schedule }
+import ../share/hours { hours_of, Tally }
 import ../share/planning { Job, Stay, Step }
 import ../share/posting { Offer, Terms }
-import ../share/program { Kinds }
 import ../share/weeks { Span, Week }
 import ./access
 import ./account
+import ./counting
+import ./matches
 import ./progress
-import ./rows { Application, Placement }
+import ./roles { Role }
+import ./rows { Application, Choices, Placement }
 import ./state { State }
 
 // A step, with its posting. `applied` has the weeks of their unanswered application for that.
@@ -36,7 +39,7 @@ fn Mention.new(id: Str, saved: Placement, span: Span) -> Mention {
 // either `included` or `left_out`.
 pub data Plan {
   this_week: Week,
-  kinds: Kinds,
+  tallies: List<Tally>,
   finish: Finish,
   proposals: List<Proposal>,
   booked: List<Mention>,
@@ -45,41 +48,176 @@ pub data Plan {
   left_out: List<Mention>,
 }
 
+// Whether a posting in their ranking offers its weeks and hours, the weeks haven't begun, and the
+// apprentice is free in them.
+spec fn could_take(db: State, this_week: Week, apprentice_id: Str, step: Step) -> Bool {
+  matches.is_on_offer(db, this_week, apprentice_id, step.job_id)
+    and db.placements.row(step.job_id) is some(saved)
+    and saved.terms.weekly == step.terms.weekly
+    and saved.terms.weeks.contains(step.terms.weeks)
+    and step.terms.weeks.first > this_week
+    and (every held in db.accepted_rows(apprentice_id) {
+      not step.terms.weeks.overlaps(held.weeks)
+    })
+}
+
+// The hours of one kind in their unrecorded booked weeks and these steps, up to the end of `last`.
+spec fn to_come(db: State, apprentice_id: Str, steps: [Step], last: Week, kind_id: Int) -> Int {
+  counting.booked_by(db, apprentice_id, last, kind_id)
+    + steps.sum(it => hours_of(it.terms.weekly, kind_id) * it.terms.weeks.length_through(last))
+}
+
 // With no `apprentice_id`, this is the user's own.
 export query of(user: User, now: Now, db: State, apprentice_id: Text?) -> Plan {
+  spec whose = apprentice_id else user.id
+  claim succeeds
+    == (db.enrollments.has(whose) and (user.id == whose or user.role == Role.coordinator.rank()))
+  claim if succeeds {
+    steps = result.proposals.map(it => it.step)
+    counting.are_tallies_of(db, whose, result.tallies)
+      and planning.follow_one_another(steps)
+      and planning.all_help(steps, result.tallies)
+      and result.finish.is_right(
+        result.tallies,
+        (last, kind_id) => to_come(db, whose, steps, last, kind_id),
+      )
+  }
+
+  claim if succeeds {
+    every it in result.proposals {
+      could_take(db, weeks.current(now), whose, it.step)
+        and not (db.choices.row(whose)?.left_out.has(it.step.job_id) else false)
+    }
+  }
+
+  claim if succeeds {
+    every it in result.included + result.left_out {
+      matches.is_on_offer(db, weeks.current(now), whose, it.id)
+    }
+  }
+
   (for_id, this_week) = (apprentice_id else user.id, weeks.current(now))
   choices = access.choices(db, user, for_id)
   ranked = postings_in_ranking(db, user, this_week, for_id)
-  included = ranked.filter(((id, _)) => not choices.left_out.has(id))
   tallies = progress.tallies(db, user, this_week, for_id)
-  held = db.held_by(for_id)
-
-  // The rows come in the order of their ids, which is the order that they were posted in.
-  jobs = included.map(((id, saved)) => Job { id, terms: saved.terms })
-  steps = planning.plan(tallies, jobs, held.map(it => it.weeks), this_week, choices.shortest_stay)
-  schedule = Schedule {
-    booked: held.map(it => Terms {
-      weeks: it.weeks,
-      weekly: db.placement(it.placement_id).terms.weekly,
-    }),
-    recorded: db.recorded_weeks(for_id),
-    planned: steps.map(step => step.terms),
-  }
-
+  steps = steps_of(db, this_week, for_id, tallies, ranked, choices)
   unanswered = db.applications_of(for_id).filter(made => made.is_unanswered(this_week))
+  proposals = steps.map(step => Proposal(db, unanswered, step))
+  prove proposals.map(it => it.step) == steps
+
+  mentions = ranked.map(((id, saved)) => Mention(id, saved, saved.terms.weeks))
   Plan {
     this_week,
-    kinds: db.program_of(for_id).kinds,
-    finish: finishing.finish(tallies, schedule),
-    proposals: steps.map(step => Proposal(db, unanswered, step)),
-    booked: held.filter_map(it => {
+    finish: finish_of(db, for_id, tallies, steps),
+    tallies,
+    proposals,
+    booked: db.held_by(for_id).filter_map(it => {
       Mention(it.placement_id, db.placement(it.placement_id), try it.weeks.after(this_week))
     }),
     shortest_stay: choices.shortest_stay,
-    included: included.map(((id, saved)) => Mention(id, saved, saved.terms.weeks)),
-    left_out: ranked
-      .filter(((id, _)) => choices.left_out.has(id))
-      .map(((id, saved)) => Mention(id, saved, saved.terms.weeks)),
+    included: mentions.filter(it => not choices.left_out.has(it.id)),
+    left_out: mentions.filter(it => choices.left_out.has(it.id)),
+  }
+}
+
+// `ranked` comes in the order of its ids, which is the order that they were posted in.
+fn steps_of(
+  db: State,
+  this_week: Week,
+  apprentice_id: Str,
+  tallies: [Tally],
+  ranked: [(Text, Placement)],
+  choices: Choices,
+) -> List<Step> {
+  proved require are_on_offer(db, this_week, apprentice_id, ranked)
+  claim planning.follow_one_another(result) and planning.all_help(result, tallies)
+  claim every step in result {
+    could_take(db, this_week, apprentice_id, step) and not choices.left_out.has(step.job_id)
+  }
+
+  jobs = ranked
+    .filter(((id, _)) => not choices.left_out.has(id))
+    .map(((id, saved)) => Job { id, terms: saved.terms })
+  taken = db.held_by(apprentice_id).map(held => held.weeks)
+  planning.plan(tallies, jobs, taken, this_week, choices.shortest_stay)
+}
+
+fn finish_of(db: State, apprentice_id: Str, tallies: [Tally], steps: [Step]) -> Finish {
+  claim result.is_right(
+    tallies,
+    (last, kind_id) => to_come(db, apprentice_id, steps, last, kind_id),
+  )
+
+  theirs = db.held_by(apprentice_id)
+  schedule = Schedule {
+    booked: theirs.map(it => Terms {
+      weeks: it.weeks,
+      weekly: db.placement(it.placement_id).terms.weekly,
+    }),
+    recorded: db.recorded_weeks(apprentice_id),
+    planned: steps.map(step => step.terms),
+  }
+
+  prove every last: Week {
+    every kind_id: Int {
+      schedule.adds_by(last, kind_id) == to_come(db, apprentice_id, steps, last, kind_id)
+    }
+  } by {
+    adds_what_the_rows_do(db, apprentice_id, steps, schedule, last, kind_id)
+  }
+
+  finishing.finish(tallies, schedule)
+}
+
+proof fn adds_what_the_rows_do(
+  db: State,
+  apprentice_id: Str,
+  steps: [Step],
+  schedule: Schedule,
+  last: Week,
+  kind_id: Int,
+) {
+  spec theirs = db.accepted_rows(apprentice_id)
+
+  require schedule.planned == steps.map(step => step.terms)
+  require schedule.recorded.all_distinct(week => week)
+  require every week: Week {
+    schedule.recorded.has(week) == db.timesheets.has((apprentice_id, week))
+  }
+
+  require schedule.booked.size == theirs.size
+  require every i, held in theirs {
+    held.apprentice_id == apprentice_id
+      and schedule.booked[i].weeks == held.weeks
+      and db.placements.row(held.placement_id)?.terms.weekly == schedule.booked[i].weekly
+  }
+
+  claim schedule.adds_by(last, kind_id) == to_come(db, apprentice_id, steps, last, kind_id)
+
+  prove every held in theirs {
+    counting.unrecorded_weeks_by(db, held, last)
+      == held.weeks.length_through(last)
+        - schedule.recorded.count(week => held.weeks.has(week) and week <= last)
+  } by {
+    counting.counts_the_rest_by(db, held, schedule.recorded, last)
+  }
+
+  prove schedule.booked.map(it => {
+    hours_of(it.weekly, kind_id) * (
+      it.weeks.length_through(last)
+        - schedule.recorded.count(week => it.weeks.has(week) and week <= last)
+    )
+  }) == theirs.map(held => counting.booked_at_by(db, held, last, kind_id))
+}
+
+spec fn are_on_offer(
+  db: State,
+  this_week: Week,
+  apprentice_id: Str,
+  found: [(Text, Placement)],
+) -> Bool {
+  every (id, saved) in found {
+    db.placements.row(id) == saved and matches.is_on_offer(db, this_week, apprentice_id, id)
   }
 }
 
@@ -89,6 +227,8 @@ fn postings_in_ranking(
   this_week: Week,
   apprentice_id: Str,
 ) -> List<(Text, Placement)> {
+  claim if succeeds { are_on_offer(db, this_week, apprentice_id, result) }
+
   access.placements_open_to(db, user, apprentice_id)
     .filter(((_, saved)) => saved.terms.weeks.last > this_week)
 }

@@ -138,9 +138,14 @@ pub fn State.has_applicants(self, placement_id: Str, this_week: Week) -> Bool {
     .any(made => made.is_standing(this_week))
 }
 
-pub fn State.applications_ahead(self, apprentice_id: Str, this_week: Week) -> Int {
-  claim result == @applications.entries()
+// What `applications_ahead` counts, with no help from the index.
+pub spec fn State.rows_ahead(self, apprentice_id: Str, this_week: Week) -> Int {
+  @applications.entries()
     .count(entry => entry.1.apprentice_id == apprentice_id and entry.1.weeks.first > this_week)
+}
+
+pub fn State.applications_ahead(self, apprentice_id: Str, this_week: Week) -> Int {
+  claim result == @rows_ahead(apprentice_id, this_week)
 
   @applications_of(apprentice_id).count(made => made.weeks.first > this_week)
 }

@@ -148,6 +148,8 @@ pub fn overlaps_nothing_held(after: State, id: Str, made: Application) -> Bool {
     }
   }
 
+  claim result or made.status is :accepted
+
   if made.status is not :accepted { return true }
   for row in after.applications.all_with_key(it => it.apprentice, made.apprentice_id) {
     other = row.value()

@@ -32,10 +32,14 @@ pub view FinishHeading(plan: Plan, name: Text?) {
   </hgroup>
 }
 
+fn kinds_of(plan: Plan) -> List<Kind> {
+  plan.tallies.map(tally => Kind { id: tally.kind_id, name: tally.name, required: tally.required })
+}
+
 pub view Shortfall(plan: Plan) {
   if plan.finish is :short(lacking) {
     <div class="card stack shortfall">
-      <h2>"Still lacking after this plan"</h2><MixLegend kinds={plan.kinds} mix={lacking}/>
+      <h2>"Still lacking after this plan"</h2><MixLegend kinds={kinds_of(plan)} mix={lacking}/>
     </div>
   }
 }
@@ -86,7 +90,7 @@ pub view StepList(plan: Plan, path: Literal, controls: view(Proposal)) {
         <li class="card stack">
           match entry {
             :step(proposal) => {
-              <StepFigures proposal={proposal} kinds={plan.kinds} path={path}/>
+              <StepFigures proposal={proposal} kinds={kinds_of(plan)} path={path}/>
               controls(proposal)
             }
             :booking(booked) => <div class="row">
