@@ -13,7 +13,7 @@ import ./matches
 import ./placements { Posting }
 import ./progress
 import ./rows { Status }
-import ./school { apply_for, details, employer, School, user_id, week }
+import ./school { apply_for, as_seen, details, employer, School, user_id, week }
 import ./timesheets { Sheet, Slot }
 
 type Apprentice = ann | bo
@@ -33,6 +33,7 @@ type Listing = open | closed | down
 // `ahead` and `ago` count weeks from this one, and `back` counts applications from the latest.
 type Step =
   | apply(who: Apprentice, boss: Boss, ahead: Few, extra: Few)
+  | apply_together(who: Apprentice, bosses: [Boss; 2], ahead: [Few; 2])
   | place(who: Apprentice, boss: Boss, ahead: Few, extra: Few)
   | decide(back: Few, party: Party, decision: Decision)
   | record(who: Apprentice, ago: Few, conduit: Few)
@@ -104,6 +105,7 @@ fn Model.new() -> Model {
 fn Model.run(edit self, step: Step) {
   match step {
     :apply(who, boss, ahead, extra) => _ = @apply(who, boss, @now + ahead, @now + ahead + extra)
+    :apply_together(who, bosses, ahead) => @apply_together(who, bosses, ahead)
     :place(who, boss, ahead, extra) => if @apply(who, boss, @now + ahead, @now + ahead + extra) {
       @decide(0, :employer, :accept)
     }
@@ -161,6 +163,41 @@ fn Model.apply(edit self, who: Apprentice, boss: Boss, first: Int, last: Int) ->
 
   @requests.push(Request { id: apply_for(client, job, first, last).id, who, boss, first, last })
   true
+}
+
+// Each step is one week long.
+fn Model.apply_together(edit self, who: Apprentice, bosses: [Boss], ahead: [Few]) {
+  var steps = List<applications.Request>(), is_allowed = bosses[0] != bosses[1]
+  for i, boss in bosses {
+    (job, number) = (@jobs[Int(boss)], @now + ahead[i])
+    wanted = span(week(number), week(number))
+    steps.push(applications.Request { placement_id: job.id, offer: as_seen(job).value, wanted })
+    is_repeat = @requests.any(it => it.who == who and it.boss == boss and @is_unanswered(it))
+    if @listings[Int(boss)] is not :open
+        or number <= @now
+        or is_repeat
+        or @holds_any(who, number, number) {
+      is_allowed = false
+    }
+  }
+
+  @check(who.name, Server.applications.apply_together(Seen.of(steps), ""), is_allowed)
+  if not is_allowed { return }
+  cards = @clients[who.name].send(Server.inbox.sent(none)).cards
+  for i, boss in bosses {
+    [card] = cards.filter(it => {
+      it.posting.id == steps[i].placement_id
+        and not @requests.any(known => known.id == it.agreement.id)
+    }) else never
+
+    @requests.push(Request {
+      id: card.agreement.id,
+      who,
+      boss,
+      first: @now + ahead[i],
+      last: @now + ahead[i],
+    })
+  }
 }
 
 fn Model.decide(edit self, back: Few, party: Party, decision: Decision) {
