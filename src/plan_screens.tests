@@ -5,8 +5,8 @@ import ./account { joined, signed_in }
 import ./applying_together { application_count, mail_counts, rewrite_hospital }
 import ./inbox
 import ./main { play }
-import ./plans { Town, work }
-import ./school { accepting, apply_for, place, user_id }
+import ./plans { school_and_ann, Town, work }
+import ./school { accepting, apply_for, employer, place, user_id }
 import ./placements
 
 fn steps(tab: BrowserTab) -> List<Text> { tab.texts(css(".steps h2")) }
@@ -267,6 +267,23 @@ test "changing a choice clears the ticks" with scenarios, test_tabs {
     expect tab.is_checked(tick(2))
     tab.click(each("Save", "Leave out Hospital"))
     expect tab.is_disabled(apply) and tab.count(css(".steps input:checked")) == 0
+  })
+}
+
+test "a long plan is drawn as it's scrolled to, and keeps its ticks" with scenarios, test_tabs {
+  set_time_limit(2m)
+  play(() => {
+    ((school, ann), volt) = (school_and_ann(), employer("volt"))
+    for i in 1..=60 { _ = school.post(volt, work("Job {i}", "Volt", i, i, [1])) }
+    tab = ann.open_tab("/plan")
+    expect tab.count(css(".lane")) == 60 and steps(tab).size < 40
+    tab.click("Apply for Job 1, Mar 8 – Mar 14, 2027")
+    tab.click("Apply for Job 2, Mar 15 – Mar 21, 2027")  // The row with the focus stays drawn.
+    tab.scroll_by(css("html"), 0.0, 100_000.0)
+    expect steps(tab).last() == "Job 60" and not steps(tab).has("Job 1")
+    tab.click("Apply for Job 60, Apr 24 – Apr 30, 2028")
+    tab.click(apply)
+    expect application_count(ann) == 3
   })
 }
 

@@ -73,8 +73,15 @@ pub view PlanTimeline(plan: Plan) {
   <Lanes bars={@bars} this_week={plan.this_week}/>
 }
 
+// 300 steps of 24 kinds take seconds to draw, so a list that's longer than this is drawn as it's
+// scrolled to.
+const most_drawn_at_once = 40
+
 // Each posting links to its screen under `path`, and each step ends with its `controls`.
 pub view StepList(plan: Plan, path: Literal, controls: view(Proposal)) {
+  live entries = in_order(plan)
+  live kinds = kinds_of(plan)
+
   <div class="stack">
     if plan.proposals.is_empty() {
       <p class="empty">
@@ -86,22 +93,32 @@ pub view StepList(plan: Plan, path: Literal, controls: view(Proposal)) {
       </p>
     }
     <ol class="steps">
-      for entry in in_order(plan) key entry.weeks().first {
-        <li class="card stack">
-          match entry {
-            :step(proposal) => {
-              <StepFigures proposal={proposal} kinds={kinds_of(plan)} path={path}/>
-              controls(proposal)
-            }
-            :booking(booked) => <div class="row">
-              <EntryHeading posting={booked} path={path}/>
-              <span class="badge success end">"Booked"</span>
-            </div>
-          }
-        </li>
+      if @entries.size <= most_drawn_at_once {
+        for entry in @entries key entry.weeks().first {
+          <EntryCard entry={entry} kinds={@kinds} path={path}>view controls(it) { controls(it) }</EntryCard>
+        }
+      } else {
+        for entry in @entries key entry.weeks().first row_height 200 {
+          <EntryCard entry={entry} kinds={@kinds} path={path}>view controls(it) { controls(it) }</EntryCard>
+        }
       }
     </ol>
   </div>
+}
+
+view EntryCard(entry: Entry, kinds: [Kind], path: Literal, controls: view(Proposal)) {
+  <li class="card stack step">
+    match entry {
+      :step(proposal) => {
+        <StepFigures proposal={proposal} kinds={kinds} path={path}/>
+        controls(proposal)
+      }
+      :booking(booked) => <div class="row">
+        <EntryHeading posting={booked} path={path}/>
+        <span class="badge success end">"Booked"</span>
+      </div>
+    }
+  </li>
 }
 
 view EntryHeading(posting: Mention, path: Literal) {
