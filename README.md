@@ -3,10 +3,10 @@
 A web app that matches a school's apprentices with employers, by the hours that each apprentice is still missing.
 
 - **Employers** post placements, with the weekly hours of each kind of work, and answer their applicants.
-- **Apprentices** see those ranked by useful hours, with a chart of the week when each would stop helping. They apply for just the weeks that they want.
-- **The coordinator** sets each trade's required hours, gives people their roles, records what was really worked each week, and can take a posting down.
+- **Apprentices** see those ranked by useful hours, with a chart of the week when each would stop helping. They apply for just the weeks that they want. Their **Plan** strings placements together, says when they'd finish, and lets them apply for several steps at once. It's the best of a few drafts, so a faster plan may exist.
+- **The coordinator** sets each trade's required hours, gives people their roles, records what was really worked each week, and can take a posting down or read a plan.
 
-NOTES.md has the rules, and the questions that the brief left open.
+NOTES.md has the rules, and any question that's open.
 
 ## Starting it
 
@@ -14,7 +14,7 @@ NOTES.md has the rules, and the questions that the brief left open.
 
 Open http://127.0.0.1:8081 and sign in with those, as the coordinator. Add a program under Programs, and then invite an employer and an apprentice under People. `stet run` prints the mail that it would send them. Anyone can also join by themselves, and then waits for a role. Any coordinator can demote or disable another.
 
-`stet prove` checks the proofs, and `stet test --scripts` runs the tests. The tests and `--watch` need Node 22.15 or later, and the two that measure the navigation need Chromium.
+`stet prove` checks the proofs, and `stet test --scripts` runs the tests. The tests and `--watch` need Node 22.15 or later, and those that measure the navigation or scroll a plan need Chromium.
 
 ## What's proved, and what's only tested
 
@@ -33,6 +33,18 @@ It's also proved that no hours are missing just when every kind is complete, wha
 
 Which dates a week's number stands for, a posting's total of weekly hours, passing a coordinator's hours to that function, saving a credit or a posting as it was sent, the logbook, the roster, and drawing any of this on the page are only tested.
 
+### Plans
+Proved, from any saved rows to the reply that gives a plan:
+- Every planned week is offered by an open posting of the apprentice's program that they haven't left out. It hasn't begun, they're free in it, it's in one step only, and it adds a useful hour.
+- A step calls useful just those of its hours that fit under each requirement, after the recorded hours, the booked ones and the earlier steps'. So no hour beyond a requirement is called useful.
+- A finish is given only if every kind would be complete by then, and wouldn't be a week sooner. That counts all recorded hours, and the unrecorded booked weeks and the planned ones up to then. Otherwise recorded hours are enough, and it says so, or some kind would never be complete, and it gives just what each would lack.
+- The postings that it lists as included or left out are all in the apprentice's ranking.
+- It's given to that apprentice and to coordinators, and refused to anyone else.
+
+A plan with no steps would keep those rules too. Which posting a step is at, when it moves on and which draft wins are only tested, against a plain model in share/planning.tests. So are the booked weeks that are shown, a step's "Applied" and its hours worked. test/largest_plan.mjs checks that the server gives a plan over 400 postings of 24 kinds within two seconds.
+
+It's proved that applying for steps together either adds one application for each, with its weeks and the note, or changes nothing and queues no mail. It succeeds only if each is at a different posting, which is open and says what the page sent. That it's refused for a week that's taken or a posting that's already applied for, what a refusal says, and the mail for each application are only tested.
+
 ### Changes
 Proved of every change that the server can make, and also checked as each is saved:
 - No apprentice holds two placements in the same week. That's proved of the whole table, and rows that a release without this rule saved are checked before the server starts.
@@ -42,7 +54,8 @@ Proved of every change that the server can make, and also checked as each is sav
 - Only its employer changes what a posting says, and none of it changes while an application stands.
 - Only a coordinator takes a posting down or releases it, and releasing leaves it closed. While it's down it's never open, so it's in no ranking, and nobody applies or is accepted for it.
 - Only a coordinator changes programs and who is in them. A program in use keeps its kinds of work, and an apprentice who has credit or a standing application stays in theirs.
-- No application or posting is added for someone who already has 200 for the weeks ahead.
+- Only the apprentice changes their shortest stay, or what they've left out.
+- No change adds applications that take an apprentice past 200 for the weeks ahead, or a posting for an employer who already has 200.
 
 It's proved that applying is refused unless the posting's words, weeks and hours are the ones that the page sent. That the page sends what it showed is only tested.
 
@@ -55,12 +68,13 @@ A server that refused everything would keep those rules too. That valid requests
 ### Who sees what
 Only two functions can open an apprentice's saved hours. It's proved that they answer just that apprentice, a coordinator or, for the amounts alone, an employer who has an application from them that was accepted and not canceled, or that's unanswered and hasn't lapsed. For the reply that gives an apprentice's progress, that's also proved by the calendar: an unanswered application shows nothing after its first Sunday. For the figures on an application's card, that's only tested.
 
-It's proved of the functions in src/access.stet that an apprentice's list of applications goes only to them or a coordinator, that an employer manages only their own postings and the applications to those, and that an apprentice gets a posting that's taken down only if they've applied for it.
+It's proved of the functions in src/access.stet that an apprentice's list of applications and their choices for a plan go only to them or a coordinator, that an employer manages only their own postings and the applications to those, and that an apprentice gets a posting that's taken down only if they've applied for it.
 
 That each route gets its rows from those functions, and that no reply gives a secret away by another road, is only tested. One test has strangers try every route. Others compare what's sent in two schools that differ in one secret:
 - An apprentice's hours, as seen by another apprentice, and by an employer whose applications from them were withdrawn or have lapsed.
 - When they worked those hours, and what they've agreed with a rival, as seen by employers who do have one.
 - What a posting says once it's taken down, as seen by another employer, and by an apprentice who hasn't applied for it.
+- An apprentice's choices for their plan, as seen by another apprentice, and by an employer who has accepted them.
 - A member's email address, as seen by an employer and by a visitor.
 
 Another checks that someone whose role has changed is mailed only what their screens would still show them.
@@ -69,11 +83,11 @@ Everything else is only tested, including the screens and the mail.
 
 ## Reading the code
 
-- share/ has the sums, which both the server and the page use. Start with hours.stet and matching.stet.
+- share/ has the sums, which both the server and the page use. Start with hours.stet and matching.stet. planning.stet and finishing.stet work out a plan.
 - src/ is the server. rows.stet and state.stet have the data and its rules, and access.stet says who may see and do what. counting.stet says, for the proofs, what an apprentice's rows add up to. The files that routes.stet lists export what the screens call.
 - site/src/ is the page, which starts in app.stet.
 
-The page uses Stet's look, data tables, dialogs, menus, toasts, avatars and icons. Stet has no part for charts, so those are drawn here. Three parts that might have fitted were left. The switch between the two rankings reorders one list, so it isn't tabs. A week is picked from dates in order, where a plain select suits better than a combobox. And the charts have their figures beside them, where a phone can show them, and not in tooltips.
+The page uses Stet's look, data tables, dialogs, menus, combobox, toasts, avatars and icons. Stet has no part for charts, so those are drawn here. Four parts that might have fitted were left. The switch between the two rankings reorders one list, so it isn't tabs. A week is picked from dates in order, where a plain select suits better than a combobox. A plan's steps are cards in calendar order with booked weeks among them, so they aren't a data table. And the charts have their figures beside them, where a phone can show them, and not in tooltips.
 
 ## Putting it online
 Stet's pages are experimental, and `stet doc KNOWN.pages` lists their known bugs.

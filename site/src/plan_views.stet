@@ -95,11 +95,15 @@ pub view StepList(plan: Plan, path: Literal, controls: view(Proposal)) {
     <ol class="steps">
       if @entries.size <= most_drawn_at_once {
         for entry in @entries key entry.weeks().first {
-          <EntryCard entry={entry} kinds={@kinds} path={path}>view controls(it) { controls(it) }</EntryCard>
+          <EntryCard entry={entry} kinds={@kinds} path={path}>
+            view controls(it) { controls(it) }
+          </EntryCard>
         }
       } else {
         for entry in @entries key entry.weeks().first row_height 200 {
-          <EntryCard entry={entry} kinds={@kinds} path={path}>view controls(it) { controls(it) }</EntryCard>
+          <EntryCard entry={entry} kinds={@kinds} path={path}>
+            view controls(it) { controls(it) }
+          </EntryCard>
         }
       }
     </ol>
