@@ -3,14 +3,15 @@
 ## Open questions
 Each says what the app does for now.
 
-1. **What is the finish, if booked weeks that are over would complete the program once they're recorded?** The Sunday that the ticket's count gives, though it has passed. The screen says that those weeks have yet to be recorded. Recorded hours count first, so if a later week was recorded before an earlier one, that Sunday can come before some of the hours that it counts.
+1. **May a placement be restored if its posting has been edited since it was canceled?** No, until the posting says again what it said then. The apprentice never applied for the new words or hours. What a posting said wasn't kept for placements that were canceled before Restore existed, so for those it only has to offer the weeks still.
+2. **May a placement be restored while its posting is taken down, or once its apprentice has left?** No, since nobody can be accepted then. A coordinator can release the posting, or enable the account, and then restore it.
 
 ## Rules that always hold
 ### Who may see and do what
 - **A newcomer** has joined and is waiting for a role. They see nothing but their own account.
 - **An apprentice** is in one program. They see their own hours and applications, and their program's placements, of which only the open ones are listed. They apply, withdraw, and cancel or shorten their own placements.
 - **An employer** sees the programs. They post, edit and close their own placements, answer the applications to those, and cancel or shorten what they've accepted.
-- **A coordinator** sets up programs, gives out roles and records hours. They see everything, and can close, take down or release any posting, and cancel or shorten any placement. They can't apply or accept for anyone.
+- **A coordinator** sets up programs, gives out roles and records hours. They see everything, and can close, take down or release any posting, and cancel, shorten or restore any placement. They can't apply or accept for anyone.
 - Nobody is mailed about an application that they can no longer see.
 - Only an apprentice changes their shortest stay, or what they've left out. Only they and coordinators can read those, or their plan. An employer can't, even after accepting them.
 
@@ -27,7 +28,10 @@ Each says what the app does for now.
 - An apprentice never holds two placements in the same week, even part-time ones.
 - Nobody is placed unless they applied and the placement's own employer accepted.
 - An application is for weeks that its placement offers, in the apprentice's own program. Its weeks can be cut short, but never moved or stretched.
-- An application **stands** if it was accepted and hasn't been canceled, even once it's finished, or if it's unanswered and hasn't lapsed.
+- Only a coordinator restores a placement, and only one that its employer had accepted and that is now canceled.
+- A restored placement is the same application, accepted again. It has its note, its reply, and just the weeks that it had when it was canceled.
+- Restoring is refused if it would break another of these rules: if the apprentice holds any of those weeks or is no longer in the posting's program, or if the posting is taken down or no longer offers the weeks. It's also refused if the posting doesn't say what it did when the placement was canceled.
+- An application **stands** if it was accepted and isn't canceled, even once it's finished, or if it's unanswered and hasn't lapsed.
 - An unanswered application **lapses** as its first week ends. It then counts as a withdrawn one does, and can't be accepted, declined or withdrawn.
 
 ### Postings
@@ -70,9 +74,10 @@ Each says what the app does for now.
 - Of two matches with the same useful hours, the one that gives them sooner ranks higher. "Everyday fit" is the share of the first week's hours that would count.
 - A recorded week may have any of the program's kinds of work, whatever was posted, or no hours at all. A coordinator can correct or erase it later.
 - The apprentice or the employer can cut only the weeks that haven't begun. A coordinator can also cut past weeks, back to the last one that's recorded.
-- The employer is mailed about a new application, and the apprentice about the answer. Both are mailed if someone else cancels or shortens their placement.
+- A placement can be restored whoever canceled it, even if its weeks have begun or are over, its posting is closed or has expired, or its employer has left. The posting isn't reopened. A refusal says why, changes nothing and sends no mail.
+- The employer is mailed about a new application, and the apprentice about the answer. Both are mailed if someone else cancels, shortens or restores their placement.
 - An apprentice can have 200 applications for weeks that haven't begun, whatever became of them. An employer can have 200 postings that haven't expired, open or closed. One account can make 5,000 saves in a day. Anyone may join, and nothing limits the number of accounts.
-- An apprentice whose account is disabled has left. Their hours and placements stay, and nobody can accept them.
+- An apprentice whose account is disabled has left. Their hours and placements stay, and nobody can accept them or restore a placement of theirs.
 - An application that's waiting says so if its apprentice or its employer has left. It's waiting again if they come back in time.
 - For an apprentice who has no placement this week, the roster gives the company and the starting Monday of their next one, if there is one. That includes those who have finished or left.
 
@@ -83,11 +88,12 @@ Each says what the app does for now.
 - There's another draft for each kind of work, in the program's order. It compares postings by that kind's useful hours that week, and only then by all kinds', both to start a step and to end one.
 - The plan is the draft that leaves the fewest hours to find, then whose last step ends soonest, then with the fewest steps, then the first made.
 - The finish is the Sunday of the first week by whose end every kind is complete. It counts recorded hours, then all the hours of each unrecorded booked week and each planned week, in calendar order. With no such week, the screen lists what each kind would lack. If recorded hours are enough, it says that they've finished.
+- If booked weeks that are over would complete the program once they're recorded, the finish is the Sunday that this count gives, though it has passed. The screen says that those weeks have yet to be recorded. Recorded hours count first, so if a later week was recorded before an earlier one, that Sunday can come before some of the hours that it counts.
 
 ### The Plan screen
 - The booked weeks that it shows are those from next Monday on, so a placement that's under way shows only what's left of it.
 - The shortest stay is 1 to 52 whole weeks, and 8 until they change it.
 - They can leave out any posting in their ranking. One that drops out of the ranking isn't named, and is left out again if it comes back.
 - A step whose posting has their unanswered application gives that application's weeks, and can't be ticked.
-- A refusal names each step that was refused, and why. If there's room for only some of the steps, the later ones are named.
+- A refusal names each step that was refused, and why. If there's room for only some of the steps, the later ones are named. Its dates are written as on the rest of the screen.
 - Changing a choice clears their ticks. If a ticked step drops out of the plan for any other reason, their next press applies for nothing, and says which step has gone.
