@@ -171,7 +171,8 @@ fn check_step(db: State, user: User, this_week: Week, requests: [Request], at: S
   }
 }
 
-// These are the words that the page sent, since the saved ones may be hidden from them by now.
+// These are the words that the page sent, since the saved ones may be hidden from them by now. The
+// Plan screen looks for the date, to write it in the reader's way.
 fn Request.label(self) -> Text {
   job = @offer.description
   "{job.title}, at {job.company}, from {weeks.monday(@wanted.first)}"

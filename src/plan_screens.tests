@@ -1,7 +1,7 @@
 // The Plan screen. plans.tests has the set-up, and tries the server by itself.
-import test_tabs { BrowserTab, css }
+import test_tabs { BrowserTab, css, open_blank_tab }
 import server/scenarios { checkpoint, wait }
-import ./account { joined, signed_in }
+import ./account { joined, sign_in_by_form, signed_in }
 import ./applying_together { application_count, mail_counts, rewrite_hospital }
 import ./inbox
 import ./main { play }
@@ -193,7 +193,7 @@ test "ticked steps are applied for together, but not while a change to one is un
     tab.click(apply)
     expect tab.has_text(
       css(".together"),
-      "Hospital, at Watt, from 2027-06-21: The employer has changed",
+      "Hospital, at Watt, from Jun 21, 2027: The employer has changed",
     )
     expect application_count(town.ann) == 0 and mail_counts(since) == [0, 0, 0]
 
@@ -205,6 +205,27 @@ test "ticked steps are applied for together, but not while a change to one is un
     expect mail_counts(since) == [1, 1, 1]
     expect town.ohm.send(Server.inbox.received(none)).cards.map(it => it.note)
       == ["I have my own tools."]
+  })
+}
+
+test "a refusal writes each step's date as the rest of the screen does" with scenarios, test_tabs {
+  play(() => {
+    (language, hospital_start, houses_start) =
+      each(("en-US", "Mar 8, 2027", "Jun 21, 2027"), ("en-GB", "8 Mar 2027", "21 Jun 2027"))
+    (town, tab) = (Town(), open_blank_tab())
+    _ = place(town.ann, town.ohm, town.plant, 12, 15)
+    tab.set_language(language)
+    tab.visit("/plan")
+    sign_in_by_form(tab, "ann", "a-password")
+    for nth in [1, 2, 4] { tab.click(tick(nth)) }
+    rewrite_hospital(town)
+    tab.click(apply)
+    for refusal in [
+      "Hospital, at Watt, from {hospital_start}: The employer has changed",
+      "Houses, at Volt, from {houses_start}: An earlier step",
+    ] {
+      expect tab.has_text(css(".together"), refusal)
+    }
   })
 }
 

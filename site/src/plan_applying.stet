@@ -2,9 +2,10 @@
 import calls { Seen }
 import widgets/toasts
 import ../../share/posting { Note, Offer }
+import ../../share/weeks
 import ../../src/applications { Request }
 import ../../src/plans { Plan, Proposal }
-import ./wording { dates }
+import ./wording { dates, start_of }
 
 fn is_same_step(a: Proposal, b: Proposal) -> Bool {
   a.step.job_id == b.step.job_id and a.step.terms.weeks == b.step.terms.weeks
@@ -73,7 +74,7 @@ pub view ApplyTogether(plan: Plan, edit ticked: List<Proposal>) {
         }
       }
 
-      fail e
+      fail calls.CallError { ..e, message: with_readers_dates(e.message, requests) }
     }
 
     @ticked = []
@@ -101,6 +102,17 @@ pub view ApplyTogether(plan: Plan, edit ticked: List<Proposal>) {
     </p>
     <button class="primary" disabled={@ticked.is_empty()}>"Apply for the ticked steps"</button>
   </form>
+}
+
+// Only the browser knows how its reader writes a date, so the server's refusal has 2027-06-21.
+fn with_readers_dates(refusal: Str, requests: [Request]) -> Text {
+  var reworded: Text = refusal
+  for it in requests {
+    first = it.wanted.first
+    reworded = reworded.replace("from {weeks.monday(first)}:", "from {start_of(first)}:")
+  }
+
+  reworded
 }
 
 fn why_gone(ticked: Proposal, plan: Plan) -> Str {
