@@ -140,6 +140,24 @@ test "an apprentice sets their shortest stay, and the coordinator sees it"
   })
 }
 
+test "Save lines up with the shortest stay's box, even above a message" with scenarios, test_tabs {
+  play(() => {
+    tab = Town().ann.open_tab("/plan")
+    for width in [320, 1280] {
+      tab.resize(width, 800)
+      for typed in ["0", "9"] {
+        tab.type("Shortest stay, in weeks", typed)
+        tab.click("Save")
+        (field, save) = (tab.bounding_box(css(".stay input")), tab.bounding_box("Save"))
+        expect (save.y, save.height) == (field.y, field.height) and save.x > field.x + field.width
+        if typed == "0" {
+          expect not tab.bounding_box(css(".field-error")).overlaps(field)
+        }
+      }
+    }
+  })
+}
+
 test "a posting is left out and put back, and isn't named while it's taken down"
     with scenarios, test_tabs {
   play(() => {

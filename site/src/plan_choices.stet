@@ -4,7 +4,6 @@ import text_search
 import widgets/combobox
 import ../../share/planning { Stay }
 import ../../src/plans { Mention, Plan }
-import ./layout { Field }
 import ./wording { dates, week_count }
 
 pub view ChoiceForms(plan: Plan, on.change) {
@@ -49,7 +48,6 @@ view StayForm(saved: Stay, on.change) {
   var draft = Draft.of(saved)
 
   <form
-    class="stay"
     edits={edit @draft}
     key="stay"
     on.submit={
@@ -57,9 +55,13 @@ view StayForm(saved: Stay, on.change) {
       await on.change()
     }
   >
-    <Field label="Shortest stay, in weeks" inputmode="numeric" value={edit @draft} required/>
-    <button>"Save"</button>
-    <small class="muted">"The plan won't move you to a better posting any sooner than this."</small>
+    <div class="stay">
+      <label>
+        "Shortest stay, in weeks" <input inputmode="numeric" value={edit @draft} required/>
+      </label>
+      <button>"Save"</button>
+      <small class="muted">"The plan won't move you to a better posting any sooner than this."</small>
+    </div>
   </form>
 }
 
