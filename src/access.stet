@@ -216,6 +216,19 @@ pub fn application(db: State, user: User, id: Str, step: Step) -> Application {
   saved
 }
 
+pub fn may_restore(user: User) -> Bool { has_role(user, :coordinator) }
+
+pub fn application_to_restore(db: State, user: User, id: Str) -> Application {
+  claim succeeds == (user.role == Role.coordinator.rank() and db.applications.has(id))
+  claim if succeeds { db.applications.row(id) == result }
+
+  if not may_restore(user) {
+    fail calls.forbidden("Only a coordinator can restore a placement.")
+  }
+
+  db.applications.get(id) else fail calls.not_found()
+}
+
 pub fn applications_sent(db: State, user: User, apprentice_id: Str) -> List<(Text, Application)> {
   // Even an employer who has been applied to is refused, since these include their rivals'.
   claim succeeds

@@ -12,6 +12,7 @@ import ./people { id_of, invited, Position }
 import ./placements { Posting }
 import ./plans { staying }
 import ./programs { Outline }
+import ./restoring
 import ./school {
   apply_for, as_seen, details, electrician, employer, place, recording, rewriting, School, slot,
   user_id, wireman, wireman_paying, wireman_posted, week,
@@ -74,6 +75,7 @@ test "an apprentice's hours make no difference to an employer they haven't appli
 fn try_to_end(outsider: TestClient, held: Agreement) {
   _ = outsider.post_call(Server.endings.cancel(Seen.of(held)))
   _ = outsider.post_call(Server.endings.end_early(Seen.of(held), held.weeks.first))
+  _ = outsider.post_call(Server.restoring.restore(Seen.of(Agreement { ..held, status: :canceled })))
 }
 
 fn applying_as_a_step(job: Posting, first: Int, last: Int) -> ExportCall<()> {
@@ -250,6 +252,7 @@ fn set_up_users(name: Str) -> Customer {
       "/_calls/programs/add",
       "/_calls/programs/update",
       "/_calls/progress/roster",
+      "/_calls/restoring/restore",
       "/_calls/logbook/set_credit",
       "/_calls/logbook/due",
       "/_calls/logbook/due_count",
@@ -290,7 +293,14 @@ fn work_together(school: School, name: Str, apprentice: TestClient, boss: TestCl
   apprentice.send(Server.plans.put_back(job.id))
   _ = apprentice.send(staying(5))
   _ = place(apprentice, boss, job, now + 1, now + 2)
-  boss.send(Server.endings.cancel(Seen.of(place(apprentice, boss, job, 10, 14))))
+  held = place(apprentice, boss, job, 10, 14)
+  boss.send(Server.endings.cancel(Seen.of(held)))
+  school.coordinator.send(Server.restoring.restore(Seen.of(Agreement {
+    ..held,
+    status: :canceled,
+  })))
+
+  boss.send(Server.endings.cancel(Seen.of(held)))
   apprentice.send(Server.endings.end_early(Seen.of(place(apprentice, boss, job, 20, 24)), week(23)))
   boss.send(Server.applications.decline(Seen.of(apply_for(apprentice, job, 30, 31)), "No, {name}."))
   apprentice.send(Server.applications.withdraw(Seen.of(apply_for(apprentice, job, 30, 32))))

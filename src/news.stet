@@ -21,6 +21,7 @@ pub table Event | subject: Str {
   declined      | "Your application was declined"
   shortened     | "A placement is ending early"
   canceled      | "A placement was canceled"
+  restored      | "A placement was restored"
 }
 
 data Letter { reader_id: Text, application_id: Text, event: Event }

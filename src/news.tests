@@ -14,7 +14,7 @@ import ./people { Position }
 import ./roles { Role }
 
 // Returns the one mail that they've been sent, or "" if there's none.
-fn mail_to(name: Str, since: Checkpoint) -> Text {
+pub fn mail_to(name: Str, since: Checkpoint) -> Text {
   wait(20s)
   sent = since.outgoing_calls("MAIL {name}@example.com")
   expect sent.size <= 1

@@ -15,6 +15,7 @@ import ./plans
 import ./programs
 import ./progress
 import ./reset
+import ./restoring
 import ./state { database }
 import ./timesheets
 
@@ -41,6 +42,7 @@ pub fn add(edit router: backend.Router) {
   programs.add_routes(edit router)
   progress.add_routes(edit router)
   reset.add_routes(edit router)
+  restoring.add_routes(edit router)
   timesheets.add_routes(edit router)
   backend.add_sign_out(edit router, database)
   router.background(() => account_mail.send_codes(database))

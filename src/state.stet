@@ -315,6 +315,13 @@ pub State is saved_state.Stored {
       tx.keeps_rule("nobody applies or is accepted for a posting that's taken down", none_join)
     proved require kept_down
 
+    still_fits = applications.all_changes(before.applications, (_, earlier, edited) => {
+      state_rules.still_fits_if_restored(after, earlier, edited)
+    })
+
+    kept_fit = tx.keeps_rule("a restored placement still fits its posting", still_fits)
+    proved require kept_fit
+
     records_stay = applications.all_changes(before.applications, (_, earlier, edited) => {
       was = earlier else return true
       edited is some(made) and state_rules.keeps_recorded_weeks(after, was, made)

@@ -279,14 +279,71 @@ test "nobody applies for a closed placement, or for another program's" {
     == "the apprentice applies, and the employer answers"
 }
 
-test "an application that has ended is never revived or removed" {
+test "an application that has ended is never removed, or revived except by restoring it" {
   (rule, user_id) =
     ("the apprentice applies, and the employer answers", each("ann", "volt", "carol"))
   var before = sample()
-  before.applications.put("next", anns(13, 20, each(:declined, :withdrawn, :canceled)))
+  ended = anns(13, 20, each(:declined, :withdrawn, :canceled))
+  before.applications.put("next", ended)
   revived = anns(13, 20, each(:pending, :accepted))
-  expect broken_from(before, user_id, db => db.applications.put("next", revived)) == rule
+  is_restoring = user_id == "carol" and ended.status is :canceled and revived.status is :accepted
+  expect broken_from(before, user_id, db => db.applications.put("next", revived))
+    == if is_restoring { "" } else { rule }
   expect broken_from(before, user_id, db => db.applications.remove("next")) == rule
+}
+
+// Returns the rule that Carol would break by turning the application "only" into `restored`.
+fn broken_by_restoring(before: State, restored: Application) -> Text {
+  broken_from(before, "carol", db => db.applications.put("only", restored))
+}
+
+test "a restored placement has the weeks and the words that it had, even if it's over" {
+  (before, held) = (sample_with_only(anns(6, 8, :canceled)), anns(6, 8, :accepted))
+  expect broken_by_restoring(before, held) == ""
+  for altered in [
+    anns(6, 7, :accepted),
+    anns(6, 9, :accepted),
+    anns(5, 8, :accepted),
+    Application { ..held, note: "New" },
+    Application { ..held, reply: "New" },
+    Application { ..held, apprentice_id: "bo" },
+  ] {
+    expect broken_by_restoring(before, altered)
+      == "the apprentice applies, and the employer answers"
+  }
+}
+
+test "only what was accepted is ever canceled, so nothing else can be restored" {
+  before = sample_with_only(anns(13, 20, each(:pending, :declined, :withdrawn)))
+  expect broken_from(
+    before,
+    each("ann", "volt", "carol"),
+    db => db.applications.put(each("only", "new"), anns(13, 20, :canceled)),
+  ) == "the apprentice applies, and the employer answers"
+}
+
+test "a restored placement still fits its posting" {
+  var before = sample_with_only(anns(6, 8, :canceled))
+  match each(1, 2, 3) {
+    1 => before.enrollments.remove("ann")
+    2 => before.enrollments.put("ann", Enrollment { program_id: "plumber" })
+    else => _ = before.placements.update("houses", it => { it.terms.weeks = span(7, 30) })
+  }
+
+  expect broken_by_restoring(before, anns(6, 8, :accepted))
+    == "a restored placement still fits its posting"
+}
+
+test "a placement isn't restored over another, or to a posting that's taken down" {
+  var before = sample()
+  before.applications.put("only", anns(12, 13, :canceled))
+  expect broken_by_restoring(before, anns(12, 13, :accepted))
+    == "an apprentice never holds two placements in one week"
+
+  before = sample_with_only(anns(12, 13, :canceled))
+  before.placements.put("houses", taken_down())
+  expect broken_by_restoring(before, anns(12, 13, :accepted))
+    == "nobody applies or is accepted for a posting that's taken down"
 }
 
 test "an apprentice never holds two placements in one week" {

@@ -43,7 +43,8 @@ pub fn may_apply(before: State, user_id: Str, made: Application) -> Bool {
     and before.enrollments.get(user_id)?.program_id == placement.program_id
 }
 
-// Whether the change is a new application, or an acceptance, for a posting that's taken down.
+// Whether the change is a new application, an acceptance or a restoring, for a posting that's taken
+// down.
 pub fn joins_a_takedown(db: State, earlier: Application?, edited: Application?) -> Bool {
   made = edited else return false
   is_joining = earlier is none or (made.status is :accepted and earlier?.status != :accepted)
@@ -64,6 +65,8 @@ pub fn may_change_application(
     (:pending, :withdrawn) => user_id == was.apprentice_id
       and made == Application { ..was, status: :withdrawn }
     (:accepted, :canceled) => may_end and made == Application { ..was, status: :canceled }
+    (:canceled, :accepted) => rank >= Role.coordinator.rank()
+      and made == Application { ..was, status: :accepted }
     (:accepted, :accepted) => may_end and is_cut_short(was, made)
     else => false
   }
@@ -75,14 +78,23 @@ fn is_cut_short(was: Application, made: Application) -> Bool {
     and made.weeks.last <= was.weeks.last
 }
 
+// While a placement is canceled, its posting may be edited and its apprentice may change programs.
+pub fn still_fits_if_restored(after: State, earlier: Application?, edited: Application?) -> Bool {
+  if earlier?.status != :canceled { return true }
+  made = edited else return false
+  placement = after.placements.get(made.placement_id) else return false
+  placement.terms.weeks.contains(made.weeks)
+    and after.enrollments.get(made.apprentice_id)?.program_id == placement.program_id
+}
+
 pub fn keeps_recorded_weeks(after: State, was: Application, made: Application) -> Bool {
   was.status is not :accepted or after.recorded_weeks(was.apprentice_id).all(week => {
     not was.weeks.has(week) or (made.status is :accepted and made.weeks.has(week))
   })
 }
 
-// Nobody is placed in a week that's over. And a week that has begun may have been worked, so only
-// a coordinator can take it away, after which it could never be recorded.
+// Nobody is newly placed in a week that's over. And a week that has begun may have been worked, so
+// only a coordinator can take it away, or give it back.
 pub fn keeps_the_past(
   this_week: Week,
   rank: Int,
@@ -91,6 +103,7 @@ pub fn keeps_the_past(
 ) -> Bool {
   was = earlier else return true
   made = edited else return false
+  if was.status is :canceled and rank >= Role.coordinator.rank() { return true }
   if was.status is not :accepted {
     return made.status is not :accepted or made.weeks.first >= this_week
   }
