@@ -22,7 +22,12 @@ pub fn cuttable(db: State, user: User, this_week: Week, held: Application) -> Sp
 export mutation cancel(user: User, edit db: State, edit tx: Tx, seen: Seen<Agreement>) {
   held = held_as_seen(db, user, seen)
   check_can_cut(db, user, weeks.current(tx.now), held, held.weeks)
-  db.applications.put(seen.value.id, Application { ..held, status: :canceled })
+  db.applications.put(seen.value.id, Application {
+    ..held,
+    status: :canceled,
+    offer_when_canceled: db.placement(held.placement_id).offer(),
+  })
+
   news.tell(edit tx, seen.value.id, held, :canceled)
 }
 

@@ -17,7 +17,7 @@ export mutation restore(user: User, edit db: State, edit tx: Tx, seen: Seen<Agre
   }
 
   check_still_fits(db, saved)
-  db.applications.put(id, Application { ..saved, status: :accepted })
+  db.applications.put(id, Application { ..saved, status: :accepted, offer_when_canceled: none })
   news.tell(edit tx, id, saved, :restored)
 }
 
@@ -40,6 +40,12 @@ fn check_still_fits(db: State, canceled: Application) {
 
   if not posted.terms.weeks.contains(canceled.weeks) {
     fail calls.invalid("The posting no longer runs in all of those weeks.")
+  }
+
+  if canceled.offer_when_canceled is some(agreed) and agreed != posted.offer() {
+    fail calls.invalid(
+      "The employer has changed this posting since the placement was canceled, so it isn't what the apprentice applied for."
+    )
   }
 
   if not db.is_free(canceled.apprentice_id, canceled.weeks) {

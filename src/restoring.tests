@@ -172,6 +172,30 @@ test "a placement isn't restored to a posting that no longer offers its weeks" w
   })
 }
 
+test "a placement isn't restored to a posting that was edited, until that's put back"
+    with scenarios {
+  play(() => {
+    (Town { school, ann, ohm, plant, .. }, held) = ann_at_plant()
+    ohm.send(canceling(held))
+    posted = work("Plant", "Ohm", 12, 15, [0, 0, 40])
+    edited = each(
+      work("Plant", "Ohm", 12, 15, [40, 0, 0]),
+      work("Plant", "Ohm", 12, 16, [0, 0, 40]),
+      work("Plant", "Someone else", 12, 15, [0, 0, 40]),
+    )
+
+    _ = ohm.send(Server.placements.update(plant.id, Edit.of(posted, edited)))
+    kill()
+    start([])
+    expect why_refused(school.coordinator, held).contains("has changed this posting")
+    _ = ohm.send(Server.placements.update(plant.id, Edit.of(edited, posted)))
+    school.coordinator.send(restoring(held))
+    expect standing(ann) == "0+0 0+0 0+160"
+    expect ohm.send(Server.placements.update(plant.id, Edit.of(posted, edited))) fails e
+      and e.message.contains("can't be changed")
+  })
+}
+
 test "a placement is restored though its employer has left, and they aren't mailed" with scenarios {
   play(() => {
     (Town { school, ann, ohm, .. }, held) = ann_at_plant()

@@ -65,6 +65,9 @@ pub data Application {
   status: Status = :pending,
   note: Note = "",
   reply: Note = "",
+
+  // What the posting said, which its employer may then edit. Earlier releases didn't keep this.
+  offer_when_canceled: Offer? = none,
 }
 
 // A `pending` application lapses as its first week ends. That's never saved, so its status stays.

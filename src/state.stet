@@ -345,6 +345,13 @@ pub State is saved_state.Stored {
     kept_lapsed = tx.keeps_rule("a lapsed application isn't answered or withdrawn", lapsed_stay)
     proved require kept_lapsed
 
+    offers_kept = applications.all_changes(before.applications, (_, _, edited) => {
+      state_rules.keeps_offer_if_canceled(before, edited)
+    })
+
+    kept_canceled = tx.keeps_rule("a canceled placement keeps what its posting said", offers_kept)
+    proved require kept_canceled
+
     has_room = applications.all_changes(before.applications, (_, earlier, edited) => {
       state_rules.has_room_for_application(after, weeks.current(tx.now), earlier, edited)
     })

@@ -26,6 +26,7 @@ fn anns(first: Int, last: Int, status: rows.Status) -> Application {
     employer_id: "volt",
     weeks: span(first, last),
     status,
+    offer_when_canceled: if status is :canceled { volts_placement().offer() } else { none },
   }
 }
 
@@ -322,8 +323,13 @@ test "only what was accepted is ever canceled, so nothing else can be restored" 
   ) == "the apprentice applies, and the employer answers"
 }
 
+// As it was saved before there was any restoring.
+fn canceled_long_ago() -> Application {
+  Application { ..anns(6, 8, :canceled), offer_when_canceled: none }
+}
+
 test "a restored placement still fits its posting" {
-  var before = sample_with_only(anns(6, 8, :canceled))
+  var before = sample_with_only(each(anns(6, 8, :canceled), canceled_long_ago()))
   match each(1, 2, 3) {
     1 => before.enrollments.remove("ann")
     2 => before.enrollments.put("ann", Enrollment { program_id: "plumber" })
@@ -332,6 +338,26 @@ test "a restored placement still fits its posting" {
 
   expect broken_by_restoring(before, anns(6, 8, :accepted))
     == "a restored placement still fits its posting"
+}
+
+test "a posting has to say what it did when the placement was canceled, if that's known" {
+  for (canceled, broken) in [
+    (anns(6, 8, :canceled), "a restored placement still fits its posting"),
+    (canceled_long_ago(), ""),
+  ] {
+    var before = sample_with_only(canceled)
+    _ = before.placements.update("houses", it => { it.description.about = "Unpaid" })
+    expect broken_by_restoring(before, anns(6, 8, :accepted)) == broken
+  }
+}
+
+test "a canceled placement keeps what its posting said" {
+  var unpaid = volts_placement().offer()
+  unpaid.description.about = "Unpaid"
+  canceled = Application { ..anns(6, 8, :canceled), offer_when_canceled: each(none, some(unpaid)) }
+  before = sample_with_only(anns(6, 8, :accepted))
+  expect broken_from(before, "carol", db => db.applications.put("only", canceled))
+    == "a canceled placement keeps what its posting said"
 }
 
 test "a placement isn't restored over another, or to a posting that's taken down" {

@@ -64,9 +64,11 @@ pub fn may_change_application(
       and made == Application { ..was, status: made.status, reply: made.reply }
     (:pending, :withdrawn) => user_id == was.apprentice_id
       and made == Application { ..was, status: :withdrawn }
-    (:accepted, :canceled) => may_end and made == Application { ..was, status: :canceled }
+    (:accepted, :canceled) => may_end
+      and made
+        == Application { ..was, status: :canceled, offer_when_canceled: made.offer_when_canceled }
     (:canceled, :accepted) => rank >= Role.coordinator.rank()
-      and made == Application { ..was, status: :accepted }
+      and made == Application { ..was, status: :accepted, offer_when_canceled: none }
     (:accepted, :accepted) => may_end and is_cut_short(was, made)
     else => false
   }
@@ -85,6 +87,13 @@ pub fn still_fits_if_restored(after: State, earlier: Application?, edited: Appli
   placement = after.placements.get(made.placement_id) else return false
   placement.terms.weeks.contains(made.weeks)
     and after.enrollments.get(made.apprentice_id)?.program_id == placement.program_id
+    and (earlier?.offer_when_canceled is none or earlier?.offer_when_canceled == placement.offer())
+}
+
+pub fn keeps_offer_if_canceled(before: State, edited: Application?) -> Bool {
+  made = edited else return true
+  made.status is not :canceled
+    or made.offer_when_canceled == before.placements.get(made.placement_id)?.offer()
 }
 
 pub fn keeps_recorded_weeks(after: State, was: Application, made: Application) -> Bool {
