@@ -59,6 +59,7 @@ pub data Card {
   reply: Text,
   may_answer: Bool,
   may_withdraw: Bool,
+  may_restore: Bool,
   cuttable: Span?,
   tallies: List<Tally>,
 }
@@ -83,6 +84,7 @@ fn Card.new(
     reply: saved.reply,
     may_answer: saved.is_unanswered(this_week) and access.may(user, saved, :answer),
     may_withdraw: saved.is_unanswered(this_week) and access.may(user, saved, :withdraw),
+    may_restore: saved.status is :canceled and access.may_restore(user),
     cuttable: if saved.status is :accepted {
       endings.cuttable(db, user, this_week, saved)
     } else {

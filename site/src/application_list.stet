@@ -5,6 +5,7 @@ import ../../src/inbox { Card, Stage }
 import ./application_actions { Actions }
 import ./ending_actions { EndingActions }
 import ./mix_views { KindName }
+import ./restore_dialog { RestoreDialog }
 import ./wording { dates, hours_text, week_count }
 
 // What tells a list's cards apart. One apprentice's go by placement, and an employer's by
@@ -29,6 +30,10 @@ pub table group_of(stage: Stage) -> Group {
 }
 
 pub view ApplicationList(cards: [Card], subject: Subject) {
+  // If another coordinator restores a card first, it moves to another group. A question that the
+  // card itself had asked would go with it, and they wouldn't be told why.
+  var to_restore: Card? = none
+
   for group in Group.all {
     in_group = cards.filter(card => group_of(card.stage) == group)
     if not in_group.is_empty() {
@@ -36,14 +41,15 @@ pub view ApplicationList(cards: [Card], subject: Subject) {
         <h2>{group.heading}</h2>
         for card in if group is :past { in_group.reversed() } else { in_group }
             key card.agreement.id {
-          <ApplicationCard card={card} subject={subject}/>
+          <ApplicationCard card={card} subject={subject} on.restore={@to_restore = card}/>
         }
       </section>
     }
   }
+  if @to_restore is some(card) { <RestoreDialog card={card} on.close={@to_restore = none}/> }
 }
 
-view ApplicationCard(card: Card, subject: Subject) {
+view ApplicationCard(card: Card, subject: Subject, on.restore) {
   live description = card.posting.description
   live span = card.agreement.weeks
 
@@ -73,6 +79,9 @@ view ApplicationCard(card: Card, subject: Subject) {
         }
         <Actions card={card} title={title_of(card, subject)}/>
         <EndingActions card={card} title={title_of(card, subject)}/>
+        if card.may_restore {
+          <button aria-label="Restore {title_of(card, subject)}" on.click={on.restore()}>"Restore"</button>
+        }
       </div>
     </div>
     if card.stage is :waiting { <Needs card={card}/> }

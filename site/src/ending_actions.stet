@@ -13,7 +13,7 @@ pub view EndingActions(card: Card, title: Str) {
   fn cancel() {
     if await dialog.confirm(
       "Cancel this placement?",
-      detail: "{title}, {dates(@held)}. To get it back, the apprentice would have to apply again.",
+      detail: "{title}, {dates(@held)}. A coordinator may be able to restore it.",
       accept: "Cancel it",
       decline: "Keep it",
       is_destructive: true,
