@@ -12,6 +12,7 @@ import ./main { play }
 import ./matches
 import ./placements { Posting }
 import ./progress
+import ./restoring
 import ./rows { Status }
 import ./school { apply_for, as_seen, details, employer, School, user_id, week }
 import ./timesheets { Sheet, Slot }
@@ -26,7 +27,7 @@ table Boss | wiring: Int | conduit: Int {
 
 type Party = apprentice | employer | coordinator
 type Few = Int where 0 <= it <= 3
-type Decision = accept | decline | withdraw | cancel | cut(weeks: Few)
+type Decision = accept | decline | withdraw | cancel | cut(weeks: Few) | restore
 type Switch = close | reopen | take_down | release
 type Listing = open | closed | down
 
@@ -36,6 +37,7 @@ type Step =
   | apply_together(who: Apprentice, bosses: [Boss; 2], ahead: [Few; 2])
   | place(who: Apprentice, boss: Boss, ahead: Few, extra: Few)
   | decide(back: Few, party: Party, decision: Decision)
+  | restore_canceled(back: Few)
   | record(who: Apprentice, ago: Few, conduit: Few)
   | erase(back: Few)
   | rewrite(boss: Boss)
@@ -52,6 +54,7 @@ data Request {
   first: Int,
   last: Int,
   status: Status = :pending,
+  is_rewritten: Bool = false,  // since they applied
 }
 
 data Worked { who: Apprentice, number: Int, conduit: Int }
@@ -65,8 +68,13 @@ type Model {
   worked: List<Worked> = [],
 }
 
-// Every run begins with these, so that there's a past to record and cut, and a lapsed application.
+// Every run begins with these, so that there's a past to record and cut, a lapsed application, and
+// two canceled placements, of which one overlaps another.
 const opening: List<Step> = [
+  :place(:ann, :watt, 2, 1),
+  :decide(0, :employer, :cancel),
+  :place(:bo, :volt, 3, 1),
+  :decide(0, :apprentice, :cancel),
   :place(:bo, :watt, 1, 1),
   :apply(:ann, :watt, 1, 0),
   :place(:ann, :volt, 1, 3),
@@ -110,6 +118,11 @@ fn Model.run(edit self, step: Step) {
       @decide(0, :employer, :accept)
     }
     :decide(back, party, decision) => @decide(back, party, decision)
+    :restore_canceled(back) => {
+      canceled = @requests.filter(it => it.status is :canceled)
+      wanted = canceled.reversed().get(back % max(1, canceled.size)) else return
+      @decide(@requests.reversed().find(wanted) else never, :coordinator, :restore)
+    }
     :record(who, ago, conduit) => @record(Worked { who, number: @now - ago, conduit })
     :erase(back) => if back < @worked.size {
       erased = @worked.remove(@worked.size - 1 - back)
@@ -200,7 +213,7 @@ fn Model.apply_together(edit self, who: Apprentice, bosses: [Boss], ahead: [Few]
   }
 }
 
-fn Model.decide(edit self, back: Few, party: Party, decision: Decision) {
+fn Model.decide(edit self, back: Size, party: Party, decision: Decision) {
   at = @requests.size - 1 - back % @requests.size
   made = copy @requests[at]
   is_allowed = match decision {
@@ -213,6 +226,11 @@ fn Model.decide(edit self, back: Few, party: Party, decision: Decision) {
     :cancel => @may_cut(made, party, made.first)
     :cut(count) =>
       0 < count <= made.last - made.first and @may_cut(made, party, made.last - count + 1)
+    :restore => made.status is :canceled
+      and party is :coordinator
+      and not made.is_rewritten
+      and @listings[Int(made.boss)] is not :down
+      and not @holds_any(made.who, made.first, made.last)
   }
 
   sender = match party {
@@ -224,7 +242,7 @@ fn Model.decide(edit self, back: Few, party: Party, decision: Decision) {
   @check(sender, made.call(decision), is_allowed)
   if not is_allowed { return }
   match decision {
-    :accept => @requests[at].status = :accepted
+    :accept | :restore => @requests[at].status = :accepted
     :decline => @requests[at].status = :declined
     :withdraw => @requests[at].status = :withdrawn
     :cancel => @requests[at].status = :canceled
@@ -247,6 +265,7 @@ fn Request.call(self, decision: Decision) -> ExportCall<()> {
     :withdraw => Server.applications.withdraw(seen)
     :cancel => Server.endings.cancel(seen)
     :cut(count) => Server.endings.end_early(seen, week(@last - count))
+    :restore => Server.restoring.restore(seen)
   }
 }
 
@@ -257,7 +276,11 @@ fn Model.rewrite(edit self, boss: Boss) {
   edited.description.about += "!"
   is_allowed = not @requests.any(it => it.boss == boss and @stands(it))
   @check(boss.name, Server.placements.update(id, Edit.of(saved, edited)), is_allowed)
-  if is_allowed { @jobs[Int(boss)].description = edited.description }
+  if not is_allowed { return }
+  @jobs[Int(boss)].description = edited.description
+  for edit made in @requests {
+    if made.boss == boss { made.is_rewritten = true }
+  }
 }
 
 fn Model.manage(edit self, boss: Boss, party: Party, switch: Switch) {
