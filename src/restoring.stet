@@ -4,10 +4,23 @@ import server/backend { Tx, User }
 import ./access
 import ./applications { Agreement }
 import ./news
+import ./roles { Role }
 import ./rows { Application, Status }
 import ./state { State }
 
 export mutation restore(user: User, edit db: State, edit tx: Tx, seen: Seen<Agreement>) {
+  claim if fails { identical(db, old db) and news.tell never called }
+  claim if succeeds { is_restored(db, old db, seen.value.id) }
+
+  // Nothing else stands in the way, such as the date, or a posting that's closed or has expired.
+  claim succeeds
+    == (user.role == Role.coordinator.rank()
+      and (old db).applications.row(seen.value.id) is some(was)
+      and was.status is :canceled
+      and seen.value == Agreement(seen.value.id, was)
+      and (old tx).members.get(was.apprentice_id)?.disabled != true
+      and still_fits(old db, was))
+
   id = seen.value.id
   saved = access.application_to_restore(db, user, id)
   if refusal(saved.status) is some(reason) { fail calls.invalid(reason) }
@@ -21,6 +34,25 @@ export mutation restore(user: User, edit db: State, edit tx: Tx, seen: Seen<Agre
   news.tell(edit tx, id, saved, :restored)
 }
 
+// Whether all that has changed is that this application is accepted again. So it has the weeks that
+// it had, and no posting has been reopened.
+spec fn is_restored(db: State, before: State, id: Text) -> Bool {
+  identical(db, State { ..before, applications: db.applications })
+    and db.applications.differs_only_at(before.applications, id)
+    and before.applications.row(id) is some(was)
+    and db.applications.row(id)
+      == Application { ..was, status: :accepted, offer_when_canceled: none }
+}
+
+spec fn still_fits(db: State, canceled: Application) -> Bool {
+  db.placements.row(canceled.placement_id) is some(posted)
+    and not posted.is_taken_down
+    and db.enrollments.row(canceled.apprentice_id)?.program_id == posted.program_id
+    and posted.terms.weeks.contains(canceled.weeks)
+    and (canceled.offer_when_canceled is none or canceled.offer_when_canceled == posted.offer())
+    and db.is_free(canceled.apprentice_id, canceled.weeks)
+}
+
 table refusal(status: Status) -> Str? {
   :canceled => none
   :accepted => "That placement is no longer canceled."
@@ -29,6 +61,8 @@ table refusal(status: Status) -> Str? {
 
 // A canceled placement holds nothing in place, so any of these may have changed since.
 fn check_still_fits(db: State, canceled: Application) {
+  claim succeeds == still_fits(db, canceled)
+
   posted = db.placement(canceled.placement_id)
   if posted.is_taken_down {
     fail calls.invalid("The school has taken this posting down. Release it first.")

@@ -5,7 +5,6 @@ import ../share/weeks { span }
 import ./account { joined, signed_in }
 import ./endings
 import ./inbox
-import ./logbook
 import ./main { play }
 import ./news { mail_to }
 import ./people { invited, Position }

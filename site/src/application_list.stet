@@ -46,7 +46,9 @@ pub view ApplicationList(cards: [Card], subject: Subject) {
       </section>
     }
   }
-  if @to_restore is some(card) { <RestoreDialog card={card} on.close={@to_restore = none}/> }
+  if @to_restore is some(card) {
+    <RestoreDialog card={card} on.close={@to_restore = none}/>
+  }
 }
 
 view ApplicationCard(card: Card, subject: Subject, on.restore) {
@@ -80,7 +82,9 @@ view ApplicationCard(card: Card, subject: Subject, on.restore) {
         <Actions card={card} title={title_of(card, subject)}/>
         <EndingActions card={card} title={title_of(card, subject)}/>
         if card.may_restore {
-          <button aria-label="Restore {title_of(card, subject)}" on.click={on.restore()}>"Restore"</button>
+          <button aria-label="Restore {title_of(card, subject)}" on.click={on.restore()}>
+            "Restore"
+          </button>
         }
       </div>
     </div>

@@ -60,7 +60,9 @@ view StayForm(saved: Stay, on.change) {
         "Shortest stay, in weeks" <input inputmode="numeric" value={edit @draft} required/>
       </label>
       <button>"Save"</button>
-      <small class="muted">"The plan won't move you to a better posting any sooner than this."</small>
+      <small class="muted">
+        "The plan won't move you to a better posting any sooner than this."
+      </small>
     </div>
   </form>
 }

@@ -6,7 +6,6 @@ import ../../src/inbox { Card }
 import ../../src/restoring
 import ./wording { dates }
 
-// `card` is as it was when Restore was pressed, so the server refuses if it has changed since.
 pub view RestoreDialog(card: Card, on.close) {
   live job = card.posting.description
 
@@ -17,6 +16,7 @@ pub view RestoreDialog(card: Card, on.close) {
     </hgroup>
     <form
       on.submit={
+        // allow(unchecked-edit): this is the card as it was when Restore was pressed.
         await Server.restoring.restore(Seen.of(card.agreement))
         toasts.show("The placement has been restored.", kind: :success)
         on.close()
