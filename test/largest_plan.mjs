@@ -1,6 +1,7 @@
 #!/usr/bin/env node
 // Has the built server plan over 400 of the largest postings, of 24 kinds, and fails if that takes
-// two seconds. Then it applies for as many steps as the limit allows, all at once.
+// two seconds. Then it applies for as many steps as the limit allows, all at once, and has
+// each of them accepted, canceled and restored.
 import assert from "node:assert/strict";
 import { spawn } from "node:child_process";
 import { setTimeout as sleep } from "node:timers/promises";
@@ -109,6 +110,14 @@ async function planOver(admin, name, shape) {
   return [apprentice, plan];
 }
 
+// Calls a route on each application in one of `who`'s lists.
+async function decideAll(who, list, listArgs, route, args = {}) {
+  const { cards } = await who(list, listArgs);
+  await timed(`${cards.length} calls of ${route}`, async () => {
+    for (const card of cards) await who(route, { seen: card.agreement, ...args });
+  });
+}
+
 try {
   await waitFor("the server", () => fetch(`${site}/healthz`).then((it) => it.ok, () => false));
   const admin = await signedIn("admin");
@@ -138,6 +147,14 @@ try {
   await timed("Applying for 200 steps", () => apprentice("applications/apply_together", args));
   const [after] = await timed("The plan after that", () => apprentice("plans/of"));
   assert.equal(after.proposals.filter((it) => it.applied).length, 200);
+
+  const boss = await signedIn("broken-boss-0");
+  await decideAll(boss, "inbox/received", {}, "applications/accept", { reply: longest(2000) });
+  const accepted = await apprentice("inbox/sent");
+  await decideAll(apprentice, "inbox/sent", {}, "endings/cancel");
+  const { apprentice_id } = accepted.cards[0];
+  await decideAll(admin, "inbox/sent", { apprentice_id }, "restoring/restore");
+  assert.deepEqual((await apprentice("inbox/sent")).cards, accepted.cards);
 } finally {
   server.kill();
 }
