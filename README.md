@@ -4,7 +4,7 @@ A web app that matches a school's apprentices with employers, by the hours that 
 
 - **Employers** post placements, with the weekly hours of each kind of work, and answer their applicants.
 - **Apprentices** see those ranked by useful hours, with a chart of the week when each would stop helping. They apply for just the weeks that they want. Their **Plan** strings placements together, says when they'd finish, and lets them apply for several steps at once. It's the best of a few drafts, so a faster plan may exist.
-- **The coordinator** sets each trade's required hours, gives people their roles, records what was really worked each week, and can take a posting down or read a plan.
+- **The coordinator** sets each trade's required hours, gives people their roles, records what was really worked each week, and can take a posting down, restore a canceled placement or read a plan.
 
 NOTES.md has the rules, and any question that's open.
 
@@ -14,7 +14,7 @@ NOTES.md has the rules, and any question that's open.
 
 Open http://127.0.0.1:8081 and sign in with those, as the coordinator. Add a program under Programs, and then invite an employer and an apprentice under People. `stet run` prints the mail that it would send them. Anyone can also join by themselves, and then waits for a role. Any coordinator can demote or disable another.
 
-`stet prove` checks the proofs, and `stet test --scripts` runs the tests. The tests and `--watch` need Node 22.15 or later, and those that measure the navigation or scroll a plan need Chromium.
+`stet prove` checks the proofs, and `stet test --scripts` runs the tests. The tests and `--watch` need Node 22.15 or later, and those that measure a screen's layout or scroll a plan need Chromium.
 
 ## What's proved, and what's only tested
 
@@ -49,21 +49,24 @@ It's proved that applying for steps together either adds one application for eac
 Proved of every change that the server can make, and also checked as each is saved:
 - No apprentice holds two placements in the same week. That's proved of the whole table, and rows that a release without this rule saved are checked before the server starts.
 - Only the apprentice applies, for weeks of an open placement in their own program, and only its employer accepts. Accepted weeks can only be cut short or canceled.
-- Nobody applies for a week that has begun, or is accepted for one that's over. Only a coordinator cuts a week that has begun. A lapsed application is never accepted, declined or withdrawn.
+- Only a coordinator restores a placement, and only one that was accepted and then canceled. It has just the weeks, the note and the reply that it had. Its posting still offers those weeks, in the apprentice's program, and says what it said when the placement was canceled. That last part isn't known, and isn't checked, for one that was canceled before Restore existed.
+- Nobody applies for a week that has begun, or is accepted for one that's over except by being restored. Only a coordinator cuts a week that has begun. A lapsed application is never accepted, declined or withdrawn.
 - Only a coordinator records hours, and only for past weeks that the apprentice held. They're saved as that apprentice's own. A recorded week is never cut from its placement.
 - Only its employer changes what a posting says, and none of it changes while an application stands.
-- Only a coordinator takes a posting down or releases it, and releasing leaves it closed. While it's down it's never open, so it's in no ranking, and nobody applies or is accepted for it.
+- Only a coordinator takes a posting down or releases it, and releasing leaves it closed. While it's down it's never open, so it's in no ranking, and nobody applies, is accepted or is restored for it.
 - Only a coordinator changes programs and who is in them. A program in use keeps its kinds of work, and an apprentice who has credit or a standing application stays in theirs.
 - Only the apprentice changes their shortest stay, or what they've left out.
 - No change adds applications that take an apprentice past 200 for the weeks ahead, or a posting for an employer who already has 200.
 
 It's proved that applying is refused unless the posting's words, weeks and hours are the ones that the page sent. That the page sends what it showed is only tested.
 
+It's proved that a coordinator's restoring is refused only if the application isn't canceled, or isn't as the page sent it, or its apprentice has been disabled, or it would break one of those rules. A refusal changes nothing and queues no mail, and a success changes no row but that application's, so no posting is reopened. What a refusal says, and who is mailed after a success, are only tested.
+
 That only a coordinator sets someone else's name is checked as each change is saved, and isn't proved.
 
 It's proved that disabling someone, or giving them any role but employer, closes all their postings, and that neither those changes nor enabling them releases one. That none is posted or reopened afterward is only tested.
 
-A server that refused everything would keep those rules too. That valid requests are accepted is only tested. src/model.tests compares the server with a plain model, on generated steps.
+A server that refused everything would keep those rules too. Apart from restoring, that valid requests are accepted is only tested. src/model.tests compares the server with a plain model, on generated steps.
 
 ### Who sees what
 Only two functions can open an apprentice's saved hours. It's proved that they answer just that apprentice, a coordinator or, for the amounts alone, an employer who has an application from them that was accepted and not canceled, or that's unanswered and hasn't lapsed. For the reply that gives an apprentice's progress, that's also proved by the calendar: an unanswered application shows nothing after its first Sunday. For the figures on an application's card, that's only tested.
