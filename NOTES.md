@@ -74,6 +74,7 @@ Each says what the app does for now.
 - Of two matches with the same useful hours, the one that gives them sooner ranks higher. "Everyday fit" is the share of the first week's hours that would count.
 - A recorded week may have any of the program's kinds of work, whatever was posted, or no hours at all. A coordinator can correct or erase it later.
 - The apprentice or the employer can cut only the weeks that haven't begun. A coordinator can also cut past weeks, back to the last one that's recorded.
+- Restore is on the apprentice's screen and the posting's, and asks first, naming the apprentice, the posting and the dates. The question before canceling says that a coordinator may be able to restore it.
 - A placement can be restored whoever canceled it, even if its weeks have begun or are over, its posting is closed or has expired, or its employer has left. The posting isn't reopened. A refusal says why, changes nothing and sends no mail.
 - The employer is mailed about a new application, and the apprentice about the answer. Both are mailed if someone else cancels, shortens or restores their placement.
 - An apprentice can have 200 applications for weeks that haven't begun, whatever became of them. An employer can have 200 postings that haven't expired, open or closed. One account can make 5,000 saves in a day. Anyone may join, and nothing limits the number of accounts.
