@@ -1,0 +1,43 @@
+# Reviews
+
+## January 8, 2027, at 1597f53
+
+**Tried.** I read the server and the screens, and then played scenes and ran the built server.
+- Restore by an apprentice, two employers and a visitor, with a lost reply, and with a `kill -9` after it.
+- 60 rounds of two restorings and a rival's acceptance at once. Just one went through each time.
+- Dialogs left open while someone else made a change, a kind of work added under an open form, and joining with an address that had been invited.
+- Data from the release before Restore, a mail relay that was down, and the Plan screen on a phone.
+- 1,600 postings of 24 kinds. The server ranked them, and planned over them, in under 0.2 s. Chromium drew the Plan in 0.5 s, and all 1,600 matches in 6 s.
+
+I found no overlap, leak, panic or lost data, and broke no proved rule.
+
+### Bugs, worst first
+Each starts as the ticket's cases do. In week 0, Ann is accepted for Plant (Motors 40 a week) in weeks 12 to 15.
+
+**1. "A placement was canceled" is mailed after "A placement was restored".**
+- Input: the mail relay is down, and Ohm cancels. Five minutes later the relay is back, and a coordinator restores the placement.
+- Right: Ann's last mail doesn't tell her that a placement which she holds is canceled. She may not turn up.
+- Seen: she gets "restored" at once, and "canceled" three and a half minutes later. Nothing follows, and its text doesn't say when it was canceled. The order was wrong in all seven scenes, with outages of 20 seconds to 30 minutes, including those where the restoring came during the outage. It was wrong on the built server too, with a one-minute outage.
+
+**2. A week is recorded against another placement than the coordinator was shown.**
+- Input: Ohm cancels, and Ann is accepted for week 12 at Houses (Volt: Wiring 36, Motors 4). In week 13 a coordinator presses "Record…" on that week. A second coordinator cancels Houses and restores Plant. The first presses Save.
+- Right: it's refused, since the dialog still says "Volt" and has Volt's hours, and the school now says that she wasn't there.
+- Seen: it's saved with no warning. Her logbook has "Ohm, Plant: Wiring 36 h, Motors 4 h", and her booked Motors drop from 160 to 120. "Record as planned" does the reverse on a screen that hasn't caught up: the ticked row said Volt, Wiring 36 and Motors 4, and Motors 40 was recorded.
+
+**3. An apprentice is said to be "Placed elsewhere" when she's placed right there.**
+- Input: Ohm cancels by mistake, and Ann applies again for Plant in weeks 12 to 15. A coordinator restores the first application.
+- Right: nothing tells Ohm or Ann that she has gone to another placement.
+- Seen: on both their screens, the top card for Plant in those weeks says "Placed elsewhere in those weeks", above the accepted one for the same weeks. If Ohm's acceptance of it arrives now, it gets "They've taken another placement in some of those weeks." Ann's screen for Plant says only "You've applied. ohm hasn't answered yet."
+
+**4. The Restore question says to check and try again, but never shows the change.**
+- Input: Ohm cancels, and a coordinator opens the question. Another restores it, and Ann ends it after week 13 and cancels it. The first presses "Restore it", waits, and presses again.
+- Right: after "this has changed since you saw it. Please check it and try again", the question shows May 24 to June 6, or closes.
+- Seen: it still shows May 24 to June 20, and the second press is refused in the same words. Nothing wrong is saved.
+
+### For the owner to decide
+These are gaps that README.md or NOTES.md names. I tried each.
+
+1. **An edit can block a restoring for good.** NOTES.md says that it's refused until the posting says again what it said. Ohm cancels, and in week 20 extends the expired Plant to week 30, changing nothing else. Restoring is refused, and so is putting the dates back ("Those weeks have passed"). So weeks that Ann worked can't be recorded, which is what the ticket set out to mend. A credit is the only way left. Also, no screen shows what an edited posting used to say.
+2. **A placement that was canceled before Restore existed comes back on whatever its posting says now.** The earlier release canceled Ann's four weeks at Plant (Motors 40, "$24"). Ohm rewrote the posting as Yard (Wiring 60, "unpaid"). It was restored with no warning, and she has Wiring 240 booked at a job that she never applied for.
+3. **A finish can come before hours that it counts, and Restore makes that easy to reach.** Ann is credited with Wiring 40 and Conduit 300, and Plant is canceled. She works at Houses in weeks 16 to 25, which are recorded. Once Plant is restored, her plan says "You would finish on Jun 20, 2027", though 360 of her 400 Wiring hours were worked between June 21 and August 29.
+4. **Weeks still to come can be restored at an employer who has left.** With Ohm disabled, the question still says that "the employer will be told", though they aren't mailed. Ann's card says only "Accepted", and her plan counts on those hours.
