@@ -20,24 +20,27 @@ Open http://127.0.0.1:8081 and sign in with those, as the coordinator. Add a pro
 
 The proofs take the word of Stet's libraries for storing rows and for who is signed in. They say nothing about a call that panics.
 
+An unanswered application *lapses* when its first week ends. An application *stands* if it's accepted and not canceled, or if it's unanswered and hasn't lapsed.
+
 ### Hours and matches
 Proved, from any saved rows to the replies that give an apprentice's progress and matches:
 - An apprentice's recorded hours are their credit and each recorded week, counted once. Their booked hours are what was posted for each accepted week that hasn't been recorded.
-- No hour beyond a kind's requirement counts as useful, and every other hour that would be worked in that kind does.
+- A placement's useful hours are just those that fit under each kind's requirement, after the recorded and booked hours.
 - A ranking lists each open placement of the apprentice's program that has a week still to begin, once, and no others. It's given to that apprentice and to coordinators, and refused to anyone else.
-- A match uses weeks that are offered, haven't begun and aren't taken, whenever there are any. No other such weeks give more useful hours, or give as many and start sooner.
+- A match uses one unbroken run of weeks that are offered, haven't begun and aren't taken, whenever there is one. No other such run gives more useful hours, or gives as many and starts sooner. If a booking splits a placement, its runs together may give more.
 - Each week up to the one named in "Stops helping after" adds useful hours, and no later week of that run does.
 - The most useful hours come first, and of two equal matches, the one that gives them sooner. By everyday fit, the best share comes first, and ties keep that same order.
 
-It's also proved that no hours are missing just when every kind is complete, whatever extra there is of others, and that the function which saves a week keeps just the hours that it's given.
+Two smaller things are proved too. The missing hours come to zero exactly when every kind is complete, so extra hours of one kind never make up for another. And the function that saves a week keeps just the hours that it's given.
 
-Which dates a week's number stands for, a posting's total of weekly hours, passing a coordinator's hours to that function, saving a credit or a posting as it was sent, the logbook, the roster, and drawing any of this on the page are only tested.
+These are only tested: passing a coordinator's hours to that function, saving a credit or a posting as it was sent, which dates a week's number stands for, a posting's total of weekly hours, the logbook, the roster, and drawing any of this on the page.
 
 ### Plans
 Proved, from any saved rows to the reply that gives a plan:
 - Every planned week is offered by an open posting of the apprentice's program that they haven't left out. It hasn't begun, they're free in it, it's in one step only, and it adds a useful hour.
 - A step calls useful just those of its hours that fit under each requirement, after the recorded hours, the booked ones and the earlier steps'. So no hour beyond a requirement is called useful.
-- A finish is given only if every kind would be complete by then, and wouldn't be a week sooner. That counts all recorded hours, and the unrecorded booked weeks and the planned ones up to then. Otherwise recorded hours are enough, and it says so, or some kind would never be complete, and it gives just what each would lack.
+- A finish is the first week by whose end every kind would be complete. That counts the planned and unrecorded booked weeks up to then, and all recorded hours, even those that were worked later.
+- A plan with no such date either says, rightly, that the recorded hours are enough, or gives just what each kind would still lack.
 - The postings that it lists as included or left out are all in the apprentice's ranking.
 - It's given to that apprentice and to coordinators, and refused to anyone else.
 
@@ -49,18 +52,20 @@ It's proved that applying for steps together either adds one application for eac
 Proved of every change that the server can make, and also checked as each is saved:
 - No apprentice holds two placements in the same week. That's proved of the whole table, and rows that a release without this rule saved are checked before the server starts.
 - Only the apprentice applies, for weeks of an open placement in their own program, and only its employer accepts. Accepted weeks can only be cut short or canceled.
-- Only a coordinator restores a placement, and only one that was accepted and then canceled. It has just the weeks, the note and the reply that it had. Its posting still offers those weeks, in the apprentice's program, and says what it said when the placement was canceled. That last part isn't known, and isn't checked, for one that was canceled before Restore existed.
+- Only a coordinator restores a placement, and only one that was accepted and then canceled. It has just the weeks, the note and the reply that it had, and its posting still offers those weeks, in the apprentice's program.
+- A placement is restored only if its posting says what it said at the canceling. That isn't checked for one that was canceled before Restore existed.
 - Nobody applies for a week that has begun, or is accepted for one that's over except by being restored. Only a coordinator cuts a week that has begun. A lapsed application is never accepted, declined or withdrawn.
-- Only a coordinator records hours, and only for past weeks that the apprentice held. They're saved as that apprentice's own. A recorded week is never cut from its placement.
+- Only a coordinator records or credits hours, and they're saved as that apprentice's own. A week is recorded only if it's over and the apprentice holds a placement in it, though nothing checks that it's the placement that the coordinator was shown. A recorded week is never cut from its placement.
 - Only its employer changes what a posting says, and none of it changes while an application stands.
 - Only a coordinator takes a posting down or releases it, and releasing leaves it closed. While it's down it's never open, so it's in no ranking, and nobody applies, is accepted or is restored for it.
-- Only a coordinator changes programs and who is in them. A program in use keeps its kinds of work, and an apprentice who has credit or a standing application stays in theirs.
+- Only a coordinator changes programs and who is in them. An apprentice who has credit or a standing application stays in theirs.
+- A program in use keeps its kinds of work. Noticing that an edit drops one is only tested.
 - Only the apprentice changes their shortest stay, or what they've left out.
-- No change adds applications that take an apprentice past 200 for the weeks ahead, or a posting for an employer who already has 200.
+- An apprentice can't go past 200 applications for weeks that haven't begun. An employer who has 200 unexpired postings can't add another.
 
 It's proved that applying is refused unless the posting's words, weeks and hours are the ones that the page sent. That the page sends what it showed is only tested.
 
-It's proved that a coordinator's restoring is refused only if the application isn't canceled, or isn't as the page sent it, or its apprentice has been disabled, or it would break one of those rules. A refusal changes nothing and queues no mail, and a success changes no row but that application's, so no posting is reopened. What a refusal says, and who is mailed after a success, are only tested.
+It's proved that a coordinator can always restore a canceled placement, unless its weeks aren't the ones that the page sent, its apprentice has been disabled, or it would break one of the rules above. A refusal changes nothing and queues no mail, and a success changes no row but that application's, so no posting is reopened. What a refusal says, and who is mailed after a success, are only tested.
 
 That only a coordinator sets someone else's name is checked as each change is saved, and isn't proved.
 
@@ -69,7 +74,7 @@ It's proved that disabling someone, or giving them any role but employer, closes
 A server that refused everything would keep those rules too. Apart from restoring, that valid requests are accepted is only tested. src/model.tests compares the server with a plain model, on generated steps.
 
 ### Who sees what
-Only two functions can open an apprentice's saved hours. It's proved that they answer just that apprentice, a coordinator or, for the amounts alone, an employer who has an application from them that was accepted and not canceled, or that's unanswered and hasn't lapsed. For the reply that gives an apprentice's progress, that's also proved by the calendar: an unanswered application shows nothing after its first Sunday. For the figures on an application's card, that's only tested.
+Only two functions can open an apprentice's saved hours. It's proved that they answer just that apprentice, a coordinator or, for the amounts alone, an employer who has a standing application from them. That an unanswered application shows the employer nothing after its first Sunday is proved for the reply that gives an apprentice's progress, and only tested for the figures on an application's card.
 
 It's proved of the functions in src/access.stet that an apprentice's list of applications and their choices for a plan go only to them or a coordinator, that an employer manages only their own postings and the applications to those, and that an apprentice gets a posting that's taken down only if they've applied for it.
 
@@ -82,7 +87,7 @@ That each route gets its rows from those functions, and that no reply gives a se
 
 Another checks that someone whose role has changed is mailed only what their screens would still show them.
 
-Everything else is only tested, including the screens and the mail.
+Everything else is only tested, including the screens and the mail. Mails aren't always sent in the order that things happened. REVIEWS.md has that and the other known bugs.
 
 ## Reading the code
 
