@@ -41,3 +41,37 @@ These are gaps that README.md or NOTES.md names. I tried each.
 2. **A placement that was canceled before Restore existed comes back on whatever its posting says now.** The earlier release canceled Ann's four weeks at Plant (Motors 40, "$24"). Ohm rewrote the posting as Yard (Wiring 60, "unpaid"). It was restored with no warning, and she has Wiring 240 booked at a job that she never applied for.
 3. **A finish can come before hours that it counts, and Restore makes that easy to reach.** Ann is credited with Wiring 40 and Conduit 300, and Plant is canceled. She works at Houses in weeks 16 to 25, which are recorded. Once Plant is restored, her plan says "You would finish on Jun 20, 2027", though 360 of her 400 Wiring hours were worked between June 21 and August 29.
 4. **Weeks still to come can be restored at an employer who has left.** With Ohm disabled, the question still says that "the employer will be told", though they aren't mailed. Ann's card says only "Accepted", and her plan counts on those hours.
+
+## January 8, 2027, at b613b9c
+
+**Tried.** The review above looked mostly at Restore, so I looked at the rest, in scenes and on the built server in Chromium. I didn't retry its findings, and the code hasn't changed since.
+- The Apply, End early, credit and program forms, left open over someone else's change or over Sunday midnight. Reloads part way through typing, double clicks, ticks hidden by a search, a sign-out in another tab, and about 2,900 random steps in the three roles.
+- Numbers such as "1,000" and "37.5" in a German browser, and titles that are invisible, HTML or 100 letters with no space. The last makes Matches and Plan scroll sideways on a phone.
+- Inviting someone twice, an `ADMIN_EMAIL` that's disabled or someone else's, a data file cut short, two servers on one folder, and a relay that refuses two readers among others.
+- 300 apprentices with four years of weeks each, in 24 kinds, and a `kill -9` afterward. With those recorded, each screen that I opened took under 2 s. 15,600 due weeks were listed in 3 s, and recorded with one press. With all 62,400 due, the Record screen's query fails for lack of memory, which no real school should reach.
+
+I found no overlap, leak, panic or lost hours, and broke no proved rule.
+
+### Bugs, worst first
+Week 0 begins on Monday, March 1, 2027. The program requires Wiring 200, Conduit 100 and Motors 50.
+
+**1. The Apply form replaces the weeks that an apprentice chose, and sends the new ones with no warning.**
+- Input: Houses (Volt, Wiring 20) runs in weeks 1 to 30, and Ann is waiting on Ohm for weeks 18 to 20. On Houses' screen she chooses July 19 to August 22, which is weeks 20 to 24. While she writes "I can start in July", Ohm accepts. She presses "Send application".
+- Right: nothing is sent, and she's told that her weeks are no longer free. The Plan screen does that for a ticked step that has gone.
+- Seen: the two boxes change by themselves, and she applies for **March 8 to May 16**, with that note. The screen then says only "You've applied. volt hasn't answered yet", with no dates. Volt accepts, and she holds ten weeks that she never chose. Seen in scenes and on the built server.
+- If Ohm's application is for week 22 alone, hers is cut to weeks 20 and 21 in the same way.
+- It needs nobody else. At 23:55 UTC on March 7 she chooses the one week of March 8, and ten minutes later she presses Send. She applies for the ten weeks from March 15 to May 23.
+
+**2. The logbook gives one coordinator's note as another's words.**
+- Input: Al records Ann's week with the note "I saw her leave early on Friday". Bea corrects its Motors from 10 to 8, and doesn't touch the note.
+- Right: the note is still Al's, since Bea never wrote it.
+- Seen: Ann's logbook goes from "al: I saw her leave early on Friday" to "bea: I saw her leave early on Friday". Nothing says that Al wrote it, or that the week was corrected.
+
+### For the owner to decide
+These follow from rules in NOTES.md. I tried each.
+
+1. **A slip in "End early" can't be put right, and can cut weeks that were worked.** Ann holds weeks 1 to 10. In week 4 a coordinator picks March 14 as the last day by mistake. The question doesn't say that this takes away past weeks, or that it's final. Weeks 2 and 3 leave her logbook, and recording week 2 gets "ann had no placement in that week". Canceling and restoring brings back only week 1, so a credit is the only way left.
+2. **Disabling an employer leaves their accepted placements looking sound.** Ann is accepted by Volt for weeks 5 to 14, and Volt is then disabled. She gets no mail, her card says "Accepted", her plan finishes on June 13 on those hours, and the roster says "Next: Houses Ltd". Only unanswered applications say that the employer has left. This is gap 4 above, with no restoring.
+3. **Someone who has finished can never have another role or trade under the same address.** With every hour done, making Ann an employer or moving her to a second program is refused, with advice to disable her account. After that, inviting her address is refused too.
+4. **A past application shows whatever its posting says now.** Volt declines Ann for Houses in weeks 1 to 4, and rewrites the posting as Yard, from week 30. Her list then says that she was declined for Yard, March 8 to April 4. She never applied for Yard, and it doesn't run then.
+5. **Weeks turn at midnight UTC, and no screen says so.** In Auckland at 12:30 on her first Monday, after a morning's work, Ann's placement isn't yet "Under way", and she can cancel all of it herself.
