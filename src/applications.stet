@@ -32,6 +32,10 @@ export mutation apply(
       and posted.terms == seen.value.terms
   }
 
+  // It's for just the weeks that were sent, or it isn't made.
+  claim if succeeds { db.applications.row(result)?.weeks == wanted }
+  claim if fails { identical(db, old db) and news.tell never called }
+
   request = Request { placement_id, offer: seen.value, wanted }
   this_week = weeks.current(tx.now)
   check_request(db, user, this_week, request)

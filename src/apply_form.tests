@@ -1,11 +1,14 @@
 // The form on a match's screen, left open while other things happen.
+import calls { Edit }
 import test_tabs { BrowserTab, css }
-import server/scenarios { TestClient, checkpoint, wait }
+import server/scenarios { TestClient, checkpoint, move_clock, wait }
+import ./applications { Agreement }
 import ./inbox
 import ./main { play }
 import ./news { mail_to }
 import ./placements { Posting }
 import ./plans { Town, work }
+import ./restoring { canceling }
 import ./school { accepting, apply_for, place, week }
 import ../share/weeks
 
@@ -99,4 +102,93 @@ test "her note stays even when the posting has no week left for her" with scenar
     expect applications_for(ann, shed) == []
     expect tab.is_visible(reason) and tab.value(note) == "I have my own tools."
   })
+}
+
+type Few = Int where 0 <= it <= 5
+
+table Entering | label: Str {
+  from         | "From Monday"
+  to           | "To Sunday"
+  writing      | "A note to the employer"
+}
+
+// What can happen between opening the form and sending it.
+type Happening =
+  | enter(Entering, option: Few)
+  | be_placed(ahead: Few, is_long: Bool)
+  | lose_placement
+  | be_credited(fifths: Few)
+  | move_posting(first: Few)
+  | close_and_reopen
+  | next_week
+
+// A session only lasts for four of the longest.
+type Happenings = List<Happening> where it.size <= 4
+
+test "once she has begun, only she changes the weeks, and they're sent just if she can have them" (
+  beginning: Entering,
+  option: Few,
+  happenings: Happenings,
+) with scenarios, test_tabs {
+  set_time_limit(5m)
+  play(() => {
+    Town { school, ann, volt, ohm, houses, .. } = Town()
+    var posted = work("Shed", "Ohm", 1, 6, [0, 0, 50]), offered = (1, 6)
+    shed = school.post(ohm, posted)
+    tab = ann.open_tab("/matches/{shed.id}")
+    var now = 0, held = List<Agreement>(), hers = (0, 0), written = ""
+    for happening in [Happening.enter(beginning, option)] + happenings {
+      match happening {
+        :enter(:writing, _) => {
+          written += "Hello. "
+          if hers == (0, 0) { hers = weeks_shown(tab) }
+          tab.type(note, written)
+        }
+        :enter(box, nth) => {
+          options = tab.texts(css(".pair label:nth-child({Int(box) + 1}) option"))
+          tab.type(box.label, options[nth % options.size])
+          hers = weeks_shown(tab)
+        }
+        :be_placed(ahead, is_long) => {
+          first = now + 1 + ahead
+          last = first + 5 * Int(is_long)
+          if are_free(held, first, last) { held.push(place(ann, volt, houses, first, last)) }
+        }
+        :lose_placement => if held.pop() is some(it) { school.coordinator.send(canceling(it)) }
+        :be_credited(fifths) => school.credit(ann, [0, 0, 40 * fifths])
+        :move_posting(first) => {
+          offered = (now + 1 + first, now + 3 + first)
+          moved = work("Shed", "Ohm", offered.0, offered.1, [0, 0, 50])
+          posted = ohm.send(Server.placements.update(shed.id, Edit.of(posted, moved)))
+        }
+        :close_and_reopen => if offered.1 > now {
+          ohm.send(Server.placements.close(shed.id))
+          wait(10s)
+          ohm.send(Server.placements.reopen(shed.id))
+        }
+        :next_week => {
+          move_clock(168h)
+          now += 1
+        }
+      }
+
+      wait(10s)
+      expect weeks_shown(tab) == hers and tab.value(note) == written
+    }
+
+    tab.click(send)
+    is_rewritten = offered != (1, 6) and applications_for(ann, shed) == []
+    if is_rewritten { tab.click(send) }  // The first press only says that the posting has changed.
+    (first, last) = hers
+    if first > now and offered.0 <= first and last <= offered.1 and are_free(held, first, last) {
+      expect applications_for(ann, shed) == [(first, last, written)]
+    } else {
+      expect applications_for(ann, shed) == [] and tab.count(css(".form-error")) == 1
+      expect weeks_shown(tab) == hers and tab.value(note) == written
+    }
+  })
+}
+
+fn are_free(held: [Agreement], first: Int, last: Int) -> Bool {
+  held.all(it => it.weeks.last < week(first) or week(last) < it.weeks.first)
 }
