@@ -27,6 +27,7 @@ Each says what the app does for now.
 ### Placements
 - An apprentice never holds two placements in the same week, even part-time ones.
 - Nobody is placed unless they applied and the placement's own employer accepted.
+- An application is for just the weeks that the apprentice chose or was shown, or it isn't made.
 - An application is for weeks that its placement offers, in the apprentice's own program. Its weeks can be cut short, but never moved or stretched.
 - Only a coordinator restores a placement, and only one that its employer had accepted and that is now canceled.
 - A restored placement is the same application, accepted again. It has its note, its reply, and just the weeks that it had when it was canceled.
@@ -58,6 +59,7 @@ Each says what the app does for now.
 ## Other rules that a user would notice
 - A week runs from Monday to Sunday, and turns at midnight UTC.
 - An apprentice applies for a run of whole weeks inside a placement, starting next Monday at the earliest. The employer can accept until the first of those weeks is over.
+- The Apply form suggests weeks until the apprentice opens either box of weeks or begins a note. From then on only they change its weeks, and choosing a new start suggests a new end. If a week has since been taken or has begun, the form says so, and sending it is refused with the reason. The note stays, even if no week is left. "You've applied" gives the dates.
 - Hours are whole numbers, and a week has at most 60, whether they're posted or recorded.
 - Booked hours count against a match. Each accepted week is taken to give what was posted, until the coordinator records what it really gave. Only recorded hours count as done.
 - A match is worked out over one unbroken run of the apprentice's free weeks: the earliest of those that give the most useful hours. If a booking interrupts it, it says when they could come back.

@@ -224,7 +224,7 @@ fn check_request(db: State, user: User, this_week: Week, request: Request) {
     fail calls.invalid("You already have a placement in some of those weeks.")
   }
 
-  if is_waiting_on(db, user.id, placement_id, this_week) {
+  if weeks_asked_for(db, user.id, placement_id, this_week) is not none {
     fail calls.invalid(
       "You've already applied for this. Withdraw that application to ask for other weeks."
     )
@@ -254,10 +254,10 @@ fn add(edit db: State, edit tx: Tx, apprentice_id: Str, request: Request, note: 
   id
 }
 
-// Whether they've applied for this placement, and the employer still has time to accept.
-pub fn is_waiting_on(db: State, apprentice_id: Str, placement_id: Str, this_week: Week) -> Bool {
+// The weeks that they've applied for at this placement, if the employer still has time to accept.
+pub fn weeks_asked_for(db: State, apprentice_id: Str, placement_id: Str, this_week: Week) -> Span? {
   db.applications_of(apprentice_id)
-    .any(made => made.placement_id == placement_id and made.is_unanswered(this_week))
+    .first_where(made => made.placement_id == placement_id and made.is_unanswered(this_week))?.weeks
 }
 
 export mutation accept(

@@ -1,5 +1,5 @@
 // The form on a match's screen, left open while other things happen.
-import calls { Edit }
+import calls { Edit, Seen }
 import test_tabs { BrowserTab, css }
 import server/scenarios { TestClient, checkpoint, move_clock, wait }
 import ./applications { Agreement }
@@ -88,6 +88,18 @@ test "beginning a note keeps the weeks that were suggested" with scenarios, test
   })
 }
 
+test "choosing the very week that was suggested keeps it" with scenarios, test_tabs {
+  play(() => {
+    Town { ann, houses, .. } = Town()
+    wait_until_just_before(1)
+    tab = ann.open_tab("/matches/{houses.id}")
+    tab.type("From Monday", "{week(1)}")
+    wait(20m)
+    tab.click(send)
+    expect applications_for(ann, houses) == [] and tab.is_visible(has_begun)
+  })
+}
+
 test "her note stays even when the posting has no week left for her" with scenarios, test_tabs {
   play(() => {
     Town { school, ann, watt, ohm, hospital, .. } = Town()
@@ -101,6 +113,48 @@ test "her note stays even when the posting has no week left for her" with scenar
     tab.click(send)
     expect applications_for(ann, shed) == []
     expect tab.is_visible(reason) and tab.value(note) == "I have my own tools."
+  })
+}
+
+test "the weeks follow the suggestion until she begins, and again once she has applied"
+    with scenarios, test_tabs {
+  play(() => {
+    Town { ann, volt, watt, houses, hospital, .. } = Town()
+    tab = ann.open_tab("/matches/{houses.id}")
+    _ = place(ann, watt, hospital, 1, 4)
+    wait(10s)
+    expect weeks_shown(tab) == (5, 54)
+    choose(tab, 6, 7)
+    tab.type(note, "I have my own tools.")
+    tab.click(send)
+    made = ann.send(Server.inbox.sent(none)).cards[1].agreement
+    volt.send(Server.applications.decline(Seen.of(made), ""))
+    wait(10s)
+    expect weeks_shown(tab) == (5, 54) and tab.value(note) == ""
+  })
+}
+
+test "a reload never puts her note back beside other weeks" with scenarios, test_tabs {
+  play(() => {
+    Town { ann, watt, houses, hospital, .. } = Town()
+    tab = ann.open_tab("/matches/{houses.id}")
+    if each(true, false) {
+      tab.click("From Monday")
+      wait(1s)
+    }
+
+    if each(true, false) { choose(tab, 3, 6) }
+    tab.type(note, "I have my own tools.")
+    (hers, is_placed) = (weeks_shown(tab), each(true, false))
+    if is_placed { _ = place(ann, watt, hospital, 1, 4) }
+    wait(each(0s, 10s))
+    tab.reload()
+    wait(10s)
+    if is_placed and tab.value(note) == "" {
+      expect tab.has_text(css("body"), "I have my own tools.")
+    } else {
+      expect weeks_shown(tab) == hers and tab.value(note) == "I have my own tools."
+    }
   })
 }
 

@@ -12,7 +12,8 @@ import ./roles { Role }
 import ./state { State }
 
 // `free` has the weeks that the apprentice could apply for, and `fit` is none if there aren't any.
-pub data Match { posting: Posting, free: List<Span>, fit: Fit?, has_applied: Bool }
+// `applied` has the weeks of their unanswered application for it.
+pub data Match { posting: Posting, free: List<Span>, fit: Fit?, applied: Span? }
 
 // Whether the posting runs in these weeks, they haven't begun, and the apprentice is free in them.
 spec fn could_take(
@@ -63,15 +64,15 @@ fn Match.new(
       == (any run in result.free { run.contains(wanted) })
   }
 
-  has_applied = applications.is_waiting_on(db, apprentice_id, posting.id, this_week)
+  applied = applications.weeks_asked_for(db, apprentice_id, posting.id, this_week)
   ahead = posting.terms.weeks.after(this_week)
-    else return Match { posting, free: [], fit: none, has_applied }
+    else return Match { posting, free: [], fit: none, applied }
   taken = db.held_by(apprentice_id).map(held => held.weeks)
   Match {
     posting,
     free: ahead.without(taken),
     fit: matching.best_fit(ahead, taken, tallies, posting.terms.weekly),
-    has_applied,
+    applied,
   }
 }
 

@@ -188,7 +188,7 @@ test "an apprentice is offered the weeks that help, and may choose others"
     tab.set_network(each(:ok, :lost_request(1), :lost_reply(1)))
     tab.click("Send application")
     wait(45s)
-    expect tab.is_visible("You've applied. volt hasn't answered yet.")
+    expect tab.is_visible("You've applied for Apr 26 – May 16, 2027. volt hasn't answered yet.")
     expect not tab.has_text(css("body"), "already applied")
   })
 }

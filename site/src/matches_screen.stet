@@ -74,7 +74,7 @@ view MatchCard(rank: Int, found: Match, tallies: [Tally]) {
           <h2><a href="/matches/{@posting.id}">{@posting.description.title}</a></h2>
           <p>{workplace(@posting)}</p>
         </hgroup>
-        if found.has_applied { <span class="badge primary">"Applied"</span> }
+        if found.applied is not none { <span class="badge primary">"Applied"</span> }
       </div>
       <FitFigures found={found} fit={fit} tallies={tallies}/>
     </div>
