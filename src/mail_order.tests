@@ -1,8 +1,14 @@
 // The order of the mails about one application, when the relay or the server has trouble.
-import server/scenarios { Checkpoint, checkpoint, kill, set_peer, start, wait }
+import calls { Seen }
+import server/scenarios { Checkpoint, checkpoint, kill, PeerResponse, set_peer, start, wait }
+import ../share/weeks { span }
+import ./applications { Agreement }
+import ./endings
 import ./main { play }
 import ./plans { Town }
 import ./restoring { ann_at_plant, canceling, restoring }
+import ./school { accepting, apply_for }
+import ./inbox
 
 const canceled = "A placement was canceled"
 const restored = "A placement was restored"
@@ -51,4 +57,105 @@ test "a placement that's canceled again while mail is down is last said to be ca
     expect subjects("ann", since) == [canceled, restored, canceled]
     expect subjects("ohm", since) == [restored, canceled]
   })
+}
+
+type Party = apprentice | employer | coordinator
+type Relay = working | down | slow | hanging | dropping
+
+table Relay.response(self) -> PeerResponse {
+  :working  => :ok
+  :down     => :down
+  :slow     => :slow(20s)
+  :hanging  => :stall
+  :dropping => :drop
+}
+
+// `advance` accepts an application that's waiting, cancels one that's accepted, and restores one
+// that's canceled.
+type Step =
+  | advance(is_second: Bool, by: Party)
+  | shorten(is_second: Bool, by: Party)
+  | set_relay(Relay)
+  | pass(minutes: u8)
+  | restart(is_crash: Bool)
+
+type Steps = List<Step> where it.size <= 12
+
+// What someone should be told about the application for one posting.
+data Telling { reader: Text, title: Text, subject: Text }
+
+test "whatever goes wrong, each person is told all that happens to an application, in order" (
+  at_first: Relay,
+  steps: Steps,
+) with scenarios {
+  set_time_limit(5m)
+  play(() => {
+    Town { school, ann, volt, houses, watt, hospital, .. } = Town()
+    wait(1m)
+    since = checkpoint()
+    set_peer("smtp", at_first.response(), optional: true)
+    (titles, bosses, boss_names) = (["Houses", "Hospital"], [volt, watt], ["volt", "watt"])
+    var made = [apply_for(ann, houses, 1, 15), apply_for(ann, hospital, 16, 30)]
+    var due = [0, 1].map(i => Telling {
+      reader: boss_names[i],
+      title: titles[i],
+      subject: "You have a new applicant",
+    })
+
+    for step in steps {
+      match step {
+        :advance(is_second, party) | :shorten(is_second, party) => {
+          (i, was) = (Int(is_second), copy made[Int(is_second)])
+          (by, call, subject) = match was.status {
+            :pending => (Party.employer, accepting(was), "Your application was accepted")
+            :canceled => (Party.coordinator, restoring(was), restored)
+            _ if step is :advance(_, _) => (party, canceling(was), canceled)
+            else => (
+              party,
+              Server.endings.end_early(Seen.of(was), was.weeks.last - 1),
+              "A placement is ending early",
+            )
+          }
+
+          [ann, bosses[i], school.coordinator][Int(by)].send(call)
+          made[i] = ann.send(Server.inbox.sent(none)).cards[i].agreement
+          if by is not :apprentice {
+            due.push(Telling { reader: "ann", title: titles[i], subject })
+          }
+
+          if by is not :employer {
+            due.push(Telling { reader: boss_names[i], title: titles[i], subject })
+          }
+        }
+        :set_relay(relay) => set_peer("smtp", relay.response(), optional: true)
+        :pass(minutes) => wait(1m * Int(minutes))
+        :restart(is_crash) => {
+          if is_crash { kill() }
+          start([])
+        }
+      }
+    }
+
+    set_peer("smtp", :ok, optional: true)
+    wait(3h)
+    for reader in ["ann", "volt", "watt"] {
+      for title in titles {
+        mailed = since.outgoing_calls("MAIL {reader}@example.com")
+          .filter(it => it.body.contains("Placement: {title}"))
+          .map(it => it.header("subject"))
+        theirs = due.filter(it => it.reader == reader and it.title == title).map(it => it.subject)
+        expect without_repeats(mailed) == without_repeats(theirs) and mailed.size >= theirs.size
+      }
+    }
+  })
+}
+
+// A mail is sent again if the relay's answer was lost.
+fn without_repeats(mailed: [Text]) -> List<Text> {
+  var kept = List<Text>()
+  for subject in mailed {
+    if kept.last() != subject { kept.push(subject) }
+  }
+
+  kept
 }
