@@ -13,6 +13,7 @@ Each says what the app does for now.
 - **An employer** sees the programs. They post, edit and close their own placements, answer the applications to those, and cancel or shorten what they've accepted.
 - **A coordinator** sets up programs, gives out roles and records hours. They see everything, and can close, take down or release any posting, and cancel, shorten or restore any placement. They can't apply or accept for anyone.
 - Nobody is mailed about an application that they can no longer see.
+- Nobody is mailed older news of an application after newer news of it.
 - Only an apprentice changes their shortest stay, or what they've left out. Only they and coordinators can read those, or their plan. An employer can't, even after accepting them.
 
 ### Hours
@@ -79,6 +80,7 @@ Each says what the app does for now.
 - Restore is on the apprentice's screen and the posting's, and asks first, naming the apprentice, the posting and the dates. The question before canceling says that a coordinator may be able to restore it.
 - A placement can be restored whoever canceled it, even if its weeks have begun or are over, its posting is closed or has expired, or its employer has left. The posting isn't reopened. A refusal says why, changes nothing and sends no mail.
 - The employer is mailed about a new application, and the apprentice about the answer. Both are mailed if someone else cancels, shortens or restores their placement.
+- A mail that's held up is tried until it goes, and only that reader's later mails about that application wait for it. It's given up if the relay refuses it for good, or if it has failed for three days and a later one is waiting. A mail can arrive twice.
 - An apprentice can have 200 applications for weeks that haven't begun, whatever became of them. An employer can have 200 postings that haven't expired, open or closed. One account can make 5,000 saves in a day. Anyone may join, and nothing limits the number of accounts.
 - An apprentice whose account is disabled has left. Their hours and placements stay, and nobody can accept them or restore a placement of theirs.
 - An application that's waiting says so if its apprentice or its employer has left. It's waiting again if they come back in time.

@@ -112,7 +112,8 @@ fn add_all(edit db: State, edit tx: Tx, apprentice_id: Str, requests: [Request],
   }
 }
 
-// Whether all that has changed is that there's one new application for each request.
+// Whether all that has changed, apart from the mail, is that there's one new application for each
+// request.
 spec fn has_added(
   db: State,
   before: State,
@@ -120,7 +121,7 @@ spec fn has_added(
   requests: [Request],
   note: Str,
 ) -> Bool {
-  identical(db, State { ..before, applications: db.applications })
+  identical(db, State { ..before, applications: db.applications, mail_lines: db.mail_lines })
     and db.applications.entries().size == before.applications.entries().size + requests.size
     and (every it in requests {
       any id: Text { is_new_for(db, before, id, apprentice_id, it, note) }
@@ -234,7 +235,7 @@ fn check_request(db: State, user: User, this_week: Week, request: Request) {
 fn add(edit db: State, edit tx: Tx, apprentice_id: Str, request: Request, note: Note) -> Text {
   claim is_new_for(db, old db, result, apprentice_id, request, note)
   claim db.applications.differs_only_at((old db).applications, result)
-  claim identical(db, State { ..old db, applications: db.applications })
+  claim identical(db, State { ..old db, applications: db.applications, mail_lines: db.mail_lines })
   claim db.applications.entries().size == (old db).applications.entries().size + 1
   claim every week: Week {
     db.rows_ahead(apprentice_id, week) <= (old db).rows_ahead(apprentice_id, week) + 1
@@ -250,7 +251,7 @@ fn add(edit db: State, edit tx: Tx, apprentice_id: Str, request: Request, note: 
   }
 
   db.applications.insert(id, made)
-  news.tell(edit tx, id, made, :applied)
+  news.tell(edit db, edit tx, id, made, :applied)
   id
 }
 
@@ -280,7 +281,7 @@ export mutation accept(
   }
 
   db.applications.put(id, Application { ..saved, status: :accepted, reply })
-  news.tell(edit tx, id, saved, :accepted)
+  news.tell(edit db, edit tx, id, saved, :accepted)
 }
 
 export mutation decline(
@@ -294,7 +295,7 @@ export mutation decline(
   saved = access.application(db, user, id, :answer)
   check_unanswered(seen, saved, weeks.current(tx.now))
   db.applications.put(id, Application { ..saved, status: :declined, reply })
-  news.tell(edit tx, id, saved, :declined)
+  news.tell(edit db, edit tx, id, saved, :declined)
 }
 
 export mutation withdraw(user: User, edit db: State, edit tx: Tx, seen: Seen<Agreement>) {

@@ -28,7 +28,7 @@ export mutation cancel(user: User, edit db: State, edit tx: Tx, seen: Seen<Agree
     offer_when_canceled: db.placement(held.placement_id).offer(),
   })
 
-  news.tell(edit tx, seen.value.id, held, :canceled)
+  news.tell(edit db, edit tx, seen.value.id, held, :canceled)
 }
 
 export mutation end_early(
@@ -53,7 +53,7 @@ export mutation end_early(
     weeks: Span { first: held.weeks.first, last },
   })
 
-  news.tell(edit tx, seen.value.id, held, :shortened)
+  news.tell(edit db, edit tx, seen.value.id, held, :shortened)
 }
 
 fn held_as_seen(db: State, user: User, seen: Seen<Agreement>) -> Application {

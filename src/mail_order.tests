@@ -1,8 +1,9 @@
 // The order of the mails about one application, when the relay or the server has trouble.
 import calls { Seen }
-import server/scenarios { Checkpoint, checkpoint, kill, PeerResponse, set_peer, start, wait }
-import ../share/weeks { span }
-import ./applications { Agreement }
+import server/scenarios {
+  Behavior, Checkpoint, checkpoint, kill, PeerResponse, run_command, set_peer, set_peer_behavior,
+  start, wait,
+}
 import ./endings
 import ./main { play }
 import ./plans { Town }
@@ -56,6 +57,88 @@ test "a placement that's canceled again while mail is down is last said to be ca
     wait(2h)
     expect subjects("ann", since) == [canceled, restored, canceled]
     expect subjects("ohm", since) == [restored, canceled]
+  })
+}
+
+test "mail that an earlier release left goes ahead of newer mail" with scenarios {
+  play(() => {
+    (Town { ohm, .. }, held) = ann_at_plant()
+    wait(1m)
+    kill()
+    expect run_command("", program: "earlier").exit_code == 0
+    since = checkpoint()
+    set_peer("smtp", :down)
+    start([])
+    wait(5m)
+    set_peer("smtp", :ok)
+    ohm.send(canceling(held))
+    wait(2h)
+    expect subjects("ann", since) == [canceled, restored, canceled]
+  })
+}
+
+test "after days of failure a mail gives way to a later one, and the last is still sent"
+    with scenarios {
+  play(() => {
+    (Town { school, ohm, .. }, held) = ann_at_plant()
+    wait(1m)
+    since = checkpoint()
+    set_peer("smtp", :down)
+    ohm.send(canceling(held))
+    school.coordinator.send(restoring(held))
+    outage = each(71h, 200h)
+    wait(outage)
+    set_peer("smtp", :ok)
+    wait(1h)
+    expect subjects("ann", since) == if outage < 72h { [canceled, restored] } else { [restored] }
+    expect subjects("ohm", since) == [restored]
+  })
+}
+
+test "a mail that the relay refuses for good doesn't stop the next" with scenarios {
+  play(() => {
+    (Town { school, ohm, .. }, held) = ann_at_plant()
+    wait(1m)
+    set_peer("smtp", :status(550))
+    ohm.send(canceling(held))
+    wait(1m)
+    set_peer("smtp", :ok)
+    since = checkpoint()
+    school.coordinator.send(restoring(held))
+    wait(1h)
+    expect subjects("ann", since) == [restored]
+  })
+}
+
+test "a mail that can't be delivered holds up nobody else's" with scenarios {
+  play(() => {
+    (Town { school, ohm, .. }, held) = ann_at_plant()
+    wait(1m)
+    set_peer_behavior("smtp", Behavior { response: :status(451), path: "ann@example.com" })
+    ohm.send(canceling(held))
+    wait(1m)
+    since = checkpoint()
+    school.coordinator.send(restoring(held))
+    wait(5s)
+    expect subjects("ohm", since) == [restored] and subjects("ann", since) == []
+    set_peer("smtp", :ok)
+    wait(1h)
+    expect subjects("ann", since) == [canceled, restored]
+  })
+}
+
+test "the order is kept if the server crashes or its disk fails as it sends" with scenarios {
+  play(() => {
+    (Town { school, ohm, .. }, held) = ann_at_plant()
+    wait(1m)
+    since = checkpoint()
+    set_peer("smtp", :down)
+    ohm.send(canceling(held))
+    school.coordinator.send(restoring(held))
+    set_peer("smtp", :ok)
+    simulate(() => wait(10s))
+    wait(1h)
+    expect without_repeats(subjects("ann", since)) == [canceled, restored]
   })
 }
 

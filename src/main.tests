@@ -12,5 +12,5 @@ pub fn play(scene: fn()) {
     "SITE_URL=https://app.example",
   ]
 
-  scenarios.run(main, settings: settings, scene)
+  scenarios.run(main, settings: settings, other_programs: _ => news.earlier_release(), scene)
 }

@@ -1,5 +1,7 @@
 import calls { Edit, Seen }
+import tasks
 import test_tabs { css }
+import server/saved_state
 import server/scenarios { Checkpoint, checkpoint, last_as_reply, set_peer, wait }
 import ../share/hours { mix }
 import ../share/posting { Description, Terms }
@@ -19,6 +21,28 @@ pub fn mail_to(name: Str, since: Checkpoint) -> Text {
   sent = since.outgoing_calls("MAIL {name}@example.com")
   expect sent.size <= 1
   if sent.is_empty() { "" } else { last_as_reply(sent).body }
+}
+
+// Stands in for a release that had no lines, and stopped before it had told the apprentice that her
+// one placement was canceled and restored.
+pub fn earlier_release() -> u8 {
+  {
+    with saved_state.Store = database.open(state.store_options) {
+      (application_id, made) = database.state().applications.all().to_list()[0]
+      for event in [Event.canceled, Event.restored] {
+        letter = Letter { reader_id: made.apprentice_id, application_id, event }
+        database.change(
+          rules.no_caller(),
+          (_, tx) => Letters {}.add(edit tx, letter.reader_id, letter),
+        )
+        _ = tasks.sleep(1s)
+      }
+    }
+  } catch _ {
+    return 1
+  }
+
+  0
 }
 
 test "each side is mailed what the other, or the coordinator, has done" with scenarios {

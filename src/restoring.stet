@@ -31,13 +31,13 @@ export mutation restore(user: User, edit db: State, edit tx: Tx, seen: Seen<Agre
 
   check_still_fits(db, saved)
   db.applications.put(id, Application { ..saved, status: :accepted, offer_when_canceled: none })
-  news.tell(edit tx, id, saved, :restored)
+  news.tell(edit db, edit tx, id, saved, :restored)
 }
 
-// Whether all that has changed is that this application is accepted again. So it has the weeks that
-// it had, and no posting has been reopened.
+// Whether all that has changed, apart from the mail, is that this application is accepted again. So
+// it has the weeks that it had, and no posting has been reopened.
 spec fn is_restored(db: State, before: State, id: Text) -> Bool {
-  identical(db, State { ..before, applications: db.applications })
+  identical(db, State { ..before, applications: db.applications, mail_lines: db.mail_lines })
     and db.applications.differs_only_at(before.applications, id)
     and before.applications.row(id) is some(was)
     and db.applications.row(id)

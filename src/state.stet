@@ -9,8 +9,8 @@ import ../share/program { Name }
 import ../share/weeks { Span, Week }
 import ./roles { Role }
 import ./rows {
-  Application, ApplicationIndexes, Choices, Credit, Enrollment, EnrollmentIndexes, Placement,
-  PlacementIndexes, Program, Timesheet,
+  Application, ApplicationIndexes, Choices, Credit, Enrollment, EnrollmentIndexes, MailLine,
+  Placement, PlacementIndexes, Program, Timesheet,
 }
 import ./state_rules
 
@@ -28,6 +28,9 @@ pub type State {
 
   // An apprentice's week is the key, so it can't be counted twice.
   pub timesheets: store.Table<(Text, Week), Private<Timesheet>> = store.Table(),
+
+  // By the reader's id and the application's.
+  pub mail_lines: store.Table<(Text, Text), MailLine> = store.Table(),
 }
 
 pub State is store.Tables
@@ -224,8 +227,18 @@ pub State is saved_state.Stored {
   // nothing is saved. Each `proved require` has `stet prove` show that no change can break one.
   fn rules(before: State, after: State, edit tx: saved_state.Tx) {
     // A new table won't compile until it's listed here.
-    State { names, programs, enrollments, credits, choices, timesheets, placements, applications } =
-      after
+    State {
+      names,
+      programs,
+      enrollments,
+      credits,
+      choices,
+      timesheets,
+      placements,
+      applications,
+      mail_lines: _,
+    } = after
+
     is_coordinator = tx.role >= Role.coordinator.rank()
 
     only_own_name = names.all_changes(before.names, (member_id, _, _) => member_id == tx.user_id)
