@@ -1,6 +1,8 @@
 // Recording a week whose placement changes after it was opened or ticked.
+import calls { Seen }
 import test_tabs { BrowserTab, css }
 import server/scenarios { TestClient, wait }
+import ../share/hours { mix }
 import ./account { signed_in }
 import ./applications { Agreement }
 import ./logbook
@@ -8,27 +10,31 @@ import ./main { play }
 import ./people { invited }
 import ./plans { Town }
 import ./restoring { after_weeks, ann_at_plant, canceling, restoring }
-import ./school { place, user_id }
-import ./timesheets { standing }
+import ./school { place, recording, slot, user_id }
+import ./timesheets { Sheet, standing }
 
-// It's week 13. Ann's placement at Plant was canceled, and she and Bo had week 12 at Houses.
+// It's week 13, and Ann and Bo had week 12 at Houses. Two placements of Ann's for that week were
+// canceled: one at Plant, and a `twin` at Houses.
 data Office {
   ann: TestClient,
   bo: TestClient,
   first: TestClient,
   second: TestClient,
   plant: Agreement,
+  twin: Agreement,
   houses: Agreement,
 }
 
 fn Office.new() -> Office {
   (Town { school, ann, volt, ohm, houses, .. }, plant) = ann_at_plant()
   ohm.send(canceling(plant))
+  twin = place(ann, volt, houses, 12, 12)
+  volt.send(canceling(twin))
   held = place(ann, volt, houses, 12, 12)
   _ = place(school.apprentice("bo"), volt, houses, 12, 12)
   (later_ann, first) = after_weeks(13)
   second = invited("bea", :coordinator).0
-  Office { ann: later_ann, bo: signed_in("bo"), first, second, plant, houses: held }
+  Office { ann: later_ann, bo: signed_in("bo"), first, second, plant, twin, houses: held }
 }
 
 // The first coordinator's screen may see the week go, and may see it come back.
@@ -40,7 +46,7 @@ fn Office.swap_houses_for(self, other: Agreement) {
 }
 
 const open_anns = "Record ann's week of May 24, 2027"
-const has_changed = "Nothing was recorded, because a week now belongs to another placement for ann. Look it over, and record it afresh."
+const has_changed = "Nothing was saved, because a week now belongs to another placement for ann. Look it over, and record it afresh."
 
 test "a week that has gone to another placement is refused, and can be opened afresh"
     with scenarios, test_tabs {
@@ -90,5 +96,55 @@ test "no ticked week is recorded if one has gone to another placement" with scen
     for name in ["ann", "bo"] { tab.click("Select {name}") }
     tab.click("Record as planned")
     expect (standing(office.ann), standing(office.bo)) == ("0+0 0+0 40+120", "36+0 0+0 4+0")
+  })
+}
+
+// Every way in which a screen can write a week.
+table Writing | opener: Str                        | button: Str         | is_of_a_record: Bool {
+  record      | "Record the week of May 24, 2027"  | "Save"              | false
+  tick        | "Select all rows shown"            | "Record as planned" | false
+  correct     | "Correct the week of May 24, 2027" | "Save"              | true
+  erase       | "Correct the week of May 24, 2027" | "Erase them"        | true
+}
+
+type Successor = same | twin | plant
+
+test "however a week is written, it's only under the placement that was opened or ticked" (
+  writing: Writing,
+  successor: Successor,
+  is_recorded_again: Bool,
+  sees: [Bool; 3],
+) with scenarios, test_tabs {
+  set_time_limit(5m)
+  play(() => {
+    Office { ann, bo, first, second, plant, twin, houses } = Office()
+    if writing.is_of_a_record { second.send(recording(ann, 12, [30, 0, 10])) }
+    tab = first.open_tab(if writing is :tick { "/record" } else { "/apprentices/{user_id(ann)}" })
+    tab.click(writing.opener)
+    if writing is :correct { tab.type("Motors", "8") }
+    if writing is :erase { tab.click("Erase") }
+
+    // The screen may or may not catch up with each of the colleague's changes.
+    if writing.is_of_a_record {
+      second.send(
+        Server.timesheets.erase(slot(ann, 12), Seen.of(Sheet { hours: mix([30, 0, 10]) }))
+      )
+    }
+
+    second.send(canceling(houses))
+    if sees[0] { wait(10s) }
+    second.send(restoring([houses, twin, plant][Int(successor)]))
+    if sees[1] { wait(10s) }
+    if is_recorded_again { second.send(recording(ann, 12, [30, 0, 10])) }
+    if sees[2] { wait(10s) }
+
+    before = (standing(ann), standing(bo))
+    tab.click(writing.button)
+    is_written = (standing(ann), standing(bo)) != before
+    if successor is not :same {
+      expect not is_written and tab.is_visible(has_changed)
+    } else if is_recorded_again == writing.is_of_a_record {
+      expect is_written
+    }
   })
 }
