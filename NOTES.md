@@ -21,6 +21,7 @@ Each says what the app does for now.
 - Extra hours of one kind never make up for another. An apprentice has finished only when every kind is complete.
 - Only a coordinator records or corrects hours.
 - A week is recorded only once it's over, and only if the apprentice held a placement in it.
+- A week is recorded, corrected or erased only against the placement that the coordinator opened or ticked. A placement that's canceled and restored is still the same one, and another application for its posting isn't.
 - No week is counted twice, and a recorded week is never cut out of its placement.
 - An employer sees an apprentice's hours only through an application to them that stands. No apprentice sees another's.
 - Even then, an employer sees only the totals for each kind of work, recorded and booked anywhere, and whether the weeks that were asked for have been taken. They never see the logbook, or an application to another employer.
@@ -76,6 +77,7 @@ Each says what the app does for now.
 - An apprentice may apply to several employers for the same weeks, and the first to accept has them. They can have only one application waiting for each placement.
 - Of two matches with the same useful hours, the one that gives them sooner ranks higher. "Everyday fit" is the share of the first week's hours that would count.
 - A recorded week may have any of the program's kinds of work, whatever was posted, or no hours at all. A coordinator can correct or erase it later.
+- If a week that was opened or ticked now belongs to another placement, nothing is saved, not even the other ticked weeks. The refusal names each such apprentice, and clears the ticks. A ticked week that has just left the list, as when a colleague records it, doesn't stop the others.
 - The apprentice or the employer can cut only the weeks that haven't begun. A coordinator can also cut past weeks, back to the last one that's recorded.
 - Restore is on the apprentice's screen and the posting's, and asks first, naming the apprentice, the posting and the dates. The question before canceling says that a coordinator may be able to restore it.
 - A placement can be restored whoever canceled it, even if its weeks have begun or are over, its posting is closed or has expired, or its employer has left. The posting isn't reopened. A refusal says why, changes nothing and sends no mail.

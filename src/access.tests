@@ -87,7 +87,7 @@ fn applying_as_a_step(job: Posting, first: Int, last: Int) -> ExportCall<()> {
 fn guess_at_hours(outsider: TestClient, worked: Slot, amounts: [Int]) {
   guess = Sheet { hours: mix(amounts) }
   _ = outsider.post_call(Server.timesheets.record(worked, guess))
-  _ = outsider.post_call(Server.timesheets.record_as_planned([worked]))
+  _ = outsider.post_call(Server.timesheets.record_as_planned([worked], []))
   _ = outsider.post_call(Server.timesheets.correct(worked, Edit.of(guess, guess)))
   _ = outsider.post_call(Server.timesheets.erase(worked, Seen.of(guess)))
 }
@@ -223,7 +223,7 @@ test "only a coordinator can tell what a member's email address is" with scenari
     )
 
     ann = admin.send(Server.people.list()).first_where(it => it.name == "Ann") else never
-    anns_week = Slot { apprentice_id: ann.id, week: week(0) }
+    anns_week = Slot { apprentice_id: ann.id, week: week(0), application_id: "" }
     for outsider in [bo, anonymous()] {
       guess_at_hours(outsider, anns_week, [40])
       _ = outsider.post_call(Server.placements.post(school.program_id, details("Houses", [40])))
@@ -321,7 +321,7 @@ fn work_together(school: School, name: Str, apprentice: TestClient, boss: TestCl
   _ = admin.send(
     Server.logbook.set_credit(worked.apprentice_id, Edit.of(mix([0, 0, 0]), mix([20, 30, 40])))
   )
-  admin.send(Server.timesheets.record_as_planned([worked]))
+  admin.send(Server.timesheets.record_as_planned([worked], []))
   admin.send(Server.timesheets.erase(worked, Seen.of(Sheet { hours: mix([30, 10, 0]) })))
   admin.send(Server.timesheets.record(worked, Sheet { hours: mix([33]) }))
 }

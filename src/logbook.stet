@@ -29,10 +29,10 @@ pub data Entry {
 
 pub Entry is fields.Fields
 
-fn Entry.new(db: State, held: Application, week: Week) -> Entry {
+fn Entry.new(db: State, application_id: Str, held: Application, week: Week) -> Entry {
   (placement, trade) = (db.placement(held.placement_id), db.program_of(held.apprentice_id))
   Entry {
-    slot: Slot { apprentice_id: held.apprentice_id, week },
+    slot: Slot { apprentice_id: held.apprentice_id, week, application_id },
     monday: weeks.monday(week),
     apprentice: account.name_of(db, held.apprentice_id),
     placement: placement.description.title,
@@ -55,9 +55,9 @@ export query of(user: User, now: Now, db: State, apprentice_id: Text?) -> Logboo
   records = access.records(db, user, id)
   trade = db.program_of(id)
   var book = Logbook { kinds: trade.kinds, credit: mixes.for_form(trade, records.credit) }
-  for held in db.held_by(id) {
+  for (application_id, held) in accepted(access.applications_sent(db, user, id)) {
     for week in past_weeks(held, now) {
-      var entry = Entry(db, held, week)
+      var entry = Entry(db, application_id, held, week)
       if records.timesheets.get(week) is some(saved) {
         entry.sheet = Sheet(trade, saved)
         entry.recorded_by = account.name_of(db, saved.coordinator_id)
@@ -70,9 +70,11 @@ export query of(user: User, now: Now, db: State, apprentice_id: Text?) -> Logboo
   book
 }
 
-fn all_held(db: State) -> List<Application> {
-  db.applications.all().values().filter(made => made.status is :accepted)
+fn accepted(found: [(Text, Application)]) -> List<(Text, Application)> {
+  found.filter(((_, made)) => made.status is :accepted)
 }
+
+fn all_held(db: State) -> List<(Text, Application)> { accepted(db.applications.all().to_list()) }
 
 fn weeks_due(db: State, held: Application, now: Moment) -> List<Week> {
   past_weeks(held, now).filter(week => not db.timesheets.has((held.apprentice_id, week)))
@@ -80,11 +82,12 @@ fn weeks_due(db: State, held: Application, now: Moment) -> List<Week> {
 
 // Everyone's past weeks that haven't been recorded.
 export query due(_: Staff, now: Now, db: State) -> List<Entry> {
-  all_held(db).flat_map(held => weeks_due(db, held, now).map(week => Entry(db, held, week)))
+  all_held(db)
+    .flat_map(((id, held)) => weeks_due(db, held, now).map(week => Entry(db, id, held, week)))
 }
 
 export query due_count(_: Staff, now: Now, db: State) -> Int {
-  all_held(db).sum(held => Int(weeks_due(db, held, now).size))
+  all_held(db).sum(((_, held)) => Int(weeks_due(db, held, now).size))
 }
 
 export mutation set_credit(

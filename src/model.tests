@@ -39,6 +39,7 @@ type Step =
   | decide(back: Few, party: Party, decision: Decision)
   | restore_canceled(back: Few)
   | record(who: Apprentice, ago: Few, conduit: Few)
+  | record_under(back: Few, ago: Few)
   | erase(back: Few)
   | rewrite(boss: Boss)
   | manage(boss: Boss, party: Party, switch: Switch)
@@ -123,7 +124,14 @@ fn Model.run(edit self, step: Step) {
       wanted = canceled.reversed().get(back % max(1, canceled.size)) else return
       @decide(@requests.reversed().find(wanted) else never, :coordinator, :restore)
     }
-    :record(who, ago, conduit) => @record(Worked { who, number: @now - ago, conduit })
+    :record(who, ago, conduit) => {
+      new = Worked { who, number: @now - ago, conduit }
+      @record(new, @slot(new).application_id)
+    }
+    :record_under(back, ago) => {
+      shown = copy @requests[@requests.size - 1 - back]
+      @record(Worked { who: shown.who, number: @now - ago, conduit: 0 }, shown.id)
+    }
     :erase(back) => if back < @worked.size {
       erased = @worked.remove(@worked.size - 1 - back)
       @check("admin", Server.timesheets.erase(@slot(erased), Seen.of(erased.sheet())), true)
@@ -305,16 +313,26 @@ fn Model.manage(edit self, boss: Boss, party: Party, switch: Switch) {
   if is_allowed { @listings[Int(boss)] = next }
 }
 
-fn Model.record(edit self, new: Worked) {
+fn Model.record(edit self, new: Worked, application_id: Text) {
+  shown = Slot { ..@slot(new), application_id }
   is_allowed = new.number < @now
     and @holds_any(new.who, new.number, new.number)
+    and shown == @slot(new)
     and not @has_recorded_any(new.who, new.number, new.number)
-  @check("admin", Server.timesheets.record(@slot(new), new.sheet()), is_allowed)
+  @check("admin", Server.timesheets.record(shown, new.sheet()), is_allowed)
   if is_allowed { @worked.push(new) }
 }
 
 fn Model.slot(self, worked: Worked) -> Slot {
-  Slot { apprentice_id: user_id(@clients[worked.who.name]), week: week(worked.number) }
+  held = @requests.first_where(
+    it => it.who == worked.who and it.status is :accepted and it.first <= worked.number <= it.last
+  )
+
+  Slot {
+    apprentice_id: user_id(@clients[worked.who.name]),
+    week: week(worked.number),
+    application_id: held?.id else "",
+  }
 }
 
 // Every recorded week has 10 hours of wiring.

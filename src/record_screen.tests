@@ -5,7 +5,6 @@ import server/scenarios { TestClient, wait }
 import ../share/hours { mix }
 import ./account { signed_in }
 import ./applications { Agreement }
-import ./logbook
 import ./main { play }
 import ./people { invited }
 import ./plans { Town }
@@ -96,6 +95,44 @@ test "no ticked week is recorded if one has gone to another placement" with scen
     for name in ["ann", "bo"] { tab.click("Select {name}") }
     tab.click("Record as planned")
     expect (standing(office.ann), standing(office.bo)) == ("0+0 0+0 40+120", "36+0 0+0 4+0")
+  })
+}
+
+test "the only ticked week is named if it has changed, unless it has been ticked again"
+    with scenarios, test_tabs {
+  play(() => {
+    office = Office()
+    tab = office.first.open_tab("/record")
+    tab.click("Select ann")
+    office.swap_houses_for(office.plant)
+    wait(10s)
+    is_ticked_again = each(false, true)
+    if is_ticked_again { tab.click("Select ann") }
+    tab.click("Record as planned")
+    expect tab.is_visible(has_changed) == not is_ticked_again
+    expect standing(office.ann) == if is_ticked_again { "0+0 0+0 40+120" } else { "0+0 0+0 0+160" }
+  })
+}
+
+test "a week that's no longer ticked, or no longer due, doesn't stop the others"
+    with scenarios, test_tabs {
+  play(() => {
+    office = Office()
+    tab = office.first.open_tab("/record")
+    for name in ["ann", "bo"] { tab.click("Select {name}") }
+    match each("unticked", "recorded", "canceled") {
+      "unticked" => {
+        tab.click("Select ann")
+        office.swap_houses_for(office.plant)
+      }
+      "recorded" => office.second.send(recording(office.ann, 12, [7]))
+      else => office.second.send(canceling(office.houses))
+    }
+
+    wait(10s)
+    anns = standing(office.ann)
+    tab.click("Record as planned")
+    expect (standing(office.ann), standing(office.bo)) == (anns, "36+0 0+0 4+0")
   })
 }
 

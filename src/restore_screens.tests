@@ -103,7 +103,7 @@ test "a placement that's restored part way has its past weeks due" with scenario
     expect weeks_due(admin).is_empty()
     expect badges(restore_from_their_screen(admin, ann)) == ["Under way"]
     expect weeks_due(admin) == [12, 13]
-    admin.send(Server.timesheets.record_as_planned([slot(ann, 12), slot(ann, 13)]))
+    admin.send(Server.timesheets.record_as_planned([slot(ann, 12), slot(ann, 13)], []))
     expect standing(ann) == "0+0 0+0 80+80"
     ann.send(Server.endings.end_early(Seen.of(held), week(14)))
     expect standing(ann) == "0+0 0+0 80+40"

@@ -43,7 +43,9 @@ pub fn add(edit router: backend.Router) {
   progress.add_routes(edit router)
   reset.add_routes(edit router)
   restoring.add_routes(edit router)
-  timesheets.add_routes(edit router)
+
+  // A whole school's due weeks can be ticked at once, and each takes some 120 bytes.
+  router.with(http.Options { max_body: 4 << 20 }, group => timesheets.add_routes(edit group))
   backend.add_sign_out(edit router, database)
   router.background(() => account_mail.send_codes(database))
   router.background(() => account_mail.send_links(database))

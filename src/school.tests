@@ -12,6 +12,7 @@ import ./people { invited }
 import ./placements { Details, Posting }
 import ./programs { Outline }
 import ./timesheets { Sheet, Slot }
+import ./inbox
 
 pub fn electrician() -> Outline {
   Outline {
@@ -126,8 +127,12 @@ pub fn place(
   Agreement { ..made, status: :accepted }
 }
 
+// Their week, under whichever placement they now hold in it.
 pub fn slot(apprentice: TestClient, number: Int) -> Slot {
-  Slot { apprentice_id: user_id(apprentice), week: week(number) }
+  held = apprentice.send(Server.inbox.sent(none)).cards
+    .map(card => card.agreement)
+    .first_where(it => it.status is :accepted and it.weeks.has(week(number)))
+  Slot { apprentice_id: user_id(apprentice), week: week(number), application_id: held?.id else "" }
 }
 
 pub fn recording(apprentice: TestClient, number: Int, amounts: [Int]) -> ExportCall<()> {

@@ -12,8 +12,25 @@ import ./mixes
 import ./rows { Application, Program, Timesheet }
 import ./state { State }
 
-// One apprentice's week.
-pub data Slot { apprentice_id: Text, week: Week }
+// One apprentice's week, and the application for the placement that a coordinator was shown in it.
+// Canceling and restoring can give a past week to another.
+pub data Slot { apprentice_id: Text, week: Week, application_id: Text }
+
+// Whether the week still belongs to that placement.
+spec fn Slot.is_as_shown(self, db: State) -> Bool {
+  db.holds(@apprentice_id, @application_id)
+    and db.applications.row(@application_id) is some(held)
+    and held.weeks.first <= @week <= held.weeks.last
+}
+
+fn Slot.placement(self, db: State) -> Application? {
+  claim (result is not none) == @is_as_shown(db)
+  claim result is none or result == db.applications.row(@application_id)
+
+  made = try db.applications.get(@application_id)
+  is_held = made.apprentice_id == @apprentice_id and made.status is :accepted
+  if is_held and made.weeks.has(@week) { made } else { none }
+}
 
 // What a coordinator fills in.
 pub data Sheet { hours: Mix, note: Note = "" }
@@ -23,12 +40,21 @@ pub fn Sheet.new(trade: Program, saved: Timesheet) -> Sheet {
 }
 
 export mutation record(staff: Staff, edit db: State, edit tx: Tx, slot: Slot, sheet: Sheet) {
+  check_same_placements(db, [slot])
   _ = placement_to_record(db, slot, weeks.current(tx.now))
   save(edit db, staff, slot, sheet)
 }
 
-// Records the hours that were posted. If any of the weeks is refused, none is recorded.
-export mutation record_as_planned(staff: Staff, edit db: State, edit tx: Tx, slots: List<Slot>) {
+// Records the hours that were posted. If any of the weeks is refused, none is recorded. `gone` has
+// the ticked weeks that have since left the screen's list, which are only checked.
+export mutation record_as_planned(
+  staff: Staff,
+  edit db: State,
+  edit tx: Tx,
+  slots: List<Slot>,
+  gone: List<Slot>,
+) {
+  check_same_placements(db, slots + gone)
   this_week = weeks.current(tx.now)
   spec start = db
   for slot in slots {
@@ -59,14 +85,31 @@ export mutation correct(staff: Staff, edit db: State, slot: Slot, change: Edit<S
 
 // Puts the week back among those that are waiting to be recorded.
 export mutation erase(staff: Staff, edit db: State, slot: Slot, seen: Seen<Sheet>) {
+  claim if succeeds { slot.is_as_shown(old db) }
+
   seen.check_unchanged(saved_sheet(db, staff, slot))
   db.timesheets.remove((slot.apprentice_id, slot.week))
 }
 
+// Names everyone whose week now belongs to another placement than the one that was shown.
+fn check_same_placements(db: State, slots: [Slot]) {
+  var changed = Set<Text>()
+  for slot in slots {
+    if slot.placement(db) is none and db.held_in(slot.apprentice_id, slot.week) is not none {
+      changed.add(slot.apprentice_id)
+    }
+  }
+
+  if changed.is_empty() { return }
+  names = changed.map(id => account.name_of(db, id)).join(", ")
+  fail calls.invalid(
+    "Nothing was saved, because a week now belongs to another placement for {names}. Look it over, and record it afresh."
+  ).with_code("other_placement")
+}
+
 fn placement_to_record(db: State, slot: Slot, this_week: Week) -> Application {
   name = account.name_of(db, slot.apprentice_id)
-  held = db.held_in(slot.apprentice_id, slot.week)
-    else fail calls.invalid("{name} had no placement in that week.")
+  held = slot.placement(db) else fail calls.invalid("{name} had no placement in that week.")
   if slot.week >= this_week { fail calls.invalid("That week isn't over yet.") }
   if db.timesheets.has((slot.apprentice_id, slot.week)) {
     fail calls.invalid(
@@ -78,7 +121,8 @@ fn placement_to_record(db: State, slot: Slot, this_week: Week) -> Application {
 }
 
 fn saved_sheet(db: State, staff: Staff, slot: Slot) -> Sheet {
-  if not db.timesheets.has((slot.apprentice_id, slot.week)) {
+  check_same_placements(db, [slot])
+  if slot.placement(db) is none or not db.timesheets.has((slot.apprentice_id, slot.week)) {
     fail calls.invalid("That week's record has been erased.")
   }
 
@@ -87,6 +131,8 @@ fn saved_sheet(db: State, staff: Staff, slot: Slot) -> Sheet {
 }
 
 fn save(edit db: State, staff: Staff, slot: Slot, sheet: Sheet) {
+  proved require slot.is_as_shown(db)
+
   // What will be counted for this week is what was sent, and no other week changes.
   claim if succeeds {
     every kind_id: Int {

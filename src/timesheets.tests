@@ -30,7 +30,7 @@ test "what was really worked takes the place of what was booked" with scenarios 
     coordinator = school.coordinator
     expect standing(ann) == "0+0 0+80 0+40"
     coordinator.send(recording(ann, 1, [25, 5, 0]))
-    coordinator.send(Server.timesheets.record_as_planned([slot(ann, 2)]))
+    coordinator.send(Server.timesheets.record_as_planned([slot(ann, 2)], []))
     school.credit(ann, [100])
     expect standing(ann) == "125+0 25+40 10+20"
 
@@ -60,10 +60,9 @@ test "only a coordinator records a week, and only one that was held and is over"
       and e.message == "That week isn't over yet."
     expect coordinator.send(recording(ann, 1, [40, 21])) fails e
       and e.message.contains("at most 60")
-    expect coordinator.send(Server.timesheets.record_as_planned([
-      slot(ann, 1),
-      slot(ann, 1),
-    ])) fails e and e.message.contains("already been recorded")
+    expect coordinator.send(
+      Server.timesheets.record_as_planned([slot(ann, 1), slot(ann, 1)], [])
+    ) fails e and e.message.contains("already been recorded")
     expect standing(ann) == "0+0 0+80 0+40"
   })
 }

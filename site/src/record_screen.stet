@@ -2,11 +2,13 @@
 import extra/data_table { DataTable }
 import widgets/toasts
 import ../../src/logbook { Entry }
-import ../../src/timesheets
+import ../../src/timesheets { Slot }
 import ./layout { Shell }
 import ./mix_views { MixLegend }
 import ./timesheet_dialogs { entry_id, RecordDialog }
 import ./wording { start_of, week_count, week_dates }
+
+fn week_of(slot: Slot) -> (Text, Int) { (slot.apprentice_id, slot.week) }
 
 view RecordScreen() at "/record" in Shell {
   live due = await Server.logbook.due()
@@ -20,10 +22,34 @@ view RecordScreen() at "/record" in Shell {
     data_table.table(@due, entry_id, @columns, default_sort: "monday,apprentice", selectable: true)
   var opened: Entry? = none
 
-  fn record_selected() {
-    slots = @table.selected_rows().map(entry => entry.slot)
-    await Server.timesheets.record_as_planned(slots)
+  // The table forgets a tick when its row goes, as it does if the week is given to another
+  // placement. So `gone` keeps those for the server to check, unless the week is ticked again.
+  var ever_ticked = List<Slot>()
+  live ticked = @table.selected_rows().map(entry => entry.slot)
+  live listed = Map.of(@due, entry => (week_of(entry.slot), entry.slot))
+  live ticked_weeks = Set.of(@ticked.map(week_of))
+  live gone =
+    @ever_ticked.filter(it => @listed.get(week_of(it)) != it and not @ticked_weeks.has(week_of(it)))
+
+  task remember_ticks {
+    restart on @ticked
+
+    @ever_ticked = @gone + @ticked
+  }
+
+  fn clear_ticks() {
     @table.clear_selection()
+    @ever_ticked = []
+  }
+
+  fn record_selected() {
+    slots = @ticked
+    await Server.timesheets.record_as_planned(slots, @gone) catch e {
+      if e.code == "other_placement" { clear_ticks() }
+      fail e
+    }
+
+    clear_ticks()
     toasts.show("Recorded {week_count(slots.size)}.", kind: :success)
   }
 
@@ -44,7 +70,7 @@ view RecordScreen() at "/record" in Shell {
     view buttons() {
       <button
         class="primary"
-        disabled={@table.selected_rows().is_empty()}
+        disabled={@ticked.is_empty() and not @gone.any(it => @listed.has(week_of(it)))}
         on.click={await record_selected()}
       >
         "Record as planned"

@@ -68,7 +68,7 @@ pub view CorrectDialog(entry: Entry, sheet: Sheet, on.close) {
   </dialog.Dialog>
 }
 
-pub fn entry_id(entry: Entry) -> Text { "{entry.slot.apprentice_id} {entry.slot.week}" }
+pub fn entry_id(entry: Entry) -> Text { "{entry.slot.application_id} {entry.slot.week}" }
 
 view Heading(entry: Entry) {
   <hgroup>
