@@ -86,6 +86,8 @@ Each says what the app does for now.
 - An apprentice can have 200 applications for weeks that haven't begun, whatever became of them. An employer can have 200 postings that haven't expired, open or closed. One account can make 5,000 saves in a day. Anyone may join, and nothing limits the number of accounts.
 - An apprentice whose account is disabled has left. Their hours and placements stay, and nobody can accept them or restore a placement of theirs.
 - An application that's waiting says so if its apprentice or its employer has left. It's waiting again if they come back in time.
+- An employer has left if they're disabled or have another role. Their accepted placements stay accepted and booked, and nobody is mailed. Until one is over, "The employer has left" shows on its card, on its booked weeks in the Plan, and on the roster where that names it.
+- The Restore question says if the employer has left, even for weeks that are over. It names as being told only those who'd be mailed, which includes an employer who has become a coordinator, unless they're the one restoring.
 - For an apprentice who has no placement this week, the roster gives the company and the starting Monday of their next one, if there is one. That includes those who have finished or left.
 
 ### How a plan is worked out

@@ -26,7 +26,7 @@ test "a placement says that its employer has left, and stays booked" with scenar
       (ann.open_tab("/applications"), ann.open_tab("/plan"), admin.open_tab("/apprentices"))
     expect cards.texts(css(".group-placed .badge")) == ["Accepted", warning]
     expect plan.texts(css(".steps .badge")) == ["Booked", warning]
-    expect plan.texts(css(".timeline li > div:first-child"))[1]
+    expect plan.texts(css(".timeline li > div:first-child"))[2]
       == "Plant May 24 – Jun 20, 2027 · booked · {warning}"
     expect roster.texts(css("tbody td:last-child")) == ["Next: Ohm Starts May 24, 2027 {warning}"]
     expect standing(ann) == "0+0 0+0 0+160" and plan_of(ann).finish == :in_week(week(24))
@@ -106,8 +106,11 @@ test "each screen warns just while the employer is gone, and Restore promises ju
       tab.close()
     }
 
-    admin.send(canceling(held))
     if has_ann_left { admin.send(Server.people.set_disabled(ann_id, true)) }
+    row = admin.open_tab("/apprentices").texts(css("tbody tr"))[0]
+    expect row.contains(warning) == (is_gone and row.contains("Ohm"))
+
+    admin.send(canceling(held))
     wait(1m)
     restorer = if is_restorer_ohm and role is :coordinator and not is_disabled {
       signed_in("ohm")
@@ -120,7 +123,7 @@ test "each screen warns just while the employer is gone, and Restore promises ju
     expect office.has_text(css("dialog"), warning) == is_gone
     promise = office.texts(css("dialog form > p")).join(" ")
     office.click("Restore it")
-    expect promise.contains("the apprentice") == (mail_to("ann", since) != "")
+    expect promise.contains("will be told") == (mail_to("ann", since) != "")
     expect promise.contains("the employer") == (mail_to("ohm", since) != "")
   })
 }

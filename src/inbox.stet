@@ -7,6 +7,7 @@ import ./access
 import ./account
 import ./applications { Agreement }
 import ./endings
+import ./news
 import ./placements { Posting }
 import ./progress
 import ./rows { Application }
@@ -33,7 +34,7 @@ fn stage_of(db: State, accounts: Members, this_week: Week, saved: Application) -
   match saved.status {
     :pending if not saved.is_unanswered(this_week) => :lapsed
     :pending if not access.is_active(accounts, saved.apprentice_id, :apprentice) => :apprentice_left
-    :pending if not access.is_active(accounts, saved.employer_id, :employer) => :employer_left
+    :pending if access.has_employer_left(accounts, saved) => :employer_left
     :pending if not db.is_free(saved.apprentice_id, saved.weeks) => :clashing
     :pending if db.placement(saved.placement_id).is_taken_down => :on_hold
     :pending => :waiting
@@ -46,12 +47,32 @@ fn stage_of(db: State, accounts: Members, this_week: Week, saved: Application) -
   }
 }
 
-// `cuttable` has the weeks that this user may cut from a placement. `tallies` is only there to help
-// with a decision, so it's empty unless the application is waiting for one.
+pub type Told = nobody | apprentice | both
+
+// What a coordinator is shown before they restore a placement.
+pub data Restoring { has_employer_left: Bool, told: Told }
+
+fn Restoring.new(accounts: Members, user: User, saved: Application) -> Restoring {
+  // An apprentice who can't be mailed has left, so restoring would be refused.
+  told: Told = if not news.would_tell(accounts, user.id, saved.apprentice_id, saved) {
+    :nobody
+  } else if news.would_tell(accounts, user.id, saved.employer_id, saved) {
+    :both
+  } else {
+    :apprentice
+  }
+
+  Restoring { has_employer_left: access.has_employer_left(accounts, saved), told }
+}
+
+// `has_employer_left` is only set for an accepted placement that isn't over. `restoring` is none
+// unless this user may restore it. `cuttable` has the weeks that they may cut from a placement.
+// `tallies` is only there to help with a decision, so it's empty unless one is being waited for.
 pub data Card {
   agreement: Agreement,
   stage: Stage,
   is_standing: Bool,
+  has_employer_left: Bool,
   apprentice_id: Text,
   apprentice: Text,
   posting: Posting,
@@ -59,7 +80,7 @@ pub data Card {
   reply: Text,
   may_answer: Bool,
   may_withdraw: Bool,
-  may_restore: Bool,
+  restoring: Restoring?,
   cuttable: Span?,
   tallies: List<Tally>,
 }
@@ -77,6 +98,8 @@ fn Card.new(
     agreement: Agreement(id, saved),
     stage,
     is_standing: saved.is_standing(this_week),
+    has_employer_left: stage is :upcoming | :under_way
+      and access.has_employer_left(accounts, saved),
     apprentice_id: saved.apprentice_id,
     apprentice: account.name_of(db, saved.apprentice_id),
     posting: Posting(db, this_week, saved.placement_id, db.placement(saved.placement_id)),
@@ -84,7 +107,11 @@ fn Card.new(
     reply: saved.reply,
     may_answer: saved.is_unanswered(this_week) and access.may(user, saved, :answer),
     may_withdraw: saved.is_unanswered(this_week) and access.may(user, saved, :withdraw),
-    may_restore: saved.status is :canceled and access.may_restore(user),
+    restoring: if saved.status is :canceled and access.may_restore(user) {
+      Restoring(accounts, user, saved)
+    } else {
+      none
+    },
     cuttable: if saved.status is :accepted {
       endings.cuttable(db, user, this_week, saved)
     } else {

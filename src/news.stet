@@ -8,6 +8,7 @@ import unicode
 import server/backend { Tx }
 import server/jobs
 import server/mail
+import server/members { Members }
 import server/rules
 import ../share/weeks
 import ./access
@@ -39,6 +40,12 @@ pub fn tell(edit db: State, edit tx: Tx, application_id: Str, made: Application,
       line_up(edit db, edit tx, Letter { reader_id, application_id, event })
     }
   }
+}
+
+// Whether this side of the application would be mailed about a change that `user_id` made now.
+pub fn would_tell(accounts: Members, user_id: Str, reader_id: Str, made: Application) -> Bool {
+  reader = accounts.get(reader_id) else return false
+  reader_id != user_id and access.role_to_mail(reader, made) is not none
 }
 
 // A queue tries its jobs in any order. So it only ever has the first letter of a line, and is given

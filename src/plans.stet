@@ -1,6 +1,7 @@
 // An apprentice's plan to finish. It's worked out afresh each time, and never saved.
 import calls { Edit }
 import server/backend { Now, Tx, User }
+import server/members { Members }
 import ../share/finishing { Finish, Schedule }
 import ../share/hours { hours_of, Tally }
 import ../share/planning { Job, Stay, Step }
@@ -13,7 +14,7 @@ import ./matches
 import ./progress
 import ./roles { Role }
 import ./rows { Application, Choices, Placement }
-import ./state { State }
+import ./state { database, State }
 
 // A step, with its posting. `applied` has the weeks of their unanswered application for that.
 pub data Proposal { step: Step, offer: Offer, employer: Text, applied: Span? }
@@ -29,7 +30,13 @@ fn Proposal.new(db: State, unanswered: [Application], step: Step) -> Proposal {
 }
 
 // A posting in brief, with some of its weeks.
-pub data Mention { id: Text, title: Text, company: Text, weeks: Span }
+pub data Mention {
+  id: Text,
+  title: Text,
+  company: Text,
+  weeks: Span,
+  has_employer_left: Bool = false,
+}
 
 fn Mention.new(id: Str, saved: Placement, span: Span) -> Mention {
   Mention { id, title: saved.description.title, company: saved.description.company, weeks: span }
@@ -68,7 +75,15 @@ spec fn to_come(db: State, apprentice_id: Str, steps: [Step], last: Week, kind_i
 }
 
 // With no `apprentice_id`, this is the user's own.
-export query of(user: User, now: Now, db: State, apprentice_id: Text?) -> Plan {
+export query of(user: User, now: Now, apprentice_id: Text?) -> Plan {
+  claim if succeeds {
+    any plan_for(_, _, _, _, _) returned plan { identical(plan, result) }
+  }
+
+  plan_for(database.state(), database.members(), user, now, apprentice_id)
+}
+
+fn plan_for(db: State, accounts: Members, user: User, now: Moment, apprentice_id: Text?) -> Plan {
   spec whose = apprentice_id else user.id
   claim succeeds
     == (db.enrollments.has(whose) and (user.id == whose or user.role == Role.coordinator.rank()))
@@ -112,7 +127,8 @@ export query of(user: User, now: Now, db: State, apprentice_id: Text?) -> Plan {
     tallies,
     proposals,
     booked: db.held_by(for_id).filter_map(it => {
-      Mention(it.placement_id, db.placement(it.placement_id), try it.weeks.after(this_week))
+      ahead = Mention(it.placement_id, db.placement(it.placement_id), try it.weeks.after(this_week))
+      Mention { ..ahead, has_employer_left: access.has_employer_left(accounts, it) }
     }),
     shortest_stay: choices.shortest_stay,
     included: mentions.filter(it => not choices.left_out.has(it.id)),

@@ -2,6 +2,7 @@
 import fields
 import time
 import server/backend { Now, Staff, User }
+import server/members { Members }
 import ../share/hours { hours_of, Tally, WeeklyMix }
 import ../share/weeks { Week }
 import ./access
@@ -89,6 +90,7 @@ export query of(user: User, now: Now, db: State, apprentice_id: Text?) -> Progre
 
 // `biggest_gap` is the kind of work with the most hours still to find, if there are any. The two
 // `next_` fields are only filled in for someone who has no placement this week.
+// `has_employer_left` is about whichever workplace is given.
 pub data RosterRow {
   key id: Text,
   name: Text,
@@ -101,24 +103,19 @@ pub data RosterRow {
   next_workplace: Text,
   next_start: time.Date?,
   has_left: Bool,
+  has_employer_left: Bool,
 }
 
 pub RosterRow is fields.Fields
 
 export query roster(staff: Staff, now: Now) -> List<RosterRow> {
   (db, accounts) = (database.state(), database.members())
-  db.enrollments.all().keys().map(id => {
-    RosterRow(
-      db,
-      User.of_staff(staff),
-      weeks.current(now),
-      id,
-      has_left: accounts.get(id)?.disabled == true,
-    )
-  })
+  db.enrollments.all()
+    .keys()
+    .map(id => RosterRow(db, accounts, User.of_staff(staff), weeks.current(now), id))
 }
 
-fn RosterRow.new(db: State, user: User, this_week: Week, id: Str, has_left: Bool) -> RosterRow {
+fn RosterRow.new(db: State, accounts: Members, user: User, this_week: Week, id: Str) -> RosterRow {
   theirs = tallies(db, user, this_week, id)
   current = db.held_in(id, this_week)
   next = if current is none { next_held(db, id, this_week) } else { none }
@@ -133,7 +130,10 @@ fn RosterRow.new(db: State, user: User, this_week: Week, id: Str, has_left: Bool
     free_from: weeks.monday(first_free_week(db, id, this_week)),
     next_workplace: workplace(db, next),
     next_start: next.map(held => weeks.monday(held.weeks.first)),
-    has_left,
+    has_left: accounts.get(id)?.disabled == true,
+    has_employer_left: [current, next].any(
+      it => it is some(held) and access.has_employer_left(accounts, held)
+    ),
   }
 }
 

@@ -6,7 +6,7 @@ import ./application_actions { Actions }
 import ./ending_actions { EndingActions }
 import ./mix_views { KindName }
 import ./restore_dialog { RestoreDialog }
-import ./wording { dates, hours_text, week_count }
+import ./wording { dates, employer_left, hours_text, week_count }
 
 // What tells a list's cards apart. One apprentice's go by placement, and an employer's by
 // apprentice.
@@ -47,7 +47,10 @@ pub view ApplicationList(cards: [Card], subject: Subject) {
     }
   }
   if @to_restore is some(card) {
-    <RestoreDialog card={card} on.close={@to_restore = none}/>
+    // Someone may leave while the question is open.
+    latest: read Card? = cards.first_where(it => it.agreement.id == card.agreement.id)
+    outlook = latest?.restoring else card.restoring else return
+    <RestoreDialog card={card} outlook={outlook} on.close={@to_restore = none}/>
   }
 }
 
@@ -61,6 +64,7 @@ view ApplicationCard(card: Card, subject: Subject, on.restore) {
         <div class="row">
           <h3>{title_of(card, subject)}</h3>
           <StageBadge stage={card.stage}/>
+          if card.has_employer_left { <span class="badge warning">{employer_left}</span> }
           if card.posting.availability is :taken_down {
             <span class="badge danger">"The school took the posting down"</span>
           }
@@ -81,7 +85,7 @@ view ApplicationCard(card: Card, subject: Subject, on.restore) {
         }
         <Actions card={card} title={title_of(card, subject)}/>
         <EndingActions card={card} title={title_of(card, subject)}/>
-        if card.may_restore {
+        if card.restoring is not none {
           <button aria-label="Restore {title_of(card, subject)}" on.click={on.restore()}>
             "Restore"
           </button>
@@ -101,7 +105,7 @@ view StageBadge(stage: Stage) {
     :on_hold => <span class="badge warning">"On hold"</span>
     :lapsed => <span class="badge warning">"Too late to accept"</span>
     :apprentice_left => <span class="badge warning">"No longer at the school"</span>
-    :employer_left => <span class="badge warning">"The employer has left"</span>
+    :employer_left => <span class="badge warning">{employer_left}</span>
     :upcoming => <span class="badge primary">"Accepted"</span>
     :under_way => <span class="badge success">"Under way"</span>
     :finished => <span class="badge">"Finished"</span>

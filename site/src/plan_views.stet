@@ -5,7 +5,7 @@ import ../../share/weeks { Span }
 import ../../src/plans { Mention, Plan, Proposal }
 import ./mix_views { MixLegend }
 import ./timeline { Bar, Lanes }
-import ./wording { dates, end_of, hours_text, week_count }
+import ./wording { dates, employer_left, end_of, hours_text, week_count }
 
 // `name` is the apprentice's, or none if they're the reader.
 pub view FinishHeading(plan: Plan, name: Text?) {
@@ -67,7 +67,11 @@ pub view PlanTimeline(plan: Plan) {
     },
     weeks: entry.weeks(),
     is_booked: entry is :booking(_),
-    remark: if entry is :booking(_) { " · booked" } else { "" },
+    remark: match entry {
+      :step(_) => ""
+      :booking(booked) if booked.has_employer_left => " · booked · {employer_left}"
+      :booking(_) => " · booked"
+    },
   })
 
   <Lanes bars={@bars} this_week={plan.this_week}/>
@@ -120,6 +124,7 @@ view EntryCard(entry: Entry, kinds: [Kind], path: Literal, controls: view(Propos
       :booking(booked) => <div class="row">
         <EntryHeading posting={booked} path={path}/>
         <span class="badge success end">"Booked"</span>
+        if booked.has_employer_left { <span class="badge warning">{employer_left}</span> }
       </div>
     }
   </li>

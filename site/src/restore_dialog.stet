@@ -2,11 +2,11 @@
 import calls { Seen }
 import widgets/dialog
 import widgets/toasts
-import ../../src/inbox { Card }
+import ../../src/inbox { Card, Restoring, Told }
 import ../../src/restoring
-import ./wording { dates }
+import ./wording { dates, employer_left }
 
-pub view RestoreDialog(card: Card, on.close) {
+pub view RestoreDialog(card: Card, outlook: Restoring, on.close) {
   live job = card.posting.description
 
   <dialog.Dialog aria-label="Restore this placement" on.close={on.close()}>
@@ -22,11 +22,18 @@ pub view RestoreDialog(card: Card, on.close) {
         on.close()
       }
     >
-      <p>"It will be accepted again, and the apprentice and the employer will be told."</p>
+      if outlook.has_employer_left { <div class="alert warning">{employer_left}</div> }
+      <p>{promise(outlook.told)}</p>
       <footer>
         <button type="button" on.click={on.close()}>"Not now"</button>
         <button class="primary">"Restore it"</button>
       </footer>
     </form>
   </dialog.Dialog>
+}
+
+table promise(told: Told) -> Str {
+  :both       => "It will be accepted again, and the apprentice and the employer will be told."
+  :apprentice => "It will be accepted again, and the apprentice will be told."
+  :nobody     => "It can't be restored, since the apprentice has left."
 }

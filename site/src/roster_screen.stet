@@ -3,7 +3,7 @@ import locale
 import extra/data_table { DataTable }
 import ../../src/progress { RosterRow }
 import ./layout { Shell }
-import ./wording { hours_text }
+import ./wording { employer_left, hours_text }
 
 view RosterScreen() at "/apprentices" in Shell {
   live roster = await Server.progress.roster()
@@ -60,5 +60,10 @@ view ThisWeek(row: RosterRow) {
     <div>
       "Next: {row.next_workplace}"<small class="under">"Starts {locale.date(monday)}"</small>
     </div>
+  }
+
+  // This week's workplace isn't named for an apprentice who has left.
+  if row.has_employer_left and (row.next_start is not none or not row.has_left) {
+    <span class="badge warning">{employer_left}</span>
   }
 }

@@ -1,6 +1,8 @@
-// How dates and amounts are written, so that every screen writes them alike.
+// How dates, amounts and warnings are written, so that every screen writes them alike.
 import locale
 import ../../share/weeks { Span, Week }
+
+pub const employer_left = "The employer has left"
 
 pub fn start_of(week: Week) -> Text { locale.date(weeks.monday(week)) }
 pub fn end_of(week: Week) -> Text { locale.date(weeks.sunday(week)) }
