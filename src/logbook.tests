@@ -1,7 +1,9 @@
-import test_tabs { css }
-import server/scenarios { wait }
+import test_tabs { BrowserTab, css }
+import server/scenarios { TestClient, kill, start, wait }
 import ./account { joined, signed_in }
 import ./main { play }
+import ./people { invited }
+import ./plans { Town }
 import ./school { apply_for, details, employer, place, recording, School, user_id }
 import ./timesheets { ann_at_work, standing }
 
@@ -125,4 +127,49 @@ test "credit, recorded weeks and a second placement add up, and no bar overflows
     expect tab.is_visible("35 of 50 h · 15 h booked")
     expect tab.attribute(css(".kind-3 .booked"), "style") == "width: 30%;"
   })
+}
+
+// The note on Ann's first week, as her logbook shows it.
+fn signed_note(ann: TestClient) -> Text {
+  tab = ann.open_tab("/logbook")
+  shown = tab.texts(css("tbody .about")).join("")
+  tab.close()
+  shown
+}
+
+test "a note stays under its writer's name when someone else corrects the hours"
+    with scenarios, test_tabs {
+  play(() => {
+    Town { ann, volt, houses, .. } = Town()
+    _ = place(ann, volt, houses, 1, 1)
+    wait(168h * 2)
+    [als, beas] = ["al", "bea"].map(name => {
+      invited(name, :coordinator).0.open_tab("/apprentices/{user_id(ann)}")
+    }) else never
+
+    als.click("Record the week of Mar 8, 2027")
+    als.type("Wiring", "30")
+    als.type("Motors", "10")
+    als.type("Note", "I saw her leave early on Friday")
+    als.click("Save")
+    correct_first_week(beas, "Motors", "8")
+    for _ in 0..2 {
+      expect standing(ann) == "30+0 0+0 8+0"
+      expect signed_note(ann) == "al: I saw her leave early on Friday"
+      kill()
+      start([])
+    }
+
+    correct_first_week(beas, "Note", "Left at noon on Friday")
+    expect signed_note(ann) == "bea: Left at noon on Friday"
+    correct_first_week(als, "Wiring", "32")
+    expect signed_note(ann) == "bea: Left at noon on Friday" and standing(ann) == "32+0 0+0 8+0"
+  })
+}
+
+fn correct_first_week(office: BrowserTab, label: Str, typed: Str) {
+  wait(1m)
+  office.click("Correct the week of Mar 8, 2027")
+  office.type(label, typed)
+  office.click("Save")
 }
