@@ -91,3 +91,45 @@ test "a week counts once, even if the server crashes or its disk fails" with sce
     expect standing(ann) == "7+0 0+60 0+30"
   })
 }
+
+type Writer = al | bea
+
+table Wording | typed: Str      | words: Str {
+  blank       | ""              | ""
+  early       | "Left early"    | "Left early"
+  respaced    | " Left  early " | "Left early"
+  late        | "Left late"     | "Left late"
+}
+
+// One coordinator saves a week, which they may have erased first.
+data Saving { by: Writer, note: Wording, is_full_week: Bool, is_erased_first: Bool }
+type Savings = List<Saving> where it.size <= 8
+
+test "a note is under the name of whoever last changed its words" (savings: Savings)
+    with scenarios {
+  set_time_limit(2m)
+  play(() => {
+    (_, _, ann) = ann_at_work()
+    (writers, worked) = (Writer.all.map(it => invited(it.name, :coordinator).0), slot(ann, 1))
+    var saved: Sheet? = none, words = "", author = ""
+    for saving in savings {
+      writer = writers[Int(saving.by)]
+      hours = mix([if saving.is_full_week { 40 } else { 8 }, 0, 0])
+      sheet = Sheet { hours, note: saving.note.typed }
+      if saving.is_erased_first and saved.take() is some(was) {
+        writer.send(Server.timesheets.erase(worked, Seen.of(was)))
+        words = ""
+      }
+
+      match saved {
+        some(was) => _ = writer.send(Server.timesheets.correct(worked, Edit.of(was, sheet)))
+        none => writer.send(Server.timesheets.record(worked, sheet))
+      }
+
+      if saving.note.words != words { (words, author) = (saving.note.words, saving.by.name) }
+      saved = sheet
+      shown = ann.send(Server.logbook.of(none)).entries[0]
+      expect shown.sheet == saved and (words == "" or shown.recorded_by == author)
+    }
+  })
+}
