@@ -77,6 +77,7 @@ Each says what the app does for now.
 - An apprentice may apply to several employers for the same weeks, and the first to accept has them. They can have only one application waiting for each placement.
 - Of two matches with the same useful hours, the one that gives them sooner ranks higher. "Everyday fit" is the share of the first week's hours that would count.
 - A recorded week may have any of the program's kinds of work, whatever was posted, or no hours at all. A coordinator can correct or erase it later.
+- A week's note is shown under the name of whoever last changed its words, and spacing isn't words. A note from before that rule keeps the name of whoever had last saved its week, until its words change.
 - If a week that was opened or ticked now belongs to another placement, nothing is saved, not even the other ticked weeks. The refusal names each such apprentice, and clears the ticks. A ticked week that has just left the list, as when a colleague records it, doesn't stop the others.
 - The apprentice or the employer can cut only the weeks that haven't begun. A coordinator can also cut past weeks, back to the last one that's recorded.
 - Restore is on the apprentice's screen and the posting's, and asks first, naming the apprentice, the posting and the dates. The question before canceling says that a coordinator may be able to restore it.

@@ -24,7 +24,7 @@ pub data Entry {
   kinds: Kinds,
   planned: Mix,
   sheet: Sheet? = none,
-  recorded_by: Text = "",
+  note_author: Text = "",
 }
 
 pub Entry is fields.Fields
@@ -60,7 +60,7 @@ export query of(user: User, now: Now, db: State, apprentice_id: Text?) -> Logboo
       var entry = Entry(db, application_id, held, week)
       if records.timesheets.get(week) is some(saved) {
         entry.sheet = Sheet(trade, saved)
-        entry.recorded_by = account.name_of(db, saved.coordinator_id)
+        entry.note_author = account.name_of(db, saved.note_author_id)
       }
 
       book.entries.push(entry)

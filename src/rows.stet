@@ -24,8 +24,11 @@ pub EnrollmentIndexes is store.Indexes<Text, Enrollment> {
 // The hours that an apprentice worked outside this app's placements.
 pub data Credit { hours: Mix }
 
-// The hours that an apprentice worked in one week, and who last wrote them down.
-pub data Timesheet { hours: WeeklyMix, note: Note, coordinator_id: Text }
+// The hours that an apprentice worked in one week. A note's author is the coordinator who last
+// changed its words. Earlier releases saved whoever had last changed anything.
+pub data Timesheet { hours: WeeklyMix, note: Note, note_author_id: Text }
+
+pub Timesheet is store.Row { note_author_id as "coordinator_id" }
 
 // What an apprentice has chosen for their plan. `left_out` has the ids of placements, and keeps one
 // that drops out of their ranking, in case it comes back.

@@ -34,7 +34,7 @@ fn put_timesheet(edit db: State, week: Week) {
   db.timesheets.put(("ann", week), Private("ann", Timesheet {
     hours: mix([30]),
     note: "",
-    coordinator_id: "carol",
+    note_author_id: "carol",
   }))
 }
 
@@ -210,7 +210,7 @@ test "only a coordinator records hours" {
 test "saved hours belong to their apprentice" {
   rule = "saved hours belong to their apprentice"
   (credit, sheet) =
-    (Credit { hours: mix([9]) }, Timesheet { hours: mix([9]), note: "", coordinator_id: "carol" })
+    (Credit { hours: mix([9]) }, Timesheet { hours: mix([9]), note: "", note_author_id: "carol" })
   expect broken_by("carol", db => db.credits.put("ann", Private("carol", credit))) == rule
   expect broken_by("carol", db => db.timesheets.put(("ann", 6), Private("carol", sheet))) == rule
 }

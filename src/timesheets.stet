@@ -42,7 +42,7 @@ pub fn Sheet.new(trade: Program, saved: Timesheet) -> Sheet {
 export mutation record(staff: Staff, edit db: State, edit tx: Tx, slot: Slot, sheet: Sheet) {
   check_same_placements(db, [slot])
   _ = placement_to_record(db, slot, weeks.current(tx.now))
-  save(edit db, staff, slot, sheet)
+  save(edit db, slot, sheet, staff.id)
 }
 
 // Records the hours that were posted. If any of the weeks is refused, none is recorded. `gone` has
@@ -73,13 +73,15 @@ export mutation record_as_planned(
     }
 
     held = placement_to_record(db, slot, this_week)
-    save(edit db, staff, slot, Sheet { hours: db.placement(held.placement_id).terms.weekly })
+    save(edit db, slot, Sheet { hours: db.placement(held.placement_id).terms.weekly }, staff.id)
   }
 }
 
 export mutation correct(staff: Staff, edit db: State, slot: Slot, change: Edit<Sheet>) -> Sheet {
-  sheet = change.over(saved_sheet(db, staff, slot))
-  save(edit db, staff, slot, sheet)
+  saved = saved_week(db, staff, slot)
+  sheet = change.over(Sheet(db.program_of(slot.apprentice_id), saved))
+  has_same_words = sheet.note.words().list() == saved.note.words().list()
+  save(edit db, slot, sheet, if has_same_words { saved.note_author_id } else { staff.id })
   saved_sheet(db, staff, slot)
 }
 
@@ -120,17 +122,21 @@ fn placement_to_record(db: State, slot: Slot, this_week: Week) -> Application {
   held
 }
 
-fn saved_sheet(db: State, staff: Staff, slot: Slot) -> Sheet {
+fn saved_week(db: State, staff: Staff, slot: Slot) -> Timesheet {
   check_same_placements(db, [slot])
   if slot.placement(db) is none or not db.timesheets.has((slot.apprentice_id, slot.week)) {
     fail calls.invalid("That week's record has been erased.")
   }
 
-  saved = access.records(db, User.of_staff(staff), slot.apprentice_id).timesheets[slot.week]
+  access.records(db, User.of_staff(staff), slot.apprentice_id).timesheets[slot.week]
+}
+
+fn saved_sheet(db: State, staff: Staff, slot: Slot) -> Sheet {
+  saved = saved_week(db, staff, slot)
   Sheet(db.program_of(slot.apprentice_id), saved)
 }
 
-fn save(edit db: State, staff: Staff, slot: Slot, sheet: Sheet) {
+fn save(edit db: State, slot: Slot, sheet: Sheet, note_author_id: Text) {
   proved require slot.is_as_shown(db)
 
   // What will be counted for this week is what was sent, and no other week changes.
@@ -144,6 +150,6 @@ fn save(edit db: State, staff: Staff, slot: Slot, sheet: Sheet) {
   claim db.timesheets.differs_only_at((old db).timesheets, (slot.apprentice_id, slot.week))
 
   worked = mixes.week_to_save(db.program_of(slot.apprentice_id), sheet.hours)
-  timesheet = Timesheet { hours: worked, note: sheet.note, coordinator_id: staff.id }
+  timesheet = Timesheet { hours: worked, note: sheet.note, note_author_id }
   db.timesheets.put((slot.apprentice_id, slot.week), Private(slot.apprentice_id, timesheet))
 }

@@ -129,7 +129,7 @@ test "a note is under the name of whoever last changed its words" (savings: Savi
       if saving.note.words != words { (words, author) = (saving.note.words, saving.by.name) }
       saved = sheet
       shown = ann.send(Server.logbook.of(none)).entries[0]
-      expect shown.sheet == saved and (words == "" or shown.recorded_by == author)
+      expect shown.sheet == saved and (words == "" or shown.note_author == author)
     }
   })
 }

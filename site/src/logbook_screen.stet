@@ -78,7 +78,7 @@ view Worked(entry: Entry) {
     <div>
       <MixLegend kinds={entry.kinds} mix={sheet.hours}/>
       if not sheet.note.is_blank() {
-        <small class="under about">"{entry.recorded_by}: {sheet.note}"</small>
+        <small class="under about">"{entry.note_author}: {sheet.note}"</small>
       }
     </div>
   } else {
