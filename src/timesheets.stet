@@ -62,7 +62,10 @@ export mutation record_as_planned(
     invariant identical(db.applications, start.applications)
     invariant every key: (Text, Week) {
       if db.timesheets.row(key) is not none and start.timesheets.row(key) is none {
-        key.1 < this_week and start.held_in(key.0, key.1) is not none
+        key.1 < this_week
+          and (any id: Text {
+            start.holds(key.0, id) and start.applications.row(id)?.weeks.has(key.1) == true
+          })
       }
     }
 
