@@ -12,6 +12,9 @@
 .stats + .with-side { margin-top: 2rem }
 @media (width >= 56rem) { .with-side { grid-template-columns: minmax(0, 1fr) 23rem } }
 
+/* On a phone, the links cover the foot of the window. */
+.form-error { scroll-margin-bottom: 5rem }
+
 /* A coordinator's links and counts need nearly all of a tablet's header. */
 @media (48rem < width < 56rem) {
   .shell > header { padding-inline: 1rem }

@@ -116,6 +116,22 @@ test "her note stays even when the posting has no week left for her" with scenar
   })
 }
 
+test "on a phone, the reason for a refusal isn't left behind the links" with scenarios, test_tabs {
+  play(() => {
+    Town { ann, watt, houses, hospital, .. } = Town()
+    tab = ann.open_tab("/matches/{houses.id}")
+    tab.resize(390, 700)
+    choose(tab, 20, 24)
+    tab.type(note, "I can start in July.")
+    _ = place(ann, watt, hospital, 18, 20)
+    wait(10s)
+    tab.click(send)
+    wait(1s)
+    (reason, links) = (tab.bounding_box(css(".form-error")), tab.bounding_box(css("nav")))
+    expect 0.0 < reason.y and reason.y + reason.height <= links.y
+  })
+}
+
 test "the weeks follow the suggestion until she begins, and again once she has applied"
     with scenarios, test_tabs {
   play(() => {
