@@ -76,8 +76,12 @@ spec fn to_come(db: State, apprentice_id: Str, steps: [Step], last: Week, kind_i
 
 // With no `apprentice_id`, this is the user's own.
 export query of(user: User, now: Now, apprentice_id: Text?) -> Plan {
+  // It gives just what `plan_for` makes of this request, and refuses no more.
+  claim fails == (plan_for failed)
   claim if succeeds {
-    any plan_for(_, _, _, _, _) returned plan { identical(plan, result) }
+    any plan_for(_, _, asker, at, whose) returned plan {
+      identical((asker, at, whose, plan), (user, now, apprentice_id, result))
+    }
   }
 
   plan_for(database.state(), database.members(), user, now, apprentice_id)
