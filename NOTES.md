@@ -1,10 +1,7 @@
 # Notes
 
 ## Open questions
-Each says what the app does for now.
-
-1. **May a placement be restored if its posting has been edited since it was canceled?** No, until the posting says again what it said then. The apprentice never applied for the new words or hours. What a posting said wasn't kept for placements that were canceled before Restore existed, so for those it only has to offer the weeks still.
-2. **May a placement be restored while its posting is taken down, or once its apprentice has left?** No, since nobody can be accepted then. A coordinator can release the posting, or enable the account, and then restore it.
+There are none.
 
 ## Rules that always hold
 ### Who may see and do what
@@ -33,7 +30,9 @@ Each says what the app does for now.
 - An application is for weeks that its placement offers, in the apprentice's own program. Its weeks can be cut short, but never moved or stretched.
 - Only a coordinator restores a placement, and only one that its employer had accepted and that is now canceled.
 - A restored placement is the same application, accepted again. It has its note, its reply, and just the weeks that it had when it was canceled.
-- Restoring is refused if it would break another of these rules: if the apprentice holds any of those weeks or is no longer in the posting's program, or if the posting is taken down or no longer offers the weeks. It's also refused if the posting doesn't say what it did when the placement was canceled.
+- Restoring is refused if it would break another of these rules: if the apprentice holds any of those weeks or is no longer in the posting's program, or if the posting no longer offers the weeks.
+- A placement isn't restored while its posting says anything but what it said at the canceling, since the apprentice never applied for the new words or hours. That wasn't kept for placements that were canceled before Restore existed, so their postings only have to offer the weeks still.
+- A placement isn't restored while its posting is taken down or its apprentice has left, since nobody can be accepted then. A coordinator can release the posting, or enable the account, and then restore it.
 - An application **stands** if it was accepted and isn't canceled, even once it's finished, or if it's unanswered and hasn't lapsed.
 - An unanswered application **lapses** as its first week ends. It then counts as a withdrawn one does, and can't be accepted, declined or withdrawn.
 
@@ -88,7 +87,7 @@ Each says what the app does for now.
 - An apprentice whose account is disabled has left. Their hours and placements stay, and nobody can accept them or restore a placement of theirs.
 - An application that's waiting says so if its apprentice or its employer has left. It's waiting again if they come back in time.
 - An employer has left if they're disabled or have another role. Their accepted placements stay accepted and booked, and nobody is mailed. Until one is over, "The employer has left" shows on its card, on its booked weeks in the Plan, and on the roster where that names it.
-- The Restore question says if the employer has left, even for weeks that are over. It names as being told only those who'd be mailed, which includes an employer who has become a coordinator, unless they're the one restoring.
+- The Restore question says if the employer has left, even for weeks that are over. It promises to tell only those who'd be mailed, which includes an employer who has become a coordinator, unless they're the one restoring. If the apprentice has left, it says that the placement can't be restored.
 - For an apprentice who has no placement this week, the roster gives the company and the starting Monday of their next one, if there is one. That includes those who have finished or left.
 
 ### How a plan is worked out

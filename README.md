@@ -55,7 +55,7 @@ Proved of every change that the server can make, and also checked as each is sav
 - Only a coordinator restores a placement, and only one that was accepted and then canceled. It has just the weeks, the note and the reply that it had, and its posting still offers those weeks, in the apprentice's program.
 - A placement is restored only if its posting says what it said at the canceling. That isn't checked for one that was canceled before Restore existed.
 - Nobody applies for a week that has begun, or is accepted for one that's over except by being restored. Only a coordinator cuts a week that has begun. A lapsed application is never accepted, declined or withdrawn.
-- Only a coordinator records or credits hours, and they're saved as that apprentice's own. A week is recorded only if it's over and the apprentice holds a placement in it, though nothing checks that it's the placement that the coordinator was shown. A recorded week is never cut from its placement.
+- Only a coordinator records or credits hours, and they're saved as that apprentice's own. A week is recorded only if it's over and the apprentice holds a placement in it. A recorded week is never cut from its placement.
 - Only its employer changes what a posting says, and none of it changes while an application stands.
 - Only a coordinator takes a posting down or releases it, and releasing leaves it closed. While it's down it's never open, so it's in no ranking, and nobody applies, is accepted or is restored for it.
 - Only a coordinator changes programs and who is in them. An apprentice who has credit or a standing application stays in theirs.
@@ -63,9 +63,11 @@ Proved of every change that the server can make, and also checked as each is sav
 - Only the apprentice changes their shortest stay, or what they've left out.
 - An apprentice can't go past 200 applications for weeks that haven't begun. An employer who has 200 unexpired postings can't add another.
 
-It's proved that applying is refused unless the posting's words, weeks and hours are the ones that the page sent. That the page sends what it showed is only tested.
+It's proved that applying is refused unless the posting's words, weeks and hours are the ones that the page sent, and that an application is for just the weeks that the page sent. That the page sends what it showed, and keeps the weeks that were chosen, is only tested.
 
-It's proved that a coordinator can always restore a canceled placement, unless its weeks aren't the ones that the page sent, its apprentice has been disabled, or it would break one of the rules above. A refusal changes nothing and queues no mail, and a success changes no row but that application's, so no posting is reopened. What a refusal says, and who is mailed after a success, are only tested.
+It's proved that the function that saves a week, and the route that erases one, only do so while the placement that they're given holds that week. That they're given the one that the coordinator opened or ticked, that one changed week stops the other ticked ones, and whose name a note has are only tested.
+
+It's proved that a coordinator can always restore a canceled placement, unless its weeks aren't the ones that the page sent, its apprentice has been disabled, or it would break one of the rules above. A refusal changes nothing and queues no mail, and a success changes no row but that application's and its mail's, so no posting is reopened. What a refusal says, and who is mailed after a success, are only tested.
 
 That only a coordinator sets someone else's name is checked as each change is saved, and isn't proved.
 
@@ -87,7 +89,7 @@ That each route gets its rows from those functions, and that no reply gives a se
 
 Another checks that someone whose role has changed is mailed only what their screens would still show them.
 
-Everything else is only tested, including the screens and the mail. Mails aren't always sent in the order that things happened. REVIEWS.md has that and the other known bugs.
+Everything else is only tested, including the screens, their warning that an employer has left, and the mail. src/mail_order.tests checks the order in which the relay is given each person's mail about an application, through outages and crashes. REVIEWS.md has the known bugs.
 
 ## Reading the code
 
@@ -103,6 +105,6 @@ Stet's pages are experimental, and `stet doc KNOWN.pages` lists their known bugs
 For a hosting service, run `stet release --verify --target x86_64-linux-gnu` and then `stet deploy docker`, which adds a Dockerfile and out/backup. Ship everything in out/, and give it these settings. `stet doc DEPLOY BACKUPS` has the rest.
 - HOST=0.0.0.0 serves other machines, and PORT is 8080 by default. HOSTS lists the names that people call it by, separated by commas, such as notes.example.com or a router's nas.lan or nas.fritz.box. The server refuses any other, apart from an address or a local name such as localhost.
 - STET_BEHIND_PROXY=https says that a proxy in front of it handles TLS. With no proxy, as on a local network, set it to `none`. Passwords and cookies then travel unencrypted.
-- DATA is the folder that it saves in, which has to be on a disk that lasts. After the first start, set DATA_THERE=1, so that it won't start empty if that disk is missing. Back it up with `out/backup --from FOLDER --to NEW_FOLDER`, and never with cp.
+- DATA is the folder that it saves in, which has to be on a disk that lasts. After the first start, set DATA_THERE=1, so that it won't start empty if that disk is missing. Back it up with `out/backup --from FOLDER --to NEW_FOLDER`, and never with cp. Do that before an upgrade, since an earlier release may refuse the data afterward.
 - ADMIN_EMAIL and ADMIN_PASSWORD add a coordinator. Use an address that's yours, since its mail can reset the password. If no coordinator can sign in, a new address adds another.
 - SMTP is the mail relay's HOST:PORT, and SMTP_LOGIN is user:password@HOST if it needs a login. MAIL_FROM is the sender's address, and SITE_URL is where a mail's links lead.

@@ -1,5 +1,7 @@
 # Reviews
 
+Findings that have since been mended are left out.
+
 ## January 8, 2027, at 1597f53
 
 **Tried.** I read the server and the screens, and then played scenes and ran the built server.
@@ -14,22 +16,12 @@ I found no overlap, leak, panic or lost data, and broke no proved rule.
 ### Bugs, worst first
 Each starts as the ticket's cases do. In week 0, Ann is accepted for Plant (Motors 40 a week) in weeks 12 to 15.
 
-**1. "A placement was canceled" is mailed after "A placement was restored".**
-- Input: the mail relay is down, and Ohm cancels. Five minutes later the relay is back, and a coordinator restores the placement.
-- Right: Ann's last mail doesn't tell her that a placement which she holds is canceled. She may not turn up.
-- Seen: she gets "restored" at once, and "canceled" three and a half minutes later. Nothing follows, and its text doesn't say when it was canceled. The order was wrong in all seven scenes, with outages of 20 seconds to 30 minutes, including those where the restoring came during the outage. It was wrong on the built server too, with a one-minute outage.
-
-**2. A week is recorded against another placement than the coordinator was shown.**
-- Input: Ohm cancels, and Ann is accepted for week 12 at Houses (Volt: Wiring 36, Motors 4). In week 13 a coordinator presses "Record…" on that week. A second coordinator cancels Houses and restores Plant. The first presses Save.
-- Right: it's refused, since the dialog still says "Volt" and has Volt's hours, and the school now says that she wasn't there.
-- Seen: it's saved with no warning. Her logbook has "Ohm, Plant: Wiring 36 h, Motors 4 h", and her booked Motors drop from 160 to 120. "Record as planned" does the reverse on a screen that hasn't caught up: the ticked row said Volt, Wiring 36 and Motors 4, and Motors 40 was recorded.
-
-**3. An apprentice is said to be "Placed elsewhere" when she's placed right there.**
+**1. An apprentice is said to be "Placed elsewhere" when she's placed right there.**
 - Input: Ohm cancels by mistake, and Ann applies again for Plant in weeks 12 to 15. A coordinator restores the first application.
 - Right: nothing tells Ohm or Ann that she has gone to another placement.
 - Seen: on both their screens, the top card for Plant in those weeks says "Placed elsewhere in those weeks", above the accepted one for the same weeks. If Ohm's acceptance of it arrives now, it gets "They've taken another placement in some of those weeks." Ann's screen for Plant says only "You've applied. ohm hasn't answered yet."
 
-**4. The Restore question says to check and try again, but never shows the change.**
+**2. The Restore question says to check and try again, but never shows the change.**
 - Input: Ohm cancels, and a coordinator opens the question. Another restores it, and Ann ends it after week 13 and cancels it. The first presses "Restore it", waits, and presses again.
 - Right: after "this has changed since you saw it. Please check it and try again", the question shows May 24 to June 6, or closes.
 - Seen: it still shows May 24 to June 20, and the second press is refused in the same words. Nothing wrong is saved.
@@ -40,7 +32,6 @@ These are gaps that README.md or NOTES.md names. I tried each.
 1. **An edit can block a restoring for good.** NOTES.md says that it's refused until the posting says again what it said. Ohm cancels, and in week 20 extends the expired Plant to week 30, changing nothing else. Restoring is refused, and so is putting the dates back ("Those weeks have passed"). So weeks that Ann worked can't be recorded, which is what the ticket set out to mend. A credit is the only way left. Also, no screen shows what an edited posting used to say.
 2. **A placement that was canceled before Restore existed comes back on whatever its posting says now.** The earlier release canceled Ann's four weeks at Plant (Motors 40, "$24"). Ohm rewrote the posting as Yard (Wiring 60, "unpaid"). It was restored with no warning, and she has Wiring 240 booked at a job that she never applied for.
 3. **A finish can come before hours that it counts, and Restore makes that easy to reach.** Ann is credited with Wiring 40 and Conduit 300, and Plant is canceled. She works at Houses in weeks 16 to 25, which are recorded. Once Plant is restored, her plan says "You would finish on Jun 20, 2027", though 360 of her 400 Wiring hours were worked between June 21 and August 29.
-4. **Weeks still to come can be restored at an employer who has left.** With Ohm disabled, the question still says that "the employer will be told", though they aren't mailed. Ann's card says only "Accepted", and her plan counts on those hours.
 
 ## January 8, 2027, at b613b9c
 
@@ -52,26 +43,10 @@ These are gaps that README.md or NOTES.md names. I tried each.
 
 I found no overlap, leak, panic or lost hours, and broke no proved rule.
 
-### Bugs, worst first
-Week 0 begins on Monday, March 1, 2027. The program requires Wiring 200, Conduit 100 and Motors 50.
-
-**1. The Apply form replaces the weeks that an apprentice chose, and sends the new ones with no warning.**
-- Input: Houses (Volt, Wiring 20) runs in weeks 1 to 30, and Ann is waiting on Ohm for weeks 18 to 20. On Houses' screen she chooses July 19 to August 22, which is weeks 20 to 24. While she writes "I can start in July", Ohm accepts. She presses "Send application".
-- Right: nothing is sent, and she's told that her weeks are no longer free. The Plan screen does that for a ticked step that has gone.
-- Seen: the two boxes change by themselves, and she applies for **March 8 to May 16**, with that note. The screen then says only "You've applied. volt hasn't answered yet", with no dates. Volt accepts, and she holds ten weeks that she never chose. Seen in scenes and on the built server.
-- If Ohm's application is for week 22 alone, hers is cut to weeks 20 and 21 in the same way.
-- It needs nobody else. At 23:55 UTC on March 7 she chooses the one week of March 8, and ten minutes later she presses Send. She applies for the ten weeks from March 15 to May 23.
-
-**2. The logbook gives one coordinator's note as another's words.**
-- Input: Al records Ann's week with the note "I saw her leave early on Friday". Bea corrects its Motors from 10 to 8, and doesn't touch the note.
-- Right: the note is still Al's, since Bea never wrote it.
-- Seen: Ann's logbook goes from "al: I saw her leave early on Friday" to "bea: I saw her leave early on Friday". Nothing says that Al wrote it, or that the week was corrected.
-
 ### For the owner to decide
-These follow from rules in NOTES.md. I tried each.
+These follow from rules in NOTES.md. I tried each. Week 0 begins on Monday, March 1, 2027.
 
 1. **A slip in "End early" can't be put right, and can cut weeks that were worked.** Ann holds weeks 1 to 10. In week 4 a coordinator picks March 14 as the last day by mistake. The question doesn't say that this takes away past weeks, or that it's final. Weeks 2 and 3 leave her logbook, and recording week 2 gets "ann had no placement in that week". Canceling and restoring brings back only week 1, so a credit is the only way left.
-2. **Disabling an employer leaves their accepted placements looking sound.** Ann is accepted by Volt for weeks 5 to 14, and Volt is then disabled. She gets no mail, her card says "Accepted", her plan finishes on June 13 on those hours, and the roster says "Next: Houses Ltd". Only unanswered applications say that the employer has left. This is gap 4 above, with no restoring.
-3. **Someone who has finished can never have another role or trade under the same address.** With every hour done, making Ann an employer or moving her to a second program is refused, with advice to disable her account. After that, inviting her address is refused too.
-4. **A past application shows whatever its posting says now.** Volt declines Ann for Houses in weeks 1 to 4, and rewrites the posting as Yard, from week 30. Her list then says that she was declined for Yard, March 8 to April 4. She never applied for Yard, and it doesn't run then.
-5. **Weeks turn at midnight UTC, and no screen says so.** In Auckland at 12:30 on her first Monday, after a morning's work, Ann's placement isn't yet "Under way", and she can cancel all of it herself.
+2. **Someone who has finished can never have another role or trade under the same address.** With every hour done, making Ann an employer or moving her to a second program is refused, with advice to disable her account. After that, inviting her address is refused too.
+3. **A past application shows whatever its posting says now.** Volt declines Ann for Houses in weeks 1 to 4, and rewrites the posting as Yard, from week 30. Her list then says that she was declined for Yard, March 8 to April 4. She never applied for Yard, and it doesn't run then.
+4. **Weeks turn at midnight UTC, and no screen says so.** In Auckland at 12:30 on her first Monday, after a morning's work, Ann's placement isn't yet "Under way", and she can cancel all of it herself.
