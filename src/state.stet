@@ -403,6 +403,7 @@ pub State is saved_state.Stored {
     // A start's `before` is empty. Its proof can't follow the rule above, but can follow this walk.
     starts_apart = before.applications.size() > 0 or state_rules.finds_no_overlap(after)
     checks.guard_rule("no two saved placements overlap", starts_apart)
+    prove if checks.have_passed() { starts_apart }
 
     // So it's true of the whole table, after each change and after a start on any saved rows.
     proved require if before.has_no_overlap() and checks.have_passed() { after.has_no_overlap() }
