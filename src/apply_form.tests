@@ -2,6 +2,7 @@
 import calls { Edit, Seen }
 import test_tabs { BrowserTab, css }
 import server/scenarios { TestClient, checkpoint, move_clock, wait }
+import ./account { signed_in }
 import ./applications { Agreement }
 import ./inbox
 import ./main { play }
@@ -15,6 +16,7 @@ import ../share/weeks
 const note = "A note to the employer"
 const send = "Send application"
 const has_begun = "That week has already begun. Choose a start from next Monday on."
+const not_taking = "This placement isn't taking applications."
 const is_taken = "You already have a placement in some of those weeks."
 
 fn choose(tab: BrowserTab, first: Int, last: Int) {
@@ -147,6 +149,56 @@ test "the weeks follow the suggestion until she begins, and again once she has a
     volt.send(Server.applications.decline(Seen.of(made), ""))
     wait(10s)
     expect weeks_shown(tab) == (5, 54) and tab.value(note) == ""
+  })
+}
+
+test "her weeks and note outlast the form, when a posting is closed and reopened"
+    with scenarios, test_tabs {
+  play(() => {
+    Town { ann, volt, houses, .. } = Town()
+    tab = ann.open_tab("/matches/{houses.id}")
+    choose(tab, 20, 24)
+    tab.type(note, "I have my own tools.")
+    tab.type("From Monday", "{week(60)}")
+    expect weeks_shown(tab) == (60, 100)
+
+    volt.send(Server.placements.close(houses.id))
+    wait(10s)
+    expect tab.is_visible(not_taking) and not tab.is_visible(send)
+    volt.send(Server.placements.reopen(houses.id))
+    wait(10s)
+    expect weeks_shown(tab) == (60, 100) and tab.value(note) == "I have my own tools."
+
+    tab.click(send)
+    expect tab.has_text(css("main"), "You've applied for Apr 24, 2028 – Feb 4, 2029.")
+    expect applications_for(ann, houses) == [(60, 100, "I have my own tools.")]
+  })
+}
+
+test "when a posting expires, its form stays only where she has begun" with scenarios, test_tabs {
+  play(() => {
+    plant = Town().plant
+    wait_until_just_before(15)
+    (ann, path) = (signed_in("ann"), "/matches/{plant.id}")
+    (untouched, begun) = (ann.open_tab(path), ann.open_tab(path))
+    begun.type(note, "I have my own tools.")
+    wait(20m)
+    expect untouched.is_visible(not_taking) and not untouched.is_visible(send)
+    expect weeks_shown(begun) == (15, 15) and begun.value(note) == "I have my own tools."
+    expect begun.is_visible("You can no longer have all of these weeks.")
+    begun.click(send)
+    expect begun.is_visible(has_begun) and applications_for(ann, plant) == []
+  })
+}
+
+test "a note that's too long is refused at its field" with scenarios, test_tabs {
+  play(() => {
+    Town { ann, houses, .. } = Town()
+    tab = ann.open_tab("/matches/{houses.id}")
+    tab.type(note, "a".repeat(2_001))
+    tab.click(send)
+    expect tab.texts(css(".field-error")) == ["Keep this to 2,000 characters."]
+    expect applications_for(ann, houses) == []
   })
 }
 

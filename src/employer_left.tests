@@ -9,8 +9,9 @@ import ./people { Position }
 import ./plans { plan_of, Town }
 import ./restoring { after_weeks, ann_at_plant, canceling }
 import ./roles { Role }
-import ./school { user_id, week }
+import ./school { apply_for, place, user_id, week }
 import ./timesheets { standing }
+import ./placements
 
 const warning = "The employer has left"
 
@@ -63,6 +64,105 @@ test "the Restore question says that the employer has left, and not that they'll
     wait(10s)
     expect office.has_text(css("dialog"), warning)
     expect office.is_visible("It will be accepted again, and the apprentice will be told.")
+  })
+}
+
+test "the roster warns of an employer only where it names them" with scenarios, test_tabs {
+  play(() => {
+    (Town { school, ann, volt, ohm, houses, .. }, _) = ann_at_plant()
+    _ = place(ann, volt, houses, 1, 4)
+    school.coordinator.send(Server.people.set_disabled(user_id(ohm), true))
+    ann_id = user_id(ann)
+    for (weeks_later, has_ann_left, shown) in [
+      (2, false, Text("Volt Free from Apr 5, 2027")),
+      (3, false, "Next: Ohm Starts May 24, 2027 {warning}"),
+      (0, true, "Has left Next: Ohm Starts May 24, 2027 {warning}"),
+      (7, true, "Has left"),
+      (0, false, "Ohm Free from Jun 21, 2027 {warning}"),
+    ] {
+      wait(168h * weeks_later)
+      admin = signed_in("admin")
+      admin.send(Server.people.set_disabled(ann_id, has_ann_left))
+      tab = admin.open_tab("/apprentices")
+      expect tab.texts(css("tbody td:last-child")) == [shown]
+      tab.close()
+    }
+  })
+}
+
+test "an unanswered application gives one reason why it can't be accepted"
+    with scenarios, test_tabs {
+  play(() => {
+    Town { school, ann, volt, ohm, houses, plant, .. } = Town()
+    (admin, is_down) = (school.coordinator, "The school took the posting down")
+    _ = apply_for(ann, plant, 12, 15)
+    admin.send(Server.placements.take_down(plant.id))
+    (office, badges) = (admin.open_tab("/placements/{plant.id}"), css(".application .badge"))
+    expect office.texts(badges) == ["On hold", is_down]
+
+    _ = place(ann, volt, houses, 15, 16)
+    wait(10s)
+    expect office.texts(badges) == ["Placed elsewhere in those weeks", is_down]
+    for (leaver, reason) in [(ohm, warning), (ann, "No longer at the school")] {
+      admin.send(Server.people.set_disabled(user_id(leaver), true))
+      wait(10s)
+      expect office.texts(badges) == [reason, is_down]
+    }
+  })
+}
+
+const cant_restore = "It can't be restored, since the apprentice has left."
+const both_told = "It will be accepted again, and the apprentice and the employer will be told."
+
+test "an open Restore question follows who has left, and the mail goes as it promised"
+    with scenarios, test_tabs {
+  play(() => {
+    (Town { school, ann, ohm, plant, .. }, held) = ann_at_plant()
+    (admin, ann_id) = (school.coordinator, user_id(ann))
+    ohm.send(canceling(held))
+    admin.send(Server.people.set_disabled(ann_id, true))
+    office = admin.open_tab("/apprentices/{ann_id}")
+    office.click("Restore Plant")
+    expect office.is_visible(cant_restore)
+    office.click("Restore it")
+    expect office.is_visible("The apprentice is no longer at the school.")
+
+    admin.send(Server.people.set_disabled(ann_id, false))
+    promoting = Edit.of(Position { role: :employer }, Position { role: :coordinator })
+    _ = admin.send(Server.people.set_position(user_id(ohm), promoting))
+    wait(1m)
+    expect office.has_text(css("dialog"), warning) and office.is_visible(both_told)
+
+    since = checkpoint()
+    office.click("Restore it")
+    expect office.is_visible("The placement has been restored.")
+    expect mail_to("ann", since).lines().last() == "https://app.example/applications"
+    expect mail_to("ohm", since).lines().last() == "https://app.example/placements/{plant.id}"
+  })
+}
+
+test "the Restore question says that an apprentice has left just if they couldn't be mailed"
+    with scenarios, test_tabs {
+  set_time_limit(2m)
+  play(() => {
+    (Town { school, ann, ohm, plant, .. }, held) = ann_at_plant()
+    (admin, ann_id) = (school.coordinator, user_id(ann))
+    ohm.send(canceling(held))
+    (role, is_disabled, asker, promise) = each(
+      (Role.apprentice, false, "admin", both_told),
+      (Role.newcomer, false, "admin", cant_restore),
+      (Role.employer, false, "admin", cant_restore),
+      (Role.coordinator, false, "admin", both_told),
+      (Role.coordinator, true, "admin", cant_restore),
+      (Role.coordinator, false, "ann", cant_restore),
+    )
+
+    was = Position { role: :apprentice, program_id: school.program_id }
+    _ = admin.send(Server.people.set_position(ann_id, Edit.of(was, Position { ..was, role })))
+    admin.send(Server.people.set_disabled(ann_id, is_disabled))
+    office = signed_in(asker).open_tab("/placements/{plant.id}")
+    office.click("Restore ann")
+    expect office.is_visible(promise)
   })
 }
 

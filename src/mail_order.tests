@@ -4,11 +4,12 @@ import server/scenarios {
   Behavior, Checkpoint, checkpoint, kill, PeerResponse, run_command, set_peer, set_peer_behavior,
   start, wait,
 }
+import ./applications { Agreement }
 import ./endings
 import ./main { play }
 import ./plans { Town }
 import ./restoring { ann_at_plant, canceling, restoring }
-import ./school { accepting, apply_for }
+import ./school { accepting, apply_for, week }
 import ./inbox
 
 const canceled = "A placement was canceled"
@@ -57,6 +58,29 @@ test "a placement that's canceled again while mail is down is last said to be ca
     wait(2h)
     expect subjects("ann", since) == [canceled, restored, canceled]
     expect subjects("ohm", since) == [restored, canceled]
+  })
+}
+
+test "mail that was held up gives the dates as they are when it goes" with scenarios {
+  play(() => {
+    Town { ann, ohm, plant, .. } = Town()
+    since = checkpoint()
+    made = apply_for(ann, plant, 12, 15)
+    wait(1m)
+    set_peer("smtp", :down)
+    ohm.send(accepting(made))
+    wait(5m)
+    ohm.send(Server.endings.end_early(Seen.of(Agreement { ..made, status: :accepted }), week(13)))
+    wait(5m)
+    set_peer("smtp", :ok)
+    wait(2h)
+    expect subjects("ann", since)
+      == ["Your application was accepted", "A placement is ending early"]
+    for mail in since.outgoing_calls("MAIL ann@example.com") {
+      expect mail.body.contains("Dates: 2027-05-24 to 2027-06-06")
+    }
+
+    expect subjects("ohm", since) == ["You have a new applicant"]
   })
 }
 

@@ -1,7 +1,9 @@
 // The Plan screen. plans.tests has the set-up, and tries the server by itself.
+import calls { Seen }
 import test_tabs { BrowserTab, css, open_blank_tab }
 import server/scenarios { checkpoint, wait }
 import ./account { joined, sign_in_by_form, signed_in }
+import ./applications
 import ./applying_together { application_count, mail_counts, rewrite_hospital }
 import ./inbox
 import ./main { play }
@@ -295,6 +297,37 @@ test "two steps at one posting are refused, and one of them isn't" with scenario
     expect application_count(ann) == 3 and tab.is_disabled(tick(4))
     expect tab.texts(css(".steps > li:nth-child(4) .applied"))
       == ["Applied for May 17 – May 23, 2027, with no answer yet"]
+  })
+}
+
+test "at the limit, a step and a posting's own form are each refused in their own words"
+    with scenarios, test_tabs {
+  set_time_limit(2m)
+  play(() => {
+    Town { ann, houses, plant, .. } = Town()
+    for _ in 0..199 {
+      ann.send(Server.applications.withdraw(Seen.of(apply_for(ann, houses, 50, 50))))
+    }
+
+    _ = apply_for(ann, plant, 13, 14)
+    tab = ann.open_tab("/plan")
+    expect tab.texts(css(".steps > li:nth-child(2) .applied"))
+      == ["Applied for May 31 – Jun 13, 2027, with no answer yet"]
+    tab.click(tick(1))
+    tab.click(apply)
+    for line in [
+      "No application was made.",
+      "Houses, at Volt, from Mar 8, 2027: This would take you past 200 applications for weeks that haven't begun.",
+    ] {
+      expect tab.has_text(css(".together"), line)
+    }
+
+    tab.visit("/matches/{houses.id}")
+    tab.click("Send application")
+    expect tab.is_visible(
+      "You've made 200 applications for weeks that haven't begun. You can make more as those begin."
+    )
+    expect application_count(ann) == 200
   })
 }
 

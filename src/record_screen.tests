@@ -9,7 +9,8 @@ import ./main { play }
 import ./people { invited }
 import ./plans { Town }
 import ./restoring { after_weeks, ann_at_plant, canceling, restoring }
-import ./school { place, recording, slot, user_id }
+import ./endings
+import ./school { place, recording, slot, user_id, week }
 import ./timesheets { Sheet, standing }
 
 // It's week 13, and Ann and Bo had week 12 at Houses. Two placements of Ann's for that week were
@@ -95,6 +96,32 @@ test "no ticked week is recorded if one has gone to another placement" with scen
     for name in ["ann", "bo"] { tab.click("Select {name}") }
     tab.click("Record as planned")
     expect (standing(office.ann), standing(office.bo)) == ("0+0 0+0 40+120", "36+0 0+0 4+0")
+  })
+}
+
+test "a refusal names everyone whose ticked week has changed, and clears the ticks"
+    with scenarios, test_tabs {
+  play(() => {
+    (Town { school, ann, volt, ohm, houses, plant, .. }, anns_plant) = ann_at_plant()
+    bo = school.apprentice("bo")
+    plants = [anns_plant, place(bo, ohm, plant, 12, 15)]
+    for held in plants { ohm.send(canceling(held)) }
+    (anns, bos) = (place(ann, volt, houses, 11, 12), place(bo, volt, houses, 12, 12))
+    (_, admin) = after_weeks(13)
+    tab = admin.open_tab("/record")
+    tab.click("Select all rows shown")
+    expect tab.count(css("tbody input:checked")) == 3
+
+    admin.send(Server.endings.end_early(Seen.of(anns), week(11)))
+    admin.send(canceling(bos))
+    for held in plants { admin.send(restoring(held)) }
+    wait(10s)
+    tab.click("Record as planned")
+    expect tab.is_visible(
+      "Nothing was saved, because a week now belongs to another placement for ann, bo. Look it over, and record it afresh."
+    )
+    expect tab.count(css("tbody input")) == 3 and tab.count(css("tbody input:checked")) == 0
+    expect tab.is_disabled("Record as planned")
   })
 }
 
