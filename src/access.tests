@@ -10,18 +10,18 @@ import ./endings
 import ./main { play }
 import ./people { id_of, invited, Position }
 import ./placements { Posting }
-import ./plans { staying }
 import ./programs { Outline }
 import ./restoring
 import ./school {
   apply_for, as_seen, details, electrician, employer, place, recording, rewriting, School, slot,
-  user_id, wireman, wireman_paying, wireman_posted, week,
+  staying, user_id, week, wireman, wireman_paying, wireman_posted,
 }
 import ./timesheets { Sheet, Slot }
 import ./inbox
 import ./logbook
 import ./progress
 import ./matches
+import ./plans
 
 // This fails if a user can see or change what's another's, or use what's only for coordinators. It
 // finds each export by itself.

@@ -6,11 +6,8 @@ import ./account { signed_in }
 import ./applications { Agreement }
 import ./inbox
 import ./main { play }
-import ./news { mail_to }
 import ./placements { Posting }
-import ./plans { Town, work }
-import ./restoring { canceling }
-import ./school { accepting, apply_for, place, week }
+import ./school { accepting, apply_for, canceling, mail_to, place, Town, week, work }
 import ../share/weeks
 
 const note = "A note to the employer"

@@ -1,4 +1,4 @@
-// Applying for several steps of a plan at once. plans.tests has the set-up.
+// Applying for several steps of a plan at once.
 import calls { Edit, ExportCall, Seen }
 import tasks
 import server/scenarios { Checkpoint, TestClient, checkpoint, kill, start, wait }
@@ -6,9 +6,11 @@ import ./applications { Request }
 import ./inbox
 import ./main { play }
 import ./placements
-import ./plans { outline, plan_of, Town, work }
 import ./progress
-import ./school { accepting, apply_for, place, user_id, week }
+import ./school {
+  accepting, application_count, apply_for, mail_counts, outline, place, plan_of, rewrite_hospital,
+  Town, user_id, week,
+}
 
 // A request for each step of their plan, as it is now.
 fn steps_of(apprentice: TestClient) -> List<Request> {
@@ -21,23 +23,6 @@ fn steps_of(apprentice: TestClient) -> List<Request> {
 
 fn applying(steps: [Request], note: Str = "") -> ExportCall<()> {
   Server.applications.apply_together(Seen.of(steps), note)
-}
-
-pub fn application_count(apprentice: TestClient) -> Int {
-  apprentice.send(Server.inbox.sent(none)).cards.size
-}
-
-// How many mails Volt, Ohm and Watt have been sent.
-pub fn mail_counts(since: Checkpoint) -> List<Int> {
-  wait(1m)
-  ["volt", "ohm", "watt"].map(name => Int(since.outgoing_calls("MAIL {name}@example.com").size))
-}
-
-pub fn rewrite_hospital(town: Town) {
-  posted = work("Hospital", "Watt", 1, 30, [10, 30, 0])
-  var edited = copy posted
-  edited.description.about = "Nights only"
-  _ = town.watt.send(Server.placements.update(town.hospital.id, Edit.of(posted, edited)))
 }
 
 test "if one posting has changed nothing is made, and otherwise each step is an application"

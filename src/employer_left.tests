@@ -4,13 +4,12 @@ import test_tabs { css }
 import server/scenarios { checkpoint, wait }
 import ./account { signed_in }
 import ./main { play }
-import ./news { mail_to }
 import ./people { Position }
-import ./plans { plan_of, Town }
-import ./restoring { after_weeks, ann_at_plant, canceling }
 import ./roles { Role }
-import ./school { apply_for, place, user_id, week }
-import ./timesheets { standing }
+import ./school {
+  after_weeks, ann_at_plant, apply_for, canceling, mail_to, place, plan_of, standing, Town, user_id,
+  week,
+}
 import ./placements
 
 const warning = "The employer has left"

@@ -2,8 +2,7 @@ import test_tabs { css }
 import server/scenarios { TestClient }
 import ./inbox
 import ./main { play }
-import ./school { details, employer, place, recording, user_id, week }
-import ./timesheets { ann_at_work, standing }
+import ./school { ann_at_work, details, employer, place, recording, standing, user_id, week }
 
 fn first_held(apprentice: TestClient) -> Seen<Agreement> {
   Seen.of(apprentice.send(Server.inbox.sent(none)).cards[0].agreement)

@@ -3,9 +3,9 @@ import server/scenarios { TestClient, kill, start, wait }
 import ./account { joined, signed_in }
 import ./main { play }
 import ./people { invited }
-import ./plans { Town }
-import ./school { apply_for, details, employer, place, recording, School, user_id }
-import ./timesheets { ann_at_work, standing }
+import ./school {
+  ann_at_work, apply_for, details, employer, place, recording, School, standing, Town, user_id,
+}
 
 test "a coordinator records the past weeks, and the apprentice's screens follow"
     with scenarios, test_tabs {

@@ -7,9 +7,7 @@ import server/scenarios {
 import ./applications { Agreement }
 import ./endings
 import ./main { play }
-import ./plans { Town }
-import ./restoring { ann_at_plant, canceling, restoring }
-import ./school { accepting, apply_for, week }
+import ./school { accepting, ann_at_plant, apply_for, canceling, restoring, Town, week }
 import ./inbox
 
 const canceled = "A placement was canceled"

@@ -14,7 +14,7 @@ import ./placements { Posting }
 import ./progress
 import ./restoring
 import ./rows { Status }
-import ./school { apply_for, as_seen, details, employer, School, user_id, week }
+import ./school { apply_for, as_seen, details, employer, place, School, slot, user_id, week }
 import ./timesheets { Sheet, Slot }
 
 type Apprentice = ann | bo

@@ -10,18 +10,10 @@ import ./account
 import ./endings
 import ./rows { Placement }
 import ./main { play }
-import ./school { apply_for, details, employer, place, School, user_id, week }
+import ./school { apply_for, details, employer, mail_to, place, School, user_id, week }
 import ./applications
 import ./people { Position }
 import ./roles { Role }
-
-// Returns the one mail that they've been sent, or "" if there's none.
-pub fn mail_to(name: Str, since: Checkpoint) -> Text {
-  wait(20s)
-  sent = since.outgoing_calls("MAIL {name}@example.com")
-  expect sent.size <= 1
-  if sent.is_empty() { "" } else { last_as_reply(sent).body }
-}
 
 // Stands in for a release that had no lines, and stopped before it had told the apprentice that her
 // one placement was canceled and restored.

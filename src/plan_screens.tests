@@ -1,14 +1,15 @@
-// The Plan screen. plans.tests has the set-up, and tries the server by itself.
+// The Plan screen. plans.tests tries the server by itself.
 import calls { Seen }
 import test_tabs { BrowserTab, css, open_blank_tab }
 import server/scenarios { checkpoint, wait }
 import ./account { joined, sign_in_by_form, signed_in }
 import ./applications
-import ./applying_together { application_count, mail_counts, rewrite_hospital }
 import ./inbox
 import ./main { play }
-import ./plans { school_and_ann, Town, work }
-import ./school { accepting, apply_for, employer, place, user_id }
+import ./school {
+  accepting, application_count, apply_for, employer, mail_counts, place, rewrite_hospital,
+  school_and_ann, Town, user_id, work,
+}
 import ./placements
 
 fn steps(tab: BrowserTab) -> List<Text> { tab.texts(css(".steps h2")) }

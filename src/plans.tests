@@ -2,79 +2,18 @@ import calls { Edit, ExportCall, Seen }
 import tasks
 import server/scenarios { TestClient, kill, start, wait }
 import ../share/hours { mix }
-import ../share/posting { Description }
-import ../share/program { Kind }
 import ../share/weeks { span }
 import ./account { joined, signed_in }
 import ./applications
 import ./main { play }
 import ./matches
 import ./placements { Details, Posting }
-import ./programs { Outline }
-import ./school { accepting, apply_for, details, employer, place, recording, School, user_id, week }
-
-// Ann's program requires 400 hours of wiring, 300 of conduit and 200 of motors.
-pub fn school_and_ann() -> (School, TestClient) {
-  coordinator = signed_in("admin")
-  trade = Outline {
-    name: "Electrician",
-    kinds: [
-      Kind { id: 1, name: "Wiring", required: 400 },
-      Kind { id: 2, name: "Conduit", required: 300 },
-      Kind { id: 3, name: "Motors", required: 200 },
-    ],
-  }
-
-  school = School { program_id: coordinator.send(Server.programs.add(trade)), coordinator }
-  (school, school.apprentice("ann"))
+import ./school {
+  accepting, apply_for, employer, outline, place, plan_of, recording, school_and_ann, staying, Town,
+  user_id, week, work,
 }
 
-pub fn work(title: Str, company: Str, first: Int, last: Int, weekly: [Int]) -> Details {
-  Details {
-    ..details(title, weekly, first: first, length: last - first + 1),
-    description: Description { title, company },
-  }
-}
-
-// Where most scenes about a plan begin.
-pub data Town {
-  school: School,
-  ann: TestClient,
-  volt: TestClient,
-  watt: TestClient,
-  ohm: TestClient,
-  houses: Posting,
-  hospital: Posting,
-  plant: Posting,
-}
-
-pub fn Town.new() -> Town {
-  (school, ann) = school_and_ann()
-  (volt, watt, ohm) = (employer("volt"), employer("watt"), employer("ohm"))
-  houses = school.post(volt, work("Houses", "Volt", 1, 100, [36, 0, 4]))
-  hospital = school.post(watt, work("Hospital", "Watt", 1, 30, [10, 30, 0]))
-  plant = school.post(ohm, work("Plant", "Ohm", 12, 15, [0, 0, 40]))
-  Town { school, ann, volt, watt, ohm, houses, hospital, plant }
-}
-
-pub fn plan_of(apprentice: TestClient) -> Plan { apprentice.send(Server.plans.of(none)) }
-
-// Each step's posting, weeks and useful hours.
-pub fn outline(shown: Plan) -> Text {
-  shown.proposals
-    .map(it => {
-      (first, last) = (it.step.terms.weeks.first - week(0), it.step.terms.weeks.last - week(0))
-      "{it.offer.description.title} {first}-{last} {hours.total(it.step.useful)}"
-    })
-    .join(", ")
-}
-
-// The call that changes a shortest stay from the one that everyone starts with.
-pub fn staying(length: Stay) -> ExportCall<Stay> {
-  Server.plans.set_shortest_stay(Edit.of(8, length))
-}
-
-pub const first_plan = "Houses 1-11 440, Plant 12-15 156, Hospital 16-25 304"
+const first_plan = "Houses 1-11 440, Plant 12-15 156, Hospital 16-25 304"
 
 test "the plan fits in scarce work, whatever order Matches has" with scenarios {
   play(() => {

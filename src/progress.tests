@@ -8,9 +8,9 @@ import ./main { play }
 import ./people { Position }
 import ./programs { Outline }
 import ./school {
-  accepting, apply_for, details, electrician, employer, place, School, user_id, wireman_posted,
+  accepting, ann_at_work, apply_for, details, electrician, employer, place, School, user_id,
+  wireman_posted,
 }
-import ./timesheets { ann_at_work }
 
 test "credited hours count up to each requirement, on every screen" with scenarios, test_tabs {
   play(() => {

@@ -7,11 +7,12 @@ import ./account { signed_in }
 import ./applications { Agreement }
 import ./main { play }
 import ./people { invited }
-import ./plans { Town }
-import ./restoring { after_weeks, ann_at_plant, canceling, restoring }
 import ./endings
-import ./school { place, recording, slot, user_id, week }
-import ./timesheets { Sheet, standing }
+import ./school {
+  after_weeks, ann_at_plant, canceling, place, recording, restoring, slot, standing, Town, user_id,
+  week,
+}
+import ./timesheets { Sheet }
 
 // It's week 13, and Ann and Bo had week 12 at Houses. Two placements of Ann's for that week were
 // canceled: one at Plant, and a `twin` at Houses.

@@ -1,4 +1,4 @@
-// The Restore button. restoring.tests has the set-up, and tries the server by itself.
+// The Restore button. restoring.tests tries the server by itself.
 import calls { Seen }
 import test_tabs { BrowserTab, css }
 import server/scenarios { TestClient, checkpoint, wait }
@@ -9,13 +9,13 @@ import ./inbox
 import ./logbook
 import ./main { play }
 import ./matches
-import ./news { mail_to }
 import ./people { invited }
 import ./placements
-import ./plans { Town }
-import ./restoring { after_weeks, ann_at_plant, canceling }
-import ./school { apply_for, place, slot, user_id, week }
-import ./timesheets { standing }
+import ./school {
+  after_weeks, ann_at_plant, apply_for, canceling, mail_to, place, slot, standing, Town, user_id,
+  week,
+}
+import ./timesheets
 
 fn badges(tab: BrowserTab) -> List<Text> { tab.texts(css(".application .badge")) }
 

@@ -6,37 +6,13 @@ import ./account { joined, signed_in }
 import ./endings
 import ./inbox
 import ./main { play }
-import ./news { mail_to }
 import ./people { invited, Position }
 import ./placements
-import ./plans { plan_of, Town, work }
 import ./programs { Outline }
 import ./progress
-import ./school { accepting, apply_for, as_seen, electrician, place, user_id, week }
-import ./timesheets { standing }
-
-// Ohm has accepted Ann for Plant in weeks 12 to 15, with a message each way.
-pub fn ann_at_plant() -> (Town, Agreement) {
-  (town, wanted) = (Town(), span(week(12), week(15)))
-  id = town.ann.send(
-    Server.applications.apply(town.plant.id, as_seen(town.plant), wanted, "I have my own tools.")
-  )
-
-  made = Agreement { id, weeks: wanted, status: :pending }
-  town.ohm.send(Server.applications.accept(Seen.of(made), "Come at seven."))
-  (town, Agreement { ..made, status: :accepted })
-}
-
-pub fn canceling(held: Agreement) -> ExportCall<()> { Server.endings.cancel(Seen.of(held)) }
-
-pub fn restoring(held: Agreement) -> ExportCall<()> {
-  Server.restoring.restore(Seen.of(Agreement { ..held, status: :canceled }))
-}
-
-// A session only lasts 30 days, so this gives Ann and the coordinator new ones.
-pub fn after_weeks(count: Int) -> (TestClient, TestClient) {
-  wait(168h * count)
-  (signed_in("ann"), signed_in("admin"))
+import ./school {
+  accepting, ann_at_plant, apply_for, canceling, electrician, mail_to, place, plan_of, restoring,
+  standing, Town, user_id, week, work,
 }
 
 // Returns why `sender` can't restore it, having checked that nothing changed and no mail went.

@@ -1,18 +1,26 @@
-// The school that most scenes are played in.
+// The set-up that scenes share. A helper that only one file needs stays in that file, and the
+// starter's helpers for accounts are in account.tests and people.tests.
 import calls { Edit, ExportCall, Seen }
-import server/scenarios { TestClient }
+import server/scenarios { Checkpoint, TestClient, last_as_reply, wait }
 import ../share/hours { mix }
+import ../share/planning { Stay }
 import ../share/posting { Description, Offer }
 import ../share/program { Kind }
 import ../share/weeks { span, Week }
 import ./account { signed_in }
 import ./applications { Agreement }
+import ./endings
+import ./inbox
 import ./logbook
 import ./people { invited }
 import ./placements { Details, Posting }
+import ./plans { Plan }
 import ./programs { Outline }
+import ./progress
+import ./restoring
 import ./timesheets { Sheet, Slot }
-import ./inbox
+
+// ## The school and its people
 
 pub fn electrician() -> Outline {
   Outline {
@@ -40,10 +48,20 @@ pub fn employer(name: Str) -> TestClient { invited(name, :employer).0 }
 
 pub fn user_id(person: TestClient) -> Text { person.send(Server.account.me()).id }
 
+// ## Weeks
+
 // A scene starts in week 0, on Monday, March 1, 2027.
 pub fn week(number: Int) -> Week { 2982 + number }
 
 expect "{weeks.monday(week(0))}" == "2027-03-01"
+
+// A session only lasts 30 days, so this gives Ann and the coordinator new ones.
+pub fn after_weeks(count: Int) -> (TestClient, TestClient) {
+  wait(168h * count)
+  (signed_in("ann"), signed_in("admin"))
+}
+
+// ## Postings
 
 // `weekly` has the hours of wiring, conduit and motors.
 pub fn details(title: Str, weekly: [Int], first: Int = 1, length: Int = 10) -> Details {
@@ -58,6 +76,120 @@ pub fn details(title: Str, weekly: [Int], first: Int = 1, length: Int = 10) -> D
 pub fn School.post(self, by_employer: TestClient, posted: Details) -> Posting {
   id = by_employer.send(Server.placements.post(@program_id, posted))
   by_employer.send(Server.placements.one(id))
+}
+
+// ## Applications
+
+pub fn as_seen(job: Posting) -> Seen<Offer> {
+  Seen.of(Offer { description: job.description, terms: job.terms })
+}
+
+pub fn apply_for(apprentice: TestClient, job: Posting, first: Int, last: Int) -> Agreement {
+  wanted = span(week(first), week(last))
+  id = apprentice.send(Server.applications.apply(job.id, as_seen(job), wanted, ""))
+  Agreement { id, weeks: wanted, status: :pending }
+}
+
+pub fn accepting(made: Agreement) -> ExportCall<()> {
+  Server.applications.accept(Seen.of(made), "")
+}
+
+// Has the apprentice apply, and the employer accept.
+pub fn place(
+  apprentice: TestClient,
+  boss: TestClient,
+  job: Posting,
+  first: Int,
+  last: Int,
+) -> Agreement {
+  made = apply_for(apprentice, job, first, last)
+  boss.send(accepting(made))
+  Agreement { ..made, status: :accepted }
+}
+
+pub fn canceling(held: Agreement) -> ExportCall<()> { Server.endings.cancel(Seen.of(held)) }
+
+pub fn restoring(held: Agreement) -> ExportCall<()> {
+  Server.restoring.restore(Seen.of(Agreement { ..held, status: :canceled }))
+}
+
+pub fn application_count(apprentice: TestClient) -> Int {
+  apprentice.send(Server.inbox.sent(none)).cards.size
+}
+
+// ## Hours
+
+pub fn School.credit(self, apprentice: TestClient, amounts: [Int]) {
+  saved = apprentice.send(Server.logbook.of(none)).credit
+  _ = @coordinator.send(
+    Server.logbook.set_credit(user_id(apprentice), Edit.of(saved, mix(amounts)))
+  )
+}
+
+// Their week, under whichever placement they now hold in it.
+pub fn slot(apprentice: TestClient, number: Int) -> Slot {
+  held = apprentice.send(Server.inbox.sent(none)).cards
+    .map(card => card.agreement)
+    .first_where(it => it.status is :accepted and it.weeks.has(week(number)))
+  Slot { apprentice_id: user_id(apprentice), week: week(number), application_id: held?.id else "" }
+}
+
+pub fn recording(apprentice: TestClient, number: Int, amounts: [Int]) -> ExportCall<()> {
+  Server.timesheets.record(slot(apprentice, number), Sheet { hours: mix(amounts) })
+}
+
+// The recorded and the booked hours of each kind.
+pub fn standing(apprentice: TestClient) -> Text {
+  apprentice.send(Server.progress.of(none)).tallies
+    .map(tally => "{tally.recorded}+{tally.booked}")
+    .join(" ")
+}
+
+// ## Plans
+
+pub fn plan_of(apprentice: TestClient) -> Plan { apprentice.send(Server.plans.of(none)) }
+
+// Each step's posting, weeks and useful hours.
+pub fn outline(shown: Plan) -> Text {
+  shown.proposals
+    .map(it => {
+      (first, last) = (it.step.terms.weeks.first - week(0), it.step.terms.weeks.last - week(0))
+      "{it.offer.description.title} {first}-{last} {hours.total(it.step.useful)}"
+    })
+    .join(", ")
+}
+
+// The call that changes a shortest stay from the one that everyone starts with.
+pub fn staying(length: Stay) -> ExportCall<Stay> {
+  Server.plans.set_shortest_stay(Edit.of(8, length))
+}
+
+// ## Mail
+
+// Returns the one mail that they've been sent, or "" if there's none.
+pub fn mail_to(name: Str, since: Checkpoint) -> Text {
+  wait(20s)
+  sent = since.outgoing_calls("MAIL {name}@example.com")
+  expect sent.size <= 1
+  if sent.is_empty() { "" } else { last_as_reply(sent).body }
+}
+
+// How many mails Volt, Ohm and Watt have been sent.
+pub fn mail_counts(since: Checkpoint) -> List<Int> {
+  wait(1m)
+  ["volt", "ohm", "watt"].map(name => Int(since.outgoing_calls("MAIL {name}@example.com").size))
+}
+
+// ## Where scenes begin
+
+// It's week 3, and Ann has weeks 1 to 4 with Volt, for 20 hours of conduit and 10 of motors in
+// each.
+pub fn ann_at_work() -> (School, TestClient, TestClient) {
+  (school, volt) = (School(), employer("volt"))
+  ann = school.apprentice("ann")
+  _ = place(ann, volt, school.post(volt, details("Plant", [0, 20, 10])), 1, 4)
+  wait(168h * 3)
+  (school, volt, ann)
 }
 
 pub fn wireman() -> Details {
@@ -93,48 +225,65 @@ pub fn wireman_paying(pay: Str) -> Details {
   edited
 }
 
-pub fn School.credit(self, apprentice: TestClient, amounts: [Int]) {
-  saved = apprentice.send(Server.logbook.of(none)).credit
-  _ = @coordinator.send(
-    Server.logbook.set_credit(user_id(apprentice), Edit.of(saved, mix(amounts)))
+// Ann's program requires 400 hours of wiring, 300 of conduit and 200 of motors.
+pub fn school_and_ann() -> (School, TestClient) {
+  coordinator = signed_in("admin")
+  trade = Outline {
+    name: "Electrician",
+    kinds: [
+      Kind { id: 1, name: "Wiring", required: 400 },
+      Kind { id: 2, name: "Conduit", required: 300 },
+      Kind { id: 3, name: "Motors", required: 200 },
+    ],
+  }
+
+  school = School { program_id: coordinator.send(Server.programs.add(trade)), coordinator }
+  (school, school.apprentice("ann"))
+}
+
+pub fn work(title: Str, company: Str, first: Int, last: Int, weekly: [Int]) -> Details {
+  Details {
+    ..details(title, weekly, first: first, length: last - first + 1),
+    description: Description { title, company },
+  }
+}
+
+// Where most scenes about a plan begin.
+pub data Town {
+  school: School,
+  ann: TestClient,
+  volt: TestClient,
+  watt: TestClient,
+  ohm: TestClient,
+  houses: Posting,
+  hospital: Posting,
+  plant: Posting,
+}
+
+pub fn Town.new() -> Town {
+  (school, ann) = school_and_ann()
+  (volt, watt, ohm) = (employer("volt"), employer("watt"), employer("ohm"))
+  houses = school.post(volt, work("Houses", "Volt", 1, 100, [36, 0, 4]))
+  hospital = school.post(watt, work("Hospital", "Watt", 1, 30, [10, 30, 0]))
+  plant = school.post(ohm, work("Plant", "Ohm", 12, 15, [0, 0, 40]))
+  Town { school, ann, volt, watt, ohm, houses, hospital, plant }
+}
+
+// Ohm has accepted Ann for Plant in weeks 12 to 15, with a message each way.
+pub fn ann_at_plant() -> (Town, Agreement) {
+  (town, wanted) = (Town(), span(week(12), week(15)))
+  id = town.ann.send(
+    Server.applications.apply(town.plant.id, as_seen(town.plant), wanted, "I have my own tools.")
   )
+
+  made = Agreement { id, weeks: wanted, status: :pending }
+  town.ohm.send(Server.applications.accept(Seen.of(made), "Come at seven."))
+  (town, Agreement { ..made, status: :accepted })
 }
 
-pub fn as_seen(job: Posting) -> Seen<Offer> {
-  Seen.of(Offer { description: job.description, terms: job.terms })
-}
-
-pub fn apply_for(apprentice: TestClient, job: Posting, first: Int, last: Int) -> Agreement {
-  wanted = span(week(first), week(last))
-  id = apprentice.send(Server.applications.apply(job.id, as_seen(job), wanted, ""))
-  Agreement { id, weeks: wanted, status: :pending }
-}
-
-pub fn accepting(made: Agreement) -> ExportCall<()> {
-  Server.applications.accept(Seen.of(made), "")
-}
-
-// Has the apprentice apply, and the employer accept.
-pub fn place(
-  apprentice: TestClient,
-  boss: TestClient,
-  job: Posting,
-  first: Int,
-  last: Int,
-) -> Agreement {
-  made = apply_for(apprentice, job, first, last)
-  boss.send(accepting(made))
-  Agreement { ..made, status: :accepted }
-}
-
-// Their week, under whichever placement they now hold in it.
-pub fn slot(apprentice: TestClient, number: Int) -> Slot {
-  held = apprentice.send(Server.inbox.sent(none)).cards
-    .map(card => card.agreement)
-    .first_where(it => it.status is :accepted and it.weeks.has(week(number)))
-  Slot { apprentice_id: user_id(apprentice), week: week(number), application_id: held?.id else "" }
-}
-
-pub fn recording(apprentice: TestClient, number: Int, amounts: [Int]) -> ExportCall<()> {
-  Server.timesheets.record(slot(apprentice, number), Sheet { hours: mix(amounts) })
+pub fn rewrite_hospital(town: Town) {
+  posted = work("Hospital", "Watt", 1, 30, [10, 30, 0])
+  var edited = copy posted
+  edited.description.about = "Nights only"
+  _ = town.watt.send(Server.placements.update(town.hospital.id, Edit.of(posted, edited)))
 }

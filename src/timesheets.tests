@@ -4,25 +4,7 @@ import ../share/hours { mix }
 import ./logbook
 import ./main { play }
 import ./people { invited }
-import ./progress
-import ./school { apply_for, details, employer, place, recording, School, slot }
-
-// It's week 3, and Ann has weeks 1 to 4 with Volt, for 20 hours of conduit and 10 of motors in
-// each.
-pub fn ann_at_work() -> (School, TestClient, TestClient) {
-  (school, volt) = (School(), employer("volt"))
-  ann = school.apprentice("ann")
-  _ = place(ann, volt, school.post(volt, details("Plant", [0, 20, 10])), 1, 4)
-  wait(168h * 3)
-  (school, volt, ann)
-}
-
-// The recorded and the booked hours of each kind.
-pub fn standing(apprentice: TestClient) -> Text {
-  apprentice.send(Server.progress.of(none)).tallies
-    .map(tally => "{tally.recorded}+{tally.booked}")
-    .join(" ")
-}
+import ./school { ann_at_work, recording, slot, standing }
 
 test "what was really worked takes the place of what was booked" with scenarios {
   play(() => {
