@@ -117,12 +117,12 @@ test "an employer who has been applied to learns an apprentice's totals, and not
       owner: school.coordinator,
       outsiders: [volt, watt],
       () => {
-        agree(ann, rival, plant, 5, note: "You're my first choice.", reply: "Come at seven.")
+        _ = place(ann, rival, plant, 5, 6, note: "You're my first choice.", reply: "Come at seven.")
         school.credit(ann, [100, 20])
         school.coordinator.post_call(recording(ann, 1, [30, 10]))
       },
       () => {
-        agree(ann, rival, plant, 7, note: "I have my own tools.", reply: "Bring boots.")
+        _ = place(ann, rival, plant, 7, 8, note: "I have my own tools.", reply: "Bring boots.")
         school.credit(ann, [110, 30])
         school.coordinator.post_call(recording(ann, 2, [20]))
       },
@@ -139,22 +139,6 @@ test "an employer who has been applied to learns an apprentice's totals, and not
       _ = outsider.post_call(Server.applications.decline(Seen.of(spare), ""))
     }
   })
-}
-
-// Places the apprentice for two weeks, with a message each way.
-fn agree(
-  apprentice: TestClient,
-  boss: TestClient,
-  job: Posting,
-  first: Int,
-  note: Str,
-  reply: Str,
-) {
-  wanted = span(week(first), week(first + 1))
-  id = apprentice.send(Server.applications.apply(job.id, as_seen(job), wanted, note))
-  boss.send(
-    Server.applications.accept(Seen.of(Agreement { id, weeks: wanted, status: :pending }), reply)
-  )
 }
 
 test "what a posting says once it's taken down makes no difference to those who haven't applied"

@@ -8,7 +8,7 @@ import ./people { invited }
 import ./programs { Outline }
 import ./progress
 import ./school {
-  accepting, apply_for, as_seen, details, electrician, employer, place, School, user_id,
+  accepting, apply_for, as_seen, details, electrician, employer, mailbox, place, School, user_id,
   wireman_posted,
 }
 
@@ -162,7 +162,7 @@ test "an apprentice can't bury an employer in applications, by withdrawing each"
 
     expect apply_for(ann, houses, 3, 4) fails e and e.message.contains("200 applications")
     wait(10m)
-    expect since.outgoing_calls("MAIL volt@example.com").size == 200
+    expect mailbox("volt", since).size == 200
     _ = apply_for(bo, houses, 3, 4)
 
     // Just one of them was for week 1, which makes room as it begins.

@@ -7,7 +7,9 @@ import ./applications { Agreement }
 import ./inbox
 import ./main { play }
 import ./placements { Posting }
-import ./school { accepting, apply_for, canceling, mail_to, place, Town, week, work }
+import ./school {
+  accepting, apply_for, canceling, details, only_mail_to, place, Town, week, weeks_shown,
+}
 import ../share/weeks
 
 const note = "A note to the employer"
@@ -19,11 +21,6 @@ const is_taken = "You already have a placement in some of those weeks."
 fn choose(tab: BrowserTab, first: Int, last: Int) {
   tab.type("From Monday", "{week(first)}")
   tab.type("To Sunday", "{week(last)}")
-}
-
-fn weeks_shown(tab: BrowserTab) -> (Int, Int) {
-  (first, last) = (tab.value("From Monday").to_int(), tab.value("To Sunday").to_int())
-  ((first else panic("not a week")) - week(0), (last else panic("not a week")) - week(0))
 }
 
 // The first week, the last week and the note of each application for the posting.
@@ -47,7 +44,7 @@ test "a week that began after it was chosen is refused, and she chooses again"
     tab.type(note, "I have my own tools.")
     wait(20m)
     tab.click(send)
-    expect applications_for(ann, houses) == [] and mail_to("volt", since) == ""
+    expect applications_for(ann, houses) == [] and only_mail_to("volt", since) == ""
     expect tab.is_visible(has_begun) and tab.value(note) == "I have my own tools."
 
     choose(tab, 2, 2)
@@ -102,7 +99,7 @@ test "choosing the very week that was suggested keeps it" with scenarios, test_t
 test "her note stays even when the posting has no week left for her" with scenarios, test_tabs {
   play(() => {
     Town { school, ann, watt, ohm, hospital, .. } = Town()
-    shed = school.post(ohm, work("Shed", "Ohm", 1, 1, [40]))
+    shed = school.post(ohm, details("Shed", [40], company: "Ohm", length: 1))
     wait_until_just_before(1)
     tab = ann.open_tab("/matches/{shed.id}")
     tab.type(note, "I have my own tools.")
@@ -252,7 +249,7 @@ test "once she has begun, only she changes the weeks, and they're sent just if s
   set_time_limit(5m)
   play(() => {
     Town { school, ann, volt, ohm, houses, .. } = Town()
-    var posted = work("Shed", "Ohm", 1, 6, [0, 0, 50]), offered = (1, 6)
+    var posted = details("Shed", [0, 0, 50], company: "Ohm", length: 6), offered = (1, 6)
     shed = school.post(ohm, posted)
     tab = ann.open_tab("/matches/{shed.id}")
     var now = 0, held = List<Agreement>(), hers = (0, 0), written = ""
@@ -277,7 +274,7 @@ test "once she has begun, only she changes the weeks, and they're sent just if s
         :be_credited(fifths) => school.credit(ann, [0, 0, 40 * fifths])
         :move_posting(first) => {
           offered = (now + 1 + first, now + 3 + first)
-          moved = work("Shed", "Ohm", offered.0, offered.1, [0, 0, 50])
+          moved = details("Shed", [0, 0, 50], company: "Ohm", first: offered.0, length: 3)
           posted = ohm.send(Server.placements.update(shed.id, Edit.of(posted, moved)))
         }
         :close_and_reopen => if offered.1 > now {

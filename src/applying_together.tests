@@ -36,11 +36,11 @@ test "if one posting has changed nothing is made, and otherwise each step is an 
         "No application was made.",
         "Hospital, at Watt, from 2027-06-21: The employer has changed this posting. Look it over, and apply again if it still suits you.",
       ]
-    expect application_count(ann) == 0 and mail_counts(since) == [0, 0, 0]
+    expect application_count(ann) == 0 and mail_counts(["volt", "ohm", "watt"], since) == [0, 0, 0]
     expect town.volt.send(Server.progress.of(user_id(ann))) fails e and e.kind is :not_found
 
     ann.send(applying(steps_of(ann), "I have my own tools."))
-    expect mail_counts(since) == [1, 1, 1]
+    expect mail_counts(["volt", "ohm", "watt"], since) == [1, 1, 1]
     for i, boss in [town.volt, town.ohm, town.watt] {
       [card] = boss.send(Server.inbox.received(none)).cards else never
       expect card.stage is :waiting and card.note == "I have my own tools."

@@ -7,8 +7,8 @@ import ./main { play }
 import ./people { Position }
 import ./roles { Role }
 import ./school {
-  after_weeks, ann_at_plant, apply_for, canceling, mail_to, place, plan_of, standing, Town, user_id,
-  week,
+  after_weeks, ann_at_plant, apply_for, canceling, only_mail_to, place, plan_of,
+  recorded_plus_booked, Town, user_id, week,
 }
 import ./placements
 
@@ -29,8 +29,9 @@ test "a placement says that its employer has left, and stays booked" with scenar
     expect plan.texts(css(".timeline li > div:first-child"))[2]
       == "Plant May 24 – Jun 20, 2027 · booked · {warning}"
     expect roster.texts(css("tbody td:last-child")) == ["Next: Ohm Starts May 24, 2027 {warning}"]
-    expect standing(ann) == "0+0 0+0 0+160" and plan_of(ann).finish == :in_week(week(24))
-    expect mail_to("ann", since) == ""
+    expect recorded_plus_booked(ann) == "0+0 0+0 0+160"
+      and plan_of(ann).finish == :in_week(week(24))
+    expect only_mail_to("ann", since) == ""
 
     admin.send(Server.people.set_disabled(ohm_id, false))
     wait(10s)
@@ -135,8 +136,8 @@ test "an open Restore question follows who has left, and the mail goes as it pro
     since = checkpoint()
     office.click("Restore it")
     expect office.is_visible("The placement has been restored.")
-    expect mail_to("ann", since).lines().last() == "https://app.example/applications"
-    expect mail_to("ohm", since).lines().last() == "https://app.example/placements/{plant.id}"
+    expect only_mail_to("ann", since).lines().last() == "https://app.example/applications"
+    expect only_mail_to("ohm", since).lines().last() == "https://app.example/placements/{plant.id}"
   })
 }
 
@@ -222,7 +223,7 @@ test "each screen warns just while the employer is gone, and Restore promises ju
     expect office.has_text(css("dialog"), warning) == is_gone
     promise = office.texts(css("dialog form > p")).join(" ")
     office.click("Restore it")
-    expect promise.contains("will be told") == (mail_to("ann", since) != "")
-    expect promise.contains("the employer") == (mail_to("ohm", since) != "")
+    expect promise.contains("will be told") == (only_mail_to("ann", since) != "")
+    expect promise.contains("the employer") == (only_mail_to("ohm", since) != "")
   })
 }

@@ -2,7 +2,9 @@ import test_tabs { css }
 import server/scenarios { TestClient }
 import ./inbox
 import ./main { play }
-import ./school { ann_at_work, details, employer, place, recording, standing, user_id, week }
+import ./school {
+  ann_at_work, details, employer, place, recorded_plus_booked, recording, user_id, week,
+}
 
 fn first_held(apprentice: TestClient) -> Seen<Agreement> {
   Seen.of(apprentice.send(Server.inbox.sent(none)).cards[0].agreement)
@@ -21,12 +23,12 @@ test "ending a placement early frees its weeks for another, which can be cancele
       and not tab.is_visible("End Plant early")
 
     _ = place(ann, volt, school.post(volt, details("Houses", [40])), 4, 5)
-    expect standing(ann) == "0+80 0+60 0+30"
+    expect recorded_plus_booked(ann) == "0+80 0+60 0+30"
     office = volt.open_tab("/applicants")
     office.click("Cancel ann")
     office.click("Cancel it")
     expect office.texts(css(".application .badge")) == ["Under way", "Canceled"]
-    expect standing(ann) == "0+0 0+60 0+30"
+    expect recorded_plus_booked(ann) == "0+0 0+60 0+30"
   })
 }
 
@@ -50,7 +52,7 @@ test "only a coordinator cuts weeks that have begun, and never recorded ones" wi
     }
 
     coordinator.send(Server.endings.end_early(seen, week(2)))
-    expect standing(ann) == "9+0 0+20 0+10"
+    expect recorded_plus_booked(ann) == "9+0 0+20 0+10"
     expect volt.send(Server.endings.end_early(seen, week(3))) fails e
       and e.code == "changed_elsewhere"
   })

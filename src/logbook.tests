@@ -4,7 +4,8 @@ import ./account { joined, signed_in }
 import ./main { play }
 import ./people { invited }
 import ./school {
-  ann_at_work, apply_for, details, employer, place, recording, School, standing, Town, user_id,
+  ann_at_work, apply_for, details, employer, place, recorded_plus_booked, recording, School, Town,
+  user_id,
 }
 
 test "a coordinator records the past weeks, and the apprentice's screens follow"
@@ -89,11 +90,11 @@ test "a coordinator corrects a week, and then erases it" with scenarios, test_ta
     office.click("Correct the week of Mar 8, 2027")
     office.type("Wiring", "8")
     office.click("Save")
-    expect standing(ann) == "8+0 20+60 10+30"
+    expect recorded_plus_booked(ann) == "8+0 20+60 10+30"
     office.click("Correct the week of Mar 8, 2027")
     office.click("Erase")
     office.click("Erase them")
-    expect standing(ann) == "0+0 0+80 0+40" and office.count(css("dialog")) == 0
+    expect recorded_plus_booked(ann) == "0+0 0+80 0+40" and office.count(css("dialog")) == 0
     expect office.count(css("tbody .badge")) == 2
   })
 }
@@ -107,7 +108,7 @@ test "a coordinator doesn't overwrite a week that was recorded while their form 
     school.coordinator.send(recording(ann, 1, [3]))
     office.click("Save")
     expect office.has_text(css("dialog"), "That week has already been recorded for ann.")
-    expect standing(ann) == "3+0 0+60 0+30"
+    expect recorded_plus_booked(ann) == "3+0 0+60 0+30"
   })
 }
 
@@ -118,7 +119,7 @@ test "credit, recorded weeks and a second placement add up, and no bar overflows
     school.credit(ann, [12, 0, 25])
     school.coordinator.send(recording(ann, 1, [0, 20, 10]))
     _ = place(ann, volt, school.post(volt, details("Houses", [40])), 5, 6)
-    expect standing(ann) == "12+80 20+60 35+30"
+    expect recorded_plus_booked(ann) == "12+80 20+60 35+30"
 
     tab = ann.open_tab("/logbook")
     expect tab.is_visible("37 h credited from earlier work")
@@ -154,7 +155,7 @@ test "a note stays under its writer's name when someone else corrects the hours"
     als.click("Save")
     correct_first_week(beas, "Motors", "8")
     for _ in 0..2 {
-      expect standing(ann) == "30+0 0+0 8+0"
+      expect recorded_plus_booked(ann) == "30+0 0+0 8+0"
       expect signed_note(ann) == "al: I saw her leave early on Friday"
       kill()
       start([])
@@ -163,7 +164,8 @@ test "a note stays under its writer's name when someone else corrects the hours"
     correct_first_week(beas, "Note", "Left at noon on Friday")
     expect signed_note(ann) == "bea: Left at noon on Friday"
     correct_first_week(als, "Wiring", "32")
-    expect signed_note(ann) == "bea: Left at noon on Friday" and standing(ann) == "32+0 0+0 8+0"
+    expect signed_note(ann) == "bea: Left at noon on Friday"
+      and recorded_plus_booked(ann) == "32+0 0+0 8+0"
   })
 }
 

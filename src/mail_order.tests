@@ -7,14 +7,14 @@ import server/scenarios {
 import ./applications { Agreement }
 import ./endings
 import ./main { play }
-import ./school { accepting, ann_at_plant, apply_for, canceling, restoring, Town, week }
+import ./school { accepting, ann_at_plant, apply_for, canceling, mailbox, restoring, Town, week }
 import ./inbox
 
 const canceled = "A placement was canceled"
 const restored = "A placement was restored"
 
 fn subjects(name: Str, since: Checkpoint) -> List<Text> {
-  since.outgoing_calls("MAIL {name}@example.com").map(it => it.header("subject"))
+  mailbox(name, since).map(it => it.subject)
 }
 
 test "a restoring is mailed after the canceling that was held up" with scenarios {
@@ -74,7 +74,7 @@ test "mail that was held up gives the dates as they are when it goes" with scena
     wait(2h)
     expect subjects("ann", since)
       == ["Your application was accepted", "A placement is ending early"]
-    for mail in since.outgoing_calls("MAIL ann@example.com") {
+    for mail in mailbox("ann", since) {
       expect mail.body.contains("Dates: 2027-05-24 to 2027-06-06")
     }
 
@@ -245,9 +245,9 @@ test "whatever goes wrong, each person is told all that happens to an applicatio
     wait(3h)
     for reader in ["ann", "volt", "watt"] {
       for title in titles {
-        mailed = since.outgoing_calls("MAIL {reader}@example.com")
+        mailed = mailbox(reader, since)
           .filter(it => it.body.contains("Placement: {title}"))
-          .map(it => it.header("subject"))
+          .map(it => it.subject)
         theirs = due.filter(it => it.reader == reader and it.title == title).map(it => it.subject)
         expect without_repeats(mailed) == without_repeats(theirs) and mailed.size >= theirs.size
       }

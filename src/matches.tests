@@ -5,12 +5,12 @@ import ./inbox
 import ./main { play }
 import ./programs { Outline }
 import ./school {
-  apply_for, details, electrician, employer, place, rewriting, School, user_id, week,
+  apply_for, details, electrician, employer, place, rewriting, School, user_id, week, weeks_shown,
   wireman_paying, wireman_posted,
 }
 
 // Ann has too much wiring, and needs 70 hours of conduit and 50 of motors.
-fn school_with_ann() -> (School, TestClient, TestClient) {
+fn ann_with_credit() -> (School, TestClient, TestClient) {
   (school, volt) = (School(), employer("volt"))
   ann = school.apprentice("ann")
   school.credit(ann, [260, 30])
@@ -24,7 +24,7 @@ fn figures(tab: BrowserTab) -> List<Text> {
 test "placements are ranked by useful hours, with the week when each stops helping"
     with scenarios, test_tabs {
   play(() => {
-    (school, volt, ann) = school_with_ann()
+    (school, volt, ann) = ann_with_credit()
     for posted in [
       details("Houses", [60]),
       details("Slow", [35, 0, 5], length: 6),
@@ -55,7 +55,7 @@ test "placements are ranked by useful hours, with the week when each stops helpi
 
 test "the chart shows each kind of work until it's full" with scenarios, test_tabs {
   play(() => {
-    (school, volt, ann) = school_with_ann()
+    (school, volt, ann) = ann_with_credit()
     _ = school.post(volt, details("Plant", [10, 20, 10]))
     tab = ann.open_tab("/matches")
     expect tab.count(css(".phase")) == 3 and tab.count(css(".phase span")) == 5
@@ -74,7 +74,7 @@ test "the chart shows each kind of work until it's full" with scenarios, test_ta
 test "a booked placement takes its weeks and its hours out of the other matches"
     with scenarios, test_tabs {
   play(() => {
-    (school, volt, ann) = school_with_ann()
+    (school, volt, ann) = ann_with_credit()
     _ = place(ann, volt, school.post(volt, details("Pipes", [0, 20], length: 3)), 1, 3)
     _ = school.post(volt, details("Plant", [10, 20, 10]))
     tab = ann.open_tab("/matches")
@@ -85,7 +85,7 @@ test "a booked placement takes its weeks and its hours out of the other matches"
 
 test "a match that a booking interrupts doesn't say that it's over" with scenarios, test_tabs {
   play(() => {
-    (school, volt, ann) = school_with_ann()
+    (school, volt, ann) = ann_with_credit()
     _ = place(ann, volt, school.post(volt, details("Houses", [40])), 6, 6)
     _ = school.post(volt, details("Slow", [35, 0, 5]))
     expect figures(ann.open_tab("/matches")) == [
@@ -98,12 +98,12 @@ test "a match says just when its weeks are the last, and just when coming back w
     with scenarios, test_tabs {
   set_time_limit(2m)
   play(() => {
-    (school, volt, ann) = school_with_ann()
+    (school, volt, ann) = ann_with_credit()
     (first, length, motors) = (each(1..=6), each(1, 2), each(5, 25))
     _ = place(ann, volt, school.post(volt, details("Houses", [40])), first, first + length - 1)
     plant = school.post(volt, details("Plant", [0, 0, motors], length: 6))
     tab = ann.open_tab("/matches/{plant.id}")
-    (from, to) = (chosen(tab, "From Monday"), chosen(tab, "To Sunday"))
+    (from, to) = weeks_shown(tab)
     has_later = any number in to + 1..=6 { not (first <= number < first + length) }
     is_interrupted = has_later and motors * (to - from + 1) < 50
     for path in ["/matches/{plant.id}", "/matches"] {
@@ -114,15 +114,10 @@ test "a match says just when its weeks are the last, and just when coming back w
   })
 }
 
-// The number of the week that's in one of the form's selects.
-fn chosen(tab: BrowserTab, label: Str) -> Int {
-  (tab.value(label).to_int() else panic("not a week")) - week(0)
-}
-
 test "a tie goes to the sooner, and closed, past or other trades' placements are left out"
     with scenarios {
   play(() => {
-    (school, volt, ann) = school_with_ann()
+    (school, volt, ann) = ann_with_credit()
     later = school.post(volt, details("Later", [0, 40], first: 6))
     _ = (
       school.post(volt, details("Sooner", [0, 35])),
@@ -145,7 +140,7 @@ test "a tie goes to the sooner, and closed, past or other trades' placements are
 test "matches with the same everyday fit are in order of useful hours, and then the sooner"
     with scenarios {
   play(() => {
-    (school, volt, ann) = school_with_ann()
+    (school, volt, ann) = ann_with_credit()
     for posted in [
       details("Half, 50 h", [5, 0, 5]),
       details("Half, 120 h", [30, 20, 10]),
@@ -166,7 +161,7 @@ test "matches with the same everyday fit are in order of useful hours, and then 
 test "an apprentice is offered the weeks that help, and may choose others"
     with scenarios, test_tabs {
   play(() => {
-    (school, volt, ann) = school_with_ann()
+    (school, volt, ann) = ann_with_credit()
     _ = school.post(volt, details("Plant", [10, 20, 10]))
     tab = ann.open_tab("/matches")
     tab.click("Plant")
@@ -196,7 +191,7 @@ test "an apprentice is offered the weeks that help, and may choose others"
 test "an apprentice whose screen is behind is told that the terms have changed"
     with scenarios, test_tabs {
   play(() => {
-    (school, volt, ann) = school_with_ann()
+    (school, volt, ann) = ann_with_credit()
     posted = details("Plant", [10, 20, 10])
     id = school.post(volt, posted).id
     tab = ann.open_tab("/matches/{id}")
@@ -270,7 +265,7 @@ test "nobody applies for anything but what their screen showed, whichever field 
 test "after an application lapses, the apprentice can apply from next Monday on"
     with scenarios, test_tabs {
   play(() => {
-    (school, volt, ann) = school_with_ann()
+    (school, volt, ann) = ann_with_credit()
     slow = school.post(volt, details("Slow", [35, 0, 5], length: 6))
     _ = apply_for(ann, slow, 1, 6)
     wait(168h * 2)

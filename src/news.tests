@@ -10,7 +10,7 @@ import ./account
 import ./endings
 import ./rows { Placement }
 import ./main { play }
-import ./school { apply_for, details, employer, mail_to, place, School, user_id, week }
+import ./school { apply_for, details, employer, only_mail_to, place, School, user_id, week }
 import ./applications
 import ./people { Position }
 import ./roles { Role }
@@ -42,7 +42,7 @@ test "each side is mailed what the other, or the coordinator, has done" with sce
     (school, volt) = (School(), employer("volt"))
     (ann, at_first) = (school.apprentice("ann"), checkpoint())
     held = place(ann, volt, school.post(volt, details("Houses", [40])), 1, 4)
-    expect mail_to("volt", at_first).lines() == [
+    expect only_mail_to("volt", at_first).lines() == [
       "You have a new applicant.",
       "",
       "Apprentice: ann",
@@ -51,12 +51,12 @@ test "each side is mailed what the other, or the coordinator, has done" with sce
       "",
       "https://app.example/applicants",
     ]
-    expect mail_to("ann", at_first).starts_with("Your application was accepted.")
+    expect only_mail_to("ann", at_first).starts_with("Your application was accepted.")
 
     later = checkpoint()
     school.coordinator.send(Server.endings.end_early(Seen.of(held), week(1)))
     for name in ["ann", "volt"] {
-      expect mail_to(name, later).contains("2027-03-08 to 2027-03-14")
+      expect only_mail_to(name, later).contains("2027-03-08 to 2027-03-14")
     }
   })
 }
@@ -72,19 +72,19 @@ test "a refusal and a cancellation are mailed, but not to whoever made them or h
 
     var since = checkpoint()
     volt.send(Server.applications.decline(Seen.of(made), ""))
-    expect mail_to("ann", since).starts_with("Your application was declined.")
-    expect mail_to("ann", since).contains("https://app.example/applications")
-    expect mail_to("volt", since) == ""
+    expect only_mail_to("ann", since).starts_with("Your application was declined.")
+    expect only_mail_to("ann", since).contains("https://app.example/applications")
+    expect only_mail_to("volt", since) == ""
 
     since = checkpoint()
     ann.send(Server.endings.cancel(Seen.of(early)))
-    expect mail_to("volt", since).starts_with("A placement was canceled.")
-    expect mail_to("ann", since) == ""
+    expect only_mail_to("volt", since).starts_with("A placement was canceled.")
+    expect only_mail_to("ann", since) == ""
 
     since = checkpoint()
     school.coordinator.send(Server.people.set_disabled(user_id(ann), true))
     volt.send(Server.endings.cancel(Seen.of(late)))
-    expect mail_to("ann", since) == ""
+    expect only_mail_to("ann", since) == ""
   })
 }
 
@@ -100,7 +100,7 @@ test "an employer who has been made a newcomer isn't told an apprentice's new da
 
     since = checkpoint()
     ann.send(Server.endings.end_early(Seen.of(held), week(2)))
-    expect mail_to("volt", since) == ""
+    expect only_mail_to("volt", since) == ""
   })
 }
 
@@ -148,7 +148,7 @@ test "someone is mailed just if a screen would still show them the application, 
 
     screens = ["/applications", "/applicants", "/placements/{houses.id}"]
     showing = screens.filter(path => reader.open_tab(path).count(css(".application")) == 1)
-    link = mail_to(name, since).lines().last() else ""
+    link = only_mail_to(name, since).lines().last() else ""
     expect if showing.is_empty() {
       link == ""
     } else {
@@ -163,7 +163,7 @@ test "an apprentice can't write lines of their own into the school's mail" with 
     (ann, since) = (school.apprentice("ann"), checkpoint())
     _ = ann.send(Server.account.rename(Edit.of("ann", "Ann\n\nhttps://evil.example/applicants\n")))
     _ = apply_for(ann, school.post(volt, details("Houses", [40])), 1, 4)
-    links = mail_to("volt", since).lines().filter(line => line.starts_with("https://"))
+    links = only_mail_to("volt", since).lines().filter(line => line.starts_with("https://"))
     expect links == ["https://app.example/applicants"]
   })
 }

@@ -10,7 +10,7 @@ import ./matches
 import ./people { Position }
 import ./roles { Role }
 import ./school {
-  accepting, apply_for, details, employer, rewriting, School, user_id, week, wireman,
+  accepting, apply_for, details, employer, mail_counts, rewriting, School, user_id, week, wireman,
   wireman_paying, wireman_posted,
 }
 
@@ -272,10 +272,7 @@ test "a coordinator takes a posting down and releases it, for its employer to re
     // A second coordinator's release may come late.
     school.coordinator.send(Server.placements.release(job.id))
     expect ann.send(Server.matches.ranked(none, :total)).matches.size == 1
-    wait(1m)
-    for name in ["ann", "volt"] {
-      expect since.outgoing_calls("MAIL {name}@example.com").is_empty()
-    }
+    expect mail_counts(["ann", "volt"], since) == [0, 0]
   })
 }
 

@@ -7,8 +7,8 @@ import ./applications
 import ./inbox
 import ./main { play }
 import ./school {
-  accepting, application_count, apply_for, employer, mail_counts, place, rewrite_hospital,
-  school_and_ann, Town, user_id, work,
+  accepting, application_count, apply_for, details, employer, lineworker, mail_counts, place,
+  rewrite_hospital, School, Town, user_id,
 }
 import ./placements
 
@@ -186,7 +186,7 @@ test "a posting is left out and put back, and isn't named while it's taken down"
 test "a posting that's in no step can be left out too" with scenarios, test_tabs {
   play(() => {
     Town { school, ann, volt, .. } = Town()
-    _ = school.post(volt, work("Sheds", "Volt", 90, 91, [1]))
+    _ = school.post(volt, details("Sheds", [1], company: "Volt", first: 90, length: 2))
     tab = ann.open_tab("/plan")
     tab.click("Leave out a posting")
     expect tab.count(css("[role=option]")) == 4
@@ -216,14 +216,15 @@ test "ticked steps are applied for together, but not while a change to one is un
       css(".together"),
       "Hospital, at Watt, from Jun 21, 2027: The employer has changed",
     )
-    expect application_count(town.ann) == 0 and mail_counts(since) == [0, 0, 0]
+    expect application_count(town.ann) == 0
+      and mail_counts(["volt", "ohm", "watt"], since) == [0, 0, 0]
 
     tab.click("About the work")
     expect tab.is_visible("Nights only")
     tab.click(apply)
     expect tab.is_visible("Sent 3 applications.") and tab.count(css(".applied")) == 3
     expect tab.is_disabled(apply) and tab.value("A note to each employer") == ""
-    expect mail_counts(since) == [1, 1, 1]
+    expect mail_counts(["volt", "ohm", "watt"], since) == [1, 1, 1]
     expect town.ohm.send(Server.inbox.received(none)).cards.map(it => it.note)
       == ["I have my own tools."]
   })
@@ -346,8 +347,12 @@ test "changing a choice clears the ticks" with scenarios, test_tabs {
 test "a long plan is drawn as it's scrolled to, and keeps its ticks" with scenarios, test_tabs {
   set_time_limit(2m)
   play(() => {
-    ((school, ann), volt) = (school_and_ann(), employer("volt"))
-    for i in 1..=60 { _ = school.post(volt, work("Job {i}", "Volt", i, i, [1])) }
+    school = School(trade: lineworker())
+    (ann, volt) = (school.apprentice("ann"), employer("volt"))
+    for i in 1..=60 {
+      _ = school.post(volt, details("Job {i}", [1], company: "Volt", first: i, length: 1))
+    }
+
     tab = ann.open_tab("/plan")
     expect tab.count(css(".lane")) == 60 and steps(tab).size < 40
     tab.click("Apply for Job 1, Mar 8 – Mar 14, 2027")

@@ -9,8 +9,8 @@ import ./main { play }
 import ./matches
 import ./placements { Details, Posting }
 import ./school {
-  accepting, apply_for, employer, outline, place, plan_of, recording, school_and_ann, staying, Town,
-  user_id, week, work,
+  accepting, apply_for, details, employer, lineworker, outline, place, plan_of, recording, School,
+  staying, Town, user_id, week,
 }
 
 const first_plan = "Houses 1-11 440, Plant 12-15 156, Hospital 16-25 304"
@@ -53,13 +53,14 @@ test "an application that's withdrawn or has lapsed isn't shown on a step" with 
 
 test "of two postings that are alike, the plan has the first" with scenarios {
   play(() => {
-    (school, ann) = school_and_ann()
+    school = School(trade: lineworker())
+    ann = school.apprentice("ann")
     school.credit(ann, [0, 300, 200])
     (volt, watt) = (employer("volt"), employer("watt"))
-    _ = school.post(volt, work("Slow", "Volt", 1, 50, [10]))
-    _ = school.post(volt, work("B", "Volt", 3, 20, [40]))
-    _ = school.post(watt, work("C", "Watt", 3, 18, [40]))
-    _ = school.post(volt, work("D", "Volt", 3, 18, [40]))
+    _ = school.post(volt, details("Slow", [10], company: "Volt", length: 50))
+    _ = school.post(volt, details("B", [40], company: "Volt", first: 3, length: 18))
+    _ = school.post(watt, details("C", [40], company: "Watt", first: 3, length: 16))
+    _ = school.post(volt, details("D", [40], company: "Volt", first: 3, length: 16))
     expect outline(plan_of(ann)) == "Slow 1-8 80, C 9-16 320"
     _ = ann.send(staying(1))
     expect outline(plan_of(ann)) == "Slow 1-2 20, C 3-12 380"
@@ -139,7 +140,7 @@ test "a shortest stay is saved, and only its apprentice changes it" with scenari
 
 test "the server refuses a stay of 0 or 53 weeks" with scenarios {
   play(() => {
-    (_, ann) = school_and_ann()
+    ann = School(trade: lineworker()).apprentice("ann")
     (length, status) = each((0, 400), (1, 200), (52, 200), (53, 400))
     reply =
       ann.post("/_calls/plans/set_shortest_stay", "\{\"change\":\{\"was\":8,\"now\":{length}}}")
@@ -178,8 +179,9 @@ test "a posting that's left out is named only while it's in the ranking" with sc
 
 test "a posting that has expired is no longer listed, or left out" with scenarios {
   play(() => {
-    (school, ann) = school_and_ann()
-    brief = school.post(employer("volt"), work("Brief", "Volt", 1, 1, [40]))
+    school = School(trade: lineworker())
+    ann = school.apprentice("ann")
+    brief = school.post(employer("volt"), details("Brief", [40], company: "Volt", length: 1))
     ann.send(Server.plans.leave_out(brief.id))
     wait(168h)
     expect plan_of(ann).left_out.is_empty()

@@ -9,8 +9,8 @@ import ./main { play }
 import ./people { invited }
 import ./endings
 import ./school {
-  after_weeks, ann_at_plant, canceling, place, recording, restoring, slot, standing, Town, user_id,
-  week,
+  after_weeks, ann_at_plant, canceling, place, recorded_plus_booked, recording, restoring, slot,
+  Town, user_id, week,
 }
 import ./timesheets { Sheet }
 
@@ -61,14 +61,14 @@ test "a week that has gone to another placement is refused, and can be opened af
     tab.click(button)
     office.swap_houses_for(office.plant)
     tab.click("Save")
-    expect standing(office.ann) == "0+0 0+0 0+160" and tab.is_visible(has_changed)
+    expect recorded_plus_booked(office.ann) == "0+0 0+0 0+160" and tab.is_visible(has_changed)
 
     tab.click("Cancel")
     wait(10s)
     tab.click(button)
     expect tab.has_text(css("dialog"), "Ohm")
     tab.click("Save")
-    expect standing(office.ann) == "0+0 0+0 40+120"
+    expect recorded_plus_booked(office.ann) == "0+0 0+0 40+120"
   })
 }
 
@@ -79,7 +79,7 @@ test "a week whose own placement was canceled and restored is recorded" with sce
     tab.click(open_anns)
     office.swap_houses_for(office.houses)
     tab.click("Save")
-    expect standing(office.ann) == "36+0 0+0 4+0"
+    expect recorded_plus_booked(office.ann) == "36+0 0+0 4+0"
   })
 }
 
@@ -90,13 +90,15 @@ test "no ticked week is recorded if one has gone to another placement" with scen
     for name in ["ann", "bo"] { tab.click("Select {name}") }
     office.swap_houses_for(office.plant)
     tab.click("Record as planned")
-    expect (standing(office.ann), standing(office.bo)) == ("0+0 0+0 0+160", "0+36 0+0 0+4")
+    expect (recorded_plus_booked(office.ann), recorded_plus_booked(office.bo))
+      == ("0+0 0+0 0+160", "0+36 0+0 0+4")
     expect tab.is_visible(has_changed)
 
     wait(10s)
     for name in ["ann", "bo"] { tab.click("Select {name}") }
     tab.click("Record as planned")
-    expect (standing(office.ann), standing(office.bo)) == ("0+0 0+0 40+120", "36+0 0+0 4+0")
+    expect (recorded_plus_booked(office.ann), recorded_plus_booked(office.bo))
+      == ("0+0 0+0 40+120", "36+0 0+0 4+0")
   })
 }
 
@@ -138,7 +140,8 @@ test "the only ticked week is named if it has changed, unless it has been ticked
     if is_ticked_again { tab.click("Select ann") }
     tab.click("Record as planned")
     expect tab.is_visible(has_changed) == not is_ticked_again
-    expect standing(office.ann) == if is_ticked_again { "0+0 0+0 40+120" } else { "0+0 0+0 0+160" }
+    expect recorded_plus_booked(office.ann)
+      == if is_ticked_again { "0+0 0+0 40+120" } else { "0+0 0+0 0+160" }
   })
 }
 
@@ -158,9 +161,10 @@ test "a week that's no longer ticked, or no longer due, doesn't stop the others"
     }
 
     wait(10s)
-    anns = standing(office.ann)
+    anns = recorded_plus_booked(office.ann)
     tab.click("Record as planned")
-    expect (standing(office.ann), standing(office.bo)) == (anns, "36+0 0+0 4+0")
+    expect (recorded_plus_booked(office.ann), recorded_plus_booked(office.bo))
+      == (anns, "36+0 0+0 4+0")
   })
 }
 
@@ -203,9 +207,9 @@ test "however a week is written, it's only under the placement that was opened o
     if is_recorded_again { second.send(recording(ann, 12, [30, 0, 10])) }
     if sees[2] { wait(10s) }
 
-    before = (standing(ann), standing(bo))
+    before = (recorded_plus_booked(ann), recorded_plus_booked(bo))
     tab.click(writing.button)
-    is_written = (standing(ann), standing(bo)) != before
+    is_written = (recorded_plus_booked(ann), recorded_plus_booked(bo)) != before
     if successor is not :same {
       expect not is_written and tab.is_visible(has_changed)
     } else if is_recorded_again == writing.is_of_a_record {

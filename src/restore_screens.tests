@@ -12,8 +12,8 @@ import ./matches
 import ./people { invited }
 import ./placements
 import ./school {
-  after_weeks, ann_at_plant, apply_for, canceling, mail_to, place, slot, standing, Town, user_id,
-  week,
+  after_weeks, ann_at_plant, apply_for, canceling, only_mail_to, place, recorded_plus_booked, slot,
+  Town, user_id, week,
 }
 import ./timesheets
 
@@ -44,14 +44,14 @@ test "a coordinator restores a placement from the apprentice's screen, once they
     expect office.is_visible("Restore this placement for ann?")
     expect office.has_text(css("dialog"), "Plant, at Ohm · May 24 – Jun 20, 2027")
     office.click("Not now")
-    expect badges(office) == ["Canceled"] and standing(ann) == "0+0 0+0 0+0"
+    expect badges(office) == ["Canceled"] and recorded_plus_booked(ann) == "0+0 0+0 0+0"
 
     office.click("Restore Plant")
     office.click("Restore it")
     expect badges(office) == ["Accepted"] and not office.is_visible("Restore Plant")
     expect office.is_visible("The placement has been restored.")
     expect office.texts(css(".message")) == ["ann: I have my own tools.", "ohm: Come at seven."]
-    expect standing(ann) == "0+0 0+0 0+160"
+    expect recorded_plus_booked(ann) == "0+0 0+0 0+160"
   })
 }
 
@@ -89,7 +89,7 @@ test "weeks that were cut stay cut, and a closed posting stays closed" with scen
     expect office.has_text(css("dialog"), "Plant, at Ohm · May 24 – Jun 6, 2027")
     office.click("Restore it")
     expect ann.send(Server.inbox.sent(none)).cards.map(it => it.agreement) == [shorter]
-    expect standing(ann) == "0+0 0+0 0+80" and office.is_visible("Closed")
+    expect recorded_plus_booked(ann) == "0+0 0+0 0+80" and office.is_visible("Closed")
     ranked = ann.send(Server.matches.ranked(none, :total)).matches
     expect ranked.map(it => it.posting.description.title).sorted() == ["Hospital", "Houses"]
   })
@@ -104,9 +104,9 @@ test "a placement that's restored part way has its past weeks due" with scenario
     expect badges(restore_from_their_screen(admin, ann)) == ["Under way"]
     expect weeks_due(admin) == [12, 13]
     admin.send(Server.timesheets.record_as_planned([slot(ann, 12), slot(ann, 13)], []))
-    expect standing(ann) == "0+0 0+0 80+80"
+    expect recorded_plus_booked(ann) == "0+0 0+0 80+80"
     ann.send(Server.endings.end_early(Seen.of(held), week(14)))
-    expect standing(ann) == "0+0 0+0 80+40"
+    expect recorded_plus_booked(ann) == "0+0 0+0 80+40"
   })
 }
 
@@ -145,7 +145,7 @@ test "the second of two coordinators is told that it's no longer canceled"
     second.click("Restore it")
     expect second.is_visible("That placement is no longer canceled.")
     for name in ["ann", "ohm"] {
-      expect mail_to(name, since).starts_with("A placement was restored.")
+      expect only_mail_to(name, since).starts_with("A placement was restored.")
     }
 
     second.click("Not now")
@@ -153,7 +153,7 @@ test "the second of two coordinators is told that it's no longer canceled"
     wait(5s)
     second.click("Restore Plant")
     second.click("Restore it")
-    expect badges(second) == ["Accepted"] and standing(ann) == "0+0 0+0 0+160"
+    expect badges(second) == ["Accepted"] and recorded_plus_booked(ann) == "0+0 0+0 0+160"
   })
 }
 

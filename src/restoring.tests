@@ -11,8 +11,8 @@ import ./placements
 import ./programs { Outline }
 import ./progress
 import ./school {
-  accepting, ann_at_plant, apply_for, canceling, electrician, mail_to, place, plan_of, restoring,
-  standing, Town, user_id, week, work,
+  accepting, ann_at_plant, apply_for, canceling, details, electrician, only_mail_to, place, plan_of,
+  recorded_plus_booked, restoring, Town, user_id, week,
 }
 
 // Returns why `sender` can't restore it, having checked that nothing changed and no mail went.
@@ -23,7 +23,7 @@ fn why_refused(sender: TestClient, held: Agreement) -> Text {
   sender.send(restoring(held)) catch e {
     expect e.kind is :invalid | :forbidden
     expect all_agreements(admin) == before
-    expect mail_to("ann", since) == "" and mail_to("ohm", since) == ""
+    expect only_mail_to("ann", since) == "" and only_mail_to("ohm", since) == ""
     return e.message
   }
 
@@ -40,7 +40,7 @@ test "a restored placement is the same application, with its hours, and both sid
   play(() => {
     (Town { school, ann, ohm, .. }, held) = ann_at_plant()
     ohm.send(canceling(held))
-    expect standing(ann) == "0+0 0+0 0+0" and plan_of(ann).finish == :in_week(week(25))
+    expect recorded_plus_booked(ann) == "0+0 0+0 0+0" and plan_of(ann).finish == :in_week(week(25))
     expect ohm.send(Server.progress.of(user_id(ann))) fails e and e.kind is :not_found
 
     wait(1m)
@@ -50,10 +50,11 @@ test "a restored placement is the same application, with its hours, and both sid
       [card] = ann.send(Server.inbox.sent(none)).cards else never
       expect card.agreement == held
       expect card.note == "I have my own tools." and card.reply == "Come at seven."
-      expect standing(ann) == "0+0 0+0 0+160" and plan_of(ann).finish == :in_week(week(24))
+      expect recorded_plus_booked(ann) == "0+0 0+0 0+160"
+        and plan_of(ann).finish == :in_week(week(24))
       expect ohm.send(Server.progress.of(user_id(ann))).tallies[2].booked == 160
       for name in ["ann", "ohm"] {
-        expect mail_to(name, since).lines()[..5] == [
+        expect only_mail_to(name, since).lines()[..5] == [
           "A placement was restored.",
           "",
           "Apprentice: ann",
@@ -140,8 +141,10 @@ test "a placement isn't restored to a posting that no longer offers its weeks" w
   play(() => {
     (Town { school, ohm, plant, .. }, held) = ann_at_plant()
     ohm.send(canceling(held))
-    change =
-      Edit.of(work("Plant", "Ohm", 12, 15, [0, 0, 40]), work("Plant", "Ohm", 13, 16, [0, 0, 40]))
+    change = Edit.of(
+      details("Plant", [0, 0, 40], company: "Ohm", first: 12, length: 4),
+      details("Plant", [0, 0, 40], company: "Ohm", first: 13, length: 4),
+    )
     _ = ohm.send(Server.placements.update(plant.id, change))
     expect why_refused(school.coordinator, held).contains("no longer runs in all of those weeks")
   })
@@ -152,11 +155,11 @@ test "a placement isn't restored to a posting that was edited, until that's put 
   play(() => {
     (Town { school, ann, ohm, plant, .. }, held) = ann_at_plant()
     ohm.send(canceling(held))
-    posted = work("Plant", "Ohm", 12, 15, [0, 0, 40])
+    posted = details("Plant", [0, 0, 40], company: "Ohm", first: 12, length: 4)
     edited = each(
-      work("Plant", "Ohm", 12, 15, [40, 0, 0]),
-      work("Plant", "Ohm", 12, 16, [0, 0, 40]),
-      work("Plant", "Someone else", 12, 15, [0, 0, 40]),
+      details("Plant", [40, 0, 0], company: "Ohm", first: 12, length: 4),
+      details("Plant", [0, 0, 40], company: "Ohm", first: 12, length: 5),
+      details("Plant", [0, 0, 40], company: "Someone else", first: 12, length: 4),
     )
 
     _ = ohm.send(Server.placements.update(plant.id, Edit.of(posted, edited)))
@@ -165,7 +168,7 @@ test "a placement isn't restored to a posting that was edited, until that's put 
     expect why_refused(school.coordinator, held).contains("has changed this posting")
     _ = ohm.send(Server.placements.update(plant.id, Edit.of(edited, posted)))
     school.coordinator.send(restoring(held))
-    expect standing(ann) == "0+0 0+0 0+160"
+    expect recorded_plus_booked(ann) == "0+0 0+0 0+160"
     expect ohm.send(Server.placements.update(plant.id, Edit.of(posted, edited))) fails e
       and e.message.contains("can't be changed")
   })
@@ -179,8 +182,8 @@ test "a placement is restored though its employer has left, and they aren't mail
     wait(1m)
     since = checkpoint()
     school.coordinator.send(restoring(held))
-    expect standing(ann) == "0+0 0+0 0+160"
-    expect mail_to("ann", since) != "" and mail_to("ohm", since) == ""
+    expect recorded_plus_booked(ann) == "0+0 0+0 0+160"
+    expect only_mail_to("ann", since) != "" and only_mail_to("ohm", since) == ""
   })
 }
 
@@ -208,7 +211,7 @@ test "of two restorings and an acceptance for the same weeks at once, just one i
 
       expect replies.all(reply => reply.status() < 500)
       expect replies.count(reply => reply.status() == 200) == 1
-      expect standing(ann)
+      expect recorded_plus_booked(ann)
         == if replies[2].status() == 200 { "0+36 0+0 0+4" } else { "0+0 0+0 0+160" }
     })
   })

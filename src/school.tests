@@ -1,7 +1,8 @@
 // The set-up that scenes share. A helper that only one file needs stays in that file, and the
 // starter's helpers for accounts are in account.tests and people.tests.
 import calls { Edit, ExportCall, Seen }
-import server/scenarios { Checkpoint, TestClient, last_as_reply, wait }
+import test_tabs { BrowserTab }
+import server/scenarios { Checkpoint, TestClient, wait }
 import ../share/hours { mix }
 import ../share/planning { Stay }
 import ../share/posting { Description, Offer }
@@ -33,11 +34,23 @@ pub fn electrician() -> Outline {
   }
 }
 
+// The same kinds of work, with enough hours to need a plan of several steps.
+pub fn lineworker() -> Outline {
+  Outline {
+    name: "Lineworker",
+    kinds: [
+      Kind { id: 1, name: "Wiring", required: 400 },
+      Kind { id: 2, name: "Conduit", required: 300 },
+      Kind { id: 3, name: "Motors", required: 200 },
+    ],
+  }
+}
+
 pub data School { coordinator: TestClient, program_id: Text }
 
-pub fn School.new() -> School {
+pub fn School.new(trade: Outline = electrician()) -> School {
   coordinator = signed_in("admin")
-  School { program_id: coordinator.send(Server.programs.add(electrician())), coordinator }
+  School { program_id: coordinator.send(Server.programs.add(trade)), coordinator }
 }
 
 pub fn School.apprentice(self, name: Str) -> TestClient {
@@ -63,10 +76,16 @@ pub fn after_weeks(count: Int) -> (TestClient, TestClient) {
 
 // ## Postings
 
-// `weekly` has the hours of wiring, conduit and motors.
-pub fn details(title: Str, weekly: [Int], first: Int = 1, length: Int = 10) -> Details {
+// `weekly` has the hours of wiring, conduit and motors. The company is "TITLE Ltd" by default.
+pub fn details(
+  title: Str,
+  weekly: [Int],
+  company: Text? = none,
+  first: Int = 1,
+  length: Int = 10,
+) -> Details {
   Details {
-    description: Description { title, company: "{title} Ltd" },
+    description: Description { title, company: company else "{title} Ltd" },
     starts: weeks.monday(week(first)),
     length,
     weekly: mix(weekly),
@@ -84,14 +103,20 @@ pub fn as_seen(job: Posting) -> Seen<Offer> {
   Seen.of(Offer { description: job.description, terms: job.terms })
 }
 
-pub fn apply_for(apprentice: TestClient, job: Posting, first: Int, last: Int) -> Agreement {
+pub fn apply_for(
+  apprentice: TestClient,
+  job: Posting,
+  first: Int,
+  last: Int,
+  note: Str = "",
+) -> Agreement {
   wanted = span(week(first), week(last))
-  id = apprentice.send(Server.applications.apply(job.id, as_seen(job), wanted, ""))
+  id = apprentice.send(Server.applications.apply(job.id, as_seen(job), wanted, note))
   Agreement { id, weeks: wanted, status: :pending }
 }
 
-pub fn accepting(made: Agreement) -> ExportCall<()> {
-  Server.applications.accept(Seen.of(made), "")
+pub fn accepting(made: Agreement, reply: Str = "") -> ExportCall<()> {
+  Server.applications.accept(Seen.of(made), reply)
 }
 
 // Has the apprentice apply, and the employer accept.
@@ -101,9 +126,11 @@ pub fn place(
   job: Posting,
   first: Int,
   last: Int,
+  note: Str = "",
+  reply: Str = "",
 ) -> Agreement {
-  made = apply_for(apprentice, job, first, last)
-  boss.send(accepting(made))
+  made = apply_for(apprentice, job, first, last, note: note)
+  boss.send(accepting(made, reply: reply))
   Agreement { ..made, status: :accepted }
 }
 
@@ -115,6 +142,12 @@ pub fn restoring(held: Agreement) -> ExportCall<()> {
 
 pub fn application_count(apprentice: TestClient) -> Int {
   apprentice.send(Server.inbox.sent(none)).cards.size
+}
+
+// The first and the last week in the Apply form's selects.
+pub fn weeks_shown(tab: BrowserTab) -> (Int, Int) {
+  (first, last) = (tab.value("From Monday").to_int(), tab.value("To Sunday").to_int())
+  ((first else panic("not a week")) - week(0), (last else panic("not a week")) - week(0))
 }
 
 // ## Hours
@@ -138,8 +171,8 @@ pub fn recording(apprentice: TestClient, number: Int, amounts: [Int]) -> ExportC
   Server.timesheets.record(slot(apprentice, number), Sheet { hours: mix(amounts) })
 }
 
-// The recorded and the booked hours of each kind.
-pub fn standing(apprentice: TestClient) -> Text {
+// The hours of each kind, as in "25+0 5+60 0+30".
+pub fn recorded_plus_booked(apprentice: TestClient) -> Text {
   apprentice.send(Server.progress.of(none)).tallies
     .map(tally => "{tally.recorded}+{tally.booked}")
     .join(" ")
@@ -166,18 +199,26 @@ pub fn staying(length: Stay) -> ExportCall<Stay> {
 
 // ## Mail
 
-// Returns the one mail that they've been sent, or "" if there's none.
-pub fn mail_to(name: Str, since: Checkpoint) -> Text {
-  wait(20s)
-  sent = since.outgoing_calls("MAIL {name}@example.com")
-  expect sent.size <= 1
-  if sent.is_empty() { "" } else { last_as_reply(sent).body }
+pub data Mail { subject: Text, body: Text }
+
+// What the relay has been given for them so far, in order.
+pub fn mailbox(name: Str, since: Checkpoint) -> List<Mail> {
+  since.outgoing_calls("MAIL {name}@example.com")
+    .map(it => Mail { subject: it.header("subject"), body: it.body })
 }
 
-// How many mails Volt, Ohm and Watt have been sent.
-pub fn mail_counts(since: Checkpoint) -> List<Int> {
+// Gives mail time to go, and returns the body of their only one, or "" if they have none.
+pub fn only_mail_to(name: Str, since: Checkpoint) -> Text {
+  wait(20s)
+  sent = mailbox(name, since)
+  expect sent.size <= 1
+  sent.first()?.body else ""
+}
+
+// Gives mail time to go, and returns how many mails each of these people has.
+pub fn mail_counts(names: [Str], since: Checkpoint) -> List<Int> {
   wait(1m)
-  ["volt", "ohm", "watt"].map(name => Int(since.outgoing_calls("MAIL {name}@example.com").size))
+  names.map(name => Int(mailbox(name, since).size))
 }
 
 // ## Where scenes begin
@@ -206,10 +247,8 @@ pub fn wireman() -> Details {
 
 // Returns a school whose program only requires 1,000 hours of wiring, Volt, and Volt's posting.
 pub fn wireman_posted() -> (School, TestClient, Posting) {
-  coordinator = signed_in("admin")
   wiring = Outline { name: "Wireman", kinds: [Kind { id: 1, name: "Wiring", required: 1_000 }] }
-  school = School { program_id: coordinator.send(Server.programs.add(wiring)), coordinator }
-  volt = employer("volt")
+  (school, volt) = (School(trade: wiring), employer("volt"))
   job = school.post(volt, wireman())
   (school, volt, job)
 }
@@ -225,30 +264,7 @@ pub fn wireman_paying(pay: Str) -> Details {
   edited
 }
 
-// Ann's program requires 400 hours of wiring, 300 of conduit and 200 of motors.
-pub fn school_and_ann() -> (School, TestClient) {
-  coordinator = signed_in("admin")
-  trade = Outline {
-    name: "Electrician",
-    kinds: [
-      Kind { id: 1, name: "Wiring", required: 400 },
-      Kind { id: 2, name: "Conduit", required: 300 },
-      Kind { id: 3, name: "Motors", required: 200 },
-    ],
-  }
-
-  school = School { program_id: coordinator.send(Server.programs.add(trade)), coordinator }
-  (school, school.apprentice("ann"))
-}
-
-pub fn work(title: Str, company: Str, first: Int, last: Int, weekly: [Int]) -> Details {
-  Details {
-    ..details(title, weekly, first: first, length: last - first + 1),
-    description: Description { title, company },
-  }
-}
-
-// Where most scenes about a plan begin.
+// Ann is a lineworker. Volt has posted Houses, Watt has posted Hospital, and Ohm has posted Plant.
 pub data Town {
   school: School,
   ann: TestClient,
@@ -261,28 +277,32 @@ pub data Town {
 }
 
 pub fn Town.new() -> Town {
-  (school, ann) = school_and_ann()
+  school = School(trade: lineworker())
+  ann = school.apprentice("ann")
   (volt, watt, ohm) = (employer("volt"), employer("watt"), employer("ohm"))
-  houses = school.post(volt, work("Houses", "Volt", 1, 100, [36, 0, 4]))
-  hospital = school.post(watt, work("Hospital", "Watt", 1, 30, [10, 30, 0]))
-  plant = school.post(ohm, work("Plant", "Ohm", 12, 15, [0, 0, 40]))
+  houses = school.post(volt, details("Houses", [36, 0, 4], company: "Volt", length: 100))
+  hospital = school.post(watt, details("Hospital", [10, 30, 0], company: "Watt", length: 30))
+  plant = school.post(ohm, details("Plant", [0, 0, 40], company: "Ohm", first: 12, length: 4))
   Town { school, ann, volt, watt, ohm, houses, hospital, plant }
 }
 
 // Ohm has accepted Ann for Plant in weeks 12 to 15, with a message each way.
 pub fn ann_at_plant() -> (Town, Agreement) {
-  (town, wanted) = (Town(), span(week(12), week(15)))
-  id = town.ann.send(
-    Server.applications.apply(town.plant.id, as_seen(town.plant), wanted, "I have my own tools.")
+  town = Town()
+  held = place(
+    town.ann,
+    town.ohm,
+    town.plant,
+    12,
+    15,
+    note: "I have my own tools.",
+    reply: "Come at seven.",
   )
-
-  made = Agreement { id, weeks: wanted, status: :pending }
-  town.ohm.send(Server.applications.accept(Seen.of(made), "Come at seven."))
-  (town, Agreement { ..made, status: :accepted })
+  (town, held)
 }
 
 pub fn rewrite_hospital(town: Town) {
-  posted = work("Hospital", "Watt", 1, 30, [10, 30, 0])
+  posted = details("Hospital", [10, 30, 0], company: "Watt", length: 30)
   var edited = copy posted
   edited.description.about = "Nights only"
   _ = town.watt.send(Server.placements.update(town.hospital.id, Edit.of(posted, edited)))

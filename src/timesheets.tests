@@ -4,26 +4,26 @@ import ../share/hours { mix }
 import ./logbook
 import ./main { play }
 import ./people { invited }
-import ./school { ann_at_work, recording, slot, standing }
+import ./school { ann_at_work, recorded_plus_booked, recording, slot }
 
 test "what was really worked takes the place of what was booked" with scenarios {
   play(() => {
     (school, _, ann) = ann_at_work()
     coordinator = school.coordinator
-    expect standing(ann) == "0+0 0+80 0+40"
+    expect recorded_plus_booked(ann) == "0+0 0+80 0+40"
     coordinator.send(recording(ann, 1, [25, 5, 0]))
     coordinator.send(Server.timesheets.record_as_planned([slot(ann, 2)], []))
     school.credit(ann, [100])
-    expect standing(ann) == "125+0 25+40 10+20"
+    expect recorded_plus_booked(ann) == "125+0 25+40 10+20"
 
     (first, second) =
       (Sheet { hours: mix([25, 5, 0]) }, Sheet { hours: mix([0, 0, 0]), note: "Ill" })
     _ = coordinator.send(Server.timesheets.correct(slot(ann, 1), Edit.of(first, second)))
-    expect standing(ann) == "100+0 20+40 10+20"
+    expect recorded_plus_booked(ann) == "100+0 20+40 10+20"
     expect coordinator.send(Server.timesheets.erase(slot(ann, 1), Seen.of(first))) fails e
       and e.code == "changed_elsewhere"
     coordinator.send(Server.timesheets.erase(slot(ann, 1), Seen.of(second)))
-    expect standing(ann) == "100+0 20+60 10+30"
+    expect recorded_plus_booked(ann) == "100+0 20+60 10+30"
     expect coordinator.send(Server.timesheets.correct(slot(ann, 1), Edit.of(second, first))) fails e
       and e.message.contains("has been erased")
   })
@@ -45,7 +45,7 @@ test "only a coordinator records a week, and only one that was held and is over"
     expect coordinator.send(
       Server.timesheets.record_as_planned([slot(ann, 1), slot(ann, 1)], [])
     ) fails e and e.message.contains("already been recorded")
-    expect standing(ann) == "0+0 0+80 0+40"
+    expect recorded_plus_booked(ann) == "0+0 0+80 0+40"
   })
 }
 
@@ -59,7 +59,7 @@ test "a week that two coordinators record at once counts once" with scenarios {
       expect replies.count(reply => reply.status() == 200) == 1
     })
 
-    expect standing(ann) == "7+0 0+60 0+30"
+    expect recorded_plus_booked(ann) == "7+0 0+60 0+30"
   })
 }
 
@@ -70,7 +70,7 @@ test "a week counts once, even if the server crashes or its disk fails" with sce
       (school.coordinator.with_header("idempotency-key", "k1"), recording(ann, 1, [7]))
     _ = simulate(() => same_call.post_call(call))
     same_call.send(call)
-    expect standing(ann) == "7+0 0+60 0+30"
+    expect recorded_plus_booked(ann) == "7+0 0+60 0+30"
   })
 }
 
