@@ -55,7 +55,7 @@ test "there are no steps with nothing to find, or nowhere to find it" {
   expect plan(needing([5]), [], [], 0, 8).is_empty()
 }
 
-// ## A plain model, from the ticket's words
+// ## A plain model of "How a plan is worked out" in NOTES.md
 
 // Small numbers make ties common.
 type Few = Int where 0 <= it <= 3
@@ -63,7 +63,7 @@ type Some = Int where 0 <= it <= 12
 type Postings = List<(Some, Some, [Few; 3])> where it.size <= 6
 type Holdings = List<(Some, Few)> where it.size <= 3
 
-test "a plan agrees with going through the ticket's drafts a week at a time" (
+test "a plan agrees with going through each draft a week at a time" (
   kinds: [(Some, Few, Few); 3],
   postings: Postings,
   holdings: Holdings,

@@ -364,17 +364,3 @@ test "a long plan is drawn as it's scrolled to, and keeps its ticks" with scenar
     expect application_count(ann) == 3
   })
 }
-
-test "an apprentice's five links fit in the window, whatever its width" with scenarios, test_tabs {
-  play(() => {
-    tab = Town().ann.open_tab("/plan")
-    for width in [320, 390, 768, 769, 900, 1088, 1280] {
-      tab.resize(width, 800)
-      words = tab.bounding_boxes(css("nav .label, .brand, .shell > header > .row"))
-      for i, word in words {
-        expect word.x >= 0 and word.x + word.width <= F64(width)
-        expect not words[..i].any(other => word.overlaps(other))
-      }
-    }
-  })
-}

@@ -1,4 +1,4 @@
-// Recording a week whose placement changes after it was opened or ticked.
+// The Record screen. timesheets.tests tries the server by itself.
 import calls { Seen }
 import test_tabs { BrowserTab, css }
 import server/scenarios { TestClient, wait }
@@ -9,10 +9,57 @@ import ./main { play }
 import ./people { invited }
 import ./endings
 import ./school {
-  after_weeks, ann_at_plant, canceling, place, recorded_plus_booked, recording, restoring, slot,
-  Town, user_id, week,
+  after_weeks, ann_at_plant, ann_at_work, canceling, place, recorded_plus_booked, recording,
+  restoring, slot, Town, user_id, week,
 }
 import ./timesheets { Sheet }
+
+test "a coordinator records the past weeks, and the apprentice's screens follow"
+    with scenarios, test_tabs {
+  play(() => {
+    (school, _, ann) = ann_at_work()
+    office = school.coordinator.open_tab("/record")
+    expect office.texts(css("tbody td:nth-child(3)"))
+      == ["Mar 8 – Mar 14, 2027", "Mar 15 – Mar 21, 2027"]
+    office.click("Record ann's week of Mar 8, 2027")
+    expect (office.value("Wiring"), office.value("Conduit"), office.value("Motors"))
+      == ("0", "20", "10")
+    office.type("Conduit", "4")
+    office.type("Note", "Rained off")
+    office.click("Save")
+    expect office.texts(css("nav .count")) == ["1"]
+
+    tab = ann.open_tab("/logbook")
+    expect tab.texts(css("tbody tr")) == [
+      "Mar 15 – Mar 21, 2027 Plant Ltd Plant Not recorded yet",
+      "Mar 8 – Mar 14, 2027 Plant Ltd Plant Conduit 4 h Motors 10 h Coordinator: Rained off 14 h",
+    ]
+
+    office.click(css("tbody input"))
+    office.set_network(:lost_reply(1))
+    office.click("Record as planned")
+    wait(45s)
+    expect office.has_text(css("main"), "Nothing is waiting.")
+    tab.click("My hours")
+    expect tab.is_visible("You still need 306 hours")
+    expect tab.texts(css(".stats dt + dd")) == ["44 h", "60 h", "246 h"]
+  })
+}
+
+test "a coordinator doesn't overwrite a week that was recorded while their form was open"
+    with scenarios, test_tabs {
+  play(() => {
+    (school, _, ann) = ann_at_work()
+    office = school.coordinator.open_tab("/record")
+    office.click("Record ann's week of Mar 8, 2027")
+    school.coordinator.send(recording(ann, 1, [3]))
+    office.click("Save")
+    expect office.has_text(css("dialog"), "That week has already been recorded for ann.")
+    expect recorded_plus_booked(ann) == "3+0 0+60 0+30"
+  })
+}
+
+// ## A week whose placement changes after it was opened or ticked
 
 // It's week 13, and Ann and Bo had week 12 at Houses. Two placements of Ann's for that week were
 // canceled: one at Plant, and a `twin` at Houses.
