@@ -1,4 +1,4 @@
-// How much a placement would help an apprentice. The server ranks placements with these functions,
+// How much a posting would help an apprentice. The server ranks postings with these functions,
 // and the page draws its forecasts with them.
 import ./hours { hours_of, Mix, Tally }
 import ./program { Hours }
@@ -36,12 +36,12 @@ pub fn weeks_to_fill(tally: Tally, weekly: Mix) -> Length {
   if each_week == 0 { 0 } else { tally.to_find().ceil_div(each_week) }
 }
 
-// How many weeks a placement would go on helping, if it never ended.
+// How many weeks a posting would go on helping, if it never ended.
 pub fn helpful_weeks(tallies: [Tally], weekly: Mix) -> Length {
   tallies.map(tally => weeks_to_fill(tally, weekly)).max() else 0
 }
 
-// Each week up to the one where a placement "stops helping" adds useful hours, and none after it.
+// Each week up to the one where a posting "stops helping" adds useful hours, and none after it.
 pub proof fn stops_helping_when_it_says(tallies: [Tally], weekly: Mix, week: Length) {
   require week >= 1
   claim (useful_hours(tallies, weekly, week) > useful_hours(tallies, weekly, week - 1))
@@ -66,12 +66,12 @@ pub proof fn stops_helping_when_it_says(tallies: [Tally], weekly: Mix, week: Len
   }
 }
 
-// What one placement can do for one apprentice, in a run of weeks when they're `free`.
+// What one posting can do for one apprentice, in a run of weeks when they're `free`.
 // `useful_at_first` is how many of the first week's hours would count.
 pub data Fit { free: Span, helpful_weeks: Length, useful_hours: Int, useful_at_first: Int }
   where helpful_weeks <= free.length()
 
-// Whether the placement's `nth` week, counting from 1, would add any useful hours.
+// Whether the posting's `nth` week, counting from 1, would add any useful hours.
 spec fn helps_in(tallies: [Tally], weekly: Mix, nth: Length) -> Bool {
   nth >= 1 and useful_hours(tallies, weekly, nth) > useful_hours(tallies, weekly, nth - 1)
 }

@@ -18,12 +18,12 @@ test "each kind counts until it's full, and the last to fill ends the help" {
   expect helpful_weeks(sample(), mix([0, 35, 0])) == 2
 }
 
-test "a placement that offers only finished work never helps" {
+test "a posting that offers only finished work never helps" {
   fit = fit_in(span(10, 20), sample(), mix([40]))
   expect fit.useful_hours == 0 and fit.helpful_span() is none
 }
 
-test "a placement that ends first helps until it ends" {
+test "a posting that ends first helps until it ends" {
   fit = fit_in(span(10, 12), sample(), mix([0, 5]))
   expect fit.useful_hours == 15 and fit.helpful_span() == span(10, 12)
 }
@@ -38,7 +38,7 @@ test "the best free run is chosen, and the earlier of two that are as good" {
 
 type Few = Int where 0 <= it <= 60
 
-test "a fit agrees with working through the placement an hour at a time" (
+test "a fit agrees with working through the posting an hour at a time" (
   kinds: [(Few, Few, Few, Few); 3],
   last: Few,
 ) {

@@ -1,4 +1,4 @@
-// What an employer says about a placement.
+// What an employer says in a posting.
 import ./hours { WeeklyMix }
 import ./program { Name }
 import ./weeks { Span }

@@ -8,7 +8,7 @@ import ../share/hours { hours_of, Mix }
 import ../share/weeks { Week }
 import ./counting
 import ./roles { Role }
-import ./rows { Application, Choices, Placement, Program, Timesheet }
+import ./rows { Application, Choices, SavedPosting, Program, Timesheet }
 import ./state { State }
 
 fn has_role(user: User, role: Role) -> Bool { user.role == role.rank() }
@@ -46,19 +46,19 @@ pub fn program_to_post_in(db: State, user: User, id: Str) -> Program {
   db.programs.get(id) else fail calls.not_found()
 }
 
-// ## Placements
+// ## Postings
 
-fn is_employer_of(user: User, placement: Placement) -> Bool {
-  has_role(user, :employer) and placement.employer_id == user.id
+fn is_employer_of(user: User, posted: SavedPosting) -> Bool {
+  has_role(user, :employer) and posted.employer_id == user.id
 }
 
-// An employer manages their own placements, and a coordinator everyone's.
+// An employer manages their own postings, and a coordinator everyone's.
 spec fn manages(user: User, employer_id: Str) -> Bool {
   user.role == Role.coordinator.rank()
     or (user.role == Role.employer.rank() and user.id == employer_id)
 }
 
-pub fn managed_placements(db: State, user: User) -> List<(Text, Placement)> {
+pub fn managed_postings(db: State, user: User) -> List<(Text, SavedPosting)> {
   claim if succeeds {
     every (_, saved) in result { manages(user, saved.employer_id) }
   }
@@ -71,7 +71,7 @@ pub fn managed_placements(db: State, user: User) -> List<(Text, Placement)> {
   db.placements.all_with_key(it => it.employer, user.id).to_list()
 }
 
-pub fn managed_placement(db: State, user: User, id: Str) -> Placement {
+pub fn managed_posting(db: State, user: User, id: Str) -> SavedPosting {
   claim succeeds == (db.placements.row(id) is some(posted) and manages(user, posted.employer_id))
   claim if succeeds { db.placements.row(id) == result }
 
@@ -80,12 +80,12 @@ pub fn managed_placement(db: State, user: User, id: Str) -> Placement {
   saved
 }
 
-pub fn own_placement(db: State, user: User, id: Str) -> Placement {
+pub fn own_posting(db: State, user: User, id: Str) -> SavedPosting {
   claim succeeds
     == (user.role == Role.employer.rank() and db.placements.row(id)?.employer_id == user.id)
   claim if succeeds { db.placements.row(id) == result }
 
-  saved = managed_placement(db, user, id)
+  saved = managed_posting(db, user, id)
   if not is_employer_of(user, saved) {
     fail calls.forbidden("Only its employer can edit or reopen a posting.")
   }
@@ -102,7 +102,7 @@ pub fn check_is_still_an_employer(tx: Tx, user: User) {
 }
 
 // A ranking shows when an apprentice is booked, so their employers don't get it.
-pub fn placements_open_to(db: State, user: User, apprentice_id: Str) -> List<(Text, Placement)> {
+pub fn postings_open_to(db: State, user: User, apprentice_id: Str) -> List<(Text, SavedPosting)> {
   claim if succeeds { result.all_distinct(row => row.0) }
   claim if succeeds {
     every (id, saved) in result { db.placements.row(id) == saved }
@@ -125,9 +125,9 @@ pub fn placements_open_to(db: State, user: User, apprentice_id: Str) -> List<(Te
     .filter(((_, saved)) => saved.is_open)
 }
 
-// An apprentice only sees the placements of their own program, and one that's taken down only if
+// An apprentice only sees the postings of their own program, and one that's taken down only if
 // they've applied for it, whatever came of that.
-pub fn placement_to_apply_for(db: State, user: User, id: Str) -> Placement {
+pub fn posting_to_apply_for(db: State, user: User, id: Str) -> SavedPosting {
   spec has_applied = any key: Text {
     db.applications.row(key) is some(made)
       and made.apprentice_id == user.id
@@ -250,7 +250,7 @@ pub fn applications_sent(db: State, user: User, apprentice_id: Str) -> List<(Tex
 pub fn applications_received(
   db: State,
   user: User,
-  placement_id: Text?,
+  posting_id: Text?,
 ) -> List<(Text, Application)> {
   claim if succeeds {
     every (_, made) in result {
@@ -260,9 +260,9 @@ pub fn applications_received(
     }
   }
 
-  if placement_id is some(id) {
-    _ = managed_placement(db, user, id)
-    return db.applications.all_with_key(it => it.placement, id).to_list()
+  if posting_id is some(id) {
+    _ = managed_posting(db, user, id)
+    return db.applications.all_with_key(it => it.posting, id).to_list()
   }
 
   if not has_role(user, :employer) { fail calls.forbidden("This is for employers.") }

@@ -1,4 +1,4 @@
-// Applying for a placement, and answering an application.
+// Applying for a posting, and answering an application.
 import calls { Seen }
 import server/backend { Tx, User }
 import ../share/posting { Note, Offer }
@@ -204,16 +204,16 @@ fn check_request(db: State, user: User, this_week: Week, request: Request) {
   claim if succeeds { is_on_offer(db, user.id, this_week, request) }
 
   Request { placement_id, offer, wanted } = request
-  placement = access.placement_to_apply_for(db, user, placement_id)
-  placements.check_not_taken_down(placement)
-  if not placement.is_open { fail calls.invalid(no_longer_open) }
+  posted = access.posting_to_apply_for(db, user, placement_id)
+  placements.check_not_taken_down(posted)
+  if not posted.is_open { fail calls.invalid(no_longer_open) }
 
   Seen.of(offer).check_unchanged(
-    placement.offer(),
+    posted.offer(),
     "The employer has changed this posting. Look it over, and apply again if it still suits you.",
   )
 
-  if not placement.terms.weeks.contains(wanted) {
+  if not posted.terms.weeks.contains(wanted) {
     fail calls.invalid("This placement doesn't run in all of those weeks.")
   }
 
@@ -245,7 +245,7 @@ fn add(edit db: State, edit tx: Tx, apprentice_id: Str, request: Request, note: 
   made = Application {
     apprentice_id,
     placement_id: request.placement_id,
-    employer_id: db.placement(request.placement_id).employer_id,
+    employer_id: db.posting(request.placement_id).employer_id,
     weeks: request.wanted,
     note,
   }
@@ -255,10 +255,10 @@ fn add(edit db: State, edit tx: Tx, apprentice_id: Str, request: Request, note: 
   id
 }
 
-// The weeks that they've applied for at this placement, if the employer still has time to accept.
-pub fn weeks_asked_for(db: State, apprentice_id: Str, placement_id: Str, this_week: Week) -> Span? {
+// The weeks that they've applied for at this posting, if the employer still has time to accept.
+pub fn weeks_asked_for(db: State, apprentice_id: Str, posting_id: Str, this_week: Week) -> Span? {
   db.applications_of(apprentice_id)
-    .first_where(made => made.placement_id == placement_id and made.is_unanswered(this_week))?.weeks
+    .first_where(made => made.placement_id == posting_id and made.is_unanswered(this_week))?.weeks
 }
 
 export mutation accept(
@@ -271,7 +271,7 @@ export mutation accept(
   id = seen.value.id
   saved = access.application(db, user, id, :answer)
   check_unanswered(seen, saved, weeks.current(tx.now))
-  placements.check_not_taken_down(db.placement(saved.placement_id))
+  placements.check_not_taken_down(db.posting(saved.placement_id))
   if tx.members.get(saved.apprentice_id)?.disabled == true {
     fail calls.invalid("They're no longer at the school.")
   }

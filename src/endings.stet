@@ -25,7 +25,7 @@ export mutation cancel(user: User, edit db: State, edit tx: Tx, seen: Seen<Agree
   db.applications.put(seen.value.id, Application {
     ..held,
     status: :canceled,
-    offer_when_canceled: db.placement(held.placement_id).offer(),
+    offer_when_canceled: db.posting(held.placement_id).offer(),
   })
 
   news.tell(edit db, edit tx, seen.value.id, held, :canceled)

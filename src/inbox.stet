@@ -36,7 +36,7 @@ fn stage_of(db: State, accounts: Members, this_week: Week, saved: Application) -
     :pending if not access.is_active(accounts, saved.apprentice_id, :apprentice) => :apprentice_left
     :pending if access.has_employer_left(accounts, saved) => :employer_left
     :pending if not db.is_free(saved.apprentice_id, saved.weeks) => :clashing
-    :pending if db.placement(saved.placement_id).is_taken_down => :on_hold
+    :pending if db.posting(saved.placement_id).is_taken_down => :on_hold
     :pending => :waiting
     :accepted if this_week < saved.weeks.first => :upcoming
     :accepted if this_week <= saved.weeks.last => :under_way
@@ -102,7 +102,7 @@ fn Card.new(
       and access.has_employer_left(accounts, saved),
     apprentice_id: saved.apprentice_id,
     apprentice: account.name_of(db, saved.apprentice_id),
-    posting: Posting(db, this_week, saved.placement_id, db.placement(saved.placement_id)),
+    posting: Posting(db, this_week, saved.placement_id, db.posting(saved.placement_id)),
     note: saved.note,
     reply: saved.reply,
     may_answer: saved.is_unanswered(this_week) and access.may(user, saved, :answer),
@@ -140,7 +140,7 @@ export query sent(user: User, now: Now, apprentice_id: Text?) -> Inbox {
   Inbox(db, user, now, access.applications_sent(db, user, apprentice_id else user.id))
 }
 
-// With no `placement_id`, these are for all of the user's placements.
+// With no `placement_id`, these are for all of the user's postings.
 export query received(user: User, now: Now, placement_id: Text?) -> Inbox {
   db = database.state()
   Inbox(db, user, now, access.applications_received(db, user, placement_id))

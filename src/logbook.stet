@@ -30,15 +30,15 @@ pub data Entry {
 pub Entry is fields.Fields
 
 fn Entry.new(db: State, application_id: Str, held: Application, week: Week) -> Entry {
-  (placement, trade) = (db.placement(held.placement_id), db.program_of(held.apprentice_id))
+  (posted, trade) = (db.posting(held.placement_id), db.program_of(held.apprentice_id))
   Entry {
     slot: Slot { apprentice_id: held.apprentice_id, week, application_id },
     monday: weeks.monday(week),
     apprentice: account.name_of(db, held.apprentice_id),
-    placement: placement.description.title,
-    company: placement.description.company,
+    placement: posted.description.title,
+    company: posted.description.company,
     kinds: trade.kinds,
-    planned: mixes.for_form(trade, placement.terms.weekly),
+    planned: mixes.for_form(trade, posted.terms.weekly),
   }
 }
 

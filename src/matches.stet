@@ -1,4 +1,4 @@
-// Ranks the open placements for an apprentice.
+// Ranks the open postings for an apprentice.
 import server/backend { Now, User }
 import ../share/hours { Tally }
 import ../share/matching { Fit }
@@ -162,7 +162,7 @@ proof fn millionths_are_exact(a: Int, of_a: Int, b: Int, of_b: Int) {
 
 pub data Ranking { tallies: List<Tally>, matches: List<Match> }
 
-// Whether it's an open placement of the apprentice's program, with a week that hasn't begun.
+// Whether it's an open posting of the apprentice's program, with a week that hasn't begun.
 pub spec fn is_on_offer(db: State, this_week: Week, apprentice_id: Str, id: Text) -> Bool {
   db.placements.row(id) is some(saved)
     and db.enrollments.row(apprentice_id)?.program_id == saved.program_id
@@ -184,7 +184,7 @@ export query ranked(
   claim if succeeds { counting.are_tallies_of(db, whose, result.tallies) }
   claim if succeeds { are_ranked(result.matches, order) }
 
-  // Each placement that's on offer is listed once, and no other is.
+  // Each posting that's on offer is listed once, and no other is.
   claim if succeeds { result.matches.all_distinct(it => it.posting.id) }
   claim if succeeds {
     every id: Text {
@@ -202,7 +202,7 @@ export query ranked(
 
   (for_id, this_week) = (apprentice_id else user.id, weeks.current(now))
   tallies = progress.tallies(db, user, this_week, for_id)
-  found = access.placements_open_to(db, user, for_id)
+  found = access.postings_open_to(db, user, for_id)
     .map(((id, saved)) => Posting(db, this_week, id, saved))
     .filter(posting => posting.availability is :open)
     .map(posting => Match(db, this_week, for_id, tallies, posting))
@@ -220,7 +220,7 @@ export query one(user: User, now: Now, db: State, id: Text) -> Prospect {
   }
 
   this_week = weeks.current(now)
-  posting = Posting(db, this_week, id, access.placement_to_apply_for(db, user, id))
+  posting = Posting(db, this_week, id, access.posting_to_apply_for(db, user, id))
   tallies = progress.tallies(db, user, this_week, user.id)
   Prospect { tallies, found: Match(db, this_week, user.id, tallies, posting) }
 }

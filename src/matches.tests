@@ -21,7 +21,7 @@ fn figures(tab: BrowserTab) -> List<Text> {
   tab.texts(css(".match dd")).chunks(6).map(six => six.join("; "))
 }
 
-test "placements are ranked by useful hours, with the week when each stops helping"
+test "postings are ranked by useful hours, with the week when each stops helping"
     with scenarios, test_tabs {
   play(() => {
     (school, volt, ann) = ann_with_credit()
@@ -114,7 +114,7 @@ test "a match says just when its weeks are the last, and just when coming back w
   })
 }
 
-test "a tie goes to the sooner, and closed, past or other trades' placements are left out"
+test "a tie goes to the sooner, and closed, past or other trades' postings are left out"
     with scenarios {
   play(() => {
     (school, volt, ann) = ann_with_credit()

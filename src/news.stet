@@ -139,7 +139,7 @@ fn link_to(made: Application, role: Role, site_url: Href) -> Href {
 }
 
 fn text_of(db: State, event: Event, made: Application, link: Href) -> Text {
-  job = db.placement(made.placement_id).description
+  job = db.posting(made.placement_id).description
 
   """
     {event.subject}.

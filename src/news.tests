@@ -8,7 +8,7 @@ import ../share/posting { Description, Terms }
 import ../share/weeks { span }
 import ./account
 import ./endings
-import ./rows { Placement }
+import ./rows { SavedPosting }
 import ./main { play }
 import ./school { apply_for, details, employer, only_mail_to, place, School, user_id, week }
 import ./applications
@@ -188,7 +188,7 @@ test "whatever people have typed, a mail has the same lines" (pieces: Pieces, ev
   mailed = "a{pieces.map(it => it.mailed).join("")}z"
   var db = State {}
   for id in ["ann", "volt"] { db.names.put(id, typed) }
-  db.placements.put("houses", Placement {
+  db.placements.put("houses", SavedPosting {
     employer_id: "volt",
     program_id: "electrician",
     description: Description { title: typed, company: typed, location: typed, about: typed },

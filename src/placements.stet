@@ -1,4 +1,4 @@
-// The placements that employers post.
+// The postings that employers post.
 import calls { Edit }
 import fields
 import time
@@ -10,7 +10,7 @@ import ../share/weeks { Span, Week }
 import ./access
 import ./account
 import ./mixes
-import ./rows { Placement, Program }
+import ./rows { SavedPosting, Program }
 import ./state { max_postings_ahead, State }
 
 pub type WeekCount = Int where 1 <= it <= 208, "Enter from 1 to 208 weeks."
@@ -20,7 +20,7 @@ const max_weeks_ahead = 104
 // What an employer fills in. `starts` may be any day of the first week.
 pub data Details { description: Description, starts: time.Date, length: WeekCount, weekly: Mix }
 
-fn Details.new(trade: Program, saved: Placement) -> Details {
+fn Details.new(trade: Program, saved: SavedPosting) -> Details {
   Details {
     description: saved.description,
     starts: weeks.monday(saved.terms.weeks.first),
@@ -33,13 +33,13 @@ fn Details.new(trade: Program, saved: Placement) -> Details {
 // so, even if it has expired too.
 pub type Availability = open | closed | taken_down | expired
 
-fn availability_of(saved: Placement, this_week: Week) -> Availability {
+fn availability_of(saved: SavedPosting, this_week: Week) -> Availability {
   if saved.is_taken_down { return :taken_down }
   if saved.terms.weeks.last <= this_week { return :expired }
   if saved.is_open { :open } else { :closed }
 }
 
-// A placement as it's shown.
+// A posting as it's shown.
 pub data Posting {
   key id: Text,
   description: Description,
@@ -52,7 +52,7 @@ pub data Posting {
 
 pub Posting is fields.Fields
 
-pub fn Posting.new(db: State, this_week: Week, id: Str, saved: Placement) -> Posting {
+pub fn Posting.new(db: State, this_week: Week, id: Str, saved: SavedPosting) -> Posting {
   trade = db.program(saved.program_id)
   Posting {
     id,
@@ -66,12 +66,11 @@ pub fn Posting.new(db: State, this_week: Week, id: Str, saved: Placement) -> Pos
 }
 
 export query list(user: User, now: Now, db: State) -> List<Posting> {
-  access.managed_placements(db, user)
-    .map(((id, saved)) => Posting(db, weeks.current(now), id, saved))
+  access.managed_postings(db, user).map(((id, saved)) => Posting(db, weeks.current(now), id, saved))
 }
 
 export query one(user: User, now: Now, db: State, id: Text) -> Posting {
-  Posting(db, weeks.current(now), id, access.managed_placement(db, user, id))
+  Posting(db, weeks.current(now), id, access.managed_posting(db, user, id))
 }
 
 pub data PostingForm { program: Text, kinds: Kinds, details: Details, has_applicants: Bool = false }
@@ -79,7 +78,7 @@ pub data PostingForm { program: Text, kinds: Kinds, details: Details, has_applic
 // A new posting starts with the company and the place of the employer's latest.
 export query new_form(user: User, now: Now, db: State, program_id: Text) -> PostingForm {
   trade = access.program_to_post_in(db, user, program_id)
-  latest = access.managed_placements(db, user).last().map(((_, saved)) => saved.description)
+  latest = access.managed_postings(db, user).last().map(((_, saved)) => saved.description)
   description = Description {
     title: Name.of("{trade.name} apprentice") else trade.name,
     company: latest?.company else account.name_of(db, user.id),
@@ -92,7 +91,7 @@ export query new_form(user: User, now: Now, db: State, program_id: Text) -> Post
 }
 
 export query edit_form(user: User, now: Now, db: State, id: Text) -> PostingForm {
-  saved = access.own_placement(db, user, id)
+  saved = access.own_posting(db, user, id)
   trade = db.program(saved.program_id)
   PostingForm {
     program: trade.name,
@@ -115,7 +114,7 @@ export mutation post(
   check_has_room(db, user.id, this_week)
   access.check_is_still_an_employer(tx, user)
   id = tx.new_id()
-  db.placements.insert(id, Placement {
+  db.placements.insert(id, SavedPosting {
     employer_id: user.id,
     program_id,
     description: details.description,
@@ -133,10 +132,10 @@ export mutation update(
   id: Text,
   change: Edit<Details>,
 ) -> Details {
-  saved = access.own_placement(db, user, id)
+  saved = access.own_posting(db, user, id)
   trade = db.program(saved.program_id)
   details = change.over(Details(trade, saved))
-  edited = Placement {
+  edited = SavedPosting {
     ..saved,
     description: details.description,
     terms: terms_from(trade, details),
@@ -160,32 +159,32 @@ export mutation update(
 
 // Closing stops new applications. Those that have been made can still be answered.
 export mutation close(user: User, edit db: State, id: Text) {
-  db.placements.put(id, Placement { ..access.managed_placement(db, user, id), is_open: false })
+  db.placements.put(id, SavedPosting { ..access.managed_posting(db, user, id), is_open: false })
 }
 
 export mutation reopen(user: User, edit db: State, edit tx: Tx, id: Text) {
-  saved = access.own_placement(db, user, id)
+  saved = access.own_posting(db, user, id)
   access.check_is_still_an_employer(tx, user)
   check_not_taken_down(saved)
-  db.placements.put(id, Placement { ..saved, is_open: true })
+  db.placements.put(id, SavedPosting { ..saved, is_open: true })
 }
 
 export mutation take_down(staff: Staff, edit db: State, id: Text) {
   claim if succeeds { db.placements.row(id)?.is_taken_down == true }
 
-  saved = access.managed_placement(db, User.of_staff(staff), id)
-  db.placements.put(id, Placement { ..saved, is_open: false, is_taken_down: true })
+  saved = access.managed_posting(db, User.of_staff(staff), id)
+  db.placements.put(id, SavedPosting { ..saved, is_open: false, is_taken_down: true })
 }
 
 // This leaves it closed. If another coordinator got there first, it may have been reopened since.
 export mutation release(staff: Staff, edit db: State, id: Text) {
-  saved = access.managed_placement(db, User.of_staff(staff), id)
+  saved = access.managed_posting(db, User.of_staff(staff), id)
   if saved.is_taken_down {
-    db.placements.put(id, Placement { ..saved, is_taken_down: false })
+    db.placements.put(id, SavedPosting { ..saved, is_taken_down: false })
   }
 }
 
-pub fn check_not_taken_down(saved: Placement) {
+pub fn check_not_taken_down(saved: SavedPosting) {
   if saved.is_taken_down {
     fail calls.invalid("The school has taken this posting down.")
   }
@@ -216,7 +215,7 @@ pub fn close_all_of(edit db: State, employer_id: Str) {
   }
 
   for id in db.placements.all_with_key(it => it.employer, employer_id).keys() {
-    _ = db.placements.update(id, placement => { placement.is_open = false })
+    _ = db.placements.update(id, posted => { posted.is_open = false })
   }
 }
 

@@ -13,14 +13,14 @@ import ./counting
 import ./matches
 import ./progress
 import ./roles { Role }
-import ./rows { Application, Choices, Placement }
+import ./rows { Application, Choices, SavedPosting }
 import ./state { database, State }
 
 // A step, with its posting. `applied` has the weeks of their unanswered application for that.
 pub data Proposal { step: Step, offer: Offer, employer: Text, applied: Span? }
 
 fn Proposal.new(db: State, unanswered: [Application], step: Step) -> Proposal {
-  saved = db.placement(step.job_id)
+  saved = db.posting(step.job_id)
   Proposal {
     step,
     offer: saved.offer(),
@@ -38,7 +38,7 @@ pub data Mention {
   has_employer_left: Bool = false,
 }
 
-fn Mention.new(id: Str, saved: Placement, span: Span) -> Mention {
+fn Mention.new(id: Str, saved: SavedPosting, span: Span) -> Mention {
   Mention { id, title: saved.description.title, company: saved.description.company, weeks: span }
 }
 
@@ -131,7 +131,7 @@ fn plan_for(db: State, accounts: Members, user: User, now: Moment, apprentice_id
     tallies,
     proposals,
     booked: db.held_by(for_id).filter_map(it => {
-      ahead = Mention(it.placement_id, db.placement(it.placement_id), try it.weeks.after(this_week))
+      ahead = Mention(it.placement_id, db.posting(it.placement_id), try it.weeks.after(this_week))
       Mention { ..ahead, has_employer_left: access.has_employer_left(accounts, it) }
     }),
     shortest_stay: choices.shortest_stay,
@@ -146,7 +146,7 @@ fn steps_of(
   this_week: Week,
   apprentice_id: Str,
   tallies: [Tally],
-  ranked: [(Text, Placement)],
+  ranked: [(Text, SavedPosting)],
   choices: Choices,
 ) -> List<Step> {
   proved require are_on_offer(db, this_week, apprentice_id, ranked)
@@ -172,7 +172,7 @@ fn finish_of(db: State, apprentice_id: Str, tallies: [Tally], steps: [Step]) -> 
   schedule = Schedule {
     booked: theirs.map(it => Terms {
       weeks: it.weeks,
-      weekly: db.placement(it.placement_id).terms.weekly,
+      weekly: db.posting(it.placement_id).terms.weekly,
     }),
     recorded: db.recorded_weeks(apprentice_id),
     planned: steps.map(step => step.terms),
@@ -234,7 +234,7 @@ spec fn are_on_offer(
   db: State,
   this_week: Week,
   apprentice_id: Str,
-  found: [(Text, Placement)],
+  found: [(Text, SavedPosting)],
 ) -> Bool {
   every (id, saved) in found {
     db.placements.row(id) == saved and matches.is_on_offer(db, this_week, apprentice_id, id)
@@ -246,10 +246,10 @@ fn postings_in_ranking(
   user: User,
   this_week: Week,
   apprentice_id: Str,
-) -> List<(Text, Placement)> {
+) -> List<(Text, SavedPosting)> {
   claim if succeeds { are_on_offer(db, this_week, apprentice_id, result) }
 
-  access.placements_open_to(db, user, apprentice_id)
+  access.postings_open_to(db, user, apprentice_id)
     .filter(((_, saved)) => saved.terms.weeks.last > this_week)
 }
 

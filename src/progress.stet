@@ -45,7 +45,7 @@ fn booked_weeks(db: State, apprentice_id: Str) -> List<(WeeklyMix, Int)> {
 
   booked = theirs.map(held => {
     weeks_left: Int = held.weeks.length() - recorded.count(week => held.weeks.has(week))
-    (db.placement(held.placement_id).terms.weekly, weeks_left)
+    (db.posting(held.placement_id).terms.weekly, weeks_left)
   })
 
   // The two sums have the same terms.
@@ -145,7 +145,7 @@ fn next_held(db: State, apprentice_id: Str, this_week: Week) -> Application? {
 
 fn workplace(db: State, found: Application?) -> Text {
   held = found else return ""
-  db.placement(held.placement_id).description.company
+  db.posting(held.placement_id).description.company
 }
 
 fn first_free_week(db: State, apprentice_id: Str, this_week: Week) -> Week {

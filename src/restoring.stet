@@ -63,7 +63,7 @@ table refusal(status: Status) -> Str? {
 fn check_still_fits(db: State, canceled: Application) {
   claim succeeds == still_fits(db, canceled)
 
-  posted = db.placement(canceled.placement_id)
+  posted = db.posting(canceled.placement_id)
   if posted.is_taken_down {
     fail calls.invalid("The school has taken this posting down. Release it first.")
   }

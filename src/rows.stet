@@ -1,4 +1,11 @@
 // The rows that the server saves, and the indexes that find them.
+//
+// A *posting* is what an employer offers, and a *placement* is an application that was accepted.
+// These names are saved or sent, so they've been left as they were, though each means a posting:
+// - the table `placements`, and every `placement_id`
+// - src/placements.stet, whose name is in its routes, and the page's addresses under /placements
+// - a logbook entry's `placement`, which is its posting's title, and a plan step's `job_id`
+// The screens and the mail often say "placement" for either.
 import server/store
 import ../share/hours { Mix, WeeklyMix }
 import ../share/planning { Stay }
@@ -30,13 +37,13 @@ pub data Timesheet { hours: WeeklyMix, note: Note, note_author_id: Text }
 
 pub Timesheet is store.Row { note_author_id as "coordinator_id" }
 
-// What an apprentice has chosen for their plan. `left_out` has the ids of placements, and keeps one
+// What an apprentice has chosen for their plan. `left_out` has the ids of postings, and keeps one
 // that drops out of their ranking, in case it comes back.
 pub data Choices { shortest_stay: Stay = 8, left_out: List<Text> = [] }
 
-// Apprentices are shown a placement, and can apply for it, while it `is_open`. One that a
+// Apprentices are shown a posting, and can apply for it, while it `is_open`. One that a
 // coordinator has taken down can't be opened until they release it.
-pub data Placement {
+pub data SavedPosting {
   employer_id: Text,
   program_id: Text,
   description: Description,
@@ -45,14 +52,14 @@ pub data Placement {
   is_taken_down: Bool = false,
 } where not (is_open and is_taken_down)
 
-pub fn Placement.offer(self) -> Offer { Offer { description: @description, terms: @terms } }
+pub fn SavedPosting.offer(self) -> Offer { Offer { description: @description, terms: @terms } }
 
-pub data PlacementIndexes { employer: store.Index<Text>, program: store.Index<Text> }
+pub data PostingIndexes { employer: store.Index<Text>, program: store.Index<Text> }
 
-pub PlacementIndexes is store.Indexes<Text, Placement> {
-  fn add_keys(edit self, _id: Text, placement: Placement) {
-    @employer.add(placement.employer_id)
-    @program.add(placement.program_id)
+pub PostingIndexes is store.Indexes<Text, SavedPosting> {
+  fn add_keys(edit self, _id: Text, posting: SavedPosting) {
+    @employer.add(posting.employer_id)
+    @program.add(posting.program_id)
   }
 }
 
@@ -85,14 +92,14 @@ pub fn Application.is_standing(self, this_week: Week) -> Bool {
 pub data ApplicationIndexes {
   apprentice: store.Index<Text>,
   employer: store.Index<Text>,
-  placement: store.Index<Text>,
+  posting: store.Index<Text>,
 }
 
 pub ApplicationIndexes is store.Indexes<Text, Application> {
   fn add_keys(edit self, _id: Text, application: Application) {
     @apprentice.add(application.apprentice_id)
     @employer.add(application.employer_id)
-    @placement.add(application.placement_id)
+    @posting.add(application.placement_id)
   }
 }
 

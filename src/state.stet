@@ -10,14 +10,14 @@ import ../share/weeks { Span, Week }
 import ./roles { Role }
 import ./rows {
   Application, ApplicationIndexes, Choices, Credit, Enrollment, EnrollmentIndexes, MailLine,
-  Placement, PlacementIndexes, Program, Timesheet,
+  SavedPosting, PostingIndexes, Program, Timesheet,
 }
 import ./state_rules
 
 pub type State {
   pub names: store.Table<Text, Name> = store.Table(),  // by user id
   pub programs: store.Table<Text, Program> = store.Table(),
-  pub placements: store.Table<Text, Placement, store.InMemory, PlacementIndexes> = store.Table(),
+  pub placements: store.Table<Text, SavedPosting, store.InMemory, PostingIndexes> = store.Table(),
   pub applications: store.Table<Text, Application, store.InMemory, ApplicationIndexes> =
     store.Table(),
 
@@ -51,8 +51,8 @@ pub fn State.program_of(self, apprentice_id: Str) -> Program {
   @program(enrollment.program_id)
 }
 
-pub fn State.placement(self, id: Str) -> Placement {
-  @placements.get(id) else panic("placements are never removed")
+pub fn State.posting(self, id: Str) -> SavedPosting {
+  @placements.get(id) else panic("postings are never removed")
 }
 
 // The rules and the mutations share the lookups below, so each claims what it finds in terms of the
@@ -128,15 +128,15 @@ pub fn State.is_free(self, apprentice_id: Str, wanted: Span) -> Bool {
   @held_by(apprentice_id).all(held => not held.weeks.overlaps(wanted))
 }
 
-pub fn State.has_applicants(self, placement_id: Str, this_week: Week) -> Bool {
+pub fn State.has_applicants(self, posting_id: Str, this_week: Week) -> Bool {
   claim result == any id: Text {
     @applications.row(id) is some(made)
-      and made.placement_id == placement_id
+      and made.placement_id == posting_id
       and (made.status is :accepted or (made.status is :pending and made.weeks.first >= this_week))
   }
 
   @applications
-    .all_with_key(it => it.placement, placement_id)
+    .all_with_key(it => it.posting, posting_id)
     .values()
     .any(made => made.is_standing(this_week))
 }
@@ -287,7 +287,7 @@ pub State is saved_state.Stored {
     proved require kept_choices
 
     by_employer = placements.all_changes(before.placements, (_, earlier, edited) => {
-      state_rules.may_change_placement(tx.user_id, tx.role, earlier, edited)
+      state_rules.may_change_posting(tx.user_id, tx.role, earlier, edited)
     })
 
     kept_postings = tx.keeps_rule("only its employer changes what a posting says", by_employer)

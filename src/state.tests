@@ -9,8 +9,8 @@ fn electrician() -> Program {
   Program { name: "Electrician", kinds: school.electrician().kinds }
 }
 
-fn volts_placement() -> Placement {
-  Placement {
+fn volts_posting() -> SavedPosting {
+  SavedPosting {
     employer_id: "volt",
     program_id: "electrician",
     description: Description { title: "Houses", company: "Volt" },
@@ -26,7 +26,7 @@ fn anns(first: Int, last: Int, status: rows.Status) -> Application {
     employer_id: "volt",
     weeks: span(first, last),
     status,
-    offer_when_canceled: if status is :canceled { volts_placement().offer() } else { none },
+    offer_when_canceled: if status is :canceled { volts_posting().offer() } else { none },
   }
 }
 
@@ -38,12 +38,12 @@ fn put_timesheet(edit db: State, week: Week) {
   }))
 }
 
-// It's week 10. Ann holds weeks 5 to 12 of Volt's placement, of which week 7 has been recorded, and
+// It's week 10. Ann holds weeks 5 to 12 of Volt's posting, of which week 7 has been recorded, and
 // she has applied for two more runs of it.
 fn sample() -> State {
   var db = State {}
   db.programs.insert("electrician", electrician())
-  db.placements.insert("houses", volts_placement())
+  db.placements.insert("houses", volts_posting())
   db.applications.insert("held", anns(5, 12, :accepted))
   db.applications.insert("clashing", anns(12, 14, :pending))
   db.applications.insert("next", anns(13, 20, :pending))
@@ -113,8 +113,8 @@ test "a program that's in use keeps its kinds of work" {
 
 test "only its employer changes what a posting says" {
   rule = "only its employer changes what a posting says"
-  renamed = Placement {
-    ..volts_placement(),
+  renamed = SavedPosting {
+    ..volts_posting(),
     description: Description { title: "Flats", company: "Volt" },
   }
 
@@ -123,27 +123,27 @@ test "only its employer changes what a posting says" {
     == ""
   expect broken_by(each("watt", "carol"), db => db.placements.put(each("houses", "new"), renamed))
     == rule
-  expect broken_by("watt", db => db.placements.put("houses", Placement {
+  expect broken_by("watt", db => db.placements.put("houses", SavedPosting {
     ..renamed,
     employer_id: "watt",
   })) == rule
 
-  expect broken_by("ann", db => db.placements.put("new", Placement {
+  expect broken_by("ann", db => db.placements.put("new", SavedPosting {
     ..renamed,
     employer_id: "ann",
   })) == rule
 
-  closed = Placement { ..volts_placement(), is_open: false }
+  closed = SavedPosting { ..volts_posting(), is_open: false }
   expect broken_by("carol", db => db.placements.put("houses", closed)) == ""
   expect broken_by("watt", db => db.placements.put("houses", closed)) == rule
 
-  moved = Placement { ..volts_placement(), program_id: "plumber" }
+  moved = SavedPosting { ..volts_posting(), program_id: "plumber" }
   expect broken_by("volt", db => db.placements.put("houses", moved)) == rule
   expect broken_by(each("volt", "carol"), db => db.placements.remove("houses")) == rule
 }
 
-fn taken_down() -> Placement {
-  Placement { ..volts_placement(), is_open: false, is_taken_down: true }
+fn taken_down() -> SavedPosting {
+  SavedPosting { ..volts_posting(), is_open: false, is_taken_down: true }
 }
 
 test "only a coordinator takes a posting down, or releases it" {
@@ -153,14 +153,14 @@ test "only a coordinator takes a posting down, or releases it" {
 
   var before = sample()
   before.placements.put("houses", taken_down())
-  closed = Placement { ..volts_placement(), is_open: false }
+  closed = SavedPosting { ..volts_posting(), is_open: false }
   expect broken_from(before, "carol", db => db.placements.put("houses", closed)) == ""
   expect broken_from(
     before,
     "volt",
-    db => db.placements.put("houses", each(closed, volts_placement())),
+    db => db.placements.put("houses", each(closed, volts_posting())),
   ) == rule
-  expect broken_from(before, "carol", db => db.placements.put("houses", volts_placement()))
+  expect broken_from(before, "carol", db => db.placements.put("houses", volts_posting()))
     == "only its employer changes what a posting says"
 }
 
@@ -216,14 +216,14 @@ test "saved hours belong to their apprentice" {
 }
 
 test "what was applied for doesn't change" {
-  was = volts_placement()
+  was = volts_posting()
   edited = each(
-    Placement { ..was, terms: Terms { ..was.terms, weekly: mix([30]) } },
-    Placement { ..was, terms: Terms { ..was.terms, weeks: span(5, 31) } },
-    Placement { ..was, description: Description { ..was.description, title: "Flats" } },
-    Placement { ..was, description: Description { ..was.description, company: "Watt" } },
-    Placement { ..was, description: Description { ..was.description, location: "North" } },
-    Placement { ..was, description: Description { ..was.description, about: "Unpaid" } },
+    SavedPosting { ..was, terms: Terms { ..was.terms, weekly: mix([30]) } },
+    SavedPosting { ..was, terms: Terms { ..was.terms, weeks: span(5, 31) } },
+    SavedPosting { ..was, description: Description { ..was.description, title: "Flats" } },
+    SavedPosting { ..was, description: Description { ..was.description, company: "Watt" } },
+    SavedPosting { ..was, description: Description { ..was.description, location: "North" } },
+    SavedPosting { ..was, description: Description { ..was.description, about: "Unpaid" } },
   )
 
   rule = "what was applied for doesn't change"
@@ -239,8 +239,10 @@ test "what was applied for doesn't change" {
       == broken
   }
 
-  expect broken_by("volt", db => db.placements.put("houses", Placement { ..was, is_open: false }))
-    == ""
+  expect broken_by("volt", db => db.placements.put("houses", SavedPosting {
+    ..was,
+    is_open: false,
+  })) == ""
 }
 
 test "the apprentice applies, and the employer answers" {
@@ -267,13 +269,13 @@ test "the apprentice applies, and the employer answers" {
   }
 }
 
-test "nobody applies for a closed placement, or for another program's" {
+test "nobody applies for a closed posting, or for another program's" {
   var before = sample()
   before.placements.put(
     "houses",
     each(
-      Placement { ..volts_placement(), is_open: false },
-      Placement { ..volts_placement(), program_id: "plumber" },
+      SavedPosting { ..volts_posting(), is_open: false },
+      SavedPosting { ..volts_posting(), program_id: "plumber" },
     ),
   )
   expect broken_from(before, "ann", db => db.applications.put("new", anns(21, 30, :pending)))
@@ -352,7 +354,7 @@ test "a posting has to say what it did when the placement was canceled, if that'
 }
 
 test "a canceled placement keeps what its posting said" {
-  var unpaid = volts_placement().offer()
+  var unpaid = volts_posting().offer()
   unpaid.description.about = "Unpaid"
   canceled = Application { ..anns(6, 8, :canceled), offer_when_canceled: each(none, some(unpaid)) }
   before = sample_with_only(anns(6, 8, :accepted))
@@ -453,12 +455,12 @@ test "nobody goes on adding applications without limit" {
 }
 
 test "nobody goes on adding postings without limit" {
-  (rule, coming) = ("nobody goes on adding rows without limit", volts_placement())
-  expired = Placement { ..coming, terms: Terms { ..coming.terms, weeks: span(5, 10) } }
+  (rule, coming) = ("nobody goes on adding rows without limit", volts_posting())
+  expired = SavedPosting { ..coming, terms: Terms { ..coming.terms, weeks: span(5, 10) } }
   var before = sample()
   before.placements.put("expired", expired)
   for i in 2..max_postings_ahead {
-    before.placements.put("{i}", Placement { ..coming, is_open: false })
+    before.placements.put("{i}", SavedPosting { ..coming, is_open: false })
   }
 
   id = each("new", "expired")

@@ -2,7 +2,7 @@
 // being added, and `edited` is none for one that's being removed.
 import ../share/weeks { Week }
 import ./roles { Role }
-import ./rows { Application, Placement, Program }
+import ./rows { Application, SavedPosting, Program }
 import ./state { max_applications_ahead, max_postings_ahead, State }
 
 pub fn keeps_kinds(before: State, id: Str, earlier: Program?, edited: Program?) -> Bool {
@@ -10,37 +10,36 @@ pub fn keeps_kinds(before: State, id: Str, earlier: Program?, edited: Program?) 
   not before.is_program_in_use(id) or (edited is some(program) and program.keeps_kinds_of(was))
 }
 
-pub fn may_change_placement(
+pub fn may_change_posting(
   user_id: Str,
   rank: Int,
-  earlier: Placement?,
-  edited: Placement?,
+  earlier: SavedPosting?,
+  edited: SavedPosting?,
 ) -> Bool {
-  placement = edited else return false
-  is_theirs = rank == Role.employer.rank() and placement.employer_id == user_id
+  posted = edited else return false
+  is_theirs = rank == Role.employer.rank() and posted.employer_id == user_id
   was = earlier else return is_theirs
-  if rank >= Role.coordinator.rank() {
-    return says_the_same(was, placement) and not placement.is_open
-  }
+  if rank >= Role.coordinator.rank() { return says_the_same(was, posted) and not posted.is_open }
 
-  is_theirs and was.employer_id == user_id and was.program_id == placement.program_id
+  is_theirs and was.employer_id == user_id and was.program_id == posted.program_id
 }
 
 // This names what may differ, so a field that's added to a posting later is fixed too.
-pub fn says_the_same(earlier: Placement?, edited: Placement?) -> Bool {
+pub fn says_the_same(earlier: SavedPosting?, edited: SavedPosting?) -> Bool {
   was = earlier else return true
   edited is some(posted)
-    and posted == Placement { ..was, is_open: posted.is_open, is_taken_down: posted.is_taken_down }
+    and posted
+      == SavedPosting { ..was, is_open: posted.is_open, is_taken_down: posted.is_taken_down }
 }
 
 pub fn may_apply(before: State, user_id: Str, made: Application) -> Bool {
-  placement = before.placements.get(made.placement_id) else return false
+  posted = before.placements.get(made.placement_id) else return false
   made.apprentice_id == user_id
     and made.status is :pending
-    and made.employer_id == placement.employer_id
-    and placement.is_open
-    and placement.terms.weeks.contains(made.weeks)
-    and before.enrollments.get(user_id)?.program_id == placement.program_id
+    and made.employer_id == posted.employer_id
+    and posted.is_open
+    and posted.terms.weeks.contains(made.weeks)
+    and before.enrollments.get(user_id)?.program_id == posted.program_id
 }
 
 // Whether the change is a new application, an acceptance or a restoring, for a posting that's taken
@@ -84,10 +83,10 @@ fn is_cut_short(was: Application, made: Application) -> Bool {
 pub fn still_fits_if_restored(after: State, earlier: Application?, edited: Application?) -> Bool {
   if earlier?.status != :canceled { return true }
   made = edited else return false
-  placement = after.placements.get(made.placement_id) else return false
-  placement.terms.weeks.contains(made.weeks)
-    and after.enrollments.get(made.apprentice_id)?.program_id == placement.program_id
-    and (earlier?.offer_when_canceled is none or earlier?.offer_when_canceled == placement.offer())
+  posted = after.placements.get(made.placement_id) else return false
+  posted.terms.weeks.contains(made.weeks)
+    and after.enrollments.get(made.apprentice_id)?.program_id == posted.program_id
+    and (earlier?.offer_when_canceled is none or earlier?.offer_when_canceled == posted.offer())
 }
 
 pub fn keeps_offer_if_canceled(before: State, edited: Application?) -> Bool {
@@ -139,8 +138,8 @@ pub fn has_room_for_application(
 pub fn has_room_for_posting(
   before: State,
   this_week: Week,
-  earlier: Placement?,
-  edited: Placement?,
+  earlier: SavedPosting?,
+  edited: SavedPosting?,
 ) -> Bool {
   posted = edited else return true
   if earlier?.terms == posted.terms { return true }

@@ -76,7 +76,7 @@ export mutation record_as_planned(
     }
 
     held = placement_to_record(db, slot, this_week)
-    save(edit db, slot, Sheet { hours: db.placement(held.placement_id).terms.weekly }, staff.id)
+    save(edit db, slot, Sheet { hours: db.posting(held.placement_id).terms.weekly }, staff.id)
   }
 }
 

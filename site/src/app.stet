@@ -11,10 +11,10 @@ import ./logbook_screen
 import ./match_screen
 import ./matches_screen
 import ./people_screen
-import ./placement_screen
-import ./placements_screen
 import ./plan_screens
 import ./posting_forms
+import ./posting_screen
+import ./postings_screen
 import ./programs_screen
 import ./record_screen
 import ./reset_screens

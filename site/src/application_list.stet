@@ -8,12 +8,12 @@ import ./mix_views { KindName }
 import ./restore_dialog { RestoreDialog }
 import ./wording { dates, employer_left, hours_text, week_count }
 
-// What tells a list's cards apart. One apprentice's go by placement, and an employer's by
+// What tells a list's cards apart. One apprentice's go by posting, and an employer's by
 // apprentice.
-pub type Subject = placement | apprentice
+pub type Subject = posting | apprentice
 
 pub fn title_of(card: Card, subject: Subject) -> Text {
-  if subject is :placement { card.posting.description.title } else { card.apprentice }
+  if subject is :posting { card.posting.description.title } else { card.apprentice }
 }
 
 pub table Group | heading: Str {
@@ -70,7 +70,7 @@ view ApplicationCard(card: Card, subject: Subject, on.restore) {
           }
         </div>
         <p class="muted">
-          "{if subject is :placement { @description.company } else { @description.title }} · {dates(@span)} · {week_count(@span.length())}"
+          "{if subject is :posting { @description.company } else { @description.title }} · {dates(@span)} · {week_count(@span.length())}"
         </p>
       </div>
       <div class="row end">
@@ -115,7 +115,7 @@ view StageBadge(stage: Stage) {
   }
 }
 
-// What these weeks would do for the apprentice, in each kind of work that the placement offers.
+// What these weeks would do for the apprentice, in each kind of work that the posting offers.
 view Needs(card: Card) {
   live weekly = card.posting.terms.weekly
   live length = card.agreement.weeks.length()

@@ -22,8 +22,8 @@ view ApplicationsScreen() at "/applications" in Shell {
       <a class="button primary" href="/matches">"See your matches"</a>
     </div>
   }
-  <Timeline plans={@sent} subject={:placement}/>
-  <ApplicationList cards={@sent.cards} subject={:placement}/>
+  <Timeline inbox={@sent} subject={:posting}/>
+  <ApplicationList cards={@sent.cards} subject={:posting}/>
 }
 
 view ApplicantsScreen() at "/applicants" in Shell {
@@ -41,7 +41,7 @@ view ApplicantsScreen() at "/applicants" in Shell {
       <a class="button primary" href="/placements">"Go to your placements"</a>
     </div>
   }
-  <Timeline plans={@received} subject={:apprentice}/>
+  <Timeline inbox={@received} subject={:apprentice}/>
   <ApplicationList cards={@received.cards} subject={:apprentice}/>
 }
 

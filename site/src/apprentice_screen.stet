@@ -35,7 +35,7 @@ view ApprenticeScreen(id: Text) at "/apprentices/{id}" in Shell {
       <BestMatches ranked={@ranking.matches} path="placements"/>
     </section>
   </div>
-  <ApplicationList cards={@sent.cards} subject={:placement}/>
+  <ApplicationList cards={@sent.cards} subject={:posting}/>
   <section class="stack"><h2>"Logbook"</h2><LogbookTable book={@book} is_editable={true}/></section>
   if @is_crediting {
     <CreditDialog apprentice_id={id} book={@book} on.close={@is_crediting = false}/>

@@ -1,4 +1,4 @@
-// A placement's hours week by week. Those that would count have their kind's color, and the rest
+// A posting's hours week by week. Those that would count have their kind's color, and the rest
 // are gray.
 import ../../share/hours { Mix, Tally }
 import ../../share/matching { Fit, useful_of_kind }

@@ -39,5 +39,5 @@ view HoursScreen() at "/hours" in Shell {
       <a href="/matches">"See all of your matches"</a>
     </section>
   </div>
-  <Timeline plans={@sent} subject={:placement}/>
+  <Timeline inbox={@sent} subject={:posting}/>
 }

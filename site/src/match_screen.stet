@@ -1,4 +1,4 @@
-// One placement as an apprentice sees it, with what it would do for them and the form to apply.
+// One posting as an apprentice sees it, with what it would do for them and the form to apply.
 import calls
 import ../../share/hours { hours_of, Mix, Tally }
 import ../../share/matching { Fit }
@@ -11,7 +11,7 @@ import ./forecast_chart { ForecastChart }
 import ./layout { Shell }
 import ./match_views { FitFigures }
 import ./mix_views { KindName }
-import ./placement_screen { PostingCard, PostingHeading }
+import ./posting_screen { PostingCard, PostingHeading }
 import ./wording { dates, end_of, hours_text }
 
 view MatchScreen(id: Text) at "/matches/{id}" in Shell {

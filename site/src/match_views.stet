@@ -30,7 +30,7 @@ pub view FitFigures(found: Match, fit: Fit, tallies: [Tally]) {
   </dl>
 }
 
-// A fit is for one run of free weeks, and the placement may go on after the booking that ends it.
+// A fit is for one run of free weeks, and the posting may go on after the booking that ends it.
 fn why_it_stops(found: Match, fit: Fit, tallies: [Tally]) -> Text {
   is_cut_off = matching.helpful_weeks(tallies, found.posting.terms.weekly) > fit.helpful_weeks
   match found.free.first_where(run => run.first > fit.free.last) {

@@ -1,11 +1,11 @@
-// The open placements, ranked for the apprentice who is looking.
+// The open postings, ranked for the apprentice who is looking.
 import ../../share/hours { Tally }
 import ../../src/matches { Match, Order }
 import ./forecast_chart { ForecastChart }
 import ./layout { Shell }
 import ./match_views { FitFigures, helps }
 import ./mix_views { KindName }
-import ./placement_screen { workplace }
+import ./posting_screen { workplace }
 import ./wording { dates, hours_text }
 
 view MatchesScreen(edit order: Order = :total) at "/matches" in Shell {

@@ -7,8 +7,8 @@ import ./wording { dates, end_of }
 
 const least_weeks_shown = 12
 
-pub view Timeline(plans: Inbox, subject: Subject) {
-  live bars = plans.cards
+pub view Timeline(inbox: Inbox, subject: Subject) {
+  live bars = inbox.cards
     .filter(card => card.stage is :waiting | :upcoming | :under_way)
     .map(card => Bar {
       id: card.agreement.id,
@@ -18,7 +18,7 @@ pub view Timeline(plans: Inbox, subject: Subject) {
       remark: if card.stage is :waiting { " · waiting" } else { "" },
     })
 
-  <Lanes bars={@bars} this_week={plans.this_week}/>
+  <Lanes bars={@bars} this_week={inbox.this_week}/>
 }
 
 // `remark` follows its dates.

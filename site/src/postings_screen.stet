@@ -8,10 +8,10 @@ import ../../src/placements
 import ../../src/programs { ListedProgram }
 import ./layout { Shell }
 import ./mix_views { MixBar }
-import ./placement_screen { AvailabilityBadge }
+import ./posting_screen { AvailabilityBadge }
 import ./wording { dates, hours_text, week_count }
 
-view PlacementsScreen() at "/placements" in Shell {
+view PostingsScreen() at "/placements" in Shell {
   live me = await Server.account.me()
   live postings = await Server.placements.list()
   live trades = await Server.programs.list()

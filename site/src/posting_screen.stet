@@ -8,7 +8,7 @@ import ./layout { Shell }
 import ./mix_views { MixBar, MixLegend }
 import ./wording { dates, week_count }
 
-view PlacementScreen(id: Text) at "/placements/{id}" in Shell {
+view PostingScreen(id: Text) at "/placements/{id}" in Shell {
   live me = await Server.account.me()
   live posting = await Server.placements.one(id)
   live received = await Server.inbox.received(id)
