@@ -9,8 +9,8 @@ import ./weeks { Span, Week }
 // The weeks that an apprentice stays at a posting before they'd leave it for a better one.
 pub type Stay = Int where 1 <= it <= 52, "Enter from 1 to 52 whole weeks."
 
-// A posting that a plan may use.
-pub data Job { id: Text, terms: Terms }
+// As much of a posting as a plan needs.
+pub data PostingTerms { id: Text, terms: Terms }
 
 // `terms` has the step's own weeks, and its posting's hours.
 pub data Step { job_id: Text, terms: Terms, useful: Mix }
@@ -68,7 +68,7 @@ pub spec fn follow_one_another(steps: [Step]) -> Bool {
   }
 }
 
-pub spec fn Job.offers(self, step: Step) -> Bool {
+pub spec fn PostingTerms.offers(self, step: Step) -> Bool {
   step.job_id == @id
     and step.terms.weekly == @terms.weekly
     and @terms.weeks.contains(step.terms.weeks)
@@ -76,23 +76,23 @@ pub spec fn Job.offers(self, step: Step) -> Bool {
 
 // ## Drafts
 
-// `jobs` are in the order that they were posted.
+// `postings` are in the order that they were posted.
 pub fn plan(
   tallies: [Tally],
-  jobs: [Job],
+  postings: [PostingTerms],
   held: [Span],
   this_week: Week,
   stay: Stay,
 ) -> List<Step> {
   claim follow_one_another(result) and all_help(result, tallies)
   claim every step in result {
-    (any job in jobs { job.offers(step) })
+    (any posting in postings { posting.offers(step) })
       and step.terms.weeks.first > this_week
       and (every taken in held { not step.terms.weeks.overlaps(taken) })
   }
 
-  options = jobs.map(job => Option(job, tallies))
-  latest = jobs.map(job => job.terms.weeks.last).max() else 0
+  options = postings.map(posting => Option(posting, tallies))
+  latest = postings.map(posting => posting.terms.weeks.last).max() else 0
   ahead = Span { first: 0, last: latest }.after(this_week) else return []
   free = ahead.without(held)
 
@@ -119,7 +119,7 @@ fn draft(tallies: [Tally], options: [Option], free: [Span], strategy: Strategy) 
   proved require weeks.are_in_order(free) and are_listed_by(options, tallies)
   claim follow_one_another(result.steps) and all_help(result.steps, tallies)
   claim every step in result.steps {
-    (any option in options { option.job.offers(step) })
+    (any option in options { option.posting.offers(step) })
       and (any run in free { run.contains(step.terms.weeks) })
   }
 
@@ -127,7 +127,7 @@ fn draft(tallies: [Tally], options: [Option], free: [Span], strategy: Strategy) 
   for at, run in free {
     invariant made.adds_up_from(tallies) and follow_one_another(made.steps)
     invariant every step in made.steps {
-      (any option in options { option.job.offers(step) })
+      (any option in options { option.posting.offers(step) })
         and (any i in 0..at { free[i].contains(step.terms.weeks) })
     }
 
@@ -137,7 +137,7 @@ fn draft(tallies: [Tally], options: [Option], free: [Span], strategy: Strategy) 
       invariant week >= run.first
       invariant every step in made.steps {
         step.terms.weeks.last < week
-          and (any option in options { option.job.offers(step) })
+          and (any option in options { option.posting.offers(step) })
           and (any i in 0..at + 1 { free[i].contains(step.terms.weeks) })
       }
 
@@ -200,15 +200,15 @@ fn next_step(tallies: [Tally], options: [Option], free: Span, strategy: Strategy
   claim if result is some(step) {
     step.terms.weeks.first == free.first
       and free.contains(step.terms.weeks)
-      and (any option in options { option.job.offers(step) })
+      and (any option in options { option.posting.offers(step) })
       and step.helps_after([], tallies)
   }
 
   var needs = tallies.map(tally => tally.to_find())
   chosen = options[try best_in(free.first, options, needs, strategy.focus)]
-  weekly = chosen.job.terms.weekly
+  weekly = chosen.posting.terms.weekly
   latest = min(
-    min(free.last, chosen.job.terms.weeks.last),
+    min(free.last, chosen.posting.terms.weeks.last),
     free.first + matching.helpful_weeks(tallies, weekly) - 1,
   )
 
@@ -224,7 +224,7 @@ fn next_step(tallies: [Tally], options: [Option], free: Span, strategy: Strategy
   }
 
   Step {
-    job_id: chosen.job.id,
+    job_id: chosen.posting.id,
     terms: Terms { weeks: span, weekly },
     useful: tallies.map(tally => KindHours {
       kind_id: tally.kind_id,
@@ -237,19 +237,19 @@ fn next_step(tallies: [Tally], options: [Option], free: Span, strategy: Strategy
 // Every draft may compare every posting in every week. So that this needn't search a Mix, hours are
 // listed here in the program's order, and so are the `needs` that are still to find.
 
-data Option { job: Job, weekly: List<Hours> }
+data Option { posting: PostingTerms, weekly: List<Hours> }
 
 spec fn are_listed_by(options: [Option], tallies: [Tally]) -> Bool {
   every option in options {
     option.weekly.size == tallies.size
       and (every i, tally in tallies {
-        option.weekly[i] == hours_of(option.job.terms.weekly, tally.kind_id)
+        option.weekly[i] == hours_of(option.posting.terms.weekly, tally.kind_id)
       })
   }
 }
 
-fn Option.new(job: Job, tallies: [Tally]) -> Option {
-  Option { job, weekly: tallies.map(tally => hours_of(job.terms.weekly, tally.kind_id)) }
+fn Option.new(posting: PostingTerms, tallies: [Tally]) -> Option {
+  Option { posting, weekly: tallies.map(tally => hours_of(posting.terms.weekly, tally.kind_id)) }
 }
 
 // The useful hours of one week: those of the kind in focus, and then those of all kinds.
@@ -267,15 +267,15 @@ fn Option.gain(self, needs: [Hours], focus: Size?) -> (Int, Int) {
 fn best_in(week: Week, options: [Option], needs: [Hours], focus: Size?) -> Size? {
   claim if result is some(at) {
     at < options.size
-      and options[at].job.terms.weeks.has(week)
+      and options[at].posting.terms.weeks.has(week)
       and (any i in 0..needs.size { needs[i] > 0 and options[at].weekly[i] > 0 })
   }
 
   var best: Size? = none, best_score = ((0, 0), 0)
   for i, option in options {
-    if not option.job.terms.weeks.has(week) { continue }
+    if not option.posting.terms.weeks.has(week) { continue }
     gain = option.gain(needs, focus)
-    score = (gain, -Int(option.job.terms.weeks.last))
+    score = (gain, -Int(option.posting.terms.weeks.last))
     if gain.1 > 0 and score > best_score {
       best = i
       best_score = score
@@ -287,5 +287,5 @@ fn best_in(week: Week, options: [Option], needs: [Hours], focus: Size?) -> Size?
 
 fn is_outdone(chosen: Option, week: Week, options: [Option], needs: [Hours], focus: Size?) -> Bool {
   gain = chosen.gain(needs, focus)
-  options.any(other => other.job.terms.weeks.has(week) and other.gain(needs, focus) > gain)
+  options.any(other => other.posting.terms.weeks.has(week) and other.gain(needs, focus) > gain)
 }

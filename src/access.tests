@@ -78,9 +78,9 @@ fn try_to_end(outsider: TestClient, held: Agreement) {
   _ = outsider.post_call(Server.restoring.restore(Seen.of(Agreement { ..held, status: :canceled })))
 }
 
-fn applying_as_a_step(job: Posting, first: Int, last: Int) -> ExportCall<()> {
+fn applying_as_a_step(posting: Posting, first: Int, last: Int) -> ExportCall<()> {
   wanted = span(week(first), week(last))
-  step = Request { placement_id: job.id, offer: as_seen(job).value, wanted }
+  step = Request { placement_id: posting.id, offer: as_seen(posting).value, wanted }
   Server.applications.apply_together(Seen.of([step]), "")
 }
 
@@ -145,28 +145,30 @@ test "what a posting says once it's taken down makes no difference to those who 
     with scenarios {
   set_time_limit(10m)
   two_worlds.run(play, worlds => {
-    (school, volt, job) = wireman_posted()
+    (school, volt, posting) = wireman_posted()
     (ann, watt) = (school.apprentice("ann"), employer("watt"))
     bob = with_password_changed(school.apprentice("bob"))
-    ann.send(Server.applications.withdraw(Seen.of(apply_for(ann, job, 1, 4))))
+    ann.send(Server.applications.withdraw(Seen.of(apply_for(ann, posting, 1, 4))))
 
     // Bob has applied to Volt, but for something else.
     other = apply_for(bob, school.post(volt, details("Houses", [40])), 1, 4)
     bob.send(applying_as_a_step(school.post(volt, details("Flats", [40])), 1, 4))
-    school.coordinator.send(Server.placements.take_down(job.id))
+    school.coordinator.send(Server.placements.take_down(posting.id))
     _ = worlds.secretly_either(
       owner: volt,
       outsiders: [bob, watt],
-      () => volt.post_call(rewriting(job, wireman())),
-      () => volt.post_call(rewriting(job, wireman_paying("$15 an hour"))),
+      () => volt.post_call(rewriting(posting, wireman())),
+      () => volt.post_call(rewriting(posting, wireman_paying("$15 an hour"))),
     )
 
-    expect ann.send(Server.matches.one(job.id)).found.posting.availability is :taken_down
+    expect ann.send(Server.matches.one(posting.id)).found.posting.availability is :taken_down
     for outsider in [bob, watt] {
-      _ = outsider.post_call(Server.matches.one(job.id))
-      _ = outsider.post_call(Server.applications.apply(job.id, as_seen(job), other.weeks, ""))
-      _ = outsider.post_call(applying_as_a_step(job, 1, 4))
-      _ = outsider.post_call(rewriting(job, wireman()))
+      _ = outsider.post_call(Server.matches.one(posting.id))
+      _ = outsider.post_call(
+        Server.applications.apply(posting.id, as_seen(posting), other.weeks, "")
+      )
+      _ = outsider.post_call(applying_as_a_step(posting, 1, 4))
+      _ = outsider.post_call(rewriting(posting, wireman()))
     }
   })
 }
@@ -175,15 +177,15 @@ test "an apprentice's choices make no difference to another, or to an employer w
     with scenarios {
   set_time_limit(10m)
   two_worlds.run(play, worlds => {
-    (school, volt, job) = wireman_posted()
+    (school, volt, posting) = wireman_posted()
     (ann, bo) = (school.apprentice("ann"), with_password_changed(school.apprentice("bo")))
-    (held, spare) = (place(ann, volt, job, 1, 4), apply_for(ann, job, 9, 10))
-    bo.send(applying_as_a_step(job, 1, 4))
+    (held, spare) = (place(ann, volt, posting, 1, 4), apply_for(ann, posting, 9, 10))
+    bo.send(applying_as_a_step(posting, 1, 4))
     _ = worlds.secretly_either(
       owner: ann,
       outsiders: [volt, bo],
       () => ann.post_call(staying(3)),
-      () => ann.post_call(Server.plans.leave_out(job.id)),
+      () => ann.post_call(Server.plans.leave_out(posting.id)),
     )
 
     for outsider in [volt, bo] {
@@ -269,15 +271,15 @@ fn leave_invited(school: School, name: Str) {
 // Takes an application down each path, so that the test has a working request for every route.
 fn work_together(school: School, name: Str, apprentice: TestClient, boss: TestClient) {
   now: Int = Int(apprentice.send(Server.inbox.sent(none)).this_week) - week(0)
-  job = school.post(boss, details("Houses of {name}", [30, 10, 0], length: 40))
-  school.coordinator.send(Server.placements.take_down(job.id))
-  school.coordinator.send(Server.placements.release(job.id))
-  boss.send(Server.placements.reopen(job.id))
-  apprentice.send(Server.plans.leave_out(job.id))
-  apprentice.send(Server.plans.put_back(job.id))
+  posting = school.post(boss, details("Houses of {name}", [30, 10, 0], length: 40))
+  school.coordinator.send(Server.placements.take_down(posting.id))
+  school.coordinator.send(Server.placements.release(posting.id))
+  boss.send(Server.placements.reopen(posting.id))
+  apprentice.send(Server.plans.leave_out(posting.id))
+  apprentice.send(Server.plans.put_back(posting.id))
   _ = apprentice.send(staying(5))
-  _ = place(apprentice, boss, job, now + 1, now + 2)
-  held = place(apprentice, boss, job, 10, 14)
+  _ = place(apprentice, boss, posting, now + 1, now + 2)
+  held = place(apprentice, boss, posting, 10, 14)
   boss.send(Server.endings.cancel(Seen.of(held)))
   school.coordinator.send(Server.restoring.restore(Seen.of(Agreement {
     ..held,
@@ -285,10 +287,14 @@ fn work_together(school: School, name: Str, apprentice: TestClient, boss: TestCl
   })))
 
   boss.send(Server.endings.cancel(Seen.of(held)))
-  apprentice.send(Server.endings.end_early(Seen.of(place(apprentice, boss, job, 20, 24)), week(23)))
-  boss.send(Server.applications.decline(Seen.of(apply_for(apprentice, job, 30, 31)), "No, {name}."))
-  apprentice.send(Server.applications.withdraw(Seen.of(apply_for(apprentice, job, 30, 32))))
-  _ = apply_for(apprentice, job, 30, 34)
+  apprentice.send(
+    Server.endings.end_early(Seen.of(place(apprentice, boss, posting, 20, 24)), week(23))
+  )
+  boss.send(
+    Server.applications.decline(Seen.of(apply_for(apprentice, posting, 30, 31)), "No, {name}.")
+  )
+  apprentice.send(Server.applications.withdraw(Seen.of(apply_for(apprentice, posting, 30, 32))))
+  _ = apply_for(apprentice, posting, 30, 34)
   flats = school.post(boss, details("Flats of {name}", [30, 10, 0], length: 40))
   apprentice.send(applying_as_a_step(flats, 35, 36))
   _ = (

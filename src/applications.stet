@@ -68,7 +68,9 @@ export mutation apply_together(
 
   claim if succeeds {
     seen.value.all_distinct(it => it.placement_id)
-      and (every it in seen.value { is_on_offer(old db, user.id, weeks.current(tx.now), it) })
+      and (every it in seen.value {
+        is_offered_as_seen(old db, user.id, weeks.current(tx.now), it)
+      })
   }
 
   access.check_is_an_apprentice(db, user)
@@ -84,7 +86,7 @@ export mutation apply_together(
     invariant if refusals.is_empty() {
       i <= max(0, room)
         and (every j in 0..i {
-          is_on_offer(db, user.id, this_week, requests[j])
+          is_offered_as_seen(db, user.id, this_week, requests[j])
             and (every k in 0..j { requests[k].placement_id != requests[j].placement_id })
         })
     }
@@ -157,7 +159,7 @@ spec fn is_new_for(
 fn check_step(db: State, user: User, this_week: Week, requests: [Request], at: Size, room: Int) {
   claim if succeeds { at < room }
   claim if succeeds and at < max_applications_ahead {
-    is_on_offer(db, user.id, this_week, requests[at])
+    is_offered_as_seen(db, user.id, this_week, requests[at])
       and (every i in 0..at { requests[i].placement_id != requests[at].placement_id })
   }
 
@@ -179,8 +181,8 @@ fn check_step(db: State, user: User, this_week: Week, requests: [Request], at: S
 // These are the words that the page sent, since the saved ones may be hidden from them by now. The
 // Plan screen looks for the date, to write it in the reader's way.
 fn Request.label(self) -> Text {
-  job = @offer.description
-  "{job.title}, at {job.company}, from {weeks.monday(@wanted.first)}"
+  description = @offer.description
+  "{description.title}, at {description.company}, from {weeks.monday(@wanted.first)}"
 }
 
 fn reason(refusal: calls.CallError) -> Text {
@@ -190,7 +192,12 @@ fn reason(refusal: calls.CallError) -> Text {
 const no_longer_open = "This placement is no longer taking applications."
 
 // Whether an open posting of their program says what they saw, and has those weeks still to begin.
-spec fn is_on_offer(db: State, apprentice_id: Str, this_week: Week, request: Request) -> Bool {
+spec fn is_offered_as_seen(
+  db: State,
+  apprentice_id: Str,
+  this_week: Week,
+  request: Request,
+) -> Bool {
   db.placements.row(request.placement_id) is some(posted)
     and posted.is_open
     and db.enrollments.row(apprentice_id)?.program_id == posted.program_id
@@ -201,7 +208,7 @@ spec fn is_on_offer(db: State, apprentice_id: Str, this_week: Week, request: Req
 
 // Every rule about applying, apart from the limit.
 fn check_request(db: State, user: User, this_week: Week, request: Request) {
-  claim if succeeds { is_on_offer(db, user.id, this_week, request) }
+  claim if succeeds { is_offered_as_seen(db, user.id, this_week, request) }
 
   Request { placement_id, offer, wanted } = request
   posted = access.posting_to_apply_for(db, user, placement_id)

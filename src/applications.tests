@@ -46,15 +46,15 @@ test "of three employers who accept at once for the same week, one gets the appr
 test "a takedown holds, whatever is accepted, applied for or reopened at the same moment"
     with scenarios {
   play(() => {
-    (school, volt, job) = wireman_posted()
+    (school, volt, posting) = wireman_posted()
     (ann, bob) = (school.apprentice("ann"), school.apprentice("bob"))
-    made = apply_for(ann, job, 1, 4)
+    made = apply_for(ann, posting, 1, 4)
     simulate(only: [], () => {
       replies = tasks.map_index(4, i => match i {
-        0 => school.coordinator.post_call(Server.placements.take_down(job.id))
+        0 => school.coordinator.post_call(Server.placements.take_down(posting.id))
         1 => volt.post_call(accepting(made))
-        2 => bob.post_call(Server.applications.apply(job.id, as_seen(job), made.weeks, ""))
-        else => volt.post_call(Server.placements.reopen(job.id))
+        2 => bob.post_call(Server.applications.apply(posting.id, as_seen(posting), made.weeks, ""))
+        else => volt.post_call(Server.placements.reopen(posting.id))
       })
 
       expect replies[0].status() == 200 and replies.all(reply => reply.status() < 500)
@@ -64,7 +64,7 @@ test "a takedown holds, whatever is accepted, applied for or reopened at the sam
       expect cards.all(it => it.stage is :upcoming | :on_hold)
     })
 
-    expect volt.send(Server.placements.one(job.id)).availability is :taken_down
+    expect volt.send(Server.placements.one(posting.id)).availability is :taken_down
   })
 }
 

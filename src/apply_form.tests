@@ -24,10 +24,12 @@ fn choose(tab: BrowserTab, first: Int, last: Int) {
 }
 
 // The first week, the last week and the note of each application for the posting.
-fn applications_for(apprentice: TestClient, job: Posting) -> List<(Int, Int, Text)> {
-  apprentice.send(Server.inbox.sent(none)).cards.filter(it => it.posting.id == job.id).map(it => {
-    (Int(it.agreement.weeks.first) - week(0), Int(it.agreement.weeks.last) - week(0), it.note)
-  })
+fn applications_for(apprentice: TestClient, posting: Posting) -> List<(Int, Int, Text)> {
+  apprentice.send(Server.inbox.sent(none)).cards
+    .filter(it => it.posting.id == posting.id)
+    .map(it => {
+      (Int(it.agreement.weeks.first) - week(0), Int(it.agreement.weeks.last) - week(0), it.note)
+    })
 }
 
 fn wait_until_just_before(number: Int) {

@@ -78,13 +78,13 @@ test "an application is withdrawn, declined, or moved on by the calendar"
   play(() => {
     (school, volt) = (School(), employer("volt"))
     ann = school.apprentice("ann")
-    jobs = ["A", "B", "C", "D", "E"].map(title => school.post(volt, details(title, [40])))
+    postings = ["A", "B", "C", "D", "E"].map(title => school.post(volt, details(title, [40])))
     _ = (
-      apply_for(ann, jobs[0], 1, 9),
-      apply_for(ann, jobs[1], 5, 9),
-      apply_for(ann, jobs[4], 6, 9),
+      apply_for(ann, postings[0], 1, 9),
+      apply_for(ann, postings[1], 5, 9),
+      apply_for(ann, postings[4], 6, 9),
     )
-    _ = (place(ann, volt, jobs[2], 1, 1), place(ann, volt, jobs[3], 2, 2))
+    _ = (place(ann, volt, postings[2], 1, 1), place(ann, volt, postings[3], 2, 2))
     wait(168h * 2)
     tab = ann.open_tab("/applications")
     expect tab.texts(css(".application h3")) == ["B", "E", "D", "C", "A"]
@@ -93,7 +93,7 @@ test "an application is withdrawn, declined, or moved on by the calendar"
     tab.click("Withdraw from B")
     tab.click(css("dialog button", text: "Withdraw"))
 
-    office = volt.open_tab("/placements/{jobs[4].id}")
+    office = volt.open_tab("/placements/{postings[4].id}")
     office.click("Decline ann")
     office.click("Decline")
     office.click("Applicants")
@@ -107,11 +107,11 @@ test "the weeks ahead show what's held and asked for, and the roster shows the n
   play(() => {
     (school, volt) = (School(), employer("volt"))
     ann = school.apprentice("ann")
-    jobs = ["A", "B", "C"].map(title => school.post(volt, details(title, [10], length: 30)))
+    postings = ["A", "B", "C"].map(title => school.post(volt, details(title, [10], length: 30)))
     _ = (
-      place(ann, volt, jobs[1], 7, 8),
-      place(ann, volt, jobs[0], 1, 6),
-      apply_for(ann, jobs[2], 12, 21),
+      place(ann, volt, postings[1], 7, 8),
+      place(ann, volt, postings[0], 1, 6),
+      apply_for(ann, postings[2], 12, 21),
     )
     wait(168h * 2)
     tab = ann.open_tab("/hours")
@@ -146,11 +146,11 @@ test "an applicant's hours leave the employer's screen when they withdraw"
 
 test "an application that nobody answers lapses as its first week ends" with scenarios, test_tabs {
   play(() => {
-    (school, volt, job) = wireman_posted()
+    (school, volt, posting) = wireman_posted()
     (ann, admin) = (school.apprentice("ann"), school.coordinator)
-    made = apply_for(ann, job, 2, 5)
+    made = apply_for(ann, posting, 2, 5)
     looking = Server.progress.of(user_id(ann))
-    editing = rewriting(job, Details { ..wireman_paying("$15 an hour"), weekly: mix([30]) })
+    editing = rewriting(posting, Details { ..wireman_paying("$15 an hour"), weekly: mix([30]) })
     moving = Server.people.set_position(
       user_id(ann),
       Edit.of(
@@ -181,7 +181,7 @@ test "an application that nobody answers lapses as its first week ends" with sce
       and e.message.contains("lapsed")
     expect ann.send(Server.applications.withdraw(Seen.of(made))) fails e
       and e.message.contains("lapsed")
-    expect not volt.send(Server.placements.edit_form(job.id)).has_applicants
+    expect not volt.send(Server.placements.edit_form(posting.id)).has_applicants
     expect volt.send(editing).weekly == mix([30])
     expect admin.send(moving) succeeds
     expect ann.send(Server.progress.of(none)).program == "Electrician"
@@ -191,13 +191,13 @@ test "an application that nobody answers lapses as its first week ends" with sce
 
 test "a finished placement still stands when another application has lapsed" with scenarios {
   play(() => {
-    (school, volt, job) = wireman_posted()
+    (school, volt, posting) = wireman_posted()
     ann = school.apprentice("ann")
-    (ann_id, _, _) = (user_id(ann), place(ann, volt, job, 1, 1), apply_for(ann, job, 3, 5))
+    (ann_id, _, _) = (user_id(ann), place(ann, volt, posting, 1, 1), apply_for(ann, posting, 3, 5))
     wait(168h * 6)
     boss = signed_in("volt")
     expect boss.send(Server.progress.of(ann_id)).tallies[0].booked == 40
-    expect boss.send(rewriting(job, wireman_paying("$15 an hour"))) fails e
+    expect boss.send(rewriting(posting, wireman_paying("$15 an hour"))) fails e
       and e.message.contains("Someone has applied")
   })
 }
@@ -226,17 +226,17 @@ test "nobody is left waiting on someone who has left the school" with scenarios,
 test "an application is on hold while its posting is down, and waiting once that's released"
     with scenarios, test_tabs {
   play(() => {
-    (school, volt, job) = wireman_posted()
+    (school, volt, posting) = wireman_posted()
     (ann, bob, admin) = (school.apprentice("ann"), school.apprentice("bob"), school.coordinator)
-    (_, made) = (place(ann, volt, job, 1, 4), apply_for(ann, job, 6, 9))
-    (ranking, reading) = (Server.matches.ranked(none, :total), Server.matches.one(job.id))
+    (_, made) = (place(ann, volt, posting, 1, 4), apply_for(ann, posting, 6, 9))
+    (ranking, reading) = (Server.matches.ranked(none, :total), Server.matches.one(posting.id))
 
-    admin.send(Server.placements.take_down(job.id))
+    admin.send(Server.placements.take_down(posting.id))
     expect ann.send(ranking).matches.is_empty() and bob.send(ranking).matches.is_empty()
     expect bob.send(reading) fails e and e.kind is :not_found
-    expect apply_for(bob, job, 1, 4) fails e and e.kind is :not_found
-    expect apply_for(ann, job, 11, 12) fails e and e.message.contains("taken this posting down")
-    expect ann.open_tab("/matches/{job.id}").is_visible("$24 an hour")
+    expect apply_for(bob, posting, 1, 4) fails e and e.kind is :not_found
+    expect apply_for(ann, posting, 11, 12) fails e and e.message.contains("taken this posting down")
+    expect ann.open_tab("/matches/{posting.id}").is_visible("$24 an hour")
     expect ann.send(Server.progress.of(none)).tallies[0].booked == 160
 
     (anns, volts) = (ann.open_tab("/applications"), volt.open_tab("/applicants"))
@@ -253,37 +253,37 @@ test "an application is on hold while its posting is down, and waiting once that
     anns.close()
     volts.close()
 
-    expect_held_down(volt, job, made)
+    expect_held_down(volt, posting, made)
     volt_id = user_id(volt)
     for is_disabled in [true, false] {
       admin.send(Server.people.set_disabled(volt_id, is_disabled))
     }
 
     boss = signed_in("volt")
-    expect_held_down(boss, job, made)
+    expect_held_down(boss, posting, made)
 
     wait(168h * 2)
-    admin.send(Server.placements.release(job.id))
-    expect boss.send(Server.placements.one(job.id)).availability is :closed
+    admin.send(Server.placements.release(posting.id))
+    expect boss.send(Server.placements.one(posting.id)).availability is :closed
     expect ann.send(ranking).matches.is_empty() and bob.send(ranking).matches.is_empty()
     expect boss.send(Server.inbox.waiting_count()) == 1
     boss.send(accepting(made))
     expect ann.send(Server.progress.of(none)).tallies[0].booked == 320
 
-    boss.send(Server.placements.reopen(job.id))
+    boss.send(Server.placements.reopen(posting.id))
     best = bob.send(ranking).matches[0]
-    expect best.posting.id == job.id
+    expect best.posting.id == posting.id
     expect best.fit?.useful_hours == 400 and best.fit?.free == span(week(3), week(12))
   })
 }
 
-fn expect_held_down(volt: TestClient, job: Posting, made: Agreement) {
+fn expect_held_down(volt: TestClient, posting: Posting, made: Agreement) {
   expect volt.send(Server.inbox.waiting_count()) == 0
-  for call in [accepting(made), Server.placements.reopen(job.id)] {
+  for call in [accepting(made), Server.placements.reopen(posting.id)] {
     expect volt.send(call) fails e and e.message == "The school has taken this posting down."
   }
 
-  expect volt.send(Server.placements.release(job.id)) fails e and e.kind is :forbidden
+  expect volt.send(Server.placements.release(posting.id)) fails e and e.kind is :forbidden
 }
 
 // What can happen between an application and its answer.

@@ -16,7 +16,7 @@ import ./state { State }
 pub data Match { posting: Posting, free: List<Span>, fit: Fit?, applied: Span? }
 
 // Whether the posting runs in these weeks, they haven't begun, and the apprentice is free in them.
-spec fn could_take(
+spec fn could_take_weeks(
   db: State,
   this_week: Week,
   apprentice_id: Str,
@@ -39,13 +39,13 @@ spec fn Match.is_right(
   opaque
   weekly = @posting.terms.weekly
   fit = @fit else return every wanted: Span {
-    not could_take(db, this_week, apprentice_id, @posting, wanted)
+    not could_take_weeks(db, this_week, apprentice_id, @posting, wanted)
   }
 
-  could_take(db, this_week, apprentice_id, @posting, fit.free)
+  could_take_weeks(db, this_week, apprentice_id, @posting, fit.free)
     and fit.is_right_for(tallies, weekly)
     and (every wanted: Span {
-      if could_take(db, this_week, apprentice_id, @posting, wanted) {
+      if could_take_weeks(db, this_week, apprentice_id, @posting, wanted) {
         matching.is_as_good(fit.free, wanted, tallies, weekly)
       }
     })
@@ -60,7 +60,7 @@ fn Match.new(
 ) -> Match {
   claim result.posting == posting and result.is_right(db, this_week, apprentice_id, tallies)
   claim every wanted: Span {
-    could_take(db, this_week, apprentice_id, posting, wanted)
+    could_take_weeks(db, this_week, apprentice_id, posting, wanted)
       == (any run in result.free { run.contains(wanted) })
   }
 
@@ -163,7 +163,7 @@ proof fn millionths_are_exact(a: Int, of_a: Int, b: Int, of_b: Int) {
 pub data Ranking { tallies: List<Tally>, matches: List<Match> }
 
 // Whether it's an open posting of the apprentice's program, with a week that hasn't begun.
-pub spec fn is_on_offer(db: State, this_week: Week, apprentice_id: Str, id: Text) -> Bool {
+pub spec fn belongs_in_ranking(db: State, this_week: Week, apprentice_id: Str, id: Text) -> Bool {
   db.placements.row(id) is some(saved)
     and db.enrollments.row(apprentice_id)?.program_id == saved.program_id
     and saved.is_open
@@ -184,11 +184,11 @@ export query ranked(
   claim if succeeds { counting.are_tallies_of(db, whose, result.tallies) }
   claim if succeeds { are_ranked(result.matches, order) }
 
-  // Each posting that's on offer is listed once, and no other is.
+  // Each posting that belongs is listed once, and no other is.
   claim if succeeds { result.matches.all_distinct(it => it.posting.id) }
   claim if succeeds {
     every id: Text {
-      is_on_offer(db, weeks.current(now), whose, id)
+      belongs_in_ranking(db, weeks.current(now), whose, id)
         == (any it in result.matches { it.posting.id == id })
     }
   }

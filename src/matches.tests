@@ -207,13 +207,13 @@ test "an apprentice whose screen is behind is told that the terms have changed"
 test "an apprentice whose screen shows the old pay is told, and can apply for the new"
     with scenarios, test_tabs {
   play(() => {
-    (school, volt, job) = wireman_posted()
+    (school, volt, posting) = wireman_posted()
     (ann, bob) = (school.apprentice("ann"), school.apprentice("bob"))
-    ann.send(Server.applications.withdraw(Seen.of(apply_for(ann, job, 1, 10))))
-    tab = bob.open_tab("/matches/{job.id}")
+    ann.send(Server.applications.withdraw(Seen.of(apply_for(ann, posting, 1, 10))))
+    tab = bob.open_tab("/matches/{posting.id}")
     tab.set_network(:late_request(2s))
     tab.click("Send application")
-    _ = volt.send(rewriting(job, wireman_paying("$15 an hour")))
+    _ = volt.send(rewriting(posting, wireman_paying("$15 an hour")))
     wait(10s)
     expect bob.send(Server.inbox.sent(none)).cards.is_empty()
     expect tab.has_text(css("body"), "The employer has changed this posting.")
@@ -229,9 +229,10 @@ test "nobody applies for anything but what their screen showed, whichever field 
     with scenarios, test_tabs {
   set_time_limit(2m)
   play(() => {
-    (school, volt, job) = wireman_posted()
+    (school, volt, posting) = wireman_posted()
     bob = school.apprentice("bob")
-    (bobs, volts) = (bob.open_tab("/matches/{job.id}"), volt.open_tab("/placements/edit/{job.id}"))
+    (bobs, volts) =
+      (bob.open_tab("/matches/{posting.id}"), volt.open_tab("/placements/edit/{posting.id}"))
     edits = [
       ("Title", "Helper"),
       ("Company", "Ohm"),
@@ -257,7 +258,7 @@ test "nobody applies for anything but what their screen showed, whichever field 
     }
 
     wait(10s)
-    expect volts.address() == "/placements/{job.id}"
+    expect volts.address() == "/placements/{posting.id}"
     expect bob.send(Server.inbox.sent(none)).cards.is_empty()
   })
 }

@@ -62,7 +62,7 @@ data Worked { who: Apprentice, number: Int, conduit: Int }
 
 type Model {
   clients: Map<Text, TestClient>,
-  jobs: List<Posting>,
+  postings: List<Posting>,
   listings: List<Listing> = [:open, :open],
   now: Int = 0,
   requests: List<Request> = [],
@@ -99,13 +99,13 @@ test "the server agrees with a plain model of a school" (steps: Steps) with scen
 
 fn Model.new() -> Model {
   school = School()
-  var model = Model { clients: Map(), jobs: [] }
+  var model = Model { clients: Map(), postings: [] }
   model.clients["admin"] = school.coordinator
   for who in Apprentice.all { model.clients[who.name] = school.apprentice(who.name) }
   for boss in Boss.all {
     model.clients[boss.name] = employer(boss.name)
     posted = details(boss.name, [boss.wiring, boss.conduit], first: 0, length: 40)
-    model.jobs.push(school.post(model.clients[boss.name], posted))
+    model.postings.push(school.post(model.clients[boss.name], posted))
   }
 
   model
@@ -169,20 +169,20 @@ fn Model.has_recorded_any(self, who: Apprentice, first: Int, last: Int) -> Bool 
 }
 
 fn Model.apply(edit self, who: Apprentice, boss: Boss, first: Int, last: Int) -> Bool {
-  (client, job) = (@clients[who.name], @jobs[Int(boss)])
+  (client, posting) = (@clients[who.name], @postings[Int(boss)])
   is_repeat = @requests.any(it => it.who == who and it.boss == boss and @is_unanswered(it))
   listing = @listings[Int(boss)]
   if listing is :down and not @requests.any(it => it.who == who and it.boss == boss) {
-    expect apply_for(client, job, first, last) fails e and e.kind is :not_found
+    expect apply_for(client, posting, first, last) fails e and e.kind is :not_found
     return false
   }
 
   if listing is not :open or first <= @now or is_repeat or @holds_any(who, first, last) {
-    expect apply_for(client, job, first, last) fails e and e.kind is :invalid
+    expect apply_for(client, posting, first, last) fails e and e.kind is :invalid
     return false
   }
 
-  @requests.push(Request { id: apply_for(client, job, first, last).id, who, boss, first, last })
+  @requests.push(Request { id: apply_for(client, posting, first, last).id, who, boss, first, last })
   true
 }
 
@@ -190,9 +190,14 @@ fn Model.apply(edit self, who: Apprentice, boss: Boss, first: Int, last: Int) ->
 fn Model.apply_together(edit self, who: Apprentice, bosses: [Boss], ahead: [Few]) {
   var steps = List<applications.Request>(), is_allowed = bosses[0] != bosses[1]
   for i, boss in bosses {
-    (job, number) = (@jobs[Int(boss)], @now + ahead[i])
+    (posting, number) = (@postings[Int(boss)], @now + ahead[i])
     wanted = span(week(number), week(number))
-    steps.push(applications.Request { placement_id: job.id, offer: as_seen(job).value, wanted })
+    steps.push(applications.Request {
+      placement_id: posting.id,
+      offer: as_seen(posting).value,
+      wanted,
+    })
+
     is_repeat = @requests.any(it => it.who == who and it.boss == boss and @is_unanswered(it))
     if @listings[Int(boss)] is not :open
         or number <= @now
@@ -278,21 +283,21 @@ fn Request.call(self, decision: Decision) -> ExportCall<()> {
 }
 
 fn Model.rewrite(edit self, boss: Boss) {
-  (client, id) = (@clients[boss.name], copy @jobs[Int(boss)].id)
+  (client, id) = (@clients[boss.name], copy @postings[Int(boss)].id)
   saved = client.send(Server.placements.edit_form(id)).details
   var edited = copy saved
   edited.description.about += "!"
   is_allowed = not @requests.any(it => it.boss == boss and @stands(it))
   @check(boss.name, Server.placements.update(id, Edit.of(saved, edited)), is_allowed)
   if not is_allowed { return }
-  @jobs[Int(boss)].description = edited.description
+  @postings[Int(boss)].description = edited.description
   for edit made in @requests {
     if made.boss == boss { made.is_rewritten = true }
   }
 }
 
 fn Model.manage(edit self, boss: Boss, party: Party, switch: Switch) {
-  (id, was) = (copy @jobs[Int(boss)].id, @listings[Int(boss)])
+  (id, was) = (copy @postings[Int(boss)].id, @listings[Int(boss)])
   (call, is_allowed, next) = match switch {
     :close => (Server.placements.close(id), true, if was is :open { Listing.closed } else { was })
     :reopen => (Server.placements.reopen(id), party is :employer and was is not :down, Listing.open)
@@ -371,8 +376,8 @@ fn Model.totals(self, who: Apprentice) -> List<(Int, Int)> {
 fn Model.compare(self, who: Apprentice) {
   (id, theirs) = (user_id(@clients[who.name]), @requests.filter(it => it.who == who))
   ranked = @clients[who.name].send(Server.matches.ranked(none, :total)).matches
-  for i, job in @jobs {
-    expect ranked.any(it => it.posting.id == job.id) == (@listings[i] is :open)
+  for i, posting in @postings {
+    expect ranked.any(it => it.posting.id == posting.id) == (@listings[i] is :open)
   }
 
   for name, client in @clients {

@@ -139,13 +139,13 @@ fn link_to(made: Application, role: Role, site_url: Href) -> Href {
 }
 
 fn text_of(db: State, event: Event, made: Application, link: Href) -> Text {
-  job = db.posting(made.placement_id).description
+  description = db.posting(made.placement_id).description
 
   """
     {event.subject}.
 
     Apprentice: {one_line(account.name_of(db, made.apprentice_id))}
-    Placement: {one_line(job.title)}, at {one_line(job.company)}
+    Placement: {one_line(description.title)}, at {one_line(description.company)}
     Dates: {weeks.monday(made.weeks.first)} to {weeks.sunday(made.weeks.last)}
 
     {link}

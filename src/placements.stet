@@ -230,7 +230,7 @@ fn terms_from(trade: Program, details: Details) -> Terms {
   Terms { weeks: Span { first, last }, weekly }
 }
 
-// A job may be under way already, as long as some of it is left to apply for.
+// A posting may be under way already, as long as some of it is left to apply for.
 fn check_dates(offered: Span, this_week: Week) {
   if offered.last <= this_week {
     fail calls.invalid("Those weeks have passed. A placement has to run until next week at least.")

@@ -17,12 +17,10 @@ import ./school {
 test "a posting starts on the Monday of the day that's chosen" with scenarios {
   play(() => {
     (school, volt) = (School(), employer("volt"))
-    job = school.post(volt, Details {
-      ..details("Houses", [30, 10, 0]),
-      starts: weeks.sunday(week(2)),
-    })
+    posting =
+      school.post(volt, Details { ..details("Houses", [30, 10, 0]), starts: weeks.sunday(week(2)) })
 
-    expect job.terms == Terms { weeks: span(week(2), week(11)), weekly: mix([30, 10]) }
+    expect posting.terms == Terms { weeks: span(week(2), week(11)), weekly: mix([30, 10]) }
   })
 }
 
@@ -121,15 +119,15 @@ test "only its employer edits a posting, though the coordinator can close it" wi
 test "a posting's words are fixed by an application, even once its placement has finished"
     with scenarios {
   play(() => {
-    (school, volt, job) = wireman_posted()
-    made = apply_for(school.apprentice("ann"), job, 1, 10)
-    expect_fixed(volt, job)
-    volt.send(Server.placements.close(job.id))
-    volt.send(Server.placements.reopen(job.id))
+    (school, volt, posting) = wireman_posted()
+    made = apply_for(school.apprentice("ann"), posting, 1, 10)
+    expect_fixed(volt, posting)
+    volt.send(Server.placements.close(posting.id))
+    volt.send(Server.placements.reopen(posting.id))
     volt.send(accepting(made))
 
     wait(168h * 20)
-    expect_fixed(signed_in("volt"), job)
+    expect_fixed(signed_in("volt"), posting)
     expect signed_in("ann")
         .send(Server.logbook.of(none)).entries
         .map(it => "{it.placement} at {it.company}")
@@ -137,32 +135,32 @@ test "a posting's words are fixed by an application, even once its placement has
   })
 }
 
-fn expect_fixed(volt: TestClient, job: Posting) {
+fn expect_fixed(volt: TestClient, posting: Posting) {
   for description in [
-    Description { ..job.description, about: "$15 an hour" },
-    Description { ..job.description, title: "Helper" },
-    Description { ..job.description, company: "Ohm" },
-    Description { ..job.description, location: "200 miles north" },
+    Description { ..posting.description, about: "$15 an hour" },
+    Description { ..posting.description, title: "Helper" },
+    Description { ..posting.description, company: "Ohm" },
+    Description { ..posting.description, location: "200 miles north" },
   ] {
-    expect volt.send(rewriting(job, Details { ..wireman(), description })) fails e
+    expect volt.send(rewriting(posting, Details { ..wireman(), description })) fails e
       and e.message.contains("Someone has applied")
   }
 
-  expect volt.send(rewriting(job, wireman())) == wireman()
+  expect volt.send(rewriting(posting, wireman())) == wireman()
 }
 
 test "the edit screen says that a posting is fixed before anyone types" with scenarios, test_tabs {
   play(() => {
-    (school, volt, job) = wireman_posted()
-    tab = volt.open_tab("/placements/edit/{job.id}")
+    (school, volt, posting) = wireman_posted()
+    tab = volt.open_tab("/placements/edit/{posting.id}")
     expect tab.count(css(".alert")) == 0
-    _ = apply_for(school.apprentice("ann"), job, 1, 10)
+    _ = apply_for(school.apprentice("ann"), posting, 1, 10)
     tab.reload()
     expect tab.texts(css(".alert")) == [
       "Someone has applied, so nothing in this posting can be changed. To offer something else, close it and post a new one.",
     ]
     tab.click("Save")
-    expect tab.address() == "/placements/{job.id}"
+    expect tab.address() == "/placements/{posting.id}"
   })
 }
 
@@ -245,9 +243,9 @@ test "an employer posts a placement, corrects it and closes it" with scenarios, 
 test "a coordinator takes a posting down and releases it, for its employer to reopen"
     with scenarios, test_tabs {
   play(() => {
-    (school, volt, job) = wireman_posted()
-    (ann, path) = (school.apprentice("ann"), "/placements/{job.id}")
-    _ = apply_for(ann, job, 1, 4)
+    (school, volt, posting) = wireman_posted()
+    (ann, path) = (school.apprentice("ann"), "/placements/{posting.id}")
+    _ = apply_for(ann, posting, 1, 4)
     wait(1m)
     (office, volts, since) = (school.coordinator.open_tab(path), volt.open_tab(path), checkpoint())
     buttons = css("main > header :is(button, a)")
@@ -257,7 +255,7 @@ test "a coordinator takes a posting down and releases it, for its employer to re
     office.click("Take down")
     wait(5s)
     expect (office.texts(buttons), volts.texts(buttons)) == (["Release"], ["Edit"])
-    for tab in [office, volts, ann.open_tab("/matches/{job.id}")] {
+    for tab in [office, volts, ann.open_tab("/matches/{posting.id}")] {
       expect tab.has_text(css(".alert"), "The school took this posting down")
     }
 
@@ -270,7 +268,7 @@ test "a coordinator takes a posting down and releases it, for its employer to re
     volts.click("Reopen")
 
     // A second coordinator's release may come late.
-    school.coordinator.send(Server.placements.release(job.id))
+    school.coordinator.send(Server.placements.release(posting.id))
     expect ann.send(Server.matches.ranked(none, :total)).matches.size == 1
     expect mail_counts(["ann", "volt"], since) == [0, 0]
   })
@@ -279,13 +277,13 @@ test "a coordinator takes a posting down and releases it, for its employer to re
 test "a closed posting stays down through an edit, a restart and changes to its employer's account"
     with scenarios {
   play(() => {
-    (school, volt, job) = wireman_posted()
+    (school, volt, posting) = wireman_posted()
     (admin, volt_id) = (school.coordinator, user_id(volt))
-    volt.send(Server.placements.close(job.id))
-    expect volt.send(Server.placements.take_down(job.id)) fails e and e.kind is :forbidden
-    admin.send(Server.placements.take_down(job.id))
-    _ = volt.send(rewriting(job, Details { ..wireman_paying("$30 an hour"), length: 20 }))
-    volt.send(Server.placements.close(job.id))
+    volt.send(Server.placements.close(posting.id))
+    expect volt.send(Server.placements.take_down(posting.id)) fails e and e.kind is :forbidden
+    admin.send(Server.placements.take_down(posting.id))
+    _ = volt.send(rewriting(posting, Details { ..wireman_paying("$30 an hour"), length: 20 }))
+    volt.send(Server.placements.close(posting.id))
 
     var position = Position { role: :employer }
     for role in [Role.newcomer, Role.apprentice, Role.coordinator, Role.employer] {
@@ -296,9 +294,9 @@ test "a closed posting stays down through an edit, a restart and changes to its 
     kill()
     start([])
     boss = signed_in("volt")
-    expect boss.send(Server.placements.reopen(job.id)) fails e
+    expect boss.send(Server.placements.reopen(posting.id)) fails e
       and e.message.contains("taken this posting down")
-    shown = boss.send(Server.placements.one(job.id))
+    shown = boss.send(Server.placements.one(posting.id))
     expect (shown.availability, shown.description.about) == (:taken_down, "$30 an hour")
   })
 }

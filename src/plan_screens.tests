@@ -80,7 +80,10 @@ test "with no finish there's no date, but what each kind would lack" with scenar
     expect tab.has_text(css("main"), "faster plan may exist.")
     expect tab.texts(css(".shortfall li")) == ["Wiring 140 h", "Motors 40 h"]
 
-    for job in [hospital, plant] { school.coordinator.send(Server.placements.close(job.id)) }
+    for posting in [hospital, plant] {
+      school.coordinator.send(Server.placements.close(posting.id))
+    }
+
     wait(5s)
     expect tab.texts(css(".shortfall li")) == ["Wiring 400 h", "Conduit 300 h", "Motors 200 h"]
     expect steps(tab).is_empty() and tab.has_text(css(".empty"), "no posting that's included")

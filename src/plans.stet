@@ -4,7 +4,7 @@ import server/backend { Now, Tx, User }
 import server/members { Members }
 import ../share/finishing { Finish, Schedule }
 import ../share/hours { hours_of, Tally }
-import ../share/planning { Job, Stay, Step }
+import ../share/planning { PostingTerms, Stay, Step }
 import ../share/posting { Offer, Terms }
 import ../share/weeks { Span, Week }
 import ./access
@@ -57,8 +57,8 @@ pub data Plan {
 
 // Whether a posting in their ranking offers its weeks and hours, the weeks haven't begun, and the
 // apprentice is free in them.
-spec fn could_take(db: State, this_week: Week, apprentice_id: Str, step: Step) -> Bool {
-  matches.is_on_offer(db, this_week, apprentice_id, step.job_id)
+spec fn could_take_step(db: State, this_week: Week, apprentice_id: Str, step: Step) -> Bool {
+  matches.belongs_in_ranking(db, this_week, apprentice_id, step.job_id)
     and db.placements.row(step.job_id) is some(saved)
     and saved.terms.weekly == step.terms.weekly
     and saved.terms.weeks.contains(step.terms.weeks)
@@ -104,14 +104,14 @@ fn plan_for(db: State, accounts: Members, user: User, now: Moment, apprentice_id
 
   claim if succeeds {
     every it in result.proposals {
-      could_take(db, weeks.current(now), whose, it.step)
+      could_take_step(db, weeks.current(now), whose, it.step)
         and not (db.choices.row(whose)?.left_out.has(it.step.job_id) else false)
     }
   }
 
   claim if succeeds {
     every it in result.included + result.left_out {
-      matches.is_on_offer(db, weeks.current(now), whose, it.id)
+      matches.belongs_in_ranking(db, weeks.current(now), whose, it.id)
     }
   }
 
@@ -149,17 +149,17 @@ fn steps_of(
   ranked: [(Text, SavedPosting)],
   choices: Choices,
 ) -> List<Step> {
-  proved require are_on_offer(db, this_week, apprentice_id, ranked)
+  proved require all_belong_in_ranking(db, this_week, apprentice_id, ranked)
   claim planning.follow_one_another(result) and planning.all_help(result, tallies)
   claim every step in result {
-    could_take(db, this_week, apprentice_id, step) and not choices.left_out.has(step.job_id)
+    could_take_step(db, this_week, apprentice_id, step) and not choices.left_out.has(step.job_id)
   }
 
-  jobs = ranked
+  included = ranked
     .filter(((id, _)) => not choices.left_out.has(id))
-    .map(((id, saved)) => Job { id, terms: saved.terms })
+    .map(((id, saved)) => PostingTerms { id, terms: saved.terms })
   taken = db.held_by(apprentice_id).map(held => held.weeks)
-  planning.plan(tallies, jobs, taken, this_week, choices.shortest_stay)
+  planning.plan(tallies, included, taken, this_week, choices.shortest_stay)
 }
 
 fn finish_of(db: State, apprentice_id: Str, tallies: [Tally], steps: [Step]) -> Finish {
@@ -230,14 +230,14 @@ proof fn adds_what_the_rows_do(
   }) == theirs.map(held => counting.booked_at_by(db, held, last, kind_id))
 }
 
-spec fn are_on_offer(
+spec fn all_belong_in_ranking(
   db: State,
   this_week: Week,
   apprentice_id: Str,
   found: [(Text, SavedPosting)],
 ) -> Bool {
   every (id, saved) in found {
-    db.placements.row(id) == saved and matches.is_on_offer(db, this_week, apprentice_id, id)
+    db.placements.row(id) == saved and matches.belongs_in_ranking(db, this_week, apprentice_id, id)
   }
 }
 
@@ -247,7 +247,7 @@ fn postings_in_ranking(
   this_week: Week,
   apprentice_id: Str,
 ) -> List<(Text, SavedPosting)> {
-  claim if succeeds { are_on_offer(db, this_week, apprentice_id, result) }
+  claim if succeeds { all_belong_in_ranking(db, this_week, apprentice_id, result) }
 
   access.postings_open_to(db, user, apprentice_id)
     .filter(((_, saved)) => saved.terms.weeks.last > this_week)

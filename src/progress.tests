@@ -92,9 +92,9 @@ test "an apprentice who has left is marked so, and can't be accepted" with scena
 test "the roster gives the next placement of someone who has none this week"
     with scenarios, test_tabs {
   play(() => {
-    (school, volt, job) = wireman_posted()
+    (school, volt, posting) = wireman_posted()
     ann = school.apprentice("ann")
-    _ = (place(ann, volt, job, 3, 5), place(ann, volt, job, 8, 9))
+    _ = (place(ann, volt, posting, 3, 5), place(ann, volt, posting, 8, 9))
     for (weeks_later, shown) in [
       (0, "Next: Volt Starts Mar 22, 2027"),
       (3, "Volt Free from Apr 12, 2027"),
@@ -114,11 +114,11 @@ test "the next placement is the soonest that's held, even for someone who has fi
   play(() => {
     (school, volt) = (School(), employer("volt"))
     (ann, bo) = (school.apprentice("ann"), school.apprentice("bo"))
-    jobs = ["A", "B", "C"].map(title => school.post(volt, details(title, [10])))
+    postings = ["A", "B", "C"].map(title => school.post(volt, details(title, [10])))
     for person in [copy ann, copy bo] {
-      _ = (place(person, volt, jobs[0], 8, 9), place(person, volt, jobs[1], 4, 5))
-      person.send(Server.endings.cancel(Seen.of(place(person, volt, jobs[2], 2, 2))))
-      _ = apply_for(person, jobs[2], 1, 1)
+      _ = (place(person, volt, postings[0], 8, 9), place(person, volt, postings[1], 4, 5))
+      person.send(Server.endings.cancel(Seen.of(place(person, volt, postings[2], 2, 2))))
+      _ = apply_for(person, postings[2], 1, 1)
     }
 
     school.credit(ann, [200, 100, 50])

@@ -31,8 +31,9 @@ fn why_refused(sender: TestClient, held: Agreement) -> Text {
 }
 
 fn all_agreements(admin: TestClient) -> List<Agreement> {
-  admin.send(Server.placements.list())
-    .flat_map(job => admin.send(Server.inbox.received(job.id)).cards.map(it => it.agreement))
+  admin.send(Server.placements.list()).flat_map(
+    posting => admin.send(Server.inbox.received(posting.id)).cards.map(it => it.agreement)
+  )
 }
 
 test "a restored placement is the same application, with its hours, and both sides are mailed"

@@ -99,19 +99,19 @@ pub fn School.post(self, by_employer: TestClient, posted: Details) -> Posting {
 
 // ## Applications
 
-pub fn as_seen(job: Posting) -> Seen<Offer> {
-  Seen.of(Offer { description: job.description, terms: job.terms })
+pub fn as_seen(posting: Posting) -> Seen<Offer> {
+  Seen.of(Offer { description: posting.description, terms: posting.terms })
 }
 
 pub fn apply_for(
   apprentice: TestClient,
-  job: Posting,
+  posting: Posting,
   first: Int,
   last: Int,
   note: Str = "",
 ) -> Agreement {
   wanted = span(week(first), week(last))
-  id = apprentice.send(Server.applications.apply(job.id, as_seen(job), wanted, note))
+  id = apprentice.send(Server.applications.apply(posting.id, as_seen(posting), wanted, note))
   Agreement { id, weeks: wanted, status: :pending }
 }
 
@@ -123,13 +123,13 @@ pub fn accepting(made: Agreement, reply: Str = "") -> ExportCall<()> {
 pub fn place(
   apprentice: TestClient,
   boss: TestClient,
-  job: Posting,
+  posting: Posting,
   first: Int,
   last: Int,
   note: Str = "",
   reply: Str = "",
 ) -> Agreement {
-  made = apply_for(apprentice, job, first, last, note: note)
+  made = apply_for(apprentice, posting, first, last, note: note)
   boss.send(accepting(made, reply: reply))
   Agreement { ..made, status: :accepted }
 }
@@ -249,13 +249,13 @@ pub fn wireman() -> Details {
 pub fn wireman_posted() -> (School, TestClient, Posting) {
   wiring = Outline { name: "Wireman", kinds: [Kind { id: 1, name: "Wiring", required: 1_000 }] }
   (school, volt) = (School(trade: wiring), employer("volt"))
-  job = school.post(volt, wireman())
-  (school, volt, job)
+  posting = school.post(volt, wireman())
+  (school, volt, posting)
 }
 
 // The call that changes the posting from `wireman()`.
-pub fn rewriting(job: Posting, edited: Details) -> ExportCall<Details> {
-  Server.placements.update(job.id, Edit.of(wireman(), edited))
+pub fn rewriting(posting: Posting, edited: Details) -> ExportCall<Details> {
+  Server.placements.update(posting.id, Edit.of(wireman(), edited))
 }
 
 pub fn wireman_paying(pay: Str) -> Details {

@@ -139,14 +139,14 @@ view EntryHeading(posting: Mention, path: Literal) {
 
 view StepFigures(proposal: Proposal, kinds: [Kind], path: Literal) {
   live step = proposal.step
-  live job = proposal.offer.description
+  live description = proposal.offer.description
   live worked = hours.total(@step.terms.weekly) * @step.terms.weeks.length()
 
   <EntryHeading
     posting={Mention {
       id: @step.job_id,
-      title: @job.title,
-      company: @job.company,
+      title: @description.title,
+      company: @description.company,
       weeks: @step.terms.weeks,
     }}
     path={path}
@@ -155,8 +155,8 @@ view StepFigures(proposal: Proposal, kinds: [Kind], path: Literal) {
     <b>"{hours_text(hours.total(@step.useful))} useful"</b>", of {hours_text(@worked)} worked"
   </p>
   <MixLegend kinds={kinds} mix={@step.useful}/>
-  if not @job.about.is_blank() {
-    <details><summary>"About the work"</summary><p class="about">{@job.about}</p></details>
+  if not @description.about.is_blank() {
+    <details><summary>"About the work"</summary><p class="about">{@description.about}</p></details>
   }
   if proposal.applied is some(asked) {
     <p class="applied">

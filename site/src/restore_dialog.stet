@@ -7,12 +7,12 @@ import ../../src/restoring
 import ./wording { dates, employer_left }
 
 pub view RestoreDialog(card: Card, outlook: Restoring, on.close) {
-  live job = card.posting.description
+  live description = card.posting.description
 
   <dialog.Dialog aria-label="Restore this placement" on.close={on.close()}>
     <hgroup>
       <h2>"Restore this placement for {card.apprentice}?"</h2>
-      <p>"{@job.title}, at {@job.company} · {dates(card.agreement.weeks)}"</p>
+      <p>"{@description.title}, at {@description.company} · {dates(card.agreement.weeks)}"</p>
     </hgroup>
     <form
       on.submit={
