@@ -13,15 +13,6 @@ import ./state { State }
 
 fn has_role(user: User, role: Role) -> Bool { user.role == role.rank() }
 
-// Whether they have this role, and their account hasn't been disabled.
-pub fn is_active(accounts: Members, id: Str, role: Role) -> Bool {
-  accounts.get(id) is some(member) and member.role == role.rank() and not member.disabled
-}
-
-pub fn has_employer_left(accounts: Members, made: Application) -> Bool {
-  not is_active(accounts, made.employer_id, :employer)
-}
-
 // ## Programs
 // Everyone who has been given a role may read them.
 

@@ -4,6 +4,7 @@ import server/backend { Tx, User }
 import ../share/posting { Note, Offer }
 import ../share/weeks { Span, Week }
 import ./access
+import ./leaving
 import ./news
 import ./placements
 import ./rows { Application, Status }
@@ -279,7 +280,7 @@ export mutation accept(
   saved = access.application(db, user, id, :answer)
   check_unanswered(seen, saved, weeks.current(tx.now))
   placements.check_not_taken_down(db.posting(saved.placement_id))
-  if tx.members.get(saved.apprentice_id)?.disabled == true {
+  if leaving.has_apprentice_left(tx.members, saved.apprentice_id) {
     fail calls.invalid("They're no longer at the school.")
   }
 

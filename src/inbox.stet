@@ -7,6 +7,7 @@ import ./access
 import ./account
 import ./applications { Agreement }
 import ./endings
+import ./leaving
 import ./news
 import ./placements { Posting }
 import ./progress
@@ -33,8 +34,8 @@ pub type Stage =
 fn stage_of(db: State, accounts: Members, this_week: Week, saved: Application) -> Stage {
   match saved.status {
     :pending if not saved.is_unanswered(this_week) => :lapsed
-    :pending if not access.is_active(accounts, saved.apprentice_id, :apprentice) => :apprentice_left
-    :pending if access.has_employer_left(accounts, saved) => :employer_left
+    :pending if leaving.has_apprentice_left(accounts, saved.apprentice_id) => :apprentice_left
+    :pending if leaving.has_employer_left(accounts, saved.employer_id) => :employer_left
     :pending if not db.is_free(saved.apprentice_id, saved.weeks) => :clashing
     :pending if db.posting(saved.placement_id).is_taken_down => :on_hold
     :pending => :waiting
@@ -47,14 +48,15 @@ fn stage_of(db: State, accounts: Members, this_week: Week, saved: Application) -
   }
 }
 
+// Who would be mailed about a restoring. It's `nobody` if the apprentice has left, since it would
+// be refused.
 pub type Told = nobody | apprentice | both
 
 // What a coordinator is shown before they restore a placement.
 pub data Restoring { has_employer_left: Bool, told: Told }
 
 fn Restoring.new(accounts: Members, user: User, saved: Application) -> Restoring {
-  // An apprentice who can't be mailed has left, so restoring would be refused.
-  told: Told = if not news.would_tell(accounts, user.id, saved.apprentice_id, saved) {
+  told: Told = if leaving.has_canceled_apprentice_left(accounts, saved.apprentice_id, user.id) {
     :nobody
   } else if news.would_tell(accounts, user.id, saved.employer_id, saved) {
     :both
@@ -62,7 +64,7 @@ fn Restoring.new(accounts: Members, user: User, saved: Application) -> Restoring
     :apprentice
   }
 
-  Restoring { has_employer_left: access.has_employer_left(accounts, saved), told }
+  Restoring { has_employer_left: leaving.has_employer_left(accounts, saved.employer_id), told }
 }
 
 // `has_employer_left` is only set for an accepted placement that isn't over. `restoring` is none
@@ -99,7 +101,7 @@ fn Card.new(
     stage,
     is_standing: saved.is_standing(this_week),
     has_employer_left: stage is :upcoming | :under_way
-      and access.has_employer_left(accounts, saved),
+      and leaving.has_employer_left(accounts, saved.employer_id),
     apprentice_id: saved.apprentice_id,
     apprentice: account.name_of(db, saved.apprentice_id),
     posting: Posting(db, this_week, saved.placement_id, db.posting(saved.placement_id)),

@@ -10,6 +10,7 @@ import ../share/weeks { Span, Week }
 import ./access
 import ./account
 import ./counting
+import ./leaving
 import ./matches
 import ./progress
 import ./roles { Role }
@@ -30,16 +31,16 @@ fn Proposal.new(db: State, unanswered: [Application], step: Step) -> Proposal {
 }
 
 // A posting in brief, with some of its weeks.
-pub data Mention {
-  id: Text,
-  title: Text,
-  company: Text,
-  weeks: Span,
-  has_employer_left: Bool = false,
-}
+pub data Mention { id: Text, title: Text, company: Text, weeks: Span, has_employer_left: Bool }
 
-fn Mention.new(id: Str, saved: SavedPosting, span: Span) -> Mention {
-  Mention { id, title: saved.description.title, company: saved.description.company, weeks: span }
+fn Mention.new(accounts: Members, id: Str, saved: SavedPosting, span: Span) -> Mention {
+  Mention {
+    id,
+    title: saved.description.title,
+    company: saved.description.company,
+    weeks: span,
+    has_employer_left: leaving.has_employer_left(accounts, saved.employer_id),
+  }
 }
 
 // `booked` has just the weeks that haven't begun. Each posting in the apprentice's ranking is
@@ -124,15 +125,15 @@ fn plan_for(db: State, accounts: Members, user: User, now: Moment, apprentice_id
   proposals = steps.map(step => Proposal(db, unanswered, step))
   prove proposals.map(it => it.step) == steps
 
-  mentions = ranked.map(((id, saved)) => Mention(id, saved, saved.terms.weeks))
+  mentions = ranked.map(((id, saved)) => Mention(accounts, id, saved, saved.terms.weeks))
   Plan {
     this_week,
     finish: finish_of(db, for_id, tallies, steps),
     tallies,
     proposals,
     booked: db.held_by(for_id).filter_map(it => {
-      ahead = Mention(it.placement_id, db.posting(it.placement_id), try it.weeks.after(this_week))
-      Mention { ..ahead, has_employer_left: access.has_employer_left(accounts, it) }
+      ahead = try it.weeks.after(this_week)
+      Mention(accounts, it.placement_id, db.posting(it.placement_id), ahead)
     }),
     shortest_stay: choices.shortest_stay,
     included: mentions.filter(it => not choices.left_out.has(it.id)),

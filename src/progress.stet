@@ -8,6 +8,7 @@ import ../share/weeks { Week }
 import ./access
 import ./account
 import ./counting
+import ./leaving
 import ./roles { Role }
 import ./rows { Application }
 import ./state { database, State }
@@ -119,6 +120,7 @@ fn RosterRow.new(db: State, accounts: Members, user: User, this_week: Week, id: 
   theirs = tallies(db, user, this_week, id)
   current = db.held_in(id, this_week)
   next = if current is none { next_held(db, id, this_week) } else { none }
+  given = current else next
   RosterRow {
     id,
     name: account.name_of(db, id),
@@ -130,10 +132,9 @@ fn RosterRow.new(db: State, accounts: Members, user: User, this_week: Week, id: 
     free_from: weeks.monday(first_free_week(db, id, this_week)),
     next_workplace: workplace(db, next),
     next_start: next.map(held => weeks.monday(held.weeks.first)),
-    has_left: accounts.get(id)?.disabled == true,
-    has_employer_left: [current, next].any(
-      it => it is some(held) and access.has_employer_left(accounts, held)
-    ),
+    has_left: leaving.has_apprentice_left(accounts, id),
+    has_employer_left: given is some(held)
+      and leaving.has_employer_left(accounts, held.employer_id),
   }
 }
 

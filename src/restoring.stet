@@ -3,6 +3,7 @@ import calls { Seen }
 import server/backend { Tx, User }
 import ./access
 import ./applications { Agreement }
+import ./leaving
 import ./news
 import ./roles { Role }
 import ./rows { Application, Status }
@@ -25,7 +26,7 @@ export mutation restore(user: User, edit db: State, edit tx: Tx, seen: Seen<Agre
   saved = access.application_to_restore(db, user, id)
   if refusal(saved.status) is some(reason) { fail calls.invalid(reason) }
   seen.check_unchanged(Agreement(id, saved))
-  if tx.members.get(saved.apprentice_id)?.disabled == true {
+  if leaving.has_apprentice_left(tx.members, saved.apprentice_id) {
     fail calls.invalid("The apprentice is no longer at the school.")
   }
 

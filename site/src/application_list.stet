@@ -6,7 +6,7 @@ import ./application_actions { Actions }
 import ./ending_actions { EndingActions }
 import ./mix_views { KindName }
 import ./restore_dialog { RestoreDialog }
-import ./wording { dates, employer_left, hours_text, week_count }
+import ./wording { dates, EmployerLeftBadge, hours_text, week_count }
 
 // What tells a list's cards apart. One apprentice's go by posting, and an employer's by
 // apprentice.
@@ -64,7 +64,7 @@ view ApplicationCard(card: Card, subject: Subject, on.restore) {
         <div class="row">
           <h3>{title_of(card, subject)}</h3>
           <StageBadge stage={card.stage}/>
-          if card.has_employer_left { <span class="badge warning">{employer_left}</span> }
+          if warns_of_employer(card) { <EmployerLeftBadge/> }
           if card.posting.availability is :taken_down {
             <span class="badge danger">"The school took the posting down"</span>
           }
@@ -98,6 +98,9 @@ view ApplicationCard(card: Card, subject: Subject, on.restore) {
   </article>
 }
 
+// The warning takes the place of an unanswered application's stage, and goes beside a placement's.
+fn warns_of_employer(card: Card) -> Bool { card.stage is :employer_left or card.has_employer_left }
+
 view StageBadge(stage: Stage) {
   match stage {
     :waiting => <span class="badge">"Waiting"</span>
@@ -105,7 +108,7 @@ view StageBadge(stage: Stage) {
     :on_hold => <span class="badge warning">"On hold"</span>
     :lapsed => <span class="badge warning">"Too late to accept"</span>
     :apprentice_left => <span class="badge warning">"No longer at the school"</span>
-    :employer_left => <span class="badge warning">{employer_left}</span>
+    :employer_left => {}
     :upcoming => <span class="badge primary">"Accepted"</span>
     :under_way => <span class="badge success">"Under way"</span>
     :finished => <span class="badge">"Finished"</span>

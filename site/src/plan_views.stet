@@ -5,7 +5,7 @@ import ../../share/weeks { Span }
 import ../../src/plans { Mention, Plan, Proposal }
 import ./mix_views { MixLegend }
 import ./timeline { Bar, Lanes }
-import ./wording { dates, employer_left, end_of, hours_text, week_count }
+import ./wording { dates, employer_left, EmployerLeftBadge, end_of, hours_text, week_count }
 
 // `name` is the apprentice's, or none if they're the reader.
 pub view FinishHeading(plan: Plan, name: Text?) {
@@ -122,18 +122,24 @@ view EntryCard(entry: Entry, kinds: [Kind], path: Literal, controls: view(Propos
         controls(proposal)
       }
       :booking(booked) => <div class="row">
-        <EntryHeading posting={booked} path={path}/>
+        <EntryHeading
+          id={booked.id}
+          title={booked.title}
+          company={booked.company}
+          span={booked.weeks}
+          path={path}
+        />
         <span class="badge success end">"Booked"</span>
-        if booked.has_employer_left { <span class="badge warning">{employer_left}</span> }
+        if booked.has_employer_left { <EmployerLeftBadge/> }
       </div>
     }
   </li>
 }
 
-view EntryHeading(posting: Mention, path: Literal) {
+view EntryHeading(id: Str, title: Str, company: Str, span: Span, path: Literal) {
   <hgroup>
-    <h2><a href="/{path}/{posting.id}">{posting.title}</a></h2>
-    <p>"{posting.company} · {dates(posting.weeks)} · {week_count(posting.weeks.length())}"</p>
+    <h2><a href="/{path}/{id}">{title}</a></h2>
+    <p>"{company} · {dates(span)} · {week_count(span.length())}"</p>
   </hgroup>
 }
 
@@ -143,12 +149,10 @@ view StepFigures(proposal: Proposal, kinds: [Kind], path: Literal) {
   live worked = hours.total(@step.terms.weekly) * @step.terms.weeks.length()
 
   <EntryHeading
-    posting={Mention {
-      id: @step.job_id,
-      title: @description.title,
-      company: @description.company,
-      weeks: @step.terms.weeks,
-    }}
+    id={@step.job_id}
+    title={@description.title}
+    company={@description.company}
+    span={@step.terms.weeks}
     path={path}
   />
   <p class="worked">

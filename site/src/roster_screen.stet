@@ -3,7 +3,7 @@ import locale
 import extra/data_table { DataTable }
 import ../../src/progress { RosterRow }
 import ./layout { Shell }
-import ./wording { employer_left, hours_text }
+import ./wording { EmployerLeftBadge, hours_text }
 
 view RosterScreen() at "/apprentices" in Shell {
   live roster = await Server.progress.roster()
@@ -52,18 +52,17 @@ view ThisWeek(row: RosterRow) {
   if row.has_left {
     <span class="badge">"Has left"</span>
   } else if not row.workplace.is_empty() {
-    <div>{row.workplace}<small class="under">"Free from {locale.date(row.free_from)}"</small></div>
+    <Workplace name={row.workplace} detail="Free from {locale.date(row.free_from)}" row={row}/>
   } else if row.missing > 0 and row.next_start is none {
     <span class="badge warning">"No placement"</span>
   }
   if row.next_start is some(monday) {
-    <div>
-      "Next: {row.next_workplace}"<small class="under">"Starts {locale.date(monday)}"</small>
-    </div>
+    <Workplace name="Next: {row.next_workplace}" detail="Starts {locale.date(monday)}" row={row}/>
   }
+}
 
-  // This week's workplace isn't named for an apprentice who has left.
-  if row.has_employer_left and (row.next_start is not none or not row.has_left) {
-    <span class="badge warning">{employer_left}</span>
-  }
+// A row gives this week's workplace or the next one, and its warning goes wherever that's named.
+view Workplace(name: Str, detail: Str, row: RosterRow) {
+  <div>{name}<small class="under">{detail}</small></div>
+  if row.has_employer_left { <EmployerLeftBadge/> }
 }

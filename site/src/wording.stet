@@ -4,6 +4,8 @@ import ../../share/weeks { Span, Week }
 
 pub const employer_left = "The employer has left"
 
+pub view EmployerLeftBadge() { <span class="badge warning">{employer_left}</span> }
+
 pub fn start_of(week: Week) -> Text { locale.date(weeks.monday(week)) }
 pub fn end_of(week: Week) -> Text { locale.date(weeks.sunday(week)) }
 
