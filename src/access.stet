@@ -2,7 +2,7 @@
 // test the user themselves.
 import calls
 import server/backend { Tx, User }
-import server/members { Member, Members }
+import server/members { Member }
 import server/private_rows
 import ../share/hours { hours_of, Mix }
 import ../share/weeks { Week }

@@ -1,7 +1,7 @@
 // Applying for several steps of a plan at once.
-import calls { Edit, ExportCall, Seen }
+import calls { ExportCall, Seen }
 import tasks
-import server/scenarios { Checkpoint, TestClient, checkpoint, kill, start, wait }
+import server/scenarios { TestClient, checkpoint, kill, start, wait }
 import ./applications { Request }
 import ./inbox
 import ./main { play }

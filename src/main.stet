@@ -14,7 +14,7 @@ import server/members
 import server/private_rows
 import server/saved_state
 import ./access
-import ./news
+import ./news_upgrade
 import ./people
 import ./routes
 import ./state { database }
@@ -36,7 +36,7 @@ fn main() {
     // After a deploy, a returning visitor then downloads only what has changed in the scripts.
     earlier_pages.remember(edit page, database.upload_folder().path)
     people.add_first_coordinator()
-    news.line_up_old_letters()
+    news_upgrade.put_old_letters_in_order()
 
     // Up to four cores serve requests. They share what's provided above, and each has its own
     // copy of anything that's created inside this call (stet doc SERVICE.cores).

@@ -12,5 +12,10 @@ pub fn play(scene: fn()) {
     "SITE_URL=https://app.example",
   ]
 
-  scenarios.run(main, settings: settings, other_programs: _ => news.earlier_release(), scene)
+  scenarios.run(
+    main,
+    settings: settings,
+    other_programs: _ => news_upgrade.earlier_release(),
+    scene,
+  )
 }

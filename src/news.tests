@@ -1,41 +1,12 @@
 import calls { Edit, Seen }
-import tasks
 import test_tabs { css }
-import server/saved_state
-import server/scenarios { Checkpoint, checkpoint, last_as_reply, set_peer, wait }
-import ../share/hours { mix }
-import ../share/posting { Description, Terms }
-import ../share/weeks { span }
-import ./account
+import server/scenarios { checkpoint, set_peer, wait }
 import ./endings
-import ./rows { SavedPosting }
 import ./main { play }
 import ./school { apply_for, details, employer, only_mail_to, place, School, user_id, week }
 import ./applications
 import ./people { Position }
 import ./roles { Role }
-
-// Stands in for a release that had no lines, and stopped before it had told the apprentice that her
-// one placement was canceled and restored.
-pub fn earlier_release() -> u8 {
-  {
-    with saved_state.Store = database.open(state.store_options) {
-      (application_id, made) = database.state().applications.all().to_list()[0]
-      for event in [Event.canceled, Event.restored] {
-        letter = Letter { reader_id: made.apprentice_id, application_id, event }
-        database.change(
-          rules.no_caller(),
-          (_, tx) => Letters {}.add(edit tx, letter.reader_id, letter),
-        )
-        _ = tasks.sleep(1s)
-      }
-    }
-  } catch _ {
-    return 1
-  }
-
-  0
-}
 
 test "each side is mailed what the other, or the coordinator, has done" with scenarios {
   play(() => {
@@ -155,63 +126,4 @@ test "someone is mailed just if a screen would still show them the application, 
       showing.any(path => link == "https://app.example{path}")
     }
   })
-}
-
-test "an apprentice can't write lines of their own into the school's mail" with scenarios {
-  play(() => {
-    (school, volt) = (School(), employer("volt"))
-    (ann, since) = (school.apprentice("ann"), checkpoint())
-    _ = ann.send(Server.account.rename(Edit.of("ann", "Ann\n\nhttps://evil.example/applicants\n")))
-    _ = apply_for(ann, school.post(volt, details("Houses", [40])), 1, 4)
-    links = only_mail_to("volt", since).lines().filter(line => line.starts_with("https://"))
-    expect links == ["https://app.example/applicants"]
-  })
-}
-
-// Something that a person can type, and how it should read in a mail.
-table Piece | typed: Str | mailed: Str {
-  word      | "Zoë 李"   | "Zoë 李"
-  joiner    | "\u{200c}" | "\u{200c}"
-  newline   | "\n"       | " "
-  carriage  | "\r"       | " "
-  form_feed | "\u{c}"    | " "
-  null      | "\u{0}"    | " "
-  next_line | "\u{85}"   | " "
-  line      | "\u{2028}" | " "
-  paragraph | "\u{2029}" | " "
-}
-
-type Pieces = List<Piece> where it.size <= 8
-
-test "whatever people have typed, a mail has the same lines" (pieces: Pieces, event: Event) {
-  typed = "a{pieces.map(it => it.typed).join("")}z"
-  mailed = "a{pieces.map(it => it.mailed).join("")}z"
-  var db = State {}
-  for id in ["ann", "volt"] { db.names.put(id, typed) }
-  db.placements.put("houses", SavedPosting {
-    employer_id: "volt",
-    program_id: "electrician",
-    description: Description { title: typed, company: typed, location: typed, about: typed },
-    terms: Terms { weeks: span(week(1), week(4)), weekly: mix([40]) },
-    is_open: true,
-  })
-
-  made = Application {
-    apprentice_id: "ann",
-    placement_id: "houses",
-    employer_id: "volt",
-    weeks: span(week(1), week(4)),
-    note: typed,
-    reply: typed,
-  }
-
-  expect text_of(db, event, made, "https://app.example/applicants").lines() == [
-    "{event.subject}.",
-    "",
-    "Apprentice: {mailed}",
-    "Placement: {mailed}, at {mailed}",
-    "Dates: 2027-03-08 to 2027-04-04",
-    "",
-    "https://app.example/applicants",
-  ]
 }

@@ -2,7 +2,7 @@
 import calls { Seen }
 import test_tabs { BrowserTab, css, open_blank_tab }
 import server/scenarios { checkpoint, wait }
-import ./account { joined, sign_in_by_form, signed_in }
+import ./account { joined, sign_in_by_form }
 import ./applications
 import ./inbox
 import ./main { play }

@@ -1,13 +1,13 @@
-import calls { Edit, ExportCall, Seen }
+import calls { Seen }
 import tasks
-import server/scenarios { TestClient, kill, start, wait }
+import server/scenarios { kill, start, wait }
 import ../share/hours { mix }
 import ../share/weeks { span }
-import ./account { joined, signed_in }
+import ./account { joined }
 import ./applications
 import ./main { play }
 import ./matches
-import ./placements { Details, Posting }
+import ./placements
 import ./school {
   accepting, apply_for, details, employer, lineworker, outline, place, plan_of, recording, School,
   staying, Town, user_id, week,

@@ -1,6 +1,6 @@
 // The Record screen. timesheets.tests tries the server by itself.
 import calls { Seen }
-import test_tabs { BrowserTab, css }
+import test_tabs { css }
 import server/scenarios { TestClient, wait }
 import ../share/hours { mix }
 import ./account { signed_in }

@@ -1,4 +1,4 @@
-import calls { Edit, ExportCall }
+import calls { Edit }
 import tasks
 import server/scenarios { TestClient, checkpoint, kill, start, wait }
 import ../share/weeks { span }

@@ -8,7 +8,7 @@ import ./endings
 import ./inbox
 import ./logbook
 import ./matches
-import ./news
+import ./news_sending
 import ./people
 import ./placements
 import ./plans
@@ -49,7 +49,7 @@ pub fn add(edit router: backend.Router) {
   backend.add_sign_out(edit router, database)
   router.background(() => account_mail.send_codes(database))
   router.background(() => account_mail.send_links(database))
-  router.background(() => news.send_letters())
+  router.background(() => news_sending.send_letters())
 }
 
 // Says who sent each request.

@@ -104,15 +104,8 @@ pub ApplicationIndexes is store.Indexes<Text, Application> {
 }
 
 // What can happen to an application that someone is mailed about.
-pub table Event | subject: Str {
-  applied       | "You have a new applicant"
-  accepted      | "Your application was accepted"
-  declined      | "Your application was declined"
-  shortened     | "A placement is ending early"
-  canceled      | "A placement was canceled"
-  restored      | "A placement was restored"
-}
+pub type Event = applied | accepted | declined | shortened | canceled | restored
 
 // One person's mail about one application. It's there while a letter is being tried, and `waiting`
 // has what's to be told after that, oldest first.
-pub data MailLine { waiting: List<Event> = [] }
+pub data Backlog { waiting: List<Event> = [] }

@@ -9,8 +9,8 @@ import ../share/program { Name }
 import ../share/weeks { Span, Week }
 import ./roles { Role }
 import ./rows {
-  Application, ApplicationIndexes, Choices, Credit, Enrollment, EnrollmentIndexes, MailLine,
-  SavedPosting, PostingIndexes, Program, Timesheet,
+  Application, ApplicationIndexes, Backlog, Choices, Credit, Enrollment, EnrollmentIndexes,
+  PostingIndexes, Program, SavedPosting, Timesheet,
 }
 import ./state_rules
 
@@ -29,8 +29,9 @@ pub type State {
   // An apprentice's week is the key, so it can't be counted twice.
   pub timesheets: store.Table<(Text, Week), Private<Timesheet>> = store.Table(),
 
-  // By the reader's id and the application's.
-  pub mail_lines: store.Table<(Text, Text), MailLine> = store.Table(),
+  // The backlogs of mail, by the reader's id and the application's. This name is saved, so it
+  // stays.
+  pub mail_lines: store.Table<(Text, Text), Backlog> = store.Table(),
 }
 
 pub State is store.Tables

@@ -1,5 +1,5 @@
 import tasks
-import server/scenarios { TestClient, wait }
+import server/scenarios
 import ../share/hours { mix }
 import ./logbook
 import ./main { play }

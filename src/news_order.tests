@@ -1,8 +1,7 @@
 // The order of the mails about one application, when the relay or the server has trouble.
 import calls { Seen }
 import server/scenarios {
-  Behavior, Checkpoint, checkpoint, kill, PeerResponse, run_command, set_peer, set_peer_behavior,
-  start, wait,
+  Behavior, Checkpoint, checkpoint, kill, PeerResponse, set_peer, set_peer_behavior, start, wait,
 }
 import ./applications { Agreement }
 import ./endings
@@ -79,23 +78,6 @@ test "mail that was held up gives the dates as they are when it goes" with scena
     }
 
     expect subjects("ohm", since) == ["You have a new applicant"]
-  })
-}
-
-test "mail that an earlier release left goes ahead of newer mail" with scenarios {
-  play(() => {
-    (Town { ohm, .. }, held) = ann_at_plant()
-    wait(1m)
-    kill()
-    expect run_command("", program: "earlier").exit_code == 0
-    since = checkpoint()
-    set_peer("smtp", :down)
-    start([])
-    wait(5m)
-    set_peer("smtp", :ok)
-    ohm.send(canceling(held))
-    wait(2h)
-    expect subjects("ann", since) == [canceled, restored, canceled]
   })
 }
 
