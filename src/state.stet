@@ -7,12 +7,15 @@ import server/saved_state
 import server/store
 import ../share/program { Name }
 import ../share/weeks { Span, Week }
+import ./application_rules
+import ./hours_rules
+import ./people_rules
+import ./posting_rules
 import ./roles { Role }
 import ./rows {
   Application, ApplicationIndexes, Backlog, Choices, Credit, Enrollment, EnrollmentIndexes,
   PostingIndexes, Program, SavedPosting, Timesheet,
 }
-import ./state_rules
 
 pub type State {
   pub names: store.Table<Text, Name> = store.Table(),  // by user id
@@ -225,186 +228,57 @@ pub State is saved_state.Stored {
   staff_role = Role.coordinator.rank()
 
   // This runs after every change, whichever mutation, job or sign-up made it. If a rule is broken,
-  // nothing is saved. Each `proved require` has `stet prove` show that no change can break one.
+  // nothing is saved, and the log names the first that was.
+  //
+  // Each rule is a function, in the file for its subject. There `earlier` is none for a row that's
+  // being added, and `edited` is none for one that's being removed. Its `proved require` has
+  // `stet prove` show that no change can break it.
   fn rules(before: State, after: State, edit tx: saved_state.Tx) {
-    // A new table won't compile until it's listed here.
+    // A new table won't compile until it's listed here, so think about what rules it needs.
     State {
-      names,
-      programs,
-      enrollments,
-      credits,
-      choices,
-      timesheets,
-      placements,
-      applications,
+      names: _,
+      programs: _,
+      enrollments: _,
+      credits: _,
+      choices: _,
+      timesheets: _,
+      placements: _,
+      applications: _,
       mail_lines: _,
     } = after
 
-    is_coordinator = tx.role >= Role.coordinator.rank()
+    people_rules.only_coordinators_name_others(before, after, edit tx)
+    people_rules.only_coordinators_change_programs(before, after, edit tx)
+    people_rules.programs_in_use_keep_their_kinds(before, after, edit tx)
+    people_rules.begun_apprentices_stay_enrolled(before, after, edit tx)
+    people_rules.only_apprentices_change_their_choices(before, after, edit tx)
 
-    only_own_name = names.all_changes(before.names, (member_id, _, _) => member_id == tx.user_id)
-    tx.guard_rule("only a coordinator sets someone else's name", is_coordinator or only_own_name)
+    posting_rules.only_its_employer_edits(before, after, edit tx)
+    posting_rules.only_coordinators_take_down(before, after, edit tx)
+    posting_rules.fixed_while_applied_for(before, after, edit tx)
+    posting_rules.stay_within_limit(before, after, edit tx)
 
-    same_programs = programs.all_changes(before.programs, (_, _, _) => false)
-      and enrollments.all_changes(before.enrollments, (_, _, _) => false)
-    kept_programs = tx.keeps_rule(
-      "only a coordinator changes a program, or who is in it",
-      is_coordinator or same_programs,
-    )
-    proved require kept_programs
+    application_rules.each_party_takes_only_its_own_steps(before, after, edit tx)
+    application_rules.nobody_joins_a_posting_taken_down(before, after, edit tx)
+    application_rules.restored_placements_still_fit(before, after, edit tx)
+    application_rules.only_coordinators_change_the_past(before, after, edit tx)
+    application_rules.lapsed_applications_never_change(before, after, edit tx)
+    application_rules.canceling_saves_the_offer(before, after, edit tx)
+    application_rules.stay_within_limit(before, after, edit tx)
 
-    kinds_stay = programs.all_changes(before.programs, (id, earlier, edited) => {
-      state_rules.keeps_kinds(before, id, earlier, edited)
-    })
+    hours_rules.only_coordinators_record(before, after, edit tx)
+    hours_rules.only_past_held_weeks_are_recorded(before, after, edit tx)
+    hours_rules.recorded_weeks_are_never_cut(before, after, edit tx)
 
-    kept_kinds = tx.keeps_rule("a program that's in use keeps its kinds of work", kinds_stay)
-    proved require kept_kinds
-
-    stays_enrolled = enrollments.all_changes(before.enrollments, (id, earlier, _) => {
-      earlier is none or not before.is_tied_to_program(id, weeks.current(tx.now))
-    })
-
-    kept_enrolled =
-      tx.keeps_rule("an apprentice who has begun stays in their program", stays_enrolled)
-    proved require kept_enrolled
-
-    same_hours = credits.all_changes(before.credits, (_, _, _) => false)
-      and timesheets.all_changes(before.timesheets, (_, _, _) => false)
-    kept_hours = tx.keeps_rule("only a coordinator records hours", is_coordinator or same_hours)
-    proved require kept_hours
-
-    were_worked = timesheets.all_changes(before.timesheets, (key, earlier, _) => {
-      (apprentice_id, week) = key
-      earlier is not none
-        or (week < weeks.current(tx.now) and after.held_in(apprentice_id, week) is not none)
-    })
-
-    kept_worked = tx.keeps_rule("only a placement's past weeks are recorded", were_worked)
-    proved require kept_worked
-
-    only_own_choices = choices.all_changes(before.choices, (id, _, _) => id == tx.user_id)
-    kept_choices =
-      tx.keeps_rule("only the apprentice changes their plan's choices", only_own_choices)
-    proved require kept_choices
-
-    by_employer = placements.all_changes(before.placements, (_, earlier, edited) => {
-      state_rules.may_change_posting(tx.user_id, tx.role, earlier, edited)
-    })
-
-    kept_postings = tx.keeps_rule("only its employer changes what a posting says", by_employer)
-    proved require kept_postings
-
-    same_takedowns = placements.all_changes(before.placements, (_, earlier, edited) => {
-      (earlier?.is_taken_down else false) == (edited?.is_taken_down else false)
-    })
-
-    kept_takedowns = tx.keeps_rule(
-      "only a coordinator takes a posting down, or releases it",
-      is_coordinator or same_takedowns,
-    )
-    proved require kept_takedowns
-
-    offers_stay = placements.all_changes(before.placements, (id, earlier, edited) => {
-      state_rules.says_the_same(earlier, edited)
-        or not before.has_applicants(id, weeks.current(tx.now))
-    })
-
-    kept_offers = tx.keeps_rule("what was applied for doesn't change", offers_stay)
-    proved require kept_offers
-
-    in_order = applications.all_changes(before.applications, (_, earlier, edited) => {
-      made = edited else return false
-      was = earlier else return state_rules.may_apply(before, tx.user_id, made)
-      state_rules.may_change_application(tx.user_id, tx.role, was, made)
-    })
-
-    kept_order = tx.keeps_rule("the apprentice applies, and the employer answers", in_order)
-    proved require kept_order
-
-    none_join = applications.all_changes(before.applications, (_, earlier, edited) => {
-      not state_rules.joins_a_takedown(before, earlier, edited)
-    })
-
-    kept_down =
-      tx.keeps_rule("nobody applies or is accepted for a posting that's taken down", none_join)
-    proved require kept_down
-
-    still_fits = applications.all_changes(before.applications, (_, earlier, edited) => {
-      state_rules.still_fits_if_restored(after, earlier, edited)
-    })
-
-    kept_fit = tx.keeps_rule("a restored placement still fits its posting", still_fits)
-    proved require kept_fit
-
-    records_stay = applications.all_changes(before.applications, (_, earlier, edited) => {
-      was = earlier else return true
-      edited is some(made) and state_rules.keeps_recorded_weeks(after, was, made)
-    })
-
-    kept_records = tx.keeps_rule("a recorded week stays in its placement", records_stay)
-    proved require kept_records
-
-    past_stays = applications.all_changes(before.applications, (_, earlier, edited) => {
-      state_rules.keeps_the_past(weeks.current(tx.now), tx.role, earlier, edited)
-    })
-
-    kept_past = tx.keeps_rule("it's too late to accept or cut those weeks", past_stays)
-    proved require kept_past
-
-    lapsed_stay = applications.all_changes(before.applications, (_, earlier, _) => {
-      was = earlier else return true
-      was.status is not :pending or was.weeks.first >= weeks.current(tx.now)
-    })
-
-    kept_lapsed = tx.keeps_rule("a lapsed application isn't answered or withdrawn", lapsed_stay)
-    proved require kept_lapsed
-
-    offers_kept = applications.all_changes(before.applications, (_, _, edited) => {
-      state_rules.keeps_offer_if_canceled(before, edited)
-    })
-
-    kept_canceled = tx.keeps_rule("a canceled placement keeps what its posting said", offers_kept)
-    proved require kept_canceled
-
-    has_room = applications.all_changes(before.applications, (_, earlier, edited) => {
-      state_rules.has_room_for_application(after, weeks.current(tx.now), earlier, edited)
-    })
-      and placements.all_changes(before.placements, (_, earlier, edited) => {
-        state_rules.has_room_for_posting(before, weeks.current(tx.now), earlier, edited)
-      })
-
-    kept_room = tx.keeps_rule("nobody goes on adding rows without limit", has_room)
-    proved require kept_room
+    // Without a line like this, each rule would have to hold for any `before` and `after` at all,
+    // and not just for the changes that the server makes (`stet doc SPEC.18.2`).
+    proved require true
   }
 
   // These run after every change too, and a new release tests them on the rows that it starts with.
   fn invariants(before: State, after: State, edit checks: saved_state.Checks) {
-    // A row with another owner couldn't be opened, so its hours would silently go uncounted.
-    are_theirs = after.credits.all_changes(
-      before.credits,
-      (id, _, edited) => edited is none or edited?.owner == id,
-    )
-      and after.timesheets.all_changes(
-        before.timesheets,
-        (key, _, edited) => edited is none or edited?.owner == key.0,
-      )
-    kept_owners = checks.keeps_rule("saved hours belong to their apprentice", are_theirs)
-    proved require kept_owners
-
-    no_overlap = after.applications.all_changes(before.applications, (id, earlier, edited) => {
-      made = edited else return true
-      state_rules.was_held_already(earlier, made)
-        or state_rules.overlaps_nothing_held(after, id, made)
-    })
-
-    kept_apart =
-      checks.keeps_rule("an apprentice never holds two placements in one week", no_overlap)
-    proved require kept_apart
-
-    // A start's `before` is empty. Its proof can't follow the rule above, but can follow this walk.
-    starts_apart = before.applications.size() > 0 or state_rules.finds_no_overlap(after)
-    checks.guard_rule("no two saved placements overlap", starts_apart)
-    prove if checks.have_passed() { starts_apart }
+    hours_rules.hours_belong_to_their_apprentice(before, after, edit checks)
+    application_rules.placements_never_overlap(before, after, edit checks)
 
     // So it's true of the whole table, after each change and after a start on any saved rows.
     proved require if before.has_no_overlap() and checks.have_passed() { after.has_no_overlap() }

@@ -382,9 +382,9 @@ test "an apprentice never holds two placements in one week" {
 test "an overlap among the saved rows is found, but two apprentices may share a week" {
   var db = sample()
   db.applications.put("bos", Application { ..anns(5, 12, :accepted), apprentice_id: "bo" })
-  expect state_rules.finds_no_overlap(db)
+  expect application_rules.finds_no_overlap(db)
   db.applications.put("clashing", anns(12, 14, :accepted))
-  expect not state_rules.finds_no_overlap(db)
+  expect not application_rules.finds_no_overlap(db)
 }
 
 test "only a placement's past weeks are recorded" {
@@ -434,7 +434,7 @@ test "a lapsed application isn't answered or withdrawn" {
 }
 
 test "nobody goes on adding applications without limit" {
-  rule = "nobody goes on adding rows without limit"
+  rule = "nobody goes on adding applications without limit"
   var before = sample()  // which has two that haven't begun
   ended = anns(11, 11, each(:withdrawn, :declined, :canceled))
   for i in 3..max_applications_ahead { before.applications.put("{i}", ended) }
@@ -455,7 +455,7 @@ test "nobody goes on adding applications without limit" {
 }
 
 test "nobody goes on adding postings without limit" {
-  (rule, coming) = ("nobody goes on adding rows without limit", volts_posting())
+  (rule, coming) = ("nobody goes on adding postings without limit", volts_posting())
   expired = SavedPosting { ..coming, terms: Terms { ..coming.terms, weeks: span(5, 10) } }
   var before = sample()
   before.placements.put("expired", expired)
