@@ -1,1 +1,1 @@
-.alert { margin: 0 }
+form .alert { margin: 0 }
