@@ -2,13 +2,12 @@
 import extra/data_table { DataTable }
 import widgets/toasts
 import ../../src/logbook { Entry }
-import ../../src/timesheets { Slot }
+import ../../src/timesheets
 import ./layout { Shell }
 import ./mix_views { MixLegend }
 import ./timesheet_dialogs { entry_id, RecordDialog }
+import ./week_ticks { week_ticks }
 import ./wording { start_of, week_count, week_dates }
-
-fn week_of(slot: Slot) -> (Text, Int) { (slot.apprentice_id, slot.week) }
 
 view RecordScreen() at "/record" in Shell {
   live due = await Server.logbook.due()
@@ -20,36 +19,17 @@ view RecordScreen() at "/record" in Shell {
   ]
   live table =
     data_table.table(@due, entry_id, @columns, default_sort: "monday,apprentice", selectable: true)
+  live ticks = week_ticks(@due, @table)
   var opened: Entry? = none
 
-  // The table forgets a tick when its row goes, as it does if the week is given to another
-  // placement. So `gone` keeps those for the server to check, unless the week is ticked again.
-  var ever_ticked = List<Slot>()
-  live ticked = @table.selected_rows().map(entry => entry.slot)
-  live listed = Map.of(@due, entry => (week_of(entry.slot), entry.slot))
-  live ticked_weeks = Set.of(@ticked.map(week_of))
-  live gone =
-    @ever_ticked.filter(it => @listed.get(week_of(it)) != it and not @ticked_weeks.has(week_of(it)))
-
-  task remember_ticks {
-    restart on @ticked
-
-    @ever_ticked = @gone + @ticked
-  }
-
-  fn clear_ticks() {
-    @table.clear_selection()
-    @ever_ticked = []
-  }
-
   fn record_selected() {
-    slots = @ticked
-    await Server.timesheets.record_as_planned(slots, @gone) catch e {
-      if e.code == "other_placement" { clear_ticks() }
+    slots = @ticks.ticked
+    await Server.timesheets.record_as_planned(slots, @ticks.gone) catch e {
+      if e.code == "other_placement" { @ticks.clear() }
       fail e
     }
 
-    clear_ticks()
+    @ticks.clear()
     toasts.show("Recorded {week_count(slots.size)}.", kind: :success)
   }
 
@@ -70,7 +50,7 @@ view RecordScreen() at "/record" in Shell {
     view buttons() {
       <button
         class="primary"
-        disabled={@ticked.is_empty() and not @gone.any(it => @listed.has(week_of(it)))}
+        disabled={not @ticks.has_any_to_send}
         on.click={await record_selected()}
       >
         "Record as planned"
