@@ -30,7 +30,7 @@ Run this in the project's folder, and leave it running. It saves its data in dat
 
 Ann's next match is now worked out from the 280 hours of Wiring that she has yet to find. As each week of her placement ends, it appears under the coordinator's Record, and its hours count as done once they are recorded there.
 
-People can also join without an invitation, and then wait for a coordinator to give them a role.
+People can also join without an invitation, and then wait for a coordinator to give them a role. Any coordinator can demote or disable another.
 
 ## Limits that remain
 
@@ -53,7 +53,7 @@ People can also join without an invitation, and then wait for a coordinator to g
 
 **Applications and placements.** It is proved that no apprentice ever holds two placements in one week, and that nobody is placed unless they applied and the posting's employer accepted. An application is for just the weeks and the posting's words that the page sent, and steps that are applied for together are all made or none is. Nobody applies for a week that has begun, and a placement's weeks are never moved or stretched. Only a coordinator restores a placement, and they always can unless a rule forbids it or their screen was out of date. That the page sends what it showed is only tested.
 
-**Postings, programs and recording.** It is proved that only its employer changes what a posting says, and never while an application for it is accepted or could still be answered. Only a coordinator takes a posting down, and nobody is placed there while it is down. Only a coordinator changes a program or records hours. A week is recorded only once it is over and while its apprentice holds a placement in it, and it is never cut from that placement afterward. Disabling an employer or changing their role closes their postings, but that none is opened again afterward is only tested.
+**Postings, programs and recording.** It is proved that only its employer changes what a posting says, and never while an application for it is accepted or could still be answered. Only a coordinator takes a posting down, and nobody applies, is accepted or is restored there while it is down. Only a coordinator changes a program or records hours. A week is recorded only once it is over and while its apprentice holds a placement in it, and it is never cut from that placement afterward. Disabling an employer or changing their role closes their postings, but that none is opened again afterward is only tested.
 
 Each of the other rules in the four files named src/…_rules.stet is proved of every change too, such as the limits on applications and postings. The exception is that only a coordinator sets someone else's name, which is checked as each change is saved. A server that refused everything would keep those rules. So apart from restoring, it is only tested that valid requests succeed, mainly by comparing the server with a plain model.
 
