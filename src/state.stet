@@ -280,7 +280,7 @@ pub State is saved_state.Stored {
     hours_rules.hours_belong_to_their_apprentice(before, after, edit checks)
     application_rules.placements_never_overlap(before, after, edit checks)
 
-    // So it's true of the whole table, after each change and after a start on any saved rows.
+    // So the whole table has no overlap, after each change and after a start on any saved rows.
     proved require if before.has_no_overlap() and checks.have_passed() { after.has_no_overlap() }
   }
 }
